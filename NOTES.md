@@ -1,0 +1,14 @@
+# Notes
+
+## Open questions about the spec
+- **Do counts outlive an undo?** The spec has undo restore the counts exactly, and also wants a search to avoid seeing a position twice. A search undoes its moves, so one table can't do both. Here the board counts the positions of the game that led to it, and a `Memo`, which undo doesn't touch, remembers those of other branches.
+- **Is a turned or mirrored arrangement the same one?** The spec only names sliding, so here it's a different position.
+- **Are tiles in hand part of a position?** The spec doesn't mention them, so they aren't. A game in which the board doesn't determine them has to compare them itself.
+
+## Rules that must always hold
+1. Sliding the whole arrangement never changes its fingerprint, or which position it counts as.
+2. Positions that differ in a tile, in the order of a stack or in whose turn it is are never taken for the same one, even if their fingerprints collide.
+3. No repetition is missed: a position's count is the number of times that it has stood in this game.
+4. Undo restores the tiles, the turn, the fingerprint and every count exactly.
+5. No tile is lost, doubled or changed, and each cell shows what was put there, however far the game has wandered.
+6. A move that's refused changes nothing.
