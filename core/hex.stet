@@ -1,0 +1,68 @@
+// The cells of a hexagonal grid, and the six ways out of each.
+
+// A cell in axial coordinates. With a corner of each hexagon pointing north, q grows to the east
+// and r to the southeast.
+pub data Cell { q: i32, r: i32 }
+
+// These are in clockwise order.
+pub table Direction | dq: Int | dr: Int {
+  east              | 1       | 0
+  southeast         | 0       | 1
+  southwest         | -1      | 1
+  west              | -1      | 0
+  northwest         | 0       | -1
+  northeast         | 1       | -1
+}
+
+// Returns the direction that's some sixths of a turn clockwise, or counterclockwise if negative.
+pub fn Direction.turned(self, sixths: Int) -> Direction {
+  claim (Int(result) - Int(self) - sixths) % 6 == 0
+
+  Direction.all[(Int(self) + sixths.floor_mod(6)) % 6]
+}
+
+// How far one cell is from another, which can be more than a coordinate holds.
+pub data Offset { dq: Difference, dr: Difference }
+pub type Difference = Int where -(1 << 32) < it < 1 << 32
+
+pub fn Cell.offset_to(self, other: Cell) -> Offset {
+  claim @shifted(result) == other
+
+  Offset { dq: Int(other.q) - Int(@q), dr: Int(other.r) - Int(@r) }
+}
+
+// Returns none if a coordinate would be out of range.
+pub fn Cell.shifted(self, offset: Offset) -> Cell? {
+  Cell { q: try i32.of(offset.dq + @q), r: try i32.of(offset.dr + @r) }
+}
+
+// Returns the adjacent cell, or none if a coordinate would be out of range.
+pub fn Cell.neighbor(self, direction: Direction) -> Cell? {
+  claim if result is some(next) { distance(self, next) == 1 }
+  claim if result is some(next) { next.neighbor(direction.turned(3)) == self }
+  claim if result is none { is_at_limit(@q) or is_at_limit(@r) }
+
+  @shifted(Offset { dq: direction.dq, dr: direction.dr })
+}
+
+// The fewest steps between two cells.
+spec fn distance(a: Cell, b: Cell) -> Int {
+  max(max((a.q - b.q).abs(), (a.r - b.r).abs()), (a.q + a.r - b.q - b.r).abs())
+}
+
+spec fn is_at_limit(coordinate: i32) -> Bool {
+  coordinate == i32.min_value() or coordinate == i32.max_value()
+}
+
+// A set of directions. Bit n stands for `Direction.all[n]`, so `bits` can index a table of 64.
+pub data Directions { bits: u8 } where bits < 64
+
+pub inline fn Directions.such_that(is_member: fn(Direction) -> Bool) -> Directions {
+  var bits: u8 = 0
+  for direction in Direction.all { bits |= u8(Int(is_member(direction)) << Int(direction)) }
+  Directions { bits }
+}
+
+pub fn Directions.has(self, direction: Direction) -> Bool { ((@bits >> Int(direction)) & 1) == 1 }
+
+pub fn Directions.count(self) -> Int { @bits.count_ones() }
