@@ -1,0 +1,66 @@
+import random
+
+fn spot_at(q: Int, r: Int, level: Int = 0) -> Spot {
+  Spot { cell: Cell { q: i32(q), r: i32(r) }, level: u32(level) }
+}
+
+test "it behaves like a Map as it fills, grows and empties" (seed: u32) {
+  var rng = random.new(seed), spots = SpotTable.new(), model = Map<Spot, Index>()
+  for step in 0..1500 {
+    spot = spot_at(rng.between(-4, 4), rng.between(-4, 4), rng.below(3))
+    expect spots.get(spot) == model.get(spot)
+    if rng.chance(if step < 750 { 0.7 } else { 0.2 }) {
+      expect spots.put(spot, Index(step)) == model.get(spot)
+      model[spot] = Index(step)
+    } else {
+      expect spots.remove(spot) == model.swap_remove(spot)
+    }
+
+    expect spots.size == model.size
+  }
+}
+
+test "a removal keeps a run that wraps around the table's end" {
+  var spots = SpotTable.new(), run = List<Spot>(), q = 0
+  for home in [initial_slots - 2, initial_slots - 1, initial_slots - 2, 1, 0, initial_slots - 1] {
+    while home_slot(spots.slots, spot_at(q, 0)) != home { q += 1 }
+    _ = spots.put(spot_at(q, 0), Index(run.size))
+    run.push(spot_at(q, 0))
+    q += 1
+  }
+
+  removed = each(0..6)
+  expect spots.remove(run[removed]) == Index(removed)
+  for index, spot in run {
+    expect spots.get(spot) == if index == removed { none } else { Index(index) }
+  }
+}
+
+test "a wandering entry leaves nothing behind" {
+  var spots = SpotTable.new()
+  for q in 0..5000 {
+    _ = spots.put(spot_at(q, -q), 0)
+    _ = spots.remove(spot_at(q - 1, 1 - q))
+  }
+
+  expect spots.slots.size == initial_slots and spots.slots.count(slot => slot.index != vacant) == 1
+}
+
+// A random hash would put an entry a sixth of a slot from its home, on average.
+test "regular patterns stay close to their home slots" {
+  stride = each(1, 64, 610, 4096, 65_536, 196_418)
+  width = each(1, 64, 4096)
+  var spots = SpotTable.new()
+  for n in 0..4096 {
+    _ = spots.put(spot_at(n % width * stride, n / width * stride), 0)
+  }
+
+  var total = 0
+  for at, slot in spots.slots {
+    if slot.index != vacant {
+      total += (at - home_slot(spots.slots, slot.spot)).floor_mod(spots.slots.size)
+    }
+  }
+
+  expect total < spots.size / 2
+}
