@@ -1,0 +1,68 @@
+import ./hex { Offset }
+
+fn polynomial_of(pieces: [Piece]) -> Polynomial {
+  var polynomial = Polynomial.new()
+  for piece in pieces { polynomial.include(piece) }
+  polynomial
+}
+
+fn piece_at(tile: Int, q: Int, r: Int, level: Int = 0) -> Piece {
+  Piece { tile: u32(tile), cell: Cell { q: i32(q), r: i32(r) }, level: u32(level) }
+}
+
+// The arrangement starts at one corner of the grid, so that it can slide to anywhere.
+type Slide = Int where 0 <= it <= (1 << 32) - (1 << 16)
+
+test "sliding changes nothing" (shape: List<(u8, u16, u16, u8)>, dq: Slide, dr: Slide, turn: u8) {
+  corner = Int(i32.min_value())
+  pieces = shape.map(((tile, q, r, level)) => piece_at(tile, corner + q, corner + r, level))
+  slid =
+    pieces.filter_map(piece => Piece { ..piece, cell: try piece.cell.shifted(Offset { dq, dr }) })
+  expect polynomial_of(slid).fingerprint(turn) == polynomial_of(pieces).fingerprint(turn)
+}
+
+test "sliding across an axis, or from one table of powers to the next, changes nothing" {
+  q = each(-1, 1024, -1025, 2_096_128) + each(-2..2)
+  r = each(-2..2)
+  slid = polynomial_of([piece_at(1, q, r), piece_at(2, q + 1, r), piece_at(1, q, r + 1)])
+  home = polynomial_of([piece_at(1, 0, 0), piece_at(2, 1, 0), piece_at(1, 0, 1)])
+  expect slid.fingerprint(0) == home.fingerprint(0)
+}
+
+test "excluding a piece is as if it had never been included" (
+  before: List<Piece>,
+  piece: Piece,
+  after: List<Piece>,
+) {
+  var polynomial = polynomial_of(before + [piece] + after)
+  polynomial.exclude(piece)
+  expect polynomial == polynomial_of(before + after)
+}
+
+test "small positions share a fingerprint only if one is the other slid" {
+  stacks: List<List<Int>> = [[], [0], [1], [0, 0], [0, 1], [1, 0], [1, 1]]
+  var shapes = Set<(List<Piece>, Player)>(), fingerprints = Set<u64>()
+  for number in 0..stacks.size.pow(4) {
+    var pieces = List<Piece>()
+    for at in 0..4 {
+      stack = stacks[number / stacks.size.pow(at) % stacks.size]
+      for level, tile in stack { pieces.push(piece_at(tile, at % 2, at / 2, level)) }
+    }
+
+    shape = pieces.map(piece => {
+      offset = pieces[0].cell.offset_to(piece.cell)
+      piece_at(piece.tile, offset.dq, offset.dr, piece.level)
+    })
+
+    for turn in [Player(0), 1, 2] {
+      expect fingerprints.add(polynomial_of(pieces).fingerprint(turn)) == shapes.add((shape, turn))
+    }
+  }
+}
+
+// Modulo 2^64, these two rows would collide for every odd base.
+test "a Thue-Morse row differs from its complement" {
+  row = List.filled_by(2048, q => piece_at(q.count_ones() % 2, q, 0))
+  complement = row.map(piece => Piece { ..piece, tile: 1 - piece.tile })
+  expect polynomial_of(row).fingerprint(0) != polynomial_of(complement).fingerprint(0)
+}
