@@ -1,13 +1,141 @@
 // A playing surface for games whose stacked hexagonal tiles form their own board.
+//
+// It knows no game's rules: any tile can go on any cell, on top of whatever is there.
 
 pub module
 
 import ./core/hex
-
-pub type Difference = hex.Difference
-
-pub type Offset = hex.Offset
+import ./core/layout { Layout }
+import ./core/polynomial { Polynomial }
+import ./core/spots { Index }
 
 pub type Cell = hex.Cell
 pub type Direction = hex.Direction
 pub type Directions = hex.Directions
+pub type Offset = hex.Offset
+pub type Difference = hex.Difference
+pub type Tile = layout.Tile
+pub type Piece = layout.Piece
+pub type Player = polynomial.Player
+
+pub type Move =
+  | place(Tile, Cell)  // Puts a new tile on top of a cell.
+  | move(Cell, Cell)   // Moves the top tile of the first cell to the top of the second.
+  | remove(Cell)       // Takes a cell's top tile off the table.
+  | pass
+
+// A move tried to take a tile from a cell that has none.
+pub data EmptyCell { cell: Cell }
+
+EmptyCell is Shown {
+  fn text(self) -> Text { "there's no tile at ({@cell.q}, {@cell.r})" }
+}
+
+// A position, and the game that led to it.
+pub type Board { pub readonly players: u32, layout: Layout, now: Summary, history: List<Step> }
+
+// The part of a position that's small enough to keep for each move.
+type Summary { polynomial: Polynomial, turn: Player }
+
+// What undo needs to know about a move.
+type Step { before: Summary, change: Change }
+type Change = placed(Cell) | moved(Cell, Cell) | removed(Index, Piece) | passed
+
+// Starts a game. The tiles of `setup` are stacked in their order, and can't be undone.
+pub fn Board.new(players: u32 = 2, setup: [(Tile, Cell)] = [], turn: Player = 0) -> Board {
+  require turn < players
+
+  now = Summary { polynomial: Polynomial.new(), turn }
+  var board = Board { players, layout: Layout.new(), now, history: [] }
+  for (tile, cell) in setup { _ = board.place(tile, cell) }
+  board
+}
+
+pub fn Board.turn(self) -> Player { @now.turn }
+
+// The number of moves that have been played and not undone.
+pub fn Board.move_count(self) -> Size { @history.size }
+
+pub fn Board.is_occupied(self, cell: Cell) -> Bool { @layout.is_occupied(cell) }
+
+pub fn Board.height(self, cell: Cell) -> Int { (@layout.top(cell) else return 0).level + 1 }
+
+pub fn Board.top(self, cell: Cell) -> Tile? { @layout.top(cell)?.tile }
+
+// Level 0 is the bottom of the stack.
+pub fn Board.tile_at(self, cell: Cell, level: Int) -> Tile? {
+  @layout.tile_at(cell, try u32.of(level))
+}
+
+// Returns the directions in which a cell, which may be empty itself, has an occupied neighbor.
+pub fn Board.neighbors(self, cell: Cell) -> Directions { @layout.neighbors(cell) }
+
+// Lists every tile, covered or not. A piece keeps its place in the list until one is removed, and
+// undo restores the order, so a search can loop over the indexes while it plays and undoes moves.
+pub fn Board.pieces(self) -> [Piece] { @layout.pieces }
+
+// Returns a hash of the stacks and the turn, which is the same wherever the arrangement lies.
+// Different positions can share a fingerprint, though very seldom.
+pub fn Board.fingerprint(self) -> u64 { @now.polynomial.fingerprint(@now.turn) }
+
+// Plays a move, and gives the turn to the next player. If a turn has several moves, pass
+// `keeps_turn: true` with all but the last.
+pub fn Board.play(edit self, move: Move, keeps_turn: Bool = false) fails EmptyCell {
+  claim if fails { identical(self, old self) }
+  claim if succeeds and old @turn() < @players {
+    @turn() == if keeps_turn { old @turn() } else { (old @turn() + 1) % @players }
+  }
+
+  before = @now
+  change: Change = match move {
+    :place(tile, cell) => @place(tile, cell)
+    :move(from, to) => @move(from, to)
+    :remove(cell) => @remove(cell)
+    :pass => :passed
+  }
+
+  @history.push(Step { before, change })
+  if not keeps_turn {
+    @now.turn = if @now.turn + 1 == @players { 0 } else { @now.turn + 1 }
+  }
+}
+
+// Takes back the last move and returns it, or returns none if the game is at its start.
+pub fn Board.undo(edit self) -> Move? {
+  step = try @history.pop()
+  @now = step.before
+  match step.change {
+    :placed(cell) => {
+      (_, piece) = @layout.remove(cell) else panic("the last move put a tile there")
+      :place(piece.tile, cell)
+    }
+    :moved(from, to) => {
+      _ = @layout.move(to, from) else panic("the last move put a tile there")
+      :move(from, to)
+    }
+    :removed(index, piece) => {
+      @layout.put_back(index, piece)
+      :remove(piece.cell)
+    }
+    :passed => :pass
+  }
+}
+
+fn Board.place(edit self, tile: Tile, cell: Cell) -> Change {
+  @layout.place(tile, cell)
+  @now.polynomial.include(@layout.pieces[@layout.pieces.size - 1])
+  :placed(cell)
+}
+
+fn Board.move(edit self, from: Cell, to: Cell) -> Change {
+  (index, piece) = @layout.move(from, to) else fail EmptyCell { cell: from }
+  @now.polynomial.exclude(piece)
+  @now.polynomial.include(@layout.pieces[index])
+  :moved(from, to)
+}
+
+fn Board.remove(edit self, cell: Cell) -> Change {
+  (index, piece) = @layout.remove(cell) else fail EmptyCell { cell }
+  @now.polynomial.exclude(piece)
+  :removed(index, piece)
+}

@@ -1,0 +1,100 @@
+// Random games, played on a Board and on the plain version.
+import hextable { Board, Cell, Direction, EmptyCell, Move }
+import random { Rng }
+import ./plain { Game, Position }
+
+// A game is played on a few cells with a few tiles, so that it often repeats a position.
+type Arena { cells: List<Cell>, max_tiles: Int }
+
+// The coordinates are neighbors, or else as far apart as they can be.
+fn any_coordinates(edit rng: Rng) -> List<Int> {
+  (low, high) = (Int(i32.min_value()), Int(i32.max_value()))
+  if rng.below(6) == 0 { return [low, low + 1, high - 1, high] }
+  first = [-1, -1025, 1022, low, high - 2, rng.between(low, high - 2)][rng.below(6)]
+  List.filled_by(rng.between(1, 3), n => first + n)
+}
+
+fn any_arena(edit rng: Rng) -> Arena {
+  (qs, rs) = (any_coordinates(edit rng), any_coordinates(edit rng))
+  cells = qs.flat_map(q => rs.map(r => Cell { q: i32(q), r: i32(r) }))
+  Arena { cells, max_tiles: [1, 2, 3, 4, 10][rng.below(5)] }
+}
+
+fn Arena.any_move(self, board: Board, edit rng: Rng) -> Move {
+  to = @cells[rng.below(@cells.size)]
+  anywhere = @cells[rng.below(@cells.size)]
+  from = if rng.chance(0.8) { rng.choice(board.pieces())?.cell else anywhere } else { anywhere }
+  match rng.below(8) {
+    0..=2 if board.pieces().size < @max_tiles => :place(u32(rng.below(2)), to)
+    3 => :remove(from)
+    4 => :pass
+    else => :move(from, to)
+  }
+}
+
+// Plays and undoes random moves on both versions, and calls `check` at the start and after each.
+fn play_any_game(seed: u32, check: fn(Board, Game, Arena)) {
+  var rng = random.new(seed)
+  arena = any_arena(edit rng)
+  var game = Game { players: rng.between(1, 3) }, board = Board(u32(game.players))
+  check(board, game, arena)
+  for _ in 0..80 {
+    if rng.chance(0.25) {
+      expect board.undo() == game.undo()
+    } else {
+      move = arena.any_move(board, edit rng)
+      keeps_turn = rng.chance(0.2)
+      if game.play(move, keeps_turn) {
+        expect board.play(move, keeps_turn) succeeds
+      } else {
+        expect board.play(move, keeps_turn) fails EmptyCell { .. }
+      }
+    }
+
+    check(board, game, arena)
+  }
+}
+
+test "each cell shows what was put there" (seed: u32) {
+  play_any_game(seed, (board, game, arena) => {
+    now = game.now()
+    expect board.turn() == now.turn and board.move_count() == game.moves.size
+    expect board.pieces().size == now.stacks.values().sum(stack => stack.size)
+    for cell in arena.cells { expect_cell(board, now, cell) }
+  })
+}
+
+fn expect_cell(board: Board, position: Position, cell: Cell) {
+  stack = position.stack(cell.q, cell.r)
+  expect board.height(cell) == stack.size and board.top(cell) == stack.last()
+  expect board.is_occupied(cell) == (stack.size > 0)
+  for level in -1..=stack.size { expect board.tile_at(cell, level) == stack.get(level) }
+  for level, tile in stack {
+    expect board.pieces()
+      .any(piece => (piece.tile, piece.cell, Int(piece.level)) == (tile, cell, level))
+  }
+
+  neighbors = board.neighbors(cell)
+  for n, (dq, dr) in [(1, 0), (0, 1), (-1, 1), (-1, 0), (0, -1), (1, -1)] {
+    expect neighbors.has(Direction.all[n]) == position.stacks.has((dq + cell.q, dr + cell.r))
+  }
+}
+
+test "fingerprints are equal just when positions are" (seed: u32) {
+  var seen = List<(u64, Position)>()
+  play_any_game(seed, (board, game, _) => {
+    (fingerprint, identity) = (board.fingerprint(), game.now().identity())
+    expect seen.all(other => (other.0 == fingerprint) == (other.1 == identity))
+    seen.push_unique((fingerprint, identity))
+  })
+}
+
+test "an undo or a refused move leaves just what the board showed before" (seed: u32) {
+  var views = List<Text>()
+  play_any_game(seed, (board, _, _) => {
+    view = "{board.pieces()} {board.turn()} {board.fingerprint()}"
+    if board.move_count() == views.size { views.push(view) }
+    views.truncate(board.move_count() + 1)
+    expect views.last() == view
+  })
+}
