@@ -5,6 +5,7 @@
 pub module
 
 import ./core/hex
+import ./core/journal { Journal, Version }
 import ./core/layout { Layout }
 import ./core/polynomial { Polynomial }
 import ./core/spots { Index }
@@ -32,13 +33,19 @@ EmptyCell is Shown {
 }
 
 // A position, and the game that led to it.
-pub type Board { pub readonly players: u32, layout: Layout, now: Summary, history: List<Step> }
+pub type Board {
+  pub readonly players: u32,
+  layout: Layout,
+  now: Summary,
+  history: List<Step>,
+  journal: Journal,
+}
 
 // The part of a position that's small enough to keep for each move.
 type Summary { polynomial: Polynomial, turn: Player }
 
 // What undo needs to know about a move.
-type Step { before: Summary, change: Change }
+type Step { before: Summary, version: Version, change: Change }
 type Change = placed(Cell) | moved(Cell, Cell) | removed(Index, Piece) | passed
 
 // Starts a game. The tiles of `setup` are stacked in their order, and can't be undone.
@@ -46,7 +53,7 @@ pub fn Board.new(players: u32 = 2, setup: [(Tile, Cell)] = [], turn: Player = 0)
   require turn < players
 
   now = Summary { polynomial: Polynomial.new(), turn }
-  var board = Board { players, layout: Layout.new(), now, history: [] }
+  var board = Board { players, layout: Layout.new(), now, history: [], journal: Journal.new() }
   for (tile, cell) in setup { _ = board.place(tile, cell) }
   board
 }
@@ -78,6 +85,22 @@ pub fn Board.pieces(self) -> [Piece] { @layout.pieces }
 // Different positions can share a fingerprint, though very seldom.
 pub fn Board.fingerprint(self) -> u64 { @now.polynomial.fingerprint(@now.turn) }
 
+// Returns whether the position is the one that stood after that many moves, wherever it lay. This
+// compares the tiles themselves, and doesn't use the fingerprint.
+pub fn Board.repeats(self, move_count: Size) -> Bool {
+  require move_count <= @move_count()
+
+  step = @history.get(move_count) else return true
+  offset = step.before.offset_to(@now) else return false
+  @journal.matches(@layout, step.version, offset)
+}
+
+// Returns how far one position would have to slide to be the other, or none if it can't be.
+fn Summary.offset_to(self, other: Summary) -> Offset? {
+  if @turn != other.turn or @polynomial.size != other.polynomial.size { return none }
+  @polynomial.origin().offset_to(other.polynomial.origin())
+}
+
 // Plays a move, and gives the turn to the next player. If a turn has several moves, pass
 // `keeps_turn: true` with all but the last.
 pub fn Board.play(edit self, move: Move, keeps_turn: Bool = false) fails EmptyCell {
@@ -86,7 +109,7 @@ pub fn Board.play(edit self, move: Move, keeps_turn: Bool = false) fails EmptyCe
     @turn() == if keeps_turn { old @turn() } else { (old @turn() + 1) % @players }
   }
 
-  before = @now
+  (before, version) = (@now, @journal.version())
   change: Change = match move {
     :place(tile, cell) => @place(tile, cell)
     :move(from, to) => @move(from, to)
@@ -94,7 +117,7 @@ pub fn Board.play(edit self, move: Move, keeps_turn: Bool = false) fails EmptyCe
     :pass => :passed
   }
 
-  @history.push(Step { before, change })
+  @history.push(Step { before, version, change })
   if not keeps_turn {
     @now.turn = if @now.turn + 1 == @players { 0 } else { @now.turn + 1 }
   }
@@ -104,6 +127,7 @@ pub fn Board.play(edit self, move: Move, keeps_turn: Bool = false) fails EmptyCe
 pub fn Board.undo(edit self) -> Move? {
   step = try @history.pop()
   @now = step.before
+  @journal.rewind(step.version)
   match step.change {
     :placed(cell) => {
       (_, piece) = @layout.remove(cell) else panic("the last move put a tile there")
@@ -131,11 +155,14 @@ fn Board.move(edit self, from: Cell, to: Cell) -> Change {
   (index, piece) = @layout.move(from, to) else fail EmptyCell { cell: from }
   @now.polynomial.exclude(piece)
   @now.polynomial.include(@layout.pieces[index])
+  @journal.record(index, piece)
   :moved(from, to)
 }
 
 fn Board.remove(edit self, cell: Cell) -> Change {
   (index, piece) = @layout.remove(cell) else fail EmptyCell { cell }
   @now.polynomial.exclude(piece)
+  @journal.record(index, piece)
+  if @layout.pieces.get(index) is some(last) { @journal.record(Index(@layout.pieces.size), last) }
   :removed(index, piece)
 }

@@ -1,7 +1,7 @@
 // The stacks of tiles as they stand now. Every operation takes constant time, on average, however
 // tall a stack is.
 
-import ./hex { Cell, Directions }
+import ./hex { Cell, Directions, Offset }
 import ./spots { Index, Spot, SpotTable }
 
 // A kind of tile, numbered as the game likes. Tiles with the same number are interchangeable, so
@@ -32,6 +32,11 @@ pub fn Layout.tile_at(self, cell: Cell, level: u32) -> Tile? {
   if level > top.level { return none }
   if level == top.level { return top.tile }
   @pieces[@spots.get(Spot { cell, level }) else panic("a stack has no gaps")].tile
+}
+
+// Returns whether the same tile is at the piece's level, in the cell that's offset from its own.
+pub inline fn Layout.has_slid(self, piece: Piece, offset: Offset) -> Bool {
+  piece.cell.shifted(offset) is some(cell) and @tile_at(cell, piece.level) == piece.tile
 }
 
 pub fn Layout.neighbors(self, cell: Cell) -> Directions {

@@ -98,3 +98,14 @@ test "an undo or a refused move leaves just what the board showed before" (seed:
     expect views.last() == view
   })
 }
+
+// `repeats` doesn't use fingerprints, so this is as if every pair of positions had collided.
+test "an earlier position is confirmed just when it's the same" (seed: u32) {
+  var identities = List<Position>()
+  play_any_game(seed, (board, game, _) => {
+    now = game.now().identity()
+    identities.truncate(board.move_count())
+    identities.push(now)
+    for move_count, earlier in identities { expect board.repeats(move_count) == (earlier == now) }
+  })
+}
