@@ -4,6 +4,10 @@
 
 pub module
 
+part memo
+
+import ./core/counts { Counts }
+import ./core/fingerprints { FingerprintTable }
 import ./core/hex
 import ./core/journal { Journal, Version }
 import ./core/layout { Layout }
@@ -39,6 +43,7 @@ pub type Board {
   now: Summary,
   history: List<Step>,
   journal: Journal,
+  counts: Counts,
 }
 
 // The part of a position that's small enough to keep for each move.
@@ -53,8 +58,17 @@ pub fn Board.new(players: u32 = 2, setup: [(Tile, Cell)] = [], turn: Player = 0)
   require turn < players
 
   now = Summary { polynomial: Polynomial.new(), turn }
-  var board = Board { players, layout: Layout.new(), now, history: [], journal: Journal.new() }
+  var board = Board {
+    players,
+    layout: Layout.new(),
+    now,
+    history: [],
+    journal: Journal.new(),
+    counts: Counts.new(),
+  }
+
   for (tile, cell) in setup { _ = board.place(tile, cell) }
+  board.count_position()
   board
 }
 
@@ -85,6 +99,10 @@ pub fn Board.pieces(self) -> [Piece] { @layout.pieces }
 // Different positions can share a fingerprint, though very seldom.
 pub fn Board.fingerprint(self) -> u64 { @now.polynomial.fingerprint(@now.turn) }
 
+// Returns how often the position has stood in this game, wherever it lay, including this time. So
+// it's 1 for a new position, and more for a repetition. Each was confirmed against the tiles.
+pub fn Board.occurrences(self) -> Int { @counts.newest() }
+
 // Returns whether the position is the one that stood after that many moves, wherever it lay. This
 // compares the tiles themselves, and doesn't use the fingerprint.
 pub fn Board.repeats(self, move_count: Size) -> Bool {
@@ -93,6 +111,16 @@ pub fn Board.repeats(self, move_count: Size) -> Bool {
   step = @history.get(move_count) else return true
   offset = step.before.offset_to(@now) else return false
   @journal.matches(@layout, step.version, offset)
+}
+
+// Returns whether two boards have the same position, wherever each lies and however it came about.
+pub fn Board.has_same_position(self, other: Board) -> Bool {
+  @is_position(other.now, other.pieces())
+}
+
+fn Board.is_position(self, summary: Summary, pieces: [Piece]) -> Bool {
+  offset = summary.offset_to(@now) else return false
+  pieces.all(piece => @layout.has_slid(piece, offset))
 }
 
 // Returns how far one position would have to slide to be the other, or none if it can't be.
@@ -121,6 +149,8 @@ pub fn Board.play(edit self, move: Move, keeps_turn: Bool = false) fails EmptyCe
   if not keeps_turn {
     @now.turn = if @now.turn + 1 == @players { 0 } else { @now.turn + 1 }
   }
+
+  @count_position()
 }
 
 // Takes back the last move and returns it, or returns none if the game is at its start.
@@ -128,6 +158,7 @@ pub fn Board.undo(edit self) -> Move? {
   step = try @history.pop()
   @now = step.before
   @journal.rewind(step.version)
+  @counts.pop()
   match step.change {
     :placed(cell) => {
       (_, piece) = @layout.remove(cell) else panic("the last move put a tile there")
@@ -143,6 +174,12 @@ pub fn Board.undo(edit self) -> Move? {
     }
     :passed => :pass
   }
+}
+
+fn Board.count_position(edit self) {
+  fingerprint = @fingerprint()
+  earlier = @counts.find(fingerprint, move_count => @repeats(move_count))
+  @counts.push(fingerprint, earlier)
 }
 
 fn Board.place(edit self, tile: Tile, cell: Cell) -> Change {

@@ -51,3 +51,63 @@ test "a mirror image is another position" {
   board.play(:move(at(0, 0), at(1, 0)))
   expect not board.repeats(0)
 }
+
+test "two tiles that leapfrog across the table repeat their position" {
+  var board = Board(setup: [(ant, at(1020, 0)), (beetle, at(1021, 0))])
+  for q in 1020..1030 {
+    board.play(:move(at(i32(q), 0), at(i32(q + 2), 0)))
+    expect board.occurrences() == 1 + (q - 1019) / 2
+  }
+}
+
+test "the same tiles with another player to move aren't a repetition" {
+  var board = Board(players: 3, setup: [(ant, at(0, 0))])
+  for occurrences in [1, 1, 2, 2, 2, 3] {
+    board.play(:pass)
+    expect board.occurrences() == occurrences
+  }
+}
+
+test "a position that was undone isn't counted" {
+  var board = Board()
+  board.play(:place(ant, at(0, 0)))
+  _ = board.undo()
+  board.play(:place(ant, at(0, 0)))
+  expect board.occurrences() == 1
+}
+
+// A row of these tiles has the fingerprint of a row of four 0s. They were found by Wagner's
+// generalized birthday search, and have to be found again if the hash changes.
+const colliding_tiles: [Tile; 4] = [657_019, 159_085, 1_070_138, 140_977]
+
+fn row_of(tiles: [Tile]) -> List<(Tile, Cell)> {
+  List.filled_by(tiles.size, q => (tiles[q], at(i32(q), 0)))
+}
+
+fn Board.replace_row(edit self, tiles: [Tile]) {
+  for (tile, cell) in row_of(tiles) {
+    @play(:remove(cell))
+    @play(:place(tile, cell))
+  }
+}
+
+test "positions whose fingerprints really collide are counted apart" {
+  var board = Board(setup: row_of([0, 0, 0, 0]))
+  fingerprint = board.fingerprint()
+  for round in 1..=3 {
+    board.replace_row(colliding_tiles)
+    expect board.fingerprint() == fingerprint and board.occurrences() == round
+    board.replace_row([0, 0, 0, 0])
+    expect board.fingerprint() == fingerprint and board.occurrences() == round + 1
+  }
+}
+
+test "a memo keeps positions apart though their fingerprints really collide" {
+  (first, second) = (Board(setup: row_of([0, 0, 0, 0])), Board(setup: row_of(colliding_tiles)))
+  expect first.fingerprint() == second.fingerprint() and not first.has_same_position(second)
+
+  var names = Memo<Text>()
+  expect names.put(first, "first") and names.get(second) is none and names.put(second, "second")
+  if edit names.get(first) is some(name) { name.add("!") }
+  expect names.get(first) == "first!" and names.get(second) == "second" and names.size() == 2
+}

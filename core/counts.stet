@@ -17,11 +17,15 @@ pub fn Counts.new() -> Counts { Counts { tallies: FingerprintTable.new(), visits
 // How often the newest position has stood, including this time.
 pub fn Counts.newest(self) -> Int { @tallies.at(@visits[@visits.size - 1].tally).count }
 
-// Counts the game's next position. `repeats` is given the number of moves that led to an earlier
-// one with the same fingerprint, and has to say whether it's really the same.
-pub inline fn Counts.push(edit self, fingerprint: u64, repeats: fn(Size) -> Bool) {
+// Returns the number of a position's tally, or none if it hasn't stood before. `repeats` is given
+// the number of moves that led to one with the same fingerprint, and says whether it's the same.
+pub inline fn Counts.find(self, fingerprint: u64, repeats: fn(Size) -> Bool) -> Size? {
+  @tallies.find(fingerprint, tally => repeats(tally.latest))
+}
+
+// Counts the game's next position, given what `find` returned for it.
+pub inline fn Counts.push(edit self, fingerprint: u64, found: Size?) {
   now = u32(@visits.size)
-  found = @tallies.find(fingerprint, tally => repeats(tally.latest))
   number = found else @tallies.push(fingerprint, Tally { count: 0, latest: now })
   edit tally = @tallies.at(number)
   @visits.push(Visit { tally: u32(number), previous: tally.latest })

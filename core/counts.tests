@@ -1,5 +1,10 @@
 import random
 
+fn Counts.visit(edit self, fingerprint: u64, repeats: fn(Size) -> Bool) {
+  found = @find(fingerprint, repeats)
+  @push(fingerprint, found)
+}
+
 // Here a position is just a number. With few fingerprints, most positions collide with others.
 test "the counts are right as the table grows and shrinks, whatever collides" (seed: u32) {
   var rng = random.new(seed), counts = Counts.new(), game = List<Int>()
@@ -9,7 +14,7 @@ test "the counts are right as the table grows and shrinks, whatever collides" (s
   for step in 0..700 {
     if game.is_empty() or rng.chance(if step < 350 { 0.85 } else { 0.2 }) {
       position = rng.below(positions)
-      counts.push(u64(position % fingerprints * spacing), earlier => game[earlier] == position)
+      counts.visit(u64(position % fingerprints * spacing), earlier => game[earlier] == position)
       game.push(position)
     } else {
       counts.pop()
@@ -27,11 +32,11 @@ test "the counts are right as the table grows and shrinks, whatever collides" (s
 test "a pop restores every tally" (game: List<u8>, last: u8) {
   var counts = Counts.new()
   for position in game {
-    counts.push(position % 4, earlier => game[earlier] == position)
+    counts.visit(position % 4, earlier => game[earlier] == position)
   }
 
   var changed = copy counts
-  changed.push(last % 4, earlier => game[earlier] == last)
+  changed.visit(last % 4, earlier => game[earlier] == last)
   changed.pop()
   expect changed.visits == counts.visits and changed.tallies.size() == counts.tallies.size()
   for number in 0..counts.tallies.size() {

@@ -1,5 +1,5 @@
 // Random games, played on a Board and on the plain version.
-import hextable { Board, Cell, Direction, EmptyCell, Move }
+import hextable { Board, Cell, Direction, EmptyCell, Memo, Move }
 import random { Rng }
 import ./plain { Game, Position }
 
@@ -92,7 +92,7 @@ test "fingerprints are equal just when positions are" (seed: u32) {
 test "an undo or a refused move leaves just what the board showed before" (seed: u32) {
   var views = List<Text>()
   play_any_game(seed, (board, _, _) => {
-    view = "{board.pieces()} {board.turn()} {board.fingerprint()}"
+    view = "{board.pieces()} {board.turn()} {board.fingerprint()} {board.occurrences()}"
     if board.move_count() == views.size { views.push(view) }
     views.truncate(board.move_count() + 1)
     expect views.last() == view
@@ -107,5 +107,29 @@ test "an earlier position is confirmed just when it's the same" (seed: u32) {
     identities.truncate(board.move_count())
     identities.push(now)
     for move_count, earlier in identities { expect board.repeats(move_count) == (earlier == now) }
+  })
+}
+
+test "a position's count is the number of times that it has stood" (seed: u32) {
+  play_any_game(seed, (board, game, _) => { expect board.occurrences() == game.occurrences() })
+}
+
+test "two boards have the same position just when the plain ones do" (seed: u32) {
+  var seen = Map<Text, (Board, Position)>()
+  play_any_game(seed, (board, game, _) => {
+    now = game.now().identity()
+    for _, (other, identity) in seen { expect board.has_same_position(other) == (identity == now) }
+    _ = seen.get_or_insert("{board.pieces()} {board.turn()}", (board, now))
+  })
+}
+
+test "a memo has the last value put for each position, in any branch" (seed: u32) {
+  var memo = Memo<Int>(), seen = List<Position>()
+  play_any_game(seed, (board, game, _) => {
+    now = game.now().identity()
+    latest = seen.find_last_where(position => position == now)
+    expect memo.get(board) == latest
+    expect memo.put(board, seen.size) == (latest is none)
+    seen.push(now)
   })
 }

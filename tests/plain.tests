@@ -33,6 +33,11 @@ pub fn Game.undo(edit self) -> Move? {
   move
 }
 
+pub fn Game.occurrences(self) -> Int {
+  now = @now().identity()
+  @positions.count(position => position.identity() == now)
+}
+
 pub fn Position.stack(self, q: Int, r: Int) -> List<u32> { @stacks.get((q, r)) else [] }
 
 // Returns the position as it would be if its first cell were slid to (0, 0).
