@@ -58,9 +58,14 @@ spec fn is_at_limit(coordinate: i32) -> Bool {
 pub data Directions { bits: u8 } where bits < 64
 
 pub inline fn Directions.such_that(is_member: fn(Direction) -> Bool) -> Directions {
-  var bits: u8 = 0
-  for direction in Direction.all { bits |= u8(Int(is_member(direction)) << Int(direction)) }
-  Directions { bits }
+  // A loop wouldn't be unrolled, and the caller's arithmetic on each direction wouldn't be folded.
+  bits = Int(is_member(:east))
+    + 2 * Int(is_member(:southeast))
+    + 4 * Int(is_member(:southwest))
+    + 8 * Int(is_member(:west))
+    + 16 * Int(is_member(:northwest))
+    + 32 * Int(is_member(:northeast))
+  Directions { bits: u8(bits) }
 }
 
 pub fn Directions.has(self, direction: Direction) -> Bool { ((@bits >> Int(direction)) & 1) == 1 }

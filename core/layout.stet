@@ -39,9 +39,7 @@ pub inline fn Layout.has_slid(self, piece: Piece, offset: Offset) -> Bool {
   piece.cell.shifted(offset) is some(cell) and @tile_at(cell, piece.level) == piece.tile
 }
 
-pub fn Layout.neighbors(self, cell: Cell) -> Directions {
-  Directions.such_that(direction => cell.neighbor(direction) is some(next) and @is_occupied(next))
-}
+pub fn Layout.neighbors(self, cell: Cell) -> Directions { @spots.around(top_of(cell)) }
 
 // Puts a new tile on top of a cell. Its piece is the last in `pieces`.
 pub fn Layout.place(edit self, tile: Tile, cell: Cell) {

@@ -1,7 +1,7 @@
 // A flat hash table from places on the surface to tiles' indexes. It uses linear probing, and a
 // removal closes its gap, so that a game which wanders for ever leaves nothing behind it.
 
-import ./hex { Cell }
+import ./hex { Cell, Direction, Directions }
 
 // A cell, and one level of the stack on it.
 pub data Spot { cell: Cell, level: u32 }
@@ -29,6 +29,29 @@ pub fn SpotTable.new() -> SpotTable {
 
 pub inline fn SpotTable.get(self, spot: Spot) -> Index? {
   Index.of(@slots[find_slot(@slots, spot)].index)
+}
+
+// Returns the directions in which the table has the next cell's spot at the same level.
+pub inline fn SpotTable.around(self, center: Spot) -> Directions {
+  if is_on_block_edge(center.cell) { return @around_slowly(center) }
+
+  center_hash = hash(center)
+  Directions.such_that(direction => {
+    spot = Spot { cell: center.cell.neighbor(direction) else return false, level: center.level }
+    home = @slots[slot_of(@slots, center_hash +% lattice(direction.dq, direction.dr))]
+
+    // Whether a neighbor is there is hard to predict, so this only branches on whether its home
+    // slot holds something else.
+    is_filled = home.index != vacant
+    is_other = (packed(home.spot.cell) != packed(spot.cell)) | (home.spot.level != spot.level)
+    if is_filled & is_other { @get(spot) is not none } else { is_filled }
+  })
+}
+
+fn SpotTable.around_slowly(self, center: Spot) -> Directions {
+  Directions.such_that(direction => {
+    center.cell.neighbor(direction) is some(cell) and @get(Spot { ..center, cell }) is not none
+  })
 }
 
 // Stores an index, and returns the one that it replaced.
@@ -88,17 +111,45 @@ inline fn close_gap(edit slots: [Slot], emptied: Int) {
   slots[gap] = vacant_slot
 }
 
-inline fn home_slot(slots: [Slot], spot: Spot) -> Int {
-  require slots.size > 0
+inline fn home_slot(slots: [Slot], spot: Spot) -> Int { slot_of(slots, hash(spot)) }
 
-  cell = (u64(u32.wrap(spot.cell.r)) << 32) | u64(u32.wrap(spot.cell.q))
-  Int(mix(cell +% u64(spot.level) *% 0xd1b5_4a32_d192_ed03) & u64(slots.size - 1))
+// The hash's best bits are its highest.
+inline fn slot_of(slots: [Slot], hash: u64) -> Int { Int(hash.mul_high(u64(slots.size))) }
+
+// Within a block of the grid, the hash is linear. That spreads a patch of tiles more evenly than
+// chance would, and makes a neighbor's hash one addition. But a linear hash piles up cells that lie
+// at some long strides, so each block and level starts at a scrambled place.
+inline fn hash(spot: Spot) -> u64 {
+  block = Cell { q: block_of(spot.cell.q), r: block_of(spot.cell.r) }
+  scramble(packed(block) +% u64(spot.level) *% 0xd1b5_4a32_d192_ed03)
+    +% lattice(spot.cell.q, spot.cell.r)
 }
 
-// Spreads each bit of a key over the whole result, so that rows, columns and lattices of cells
-// don't gather in runs of slots.
-inline fn mix(key: u64) -> u64 {
+// The factors are 2^64 over the plastic number and its square, which are to a plane what the golden
+// ratio is to a line.
+inline fn lattice(q: Int, r: Int) -> u64 {
+  u64.wrap(q) *% 0xc13f_a9a9_02a6_328f +% u64.wrap(r) *% 0x91e1_0da5_c79e_7b1d
+}
+
+inline fn scramble(key: u64) -> u64 {
   factor = u64(0x9e37_79b9_7f4a_7c15)
-  folded = (key *% factor) ^ key.mul_high(factor)
-  folded.mul_high(factor)
+  ((key *% factor) ^ key.mul_high(factor)) *% factor
 }
+
+// (0, 0) is in the middle of a block, since most games stay near it.
+const block_bits = 8
+const block_width = 1 << block_bits
+
+inline fn block_of(coordinate: i32) -> i32 {
+  i32((Int(coordinate) + block_width / 2) >> block_bits)
+}
+
+inline fn is_on_block_edge(cell: Cell) -> Bool {
+  is_at_block_end(cell.q) or is_at_block_end(cell.r)
+}
+
+inline fn is_at_block_end(coordinate: i32) -> Bool {
+  ((Int(coordinate) + block_width / 2 + 1) & (block_width - 1)) <= 1
+}
+
+inline fn packed(cell: Cell) -> u64 { (u64(u32.wrap(cell.r)) << 32) | u64(u32.wrap(cell.q)) }

@@ -55,6 +55,38 @@ test "regular patterns stay close to their home slots" {
     _ = spots.put(spot_at(n % width * stride, n / width * stride), 0)
   }
 
+  expect total_displacement(spots) < spots.size / 2
+}
+
+// The patch covers the corner of four blocks, and has two levels, so that some entries collide.
+test "around finds just the neighbors, within a block and across its edges" (seed: u32) {
+  var rng = random.new(seed), spots = SpotTable.new()
+  corner = [-1, 1][rng.below(2)] * block_width / 2
+  patch = List.filled_by(128, n => spot_at(corner - 4 + n % 8, corner - 4 + n / 8 % 8, n / 64))
+  present = rng.sample(patch, 64)
+  for spot in present { _ = spots.put(spot, 0) }
+  for center in patch {
+    for direction in Direction.all {
+      spot = Spot { ..center, cell: try center.cell.neighbor(direction) }
+      expect spots.around(center).has(direction) == present.has(spot)
+    }
+  }
+}
+
+// These are the strides that fit in one block, where the hash is linear.
+test "no row of evenly spaced cells piles up" {
+  direction = each(Direction.east, Direction.southeast, Direction.southwest)
+  for stride in 1..=block_width {
+    var spots = SpotTable.new()
+    for n in 0..256 {
+      _ = spots.put(spot_at(n * stride * direction.dq, n * stride * direction.dr), 0)
+    }
+
+    expect total_displacement(spots) < 2 * spots.size
+  }
+}
+
+fn total_displacement(spots: SpotTable) -> Int {
   var total = 0
   for at, slot in spots.slots {
     if slot.index != vacant {
@@ -62,5 +94,5 @@ test "regular patterns stay close to their home slots" {
     }
   }
 
-  expect total < spots.size / 2
+  total
 }

@@ -10,7 +10,7 @@ type Arena { cells: List<Cell>, max_tiles: Int }
 fn any_coordinates(edit rng: Rng) -> List<Int> {
   (low, high) = (Int(i32.min_value()), Int(i32.max_value()))
   if rng.below(6) == 0 { return [low, low + 1, high - 1, high] }
-  first = [-1, -1025, 1022, low, high - 2, rng.between(low, high - 2)][rng.below(6)]
+  first = [-1, 126, -1025, 1022, low, high - 2, rng.between(low, high - 2)][rng.below(7)]
   List.filled_by(rng.between(1, 3), n => first + n)
 }
 
