@@ -1,0 +1,80 @@
+// Plays very long games and very large positions. Each takes seconds, and would take hours if a
+// move visited every tile or a repetition replayed the game.
+import hextable { Board, Cell }
+
+const million = 1_000_000
+
+fn at(q: Int, r: Int) -> Cell { Cell { q: i32(q), r: i32(r) } }
+
+fn check(is_right: Bool, what: Str) {
+  if not is_right { panic("wrong: {what}") }
+}
+
+// Runs a game, and then undoes all of it.
+fn play_and_undo<E>(name: Str, take board: Board, game: fn(edit Board) fails E) fails E {
+  start = Clock.monotonic()
+  first = copy board
+  game(edit board)
+  move_count = board.move_count()
+  while board.undo() is not none {}
+  check(board.pieces() == first.pieces(), "the pieces after undo")
+  check(board.fingerprint() == first.fingerprint(), "the fingerprint after undo")
+  check(board.occurrences() == 1, "the count after undo")
+  Console.print("{name}: {move_count} moves and undos in {Clock.monotonic() - start}")
+}
+
+fn leapfrog(edit board: Board) {
+  for q in 0..2 * million {
+    board.play(:move(at(q, 0), at(q + 2, 0)))
+    check(board.occurrences() == 1 + (q + 1) / 2, "a drifting position's count")
+  }
+}
+
+// Each position comes back only after half a million others.
+fn long_laps(edit board: Board) {
+  lap = million / 2
+  for n in 0..4 * lap {
+    board.play(:move(at(1 + n % lap, 0), at(1 + (n + 1) % lap, 0)))
+    check(board.occurrences() == 1 + (n + 1) / lap, "a distant repetition's count")
+  }
+}
+
+fn wide_field(edit board: Board) {
+  for n in 0..million { board.play(:place(u32(n % 7), at(n % 1000, n / 1000))) }
+  check(board.neighbors(at(500, 500)).count() == 6, "the neighbors in a field")
+  for round in 1..=million / 4 {
+    board.play(:move(at(0, 0), at(500, 500)))
+    board.play(:move(at(500, 500), at(0, 0)))
+    check(board.occurrences() == round + 1, "a field's count")
+  }
+}
+
+// Moving a tower a tile at a time turns it over, so doing that twice slides it.
+fn tall_tower(edit board: Board) {
+  height = million / 2
+  for level in 0..height { board.play(:place(u32(level), at(0, 0))) }
+  for q in 0..2 {
+    for _ in 0..height { board.play(:move(at(q, 0), at(q + 1, 0))) }
+    check(board.occurrences() == q + 1, "a tower's count")
+  }
+
+  check(board.tile_at(at(2, 0), 1234) == 1234, "a tile inside a tower")
+}
+
+// A board that once had many tiles is as quick as one that never did.
+fn last_survivor(edit board: Board) {
+  size = million / 2
+  for q in 0..size { board.play(:place(u32(q), at(q, 0))) }
+  for q in 0..size - 1 { board.play(:remove(at(q, 0))) }
+  for r in 0..size { board.play(:move(at(size - 1, r), at(size - 1, r + 1))) }
+  check(board.occurrences() == size + 1, "a lone tile's count")
+}
+
+fn main() {
+  pair = [(u32(1), at(0, 0)), (u32(2), at(1, 0))]
+  play_and_undo("leapfrog", Board(setup: pair), leapfrog)
+  play_and_undo("long laps", Board(setup: pair), long_laps)
+  play_and_undo("wide field", Board(), wide_field)
+  play_and_undo("tall tower", Board(), tall_tower)
+  play_and_undo("last survivor", Board(players: 1), last_survivor)
+}
