@@ -132,6 +132,11 @@ fn Summary.offset_to(self, other: Summary) -> Offset? {
 // Plays a move, and gives the turn to the next player. If a turn has several moves, pass
 // `keeps_turn: true` with all but the last.
 pub fn Board.play(edit self, move: Move, keeps_turn: Bool = false) fails EmptyCell {
+  claim fails == match move {
+    :move(from, _) | :remove(from) => not (old self).is_occupied(from)
+    :place(_, _) | :pass => false
+  }
+
   claim if fails { identical(self, old self) }
   claim if succeeds and old @turn() < @players {
     @turn() == if keeps_turn { old @turn() } else { (old @turn() + 1) % @players }
@@ -155,6 +160,9 @@ pub fn Board.play(edit self, move: Move, keeps_turn: Bool = false) fails EmptyCe
 
 // Takes back the last move and returns it, or returns none if the game is at its start.
 pub fn Board.undo(edit self) -> Move? {
+  claim (result is none) == (old @move_count() == 0)
+  claim if result is none { identical(self, old self) }
+
   step = try @history.pop()
   @now = step.before
   @journal.rewind(step.version)
