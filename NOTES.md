@@ -12,3 +12,11 @@
 4. Undo restores the tiles, the turn, the fingerprint and every count exactly.
 5. No tile is lost, doubled or changed, and each cell shows what was put there, however far the game has wandered.
 6. A move that's refused changes nothing.
+
+## Other rules
+- The position that a game starts in counts as its first occurrence. The partial setups before it don't.
+- Each move makes a position that's counted, even a pass or one in the middle of a turn.
+- Moving a tile to the cell that it's on is allowed, and has a pass's effect.
+- A move takes only the top tile of a stack. There's no move for a whole stack.
+- The number of players isn't part of a position, so boards with different numbers can have the same one.
+- A game needs at least one player, and has to start on the turn of one of them. `repeats(n)` needs a game of at least n moves. Breaking either is the caller's bug, and panics.

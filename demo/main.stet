@@ -55,6 +55,8 @@ fn search(edit board: Board, depth: Size, edit depths: Memo<Int>, edit totals: T
   if depth == 0 { return }
   for move in legal_moves(board) {
     board.play(move)
+
+    // allow(deep-input): main asks for only a few moves.
     search(edit board, depth - 1, edit depths, edit totals)
     _ = board.undo()
   }
