@@ -111,3 +111,11 @@ test "a memo keeps positions apart though their fingerprints really collide" {
   if edit names.get(first) is some(name) { name.add("!") }
   expect names.get(first) == "first!" and names.get(second) == "second" and names.size() == 2
 }
+
+test "a search that undoes its moves leaves nothing in the journal" {
+  var board = Board(setup: row_of([ant, beetle, ant]))
+  board.play(:move(at(2, 0), at(1, 0)))
+  board.play(:remove(at(0, 0)))
+  while board.undo() is not none {}
+  expect board.journal.version() == 0
+}

@@ -96,3 +96,11 @@ fn total_displacement(spots: SpotTable) -> Int {
 
   total
 }
+
+test "around isn't fooled by another level of the same cell in a neighbor's slot" {
+  var spots = SpotTable.new(), level = 1
+  home = home_slot(spots.slots, spot_at(1, 0))
+  while home_slot(spots.slots, spot_at(1, 0, level)) != home { level += 1 }
+  _ = spots.put(spot_at(1, 0, level), 0)
+  expect spots.around(spot_at(0, 0)).count() == 0
+}
