@@ -125,8 +125,8 @@ fn Board.is_position(self, summary: Summary, pieces: [Piece]) -> Bool {
 
 // Returns how far one position would have to slide to be the other, or none if it can't be.
 fn Summary.offset_to(self, other: Summary) -> Offset? {
-  if @turn != other.turn or @polynomial.size != other.polynomial.size { return none }
-  @polynomial.origin().offset_to(other.polynomial.origin())
+  if @turn != other.turn or @polynomial.center.size != other.polynomial.center.size { return none }
+  @polynomial.center.origin.offset_to(other.polynomial.center.origin)
 }
 
 // Plays a move, and gives the turn to the next player. If a turn has several moves, pass
@@ -198,8 +198,7 @@ fn Board.place(edit self, tile: Tile, cell: Cell) -> Change {
 
 fn Board.move(edit self, from: Cell, to: Cell) -> Change {
   (index, piece) = @layout.move(from, to) else fail EmptyCell { cell: from }
-  @now.polynomial.exclude(piece)
-  @now.polynomial.include(@layout.pieces[index])
+  @now.polynomial.move(piece, @layout.pieces[index])
   @journal.record(index, piece)
   :moved(from, to)
 }

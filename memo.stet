@@ -32,6 +32,6 @@ pub fn Memo.put(edit self, board: Board, take value: T) -> Bool {
 
 fn Memo.find(self, board: Board) -> Size? {
   @entries.find(board.fingerprint(), entry => {
-    board.is_position(entry.summary, @pieces[entry.start..][..entry.summary.polynomial.size])
+    board.is_position(entry.summary, @pieces[entry.start..][..entry.summary.polynomial.center.size])
   })
 }

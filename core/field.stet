@@ -31,10 +31,10 @@ inline fn reduce(n: u64) -> Residue {
   if n >= prime { n - prime } else { n }
 }
 
-// A coordinate, or the negative of one.
-pub type Exponent = Int where -(1 << 31) <= it <= 1 << 31
+// The difference of two coordinates.
+pub type Exponent = Int where -(1 << 32) < it < 1 << 32
 
-const digit_bits = 11
+const digit_bits = 12
 const radix = 1 << digit_bits
 
 // A base's powers, for each of an exponent's three digits. A digit runs from -radix / 2 up to

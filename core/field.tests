@@ -24,6 +24,6 @@ test "a product agrees with wide arithmetic" (a: Residue, b: Residue) {
 test "the tables give any power" (exponent: Exponent) { expect_power(exponent) }
 
 test "the tables give the powers on both sides of a carry, and at the limits" {
-  size = each(0, 1023, 1024, 1025, 2048, 2_096_127, 2_096_128, 2_098_176, 2_098_177, 1 << 31)
+  size = each(0, 2047, 2048, 2049, 4096, 8_386_559, 8_386_560, 8_390_656, 8_390_657, (1 << 32) - 1)
   expect_power(Exponent(each(1, -1) * size))
 }

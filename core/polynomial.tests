@@ -1,5 +1,3 @@
-import ./hex { Offset }
-
 fn polynomial_of(pieces: [Piece]) -> Polynomial {
   var polynomial = Polynomial.new()
   for piece in pieces { polynomial.include(piece) }
@@ -22,7 +20,7 @@ test "sliding changes nothing" (shape: List<(u8, u16, u16, u8)>, dq: Slide, dr: 
 }
 
 test "sliding across an axis, or from one table of powers to the next, changes nothing" {
-  q = each(-1, 1024, -1025, 2_096_128) + each(-2..2)
+  q = each(-1, 2048, -2049, 8_386_560) + each(-2..2)
   r = each(-2..2)
   slid = polynomial_of([piece_at(1, q, r), piece_at(2, q + 1, r), piece_at(1, q, r + 1)])
   home = polynomial_of([piece_at(1, 0, 0), piece_at(2, 1, 0), piece_at(1, 0, 1)])
@@ -37,6 +35,42 @@ test "excluding a piece is as if it had never been included" (
   var polynomial = polynomial_of(before + [piece] + after)
   polynomial.exclude(piece)
   expect polynomial == polynomial_of(before + after)
+}
+
+// The hash as it's defined, from all of the pieces at once.
+fn plain_fingerprint(pieces: [Piece], turn: Player) -> u64 {
+  var sum: i128 = Int(turn) * 0x175d_dcb7
+  for piece in pieces {
+    q = piece.cell.q - pieces.sum(each => Int(each.cell.q)).floor_div(pieces.size)
+    r = piece.cell.r - pieces.sum(each => Int(each.cell.r)).floor_div(pieces.size)
+    product = i128(powers_of_x.at(q)) * i128(powers_of_y.at(r)) % i128(field.prime)
+    sum = (sum + i128(key(piece.tile, piece.level)) * product) % i128(field.prime)
+  }
+
+  u64(sum)
+}
+
+test "the hash of any pieces is the one that's defined" (pieces: List<Piece>, turn: Player) {
+  expect polynomial_of(pieces).fingerprint(turn) == plain_fingerprint(pieces, turn)
+}
+
+test "a move of any length keeps the hash that's defined" (
+  others: List<Piece>,
+  a: Piece,
+  b: Piece,
+) {
+  var polynomial = polynomial_of(others + [a])
+  polynomial.move(a, b)
+  expect polynomial.fingerprint(0) == plain_fingerprint(others + [b], 0)
+}
+
+test "a move to either side of the table of near powers keeps the hash that's defined" {
+  others = List.filled(40, piece_at(1, 0, 0))
+  (from, to) =
+    (piece_at(2, 0, 1), piece_at(2, each(-33, -32, 0, 31, 32), each(-33, -32, 31, 32), 1))
+  var polynomial = polynomial_of(others + [from])
+  polynomial.move(from, to)
+  expect polynomial.fingerprint(1) == plain_fingerprint(others + [to], 1)
 }
 
 test "small positions share a fingerprint only if one is the other slid" {

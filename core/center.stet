@@ -1,0 +1,69 @@
+// The mean cell of a position's pieces, rounded down, which is the origin that its hash is measured
+// from. Unlike a corner of their bounding box, it needs no search when the outermost piece leaves.
+
+import ./hex { Cell, Offset }
+
+// The pieces' q coordinates add up to `size * origin.q + q_excess`, and likewise for r. Most moves
+// only change the excesses, and so don't divide.
+pub type Center {
+  pub readonly origin: Cell = Cell { q: 0, r: 0 },
+  q_excess: u32 = 0,
+  r_excess: u32 = 0,
+  pub readonly size: u32 = 0,
+}
+  // So the origin is the mean, rounded down.
+  claim @size == 0 or (@q_excess < @size and @r_excess < @size)
+
+spec fn Center.q_total(self) -> Int { @size * @origin.q + @q_excess }
+
+spec fn Center.r_total(self) -> Int { @size * @origin.r + @r_excess }
+
+// Sliding every piece the same distance slides the origin by just that distance.
+pub proof fn origin_slides_with_the_pieces(before: Center, after: Center, dq: Int, dr: Int) {
+  require before.size > 0, after.size == before.size
+  require after.q_total() == before.q_total() + dq * before.size
+  require after.r_total() == before.r_total() + dr * before.size
+  claim after.origin.q == before.origin.q + dq and after.origin.r == before.origin.r + dr
+}
+
+pub fn Center.new() -> Center { Center {} }
+
+pub inline fn Center.include(edit self, cell: Cell) {
+  offset = @origin.offset_to(cell)
+  @settle(offset.dq + @q_excess, offset.dr + @r_excess, @size + 1)
+}
+
+// The cell has to be one that was included.
+pub inline fn Center.exclude(edit self, cell: Cell) {
+  offset = cell.offset_to(@origin)
+  @settle(offset.dq + @q_excess, offset.dr + @r_excess, @size - 1)
+}
+
+// Follows one piece's move. Returns false if the origin is sure to be where it was.
+pub inline fn Center.follow(edit self, offset: Offset) -> Bool {
+  (q_excess, r_excess) = (offset.dq + @q_excess, offset.dr + @r_excess)
+  if u64.wrap(q_excess) < @size and u64.wrap(r_excess) < @size {
+    (@q_excess, @r_excess) = (u32(q_excess), u32(r_excess))
+    return false
+  }
+
+  @settle(q_excess, r_excess, @size)
+  true
+}
+
+// Moves the origin until each excess is at least 0, and less than the size.
+inline fn Center.settle(edit self, q_excess: Int, r_excess: Int, size: u32) {
+  if size == 0 {
+    self = Center {}
+    return
+  }
+
+  // Rounding toward zero would make the origin depend on which way the pieces came.
+  (dq, dr) = (q_excess.floor_div(size), r_excess.floor_div(size))
+  self = Center {
+    origin: Cell { q: i32(dq + @origin.q), r: i32(dr + @origin.r) },
+    q_excess: u32(q_excess - dq * size),
+    r_excess: u32(r_excess - dr * size),
+    size,
+  }
+}
