@@ -11,6 +11,7 @@ import ./core/fingerprints { FingerprintTable }
 import ./core/hex
 import ./core/journal { Journal, Version }
 import ./core/layout { Layout }
+import ./core/piece
 import ./core/polynomial { Polynomial }
 import ./core/spots { Index }
 
@@ -19,8 +20,8 @@ pub type Direction = hex.Direction
 pub type Directions = hex.Directions
 pub type Offset = hex.Offset
 pub type Difference = hex.Difference
-pub type Tile = layout.Tile
-pub type Piece = layout.Piece
+pub type Tile = piece.Tile
+pub type Piece = piece.Piece
 pub type Player = polynomial.Player
 
 pub type Move =
@@ -57,17 +58,17 @@ type Change = placed(Cell) | moved(Cell, Cell) | removed(Index, Piece) | passed
 pub fn Board.new(players: u32 = 2, setup: [(Tile, Cell)] = [], turn: Player = 0) -> Board {
   require turn < players
 
-  now = Summary { polynomial: Polynomial.new(), turn }
+  layout = Layout.new(setup)
+  now = Summary { polynomial: Polynomial.of(layout.pieces), turn }
   var board = Board {
     players,
-    layout: Layout.new(),
+    layout,
     now,
     history: [],
     journal: Journal.new(),
     counts: Counts.new(),
   }
 
-  for (tile, cell) in setup { _ = board.place(tile, cell) }
   board.count_position()
   board
 }
@@ -77,19 +78,19 @@ pub fn Board.turn(self) -> Player { @now.turn }
 // The number of moves that have been played and not undone.
 pub fn Board.move_count(self) -> Size { @history.size }
 
-pub fn Board.is_occupied(self, cell: Cell) -> Bool { @layout.is_occupied(cell) }
+pub inline fn Board.is_occupied(self, cell: Cell) -> Bool { @layout.height(cell) > 0 }
 
-pub fn Board.height(self, cell: Cell) -> Int { (@layout.top(cell) else return 0).level + 1 }
+pub inline fn Board.height(self, cell: Cell) -> Int { @layout.height(cell) }
 
-pub fn Board.top(self, cell: Cell) -> Tile? { @layout.top(cell)?.tile }
+pub inline fn Board.top(self, cell: Cell) -> Tile? { @layout.top(cell) }
 
 // Level 0 is the bottom of the stack.
-pub fn Board.tile_at(self, cell: Cell, level: Int) -> Tile? {
+pub inline fn Board.tile_at(self, cell: Cell, level: Int) -> Tile? {
   @layout.tile_at(cell, try u32.of(level))
 }
 
 // Returns the directions in which a cell, which may be empty itself, has an occupied neighbor.
-pub fn Board.neighbors(self, cell: Cell) -> Directions { @layout.neighbors(cell) }
+pub inline fn Board.neighbors(self, cell: Cell) -> Directions { @layout.neighbors(cell) }
 
 // Lists every tile, covered or not. A piece keeps its place in the list until one is removed, and
 // undo restores the order, so a search can loop over the indexes while it plays and undoes moves.

@@ -3,7 +3,8 @@
 // a comparison doesn't have to replay the moves in between.
 
 import ./hex { Offset }
-import ./layout { Layout, Piece }
+import ./layout { Layout }
+import ./piece { Piece }
 import ./spots { Index }
 
 // A moment in the game, as the number of entries that the journal had then.

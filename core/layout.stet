@@ -1,37 +1,64 @@
 // The stacks of tiles as they stand now. Every operation takes constant time, on average, however
 // tall a stack is.
+//
+// While the position fits in a window, that's where its pieces are found. Otherwise the window is
+// closed, and they're found in a hash table, which takes any position.
 
+import hint
 import ./hex { Cell, Directions, Offset }
+import ./piece { Piece, Tile }
 import ./spots { Index, Spot, SpotTable }
+import ./window { Window }
 
-// A kind of tile, numbered as the game likes. Tiles with the same number are interchangeable, so
-// the number has to say whose tile it is, if that matters.
-pub type Tile = u32
+// `spots` is empty while the window is open. Otherwise it has each piece's index, once. A covered
+// piece is listed under its level, and the top of a stack under `top_level`, so that one lookup
+// finds it whatever the stack's height.
+pub type Layout {
+  pub readonly pieces: List<Piece>,
+  window: Window,
+  spots: SpotTable,
 
-// A tile and where it is. Level 0 is the bottom of a stack.
-pub data Piece { tile: Tile, cell: Cell, level: u32 }
-
-// `spots` has each piece's index, once. A covered piece is listed under its level, and the top of a
-// stack under `top_level`, so that one lookup finds it whatever the stack's height.
-pub type Layout { pub readonly pieces: List<Piece>, spots: SpotTable }
+  // How many more tiles are put down before a closed window is tried again. The wait pays for the
+  // move from one table to the other, so a tile that keeps leaving the window costs little.
+  wait: Int,
+}
 
 const top_level = u32.max_value()
 
 fn top_of(cell: Cell) -> Spot { Spot { cell, level: top_level } }
 
-fn Piece.spot_when_covered(self) -> Spot { Spot { cell: @cell, level: @level } }
+fn spot_when_covered(piece: Piece) -> Spot { Spot { cell: piece.cell, level: piece.level } }
 
-pub fn Layout.new() -> Layout { Layout { pieces: [], spots: SpotTable.new() } }
+// The tiles are stacked in their order.
+pub fn Layout.new(setup: [(Tile, Cell)] = []) -> Layout {
+  var layout = Layout { pieces: [], window: Window.new(), spots: SpotTable.unused(), wait: 0 }
+  for (tile, cell) in setup { layout.place(tile, cell) }
+  if not layout.window.is_open() { layout.try_window() }
+  layout
+}
 
-pub inline fn Layout.is_occupied(self, cell: Cell) -> Bool { @spots.get(top_of(cell)) is not none }
+pub inline fn Layout.height(self, cell: Cell) -> Int {
+  if @window.slot_of(cell) is some(slot) { return @window.height(slot) }
+  hint.cold_path()
+  @height_outside(cell)
+}
 
-pub inline fn Layout.top(self, cell: Cell) -> Piece? { @pieces[try @spots.get(top_of(cell))] }
+pub inline fn Layout.top(self, cell: Cell) -> Tile? {
+  if @window.slot_of(cell) is some(slot) { return @window.top(slot) }
+  hint.cold_path()
+  @top_outside(cell)
+}
 
-pub fn Layout.tile_at(self, cell: Cell, level: u32) -> Tile? {
-  top = try @top(cell)
-  if level > top.level { return none }
-  if level == top.level { return top.tile }
-  @pieces[@spots.get(Spot { cell, level }) else panic("a stack has no gaps")].tile
+pub inline fn Layout.tile_at(self, cell: Cell, level: u32) -> Tile? {
+  if @window.slot_of(cell) is some(slot) { return @window.tile_at(slot, level) }
+  hint.cold_path()
+  @tile_outside(cell, level)
+}
+
+pub inline fn Layout.neighbors(self, cell: Cell) -> Directions {
+  if @window.slot_of(cell) is some(slot) { return @window.neighbors(slot) }
+  hint.cold_path()
+  @neighbors_outside(cell)
 }
 
 // Returns whether the same tile is at the piece's level, in the cell that's offset from its own.
@@ -39,18 +66,17 @@ pub inline fn Layout.has_slid(self, piece: Piece, offset: Offset) -> Bool {
   piece.cell.shifted(offset) is some(cell) and @tile_at(cell, piece.level) == piece.tile
 }
 
-pub fn Layout.neighbors(self, cell: Cell) -> Directions { @spots.around(top_of(cell)) }
-
 // Puts a new tile on top of a cell. Its piece is the last in `pieces`.
 pub fn Layout.place(edit self, tile: Tile, cell: Cell) {
   index = Index(@pieces.size)
+  @make_room_for(tile)
   @pieces.push(Piece { tile, cell, level: 0 })
   @drop(index, cell)
 }
 
 // Moves the top tile of one cell to the top of another. Returns its index, which doesn't change,
 // and the piece as it was, or none if there's no tile to move.
-pub fn Layout.move(edit self, from: Cell, to: Cell) -> (Index, Piece)? {
+pub inline fn Layout.move(edit self, from: Cell, to: Cell) -> (Index, Piece)? {
   index = try @lift(from)
   before = @pieces[index]
   @drop(index, to)
@@ -69,6 +95,7 @@ pub fn Layout.remove(edit self, cell: Cell) -> (Index, Piece)? {
 // Reverses a `remove`, including what it did to the order of the pieces.
 pub fn Layout.put_back(edit self, index: Index, piece: Piece) {
   last = Index(@pieces.size)
+  @make_room_for(piece.tile)
   @pieces.push(piece)
   if index != last {
     @renumber(index, last)
@@ -78,8 +105,62 @@ pub fn Layout.put_back(edit self, index: Index, piece: Piece) {
   @drop(index, piece.cell)
 }
 
-// Takes a cell's top piece out of `spots`, and uncovers the one below it.
+// Takes a cell's top piece out of the tables, and uncovers the one below it.
 inline fn Layout.lift(edit self, cell: Cell) -> Index? {
+  if @window.slot_of(cell) is some(slot) { return Index(try @window.lift(slot)) }
+  hint.cold_path()
+  @lift_outside(cell)
+}
+
+// Puts a piece that isn't in the tables on top of a cell.
+inline fn Layout.drop(edit self, index: Index, cell: Cell) {
+  if @window.room_at(cell) is some(slot) {
+    tile = @pieces[index].tile
+    @pieces[index] = Piece { tile, cell, level: @window.drop(window.Index(index), tile, slot) }
+  } else {
+    hint.cold_path()
+    @drop_outside(index, cell)
+  }
+}
+
+// Lists a piece under the index that it's about to have.
+fn Layout.renumber(edit self, index: Index, new_index: Index) {
+  piece = @pieces[index]
+  if @window.slot_of(piece.cell) is some(slot) {
+    return @window.renumber(slot, window.Index(index), window.Index(new_index))
+  }
+
+  is_on_top = @spots.get(top_of(piece.cell)) == index
+  _ = @spots.put(if is_on_top { top_of(piece.cell) } else { spot_when_covered(piece) }, new_index)
+}
+
+// The rest is for cells outside the window. These aren't inlined, to keep a caller's loops small.
+
+fn Layout.height_outside(self, cell: Cell) -> Int {
+  hint.no_inline()
+  @pieces[@spots.get(top_of(cell)) else return 0].level + 1
+}
+
+fn Layout.top_outside(self, cell: Cell) -> Tile? {
+  hint.no_inline()
+  @pieces[try @spots.get(top_of(cell))].tile
+}
+
+fn Layout.tile_outside(self, cell: Cell, level: u32) -> Tile? {
+  hint.no_inline()
+  top = @pieces[try @spots.get(top_of(cell))]
+  if level > top.level { return none }
+  if level == top.level { return top.tile }
+  @pieces[@spots.get(Spot { cell, level }) else panic("a stack has no gaps")].tile
+}
+
+fn Layout.neighbors_outside(self, cell: Cell) -> Directions {
+  hint.no_inline()
+  @spots.around(top_of(cell))
+}
+
+fn Layout.lift_outside(edit self, cell: Cell) -> Index? {
+  hint.no_inline()
   index = try @spots.remove(top_of(cell))
   level = @pieces[index].level
   if level > 0 {
@@ -90,20 +171,40 @@ inline fn Layout.lift(edit self, cell: Cell) -> Index? {
   index
 }
 
-// Puts a piece that isn't in `spots` on top of a cell.
-inline fn Layout.drop(edit self, index: Index, cell: Cell) {
+fn Layout.drop_outside(edit self, index: Index, cell: Cell) {
+  hint.no_inline()
+  if @window.is_open() { @leave_window(lifted: index) }
   var level: u32 = 0
   if @spots.put(top_of(cell), index) is some(below) {
-    _ = @spots.put(@pieces[below].spot_when_covered(), below)
+    _ = @spots.put(spot_when_covered(@pieces[below]), below)
     level = @pieces[below].level + 1
   }
 
   @pieces[index] = Piece { tile: @pieces[index].tile, cell, level }
+  @wait -= 1
+  if @wait <= 0 { @try_window() }
 }
 
-// Lists a piece under the index that it's about to have.
-fn Layout.renumber(edit self, index: Index, new_index: Index) {
-  piece = @pieces[index]
-  is_on_top = @spots.get(top_of(piece.cell)) == index
-  _ = @spots.put(if is_on_top { top_of(piece.cell) } else { piece.spot_when_covered() }, new_index)
+inline fn Layout.make_room_for(edit self, tile: Tile) {
+  if @window.is_open() and not window.can_hold(@pieces.size, tile) { @leave_window(lifted: none) }
 }
+
+// Lists every piece in `spots` instead, apart from one that's in the middle of a move.
+fn Layout.leave_window(edit self, lifted: Index?) {
+  @spots = SpotTable.new()
+  for index, piece in @pieces {
+    if Index(index) == lifted { continue }
+    is_on_top = piece.level + 1 == @height(piece.cell)
+    spot = if is_on_top { top_of(piece.cell) } else { spot_when_covered(piece) }
+    _ = @spots.put(spot, Index(index))
+  }
+
+  @window.close(@pieces)
+  @start_waiting()
+}
+
+fn Layout.try_window(edit self) {
+  if @window.open(@pieces) { @spots = SpotTable.unused() } else { @start_waiting() }
+}
+
+fn Layout.start_waiting(edit self) { @wait = 32 + min(@pieces.size, window.max_pieces) }

@@ -8,7 +8,7 @@ import hint
 import ./center { Center }
 import ./field { Powers, Residue, add, multiply, subtract }
 import ./hex { Cell, Offset }
-import ./layout { Piece, Tile }
+import ./piece { Piece, Tile }
 
 // x and y are primitive roots, chosen at random, so neither's powers repeat within the grid.
 const powers_of_x = Powers.new(0x1910_4704_fff8_0591)
@@ -22,7 +22,15 @@ pub type Player = u32
 
 pub type Polynomial { sum: Residue = 0, pub readonly center: Center = Center.new() }
 
-pub fn Polynomial.new() -> Polynomial { Polynomial {} }
+pub fn Polynomial.of(pieces: [Piece]) -> Polynomial {
+  var polynomial = Polynomial {}
+  for piece in pieces { polynomial.center.include(piece.cell) }
+  for piece in pieces {
+    polynomial.sum = add(polynomial.sum, term(piece, polynomial.center.origin))
+  }
+
+  polynomial
+}
 
 pub fn Polynomial.include(edit self, piece: Piece) {
   origin = @center.origin

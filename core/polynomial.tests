@@ -1,5 +1,5 @@
 fn polynomial_of(pieces: [Piece]) -> Polynomial {
-  var polynomial = Polynomial.new()
+  var polynomial = Polynomial.of([])
   for piece in pieces { polynomial.include(piece) }
   polynomial
 }
@@ -52,6 +52,7 @@ fn plain_fingerprint(pieces: [Piece], turn: Player) -> u64 {
 
 test "the hash of any pieces is the one that's defined" (pieces: List<Piece>, turn: Player) {
   expect polynomial_of(pieces).fingerprint(turn) == plain_fingerprint(pieces, turn)
+  expect Polynomial.of(pieces) == polynomial_of(pieces)
 }
 
 test "a move of any length keeps the hash that's defined" (

@@ -27,6 +27,9 @@ pub fn SpotTable.new() -> SpotTable {
   SpotTable { slots: List.filled(initial_slots, vacant_slot), size: 0 }
 }
 
+// Returns an empty table that takes almost no room, for when it may never be needed.
+pub fn SpotTable.unused() -> SpotTable { SpotTable { slots: [vacant_slot], size: 0 } }
+
 pub inline fn SpotTable.get(self, spot: Spot) -> Index? {
   Index.of(@slots[find_slot(@slots, spot)].index)
 }

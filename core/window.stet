@@ -1,0 +1,162 @@
+// A flat table with a slot for each cell of a 64 by 64 patch, for a position that's small enough to
+// lie within one. A cell's slot is just its distance from the corner, so cells never collide, and
+// each slot also knows which of its neighbors are occupied. Any question takes one or two loads.
+
+import ./hex { Cell, Directions }
+import ./piece { Piece, Tile }
+
+const width = 64
+pub const max_pieces = 64
+const max_height = 15
+const tile_limit = 1024
+
+pub type Slot = Int where 0 <= it < width * width
+pub type Index = Int where 0 <= it < max_pieces
+
+// A slot that isn't on the border, and so has all of its neighbors. Only these hold tiles.
+pub type InnerSlot = Int where width < it < width * (width - 1) - 1
+
+// From its lowest bit: the stack's height (4 bits), the top piece's index (6) and the occupied
+// neighbors (6). The first two are the slot's *stack*, which is 0 if it's empty.
+type Entry = u16
+
+const stack_mask: Entry = (1 << 10) - 1
+
+inline fn height_in(entry: Entry) -> u32 { entry & 15 }
+
+inline fn top_in(entry: Entry) -> Index { (entry >> 4) & 63 }
+
+// The corner of a closed window, which is so far off the grid that no cell is inside.
+const nowhere = 1 << 40
+
+type Coordinate = Int where -nowhere <= it <= nowhere
+
+pub type Window {
+  corner_q: Coordinate = -width / 2,
+  corner_r: Coordinate = -width / 2,
+  entries: Box<[Entry; width * width]> = Box.of([0; width * width]),
+
+  // These two are by the pieces' indexes. `covered` has the stack that each piece lies on.
+  tiles: [u16; max_pieces] = [0; max_pieces],
+  covered: [Entry; max_pieces] = [0; max_pieces],
+}
+
+// Returns an empty window that's open around (0, 0).
+pub fn Window.new() -> Window { Window {} }
+
+pub inline fn Window.is_open(self) -> Bool { @corner_q != nowhere }
+
+pub inline fn can_hold(index: Int, tile: Tile) -> Bool { index < max_pieces and tile < tile_limit }
+
+// Opens a closed window around the pieces, and returns true, if they all fit in it.
+pub fn Window.open(edit self, pieces: [Piece]) -> Bool {
+  if pieces.size > max_pieces { return false }
+  first = pieces.first()?.cell else Cell { q: 0, r: 0 }
+  var low = first, high = first, tallest: u32 = 0
+  for index, piece in pieces {
+    if not can_hold(index, piece.tile) or piece.level >= max_height { return false }
+    low = Cell { q: min(low.q, piece.cell.q), r: min(low.r, piece.cell.r) }
+    high = Cell { q: max(high.q, piece.cell.q), r: max(high.r, piece.cell.r) }
+    tallest = max(tallest, piece.level)
+  }
+
+  span = low.offset_to(high)
+  if max(span.dq, span.dr) >= width - 2 { return false }
+  @corner_q = low.q - (width - 1 - span.dq) / 2
+  @corner_r = low.r - (width - 1 - span.dr) / 2
+  for level in 0..=tallest {
+    for index, piece in pieces {
+      if piece.level != level { continue }
+      _ = @drop(Index(index), piece.tile, @room_at(piece.cell) else panic("the pieces fit"))
+    }
+  }
+
+  true
+}
+
+// Empties the window, which has no pieces but these, and then has no cell inside it.
+pub fn Window.close(edit self, pieces: [Piece]) {
+  for piece in pieces {
+    if @slot_of(piece.cell) is some(slot) { _ = @lift(slot) }
+  }
+
+  (@corner_q, @corner_r) = (nowhere, nowhere)
+}
+
+// Returns none for a cell that's outside.
+pub inline fn Window.slot_of(self, cell: Cell) -> Slot? {
+  (column, row) = (u64.wrap(cell.q - @corner_q), u64.wrap(cell.r - @corner_r))
+  if (column | row) < width { Slot(row * width + column) } else { none }
+}
+
+// Returns a cell's slot if that can take another tile.
+pub inline fn Window.room_at(self, cell: Cell) -> InnerSlot? {
+  (column, row) = (cell.q - @corner_q, cell.r - @corner_r)
+  if not (0 < column < width - 1 and 0 < row < width - 1) { return none }
+  slot = InnerSlot(row * width + column)
+  if @height(slot) < max_height { slot } else { none }
+}
+
+pub inline fn Window.height(self, slot: Slot) -> u32 { height_in(@entries.value[slot]) }
+
+pub inline fn Window.neighbors(self, slot: Slot) -> Directions {
+  Directions { bits: u8(@entries.value[slot] >> 10) }
+}
+
+pub inline fn Window.top(self, slot: Slot) -> Tile? {
+  entry = @entries.value[slot]
+  if height_in(entry) > 0 { @tiles[top_in(entry)] } else { none }
+}
+
+pub inline fn Window.tile_at(self, slot: Slot, level: u32) -> Tile? {
+  var stack = @entries.value[slot]
+  if level >= height_in(stack) { return none }
+  while height_in(stack) > level + 1 { stack = @covered[top_in(stack)] }
+  @tiles[top_in(stack)]
+}
+
+// Puts a piece on top of a stack, and returns its level.
+pub inline fn Window.drop(edit self, index: Index, tile: Tile, slot: InnerSlot) -> u32 {
+  entry = @entries.value[slot]
+  level = height_in(entry)
+  @tiles[index] = u16(tile)
+  @covered[index] = entry & stack_mask
+  @entries.value[slot] = (entry & ~stack_mask) | Entry(index << 4) | Entry(level + 1)
+  if level == 0 { @tell_neighbors(slot) }
+  level
+}
+
+// Takes the top piece off a stack, and returns its index.
+pub inline fn Window.lift(edit self, slot: Slot) -> Index? {
+  entry = @entries.value[slot]
+  if height_in(entry) == 0 { return none }
+  index = top_in(entry)
+  @entries.value[slot] = (entry & ~stack_mask) | @covered[index]
+  if height_in(entry) == 1 { @tell_neighbors(InnerSlot(slot)) }
+  index
+}
+
+// Gives a piece in this slot an index that isn't in use.
+pub fn Window.renumber(edit self, slot: Slot, index: Index, new_index: Index) {
+  @tiles[new_index] = @tiles[index]
+  @covered[new_index] = @covered[index]
+  difference = Entry((index ^ new_index) << 4)
+  var above = top_in(@entries.value[slot])
+  if above == index {
+    @entries.value[slot] ^= difference
+  } else {
+    while top_in(@covered[above]) != index { above = top_in(@covered[above]) }
+    @covered[above] ^= difference
+  }
+}
+
+// A cell has become occupied or empty, so each neighbor flips its bit for the way back to it.
+inline fn Window.tell_neighbors(edit self, slot: InnerSlot) {
+  edit entries = @entries.value
+  entries[slot - 1] ^= 1 << 10
+  entries[slot - width] ^= 2 << 10
+  entries[slot + 1 - width] ^= 4 << 10
+  entries[slot + 1] ^= 8 << 10
+  entries[slot + width] ^= 16 << 10
+  entries[slot - 1 + width] ^= 32 << 10
+}
