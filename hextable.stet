@@ -6,14 +6,15 @@ pub module
 
 part memo
 
+import ./core/center { Center }
 import ./core/counts { Counts }
+import ./core/field { Residue }
 import ./core/fingerprints { FingerprintTable }
 import ./core/hex
-import ./core/journal { Journal, Version }
+import ./core/history { History }
 import ./core/layout { Layout }
 import ./core/piece
 import ./core/polynomial { Polynomial }
-import ./core/spots { Index }
 
 pub type Cell = hex.Cell
 pub type Direction = hex.Direction
@@ -41,31 +42,28 @@ EmptyCell is Shown {
 pub type Board {
   pub readonly players: u32,
   layout: Layout,
-  now: Summary,
-  history: List<Step>,
-  journal: Journal,
+  polynomial: Polynomial,
+  player: Player,
+  history: History,
+  past: List<Summary>,
   counts: Counts,
 }
 
-// The part of a position that's small enough to keep for each move.
-type Summary { polynomial: Polynomial, turn: Player }
-
-// What undo needs to know about a move.
-type Step { before: Summary, version: Version, change: Change }
-type Change = placed(Cell) | moved(Cell, Cell) | removed(Index, Piece) | passed
+// The part of a position that's kept for each move.
+type Summary { sum: Residue, turn: Player }
 
 // Starts a game. The tiles of `setup` are stacked in their order, and can't be undone.
 pub fn Board.new(players: u32 = 2, setup: [(Tile, Cell)] = [], turn: Player = 0) -> Board {
   require turn < players
 
   layout = Layout.new(setup)
-  now = Summary { polynomial: Polynomial.of(layout.pieces), turn }
   var board = Board {
     players,
+    polynomial: Polynomial.of(layout.pieces),
+    player: turn,
+    history: History.new(layout.pieces.size),
     layout,
-    now,
-    history: [],
-    journal: Journal.new(),
+    past: [],
     counts: Counts.new(),
   }
 
@@ -73,10 +71,10 @@ pub fn Board.new(players: u32 = 2, setup: [(Tile, Cell)] = [], turn: Player = 0)
   board
 }
 
-pub fn Board.turn(self) -> Player { @now.turn }
+pub fn Board.turn(self) -> Player { @player }
 
 // The number of moves that have been played and not undone.
-pub fn Board.move_count(self) -> Size { @history.size }
+pub fn Board.move_count(self) -> Size { @history.size() }
 
 pub inline fn Board.is_occupied(self, cell: Cell) -> Bool { @layout.height(cell) > 0 }
 
@@ -98,62 +96,68 @@ pub fn Board.pieces(self) -> [Piece] { @layout.pieces }
 
 // Returns a hash of the stacks and the turn, which is the same wherever the arrangement lies.
 // Different positions can share a fingerprint, though very seldom.
-pub fn Board.fingerprint(self) -> u64 { @now.polynomial.fingerprint(@now.turn) }
+pub fn Board.fingerprint(self) -> u64 { @polynomial.fingerprint(@player) }
 
 // Returns how often the position has stood in this game, wherever it lay, including this time. So
 // it's 1 for a new position, and more for a repetition. Each was confirmed against the tiles.
 pub fn Board.occurrences(self) -> Int { @counts.newest() }
 
-// Returns whether the position is the one that stood after that many moves, wherever it lay. This
-// compares the tiles themselves, and doesn't use the fingerprint.
+// Returns whether the position is the one that stood after that many moves, wherever it lay. A
+// match is confirmed against the tiles.
 pub fn Board.repeats(self, move_count: Size) -> Bool {
   require move_count <= @move_count()
 
-  step = @history.get(move_count) else return true
-  offset = step.before.offset_to(@now) else return false
-  @journal.matches(@layout, step.version, offset)
+  then = @past.get(move_count) else return true
+  then == Summary { sum: @polynomial.sum, turn: @player } and @has_tiles_of(move_count)
 }
 
 // Returns whether two boards have the same position, wherever each lies and however it came about.
 pub fn Board.has_same_position(self, other: Board) -> Bool {
-  @is_position(other.now, other.pieces())
+  @fingerprint() == other.fingerprint() and @player == other.player and @has_tiles(other.pieces())
 }
 
-fn Board.is_position(self, summary: Summary, pieces: [Piece]) -> Bool {
-  offset = summary.offset_to(@now) else return false
-  pieces.all(piece => @layout.has_slid(piece, offset))
+// Returns whether the stacks are those that stood after that many moves, wherever they lay.
+fn Board.has_tiles_of(self, move_count: Size) -> Bool {
+  // On a large board, a few moves seldom slide anything, and the other pieces can be left out.
+  is_recent = 16 * (@move_count() - move_count + 2) < @pieces().size
+  if is_recent {
+    touched = @history.touched_since(move_count, @pieces()) else return false
+    if @layout.has_all(touched, Offset { dq: 0, dr: 0 }) { return true }
+  }
+
+  @has_tiles(@history.pieces_after(move_count, @pieces()))
 }
 
-// Returns how far one position would have to slide to be the other, or none if it can't be.
-fn Summary.offset_to(self, other: Summary) -> Offset? {
-  if @turn != other.turn or @polynomial.center.size != other.polynomial.center.size { return none }
-  @polynomial.center.origin.offset_to(other.polynomial.center.origin)
+// Returns whether the stacks are those that these pieces make, wherever they lie.
+fn Board.has_tiles(self, pieces: [Piece]) -> Bool {
+  offset = Center.of(pieces).origin.offset_to(@polynomial.center.origin)
+  pieces.size == @pieces().size and @layout.has_all(pieces, offset)
 }
 
 // Plays a move, and gives the turn to the next player. If a turn has several moves, pass
 // `keeps_turn: true` with all but the last.
 pub fn Board.play(edit self, move: Move, keeps_turn: Bool = false) fails EmptyCell {
-  claim fails == match move {
+  tested claim fails == match move {
     :move(from, _) | :remove(from) => not (old self).is_occupied(from)
     :place(_, _) | :pass => false
   }
 
-  claim if fails { identical(self, old self) }
-  claim if succeeds and old @turn() < @players {
+  tested claim if fails { identical(self, old self) }
+  tested claim if succeeds and old @turn() < @players {
     @turn() == if keeps_turn { old @turn() } else { (old @turn() + 1) % @players }
   }
 
-  (before, version) = (@now, @journal.version())
-  change: Change = match move {
+  before = Summary { sum: @polynomial.sum, turn: @player }
+  match move {
     :place(tile, cell) => @place(tile, cell)
     :move(from, to) => @move(from, to)
     :remove(cell) => @remove(cell)
-    :pass => :passed
+    :pass => @history.add_pass(@layout.pieces)
   }
 
-  @history.push(Step { before, version, change })
+  @past.push(before)
   if not keeps_turn {
-    @now.turn = if @now.turn + 1 == @players { 0 } else { @now.turn + 1 }
+    @player = if @player + 1 == @players { 0 } else { @player + 1 }
   }
 
   @count_position()
@@ -161,24 +165,28 @@ pub fn Board.play(edit self, move: Move, keeps_turn: Bool = false) fails EmptyCe
 
 // Takes back the last move and returns it, or returns none if the game is at its start.
 pub fn Board.undo(edit self) -> Move? {
-  claim (result is none) == (old @move_count() == 0)
-  claim if result is none { identical(self, old self) }
+  tested claim (result is none) == (old @move_count() == 0)
+  tested claim if result is none { identical(self, old self) }
 
-  step = try @history.pop()
-  @now = step.before
-  @journal.rewind(step.version)
+  if @move_count() == 0 { return none }
+  before = @past.pop() else panic("each move has the position before it")
+  (@polynomial.sum, @player) = (before.sum, before.turn)
   @counts.pop()
-  match step.change {
-    :placed(cell) => {
-      (_, piece) = @layout.remove(cell) else panic("the last move put a tile there")
-      :place(piece.tile, cell)
-    }
+  match @history.pop(@layout.pieces) {
     :moved(from, to) => {
       _ = @layout.move(to, from) else panic("the last move put a tile there")
+      _ = @polynomial.center.follow(to.offset_to(from))
       :move(from, to)
+    }
+    :placed => {
+      piece = @layout.pieces[@layout.pieces.size - 1]
+      _ = @layout.remove(piece.cell)
+      @polynomial.center.exclude(piece.cell)
+      :place(piece.tile, piece.cell)
     }
     :removed(index, piece) => {
       @layout.put_back(index, piece)
+      @polynomial.center.include(piece.cell)
       :remove(piece.cell)
     }
     :passed => :pass
@@ -191,23 +199,20 @@ fn Board.count_position(edit self) {
   @counts.push(fingerprint, earlier)
 }
 
-fn Board.place(edit self, tile: Tile, cell: Cell) -> Change {
+fn Board.place(edit self, tile: Tile, cell: Cell) {
   @layout.place(tile, cell)
-  @now.polynomial.include(@layout.pieces[@layout.pieces.size - 1])
-  :placed(cell)
+  @polynomial.include(@layout.pieces[@layout.pieces.size - 1])
+  @history.add_placement(@layout.pieces)
 }
 
-fn Board.move(edit self, from: Cell, to: Cell) -> Change {
+inline fn Board.move(edit self, from: Cell, to: Cell) {
   (index, piece) = @layout.move(from, to) else fail EmptyCell { cell: from }
-  @now.polynomial.move(piece, @layout.pieces[index])
-  @journal.record(index, piece)
-  :moved(from, to)
+  @history.add_move(@layout.pieces, index, piece, @polynomial.center.origin)
+  @polynomial.move(piece, @layout.pieces[index])
 }
 
-fn Board.remove(edit self, cell: Cell) -> Change {
+fn Board.remove(edit self, cell: Cell) {
   (index, piece) = @layout.remove(cell) else fail EmptyCell { cell }
-  @now.polynomial.exclude(piece)
-  @journal.record(index, piece)
-  if @layout.pieces.get(index) is some(last) { @journal.record(Index(@layout.pieces.size), last) }
-  :removed(index, piece)
+  @polynomial.exclude(piece)
+  @history.add_removal(@layout.pieces, index, piece)
 }

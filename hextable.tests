@@ -1,3 +1,5 @@
+import random
+
 const ant: Tile = 1
 const beetle: Tile = 2
 
@@ -22,25 +24,27 @@ test "a refused move names the empty cell" {
   expect "{EmptyCell { cell: at(1, -2) }}" == "there's no tile at (1, -2)"
 }
 
-// With the other tiles to keep the origin still, only the ones that moved are compared.
+// With many other tiles, only the ones that moved are compared.
 test "turning a stack over makes another position, unless its tiles are alike" {
   upper = each(ant, beetle)
-  bystanders = List.filled_by(10, q => (ant, at(i32(q), 5)))
+  bystanders = List.filled_by(each(10, 200), q => (ant, at(i32(q), 5)))
   var board = Board(setup: [(ant, at(0, 0)), (upper, at(0, 0))] + bystanders)
   board.play(:move(at(0, 0), at(1, 0)))
   board.play(:move(at(0, 0), at(0, 1)))
   board.play(:move(at(1, 0), at(0, 0)))
   board.play(:move(at(0, 1), at(0, 0)))
-  expect board.repeats(0) == (upper == ant)
+  expect board.repeats(0) == (upper == ant) and board.has_tiles_of(0) == (upper == ant)
 }
 
 test "a tile that leaves and comes back repeats the position, though its index has changed" {
   returning = each(ant, beetle)
-  var board =
-    Board(setup: List.filled_by(10, q => (if q == 0 { beetle } else { ant }, at(i32(q), 0))))
+  var board = Board(
+    setup: List.filled_by(each(10, 200), q => (if q == 0 { beetle } else { ant }, at(i32(q), 0)))
+  )
   board.play(:remove(at(0, 0)))
   board.play(:place(returning, at(0, 0)))
   expect board.repeats(0) == (returning == beetle)
+  expect board.has_tiles_of(0) == (returning == beetle)
 }
 
 // The second arrangement has the same tiles and the same origin as the first.
@@ -49,7 +53,7 @@ test "a mirror image is another position" {
   board.play(:move(at(-1, 0), at(0, 0)))
   board.play(:move(at(1, 0), at(-1, 0)))
   board.play(:move(at(0, 0), at(1, 0)))
-  expect not board.repeats(0)
+  expect not board.repeats(0) and not board.has_tiles_of(0)
 }
 
 test "two tiles that leapfrog across the table repeat their position" {
@@ -112,10 +116,37 @@ test "a memo keeps positions apart though their fingerprints really collide" {
   expect names.get(first) == "first!" and names.get(second) == "second" and names.size() == 2
 }
 
-test "a search that undoes its moves leaves nothing in the journal" {
-  var board = Board(setup: row_of([ant, beetle, ant]))
-  board.play(:move(at(2, 0), at(1, 0)))
-  board.play(:remove(at(0, 0)))
-  while board.undo() is not none {}
-  expect board.journal.version() == 0
+// The pieces from the first cell on, as they'd be if that were (0, 0).
+fn Board.plain_shape(self) -> List<(Int, Int, u32, Tile)> {
+  pieces = @pieces().map(piece => (Int(piece.cell.q), Int(piece.cell.r), piece.level, piece.tile))
+  first = pieces.min() else return []
+  pieces.map(((q, r, level, tile)) => (q - first.0, r - first.1, level, tile)).sorted()
+}
+
+// The public calls rule out most positions by their fingerprints. This is as if all had collided.
+test "the tiles alone tell every earlier position from this one" (seed: u32) {
+  var rng = random.new(seed)
+  bystanders = List.filled_by([0, 0, 150][rng.below(3)], q => (ant, at(i32(q), 5)))
+  cells = [at(0, 0), at(1, 0), at([i32(2), 40_000][rng.below(2)], 0)]
+  var board = Board(setup: bystanders), shapes = [board.plain_shape()].list()
+  for _ in 0..60 {
+    (from, to) = (cells[rng.below(3)], cells[rng.below(3)])
+    if rng.chance(0.2) {
+      if board.undo() is not none { _ = shapes.pop() }
+      continue
+    }
+
+    move: Move = if board.is_occupied(from) {
+      if rng.chance(0.3) { :remove(from) } else { :move(from, to) }
+    } else if board.pieces().size < bystanders.size + 3 {
+      :place(u32(rng.below(2)), to)
+    } else {
+      :pass
+    }
+
+    board.play(move)
+    now = board.plain_shape()
+    for move_count, shape in shapes { expect board.has_tiles_of(move_count) == (shape == now) }
+    shapes.push(now)
+  }
 }

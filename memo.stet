@@ -6,7 +6,7 @@ part of hextable
 pub type Memo<T: Owned> { entries: FingerprintTable<Remembered<T>>, pieces: List<Piece> }
 
 // The position's pieces begin at `start` in the memo's list.
-type Remembered<T: Owned> { summary: Summary, start: Size, value: T }
+type Remembered<T: Owned> { turn: Player, size: u32, start: Size, value: T }
 
 pub fn Memo.new() -> Memo<T> { Memo { entries: FingerprintTable.new(), pieces: [] } }
 
@@ -24,7 +24,13 @@ pub fn Memo.put(edit self, board: Board, take value: T) -> Bool {
     return false
   }
 
-  entry = Remembered { summary: board.now, start: @pieces.size, value }
+  entry = Remembered {
+    turn: board.player,
+    size: u32(board.pieces().size),
+    start: @pieces.size,
+    value,
+  }
+
   _ = @entries.push(board.fingerprint(), entry)
   @pieces.extend(board.pieces())
   true
@@ -32,6 +38,6 @@ pub fn Memo.put(edit self, board: Board, take value: T) -> Bool {
 
 fn Memo.find(self, board: Board) -> Size? {
   @entries.find(board.fingerprint(), entry => {
-    board.is_position(entry.summary, @pieces[entry.start..][..entry.summary.polynomial.center.size])
+    entry.turn == board.player and board.has_tiles(@pieces[entry.start..][..entry.size])
   })
 }

@@ -2,6 +2,7 @@
 // from. Unlike a corner of their bounding box, it needs no search when the outermost piece leaves.
 
 import ./hex { Cell, Offset }
+import ./piece { Piece }
 
 // The pieces' q coordinates add up to `size * origin.q + q_excess`, and likewise for r. Most moves
 // only change the excesses, and so don't divide.
@@ -26,7 +27,16 @@ pub proof fn origin_slides_with_the_pieces(before: Center, after: Center, dq: In
   claim after.origin.q == before.origin.q + dq and after.origin.r == before.origin.r + dr
 }
 
-pub fn Center.new() -> Center { Center {} }
+pub fn Center.of(pieces: [Piece]) -> Center {
+  var center = Center {}, q_total = 0, r_total = 0
+  for piece in pieces {
+    q_total += piece.cell.q
+    r_total += piece.cell.r
+  }
+
+  center.settle(q_total, r_total, u32(pieces.size))
+  center
+}
 
 pub inline fn Center.include(edit self, cell: Cell) {
   offset = @origin.offset_to(cell)

@@ -61,9 +61,17 @@ pub inline fn Layout.neighbors(self, cell: Cell) -> Directions {
   @neighbors_outside(cell)
 }
 
-// Returns whether the same tile is at the piece's level, in the cell that's offset from its own.
-pub inline fn Layout.has_slid(self, piece: Piece, offset: Offset) -> Bool {
-  piece.cell.shifted(offset) is some(cell) and @tile_at(cell, piece.level) == piece.tile
+// Returns whether each piece's tile is at its level, in the cell that's offset from its own.
+pub fn Layout.has_all(self, others: [Piece], offset: Offset) -> Bool {
+  for index, other in others {
+    cell = other.cell.shifted(offset) else return false
+
+    // A piece often has the same index in both, which saves looking it up.
+    if @pieces.get(index) == Piece { ..other, cell } { continue }
+    if @tile_at(cell, other.level) != other.tile { return false }
+  }
+
+  true
 }
 
 // Puts a new tile on top of a cell. Its piece is the last in `pieces`.

@@ -20,16 +20,14 @@ const turn_key: Residue = 0x175d_dcb7
 // Players are numbered from 0.
 pub type Player = u32
 
-pub type Polynomial { sum: Residue = 0, pub readonly center: Center = Center.new() }
+// Undo puts back a `sum` that was saved, which is quicker than working it out again.
+pub data Polynomial { sum: Residue, center: Center }
 
 pub fn Polynomial.of(pieces: [Piece]) -> Polynomial {
-  var polynomial = Polynomial {}
-  for piece in pieces { polynomial.center.include(piece.cell) }
-  for piece in pieces {
-    polynomial.sum = add(polynomial.sum, term(piece, polynomial.center.origin))
-  }
-
-  polynomial
+  center = Center.of(pieces)
+  var sum: Residue = 0
+  for piece in pieces { sum = add(sum, term(piece, center.origin)) }
+  Polynomial { sum, center }
 }
 
 pub fn Polynomial.include(edit self, piece: Piece) {

@@ -99,7 +99,6 @@ test "an undo or a refused move leaves just what the board showed before" (seed:
   })
 }
 
-// `repeats` doesn't use fingerprints, so this is as if every pair of positions had collided.
 test "an earlier position is confirmed just when it's the same" (seed: u32) {
   var identities = List<Position>()
   play_any_game(seed, (board, game, _) => {
