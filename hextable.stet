@@ -6,10 +6,10 @@ pub module
 
 part memo
 
+import hint
 import ./core/center { Center }
-import ./core/counts { Counts }
-import ./core/field { Residue }
-import ./core/fingerprints { FingerprintTable }
+import ./core/counts { Counts, Visit }
+import ./core/fingerprints { FingerprintTable, Hash, Number, hash_of }
 import ./core/hex
 import ./core/history { History }
 import ./core/layout { Layout }
@@ -45,30 +45,31 @@ pub type Board {
   polynomial: Polynomial,
   player: Player,
   history: History,
-  past: List<Summary>,
-  counts: Counts,
-}
 
-// The part of a position that's kept for each move.
-type Summary { sum: Residue, turn: Player }
+  // The present position only joins `counts` when a move is played from it, and stays until it's
+  // undone itself. So most of a search's positions, which are its leaves, never do.
+  counts: Counts,
+  count: u32,
+
+  // Until it joins them, this is the visit that the position repeats, if it repeats one.
+  previous: Number,
+}
 
 // Starts a game. The tiles of `setup` are stacked in their order, and can't be undone.
 pub fn Board.new(players: u32 = 2, setup: [(Tile, Cell)] = [], turn: Player = 0) -> Board {
   require turn < players
 
   layout = Layout.new(setup)
-  var board = Board {
+  Board {
     players,
     polynomial: Polynomial.of(layout.pieces),
     player: turn,
     history: History.new(layout.pieces.size),
     layout,
-    past: [],
     counts: Counts.new(),
+    count: 1,
+    previous: 0,
   }
-
-  board.count_position()
-  board
 }
 
 pub fn Board.turn(self) -> Player { @player }
@@ -100,15 +101,16 @@ pub fn Board.fingerprint(self) -> u64 { @polynomial.fingerprint(@player) }
 
 // Returns how often the position has stood in this game, wherever it lay, including this time. So
 // it's 1 for a new position, and more for a repetition. Each was confirmed against the tiles.
-pub fn Board.occurrences(self) -> Int { @counts.newest() }
+pub fn Board.occurrences(self) -> Int { @count }
 
 // Returns whether the position is the one that stood after that many moves, wherever it lay. A
 // match is confirmed against the tiles.
 pub fn Board.repeats(self, move_count: Size) -> Bool {
   require move_count <= @move_count()
 
-  then = @past.get(move_count) else return true
-  then == Summary { sum: @polynomial.sum, turn: @player } and @has_tiles_of(move_count)
+  if move_count == @move_count() { return true }
+  then = @counts.visits[move_count]
+  then.sum == @polynomial.sum and then.turn == @player and @has_tiles_of(move_count)
 }
 
 // Returns whether two boards have the same position, wherever each lies and however it came about.
@@ -147,7 +149,7 @@ pub fn Board.play(edit self, move: Move, keeps_turn: Bool = false) fails EmptyCe
     @turn() == if keeps_turn { old @turn() } else { (old @turn() + 1) % @players }
   }
 
-  before = Summary { sum: @polynomial.sum, turn: @player }
+  before = Visit { sum: @polynomial.sum, turn: @player, count: @count }
   match move {
     :place(tile, cell) => @place(tile, cell)
     :move(from, to) => @move(from, to)
@@ -155,7 +157,7 @@ pub fn Board.play(edit self, move: Move, keeps_turn: Bool = false) fails EmptyCe
     :pass => @history.add_pass(@layout.pieces)
   }
 
-  @past.push(before)
+  if @counts.visits.size < @move_count() { @counts.push(before, @previous) }
   if not keeps_turn {
     @player = if @player + 1 == @players { 0 } else { @player + 1 }
   }
@@ -169,9 +171,9 @@ pub fn Board.undo(edit self) -> Move? {
   tested claim if result is none { identical(self, old self) }
 
   if @move_count() == 0 { return none }
-  before = @past.pop() else panic("each move has the position before it")
-  (@polynomial.sum, @player) = (before.sum, before.turn)
-  @counts.pop()
+  if @counts.visits.size > @move_count() { @counts.pop() }
+  before = @counts.visits[@move_count() - 1]
+  (@polynomial.sum, @player, @count) = (before.sum, before.turn, before.count)
   match @history.pop(@layout.pieces) {
     :moved(from, to) => {
       _ = @layout.move(to, from) else panic("the last move put a tile there")
@@ -193,10 +195,12 @@ pub fn Board.undo(edit self) -> Move? {
   }
 }
 
-fn Board.count_position(edit self) {
-  fingerprint = @fingerprint()
-  earlier = @counts.find(fingerprint, move_count => @repeats(move_count))
-  @counts.push(fingerprint, earlier)
+inline fn Board.count_position(edit self) {
+  if @counts.find(@polynomial.sum, @player, number => @has_tiles_of(number)) is some(previous) {
+    (@count, @previous) = (@counts.visits[previous].count + 1, previous)
+  } else {
+    @count = 1
+  }
 }
 
 fn Board.place(edit self, tile: Tile, cell: Cell) {

@@ -1,43 +1,80 @@
 // Counts how often each position has stood in a game. A position is known by the number of moves
 // after which it last stood.
 
-import ./fingerprints { FingerprintTable }
+import hint
+import ./field { Residue }
+import ./fingerprints { FingerprintTable, Hash, Number, hash_of }
+import ./polynomial { Player }
 
-type Tally { count: u32, latest: u32 }
+// One occurrence of a position: its polynomial's sum, and how often it had stood, including then.
+pub data Visit { sum: Residue, turn: Player, count: u32 }
 
-// One occurrence of a position: its tally's number, and what that tally's `latest` was before.
-type Visit { tally: u32, previous: u32 }
-
-// There's one tally for each different position, so that one which repeats often doesn't slow the
-// search for another.
-pub type Counts { tallies: FingerprintTable<Tally>, visits: List<Visit> }
-
-pub fn Counts.new() -> Counts { Counts { tallies: FingerprintTable.new(), visits: [] } }
-
-// How often the newest position has stood, including this time.
-pub fn Counts.newest(self) -> Int { @tallies.at(@visits[@visits.size - 1].tally).count }
-
-// Returns the number of a position's tally, or none if it hasn't stood before. `repeats` is given
-// the number of moves that led to one with the same fingerprint, and says whether it's the same.
-pub inline fn Counts.find(self, fingerprint: u64, repeats: fn(Size) -> Bool) -> Size? {
-  @tallies.find(fingerprint, tally => repeats(tally.latest))
+// The table has only the latest visit to each position, so that one which repeats often doesn't
+// slow the search for another. For each repetition in turn, `replaced` has the visit that was
+// latest before.
+pub type Counts {
+  pub readonly visits: List<Visit>,
+  latest: FingerprintTable,
+  replaced: List<Number>,
 }
 
-// Counts the game's next position, given what `find` returned for it.
-pub inline fn Counts.push(edit self, fingerprint: u64, found: Size?) {
-  now = u32(@visits.size)
-  number = found else @tallies.push(fingerprint, Tally { count: 0, latest: now })
-  edit tally = @tallies.at(number)
-  @visits.push(Visit { tally: u32(number), previous: tally.latest })
-  tally = Tally { count: tally.count + 1, latest: now }
+pub fn Counts.new() -> Counts {
+  Counts { visits: [], latest: FingerprintTable.new(), replaced: [] }
+}
+
+// Returns a position's latest visit, or none if it hasn't stood before. `has_same_tiles` is asked
+// about each visit with the same sum and turn.
+pub inline fn Counts.find(
+  self,
+  sum: Residue,
+  turn: Player,
+  has_same_tiles: fn(Number) -> Bool,
+) -> Number? {
+  @latest.find(hash_of(sum, turn), number => {
+    @visits[number].sum == sum and @visits[number].turn == turn and has_same_tiles(number)
+  })
+}
+
+// Adds the game's next visit. If it's a repetition, `previous` is what `find` returned for it.
+pub inline fn Counts.push(edit self, visit: Visit, previous: Number) {
+  number = Number(@visits.size)
+  if visit.count > 1 {
+    @latest.replace(visit.hash(), previous, number)
+    @replaced.push(previous)
+  } else {
+    if @latest.is_full() { @grow() }
+    @latest.add(visit.hash(), number)
+  }
+
+  @visits.push(visit)
 }
 
 // Reverses the last `push`.
 pub inline fn Counts.pop(edit self) {
   visit = @visits.pop() else panic("there's a position to forget")
-  edit tally = @tallies.at(visit.tally)
-  tally = Tally { count: tally.count - 1, latest: visit.previous }
+  number = Number(@visits.size)
+  if visit.count > 1 {
+    previous = @replaced.pop() else panic("a repetition replaced a visit")
+    @latest.replace(visit.hash(), number, previous)
+  } else {
+    @latest.remove_newest(visit.hash(), number)
+  }
+}
 
-  // This was the position's first visit, so any tally that was added later is already gone.
-  if tally.count == 0 { @tallies.remove_newest() }
+inline fn Visit.hash(self) -> Hash { hash_of(@sum, @turn) }
+
+// The visits are added in their order, since `pop` can only remove the table's newest.
+fn Counts.grow(edit self) {
+  hint.no_inline()
+  @latest.clear_and_grow()
+  var repetitions = 0
+  for number, visit in @visits {
+    if @visits.get(number + 16) is some(later) { @latest.prefetch(later.hash()) }
+    if visit.count > 1 {
+      @latest.replace(visit.hash(), @replaced[repetitions], Number(number))
+      repetitions += 1
+    } else {
+      @latest.add(visit.hash(), Number(number))
+    }
+  }
 }

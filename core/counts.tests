@@ -1,8 +1,9 @@
 import random
 
-fn Counts.visit(edit self, fingerprint: u64, repeats: fn(Size) -> Bool) {
-  found = @find(fingerprint, repeats)
-  @push(fingerprint, found)
+fn Counts.visit(edit self, sum: Residue, has_same_tiles: fn(Number) -> Bool) {
+  found = @find(sum, 0, has_same_tiles)
+  count = if found is some(previous) { @visits[previous].count + 1 } else { 1 }
+  @push(Visit { sum, turn: 0, count }, found else 0)
 }
 
 // Here a position is just a number. With few fingerprints, most positions collide with others.
@@ -10,11 +11,14 @@ test "the counts are right as the table grows and shrinks, whatever collides" (s
   var rng = random.new(seed), counts = Counts.new(), game = List<Int>()
   positions = [3, 400][rng.below(2)]
   fingerprints = [1, 50, 400][rng.below(3)]
-  spacing = [1, 64][rng.below(2)]
+  spacing = [1, 64, -1, 0x9e37_79b9][rng.below(4)]
   for step in 0..700 {
     if game.is_empty() or rng.chance(if step < 350 { 0.85 } else { 0.2 }) {
       position = rng.below(positions)
-      counts.visit(u64(position % fingerprints * spacing), earlier => game[earlier] == position)
+      counts.visit(
+        u32.wrap(position % fingerprints * spacing),
+        earlier => game[earlier] == position,
+      )
       game.push(position)
     } else {
       counts.pop()
@@ -22,14 +26,14 @@ test "the counts are right as the table grows and shrinks, whatever collides" (s
     }
 
     if game.last() is some(newest) {
-      expect counts.newest() == game.count(position => position == newest)
+      expect counts.visits[game.size - 1].count == game.count(position => position == newest)
     }
   }
 
-  expect counts.tallies.size() == Set.of(game).size
+  expect counts.replaced.size == game.size - Set.of(game).size
 }
 
-test "a pop restores every tally" (game: List<u8>, last: u8) {
+test "a pop restores every position's latest visit" (game: List<u8>, last: u8) {
   var counts = Counts.new()
   for position in game {
     counts.visit(position % 4, earlier => game[earlier] == position)
@@ -38,8 +42,9 @@ test "a pop restores every tally" (game: List<u8>, last: u8) {
   var changed = copy counts
   changed.visit(last % 4, earlier => game[earlier] == last)
   changed.pop()
-  expect changed.visits == counts.visits and changed.tallies.size() == counts.tallies.size()
-  for number in 0..counts.tallies.size() {
-    expect changed.tallies.at(number) == counts.tallies.at(number)
+  expect changed.visits == counts.visits and changed.replaced == counts.replaced
+  for position in game + [last] {
+    found = changed.find(position % 4, 0, earlier => game.get(earlier) == position)
+    expect found.map(number => Int(number)) == game.find_last(position)
   }
 }

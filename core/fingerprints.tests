@@ -1,0 +1,21 @@
+import random
+
+test "it finds just what it has, as groups overflow and wrap around the end" (seed: u32) {
+  var rng = random.new(seed), table = FingerprintTable.new(), hashes = List<Hash>()
+  empty = copy table
+  spread = [1, 1 << 8, 1 << 30, 1 << 32][rng.below(4)]
+  while not table.is_full() {
+    hashes.push(u32.wrap(-1 - rng.below(spread)))
+    table.add(hashes[hashes.size - 1], Number(hashes.size - 1))
+  }
+
+  while hashes.pop() is some(removed) {
+    table.remove_newest(removed, Number(hashes.size))
+    expect table.find(removed, number => number == hashes.size) is none
+    for number, hash in hashes {
+      expect table.find(hash, other => other == number) == Number(number)
+    }
+  }
+
+  expect table.tags == empty.tags and table.room == empty.room
+}
