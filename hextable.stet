@@ -7,7 +7,7 @@ pub module
 part memo
 
 import hint
-import ./core/center { Center }
+import ./core/archive { Archive, Stored }
 import ./core/counts { Counts, Visit }
 import ./core/fingerprints { FingerprintTable, Hash, Number, hash_of }
 import ./core/hex
@@ -115,7 +115,9 @@ pub fn Board.repeats(self, move_count: Size) -> Bool {
 
 // Returns whether two boards have the same position, wherever each lies and however it came about.
 pub fn Board.has_same_position(self, other: Board) -> Bool {
-  @fingerprint() == other.fingerprint() and @player == other.player and @has_tiles(other.pieces())
+  @fingerprint() == other.fingerprint()
+    and @player == other.player
+    and @layout.has_stacks_of(other.pieces())
 }
 
 // Returns whether the stacks are those that stood after that many moves, wherever they lay.
@@ -127,13 +129,7 @@ fn Board.has_tiles_of(self, move_count: Size) -> Bool {
     if @layout.has_all(touched, Offset { dq: 0, dr: 0 }) { return true }
   }
 
-  @has_tiles(@history.pieces_after(move_count, @pieces()))
-}
-
-// Returns whether the stacks are those that these pieces make, wherever they lie.
-fn Board.has_tiles(self, pieces: [Piece]) -> Bool {
-  offset = Center.of(pieces).origin.offset_to(@polynomial.center.origin)
-  pieces.size == @pieces().size and @layout.has_all(pieces, offset)
+  @layout.has_stacks_of(@history.pieces_after(move_count, @pieces()))
 }
 
 // Plays a move, and gives the turn to the next player. If a turn has several moves, pass

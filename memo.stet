@@ -3,29 +3,25 @@ part of hextable
 // A value for each position that a search has been to, such as its score. Unlike a board's counts,
 // it's untouched by undo, so it knows the positions of other branches and other games. It keeps a
 // copy of each position's pieces, and confirms every hit against them.
-pub type Memo<T: Owned> {
-  table: FingerprintTable,
-  entries: List<Remembered<T>>,
-  pieces: List<Piece>,
-}
+pub type Memo<T: Owned> { table: FingerprintTable, entries: List<Remembered<T>>, archive: Archive }
 
-// The position's pieces begin at `start` in the memo's list. Its turn needn't be kept, since the
+// The position's turn needn't be kept, since the
 // same tiles with another player to move have another hash.
-type Remembered<T: Owned> { hash: Hash, size: u32, start: Size, value: T }
+type Remembered<T: Owned> { hash: Hash, position: Stored, value: T }
 
 pub fn Memo.new() -> Memo<T> {
-  Memo { table: FingerprintTable.new(), entries: [], pieces: [] }
+  Memo { table: FingerprintTable.new(), entries: [], archive: Archive.new() }
 }
 
 // The number of different positions.
 pub fn Memo.size(self) -> Size { @entries.size }
 
 // Returns the value that was put for the board's position, wherever it lay.
-pub fn Memo.get(self, board: Board) -> edit T? { @entries[try @find(board)].value }
+pub simd fn Memo.get(self, board: Board) -> edit T? { @entries[try @find(board)].value }
 
 // Stores a value for the board's position, in place of any that it had. Returns whether the
 // position is new.
-pub fn Memo.put(edit self, board: Board, take value: T) -> Bool {
+pub simd fn Memo.put(edit self, board: Board, take value: T) -> Bool {
   if @find(board) is some(number) {
     @entries[number].value = value
     return false
@@ -34,8 +30,7 @@ pub fn Memo.put(edit self, board: Board, take value: T) -> Bool {
   if @table.is_full() { @grow() }
   hash = board.hash()
   @table.add(hash, Number(@entries.size))
-  @entries.push(Remembered { hash, size: u32(board.pieces().size), start: @pieces.size, value })
-  @pieces.extend(board.pieces())
+  @entries.push(Remembered { hash, position: @archive.add(board.layout), value })
   true
 }
 
@@ -43,7 +38,7 @@ inline fn Memo.find(self, board: Board) -> Number? {
   hash = board.hash()
   @table.find(hash, number => {
     entry = @entries[number]
-    entry.hash == hash and board.has_tiles(@pieces[entry.start..][..entry.size])
+    entry.hash == hash and @archive.matches(entry.position, board.layout)
   })
 }
 

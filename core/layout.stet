@@ -5,7 +5,9 @@
 // closed, and they're found in a hash table, which takes any position.
 
 import hint
+import ./center { Center }
 import ./hex { Cell, Directions, Offset }
+import ./packed
 import ./piece { Piece, Tile }
 import ./spots { Index, Spot, SpotTable }
 import ./window { Window }
@@ -15,7 +17,7 @@ import ./window { Window }
 // finds it whatever the stack's height.
 pub type Layout {
   pub readonly pieces: List<Piece>,
-  window: Window,
+  pub readonly window: Window,
   spots: SpotTable,
 
   // How many more tiles are put down before a closed window is tried again. The wait pays for the
@@ -59,6 +61,12 @@ pub inline fn Layout.neighbors(self, cell: Cell) -> Directions {
   if @window.slot_of(cell) is some(slot) { return @window.neighbors(slot) }
   hint.cold_path()
   @neighbors_outside(cell)
+}
+
+// Returns whether the stacks are those that these pieces make, wherever they lie.
+pub fn Layout.has_stacks_of(self, others: [Piece]) -> Bool {
+  if others.size != @pieces.size { return false }
+  @has_all(others, Center.of(others).origin.offset_to(Center.of(@pieces).origin))
 }
 
 // Returns whether each piece's tile is at its level, in the cell that's offset from its own.
@@ -124,7 +132,7 @@ inline fn Layout.lift(edit self, cell: Cell) -> Index? {
 inline fn Layout.drop(edit self, index: Index, cell: Cell) {
   if @window.room_at(cell) is some(slot) {
     tile = @pieces[index].tile
-    @pieces[index] = Piece { tile, cell, level: @window.drop(window.Index(index), tile, slot) }
+    @pieces[index] = Piece { tile, cell, level: @window.drop(packed.Index(index), tile, slot) }
   } else {
     hint.cold_path()
     @drop_outside(index, cell)
@@ -135,7 +143,7 @@ inline fn Layout.drop(edit self, index: Index, cell: Cell) {
 fn Layout.renumber(edit self, index: Index, new_index: Index) {
   piece = @pieces[index]
   if @window.slot_of(piece.cell) is some(slot) {
-    return @window.renumber(slot, window.Index(index), window.Index(new_index))
+    return @window.renumber(slot, packed.Index(index), packed.Index(new_index))
   }
 
   is_on_top = @spots.get(top_of(piece.cell)) == index
@@ -215,4 +223,4 @@ fn Layout.try_window(edit self) {
   if @window.open(@pieces) { @spots = SpotTable.unused() } else { @start_waiting() }
 }
 
-fn Layout.start_waiting(edit self) { @wait = 32 + min(@pieces.size, window.max_pieces) }
+fn Layout.start_waiting(edit self) { @wait = 32 + min(@pieces.size, packed.max_pieces) }

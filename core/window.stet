@@ -2,16 +2,10 @@
 // lie within one. A cell's slot is just its distance from the corner, so cells never collide, and
 // each slot also knows which of its neighbors are occupied. Any question takes one or two loads.
 
+import masks
 import ./hex { Cell, Directions }
+import ./packed { Index, Level, Slot, SmallTile, Words, max_height, max_pieces, tile_limit, width }
 import ./piece { Piece, Tile }
-
-const width = 64
-pub const max_pieces = 64
-const max_height = 15
-const tile_limit = 1024
-
-pub type Slot = Int where 0 <= it < width * width
-pub type Index = Int where 0 <= it < max_pieces
 
 // A slot that isn't on the border, and so has all of its neighbors. Only these hold tiles.
 pub type InnerSlot = Int where width < it < width * (width - 1) - 1
@@ -22,7 +16,7 @@ type Entry = u16
 
 const stack_mask: Entry = (1 << 10) - 1
 
-inline fn height_in(entry: Entry) -> u32 { entry & 15 }
+inline fn height_in(entry: Entry) -> Level { entry & 15 }
 
 inline fn top_in(entry: Entry) -> Index { (entry >> 4) & 63 }
 
@@ -37,7 +31,7 @@ pub type Window {
   entries: Box<[Entry; width * width]> = Box.of([0; width * width]),
 
   // These two are by the pieces' indexes. `covered` has the stack that each piece lies on.
-  tiles: [u16; max_pieces] = [0; max_pieces],
+  pub readonly words: Words = packed.no_pieces,
   covered: [Entry; max_pieces] = [0; max_pieces],
 }
 
@@ -105,21 +99,39 @@ pub inline fn Window.neighbors(self, slot: Slot) -> Directions {
 
 pub inline fn Window.top(self, slot: Slot) -> Tile? {
   entry = @entries.value[slot]
-  if height_in(entry) > 0 { @tiles[top_in(entry)] } else { none }
+  if height_in(entry) > 0 { packed.tile_in(@words[top_in(entry)]) } else { none }
 }
 
 pub inline fn Window.tile_at(self, slot: Slot, level: u32) -> Tile? {
   var stack = @entries.value[slot]
   if level >= height_in(stack) { return none }
   while height_in(stack) > level + 1 { stack = @covered[top_in(stack)] }
-  @tiles[top_in(stack)]
+  packed.tile_in(@words[top_in(stack)])
+}
+
+// Returns whether the window has just these pieces, in the same slots but under any indexes.
+pub fn Window.has_reordered(self, others: Words) -> Bool {
+  if not @is_open() { return false }
+  var changed = packed.differences(@words, others)
+  while changed != 0 {
+    index = changed.trailing_zeros()
+    other = others[index]
+    if packed.is_vacant(other) or packed.is_vacant(@words[index]) { return false }
+    if @tile_at(packed.slot_in(other), packed.level_in(other)) != packed.tile_in(other) {
+      return false
+    }
+
+    changed = masks.clear_first_set_bit(changed)
+  }
+
+  true
 }
 
 // Puts a piece on top of a stack, and returns its level.
 pub inline fn Window.drop(edit self, index: Index, tile: Tile, slot: InnerSlot) -> u32 {
   entry = @entries.value[slot]
   level = height_in(entry)
-  @tiles[index] = u16(tile)
+  @words[index] = packed.word(index, slot, level, SmallTile(tile))
   @covered[index] = entry & stack_mask
   @entries.value[slot] = (entry & ~stack_mask) | Entry(index << 4) | Entry(level + 1)
   if level == 0 { @tell_neighbors(slot) }
@@ -131,6 +143,7 @@ pub inline fn Window.lift(edit self, slot: Slot) -> Index? {
   entry = @entries.value[slot]
   if height_in(entry) == 0 { return none }
   index = top_in(entry)
+  @words[index] = packed.vacant(index)
   @entries.value[slot] = (entry & ~stack_mask) | @covered[index]
   if height_in(entry) == 1 { @tell_neighbors(InnerSlot(slot)) }
   index
@@ -138,7 +151,8 @@ pub inline fn Window.lift(edit self, slot: Slot) -> Index? {
 
 // Gives a piece in this slot an index that isn't in use.
 pub fn Window.renumber(edit self, slot: Slot, index: Index, new_index: Index) {
-  @tiles[new_index] = @tiles[index]
+  @words[new_index] = @words[index] ^ u32(index ^ new_index)
+  @words[index] = packed.vacant(index)
   @covered[new_index] = @covered[index]
   difference = Entry((index ^ new_index) << 4)
   var above = top_in(@entries.value[slot])
