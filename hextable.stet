@@ -122,6 +122,8 @@ pub fn Board.has_same_position(self, other: Board) -> Bool {
 
 // Returns whether the stacks are those that stood after that many moves, wherever they lay.
 fn Board.has_tiles_of(self, move_count: Size) -> Bool {
+  hint.no_inline()
+
   // On a large board, a few moves seldom slide anything, and the other pieces can be left out.
   is_recent = 16 * (@move_count() - move_count + 2) < @pieces().size
   if is_recent {
@@ -206,9 +208,9 @@ fn Board.place(edit self, tile: Tile, cell: Cell) {
 }
 
 inline fn Board.move(edit self, from: Cell, to: Cell) {
-  (index, piece) = @layout.move(from, to) else fail EmptyCell { cell: from }
-  @history.add_move(@layout.pieces, index, piece, @polynomial.center.origin)
-  @polynomial.move(piece, @layout.pieces[index])
+  moved = @layout.move(from, to) else fail EmptyCell { cell: from }
+  @history.add_move(@layout.pieces, moved.index, moved.before, to, @polynomial.center.origin)
+  @polynomial.move(moved.before, to, moved.level)
 }
 
 fn Board.remove(edit self, cell: Cell) {

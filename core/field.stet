@@ -20,9 +20,29 @@ pub inline fn subtract(a: Residue, b: Residue) -> Residue {
 pub inline fn multiply(a: Residue, b: Residue) -> Residue {
   claim result == a * b % prime
 
-  // 2^61 is 1 modulo the prime, so the product's bits above the 61st are added to those below.
+  reduce(folded_product(a, b))
+}
+
+// Returns sum + a * b - c * d, with one reduction for it all.
+pub inline fn add_difference(
+  sum: Residue,
+  a: Residue,
+  b: Residue,
+  c: Residue,
+  d: Residue,
+) -> Residue {
+  claim result == (sum + a * b + 2 * prime - c * d % prime) % prime
+
+  total = sum + folded_product(a, b) + (2 * prime - folded_product(c, d))
+  reduce((total & prime) + (total >> 61))
+}
+
+// 2^61 is 1 modulo the prime, so the product's bits above the 61st are added to those below.
+inline fn folded_product(a: Residue, b: Residue) -> u64 {
+  claim result < 2 * prime and result % prime == a * b % prime
+
   low = a *% b
-  reduce((low & prime) + (a.mul_high(b) * 8 + (low >> 61)))
+  (low & prime) + (a.mul_high(b) * 8 + (low >> 61))
 }
 
 inline fn reduce(n: u64) -> Residue {

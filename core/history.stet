@@ -38,14 +38,20 @@ type Mark { steps: Size, records: Size, pieces: Size }
 type Checkpoint { mark: Mark, pieces: List<Piece> }
 
 // The first checkpoint is the game's start. No rewind begins there, so it has no pieces.
-pub type History { steps: List<Step>, records: List<Record>, checkpoints: List<Checkpoint> }
+// `newest` is the last one's mark, which every move and undo looks at.
+pub type History {
+  steps: List<Step>,
+  records: List<Record>,
+  checkpoints: List<Checkpoint>,
+  newest: Mark,
+}
 
 // What a move did, in the terms that reversing it needs.
 pub type Change = moved(Cell, Cell) | placed | removed(Index, Piece) | passed
 
 pub fn History.new(piece_count: Size) -> History {
   start = Checkpoint { mark: Mark { steps: 0, records: 0, pieces: piece_count }, pieces: [] }
-  History { steps: [], records: [], checkpoints: [start] }
+  History { steps: [], records: [], newest: start.mark, checkpoints: [start] }
 }
 
 pub inline fn History.size(self) -> Size { @steps.size }
@@ -56,15 +62,16 @@ pub inline fn History.add_move(
   pieces: [Piece],
   index: Index,
   before: Piece,
+  to: Cell,
   origin: Cell,
 ) {
-  if short_step(index, before, pieces[index].cell, origin) is some(step) {
-    @push(step, pieces)
-  } else {
+  step = short_step(index, before, to, origin) else {
     hint.cold_path()
     @records.push(Record { index, piece: before })
-    @push(Step { kind: :jumped }, pieces)
+    Step { kind: :jumped }
   }
+
+  @push(step, pieces)
 }
 
 pub fn History.add_placement(edit self, pieces: [Piece]) { @push(Step { kind: :placed }, pieces) }
@@ -81,7 +88,7 @@ pub fn History.add_pass(edit self, pieces: [Piece]) { @push(Step { kind: :passed
 pub inline fn History.pop(edit self, pieces: [Piece]) -> Change {
   require @size() > 0
 
-  if @newest_mark().steps == @steps.size { @retreat_checkpoint() }
+  if @newest.steps == @steps.size { @retreat_checkpoint() }
   step = @steps.pop() else panic("there's a move to forget")
   match step.kind {
     :stepped => :moved(step.reversed(pieces[step.index]).cell, pieces[step.index].cell)
@@ -121,17 +128,18 @@ pub fn History.touched_since(self, move_count: Size, present: [Piece]) -> List<P
 }
 
 inline fn short_step(index: Index, before: Piece, to: Cell, origin: Cell) -> Step? {
+  (start, end) = (origin.offset_to(before.cell), origin.offset_to(to))
+
+  // One test covers them all, since each fits just if it has no bit above the 16th.
+  offsets = (start.dq + 32_768) | (start.dr + 32_768) | (end.dq + 32_768) | (end.dr + 32_768)
+  if ((offsets | Int(index) | (Int(before.level) << 8)) >> 16) != 0 { return none }
   Step {
     kind: :stepped,
-    from_level: try u8.of(before.level),
-    index: try u16.of(index),
-    from: try nearby(origin.offset_to(before.cell)),
-    to: try nearby(origin.offset_to(to)),
+    from_level: u8.wrap(before.level),
+    index: u16.wrap(index),
+    from: Nearby { dq: i16.wrap(start.dq), dr: i16.wrap(start.dr) },
+    to: Nearby { dq: i16.wrap(end.dq), dr: i16.wrap(end.dr) },
   }
-}
-
-inline fn nearby(offset: Offset) -> Nearby? {
-  Nearby { dq: try i16.of(offset.dq), dr: try i16.of(offset.dr) }
 }
 
 // Returns the piece that this step moved, as it was before.
@@ -145,13 +153,11 @@ inline fn History.now(self, present: [Piece]) -> Mark {
   Mark { steps: @steps.size, records: @records.size, pieces: present.size }
 }
 
-inline fn History.newest_mark(self) -> Mark { @checkpoints[@checkpoints.size - 1].mark }
-
 fn History.pop_record(edit self) -> Record { @records.pop() else panic("the move left a record") }
 
 inline fn History.push(edit self, step: Step, pieces: [Piece]) {
   @steps.push(step)
-  if has_spacing(@newest_mark(), @now(pieces), 2) { @add_checkpoint(pieces) }
+  if has_spacing(@newest, @now(pieces), 2) { @add_checkpoint(pieces) }
 }
 
 // Checkpoints are about two moves apart for each piece. So copying one takes constant time and
@@ -162,7 +168,8 @@ inline fn has_spacing(earlier: Mark, later: Mark, moves_per_piece: u8) -> Bool {
 
 fn History.add_checkpoint(edit self, pieces: [Piece]) {
   hint.no_inline()
-  @checkpoints.push(Checkpoint { mark: @now(pieces), pieces })
+  @newest = @now(pieces)
+  @checkpoints.push(Checkpoint { mark: @newest, pieces })
 }
 
 // Takes the newest checkpoint back one move. It's only dropped at half of the usual spacing, since
@@ -171,7 +178,9 @@ fn History.retreat_checkpoint(edit self) {
   hint.no_inline()
   var checkpoint = @checkpoints.pop() else panic("there's a checkpoint after the start")
   checkpoint.rewind(@steps, @records, checkpoint.mark.steps - 1)
-  if has_spacing(@newest_mark(), checkpoint.mark, 1) { @checkpoints.push(checkpoint) }
+  earlier = @checkpoints[@checkpoints.size - 1].mark
+  @newest = if has_spacing(earlier, checkpoint.mark, 1) { checkpoint.mark } else { earlier }
+  if @newest != earlier { @checkpoints.push(checkpoint) }
 }
 
 // Stands in for a piece that a rewind is about to bring back.

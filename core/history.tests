@@ -10,8 +10,8 @@ fn Game.new(setup: [(u32, Cell)]) -> Game {
 }
 
 fn Game.move(edit self, from: Cell, to: Cell) {
-  (index, piece) = @layout.move(from, to) else panic("there's a tile to move")
-  @history.add_move(@layout.pieces, index, piece, Cell { q: 0, r: 0 })
+  moved = @layout.move(from, to) else panic("there's a tile to move")
+  @history.add_move(@layout.pieces, moved.index, moved.before, to, Cell { q: 0, r: 0 })
   @copies.push(@layout.pieces)
 }
 
@@ -90,7 +90,7 @@ test "a game that searches before each move still has its checkpoints" {
     for _ in 0..4 { game.move(here, here) }
     for _ in 0..4 { game.undo() }
     game.move(there, there)
-    expect game.history.size() - game.history.newest_mark().steps < 20
+    expect game.history.size() - game.history.newest.steps < 20
   }
 
   expect game.history.checkpoints.size <= 200 / 10

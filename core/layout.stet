@@ -25,6 +25,9 @@ pub type Layout {
   wait: Int,
 }
 
+// A piece's index, which a move doesn't change, the piece as it was, and the level that it has now.
+pub data Moved { index: Index, before: Piece, level: u32 }
+
 const top_level = u32.max_value()
 
 fn top_of(cell: Cell) -> Spot { Spot { cell, level: top_level } }
@@ -87,16 +90,14 @@ pub fn Layout.place(edit self, tile: Tile, cell: Cell) {
   index = Index(@pieces.size)
   @make_room_for(tile)
   @pieces.push(Piece { tile, cell, level: 0 })
-  @drop(index, cell)
+  _ = @drop(index, cell)
 }
 
-// Moves the top tile of one cell to the top of another. Returns its index, which doesn't change,
-// and the piece as it was, or none if there's no tile to move.
-pub inline fn Layout.move(edit self, from: Cell, to: Cell) -> (Index, Piece)? {
+// Moves the top tile of one cell to the top of another, or returns none if there's no tile to move.
+pub inline fn Layout.move(edit self, from: Cell, to: Cell) -> Moved? {
   index = try @lift(from)
-  before = @pieces[index]
-  @drop(index, to)
-  (index, before)
+  before = Piece { ..@pieces[index], cell: from }
+  Moved { index, before, level: @drop(index, to) }
 }
 
 // Takes away a cell's top tile, and returns its index and its piece, or none if the cell is empty.
@@ -118,7 +119,7 @@ pub fn Layout.put_back(edit self, index: Index, piece: Piece) {
     @pieces.swap(index, last)
   }
 
-  @drop(index, piece.cell)
+  _ = @drop(index, piece.cell)
 }
 
 // Takes a cell's top piece out of the tables, and uncovers the one below it.
@@ -128,15 +129,17 @@ inline fn Layout.lift(edit self, cell: Cell) -> Index? {
   @lift_outside(cell)
 }
 
-// Puts a piece that isn't in the tables on top of a cell.
-inline fn Layout.drop(edit self, index: Index, cell: Cell) {
+// Puts a piece that isn't in the tables on top of a cell, and returns its level.
+inline fn Layout.drop(edit self, index: Index, cell: Cell) -> u32 {
   if @window.room_at(cell) is some(slot) {
-    tile = @pieces[index].tile
-    @pieces[index] = Piece { tile, cell, level: @window.drop(packed.Index(index), tile, slot) }
-  } else {
-    hint.cold_path()
-    @drop_outside(index, cell)
+    edit piece = @pieces[index]
+    piece.level = @window.drop(packed.Index(index), piece.tile, slot)
+    piece.cell = cell
+    return piece.level
   }
+
+  hint.cold_path()
+  @drop_outside(index, cell)
 }
 
 // Lists a piece under the index that it's about to have.
@@ -187,7 +190,7 @@ fn Layout.lift_outside(edit self, cell: Cell) -> Index? {
   index
 }
 
-fn Layout.drop_outside(edit self, index: Index, cell: Cell) {
+fn Layout.drop_outside(edit self, index: Index, cell: Cell) -> u32 {
   hint.no_inline()
   if @window.is_open() { @leave_window(lifted: index) }
   var level: u32 = 0
@@ -199,6 +202,7 @@ fn Layout.drop_outside(edit self, index: Index, cell: Cell) {
   @pieces[index] = Piece { tile: @pieces[index].tile, cell, level }
   @wait -= 1
   if @wait <= 0 { @try_window() }
+  level
 }
 
 inline fn Layout.make_room_for(edit self, tile: Tile) {

@@ -19,7 +19,7 @@ fn layout_after(steps: [Step]) -> Layout {
       }
       :move(from, to) => {
         tile = model[from].pop()
-        expect layout.move(cell_at(from), cell_at(to)).map(((_, piece)) => piece.tile) == tile
+        expect layout.move(cell_at(from), cell_at(to))?.before.tile == tile
         if tile is some(moved) { model[to].push(moved) }
       }
       :remove(from) => {

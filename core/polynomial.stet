@@ -6,7 +6,7 @@
 
 import hint
 import ./center { Center }
-import ./field { Powers, Residue, add, multiply, subtract }
+import ./field { Powers, Residue, add, add_difference, multiply, subtract }
 import ./hex { Cell, Offset }
 import ./piece { Piece, Tile }
 
@@ -43,13 +43,18 @@ pub fn Polynomial.exclude(edit self, piece: Piece) {
   @sum = shifted(subtract(@sum, term(piece, origin)), origin, @center.origin)
 }
 
-// Does what excluding one piece and including the other would.
-pub inline fn Polynomial.move(edit self, before: Piece, after: Piece) {
+// Does what excluding a piece and including it at another cell and level would.
+pub inline fn Polynomial.move(edit self, before: Piece, to: Cell, level: u32) {
   origin = @center.origin
-  @sum = add(subtract(@sum, term(before, origin)), term(after, origin))
-  if @center.follow(before.cell.offset_to(after.cell)) {
-    @sum = shifted(@sum, origin, @center.origin)
-  }
+  @sum = add_difference(
+    @sum,
+    key(before.tile, level),
+    power(origin.offset_to(to)),
+    key(before.tile, before.level),
+    power(origin.offset_to(before.cell)),
+  )
+
+  if @center.follow(before.cell.offset_to(to)) { @sum = shifted(@sum, origin, @center.origin) }
 }
 
 pub inline fn Polynomial.fingerprint(self, turn: Player) -> u64 { add(@sum, turn_key * turn) }
@@ -74,14 +79,22 @@ inline fn shifted(sum: Residue, from: Cell, to: Cell) -> Residue {
 // Offsets this short, in either direction, have their powers in one table.
 const reach = 32
 
-const near_powers = List.filled_by(4 * reach * reach, n => {
-  far_power(Offset { dq: n % (2 * reach) - reach, dr: n / (2 * reach) - reach })
-})
+const near_powers = all_near_powers()
+
+fn all_near_powers() -> [[Residue; 2 * reach]; 2 * reach] {
+  var rows = [[Residue(0); 2 * reach]; 2 * reach]
+  for dr in -reach..reach {
+    for dq in -reach..reach { rows[dr + reach][dq + reach] = far_power(Offset { dq, dr }) }
+  }
+
+  rows
+}
 
 // Returns x^dq * y^dr.
 inline fn power(offset: Offset) -> Residue {
   (column, row) = (u64.wrap(offset.dq + reach), u64.wrap(offset.dr + reach))
-  if (column | row) < 2 * reach { return near_powers[Int(row * 2 * reach + column)] }
+  if (column | row) < 2 * reach { return near_powers[Int(row)][Int(column)] }
+  hint.cold_path()
   far_power(offset)
 }
 
@@ -90,8 +103,28 @@ fn far_power(offset: Offset) -> Residue {
   multiply(powers_of_x.at(offset.dq), powers_of_y.at(offset.dr))
 }
 
-// Scrambles a tile and its level together, as SplitMix64 does, so that a stack's order counts.
+// Most games' tiles and levels have their keys in a table.
+const common_tiles = 256
+const common_levels = 8
+const common_keys = all_common_keys()
+
+fn all_common_keys() -> [[Residue; common_tiles]; common_levels] {
+  var rows = [[Residue(0); common_tiles]; common_levels]
+  for level in 0..common_levels {
+    for tile in 0..common_tiles { rows[level][tile] = scramble(Tile(tile), u32(level)) }
+  }
+
+  rows
+}
+
 inline fn key(tile: Tile, level: u32) -> Residue {
+  if tile < common_tiles and level < common_levels { return common_keys[level][tile] }
+  hint.cold_path()
+  scramble(tile, level)
+}
+
+// Scrambles a tile and its level together, as SplitMix64 does, so that a stack's order counts.
+inline fn scramble(tile: Tile, level: u32) -> Residue {
   // A piece whose key was 0 would be left out of the hash.
   claim result != 0
 

@@ -44,7 +44,7 @@ fn plain_fingerprint(pieces: [Piece], turn: Player) -> u64 {
     q = piece.cell.q - pieces.sum(each => Int(each.cell.q)).floor_div(pieces.size)
     r = piece.cell.r - pieces.sum(each => Int(each.cell.r)).floor_div(pieces.size)
     product = i128(powers_of_x.at(q)) * i128(powers_of_y.at(r)) % i128(field.prime)
-    sum = (sum + i128(key(piece.tile, piece.level)) * product) % i128(field.prime)
+    sum = (sum + i128(scramble(piece.tile, piece.level)) * product) % i128(field.prime)
   }
 
   u64(sum)
@@ -61,8 +61,8 @@ test "a move of any length keeps the hash that's defined" (
   b: Piece,
 ) {
   var polynomial = polynomial_of(others + [a])
-  polynomial.move(a, b)
-  expect polynomial.fingerprint(0) == plain_fingerprint(others + [b], 0)
+  polynomial.move(a, b.cell, b.level)
+  expect polynomial.fingerprint(0) == plain_fingerprint(others + [Piece { ..b, tile: a.tile }], 0)
 }
 
 test "a move to either side of the table of near powers keeps the hash that's defined" {
@@ -70,8 +70,13 @@ test "a move to either side of the table of near powers keeps the hash that's de
   (from, to) =
     (piece_at(2, 0, 1), piece_at(2, each(-33, -32, 0, 31, 32), each(-33, -32, 31, 32), 1))
   var polynomial = polynomial_of(others + [from])
-  polynomial.move(from, to)
+  polynomial.move(from, to.cell, to.level)
   expect polynomial.fingerprint(1) == plain_fingerprint(others + [to], 1)
+}
+
+test "a key is the same on either side of the table of common ones" {
+  (tile, level) = (u32(each(0, 255, 256)), u32(each(0, 7, 8)))
+  expect key(tile, level) == scramble(tile, level)
 }
 
 test "small positions share a fingerprint only if one is the other slid" {

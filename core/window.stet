@@ -86,7 +86,7 @@ pub inline fn Window.slot_of(self, cell: Cell) -> Slot? {
 // Returns a cell's slot if that can take another tile.
 pub inline fn Window.room_at(self, cell: Cell) -> InnerSlot? {
   (column, row) = (cell.q - @corner_q, cell.r - @corner_r)
-  if not (0 < column < width - 1 and 0 < row < width - 1) { return none }
+  if u64.wrap(column - 1) >= width - 2 or u64.wrap(row - 1) >= width - 2 { return none }
   slot = InnerSlot(row * width + column)
   if @height(slot) < max_height { slot } else { none }
 }
