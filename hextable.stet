@@ -13,6 +13,7 @@ import ./core/fingerprints { FingerprintTable, Hash, Number, hash_of }
 import ./core/hex
 import ./core/history { History }
 import ./core/layout { Layout }
+import ./core/lookahead { Lookahead }
 import ./core/piece
 import ./core/polynomial { Polynomial }
 
@@ -53,6 +54,7 @@ pub type Board {
 
   // Until it joins them, this is the visit that the position repeats, if it repeats one.
   previous: Number,
+  lookahead: Lookahead,
 }
 
 // Starts a game. The tiles of `setup` are stacked in their order, and can't be undone.
@@ -69,6 +71,7 @@ pub fn Board.new(players: u32 = 2, setup: [(Tile, Cell)] = [], turn: Player = 0)
     counts: Counts.new(),
     count: 1,
     previous: 0,
+    lookahead: Lookahead.new(),
   }
 }
 
@@ -160,6 +163,7 @@ pub fn Board.play(edit self, move: Move, keeps_turn: Bool = false) fails EmptyCe
     @player = if @player + 1 == @players { 0 } else { @player + 1 }
   }
 
+  @lookahead.record(hash_of(before.sum, before.turn), @hash())
   @count_position()
 }
 

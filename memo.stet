@@ -17,7 +17,10 @@ pub fn Memo.new() -> Memo<T> {
 pub fn Memo.size(self) -> Size { @entries.size }
 
 // Returns the value that was put for the board's position, wherever it lay.
-pub simd fn Memo.get(self, board: Board) -> edit T? { @entries[try @find(board)].value }
+pub simd fn Memo.get(self, board: Board) -> edit T? {
+  @fetch_ahead(board.lookahead)
+  @entries[try @find(board)].value
+}
 
 // Stores a value for the board's position, in place of any that it had. Returns whether the
 // position is new.
@@ -27,9 +30,9 @@ pub simd fn Memo.put(edit self, board: Board, take value: T) -> Bool {
     return false
   }
 
-  if @table.is_full() { @grow() }
-  hash = board.hash()
-  @table.add(hash, Number(@entries.size))
+  (hash, number) = (board.hash(), Number(@entries.size))
+  if not @table.has_room_for(number) { @grow() }
+  @table.add(hash, number)
   @entries.push(Remembered { hash, position: @archive.add(board.layout), value })
   true
 }
@@ -42,7 +45,18 @@ inline fn Memo.find(self, board: Board) -> Number? {
   })
 }
 
-fn Memo.grow(edit self) {
+// A hit needs two fetches, one after the other. So this starts the table's for a position that's
+// six moves on, and the entry's for one that's three on.
+inline fn Memo.fetch_ahead(self, lookahead: Lookahead) {
+  if lookahead.is_at_first_move() {
+    for distance in 1..6 { @table.prefetch(lookahead.guess(u8(distance))) }
+  }
+
+  @table.prefetch(lookahead.guess(6))
+  @entries.prefetch(@table.guess(lookahead.guess(3)))
+}
+
+simd fn Memo.grow(edit self) {
   hint.no_inline()
   @table.clear_and_grow()
   for number, entry in @entries {

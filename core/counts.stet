@@ -38,11 +38,11 @@ pub inline fn Counts.find(
 // Adds the game's next visit. If it's a repetition, `previous` is what `find` returned for it.
 pub inline fn Counts.push(edit self, visit: Visit, previous: Number) {
   number = Number(@visits.size)
+  if not @latest.has_room_for(number) { @grow() }
   if visit.count > 1 {
     @latest.replace(visit.hash(), previous, number)
     @replaced.push(previous)
   } else {
-    if @latest.is_full() { @grow() }
     @latest.add(visit.hash(), number)
   }
 
@@ -53,6 +53,9 @@ pub inline fn Counts.push(edit self, visit: Visit, previous: Number) {
 pub inline fn Counts.pop(edit self) {
   visit = @visits.pop() else panic("there's a position to forget")
   number = Number(@visits.size)
+
+  // A long game that's being undone has a table that's too large for the cache.
+  if number > 10_000 { @latest.prefetch(@visits[number - 8].hash()) }
   if visit.count > 1 {
     previous = @replaced.pop() else panic("a repetition replaced a visit")
     @latest.replace(visit.hash(), number, previous)

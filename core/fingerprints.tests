@@ -4,8 +4,9 @@ test "it finds just what it has, as groups overflow and wrap around the end" (se
   var rng = random.new(seed), table = FingerprintTable.new(), hashes = List<Hash>()
   empty = copy table
   spread = [1, 1 << 8, 1 << 30, 1 << 32][rng.below(4)]
-  while not table.is_full() {
-    hashes.push(u32.wrap(-1 - rng.below(spread)))
+  highest = [-1, 0][rng.below(2)]
+  while table.has_room_for(Number(hashes.size)) {
+    hashes.push(u32.wrap(highest - rng.below(spread)))
     table.add(hashes[hashes.size - 1], Number(hashes.size - 1))
   }
 
@@ -17,5 +18,5 @@ test "it finds just what it has, as groups overflow and wrap around the end" (se
     }
   }
 
-  expect table.tags == empty.tags and table.room == empty.room
+  expect table.groups == empty.groups
 }
