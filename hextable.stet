@@ -198,11 +198,21 @@ pub fn Board.undo(edit self) -> Move? {
 }
 
 inline fn Board.count_position(edit self) {
-  if @counts.find(@polynomial.sum, @player, number => @has_tiles_of(number)) is some(previous) {
+  found =
+    @counts.find(@polynomial.sum, @player, number => @retraces(number) or @has_tiles_of(number))
+  if found is some(previous) {
     (@count, @previous) = (@counts.visits[previous].count + 1, previous)
   } else {
     @count = 1
   }
+}
+
+// Returns whether the last move came from the same position as that visit's did, and was the same
+// move. The same tiles then have to result, so a game that goes around a cycle compares them once.
+inline fn Board.retraces(self, visit: Number) -> Bool {
+  @counts.repeated_by_newest() is some(start)
+    and start + 1 == visit
+    and @history.last_move_is_like(start)
 }
 
 fn Board.place(edit self, tile: Tile, cell: Cell) {

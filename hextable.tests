@@ -146,7 +146,39 @@ test "the tiles alone tell every earlier position from this one" (seed: u32) {
 
     board.play(move)
     now = board.plain_shape()
-    for move_count, shape in shapes { expect board.has_tiles_of(move_count) == (shape == now) }
+    for move_count, shape in shapes {
+      expect board.has_tiles_of(move_count) == (shape == now)
+      expect shape == now or not board.retraces(Number(move_count))
+    }
+
     shapes.push(now)
   }
+}
+
+test "a cycle is confirmed by its moves, after its first repetition" {
+  var board = Board(setup: [(ant, at(0, 0)), (beetle, at(1, 0))])
+  for q in 0..8 {
+    board.play(:move(at(i32(q), 0), at(i32(q + 2), 0)))
+    expect q < 2 or board.retraces(Number(q - 1))
+  }
+}
+
+test "the same kind of move from a repeated position can lead somewhere else" {
+  (first, second) = each(
+    (Move.move(at(0, 0), at(0, 1)), Move.move(at(0, 0), at(0, 2))),
+    (Move.move(at(0, 0), at(0, 1)), Move.move(at(1, 0), at(0, 1))),
+    (Move.move(at(0, 0), at(0, 50_000)), Move.move(at(0, 0), at(0, 60_000))),
+    (Move.place(ant, at(0, 1)), Move.place(beetle, at(0, 1))),
+  )
+
+  var board = Board(players: 1, setup: [(ant, at(0, 0)), (beetle, at(1, 0))])
+  board.play(first)
+  board.play(match first {
+    :move(from, to) => :move(to, from)
+    else => :remove(at(0, 1))
+  })
+
+  expect board.occurrences() == 2
+  board.play(second)
+  expect not board.retraces(1)
 }

@@ -35,6 +35,11 @@ pub inline fn Counts.find(
   })
 }
 
+// Returns the visit that the newest one repeats, if it repeats one.
+pub inline fn Counts.repeated_by_newest(self) -> Number? {
+  if @visits[@visits.size - 1].count > 1 { @replaced[@replaced.size - 1] } else { none }
+}
+
 // Adds the game's next visit. If it's a repetition, `previous` is what `find` returned for it.
 pub inline fn Counts.push(edit self, visit: Visit, previous: Number) {
   number = Number(@visits.size)

@@ -106,6 +106,16 @@ pub inline fn History.pop(edit self, pieces: [Piece]) -> Change {
   }
 }
 
+// Returns true if the last move is known to be the one that was played after that many moves, with
+// the cells of each measured from the center of its position.
+pub inline fn History.last_move_is_like(self, move_count: Size) -> Bool {
+  (last, other) = (@steps[@steps.size - 1], @steps[move_count])
+  last.kind == other.kind
+    and last.kind is :stepped | :passed
+    and last.from == other.from
+    and last.to == other.to
+}
+
 // Returns the pieces as they were after that many moves, given the present ones.
 pub fn History.pieces_after(self, move_count: Size, present: [Piece]) -> List<Piece> {
   later = @checkpoints.partition_point(checkpoint => checkpoint.mark.steps <= move_count)
