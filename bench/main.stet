@@ -1,6 +1,7 @@
-// Times the board's operations on a game-sized arrangement, on the same one far from (0, 0), and on
-// a huge one.
-import hextable { Board, Cell, Direction }
+// Times the board's operations on a game-sized arrangement, on the same one far from (0, 0), on one
+// whose tiles have large numbers, and on a huge one. Then it times a game that's as short as can
+// be.
+import hextable { Board, Cell, Direction, Memo }
 import random
 
 // Enough that the processor can't learn their branches.
@@ -8,7 +9,7 @@ const sample_count = 1 << 16
 const rounds = 32
 
 // Grows a ragged patch of tiles, as a game would.
-fn patch(tile_count: Int, center: i32) -> Board {
+fn patch(tile_count: Int, center: i32, first_tile: u32) -> Board {
   var rng = random.new(1), cells: List<Cell> = [Cell { q: center, r: center }]
   var taken = Set.of(cells)
   while cells.size < tile_count {
@@ -17,7 +18,7 @@ fn patch(tile_count: Int, center: i32) -> Board {
     if taken.add(next) { cells.push(next) }
   }
 
-  Board(setup: List.filled_by(tile_count, n => (u32(n % 16), cells[n])))
+  Board(setup: List.filled_by(tile_count, n => (first_tile + u32(n % 16), cells[n])))
 }
 
 // Pairs of an occupied cell and one of its neighbors.
@@ -41,9 +42,9 @@ fn time<E>(name: Str, steps: [(Cell, Cell)], run: fn(Cell, Cell) -> Int fails E)
   Console.print("  {name.pad_end(40)}{each_ns.to_fixed(1).pad_start(8)} ns  (sum {sum})")
 }
 
-fn time_all(tile_count: Int, center: i32) {
-  Console.print("{tile_count} tiles near ({center}, {center})")
-  var board = patch(tile_count, center)
+fn time_all(tile_count: Int, center: i32, first_tile: u32 = 0) {
+  Console.print("{tile_count} tiles near ({center}, {center}), numbered from {first_tile}")
+  var board = patch(tile_count, center, first_tile)
   steps = any_steps(board)
   time("height", steps, (_, to) => board.height(to))
   time("all six neighbors", steps, (_, to) => board.neighbors(to).count())
@@ -64,8 +65,19 @@ fn time_all(tile_count: Int, center: i32) {
   })
 }
 
+fn time_tiny_game() {
+  Console.print("one tile")
+  time("a new board and memo, and one move", any_steps(patch(28, 0, 0)), (from, to) => {
+    var board = Board(setup: [(0, from)]), memo = Memo<Int>()
+    board.play(:move(from, to))
+    Int(memo.put(board, 0))
+  })
+}
+
 fn main() {
   time_all(28, 0)
   time_all(28, 2_000_000_000)
+  time_all(28, 0, 1_000_000)
   time_all(1_000_000, 0)
+  time_tiny_game()
 }

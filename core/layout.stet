@@ -69,6 +69,7 @@ pub inline fn Layout.neighbors(self, cell: Cell) -> Directions {
 // Returns whether the stacks are those that these pieces make, wherever they lie.
 pub fn Layout.has_stacks_of(self, others: [Piece]) -> Bool {
   if others.size != @pieces.size { return false }
+  if others == @pieces { return true }
   @has_all(others, Center.of(others).origin.offset_to(Center.of(@pieces).origin))
 }
 

@@ -16,8 +16,11 @@ type Slot { spot: Spot, index: u32 }
 const vacant_slot = Slot { spot: Spot { cell: Cell { q: 0, r: 0 }, level: 0 }, index: vacant }
 
 // Most of a neighbor check's lookups are for cells that aren't there, which only end at an empty
-// slot. So the table is kept much emptier than most.
-const min_slots_per_entry = 4
+// slot. So the table is kept much emptier than most, and emptier still while it fits in the cache.
+inline fn room_in(slot_count: Size) -> Size {
+  if slot_count < 2048 { slot_count / 32 } else { slot_count / 4 }
+}
+
 const initial_slots = 256
 
 // The number of slots is a power of two.
@@ -64,7 +67,7 @@ pub inline fn SpotTable.put(edit self, spot: Spot, index: Index) -> Index? {
   @slots[at] = Slot { spot, index }
   if replaced is none {
     @size += 1
-    if @size > @slots.size / min_slots_per_entry { @grow() }
+    if @size > room_in(@slots.size) { @grow() }
   }
 
   replaced
