@@ -12,7 +12,7 @@ import ./piece { Piece }
 const max_changes = 4
 
 // A base's number, and the words to write over it. Some of those may change nothing. For a position
-// that isn't in a window, the base is `unpacked`, and the words say where its pieces are instead.
+// that isn't packed, the base is `unpacked`, and the words say where its pieces are instead.
 pub type Stored { base: u32, changes: [Word; max_changes] }
 
 const unpacked = u32.max_value()
@@ -22,7 +22,7 @@ pub type Archive { bases: List<Words>, pieces: List<Piece> }
 pub fn Archive.new() -> Archive { Archive { bases: [], pieces: [] } }
 
 pub inline fn Archive.add(edit self, layout: Layout) -> Stored {
-  if not layout.window.is_open() { return @add_unpacked(layout.pieces) }
+  if not layout.is_packed() { return @add_unpacked(layout.pieces) }
   words = layout.window.words
   var changed = if @bases.last() is some(base) { differences(base, words) } else { u64.max_value() }
   if changed.count_ones() > max_changes {
@@ -56,7 +56,7 @@ inline fn Archive.is_identical(self, stored: Stored, layout: Layout) -> Bool {
     unexplained &= ~(u64(1) << index)
   }
 
-  (unexplained | wrong) == 0 and layout.window.is_open()
+  (unexplained | wrong) == 0 and layout.is_packed()
 }
 
 fn Archive.matches_slowly(self, stored: Stored, layout: Layout) -> Bool {
@@ -68,7 +68,8 @@ fn Archive.matches_slowly(self, stored: Stored, layout: Layout) -> Bool {
 
   var words = @bases[stored.base]
   for word in stored.changes { words[index_in(word)] = word }
-  layout.window.has_reordered(words) or layout.has_stacks_of(packed.unpack(words))
+  (layout.is_packed() and layout.window.has_reordered(words))
+    or layout.has_stacks_of(packed.unpack(words))
 }
 
 fn Archive.add_unpacked(edit self, pieces: [Piece]) -> Stored {

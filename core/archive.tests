@@ -11,7 +11,7 @@ fn shape_of(layout: Layout) -> List<(Int, Int, u32, Tile)> {
 }
 
 // A few tiles change beside a crowd that doesn't. With the largest crowd, or the largest tile, some
-// positions are too much for a window.
+// positions are too much to pack.
 fn any_layouts(edit rng: Rng) -> List<Layout> {
   crowd = [0, 0, 30, 62][rng.below(4)]
   tiles: [Tile; 2] = [1023, [Tile(0), 1023, 1024][rng.below(3)]]
@@ -68,5 +68,5 @@ test "positions share a base until more than four pieces differ from it" {
 test "an empty table doesn't match a position that has left the window" {
   var archive = Archive.new()
   stored = archive.add(Layout.new())
-  expect not archive.matches(stored, Layout.new([(1024, at(0, 0))]))
+  expect not archive.matches(stored, Layout.new([(1, at(0, 0)), (1, at(100, 0))]))
 }

@@ -52,7 +52,7 @@ pub inline fn Center.exclude(edit self, cell: Cell) {
 // Follows one piece's move. Returns false if the origin is sure to be where it was.
 pub inline fn Center.follow(edit self, offset: Offset) -> Bool {
   (q_excess, r_excess) = (offset.dq + @q_excess, offset.dr + @r_excess)
-  if u64.wrap(q_excess) < @size and u64.wrap(r_excess) < @size {
+  if 0 <= q_excess < @size and 0 <= r_excess < @size {
     (@q_excess, @r_excess) = (u32(q_excess), u32(r_excess))
     return false
   }

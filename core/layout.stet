@@ -23,6 +23,9 @@ pub type Layout {
   // How many more tiles are put down before a closed window is tried again. The wait pays for the
   // move from one table to the other, so a tile that keeps leaving the window costs little.
   wait: Int,
+
+  // How many tiles have numbers that are too large for the window's words.
+  large_tiles: Int,
 }
 
 // A piece's index, which a move doesn't change, the piece as it was, and the level that it has now.
@@ -36,11 +39,21 @@ fn spot_when_covered(piece: Piece) -> Spot { Spot { cell: piece.cell, level: pie
 
 // The tiles are stacked in their order.
 pub fn Layout.new(setup: [(Tile, Cell)] = []) -> Layout {
-  var layout = Layout { pieces: [], window: Window.new(), spots: SpotTable.unused(), wait: 0 }
+  var layout = Layout {
+    pieces: [],
+    window: Window.new(),
+    spots: SpotTable.unused(),
+    wait: 0,
+    large_tiles: 0,
+  }
+
   for (tile, cell) in setup { layout.place(tile, cell) }
   if not layout.window.is_open() { layout.try_window() }
   layout
 }
+
+// Whether the window's words describe the whole position.
+pub inline fn Layout.is_packed(self) -> Bool { @window.is_open() and @large_tiles == 0 }
 
 pub inline fn Layout.height(self, cell: Cell) -> Int {
   if @window.slot_of(cell) is some(slot) { return @window.height(slot) }
@@ -49,13 +62,13 @@ pub inline fn Layout.height(self, cell: Cell) -> Int {
 }
 
 pub inline fn Layout.top(self, cell: Cell) -> Tile? {
-  if @window.slot_of(cell) is some(slot) { return @window.top(slot) }
+  if @window.slot_of(cell) is some(slot) { return @pieces[try @window.top(slot)].tile }
   hint.cold_path()
   @top_outside(cell)
 }
 
 pub inline fn Layout.tile_at(self, cell: Cell, level: u32) -> Tile? {
-  if @window.slot_of(cell) is some(slot) { return @window.tile_at(slot, level) }
+  if @window.slot_of(cell) is some(slot) { return @pieces[try @window.index_at(slot, level)].tile }
   hint.cold_path()
   @tile_outside(cell, level)
 }
@@ -96,9 +109,17 @@ pub fn Layout.place(edit self, tile: Tile, cell: Cell) {
 
 // Moves the top tile of one cell to the top of another, or returns none if there's no tile to move.
 pub inline fn Layout.move(edit self, from: Cell, to: Cell) -> Moved? {
-  index = try @lift(from)
-  before = Piece { ..@pieces[index], cell: from }
-  Moved { index, before, level: @drop(index, to) }
+  if @window.slot_of(from) is some(start) and @window.room_at(to) is some(end) {
+    index = try @window.lift(start)
+    edit piece = @pieces[index]
+    before = Piece { ..piece, cell: from }
+    piece.level = @window.drop(index, piece.tile, end)
+    piece.cell = to
+    return Moved { index: Index(index), before, level: piece.level }
+  }
+
+  hint.cold_path()
+  @move_outside(from, to)
 }
 
 // Takes away a cell's top tile, and returns its index and its piece, or none if the cell is empty.
@@ -107,7 +128,10 @@ pub fn Layout.remove(edit self, cell: Cell) -> (Index, Piece)? {
   index = try @lift(cell)
   last = Index(@pieces.size - 1)
   if index != last { @renumber(last, index) }
-  (index, @pieces.swap_remove(index))
+  if @window.is_open() { @window.vacate(packed.Index(last)) }
+  removed = @pieces.swap_remove(index)
+  @large_tiles -= Int(removed.tile >= packed.tile_limit)
+  (index, removed)
 }
 
 // Reverses a `remove`, including what it did to the order of the pieces.
@@ -126,7 +150,6 @@ pub fn Layout.put_back(edit self, index: Index, piece: Piece) {
 // Takes a cell's top piece out of the tables, and uncovers the one below it.
 inline fn Layout.lift(edit self, cell: Cell) -> Index? {
   if @window.slot_of(cell) is some(slot) { return Index(try @window.lift(slot)) }
-  hint.cold_path()
   @lift_outside(cell)
 }
 
@@ -139,7 +162,6 @@ inline fn Layout.drop(edit self, index: Index, cell: Cell) -> u32 {
     return piece.level
   }
 
-  hint.cold_path()
   @drop_outside(index, cell)
 }
 
@@ -154,7 +176,8 @@ fn Layout.renumber(edit self, index: Index, new_index: Index) {
   _ = @spots.put(if is_on_top { top_of(piece.cell) } else { spot_when_covered(piece) }, new_index)
 }
 
-// The rest is for cells outside the window. These aren't inlined, to keep a caller's loops small.
+// The rest is for cells outside the window. It isn't inlined in a caller's loops, to keep those
+// small.
 
 fn Layout.height_outside(self, cell: Cell) -> Int {
   hint.no_inline()
@@ -179,8 +202,14 @@ fn Layout.neighbors_outside(self, cell: Cell) -> Directions {
   @spots.around(top_of(cell))
 }
 
-fn Layout.lift_outside(edit self, cell: Cell) -> Index? {
+fn Layout.move_outside(edit self, from: Cell, to: Cell) -> Moved? {
   hint.no_inline()
+  index = try @lift(from)
+  before = @pieces[index]
+  Moved { index, before, level: @drop(index, to) }
+}
+
+inline fn Layout.lift_outside(edit self, cell: Cell) -> Index? {
   index = try @spots.remove(top_of(cell))
   level = @pieces[index].level
   if level > 0 {
@@ -191,8 +220,7 @@ fn Layout.lift_outside(edit self, cell: Cell) -> Index? {
   index
 }
 
-fn Layout.drop_outside(edit self, index: Index, cell: Cell) -> u32 {
-  hint.no_inline()
+inline fn Layout.drop_outside(edit self, index: Index, cell: Cell) -> u32 {
   if @window.is_open() { @leave_window(lifted: index) }
   var level: u32 = 0
   if @spots.put(top_of(cell), index) is some(below) {
@@ -207,7 +235,8 @@ fn Layout.drop_outside(edit self, index: Index, cell: Cell) -> u32 {
 }
 
 inline fn Layout.make_room_for(edit self, tile: Tile) {
-  if @window.is_open() and not window.can_hold(@pieces.size, tile) { @leave_window(lifted: none) }
+  @large_tiles += Int(tile >= packed.tile_limit)
+  if @window.is_open() and @pieces.size == packed.max_pieces { @leave_window(lifted: none) }
 }
 
 // Lists every piece in `spots` instead, apart from one that's in the middle of a move.

@@ -104,13 +104,7 @@ fn Layout.idle(edit self) {
 
 test "the window closes for a position just past any of its limits, and opens again" {
   center = Cell { q: each(0, i32.min_value(), 2_000_000_000), r: -7 }
-  (tile, far_q, far_r, height, size) = each(
-    (1024, 0, 1, 1, 1),
-    (1, 62, 0, 1, 1),
-    (1, 0, 62, 1, 1),
-    (1, 0, 0, 15, 15),
-    (1, 0, 1, 1, 64),
-  )
+  (far_q, far_r, height, size) = each((62, 0, 1, 1), (0, 62, 1, 1), (0, 0, 15, 15), (0, 1, 1, 64))
 
   setup = List.filled_by(size, n => {
     (Tile(1023 - n), Cell { q: center.q + i32(n / height % 8), r: center.r + i32(n / height / 8) })
@@ -119,7 +113,7 @@ test "the window closes for a position just past any of its limits, and opens ag
   var layout = Layout.new(setup)
   expect layout.window.is_open()
   extra = try center.shifted(Offset { dq: far_q, dr: far_r })
-  layout.place(Tile(tile), extra)
+  layout.place(1, extra)
   layout.idle()
   expect not layout.window.is_open()
   expect_pieces(layout)
@@ -156,4 +150,15 @@ test "the window follows tiles that drift, and keeps nothing of where they were"
   for slot in 0..4096 {
     expect layout.window.height(slot) + layout.window.neighbors(slot).bits == 0
   }
+}
+
+test "a tile with a large number stays in the window, though the words can't describe it" {
+  var layout = Layout.new([(1023, cell_at(0))])
+  tile = each(1024, u32.max_value())
+  layout.place(tile, cell_at(0))
+  expect layout.window.is_open() and not layout.is_packed() and layout.top(cell_at(0)) == tile
+  (index, piece) = try layout.remove(cell_at(0))
+  expect layout.is_packed()
+  layout.put_back(index, piece)
+  expect not layout.is_packed()
 }

@@ -4,15 +4,15 @@
 
 import masks
 import ./hex { Cell, Directions }
-import ./packed { Index, Level, Slot, SmallTile, Words, max_height, max_pieces, tile_limit, width }
+import ./packed { Index, Level, Slot, Words, max_height, max_pieces, width }
 import ./piece { Piece, Tile }
-
-// A slot that isn't on the border, and so has all of its neighbors. Only these hold tiles.
-pub type InnerSlot = Int where width < it < width * (width - 1) - 1
 
 // From its lowest bit: the stack's height (4 bits), the top piece's index (6) and the occupied
 // neighbors (6). The first two are the slot's *stack*, which is 0 if it's empty.
 type Entry = u16
+
+// A spare row at each end saves testing that a slot's neighbors are in range.
+type Entries = [Entry; width * (width + 2)]
 
 const stack_mask: Entry = (1 << 10) - 1
 
@@ -28,7 +28,7 @@ type Coordinate = Int where -nowhere <= it <= nowhere
 pub type Window {
   corner_q: Coordinate = -width / 2,
   corner_r: Coordinate = -width / 2,
-  entries: Box<[Entry; width * width]> = Box.of([0; width * width]),
+  entries: Box<Entries> = Box.of([0; width * (width + 2)]),
 
   // These two are by the pieces' indexes. `covered` has the stack that each piece lies on.
   pub readonly words: Words = packed.no_pieces,
@@ -40,15 +40,13 @@ pub fn Window.new() -> Window { Window {} }
 
 pub inline fn Window.is_open(self) -> Bool { @corner_q != nowhere }
 
-pub inline fn can_hold(index: Int, tile: Tile) -> Bool { index < max_pieces and tile < tile_limit }
-
 // Opens a closed window around the pieces, and returns true, if they all fit in it.
 pub fn Window.open(edit self, pieces: [Piece]) -> Bool {
   if pieces.size > max_pieces { return false }
   first = pieces.first()?.cell else Cell { q: 0, r: 0 }
   var low = first, high = first, tallest: u32 = 0
-  for index, piece in pieces {
-    if not can_hold(index, piece.tile) or piece.level >= max_height { return false }
+  for piece in pieces {
+    if piece.level >= max_height { return false }
     low = Cell { q: min(low.q, piece.cell.q), r: min(low.r, piece.cell.r) }
     high = Cell { q: max(high.q, piece.cell.q), r: max(high.r, piece.cell.r) }
     tallest = max(tallest, piece.level)
@@ -74,6 +72,7 @@ pub fn Window.close(edit self, pieces: [Piece]) {
     if @slot_of(piece.cell) is some(slot) { _ = @lift(slot) }
   }
 
+  @words = packed.no_pieces
   (@corner_q, @corner_r) = (nowhere, nowhere)
 }
 
@@ -83,94 +82,92 @@ pub inline fn Window.slot_of(self, cell: Cell) -> Slot? {
   if (column | row) < width { Slot(row * width + column) } else { none }
 }
 
-// Returns a cell's slot if that can take another tile.
-pub inline fn Window.room_at(self, cell: Cell) -> InnerSlot? {
+// Returns a cell's slot if that can take another tile. The border can't, so that every tile's
+// neighbors are inside too.
+pub inline fn Window.room_at(self, cell: Cell) -> Slot? {
   (column, row) = (cell.q - @corner_q, cell.r - @corner_r)
-  if u64.wrap(column - 1) >= width - 2 or u64.wrap(row - 1) >= width - 2 { return none }
-  slot = InnerSlot(row * width + column)
+  if not (0 < column < width - 1 and 0 < row < width - 1) { return none }
+  slot = Slot(row * width + column)
   if @height(slot) < max_height { slot } else { none }
 }
 
-pub inline fn Window.height(self, slot: Slot) -> u32 { height_in(@entries.value[slot]) }
+pub inline fn Window.height(self, slot: Slot) -> u32 { height_in(@entry(slot)) }
 
 pub inline fn Window.neighbors(self, slot: Slot) -> Directions {
-  Directions { bits: u8(@entries.value[slot] >> 10) }
+  Directions { bits: u8(@entry(slot) >> 10) }
 }
 
-pub inline fn Window.top(self, slot: Slot) -> Tile? {
-  entry = @entries.value[slot]
-  if height_in(entry) > 0 { packed.tile_in(@words[top_in(entry)]) } else { none }
+pub inline fn Window.top(self, slot: Slot) -> Index? {
+  if @height(slot) > 0 { top_in(@entry(slot)) } else { none }
 }
 
-pub inline fn Window.tile_at(self, slot: Slot, level: u32) -> Tile? {
-  var stack = @entries.value[slot]
+pub inline fn Window.index_at(self, slot: Slot, level: u32) -> Index? {
+  var stack = @entry(slot)
   if level >= height_in(stack) { return none }
   while height_in(stack) > level + 1 { stack = @covered[top_in(stack)] }
-  packed.tile_in(@words[top_in(stack)])
+  top_in(stack)
 }
 
-// Returns whether the window has just these pieces, in the same slots but under any indexes.
+// Returns whether the window has just these words, but perhaps under other indexes.
 pub fn Window.has_reordered(self, others: Words) -> Bool {
-  if not @is_open() { return false }
   var changed = packed.differences(@words, others)
   while changed != 0 {
     index = changed.trailing_zeros()
     other = others[index]
     if packed.is_vacant(other) or packed.is_vacant(@words[index]) { return false }
-    if @tile_at(packed.slot_in(other), packed.level_in(other)) != packed.tile_in(other) {
-      return false
-    }
-
+    found = @index_at(packed.slot_in(other), packed.level_in(other)) else return false
+    if packed.tile_in(@words[found]) != packed.tile_in(other) { return false }
     changed = masks.clear_first_set_bit(changed)
   }
 
   true
 }
 
-// Puts a piece on top of a stack, and returns its level.
-pub inline fn Window.drop(edit self, index: Index, tile: Tile, slot: InnerSlot) -> u32 {
-  entry = @entries.value[slot]
+// Puts a piece on top of a stack that has room, and returns its level.
+pub inline fn Window.drop(edit self, index: Index, tile: Tile, slot: Slot) -> u32 {
+  entry = @entry(slot)
   level = height_in(entry)
-  @words[index] = packed.word(index, slot, level, SmallTile(tile))
-  @covered[index] = entry & stack_mask
-  @entries.value[slot] = (entry & ~stack_mask) | Entry(index << 4) | Entry(level + 1)
+  @entry(slot) = (entry & ~stack_mask) | Entry(index << 4) | Entry(level + 1)
   if level == 0 { @tell_neighbors(slot) }
+  @words[index] = packed.word(index, slot, level, tile % packed.tile_limit)
+  @covered[index] = entry & stack_mask
   level
 }
 
-// Takes the top piece off a stack, and returns its index.
+// Takes the top piece off a stack, and returns its index. Its word stays until it's dropped again,
+// or its index is vacated.
 pub inline fn Window.lift(edit self, slot: Slot) -> Index? {
-  entry = @entries.value[slot]
+  entry = @entry(slot)
   if height_in(entry) == 0 { return none }
-  index = top_in(entry)
-  @words[index] = packed.vacant(index)
-  @entries.value[slot] = (entry & ~stack_mask) | @covered[index]
-  if height_in(entry) == 1 { @tell_neighbors(InnerSlot(slot)) }
-  index
+  @entry(slot) = (entry & ~stack_mask) | @covered[top_in(entry)]
+  if height_in(entry) == 1 { @tell_neighbors(slot) }
+  top_in(entry)
 }
+
+pub fn Window.vacate(edit self, index: Index) { @words[index] = packed.vacant(index) }
 
 // Gives a piece in this slot an index that isn't in use.
 pub fn Window.renumber(edit self, slot: Slot, index: Index, new_index: Index) {
   @words[new_index] = @words[index] ^ u32(index ^ new_index)
-  @words[index] = packed.vacant(index)
   @covered[new_index] = @covered[index]
   difference = Entry((index ^ new_index) << 4)
-  var above = top_in(@entries.value[slot])
+  var above = top_in(@entry(slot))
   if above == index {
-    @entries.value[slot] ^= difference
+    @entry(slot) ^= difference
   } else {
     while top_in(@covered[above]) != index { above = top_in(@covered[above]) }
     @covered[above] ^= difference
   }
 }
 
+inline fn Window.entry(self, slot: Int) -> edit Entry { @entries.value[slot + width] }
+
 // A cell has become occupied or empty, so each neighbor flips its bit for the way back to it.
-inline fn Window.tell_neighbors(edit self, slot: InnerSlot) {
-  edit entries = @entries.value
-  entries[slot - 1] ^= 1 << 10
-  entries[slot - width] ^= 2 << 10
-  entries[slot + 1 - width] ^= 4 << 10
-  entries[slot + 1] ^= 8 << 10
-  entries[slot + width] ^= 16 << 10
-  entries[slot - 1 + width] ^= 32 << 10
+inline fn Window.tell_neighbors(edit self, slot: Slot) {
+  @entry(slot - 1) ^= 1 << 10
+  @entry(slot - width) ^= 2 << 10
+  @entry(slot + 1 - width) ^= 4 << 10
+  @entry(slot + 1) ^= 8 << 10
+  @entry(slot + width) ^= 16 << 10
+  @entry(slot - 1 + width) ^= 32 << 10
 }
