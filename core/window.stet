@@ -4,21 +4,19 @@
 
 import masks
 import ./hex { Cell, Directions }
-import ./packed { Index, Level, Slot, Words, max_height, max_pieces, width }
+import ./packed { Index, Slot, Words, max_height, max_pieces, width }
 import ./piece { Piece, Tile }
 
-// From its lowest bit: the stack's height (4 bits), the top piece's index (6) and the occupied
-// neighbors (6). The first two are the slot's *stack*, which is 0 if it's empty.
-type Entry = u16
+// `top` is the top piece's index, unless the height is 0.
+type Stack { height: Height = 0, top: SmallIndex = 0 }
+type Height = u8 where it <= max_height
+type DirectionBits = u8 where it < 64
+type SmallIndex = u8 where it < max_pieces
 
-// A spare row at each end saves testing that a slot's neighbors are in range.
-type Entries = [Entry; width * (width + 2)]
-
-const stack_mask: Entry = (1 << 10) - 1
-
-inline fn height_in(entry: Entry) -> Level { entry & 15 }
-
-inline fn top_in(entry: Entry) -> Index { (entry >> 4) & 63 }
+// A move changes twelve cells' neighbors. Those are kept apart from the stacks, so that reading a
+// stack never has to wait for one. They have a spare row at each end, which saves testing the
+// range.
+type Cells { stacks: [Stack; width * width], neighbors: [DirectionBits; width * (width + 2)] }
 
 // The corner of a closed window, which is so far off the grid that no cell is inside.
 const nowhere = 1 << 40
@@ -28,11 +26,12 @@ type Coordinate = Int where -nowhere <= it <= nowhere
 pub type Window {
   corner_q: Coordinate = -width / 2,
   corner_r: Coordinate = -width / 2,
-  entries: Box<Entries> = Box.of([0; width * (width + 2)]),
+  cells: Box<Cells> =
+    Box.of(Cells { stacks: [Stack {}; width * width], neighbors: [0; width * (width + 2)] }),
 
   // These two are by the pieces' indexes. `covered` has the stack that each piece lies on.
   pub readonly words: Words = packed.no_pieces,
-  covered: [Entry; max_pieces] = [0; max_pieces],
+  covered: [Stack; max_pieces] = [Stack {}; max_pieces],
 }
 
 // Returns an empty window that's open around (0, 0).
@@ -91,21 +90,22 @@ pub inline fn Window.room_at(self, cell: Cell) -> Slot? {
   if @height(slot) < max_height { slot } else { none }
 }
 
-pub inline fn Window.height(self, slot: Slot) -> u32 { height_in(@entry(slot)) }
+pub inline fn Window.height(self, slot: Slot) -> u32 { @cells.stacks[slot].height }
 
 pub inline fn Window.neighbors(self, slot: Slot) -> Directions {
-  Directions { bits: u8(@entry(slot) >> 10) }
+  Directions { bits: @cells.neighbors[width + slot] }
 }
 
 pub inline fn Window.top(self, slot: Slot) -> Index? {
-  if @height(slot) > 0 { top_in(@entry(slot)) } else { none }
+  stack = @cells.stacks[slot]
+  if stack.height > 0 { stack.top } else { none }
 }
 
 pub inline fn Window.index_at(self, slot: Slot, level: u32) -> Index? {
-  var stack = @entry(slot)
-  if level >= height_in(stack) { return none }
-  while height_in(stack) > level + 1 { stack = @covered[top_in(stack)] }
-  top_in(stack)
+  var stack = @cells.stacks[slot]
+  if level >= stack.height { return none }
+  while stack.height > level + 1 { stack = @covered[stack.top] }
+  stack.top
 }
 
 // Returns whether the window has just these words, but perhaps under other indexes.
@@ -125,23 +125,24 @@ pub fn Window.has_reordered(self, others: Words) -> Bool {
 
 // Puts a piece on top of a stack that has room, and returns its level.
 pub inline fn Window.drop(edit self, index: Index, tile: Tile, slot: Slot) -> u32 {
-  entry = @entry(slot)
-  level = height_in(entry)
-  @entry(slot) = (entry & ~stack_mask) | Entry(index << 4) | Entry(level + 1)
-  if level == 0 { @tell_neighbors(slot) }
-  @words[index] = packed.word(index, slot, level, tile % packed.tile_limit)
-  @covered[index] = entry & stack_mask
-  level
+  edit cells = @cells.value
+  below = cells.stacks[slot]
+  cells.stacks[slot] = Stack { height: below.height + 1, top: u8(index) }
+  if below.height == 0 { cells.tell_neighbors(slot) }
+  @words[index] = packed.word(index, slot, below.height, tile % packed.tile_limit)
+  @covered[index] = below
+  below.height
 }
 
 // Takes the top piece off a stack, and returns its index. Its word stays until it's dropped again,
 // or its index is vacated.
 pub inline fn Window.lift(edit self, slot: Slot) -> Index? {
-  entry = @entry(slot)
-  if height_in(entry) == 0 { return none }
-  @entry(slot) = (entry & ~stack_mask) | @covered[top_in(entry)]
-  if height_in(entry) == 1 { @tell_neighbors(slot) }
-  top_in(entry)
+  edit cells = @cells.value
+  stack = cells.stacks[slot]
+  if stack.height == 0 { return none }
+  cells.stacks[slot] = @covered[stack.top]
+  if stack.height == 1 { cells.tell_neighbors(slot) }
+  stack.top
 }
 
 pub fn Window.vacate(edit self, index: Index) { @words[index] = packed.vacant(index) }
@@ -150,24 +151,22 @@ pub fn Window.vacate(edit self, index: Index) { @words[index] = packed.vacant(in
 pub fn Window.renumber(edit self, slot: Slot, index: Index, new_index: Index) {
   @words[new_index] = @words[index] ^ u32(index ^ new_index)
   @covered[new_index] = @covered[index]
-  difference = Entry((index ^ new_index) << 4)
-  var above = top_in(@entry(slot))
+  var above = @cells.stacks[slot].top
   if above == index {
-    @entry(slot) ^= difference
+    @cells.stacks[slot].top = u8(new_index)
   } else {
-    while top_in(@covered[above]) != index { above = top_in(@covered[above]) }
-    @covered[above] ^= difference
+    while @covered[above].top != index { above = @covered[above].top }
+    @covered[above].top = u8(new_index)
   }
 }
 
-inline fn Window.entry(self, slot: Int) -> edit Entry { @entries.value[slot + width] }
-
 // A cell has become occupied or empty, so each neighbor flips its bit for the way back to it.
-inline fn Window.tell_neighbors(edit self, slot: Slot) {
-  @entry(slot - 1) ^= 1 << 10
-  @entry(slot - width) ^= 2 << 10
-  @entry(slot + 1 - width) ^= 4 << 10
-  @entry(slot + 1) ^= 8 << 10
-  @entry(slot + width) ^= 16 << 10
-  @entry(slot - 1 + width) ^= 32 << 10
+inline fn Cells.tell_neighbors(edit self, slot: Slot) {
+  center = width + slot
+  @neighbors[center - 1] ^= 1
+  @neighbors[center - width] ^= 2
+  @neighbors[center + 1 - width] ^= 4
+  @neighbors[center + 1] ^= 8
+  @neighbors[center + width] ^= 16
+  @neighbors[center - 1 + width] ^= 32
 }
