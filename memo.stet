@@ -17,14 +17,14 @@ pub fn Memo.new() -> Memo<T> {
 pub fn Memo.size(self) -> Size { @entries.size }
 
 // Returns the value that was put for the board's position, wherever it lay.
-pub simd fn Memo.get(self, board: Board) -> edit T? {
+pub fn Memo.get(self, board: Board) -> edit T? {
   @fetch_ahead(board.lookahead)
   @entries[try @find(board)].value
 }
 
 // Stores a value for the board's position, in place of any that it had. Returns whether the
 // position is new.
-pub simd fn Memo.put(edit self, board: Board, take value: T) -> Bool {
+pub fn Memo.put(edit self, board: Board, take value: T) -> Bool {
   if @find(board) is some(number) {
     @entries[number].value = value
     return false
@@ -56,11 +56,11 @@ inline fn Memo.fetch_ahead(self, lookahead: Lookahead) {
   @entries.prefetch(@table.guess(lookahead.guess(3)))
 }
 
-simd fn Memo.grow(edit self) {
+fn Memo.grow(edit self) {
   hint.no_inline()
   @table.clear_and_grow()
   for number, entry in @entries {
-    if @entries.get(number + 16) is some(later) { @table.prefetch(later.hash) }
+    if @entries.get(number + 32) is some(later) { @table.prefetch(later.hash) }
     @table.add(entry.hash, Number(number))
   }
 }

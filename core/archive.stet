@@ -31,13 +31,22 @@ pub inline fn Archive.add(edit self, layout: Layout) -> Stored {
     changed = 0
   }
 
-  var changes = [Word(0); max_changes]
-  for n in 0..max_changes {
-    changes[n] = words[(changed | (1 << 63)).trailing_zeros()]
-    changed = masks.clear_first_set_bit(changed)
-  }
+  // A loop would put these together in memory, and reading them back would stall.
+  changes = [
+    next_change(words, edit changed),
+    next_change(words, edit changed),
+    next_change(words, edit changed),
+    next_change(words, edit changed),
+  ]
 
   Stored { base: u32(@bases.size - 1), changes }
+}
+
+// Takes one index from a set, and returns its word. If none is left, any of the words will do.
+inline fn next_change(words: Words, edit changed: u64) -> Word {
+  word = words[(changed | (1 << 63)).trailing_zeros()]
+  changed = masks.clear_first_set_bit(changed)
+  word
 }
 
 // Returns whether the layout has the stacks that were stored, wherever it lies.

@@ -63,4 +63,10 @@ pub fn unpack(words: Words) -> List<Piece> {
 }
 
 // Returns a bit for each index at which two positions differ.
-pub inline fn differences(a: Words, b: Words) -> u64 { masks.bitmask_x64(i => a[i] != b[i]) }
+pub inline fn differences(a: Words, b: Words) -> u64 {
+  low = u64(masks.bitmask_x32(i => a[i] != b[i]))
+
+  // The pieces have the lowest indexes, so in most games the second half is vacant.
+  if is_vacant(a[32] | b[32]) { return low }
+  low | (u64(masks.bitmask_x32(i => a[32 + i] != b[32 + i])) << 32)
+}
