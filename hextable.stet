@@ -126,6 +126,7 @@ pub fn Board.has_same_position(self, other: Board) -> Bool {
 // Returns whether the stacks are those that stood after that many moves, wherever they lay.
 fn Board.has_tiles_of(self, move_count: Size) -> Bool {
   hint.no_inline()
+  if @history.has_cancelled_since(move_count, @pieces()) { return true }
 
   // On a large board, a few moves seldom slide anything, and the other pieces can be left out.
   is_recent = 16 * (@move_count() - move_count + 2) < @pieces().size

@@ -116,6 +116,24 @@ pub inline fn History.last_move_is_like(self, move_count: Size) -> Bool {
     and last.to == other.to
 }
 
+// Returns true if there have been only a few moves since then, and they've put each piece that they
+// moved back where it was. Most repetitions are like that, and this needs no copy of the pieces.
+pub fn History.has_cancelled_since(self, move_count: Size, present: [Piece]) -> Bool {
+  steps = @steps[move_count..]
+  if steps.size > 6 or not steps.all(step => step.kind is :stepped | :passed) { return false }
+  for step in steps {
+    if step.kind is :passed { continue }
+    var piece = present[step.index]
+    for other in reverse steps {
+      if other.kind is :stepped and other.index == step.index { piece = other.reversed(piece) }
+    }
+
+    if piece != present[step.index] { return false }
+  }
+
+  true
+}
+
 // Returns the pieces as they were after that many moves, given the present ones.
 pub fn History.pieces_after(self, move_count: Size, present: [Piece]) -> List<Piece> {
   later = @checkpoints.partition_point(checkpoint => checkpoint.mark.steps <= move_count)

@@ -69,6 +69,18 @@ test "any earlier pieces come back, as checkpoints are added, rewound and droppe
   }
 }
 
+test "a few moves cancel just when they put every piece back" {
+  (a, b, c) = (Cell { q: 0, r: 0 }, Cell { q: 1, r: 0 }, Cell { q: 2, r: 0 })
+  var game = Game.new([(1, a), (2, a), (3, b)])
+  for _ in 0..4 {
+    (from, to) = each((a, b), (b, a), (a, c), (c, a))
+    if game.layout.height(from) > 0 { game.move(from, to) }
+  }
+
+  expect game.history.has_cancelled_since(0, game.layout.pieces)
+    == (game.layout.pieces == game.copies[0])
+}
+
 test "a move from high in a stack is undone" {
   var game = Game.new(List.filled_by(each(256, 257), n => (u32(n), Cell { q: 0, r: 0 })))
   game.move(Cell { q: 0, r: 0 }, Cell { q: 1, r: 0 })
