@@ -54,12 +54,24 @@ pub type Board {
 
   // Until it joins them, this is the visit that the position repeats, if it repeats one.
   previous: Number,
+
+  // This is only a hint for a memo, and no answer depends on it.
   lookahead: Lookahead,
+}
+  claim every pub method {
+    if (old self).is_in_step() { @is_in_step() }
+  }
+
+// `counts` has a visit for each earlier position, and perhaps one for the present position too.
+pub spec fn Board.is_in_step(self) -> Bool {
+  visits = @counts.visits
+  visits.size == @move_count() or (visits.size == @move_count() + 1 and visits.last() == @visit())
 }
 
 // Starts a game. The tiles of `setup` are stacked in their order, and can't be undone.
 pub fn Board.new(players: u32 = 2, setup: [(Tile, Cell)] = [], turn: Player = 0) -> Board {
   require turn < players
+  claim result.is_in_step()
 
   layout = Layout.new(setup)
   Board {
@@ -141,17 +153,17 @@ fn Board.has_tiles_of(self, move_count: Size) -> Bool {
 // Plays a move, and gives the turn to the next player. If a turn has several moves, pass
 // `keeps_turn: true` with all but the last.
 pub fn Board.play(edit self, move: Move, keeps_turn: Bool = false) fails EmptyCell {
-  tested claim fails == match move {
+  claim fails == match move {
     :move(from, _) | :remove(from) => not (old self).is_occupied(from)
     :place(_, _) | :pass => false
   }
 
-  tested claim if fails { identical(self, old self) }
-  tested claim if succeeds and old @turn() < @players {
+  claim if fails { identical(self, old self) }
+  claim if succeeds and old @turn() < @players {
     @turn() == if keeps_turn { old @turn() } else { (old @turn() + 1) % @players }
   }
 
-  before = Visit { sum: @polynomial.sum, turn: @player, count: @count }
+  before = @visit()
   match move {
     :place(tile, cell) => @place(tile, cell)
     :move(from, to) => @move(from, to)
@@ -164,14 +176,14 @@ pub fn Board.play(edit self, move: Move, keeps_turn: Bool = false) fails EmptyCe
     @player = if @player + 1 == @players { 0 } else { @player + 1 }
   }
 
-  @lookahead.record(hash_of(before.sum, before.turn), @hash())
+  @lookahead.record(before.hash(), @hash())
   @count_position()
 }
 
 // Takes back the last move and returns it, or returns none if the game is at its start.
 pub fn Board.undo(edit self) -> Move? {
-  tested claim (result is none) == (old @move_count() == 0)
-  tested claim if result is none { identical(self, old self) }
+  claim (result is none) == (old @move_count() == 0)
+  claim if result is none { identical(self, old self) }
 
   if @move_count() == 0 { return none }
   if @counts.visits.size > @move_count() { @counts.pop() }
@@ -197,6 +209,12 @@ pub fn Board.undo(edit self) -> Move? {
     :passed => :pass
   }
 }
+
+inline fn Board.visit(self) -> Visit {
+  Visit { sum: @polynomial.sum, turn: @player, count: @count }
+}
+
+inline fn Board.hash(self) -> Hash { hash_of(@polynomial.sum, @player) }
 
 inline fn Board.count_position(edit self) {
   found =

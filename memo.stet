@@ -1,12 +1,12 @@
 part of hextable
 
 // A value for each position that a search has been to, such as its score. Unlike a board's counts,
-// it's untouched by undo, so it knows the positions of other branches and other games. It keeps a
-// copy of each position's pieces, and confirms every hit against them.
+// it's untouched by undo, so it knows the positions of other branches and other games. It keeps
+// each position's pieces in an archive, and confirms every hit against them.
 pub type Memo<T: Owned> { table: FingerprintTable, entries: List<Remembered<T>>, archive: Archive }
 
-// The position's turn needn't be kept, since the
-// same tiles with another player to move have another hash.
+// The position's turn needn't be kept, since the same tiles with another player to move have
+// another hash.
 type Remembered<T: Owned> { hash: Hash, position: Stored, value: T }
 
 pub fn Memo.new() -> Memo<T> {
@@ -64,5 +64,3 @@ fn Memo.grow(edit self) {
     @table.add(entry.hash, Number(number))
   }
 }
-
-inline fn Board.hash(self) -> Hash { hash_of(@polynomial.sum, @player) }

@@ -13,7 +13,7 @@ pub type Center {
   pub readonly size: u32 = 0,
 }
   // So the origin is the mean, rounded down.
-  claim @size == 0 or (@q_excess < @size and @r_excess < @size)
+  claim @q_excess < max(@size, 1) and @r_excess < max(@size, 1)
 
 spec fn Center.q_total(self) -> Int { @size * @origin.q + @q_excess }
 
@@ -39,18 +39,29 @@ pub fn Center.of(pieces: [Piece]) -> Center {
 }
 
 pub inline fn Center.include(edit self, cell: Cell) {
+  claim @size == old @size + 1
+  claim @q_total() == old @q_total() + cell.q and @r_total() == old @r_total() + cell.r
+
   offset = @origin.offset_to(cell)
   @settle(offset.dq + @q_excess, offset.dr + @r_excess, @size + 1)
 }
 
 // The cell has to be one that was included.
 pub inline fn Center.exclude(edit self, cell: Cell) {
+  claim @size == old @size - 1
+  claim @size == 0
+    or (@q_total() == old @q_total() - cell.q and @r_total() == old @r_total() - cell.r)
+
   offset = cell.offset_to(@origin)
   @settle(offset.dq + @q_excess, offset.dr + @r_excess, @size - 1)
 }
 
 // Follows one piece's move. Returns false if the origin is sure to be where it was.
 pub inline fn Center.follow(edit self, offset: Offset) -> Bool {
+  claim @size == old @size and (result or @origin == old @origin)
+  claim @size == 0
+    or (@q_total() == old @q_total() + offset.dq and @r_total() == old @r_total() + offset.dr)
+
   (q_excess, r_excess) = (offset.dq + @q_excess, offset.dr + @r_excess)
   if 0 <= q_excess < @size and 0 <= r_excess < @size {
     (@q_excess, @r_excess) = (u32(q_excess), u32(r_excess))

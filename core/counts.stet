@@ -69,7 +69,7 @@ pub inline fn Counts.pop(edit self) {
   }
 }
 
-inline fn Visit.hash(self) -> Hash { hash_of(@sum, @turn) }
+pub inline fn Visit.hash(self) -> Hash { hash_of(@sum, @turn) }
 
 // The visits are added in their order, since `pop` can only remove the table's newest.
 fn Counts.grow(edit self) {

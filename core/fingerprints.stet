@@ -9,8 +9,13 @@ import ./polynomial { Player }
 pub type Hash = u32
 pub type Number = u32
 
-// The factor is odd, so the same tiles have a different hash for each player who could be next.
 pub inline fn hash_of(sum: Residue, turn: Player) -> Hash { u32.wrap(sum) +% turn *% 0x9e37_79b9 }
+
+// The factor is odd, so the same tiles have a different hash for each player who could be next.
+pub proof fn turn_always_changes_the_hash(sum: Residue, a: Player, b: Player) {
+  require a != b
+  claim hash_of(sum, a) != hash_of(sum, b)
+}
 
 // A slot has a number plus one in its low bits, and in the rest a *tag*, which is the hash's lowest
 // bits. It's 0 if it's empty. A group is as large as a cache line, and is searched all at once. It

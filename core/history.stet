@@ -156,6 +156,16 @@ pub fn History.touched_since(self, move_count: Size, present: [Piece]) -> List<P
 }
 
 inline fn short_step(index: Index, before: Piece, to: Cell, origin: Cell) -> Step? {
+  // Nothing is cut off.
+  claim if result is some(step) {
+    step.index == index
+      and step.from_level == before.level
+      and origin.q + step.from.dq == before.cell.q
+      and origin.r + step.from.dr == before.cell.r
+      and origin.q + step.to.dq == to.q
+      and origin.r + step.to.dr == to.r
+  }
+
   (start, end) = (origin.offset_to(before.cell), origin.offset_to(to))
 
   // One test covers them all, since each fits just if it has no bit above the 16th.
