@@ -1,6 +1,6 @@
 // Plays very long games and very large positions. Each takes seconds, and would take hours if a
 // move visited every tile or a repetition replayed the game.
-import hextable { Board, Cell }
+import hextable { Board, Cell, Memo }
 
 const million = 1_000_000
 
@@ -70,6 +70,33 @@ fn last_survivor(edit board: Board) {
   check(board.occurrences() == size + 1, "a lone tile's count")
 }
 
+// Two tiles go to every pair of cells in a square, while a third marks the corner.
+fn for_each_pair(corner: Int, visit: fn(Board, Int)) {
+  side = 40
+  (first, second) = (at(corner + 1, 0), at(corner + 2, 0))
+  var board = Board(setup: [(0, at(corner, 0)), (1, second), (2, first)])
+  for a in 0..side * side {
+    board.play(:move(first, at(corner + a % side, 1 + a / side)))
+    for b in 0..side * side {
+      board.play(:move(second, at(corner + b % side, 1 + b / side)))
+      visit(board, a * side * side + b)
+      _ = board.undo()
+    }
+
+    _ = board.undo()
+  }
+}
+
+fn large_memo() {
+  var memo = Memo<Int>()
+  for_each_pair(0, (board, number) => check(memo.put(board, number), "a new position"))
+  for corner in [0, million] {
+    for_each_pair(corner, (board, number) => check(memo.get(board) == number, "a memo's value"))
+  }
+
+  Console.print("large memo: {memo.size()} positions")
+}
+
 fn main() {
   pair = [(u32(1), at(0, 0)), (u32(2), at(1, 0))]
   play_and_undo("leapfrog", Board(setup: pair), leapfrog)
@@ -77,4 +104,5 @@ fn main() {
   play_and_undo("wide field", Board(), wide_field)
   play_and_undo("tall tower", Board(), tall_tower)
   play_and_undo("last survivor", Board(players: 1), last_survivor)
+  large_memo()
 }

@@ -132,3 +132,62 @@ test "a memo has the last value put for each position, in any branch" (seed: u32
     seen.push(now)
   })
 }
+
+// Picks a move for a game of about 28 tiles, which stay beside one another.
+fn any_playtest_move(board: Board, edit rng: Rng) -> Move {
+  from = rng.choice(board.pieces())?.cell else Cell { q: 0, r: 0 }
+  to = from.neighbor(Direction.all[rng.below(6)]) else panic("the game is far from the limits")
+  if board.pieces().size < 27 { return :place(u32(rng.below(16)), to) }
+  if rng.chance(0.05) { :remove(from) } else { :move(from, to) }
+}
+
+// Returns the moves that slide every stack east. Each is moved twice, since once turns it over.
+fn slide_east(board: Board, stride: i32) -> List<Move> {
+  cells = board.pieces().map(piece => piece.cell).sorted_by(cell => -cell.q)
+  [i32(0), stride].flat_map(start => {
+    cells.map(cell => {
+      Move.move(Cell { ..cell, q: cell.q + start }, Cell { ..cell, q: cell.q + start + stride })
+    })
+  })
+}
+
+// The strides keep the tiles together, or part them by more than a window or than a short step.
+test "a full-sized game that drifts away has the plain version's stacks, counts and memo" {
+  set_time_limit(120s)
+  stride = each(i32(7), 100, 70_000)
+  var rng = random.new(stride), game = Game { players: 2 }, board = Board()
+  var memo = Memo<Int>(), shapes = [shape_of(game.now())].list()
+  _ = memo.put(board, 0)
+  for round in 0..44 {
+    moves = if round < 40 {
+      [any_playtest_move(board, edit rng)]
+    } else {
+      slide_east(board, stride)
+    }
+
+    for move in moves {
+      expect game.play(move, false)
+      board.play(move)
+      shape = shape_of(game.now())
+      expect memo.get(board) == shapes.find_last(shape)
+      _ = memo.put(board, shapes.size)
+      shapes.push(shape)
+      expect board.occurrences() == shapes.count(other => other == shape)
+    }
+
+    for piece in board.pieces() { expect_cell(board, game.now(), piece.cell) }
+  }
+
+  expect board.occurrences() >= 5
+  while game.undo() is some(move) {
+    expect board.undo() == move
+    _ = shapes.pop()
+    expect board.occurrences() == shapes.count(other => other == shapes.last())
+  }
+}
+
+// The same as `identity`, in a form that's quicker to compare.
+fn shape_of(position: Position) -> Text {
+  identity = position.identity()
+  "{identity.stacks.map((cell, stack) => (cell, stack)).sorted()} {identity.turn}"
+}
