@@ -20,8 +20,8 @@ pub type Layout {
   pub readonly window: Window,
   spots: SpotTable,
 
-  // How many more tiles are put down before a closed window is tried again. The wait pays for the
-  // move from one table to the other, so a tile that keeps leaving the window costs little.
+  // How many more tiles are moved before a closed window is tried again. It goes on falling while
+  // the window is open, so one that has lasted can open again at once, around where the tiles are.
   wait: Int,
 
   // How many tiles have numbers that are too large for the window's words.
@@ -43,7 +43,7 @@ pub fn Layout.new(setup: [(Tile, Cell)] = []) -> Layout {
     pieces: [],
     window: Window.new(),
     spots: SpotTable.unused(),
-    wait: 0,
+    wait: -reopening_price(packed.max_pieces),
     large_tiles: 0,
   }
 
@@ -115,6 +115,7 @@ pub inline fn Layout.move(edit self, from: Cell, to: Cell) -> Moved? {
     before = Piece { ..piece, cell: from }
     piece.level = @window.drop(index, piece.tile, end)
     piece.cell = to
+    @wait -= 1
     return Moved { index: Index(index), before, level: piece.level }
   }
 
@@ -250,11 +251,13 @@ fn Layout.leave_window(edit self, lifted: Index?) {
   }
 
   @window.close(@pieces)
-  @start_waiting()
+  @wait = max(@wait + reopening_price(@pieces.size), 0)
 }
+
+// Changing tables takes time for each piece, so a tile that keeps leaving mustn't cause it often. A
+// new layout starts with the price of one change, since its first tile may be anywhere.
+fn reopening_price(piece_count: Size) -> Int { 16 * (piece_count + 4) }
 
 fn Layout.try_window(edit self) {
-  if @window.open(@pieces) { @spots = SpotTable.unused() } else { @start_waiting() }
+  if @window.open(@pieces) { @spots = SpotTable.unused() } else { @wait = packed.max_pieces }
 }
-
-fn Layout.start_waiting(edit self) { @wait = 32 + min(@pieces.size, packed.max_pieces) }

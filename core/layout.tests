@@ -99,7 +99,7 @@ fn expect_pieces(layout: Layout) {
 
 // Gives a closed window the time to open again.
 fn Layout.idle(edit self) {
-  for _ in 0..100 { _ = @move(@pieces[0].cell, @pieces[0].cell) }
+  for _ in 0..1200 { _ = @move(@pieces[0].cell, @pieces[0].cell) }
 }
 
 test "the window closes for a position just past any of its limits, and opens again" {
@@ -161,4 +161,15 @@ test "a tile with a large number stays in the window, though the words can't des
   expect layout.is_packed()
   layout.put_back(index, piece)
   expect not layout.is_packed()
+}
+
+test "a tile that keeps jumping out of the window and back seldom reopens it" {
+  var layout = Layout.new(List.filled(12, (Tile(0), cell_at(0)))), openings = 0
+  for _ in 0..1000 {
+    openings += Int(layout.window.is_open())
+    _ = layout.move(cell_at(0), cell_at(4))
+    _ = layout.move(cell_at(4), cell_at(0))
+  }
+
+  expect openings <= 10
 }
