@@ -47,35 +47,47 @@ A `Cell` has axial coordinates `q` and `r`, which are any i32s. `cell.neighbor(d
 Only `fingerprint()` can mistake one position for another. The other calls confirm each match against the tiles.
 
 ## How it works, and how fast
-The hash is the sum of key(tile, level) · x^q · y^r over the tiles, modulo 2^61 − 1. A move changes two terms. Multiplying by x^−q · y^−r for the tiles' mean cell, which comes from running totals, shifts it to a common origin.
+A move and an undo take constant time on average, whatever the number of tiles.
+- **Cells.** A position of up to 64 tiles, up to 62 cells across and 15 high, lies in a *window*: a flat table with a slot for each cell, which follows the tiles as they drift. Any other position is in a hash table, which gives the same answers more slowly.
+- **The hash** is the sum of key(tile, level) · x^q · y^r over the tiles, modulo 2^61 − 1, with q and r measured from the tiles' mean cell. A move changes two terms. If it shifts the mean cell, one product shifts the sum to match.
+- **A repetition** is confirmed by rewinding from a nearby checkpoint and comparing the tiles, which takes time for each tile, however long ago it was. It takes less if the moves since then are few and nothing slid, or if the last move retraces an earlier one from a position that was already confirmed.
+- **A `Memo`** keeps a position as the few pieces in which it differs from a shared copy, and compares every piece on a hit. That needs a position that's in the window, with tiles numbered below 1,024. Any other is copied whole, at 16 bytes a tile. While a search runs, the memo also fetches the positions that it expects next.
 
-So a move and an undo take constant time on average, whatever the number of tiles. A move that repeats a position also confirms it, from a journal of where each tile used to be. That takes one lookup for each tile, however long ago it was, or for each move since then if those are fewer and nothing slid. A `Memo` copies the tiles of each new position, and compares them all on a hit.
+These times are from one core of an AMD EPYC. bench/playtest.stet times whole loads, on a game of 28 tiles, and includes the caller's own work of listing the moves.
 
-These times are from bench/main.stet, on one core of an AMD EPYC.
+| | Time | Peak memory |
+|-|-:|-:|
+| 5,000 random games of 300 moves | 0.9 s | 0.5 MB |
+| Searches of 22 million moves, with memos of 4 to 5 million positions | 1.7 s | 210 MB |
+| Five games of a million moves that wander and repeat | 0.9 s | 72 MB |
+| The same, with tiles that drift too far apart for a window | 2.1 s | 73 MB |
+
+bench/main.stet times single calls.
 
 | | 28 tiles | 28 tiles, 2 billion cells away | A million tiles |
 |-|-:|-:|-:|
-| `height` | 6 ns | 5 ns | 15 ns |
-| `neighbors` | 12 ns | 12 ns | 100 ns |
-| A move and its undo | 56 ns | 67 ns | 520 ns |
-| Two moves that repeat a position, and their undos | 130 ns | 150 ns | 640 ns |
+| `height` | 0.7 ns | 0.7 ns | 20 ns |
+| `neighbors` | 0.8 ns | 0.8 ns | 140 ns |
+| A move and its undo | 30 ns | 30 ns | 450 ns |
+| Two moves that repeat a position, and their undos | 80 ns | 80 ns | 520 ns |
 
-A game's history takes 100 to 200 bytes a move. Tiles, moves and a memo's positions are counted in 32 bits, so going past about four billion of any of them panics.
+A board takes about 15 KB, and its history about 50 bytes a move. A search's memo takes about 35 bytes a position, besides the values. Tiles, moves and a memo's positions are counted in 32 bits, so going past about four billion of any of them panics.
 
 ## What's proved
 These are about calls that return. That none panics is only tested.
 - A move is refused exactly when it takes a tile from a cell that the board reports as empty, and then it changes nothing.
 - If it's one of the players' turns, a move gives the turn to the next, or keeps it if asked to.
-- Undoing the move that was just played restores the turn, the fingerprint and the number of moves. With no move to undo, `undo` changes nothing.
-- Changing only the turn always changes the fingerprint.
-- The hash's addition, subtraction and multiplication are exact modulo the prime. If the totals of the coordinates slide, the origin slides by the same distance.
+- Undoing the move that was just played restores the turn, the fingerprint, the number of moves and what `occurrences()` says. With no move to undo, `undo` changes nothing.
+- Changing only the turn always changes the fingerprint, and the shorter hash by which a memo tells the turns apart.
+- The hash's addition, subtraction and multiplication are exact modulo the prime.
+- Adding, removing or moving a piece changes the totals of the coordinates by just that much, and if those totals slide, the mean cell slides by the same distance. That the board reports each change to them is only tested.
 - A cell's neighbor is one step away, and the opposite direction leads back.
 
 ## What's only tested
-Random games, including some at the limits of the grid, are compared with a plain version that copies every position (tests/). That checks:
+Random games, including some at the limits of the grid and full-sized ones that drift in and out of the window, are compared with a plain version that copies every position (tests/). That checks:
 - that each cell shows the right stack and neighbors
 - that sliding never changes a fingerprint or an identity, and that stack order does
 - that counts, comparisons and memos are right. Other tests check this with colliding fingerprints, including two real positions that share one
-- that undo restores the tiles, their order in `pieces()` and the counts.
+- that undo restores the tiles, their order in `pieces()` and the counts of earlier positions.
 
-test/large.stet plays and undoes games of up to two million moves, a field of a million tiles and a stack of half a million.
+test/large.stet plays and undoes games of up to two million moves, a field of a million tiles and a stack of half a million, and fills a memo with 2.5 million positions.

@@ -63,7 +63,7 @@ pub type Board {
   }
 
 // `counts` has a visit for each earlier position, and perhaps one for the present position too.
-pub spec fn Board.is_in_step(self) -> Bool {
+internal spec fn Board.is_in_step(self) -> Bool {
   visits = @counts.visits
   visits.size == @move_count() or (visits.size == @move_count() + 1 and visits.last() == @visit())
 }

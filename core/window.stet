@@ -1,6 +1,6 @@
 // A flat table with a slot for each cell of a 64 by 64 patch, for a position that's small enough to
 // lie within one. A cell's slot is just its distance from the corner, so cells never collide, and
-// each slot also knows which of its neighbors are occupied. Any question takes one or two loads.
+// each slot also knows which of its neighbors are occupied. Most questions take one load.
 
 import masks
 import ./hex { Cell, Directions }
