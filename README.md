@@ -57,7 +57,7 @@ These times are from one core of an AMD EPYC. bench/playtest.stet times whole lo
 
 | | Time | Peak memory |
 |-|-:|-:|
-| 5,000 random games of 300 moves | 0.9 s | 0.5 MB |
+| 5,000 random games of 300 moves | 1.0 s | 0.5 MB |
 | Searches of 22 million moves, with memos of 4 to 5 million positions | 1.7 s | 210 MB |
 | Five games of a million moves that wander and repeat | 0.9 s | 72 MB |
 | The same, with tiles that drift too far apart for a window | 2.1 s | 73 MB |

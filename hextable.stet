@@ -6,7 +6,6 @@ pub module
 
 part memo
 
-import hint
 import ./core/archive { Archive, Stored }
 import ./core/counts { Counts, Visit }
 import ./core/fingerprints { FingerprintTable, Hash, Number, hash_of }
@@ -137,7 +136,6 @@ pub fn Board.has_same_position(self, other: Board) -> Bool {
 
 // Returns whether the stacks are those that stood after that many moves, wherever they lay.
 fn Board.has_tiles_of(self, move_count: Size) -> Bool {
-  hint.no_inline()
   if @history.has_cancelled_since(move_count, @pieces()) { return true }
 
   // On a large board, a few moves seldom slide anything, and the other pieces can be left out.

@@ -57,7 +57,6 @@ inline fn Memo.fetch_ahead(self, lookahead: Lookahead) {
 }
 
 fn Memo.grow(edit self) {
-  hint.no_inline()
   @table.clear_and_grow()
   for number, entry in @entries {
     if @entries.get(number + 32) is some(later) { @table.prefetch(later.hash) }

@@ -2,7 +2,6 @@
 // another, so a small one is kept as just the pieces in which it differs from a base that many
 // share.
 
-import hint
 import masks
 import ./layout { Layout }
 import ./packed { Word, Words, differences, index_in }
@@ -26,7 +25,6 @@ pub inline fn Archive.add(edit self, layout: Layout) -> Stored {
   words = layout.window.words
   var changed = if @bases.last() is some(base) { differences(base, words) } else { u64.max_value() }
   if changed.count_ones() > max_changes {
-    hint.cold_path()
     @bases.push(words)
     changed = 0
   }
@@ -69,7 +67,6 @@ inline fn Archive.is_identical(self, stored: Stored, layout: Layout) -> Bool {
 }
 
 fn Archive.matches_slowly(self, stored: Stored, layout: Layout) -> Bool {
-  hint.no_inline()
   if stored.base == unpacked {
     [low, high, size, _] = stored.changes
     return layout.has_stacks_of(@pieces[Int(high) * (1 << 32) + low..][..size])
@@ -82,7 +79,6 @@ fn Archive.matches_slowly(self, stored: Stored, layout: Layout) -> Bool {
 }
 
 fn Archive.add_unpacked(edit self, pieces: [Piece]) -> Stored {
-  hint.no_inline()
   start = @pieces.size
   @pieces.extend(pieces)
   Stored { base: unpacked, changes: [u32.wrap(start), u32(start >> 32), u32(pieces.size), 0] }

@@ -1,7 +1,6 @@
 // Counts how often each position has stood in a game. A position is known by the number of moves
 // after which it last stood.
 
-import hint
 import ./field { Residue }
 import ./fingerprints { FingerprintTable, Hash, Number, hash_of }
 import ./polynomial { Player }
@@ -73,7 +72,6 @@ pub inline fn Visit.hash(self) -> Hash { hash_of(@sum, @turn) }
 
 // The visits are added in their order, since `pop` can only remove the table's newest.
 fn Counts.grow(edit self) {
-  hint.no_inline()
   @latest.clear_and_grow()
   var repetitions = 0
   for number, visit in @visits {

@@ -2,7 +2,6 @@
 // compared with the present one. A move takes 12 bytes. Now and then there's also a checkpoint,
 // which copies the pieces, so that an earlier position is never more than a short rewind away.
 
-import hint
 import ./hex { Cell, Offset }
 import ./piece { Piece }
 import ./spots { Index }
@@ -66,7 +65,6 @@ pub inline fn History.add_move(
   origin: Cell,
 ) {
   step = short_step(index, before, to, origin) else {
-    hint.cold_path()
     @records.push(Record { index, piece: before })
     Step { kind: :jumped }
   }
@@ -205,7 +203,6 @@ inline fn has_spacing(earlier: Mark, later: Mark, moves_per_piece: u8) -> Bool {
 }
 
 fn History.add_checkpoint(edit self, pieces: [Piece]) {
-  hint.no_inline()
   @newest = @now(pieces)
   @checkpoints.push(Checkpoint { mark: @newest, pieces })
 }
@@ -213,7 +210,6 @@ fn History.add_checkpoint(edit self, pieces: [Piece]) {
 // Takes the newest checkpoint back one move. It's only dropped at half of the usual spacing, since
 // a search that kept crossing that line would otherwise copy the pieces each time.
 fn History.retreat_checkpoint(edit self) {
-  hint.no_inline()
   var checkpoint = @checkpoints.pop() else panic("there's a checkpoint after the start")
   checkpoint.rewind(@steps, @records, checkpoint.mark.steps - 1)
   earlier = @checkpoints[@checkpoints.size - 1].mark

@@ -4,7 +4,6 @@
 // While the position fits in a window, that's where its pieces are found. Otherwise the window is
 // closed, and they're found in a hash table, which takes any position.
 
-import hint
 import ./center { Center }
 import ./hex { Cell, Directions, Offset }
 import ./packed
@@ -57,25 +56,21 @@ pub inline fn Layout.is_packed(self) -> Bool { @window.is_open() and @large_tile
 
 pub inline fn Layout.height(self, cell: Cell) -> Int {
   if @window.slot_of(cell) is some(slot) { return @window.height(slot) }
-  hint.cold_path()
   @height_outside(cell)
 }
 
 pub inline fn Layout.top(self, cell: Cell) -> Tile? {
   if @window.slot_of(cell) is some(slot) { return @pieces[try @window.top(slot)].tile }
-  hint.cold_path()
   @top_outside(cell)
 }
 
 pub inline fn Layout.tile_at(self, cell: Cell, level: u32) -> Tile? {
   if @window.slot_of(cell) is some(slot) { return @pieces[try @window.index_at(slot, level)].tile }
-  hint.cold_path()
   @tile_outside(cell, level)
 }
 
 pub inline fn Layout.neighbors(self, cell: Cell) -> Directions {
   if @window.slot_of(cell) is some(slot) { return @window.neighbors(slot) }
-  hint.cold_path()
   @neighbors_outside(cell)
 }
 
@@ -119,7 +114,6 @@ pub inline fn Layout.move(edit self, from: Cell, to: Cell) -> Moved? {
     return Moved { index: Index(index), before, level: piece.level }
   }
 
-  hint.cold_path()
   @move_outside(from, to)
 }
 
@@ -177,34 +171,24 @@ fn Layout.renumber(edit self, index: Index, new_index: Index) {
   _ = @spots.put(if is_on_top { top_of(piece.cell) } else { spot_when_covered(piece) }, new_index)
 }
 
-// The rest is for cells outside the window. It isn't inlined in a caller's loops, to keep those
-// small.
+// The rest is for cells outside the window.
 
 fn Layout.height_outside(self, cell: Cell) -> Int {
-  hint.no_inline()
   @pieces[@spots.get(top_of(cell)) else return 0].level + 1
 }
 
-fn Layout.top_outside(self, cell: Cell) -> Tile? {
-  hint.no_inline()
-  @pieces[try @spots.get(top_of(cell))].tile
-}
+fn Layout.top_outside(self, cell: Cell) -> Tile? { @pieces[try @spots.get(top_of(cell))].tile }
 
 fn Layout.tile_outside(self, cell: Cell, level: u32) -> Tile? {
-  hint.no_inline()
   top = @pieces[try @spots.get(top_of(cell))]
   if level > top.level { return none }
   if level == top.level { return top.tile }
   @pieces[@spots.get(Spot { cell, level }) else panic("a stack has no gaps")].tile
 }
 
-fn Layout.neighbors_outside(self, cell: Cell) -> Directions {
-  hint.no_inline()
-  @spots.around(top_of(cell))
-}
+fn Layout.neighbors_outside(self, cell: Cell) -> Directions { @spots.around(top_of(cell)) }
 
 fn Layout.move_outside(edit self, from: Cell, to: Cell) -> Moved? {
-  hint.no_inline()
   index = try @lift(from)
   before = @pieces[index]
   Moved { index, before, level: @drop(index, to) }

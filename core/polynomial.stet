@@ -4,7 +4,6 @@
 // and r measured from their center. So sliding the arrangement doesn't change it. When a move
 // shifts the center by (dq, dr), one product with x^-dq * y^-dr shifts the sum to match.
 
-import hint
 import ./center { Center }
 import ./field { Powers, Residue, add, add_difference, multiply, subtract }
 import ./hex { Cell, Offset }
@@ -94,12 +93,10 @@ fn all_near_powers() -> [[Residue; 2 * reach]; 2 * reach] {
 inline fn power(offset: Offset) -> Residue {
   (column, row) = (u64.wrap(offset.dq + reach), u64.wrap(offset.dr + reach))
   if (column | row) < 2 * reach { return near_powers[Int(row)][Int(column)] }
-  hint.cold_path()
   far_power(offset)
 }
 
 fn far_power(offset: Offset) -> Residue {
-  hint.no_inline()
   multiply(powers_of_x.at(offset.dq), powers_of_y.at(offset.dr))
 }
 
@@ -119,7 +116,6 @@ fn all_common_keys() -> [[Residue; common_tiles]; common_levels] {
 
 inline fn key(tile: Tile, level: u32) -> Residue {
   if tile < common_tiles and level < common_levels { return common_keys[level][tile] }
-  hint.cold_path()
   scramble(tile, level)
 }
 
