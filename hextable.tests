@@ -101,8 +101,10 @@ test "positions whose fingerprints really collide are counted apart" {
   for round in 1..=3 {
     board.replace_row(colliding_tiles)
     expect board.fingerprint() == fingerprint and board.occurrences() == round
+    expect not board.repeats(0) and board.repeats(8)
     board.replace_row([0, 0, 0, 0])
     expect board.fingerprint() == fingerprint and board.occurrences() == round + 1
+    expect board.repeats(0) and not board.repeats(8)
   }
 }
 
@@ -114,6 +116,14 @@ test "a memo keeps positions apart though their fingerprints really collide" {
   expect names.put(first, "first") and names.get(second) is none and names.put(second, "second")
   if edit names.get(first) is some(name) { name.add("!") }
   expect names.get(first) == "first!" and names.get(second) == "second" and names.size() == 2
+}
+
+// A new memo's table doesn't keep the bits in which these turns' hashes differ.
+test "a memo keeps turns apart though its table can't" {
+  boards = List.filled_by(40, n => Board(u32.max_value(), [(ant, at(0, 0))], turn: u32(n << 26)))
+  var memo = Memo<Int>()
+  for n, board in boards { expect memo.get(board) is none and memo.put(board, n) }
+  for n, board in boards { expect memo.get(board) == n }
 }
 
 // The pieces from the first cell on, as they'd be if that were (0, 0).
@@ -181,4 +191,18 @@ test "the same kind of move from a repeated position can lead somewhere else" {
   expect board.occurrences() == 2
   board.play(second)
   expect not board.retraces(1)
+}
+
+// Some pairs of these moves differ in just one coordinate, for each of the four.
+test "a move from a repeated position retraces another just when both of its cells are the same" {
+  starts = [at(0, 0), at(1, 0), at(0, 1)]
+  ends = [at(3, 3), at(4, 3), at(3, 4)]
+  (from, to) = (starts[each(0..3)], ends[each(0..3)])
+  (next_from, next_to) = (starts[each(0..3)], ends[each(0..3)])
+
+  var board = Board(players: 1, setup: starts.map(cell => (ant, cell)))
+  board.play(:move(from, to))
+  board.play(:move(to, from))
+  board.play(:move(next_from, next_to))
+  expect board.retraces(1) == (next_from == from and next_to == to)
 }

@@ -48,3 +48,12 @@ test "a pop restores every position's latest visit" (game: List<u8>, last: u8) {
     expect found.map(number => Int(number)) == game.find_last(position)
   }
 }
+
+// A new table doesn't keep the bits in which these turns' hashes differ, or these sums'.
+test "a visit with another turn or sum isn't found, though the table can't tell them apart" {
+  var counts = Counts.new()
+  counts.push(Visit { sum: 7, turn: 0, count: 1 }, 0)
+  n = each(0..64)
+  expect (counts.find(7, u32(n << 26), _ => true) is none) == (n > 0)
+  expect (counts.find(Residue(7 + (n << 32)), 0, _ => true) is none) == (n > 0)
+}
