@@ -28,10 +28,13 @@ const numbers_per_group = 13
 type BitCount = Int where 0 <= it <= 32
 
 pub type FingerprintTable { groups: List<Group>, number_bits: BitCount }
+  claim @groups.size > 0
 
 pub fn FingerprintTable.new() -> FingerprintTable { FingerprintTable.with_groups(4) }
 
 fn FingerprintTable.with_groups(count: Size) -> FingerprintTable {
+  require count > 0
+
   number_bits = min(u64(count * numbers_per_group).bit_width(), 32)
   FingerprintTable { groups: List.filled(count, [u32(0); group_size]), number_bits }
 }

@@ -100,13 +100,15 @@ fn far_power(offset: Offset) -> Residue {
   multiply(powers_of_x.at(offset.dq), powers_of_y.at(offset.dr))
 }
 
+type Key = Residue where it != 0
+
 // Most games' tiles and levels have their keys in a table.
 const common_tiles = 256
 const common_levels = 8
 const common_keys = all_common_keys()
 
-fn all_common_keys() -> [[Residue; common_tiles]; common_levels] {
-  var rows = [[Residue(0); common_tiles]; common_levels]
+fn all_common_keys() -> [[Key; common_tiles]; common_levels] {
+  var rows = [[Key(1); common_tiles]; common_levels]
   for level in 0..common_levels {
     for tile in 0..common_tiles { rows[level][tile] = scramble(Tile(tile), u32(level)) }
   }
@@ -115,13 +117,15 @@ fn all_common_keys() -> [[Residue; common_tiles]; common_levels] {
 }
 
 inline fn key(tile: Tile, level: u32) -> Residue {
+  // A piece whose key was 0 would be left out of the hash.
+  claim result != 0
+
   if tile < common_tiles and level < common_levels { return common_keys[level][tile] }
   scramble(tile, level)
 }
 
 // Scrambles a tile and its level together, as SplitMix64 does, so that a stack's order counts.
 inline fn scramble(tile: Tile, level: u32) -> Residue {
-  // A piece whose key was 0 would be left out of the hash.
   claim result != 0
 
   var bits = ((u64(tile) << 32) | u64(level)) +% 0x9e37_79b9_7f4a_7c15
