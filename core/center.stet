@@ -3,6 +3,7 @@
 
 import ./hex { Cell, Offset }
 import ./piece { Piece }
+import ./shape { mean_q, mean_r, total_q, total_r }
 
 // The pieces' q coordinates add up to `size * origin.q + q_excess`, and likewise for r. Most moves
 // only change the excesses, and so don't divide.
@@ -14,10 +15,25 @@ pub type Center {
 }
   // So the origin is the mean, rounded down.
   claim @q_excess < max(@size, 1) and @r_excess < max(@size, 1)
+  claim @size > 0 or @origin == Cell { q: 0, r: 0 }
 
-spec fn Center.q_total(self) -> Int { @size * @origin.q + @q_excess }
+pub spec fn Center.q_total(self) -> Int { @size * @origin.q + @q_excess }
 
-spec fn Center.r_total(self) -> Int { @size * @origin.r + @r_excess }
+pub spec fn Center.r_total(self) -> Int { @size * @origin.r + @r_excess }
+
+pub spec fn Center.is_of(self, pieces: [Piece]) -> Bool {
+  @size == pieces.size and @q_total() == total_q(pieces) and @r_total() == total_r(pieces)
+}
+
+pub spec fn Center.has_gained(self, before: Center, size: Int, q: Int, r: Int) -> Bool {
+  @size == before.size + size
+    and (@size == 0 or (@q_total() == before.q_total() + q and @r_total() == before.r_total() + r))
+}
+
+pub proof fn origin_is_the_mean(center: Center, pieces: [Piece]) {
+  require center.is_of(pieces)
+  claim center.origin.q == mean_q(pieces) and center.origin.r == mean_r(pieces)
+}
 
 // Sliding every piece the same distance slides the origin by just that distance.
 pub proof fn origin_slides_with_the_pieces(before: Center, after: Center, dq: Int, dr: Int) {
@@ -28,8 +44,12 @@ pub proof fn origin_slides_with_the_pieces(before: Center, after: Center, dq: In
 }
 
 pub fn Center.of(pieces: [Piece]) -> Center {
+  claim result.is_of(pieces)
+
   var center = Center {}, q_total = 0, r_total = 0
-  for piece in pieces {
+  for done, piece in pieces {
+    invariant q_total == total_q(pieces[..done]) and r_total == total_r(pieces[..done])
+
     q_total += piece.cell.q
     r_total += piece.cell.r
   }

@@ -4,10 +4,13 @@
 // and r measured from their center. So sliding the arrangement doesn't change it. When a move
 // shifts the center by (dq, dr), one product with x^-dq * y^-dr shifts the sum to match.
 
-import ./center { Center }
-import ./field { Powers, Residue, add, add_difference, multiply, subtract }
+part proofs/polynomial
+
+import ./center { Center, origin_is_the_mean }
+import ./field { Powers, Residue, add, add_difference, multiply, prime, subtract, times }
 import ./hex { Cell, Offset }
 import ./piece { Piece, Tile }
+import ./shape { Slid, all_slid, are_alike, mean_q, mean_r, slid }
 
 // x and y are primitive roots, chosen at random, so neither's powers repeat within the grid.
 const powers_of_x = Powers.new(0x1910_4704_fff8_0591)
@@ -22,29 +25,84 @@ pub type Player = u32
 // Undo puts back a `sum` that was saved, which is quicker than working it out again.
 pub data Polynomial { sum: Residue, center: Center }
 
+// x^dq * y^dr.
+spec fn monomial(dq: Int, dr: Int) -> Residue {
+  opaque
+  times(powers_of_x.raised(dq), powers_of_y.raised(dr))
+}
+
+// A piece's term, measured from (0, 0).
+pub spec fn term_of(piece: Piece) -> Residue {
+  opaque
+  times(key(piece.tile, piece.level), monomial(piece.cell.q, piece.cell.r))
+}
+
+pub spec fn all_terms(pieces: [Piece]) -> Residue {
+  Residue(pieces.sum(piece => term_of(piece)) % prime)
+}
+
+// The hash as it's defined, from all of the pieces at once.
+pub spec fn sum_of(pieces: [Piece]) -> Residue {
+  opaque
+  times(all_terms(pieces), monomial(-mean_q(pieces), -mean_r(pieces)))
+}
+
+// Takes a sum that's measured from this origin, and measures it from (0, 0).
+spec fn anchored(sum: Residue, origin: Cell) -> Residue {
+  opaque
+  times(sum, monomial(origin.q, origin.r))
+}
+
+pub spec fn Polynomial.terms(self) -> Residue { anchored(@sum, @center.origin) }
+
+pub spec fn Polynomial.is_of(self, pieces: [Piece]) -> Bool {
+  @center.is_of(pieces) and @terms() == all_terms(pieces)
+}
+
 pub fn Polynomial.of(pieces: [Piece]) -> Polynomial {
+  claim result.is_of(pieces)
+
   center = Center.of(pieces)
   var sum: Residue = 0
-  for piece in pieces { sum = add(sum, term(piece, center.origin)) }
+  for done, piece in pieces {
+    invariant anchored(sum, center.origin) == all_terms(pieces[..done])
+
+    proof anchoring_adds(sum, term(piece, center.origin), center.origin)
+    sum = add(sum, term(piece, center.origin))
+  }
+
   Polynomial { sum, center }
 }
 
 pub fn Polynomial.include(edit self, piece: Piece) {
+  claim @center.has_gained(old @center, 1, piece.cell.q, piece.cell.r)
+  claim @terms() == (old @terms() + term_of(piece)) % prime
+
   origin = @center.origin
   @center.include(piece.cell)
+  proof anchoring_adds(@sum, term(piece, origin), origin)
   @sum = shifted(add(@sum, term(piece, origin)), origin, @center.origin)
 }
 
 // The piece has to be one that was included.
 pub fn Polynomial.exclude(edit self, piece: Piece) {
+  claim @center.has_gained(old @center, -1, -piece.cell.q, -piece.cell.r)
+  claim (@terms() + term_of(piece)) % prime == old @terms()
+
   origin = @center.origin
   @center.exclude(piece.cell)
+  proof anchoring_adds(subtract(@sum, term(piece, origin)), term(piece, origin), origin)
   @sum = shifted(subtract(@sum, term(piece, origin)), origin, @center.origin)
 }
 
 // Does what excluding a piece and including it at another cell and level would.
 pub inline fn Polynomial.move(edit self, before: Piece, to: Cell, level: u32) {
+  spec after = Piece { tile: before.tile, cell: to, level }
+  claim @center.has_gained(old @center, 0, to.q - before.cell.q, to.r - before.cell.r)
+  claim (@terms() + term_of(before)) % prime == (old @terms() + term_of(after)) % prime
+
   origin = @center.origin
+  proof anchoring_adds(@sum, term(after, origin), origin)
   @sum = add_difference(
     @sum,
     key(before.tile, level),
@@ -53,6 +111,8 @@ pub inline fn Polynomial.move(edit self, before: Piece, to: Cell, level: u32) {
     power(origin.offset_to(before.cell)),
   )
 
+  prove (@sum + term(before, origin)) % prime == (old @sum + term(after, origin)) % prime
+  proof anchoring_adds(@sum, term(before, origin), origin)
   if @center.follow(before.cell.offset_to(to)) { @sum = shifted(@sum, origin, @center.origin) }
 }
 
@@ -67,36 +127,54 @@ pub proof fn turn_always_matters(polynomial: Polynomial, a: Player, b: Player) {
 }
 
 inline fn term(piece: Piece, origin: Cell) -> Residue {
+  claim never panics
+  claim anchored(result, origin) == term_of(piece)
+
+  proof anchoring_slides(key(piece.tile, piece.level), piece.cell, origin)
   multiply(key(piece.tile, piece.level), power(origin.offset_to(piece.cell)))
 }
 
 // Takes a sum that's measured from one origin, and measures it from another.
 inline fn shifted(sum: Residue, from: Cell, to: Cell) -> Residue {
+  claim never panics
+  claim anchored(result, to) == anchored(sum, from)
+
+  proof anchoring_slides(sum, from, to)
   multiply(sum, power(to.offset_to(from)))
 }
 
 // Offsets this short, in either direction, have their powers in one table.
 const reach = 32
 
+type NearPowers { rows: [[Residue; 2 * reach]; 2 * reach] }
+  claim every row in 0..2 * reach {
+    every column in 0..2 * reach { @rows[row][column] == monomial(column - reach, row - reach) }
+  }
+
 const near_powers = all_near_powers()
 
-fn all_near_powers() -> [[Residue; 2 * reach]; 2 * reach] {
+fn all_near_powers() -> NearPowers {
   var rows = [[Residue(0); 2 * reach]; 2 * reach]
   for dr in -reach..reach {
     for dq in -reach..reach { rows[dr + reach][dq + reach] = far_power(Offset { dq, dr }) }
   }
 
-  rows
+  NearPowers { rows }
 }
 
-// Returns x^dq * y^dr.
 inline fn power(offset: Offset) -> Residue {
+  claim never panics
+  claim result == monomial(offset.dq, offset.dr)
+
   (column, row) = (u64.wrap(offset.dq + reach), u64.wrap(offset.dr + reach))
-  if (column | row) < 2 * reach { return near_powers[Int(row)][Int(column)] }
+  if (column | row) < 2 * reach { return near_powers.rows[Int(row)][Int(column)] }
   far_power(offset)
 }
 
 fn far_power(offset: Offset) -> Residue {
+  claim never panics
+  claim result == monomial(offset.dq, offset.dr)
+
   multiply(powers_of_x.at(offset.dq), powers_of_y.at(offset.dr))
 }
 

@@ -47,3 +47,17 @@ pub proof fn powers_multiply(powers: Powers, a: Int, b: Int) {
 
   exponents_add(powers.base, a, b)
 }
+
+pub proof fn times_distributes(a: Residue, b: Residue, c: Residue) {
+  claim times((a + b) % prime, c) == (times(a, c) + times(b, c)) % prime
+}
+
+pub proof fn times_regroups(a: Residue, b: Residue, c: Residue, d: Residue) {
+  claim times(times(a, b), times(c, d)) == times(times(a, c), times(b, d))
+
+  times_associates(a, b, times(c, d))
+  times_associates(b, c, d)
+  times_commutes(b, c)
+  times_associates(c, b, d)
+  times_associates(a, c, times(b, d))
+}

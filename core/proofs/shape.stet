@@ -1,0 +1,67 @@
+part of shape
+
+// Sliding the whole arrangement never changes which one it is.
+pub proof fn any_slide_makes_alike(a: [Piece], b: [Piece], dq: Int, dr: Int) {
+  require slides_onto(a, b, dq, dr)
+  claim are_alike(a, b)
+  claim a.size == 0 or (mean_q(b) == mean_q(a) + dq and mean_r(b) == mean_r(a) + dr)
+
+  permutation_size(all_slid(a, dq, dr), all_slid(b, 0, 0))
+  permutation_sum(all_slid(a, dq, dr), all_slid(b, 0, 0), piece => piece.q)
+  permutation_sum(all_slid(a, dq, dr), all_slid(b, 0, 0), piece => piece.r)
+  totals_slide(a, dq, dr)
+  totals_slide(b, 0, 0)
+  if a.size > 0 {
+    quotient_slides(total_q(a), a.size, dq)
+    quotient_slides(total_r(a), a.size, dr)
+  }
+}
+
+proof fn quotient_slides(total: Int, size: Int, distance: Int) {
+  require size > 0
+  claim (total + distance * size).floor_div(size) == total.floor_div(size) + distance
+}
+
+proof fn totals_slide(pieces: [Piece], dq: Int, dr: Int) {
+  claim all_slid(pieces, dq, dr).sum(piece => piece.q) == total_q(pieces) + dq * pieces.size
+  claim all_slid(pieces, dq, dr).sum(piece => piece.r) == total_r(pieces) + dr * pieces.size
+}
+
+proof fn slides_further(a: [Piece], b: [Piece], dq: Int, dr: Int, more_q: Int, more_r: Int) {
+  require slides_onto(a, b, dq, dr)
+  claim is_permutation(all_slid(a, dq + more_q, dr + more_r), all_slid(b, more_q, more_r))
+
+  permutation_map(all_slid(a, dq, dr), all_slid(b, 0, 0), piece => further(piece, more_q, more_r))
+  prove all_slid(a, dq, dr).map(piece => further(piece, more_q, more_r))
+    == all_slid(a, dq + more_q, dr + more_r)
+  prove all_slid(b, 0, 0).map(piece => further(piece, more_q, more_r))
+    == all_slid(b, more_q, more_r)
+}
+
+spec fn further(piece: Slid, dq: Int, dr: Int) -> Slid {
+  Slid { ..piece, q: piece.q + dq, r: piece.r + dr }
+}
+
+pub proof fn alike_is_reflexive(a: [Piece]) { claim are_alike(a, a) }
+
+pub proof fn alike_is_symmetric(a: [Piece], b: [Piece]) {
+  claim are_alike(a, b) == are_alike(b, a)
+
+  (dq, dr) = (mean_q(b) - mean_q(a), mean_r(b) - mean_r(a))
+  if are_alike(a, b) { slides_further(a, b, dq, dr, -dq, -dr) }
+  if are_alike(b, a) { slides_further(b, a, -dq, -dr, dq, dr) }
+}
+
+pub proof fn alike_is_transitive(a: [Piece], b: [Piece], c: [Piece]) {
+  require are_alike(a, b), are_alike(b, c)
+  claim are_alike(a, c)
+
+  (dq, dr) = (mean_q(b) - mean_q(a), mean_r(b) - mean_r(a))
+  (more_q, more_r) = (mean_q(c) - mean_q(b), mean_r(c) - mean_r(b))
+  slides_further(a, b, dq, dr, more_q, more_r)
+  permutation_transitive(
+    all_slid(a, dq + more_q, dr + more_r),
+    all_slid(b, more_q, more_r),
+    all_slid(c, 0, 0),
+  )
+}
