@@ -1,6 +1,8 @@
 // A flat hash table from places on the surface to tiles' indexes. It uses linear probing, and a
 // removal closes its gap, so that a game which wanders for ever leaves nothing behind it.
 
+part proofs/spots
+
 import ./hex { Cell, Direction, Directions }
 
 // A cell, and one level of the stack on it.
@@ -23,38 +25,143 @@ inline fn room_in(slot_count: Size) -> Size {
 
 const initial_slots = 256
 
-// The number of slots is a power of two.
 pub type SpotTable { slots: List<Slot>, pub readonly size: Size } where slots.size > 0
+  claim is_table(@slots)
+
+  // So there's always an empty slot, at which a search ends.
+  claim @size == filled_count(@slots) and @size < @slots.size
+
+// The index that's stored for a spot.
+pub spec fn SpotTable.entry(self, spot: Spot) -> Index? {
+  opaque
+  entry_in(@slots, spot)
+}
+
+pub spec fn SpotTable.is_empty(self) -> Bool {
+  every spot: Spot { @entry(spot) is none }
+}
+
+pub spec fn SpotTable.has_beside(self, center: Spot, direction: Direction) -> Bool {
+  center.cell.neighbor(direction) is some(cell) and @entry(Spot { ..center, cell }) is not none
+}
+
+spec fn entry_in(slots: [Slot], spot: Spot) -> Index? {
+  at = slots.find_where(slot => slot.holds(spot)) else return none
+  Index.of(slots[at].index)
+}
+
+spec fn Slot.holds(self, spot: Spot) -> Bool { @index != vacant and @spot == spot }
+
+spec fn filled_count(slots: [Slot]) -> Int { slots.count(slot => slot.index != vacant) }
+
+spec fn is_table(slots: [Slot]) -> Bool {
+  is_power_of_two(slots.size) and has_no_spot_twice(slots) and has_no_gaps(slots)
+}
+
+spec fn is_power_of_two(n: Int) -> Bool {
+  opaque
+  0 < n <= 1 << 56 and (n & (n - 1)) == 0
+}
+
+spec fn has_no_spot_twice(slots: [Slot]) -> Bool {
+  every a in 0..slots.size {
+    every b in 0..slots.size {
+      a == b or slots[a].index == vacant or not slots[b].holds(slots[a].spot)
+    }
+  }
+}
+
+// No slot is empty on the way from an entry's home to where it is.
+spec fn has_no_gaps(slots: [Slot]) -> Bool {
+  every at in 0..slots.size {
+    slots[at].index == vacant or is_filled_up_to(slots, home_of(slots[at].spot, slots.size), at)
+  }
+}
+
+spec fn is_filled_up_to(slots: [Slot], from: Int, to: Int) -> Bool {
+  every at in 0..slots.size { not is_on_the_way(from, at, to) or slots[at].index != vacant }
+}
+
+// A search that starts at `from` passes over `at` before it comes to `to`.
+spec fn is_on_the_way(from: Int, at: Int, to: Int) -> Bool {
+  if from <= to { from <= at < to } else { from <= at or at < to }
+}
+
+spec fn steps_between(from: Int, to: Int, slot_count: Int) -> Int {
+  if from <= to { to - from } else { to + slot_count - from }
+}
+
+spec fn home_of(spot: Spot, slot_count: Int) -> Int {
+  opaque
+
+  claim slot_count <= 0 or 0 <= result < slot_count
+
+  hash(spot) * slot_count / (1 << 64)
+}
 
 pub fn SpotTable.new() -> SpotTable {
+  claim result.is_empty()
+
   SpotTable { slots: List.filled(initial_slots, vacant_slot), size: 0 }
 }
 
 // Returns an empty table that takes almost no room, for when it may never be needed.
-pub fn SpotTable.unused() -> SpotTable { SpotTable { slots: [vacant_slot], size: 0 } }
+pub fn SpotTable.unused() -> SpotTable {
+  claim result.is_empty()
+
+  SpotTable { slots: [vacant_slot], size: 0 }
+}
 
 pub inline fn SpotTable.get(self, spot: Spot) -> Index? {
+  claim never panics
+  claim terminates
+  claim result == @entry(spot)
+
   Index.of(@slots[find_slot(@slots, spot)].index)
 }
 
 // Returns the directions in which the table has the next cell's spot at the same level.
 pub inline fn SpotTable.around(self, center: Spot) -> Directions {
+  claim never panics
+  claim terminates
+  claim every direction: Direction { result.has(direction) == @has_beside(center, direction) }
+
   if is_on_block_edge(center.cell) { return @around_slowly(center) }
 
   center_hash = hash(center)
-  Directions.such_that(direction => {
-    spot = Spot { cell: center.cell.neighbor(direction) else return false, level: center.level }
-    home = @slots[slot_of(@slots, center_hash +% lattice(direction.dq, direction.dr))]
+  Directions.such_that(direction => @has_in_block(center, center_hash, direction))
+}
 
-    // Whether a neighbor is there is hard to predict, so this only branches on whether its home
-    // slot holds something else.
-    is_filled = home.index != vacant
-    is_other = (packed(home.spot.cell) != packed(spot.cell)) | (home.spot.level != spot.level)
-    if is_filled & is_other { @get(spot) is not none } else { is_filled }
-  })
+inline fn SpotTable.has_in_block(
+  self,
+  center: Spot,
+  center_hash: u64,
+  direction: Direction,
+) -> Bool {
+  proved require center_hash == hash(center) and not is_on_block_edge(center.cell)
+  claim never panics
+  claim terminates
+  claim result == @has_beside(center, direction)
+
+  spot = Spot { cell: center.cell.neighbor(direction) else return false, level: center.level }
+  proof hash_is_linear_in_a_block(center, spot, direction)
+  at = slot_of(@slots, center_hash +% lattice(direction.dq, direction.dr))
+  prove at == home_of(spot, @slots.size)
+  home = @slots[at]
+
+  // Whether a neighbor is there is hard to predict, so this only branches on whether its home slot
+  // holds something else.
+  is_filled = home.index != vacant
+  is_other = (packed(home.spot.cell) != packed(spot.cell)) | (home.spot.level != spot.level)
+  proof packing_loses_nothing(home.spot.cell, spot.cell)
+  if is_filled & is_other { @get(spot) is not none } else { is_filled }
 }
 
 fn SpotTable.around_slowly(self, center: Spot) -> Directions {
+  claim never panics
+  claim terminates
+  claim every direction: Direction { result.has(direction) == @has_beside(center, direction) }
+
   Directions.such_that(direction => {
     center.cell.neighbor(direction) is some(cell) and @get(Spot { ..center, cell }) is not none
   })
@@ -62,18 +169,30 @@ fn SpotTable.around_slowly(self, center: Spot) -> Directions {
 
 // Stores an index, and returns the one that it replaced.
 pub inline fn SpotTable.put(edit self, spot: Spot, index: Index) -> Index? {
+  claim never panics
+  claim terminates
+  claim result == (old self).entry(spot) and @entry(spot) == index
+  claim every other: Spot { other == spot or @entry(other) == (old self).entry(other) }
+
   at = find_slot(@slots, spot)
   replaced = Index.of(@slots[at].index)
+  proof filling_keeps_the_rest(@slots, at, Slot { spot, index })
   @slots[at] = Slot { spot, index }
   if replaced is none {
     @size += 1
-    if @size > room_in(@slots.size) { @grow() }
+    if @size > room_in(@slots.size) { @slots = grown(@slots) }
   }
 
   replaced
 }
 
 pub inline fn SpotTable.remove(edit self, spot: Spot) -> Index? {
+  claim never panics
+  claim terminates
+  claim result == (old self).entry(spot) and @entry(spot) is none
+  claim every other: Spot { other == spot or @entry(other) == (old self).entry(other) }
+  claim if result is none { identical(self, old self) }
+
   at = find_slot(@slots, spot)
   removed = try Index.of(@slots[at].index)
   close_gap(edit @slots, at)
@@ -81,43 +200,145 @@ pub inline fn SpotTable.remove(edit self, spot: Spot) -> Index? {
   removed
 }
 
-fn SpotTable.grow(edit self) {
-  var larger = List.filled(2 * @slots.size, vacant_slot)
-  for slot in @slots {
-    if slot.index != vacant { larger[find_slot(larger, slot.spot)] = slot }
+fn grown(slots: [Slot]) -> List<Slot> {
+  proved require is_table(slots)
+  claim never panics
+  claim terminates
+  claim is_table(result) and result.size == 2 * slots.size
+  claim filled_count(result) == filled_count(slots)
+  claim every spot: Spot { entry_in(result, spot) == entry_in(slots, spot) }
+
+  var larger = List.filled(2 * slots.size, vacant_slot)
+  proof doubling_keeps_a_power(slots.size)
+  for done, slot in slots {
+    invariant is_table(larger) and larger.size == 2 * slots.size
+    invariant filled_count(larger) == filled_count(slots[..done])
+    invariant every spot: Spot { entry_in(larger, spot) == entry_in(slots[..done], spot) }
+
+    if slot.index == vacant { continue }
+    at = find_slot(larger, slot.spot)
+    proof filling_keeps_the_rest(larger, at, slot)
+    larger[at] = slot
   }
 
-  @slots = larger
+  larger
 }
 
 // Returns the slot that holds the spot, or else the empty one where it belongs.
 inline fn find_slot(slots: [Slot], spot: Spot) -> Int {
   require slots.size > 0
+  proved require is_table(slots) and filled_count(slots) < slots.size
+  claim never panics
+  claim terminates
+  claim is_slot_for(slots, result, spot) and Index.of(slots[result].index) == entry_in(slots, spot)
 
+  spec home = home_of(spot, slots.size)
+  spec end = empty_slot(slots)
   var at = home_slot(slots, spot)
-  while slots[at].index != vacant and slots[at].spot != spot { at = (at + 1) & (slots.size - 1) }
+  while slots[at].index != vacant and slots[at].spot != spot {
+    invariant 0 <= at < slots.size and is_filled_up_to(slots, home, at)
+    invariant every passed in 0..slots.size {
+      not is_on_the_way(home, passed, at) or slots[passed].spot != spot
+    }
+
+    decreases steps_between(at, end, slots.size)
+
+    at = next_slot(slots, at)
+  }
+
   at
+}
+
+spec fn is_slot_for(slots: [Slot], at: Int, spot: Spot) -> Bool {
+  0 <= at < slots.size
+    and is_filled_up_to(slots, home_of(spot, slots.size), at)
+    and (slots[at].holds(spot) or (slots[at].index == vacant and entry_in(slots, spot) is none))
+}
+
+spec fn empty_slot(slots: [Slot]) -> Int {
+  opaque
+
+  require filled_count(slots) < slots.size
+  claim 0 <= result < slots.size and slots[result].index == vacant
+
+  slots.find_where(slot => slot.index == vacant) else 0
 }
 
 // Empties a slot, and moves back each later entry that a search would otherwise stop short of.
 inline fn close_gap(edit slots: [Slot], emptied: Int) {
   require 0 <= emptied < slots.size
+  proved require is_table(slots) and filled_count(slots) < slots.size
+  proved require slots[emptied].index != vacant
+  claim never panics
+  claim terminates
+  claim is_table(slots) and filled_count(slots) == filled_count(old slots) - 1
+  claim is_without(slots, old slots, (old slots)[emptied].spot)
 
-  mask = slots.size - 1
-  var gap = emptied, at = (emptied + 1) & mask
+  spec end = empty_slot(slots)
+  var gap = emptied, at = next_slot(slots, emptied)
+  proof emptying_keeps_the_rest(slots, emptied)
   while slots[at].index != vacant {
-    if ((at - home_slot(slots, slots[at].spot)) & mask) >= ((at - gap) & mask) {
+    invariant 0 <= gap < slots.size and 0 <= at < slots.size and at != gap
+    invariant slots[end].index == vacant and is_filled_up_to(slots, gap, at)
+    invariant filled_count(slots) == filled_count(old slots)
+    invariant has_no_gaps(slots) and needs_no_gap(slots, gap, at)
+    invariant has_no_spot_twice(emptied_at(slots, gap))
+    invariant is_without(emptied_at(slots, gap), old slots, (old slots)[emptied].spot)
+    decreases steps_between(at, end, slots.size)
+
+    if steps_to(slots, home_slot(slots, slots[at].spot), at) >= steps_to(slots, gap, at) {
+      proof moving_keeps_the_entries(slots, at, gap)
       slots[gap] = slots[at]
       gap = at
     }
 
-    at = (at + 1) & mask
+    at = next_slot(slots, at)
   }
 
   slots[gap] = vacant_slot
 }
 
-inline fn home_slot(slots: [Slot], spot: Spot) -> Int { slot_of(slots, hash(spot)) }
+spec fn is_without(slots: [Slot], before: [Slot], removed: Spot) -> Bool {
+  every spot: Spot {
+    entry_in(slots, spot) == if spot == removed { none } else { entry_in(before, spot) }
+  }
+}
+
+spec fn emptied_at(slots: [Slot], at: Int) -> [Slot] { slots.with_item_at(at, vacant_slot) }
+
+// The search for an entry between the gap and `end` doesn't pass over the gap.
+spec fn needs_no_gap(slots: [Slot], gap: Int, end: Int) -> Bool {
+  every at in 0..slots.size {
+    if at != gap and is_on_the_way(gap, at, end) {
+      not is_on_the_way(home_of(slots[at].spot, slots.size), gap, at)
+    }
+  }
+}
+
+inline fn next_slot(slots: [Slot], at: Int) -> Int {
+  proved require is_power_of_two(slots.size) and 0 <= at < slots.size
+  claim never panics
+  claim result == if at + 1 == slots.size { 0 } else { at + 1 }
+
+  proof masking_wraps(at + 1, slots.size)
+  (at + 1) & (slots.size - 1)
+}
+
+inline fn steps_to(slots: [Slot], from: Int, to: Int) -> Int {
+  proved require is_power_of_two(slots.size) and 0 <= from < slots.size and 0 <= to < slots.size
+  claim never panics
+  claim result == steps_between(from, to, slots.size)
+
+  proof masking_wraps(to - from, slots.size)
+  (to - from) & (slots.size - 1)
+}
+
+inline fn home_slot(slots: [Slot], spot: Spot) -> Int {
+  claim never panics
+  claim result == home_of(spot, slots.size)
+
+  slot_of(slots, hash(spot))
+}
 
 // The hash's best bits are its highest.
 inline fn slot_of(slots: [Slot], hash: u64) -> Int { Int(hash.mul_high(u64(slots.size))) }
