@@ -1,0 +1,62 @@
+part of stacks
+
+pub proof fn has_every_level(pieces: [Piece], lifted: Int?, cell: Cell, top: Int, level: Int) {
+  require are_supported(pieces, lifted), is_filled(pieces, lifted, cell, top), 0 <= level <= top
+  decreases top
+  claim is_filled(pieces, lifted, cell, level)
+
+  if level < top { has_every_level(pieces, lifted, cell, top - 1, level) }
+}
+
+pub proof fn height_is_the_count(pieces: [Piece], cell: Cell, height: Int) {
+  require is_stacked(pieces, none), has_height(pieces, none, cell, height)
+  claim height_in(pieces, cell) == height
+
+  stack = pieces.filter(piece => piece.cell == cell)
+  prove stack.all_distinct(piece => Int(piece.level))
+  pigeonhole_in_range(stack, piece => Int(piece.level), 0, height)
+  prove every level in 0..height { is_filled(pieces, none, cell, level) } by {
+    has_every_level(pieces, none, cell, height - 1, level)
+  }
+
+  pigeonhole(range_list(0, height), level => level, stack.map(piece => Int(piece.level)))
+}
+
+pub proof fn no_stack_is_taller_than_all(pieces: [Piece], lifted: Int?, index: Int) {
+  require is_stacked(pieces, lifted), is_standing(pieces, lifted, index)
+  claim pieces[index].level < pieces.size
+
+  top = pieces[index]
+  prove every level in 0..top.level + 1 { is_filled(pieces, lifted, top.cell, level) } by {
+    has_every_level(pieces, lifted, top.cell, top.level, level)
+  }
+
+  pigeonhole(range_list(0, top.level + 1), level => level, pieces.map(piece => Int(piece.level)))
+}
+
+pub proof fn lifting_keeps_stacks(pieces: [Piece], index: Int) {
+  require is_stacked(pieces, none), is_on_top(pieces, index)
+  claim is_stacked(pieces, index)
+}
+
+pub proof fn dropping_keeps_stacks(pieces: [Piece], index: Int, piece: Piece) {
+  require 0 <= index < pieces.size, is_stacked(pieces, index)
+  require has_height(pieces, index, piece.cell, piece.level)
+
+  spec after = pieces.with_item_at(index, piece)
+  claim is_stacked(after, none) and is_on_top(after, index)
+  claim height_in(after, piece.cell) == piece.level + 1
+
+  prove is_stacked(after, none)
+  prove stands_at(after, none, index, piece.cell, piece.level)
+  height_is_the_count(after, piece.cell, piece.level + 1)
+}
+
+pub proof fn swapping_keeps_stacks(pieces: [Piece], index: Int, lifted: Int) {
+  require 0 <= lifted < pieces.size, is_standing(pieces, lifted, index), is_stacked(pieces, lifted)
+  claim is_stacked(pieces.swapped(index, lifted), index)
+}
+
+pub proof fn a_lifted_piece_adds_nothing(pieces: [Piece], piece: Piece) {
+  claim is_stacked(pieces + [piece], pieces.size) == is_stacked(pieces, none)
+}
