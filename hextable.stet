@@ -15,6 +15,7 @@ import ./core/layout { Layout }
 import ./core/lookahead { Lookahead }
 import ./core/piece
 import ./core/polynomial { Polynomial }
+import ./core/stacks { has_neighbor, height_in, is_tile_at }
 
 pub type Cell = hex.Cell
 pub type Direction = hex.Direction
@@ -57,6 +58,7 @@ pub type Board {
   // This is only a hint for a memo, and no answer depends on it.
   lookahead: Lookahead,
 }
+  claim @layout.is_valid()
   claim every pub method {
     if (old self).is_in_step() { @is_in_step() }
   }
@@ -91,19 +93,50 @@ pub fn Board.turn(self) -> Player { @player }
 // The number of moves that have been played and not undone.
 pub fn Board.move_count(self) -> Size { @history.size() }
 
-pub inline fn Board.is_occupied(self, cell: Cell) -> Bool { @layout.height(cell) > 0 }
+pub inline fn Board.is_occupied(self, cell: Cell) -> Bool {
+  claim never panics
+  claim terminates
+  claim result == @pieces().any(piece => piece.cell == cell)
 
-pub inline fn Board.height(self, cell: Cell) -> Int { @layout.height(cell) }
+  @layout.height(cell) > 0
+}
 
-pub inline fn Board.top(self, cell: Cell) -> Tile? { @layout.top(cell) }
+pub inline fn Board.height(self, cell: Cell) -> Int {
+  claim never panics
+  claim terminates
+  claim result == height_in(@pieces(), cell)
+
+  @layout.height(cell)
+}
+
+pub inline fn Board.top(self, cell: Cell) -> Tile? {
+  claim never panics
+  claim terminates
+  claim is_tile_at(@pieces(), cell, @height(cell) - 1, result)
+  claim (result is none) == (@height(cell) == 0)
+
+  @layout.top(cell)
+}
 
 // Level 0 is the bottom of the stack.
 pub inline fn Board.tile_at(self, cell: Cell, level: Int) -> Tile? {
+  claim never panics
+  claim terminates
+  claim is_tile_at(@pieces(), cell, level, result)
+
   @layout.tile_at(cell, try u32.of(level))
 }
 
 // Returns the directions in which a cell, which may be empty itself, has an occupied neighbor.
-pub inline fn Board.neighbors(self, cell: Cell) -> Directions { @layout.neighbors(cell) }
+pub inline fn Board.neighbors(self, cell: Cell) -> Directions {
+  claim never panics
+  claim terminates
+  claim every direction: Direction {
+    result.has(direction) == has_neighbor(@pieces(), cell, direction)
+  }
+
+  @layout.neighbors(cell)
+}
 
 // Lists every tile, covered or not. A piece keeps its place in the list until one is removed, and
 // undo restores the order, so a search can loop over the indexes while it plays and undoes moves.

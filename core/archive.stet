@@ -49,6 +49,8 @@ inline fn next_change(words: Words, edit changed: u64) -> Word {
 
 // Returns whether the layout has the stacks that were stored, wherever it lies.
 pub inline fn Archive.matches(self, stored: Stored, layout: Layout) -> Bool {
+  proved require layout.is_valid()
+
   @is_identical(stored, layout) or @matches_slowly(stored, layout)
 }
 
@@ -67,6 +69,8 @@ inline fn Archive.is_identical(self, stored: Stored, layout: Layout) -> Bool {
 }
 
 fn Archive.matches_slowly(self, stored: Stored, layout: Layout) -> Bool {
+  proved require layout.is_valid()
+
   if stored.base == unpacked {
     [low, high, size, _] = stored.changes
     return layout.has_stacks_of(@pieces[Int(high) * (1 << 32) + low..][..size])

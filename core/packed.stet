@@ -37,6 +37,14 @@ pub inline fn word(index: Index, slot: Slot, level: Level, tile: SmallTile) -> W
   Word(index) + Word(slot) * (1 << 6) + level * (1 << 18) + tile * (1 << 22)
 }
 
+pub fn renumbered(original: Word, index: Index) -> Word {
+  claim never panics
+  claim index_in(result) == index and slot_in(result) == slot_in(original)
+  claim level_in(result) == level_in(original) and tile_in(result) == tile_in(original)
+
+  (original & ~Word(63)) | Word(index)
+}
+
 pub inline fn vacant(index: Index) -> Word { Word(index) }
 
 pub inline fn is_vacant(word: Word) -> Bool { word < max_pieces }

@@ -4,7 +4,7 @@
 
 part proofs/stacks
 
-import ./hex { Cell }
+import ./hex { Cell, Direction }
 import ./piece { Piece, Tile }
 
 pub spec fn height_in(pieces: [Piece], cell: Cell) -> Int {
@@ -18,6 +18,25 @@ pub spec fn is_tile_at(pieces: [Piece], cell: Cell, level: Int, tile: Tile?) -> 
       piece.cell == cell and piece.level == level and piece.tile == number
     }
     none => every piece in pieces { piece.cell != cell or piece.level != level }
+  }
+}
+
+pub spec fn is_top_of(pieces: [Piece], index: Int, cell: Cell) -> Bool {
+  0 <= index < pieces.size
+    and pieces[index].cell == cell
+    and pieces[index].level == height_in(pieces, cell) - 1
+}
+
+pub spec fn is_placed(after: [Piece], before: [Piece], tile: Tile, cell: Cell) -> Bool {
+  after.size == before.size + 1
+    and after == before + [after[before.size]]
+    and after[before.size].tile == tile
+    and is_top_of(after, before.size, cell)
+}
+
+pub spec fn has_neighbor(pieces: [Piece], cell: Cell, direction: Direction) -> Bool {
+  any piece in pieces {
+    piece.cell.q == cell.q + direction.dq and piece.cell.r == cell.r + direction.dr
   }
 }
 

@@ -1,0 +1,84 @@
+part of layout
+
+// The index of a cell's top piece, by whichever table is in use.
+spec fn Layout.top_index(self, cell: Cell) -> Int? {
+  if @window.slot_of(cell) is some(slot) { return Int(try @window.top(slot)) }
+  Int(try @spots.entry(top_of(cell)))
+}
+
+proof fn finds_the_top(layout: Layout, pieces: [Piece], lifted: Int?, cell: Cell) {
+  require layout.lists(pieces, lifted)
+  claim if layout.top_index(cell) is some(top) {
+    is_standing(pieces, lifted, top)
+      and pieces[top].cell == cell
+      and has_height(pieces, lifted, cell, pieces[top].level + 1)
+  } else {
+    has_height(pieces, lifted, cell, 0)
+  }
+
+  claim if layout.window.slot_of(cell) is some(slot) {
+    has_height(pieces, lifted, cell, layout.window.height(slot))
+  }
+
+  if layout.window.slot_of(cell) is some(slot) {
+    shows_the_height(layout.window, pieces, lifted, cell, slot)
+  }
+
+  if layout.window.is_open() { shows_pieces_well_inside(layout.window, pieces, lifted) }
+}
+
+proof fn counts_the_stack(layout: Layout, cell: Cell) {
+  require layout.is_valid()
+  claim if layout.top_index(cell) is some(top) {
+    is_top_of(layout.pieces, top, cell)
+  } else {
+    height_in(layout.pieces, cell) == 0
+  }
+
+  claim if layout.window.slot_of(cell) is some(slot) {
+    height_in(layout.pieces, cell) == layout.window.height(slot)
+  }
+
+  finds_the_top(layout, layout.pieces, none, cell)
+  if layout.window.slot_of(cell) is some(slot) {
+    stacks.height_is_the_count(layout.pieces, cell, layout.window.height(slot))
+  }
+
+  if layout.top_index(cell) is some(top) {
+    stacks.height_is_the_count(layout.pieces, cell, layout.pieces[top].level + 1)
+  }
+}
+
+proof fn finds_a_neighbor_outside(layout: Layout, cell: Cell, direction: Direction) {
+  require layout.is_valid(), not layout.window.has_inside(cell)
+  claim layout.spots.has_beside(top_of(cell), direction)
+    == has_neighbor(layout.pieces, cell, direction)
+
+  if layout.window.is_open() { shows_pieces_well_inside(layout.window, layout.pieces, none) }
+}
+
+proof fn all_spots_show(spots: SpotTable, window: Window, pieces: [Piece], lifted: Int?) {
+  require window.shows(pieces, lifted), is_stacked(pieces, lifted)
+  require has_first_spots(spots, window, pieces, lifted, pieces.size)
+  claim spots_show(spots, pieces, lifted)
+
+  prove every index, piece in pieces {
+    lifted == index
+      or (window.slot_of(piece.cell) is some(slot)
+        and window.top(slot) is some(top)
+        and has_height(pieces, lifted, piece.cell, window.height(slot))
+        and stands_at(pieces, lifted, top, piece.cell, window.height(slot) - 1)
+        and spots.entry(top_of(piece.cell)) is some(listed)
+        and listed == top)
+  } by {
+    if window.slot_of(piece.cell) is some(slot) {
+      shows_the_height(window, pieces, lifted, piece.cell, slot)
+    }
+  }
+}
+
+// For the modules that can't see inside `is_valid`.
+pub proof fn has_stacks(layout: Layout) {
+  require layout.is_valid()
+  claim is_stacked(layout.pieces, none) and layout.pieces.size <= max_tiles
+}
