@@ -11,10 +11,11 @@ import ./core/counts { Counts, Visit }
 import ./core/fingerprints { FingerprintTable, Hash, Number, hash_of }
 import ./core/hex
 import ./core/history { History }
-import ./core/layout { Layout }
+import ./core/layout { Layout, has_stacks }
 import ./core/lookahead { Lookahead }
 import ./core/piece
 import ./core/polynomial { Polynomial }
+import ./core/shape { are_alike }
 import ./core/stacks { has_neighbor, height_in, is_tile_at }
 
 pub type Cell = hex.Cell
@@ -162,6 +163,11 @@ pub fn Board.repeats(self, move_count: Size) -> Bool {
 
 // Returns whether two boards have the same position, wherever each lies and however it came about.
 pub fn Board.has_same_position(self, other: Board) -> Bool {
+  claim if result {
+    @turn() == other.turn() and are_alike(other.pieces(), @pieces())
+  }
+
+  proof has_stacks(other.layout)
   @fingerprint() == other.fingerprint()
     and @player == other.player
     and @layout.has_stacks_of(other.pieces())

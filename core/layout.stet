@@ -6,15 +6,16 @@
 
 part proofs/layout
 
-import ./center { Center }
+import ./center { Center, origin_is_the_mean }
 import ./hex { Cell, Direction, Directions, Offset }
 import ./limits { too_many }
 import ./packed
 import ./piece { Piece, Tile }
+import ./shape { are_alike, are_among, finding_each_is_enough }
 import ./spots { Index, Spot, SpotTable }
 import ./stacks {
-  has_height, has_neighbor, height_in, is_placed, is_stacked, is_standing, is_tile_at, is_top_of,
-  stands_at,
+  are_apart, has_height, has_neighbor, height_in, is_placed, is_stacked, is_standing, is_tile_at,
+  is_top_of, stands_at,
 }
 import ./window { Window, shows_pieces_well_inside, shows_the_height, shows_the_neighbor }
 
@@ -178,17 +179,31 @@ pub inline fn Layout.neighbors(self, cell: Cell) -> Directions {
 // Returns whether the stacks are those that these pieces make, wherever they lie.
 pub fn Layout.has_stacks_of(self, others: [Piece]) -> Bool {
   proved require @is_valid()
+  claim terminates
+  claim if are_apart(others, none) { result == are_alike(others, @pieces) }
 
+  spec dq = shape.mean_q(@pieces) - shape.mean_q(others)
+  spec dr = shape.mean_r(@pieces) - shape.mean_r(others)
+  proof if are_apart(others, none) { finding_each_is_enough(others, @pieces, dq, dr) }
   if others.size != @pieces.size { return false }
   if others == @pieces { return true }
-  @has_all(others, Center.of(others).origin.offset_to(Center.of(@pieces).origin))
+  (theirs, ours) = (Center.of(others), Center.of(@pieces))
+  proof origin_is_the_mean(theirs, others)
+  proof origin_is_the_mean(ours, @pieces)
+  @has_all(others, theirs.origin.offset_to(ours.origin))
 }
 
 // Returns whether each piece's tile is at its level, in the cell that's offset from its own.
 pub fn Layout.has_all(self, others: [Piece], offset: Offset) -> Bool {
   proved require @is_valid()
+  claim never panics
+  claim terminates
+  claim result == are_among(others, @pieces, offset.dq, offset.dr)
 
+  proof has_stacks(self)
   for index, other in others {
+    invariant are_among(others[..index], @pieces, offset.dq, offset.dr)
+
     cell = other.cell.shifted(offset) else return false
 
     // A piece often has the same index in both, which saves looking it up.

@@ -3,6 +3,7 @@
 part proofs/shape
 
 import ./piece { Piece }
+import ./stacks { are_apart }
 
 // A piece that may have slid past the limits of the grid.
 pub spec data Slid { tile: Int, q: Int, r: Int, level: Int }
@@ -26,6 +27,13 @@ pub spec fn slides_onto(a: [Piece], b: [Piece], dq: Int, dr: Int) -> Bool {
 pub spec fn are_alike(a: [Piece], b: [Piece]) -> Bool {
   opaque
   slides_onto(a, b, mean_q(b) - mean_q(a), mean_r(b) - mean_r(a))
+}
+
+// Each of `a`, slid by this much, is one of `b`.
+pub spec fn are_among(a: [Piece], b: [Piece], dq: Int, dr: Int) -> Bool {
+  every piece in a {
+    any other in b { slid(piece, dq, dr) == slid(other, 0, 0) }
+  }
 }
 
 pub spec fn total_q(pieces: [Piece]) -> Int { pieces.sum(piece => piece.cell.q) }

@@ -65,3 +65,42 @@ pub proof fn alike_is_transitive(a: [Piece], b: [Piece], c: [Piece]) {
     all_slid(c, 0, 0),
   )
 }
+
+// Finding each piece of one arrangement in another of its size is enough to compare them.
+pub proof fn finding_each_is_enough(a: [Piece], b: [Piece], dq: Int, dr: Int) {
+  require are_apart(a, none)
+  claim slides_onto(a, b, dq, dr) == (a.size == b.size and are_among(a, b, dq, dr))
+
+  (from, to) = (all_slid(a, dq, dr), all_slid(b, 0, 0))
+  if slides_onto(a, b, dq, dr) { sliding_finds_each(a, b, dq, dr) }
+  if a.size == b.size and are_among(a, b, dq, dr) {
+    prove from.all_distinct(piece => piece)
+    prove every piece in from { to.has(piece) }
+    distinct_members_are_a_permutation(from, to)
+  }
+}
+
+pub proof fn sliding_finds_each(a: [Piece], b: [Piece], dq: Int, dr: Int) {
+  require slides_onto(a, b, dq, dr)
+  claim a.size == b.size and are_among(a, b, dq, dr)
+
+  permutation_size(all_slid(a, dq, dr), all_slid(b, 0, 0))
+  permutation_has_same_items(all_slid(a, dq, dr), all_slid(b, 0, 0))
+  prove every index, piece in a { all_slid(a, dq, dr)[index] == slid(piece, dq, dr) }
+}
+
+proof fn distinct_members_are_a_permutation(a: [Slid], b: [Slid]) {
+  require a.size == b.size, a.all_distinct(piece => piece), every piece in a { b.has(piece) }
+  claim is_permutation(a, b)
+
+  pigeonhole(a, piece => piece, b)
+  prove every piece in a + b { a.count_of(piece) == b.count_of(piece) } by {
+    counts_once(a, piece)
+    counts_once(b, piece)
+  }
+}
+
+proof fn counts_once(pieces: [Slid], piece: Slid) {
+  require pieces.all_distinct(each => each)
+  claim pieces.count_of(piece) == Int(pieces.has(piece))
+}
