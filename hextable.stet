@@ -9,12 +9,12 @@ part memo
 import ./core/archive { Archive, Stored }
 import ./core/counts { Counts, Visit }
 import ./core/fingerprints { FingerprintTable, Hash, Number, hash_of }
+import ./core/game { Game }
 import ./core/hex
-import ./core/history { History }
-import ./core/layout { Layout, has_stacks }
+import ./core/layout { has_stacks }
 import ./core/lookahead { Lookahead }
 import ./core/piece
-import ./core/polynomial { Polynomial }
+import ./core/polynomial
 import ./core/shape { are_alike }
 import ./core/stacks { has_neighbor, height_in, is_tile_at }
 
@@ -43,10 +43,8 @@ EmptyCell is Shown {
 // A position, and the game that led to it.
 pub type Board {
   pub readonly players: u32,
-  layout: Layout,
-  polynomial: Polynomial,
+  game: Game,
   player: Player,
-  history: History,
 
   // The present position only joins `counts` when a move is played from it, and stays until it's
   // undone itself. So most of a search's positions, which are its leaves, never do.
@@ -59,7 +57,6 @@ pub type Board {
   // This is only a hint for a memo, and no answer depends on it.
   lookahead: Lookahead,
 }
-  claim @layout.is_valid()
   claim every pub method {
     if (old self).is_in_step() { @is_in_step() }
   }
@@ -75,13 +72,10 @@ pub fn Board.new(players: u32 = 2, setup: [(Tile, Cell)] = [], turn: Player = 0)
   require turn < players
   claim result.is_in_step()
 
-  layout = Layout.new(setup)
   Board {
     players,
-    polynomial: Polynomial.of(layout.pieces),
+    game: Game.new(setup),
     player: turn,
-    history: History.new(layout.pieces.size),
-    layout,
     counts: Counts.new(),
     count: 1,
     previous: 0,
@@ -92,14 +86,14 @@ pub fn Board.new(players: u32 = 2, setup: [(Tile, Cell)] = [], turn: Player = 0)
 pub fn Board.turn(self) -> Player { @player }
 
 // The number of moves that have been played and not undone.
-pub fn Board.move_count(self) -> Size { @history.size() }
+pub fn Board.move_count(self) -> Size { @game.history.size() }
 
 pub inline fn Board.is_occupied(self, cell: Cell) -> Bool {
   claim never panics
   claim terminates
   claim result == @pieces().any(piece => piece.cell == cell)
 
-  @layout.height(cell) > 0
+  @game.layout.height(cell) > 0
 }
 
 pub inline fn Board.height(self, cell: Cell) -> Int {
@@ -107,7 +101,7 @@ pub inline fn Board.height(self, cell: Cell) -> Int {
   claim terminates
   claim result == height_in(@pieces(), cell)
 
-  @layout.height(cell)
+  @game.layout.height(cell)
 }
 
 pub inline fn Board.top(self, cell: Cell) -> Tile? {
@@ -116,7 +110,7 @@ pub inline fn Board.top(self, cell: Cell) -> Tile? {
   claim is_tile_at(@pieces(), cell, @height(cell) - 1, result)
   claim (result is none) == (@height(cell) == 0)
 
-  @layout.top(cell)
+  @game.layout.top(cell)
 }
 
 // Level 0 is the bottom of the stack.
@@ -125,7 +119,7 @@ pub inline fn Board.tile_at(self, cell: Cell, level: Int) -> Tile? {
   claim terminates
   claim is_tile_at(@pieces(), cell, level, result)
 
-  @layout.tile_at(cell, try u32.of(level))
+  @game.layout.tile_at(cell, try u32.of(level))
 }
 
 // Returns the directions in which a cell, which may be empty itself, has an occupied neighbor.
@@ -136,16 +130,16 @@ pub inline fn Board.neighbors(self, cell: Cell) -> Directions {
     result.has(direction) == has_neighbor(@pieces(), cell, direction)
   }
 
-  @layout.neighbors(cell)
+  @game.layout.neighbors(cell)
 }
 
 // Lists every tile, covered or not. A piece keeps its place in the list until one is removed, and
 // undo restores the order, so a search can loop over the indexes while it plays and undoes moves.
-pub fn Board.pieces(self) -> [Piece] { @layout.pieces }
+pub fn Board.pieces(self) -> [Piece] { @game.layout.pieces }
 
 // Returns a hash of the stacks and the turn, which is the same wherever the arrangement lies.
 // Different positions can share a fingerprint, though very seldom.
-pub fn Board.fingerprint(self) -> u64 { @polynomial.fingerprint(@player) }
+pub fn Board.fingerprint(self) -> u64 { @game.polynomial.fingerprint(@player) }
 
 // Returns how often the position has stood in this game, wherever it lay, including this time. So
 // it's 1 for a new position, and more for a repetition. Each was confirmed against the tiles.
@@ -158,7 +152,7 @@ pub fn Board.repeats(self, move_count: Size) -> Bool {
 
   if move_count == @move_count() { return true }
   then = @counts.visits[move_count]
-  then.sum == @polynomial.sum and then.turn == @player and @has_tiles_of(move_count)
+  then.sum == @game.polynomial.sum and then.turn == @player and @game.has_tiles_of(move_count)
 }
 
 // Returns whether two boards have the same position, wherever each lies and however it came about.
@@ -167,24 +161,10 @@ pub fn Board.has_same_position(self, other: Board) -> Bool {
     @turn() == other.turn() and are_alike(other.pieces(), @pieces())
   }
 
-  proof has_stacks(other.layout)
+  proof has_stacks(other.game.layout)
   @fingerprint() == other.fingerprint()
     and @player == other.player
-    and @layout.has_stacks_of(other.pieces())
-}
-
-// Returns whether the stacks are those that stood after that many moves, wherever they lay.
-fn Board.has_tiles_of(self, move_count: Size) -> Bool {
-  if @history.has_cancelled_since(move_count, @pieces()) { return true }
-
-  // On a large board, a few moves seldom slide anything, and the other pieces can be left out.
-  is_recent = 16 * (@move_count() - move_count + 2) < @pieces().size
-  if is_recent {
-    touched = @history.touched_since(move_count, @pieces()) else return false
-    if @layout.has_all(touched, Offset { dq: 0, dr: 0 }) { return true }
-  }
-
-  @layout.has_stacks_of(@history.pieces_after(move_count, @pieces()))
+    and @game.layout.has_stacks_of(other.pieces())
 }
 
 // Plays a move, and gives the turn to the next player. If a turn has several moves, pass
@@ -202,10 +182,10 @@ pub fn Board.play(edit self, move: Move, keeps_turn: Bool = false) fails EmptyCe
 
   before = @visit()
   match move {
-    :place(tile, cell) => @place(tile, cell)
-    :move(from, to) => @move(from, to)
-    :remove(cell) => @remove(cell)
-    :pass => @history.add_pass(@layout.pieces)
+    :place(tile, cell) => @game.place(tile, cell)
+    :move(from, to) => if not @game.move(from, to) { fail EmptyCell { cell: from } }
+    :remove(cell) => if not @game.remove(cell) { fail EmptyCell { cell } }
+    :pass => @game.pass()
   }
 
   if @counts.visits.size < @move_count() { @counts.push(before, @previous) }
@@ -225,37 +205,27 @@ pub fn Board.undo(edit self) -> Move? {
   if @move_count() == 0 { return none }
   if @counts.visits.size > @move_count() { @counts.pop() }
   before = @counts.visits[@move_count() - 1]
-  (@polynomial.sum, @player, @count) = (before.sum, before.turn, before.count)
-  match @history.pop(@layout.pieces) {
-    :moved(from, to) => {
-      _ = @layout.move(to, from) else panic("the last move put a tile there")
-      _ = @polynomial.center.follow(to.offset_to(from))
-      :move(from, to)
-    }
-    :placed => {
-      piece = @layout.pieces[@layout.pieces.size - 1]
-      _ = @layout.remove(piece.cell)
-      @polynomial.center.exclude(piece.cell)
-      :place(piece.tile, piece.cell)
-    }
-    :removed(index, piece) => {
-      @layout.put_back(index, piece)
-      @polynomial.center.include(piece.cell)
-      :remove(piece.cell)
-    }
+  (@player, @count) = (before.turn, before.count)
+  match @game.undo(before.sum) {
+    :moved(from, to) => :move(from, to)
+    :placed(piece) => :place(piece.tile, piece.cell)
+    :removed(_, piece) => :remove(piece.cell)
     :passed => :pass
   }
 }
 
 inline fn Board.visit(self) -> Visit {
-  Visit { sum: @polynomial.sum, turn: @player, count: @count }
+  Visit { sum: @game.polynomial.sum, turn: @player, count: @count }
 }
 
-inline fn Board.hash(self) -> Hash { hash_of(@polynomial.sum, @player) }
+inline fn Board.hash(self) -> Hash { hash_of(@game.polynomial.sum, @player) }
 
 inline fn Board.count_position(edit self) {
-  found =
-    @counts.find(@polynomial.sum, @player, number => @retraces(number) or @has_tiles_of(number))
+  found = @counts.find(
+    @game.polynomial.sum,
+    @player,
+    number => @retraces(number) or @game.has_tiles_of(number),
+  )
   if found is some(previous) {
     (@count, @previous) = (@counts.visits[previous].count + 1, previous)
   } else {
@@ -268,23 +238,5 @@ inline fn Board.count_position(edit self) {
 inline fn Board.retraces(self, visit: Number) -> Bool {
   @counts.repeated_by_newest() is some(start)
     and start + 1 == visit
-    and @history.last_move_is_like(start)
-}
-
-fn Board.place(edit self, tile: Tile, cell: Cell) {
-  @layout.place(tile, cell)
-  @polynomial.include(@layout.pieces[@layout.pieces.size - 1])
-  @history.add_placement(@layout.pieces)
-}
-
-inline fn Board.move(edit self, from: Cell, to: Cell) {
-  moved = @layout.move(from, to) else fail EmptyCell { cell: from }
-  @history.add_move(@layout.pieces, moved.index, moved.before, to, @polynomial.center.origin)
-  @polynomial.move(moved.before, to, moved.level)
-}
-
-fn Board.remove(edit self, cell: Cell) {
-  (index, piece) = @layout.remove(cell) else fail EmptyCell { cell }
-  @polynomial.exclude(piece)
-  @history.add_removal(@layout.pieces, index, piece)
+    and @game.history.last_move_is_like(start)
 }

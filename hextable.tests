@@ -33,7 +33,7 @@ test "turning a stack over makes another position, unless its tiles are alike" {
   board.play(:move(at(0, 0), at(0, 1)))
   board.play(:move(at(1, 0), at(0, 0)))
   board.play(:move(at(0, 1), at(0, 0)))
-  expect board.repeats(0) == (upper == ant) and board.has_tiles_of(0) == (upper == ant)
+  expect board.repeats(0) == (upper == ant) and board.game.has_tiles_of(0) == (upper == ant)
 }
 
 test "a tile that leaves and comes back repeats the position, though its index has changed" {
@@ -44,7 +44,7 @@ test "a tile that leaves and comes back repeats the position, though its index h
   board.play(:remove(at(0, 0)))
   board.play(:place(returning, at(0, 0)))
   expect board.repeats(0) == (returning == beetle)
-  expect board.has_tiles_of(0) == (returning == beetle)
+  expect board.game.has_tiles_of(0) == (returning == beetle)
 }
 
 // The second arrangement has the same tiles and the same origin as the first.
@@ -53,7 +53,7 @@ test "a mirror image is another position" {
   board.play(:move(at(-1, 0), at(0, 0)))
   board.play(:move(at(1, 0), at(-1, 0)))
   board.play(:move(at(0, 0), at(1, 0)))
-  expect not board.repeats(0) and not board.has_tiles_of(0)
+  expect not board.repeats(0) and not board.game.has_tiles_of(0)
 }
 
 test "two tiles that leapfrog across the table repeat their position" {
@@ -157,7 +157,7 @@ test "the tiles alone tell every earlier position from this one" (seed: u32) {
     board.play(move)
     now = board.plain_shape()
     for move_count, shape in shapes {
-      expect board.has_tiles_of(move_count) == (shape == now)
+      expect board.game.has_tiles_of(move_count) == (shape == now)
       expect shape == now or not board.retraces(Number(move_count))
     }
 

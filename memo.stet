@@ -33,7 +33,7 @@ pub fn Memo.put(edit self, board: Board, take value: T) -> Bool {
   (hash, number) = (board.hash(), Number(@entries.size))
   if not @table.has_room_for(number) { @grow() }
   @table.add(hash, number)
-  @entries.push(Remembered { hash, position: @archive.add(board.layout), value })
+  @entries.push(Remembered { hash, position: @archive.add(board.game.layout), value })
   true
 }
 
@@ -41,7 +41,7 @@ inline fn Memo.find(self, board: Board) -> Number? {
   hash = board.hash()
   @table.find(hash, number => {
     entry = @entries[number]
-    entry.hash == hash and @archive.matches(entry.position, board.layout)
+    entry.hash == hash and @archive.matches(entry.position, board.game.layout)
   })
 }
 

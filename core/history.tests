@@ -6,7 +6,7 @@ type Game { layout: Layout, history: History, copies: List<List<Piece>> }
 
 fn Game.new(setup: [(u32, Cell)]) -> Game {
   layout = Layout.new(setup)
-  Game { history: History.new(setup.size), copies: [copy layout.pieces], layout }
+  Game { history: History.new(layout.pieces), copies: [copy layout.pieces], layout }
 }
 
 fn Game.move(edit self, from: Cell, to: Cell) {
@@ -38,7 +38,7 @@ fn Game.play_any(edit self, edit rng: Rng) {
 fn Game.undo(edit self) {
   match @history.pop(@layout.pieces) {
     :moved(from, to) => _ = @layout.move(to, from)
-    :placed => _ = @layout.remove(@layout.pieces[@layout.pieces.size - 1].cell)
+    :placed(piece) => _ = @layout.remove(piece.cell)
     :removed(index, piece) => @layout.put_back(index, piece)
     :passed => {}
   }

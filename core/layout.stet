@@ -252,10 +252,9 @@ pub inline fn Layout.move(edit self, from: Cell, to: Cell) -> Moved? {
 }
 
 pub spec fn Moved.explains(self, after: [Piece], before: [Piece], from: Cell, to: Cell) -> Bool {
-  is_top_of(before, @index, from)
+  stacks.is_moved(after, before, @index, from, to)
     and @before == before[@index]
-    and after == before.with_item_at(@index, Piece { tile: @before.tile, cell: to, level: @level })
-    and is_top_of(after, @index, to)
+    and @level == after[@index].level
 }
 
 // Takes away a cell's top tile, and returns its index and its piece, or none if the cell is empty.

@@ -2,6 +2,7 @@
 
 part proofs/shape
 
+import ./hex { Cell }
 import ./piece { Piece }
 import ./stacks { are_apart }
 

@@ -34,6 +34,18 @@ pub spec fn is_placed(after: [Piece], before: [Piece], tile: Tile, cell: Cell) -
     and is_top_of(after, before.size, cell)
 }
 
+pub spec fn is_moved(after: [Piece], before: [Piece], index: Int, from: Cell, to: Cell) -> Bool {
+  is_top_of(before, index, from)
+    and is_top_of(after, index, to)
+    and after[index].tile == before[index].tile
+    and after == before.with_item_at(index, after[index])
+}
+
+// The last piece takes over the index.
+pub spec fn is_removed(after: [Piece], before: [Piece], index: Int, cell: Cell) -> Bool {
+  is_top_of(before, index, cell) and after == before.swap_removed(index)
+}
+
 pub spec fn has_neighbor(pieces: [Piece], cell: Cell, direction: Direction) -> Bool {
   any piece in pieces {
     piece.cell.q == cell.q + direction.dq and piece.cell.r == cell.r + direction.dr

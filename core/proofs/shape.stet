@@ -104,3 +104,64 @@ proof fn counts_once(pieces: [Slid], piece: Slid) {
   require pieces.all_distinct(each => each)
   claim pieces.count_of(piece) == Int(pieces.has(piece))
 }
+
+// The same move, slid as the arrangement was, leads to the same arrangement again.
+pub proof fn like_moves_keep_alike(
+  a: [Piece],
+  a_after: [Piece],
+  i: Int,
+  b: [Piece],
+  b_after: [Piece],
+  j: Int,
+) {
+  spec dq = mean_q(b) - mean_q(a)
+  spec dr = mean_r(b) - mean_r(a)
+
+  require are_alike(a, b), are_apart(b, none), are_apart(a_after, none)
+  require 0 <= i < min(a.size, a_after.size), 0 <= j < min(b.size, b_after.size)
+  require stacks.is_moved(a_after, a, i, a[i].cell, a_after[i].cell)
+  require stacks.is_moved(b_after, b, j, b[j].cell, b_after[j].cell)
+  require b[j].cell.q == a[i].cell.q + dq, b[j].cell.r == a[i].cell.r + dr
+  require b_after[j].cell.q == a_after[i].cell.q + dq, b_after[j].cell.r == a_after[i].cell.r + dr
+
+  claim are_alike(a_after, b_after)
+
+  sliding_finds_each(a, b, dq, dr)
+  heights_slide(a, b, dq, dr, a[i].cell, b[j].cell)
+  heights_slide(a, b, dq, dr, a_after[i].cell, b_after[j].cell)
+  prove slid(a[i], dq, dr) == slid(b[j], 0, 0)
+  prove slid(a_after[i], dq, dr) == slid(b_after[j], 0, 0)
+  prove all_slid(a_after, dq, dr) == all_slid(a, dq, dr).with_item_at(i, slid(a_after[i], dq, dr))
+  prove all_slid(b_after, 0, 0) == all_slid(b, 0, 0).with_item_at(j, slid(b_after[j], 0, 0))
+  replacing_keeps_a_permutation(
+    all_slid(a, dq, dr),
+    i,
+    all_slid(b, 0, 0),
+    j,
+    slid(b_after[j], 0, 0),
+  )
+  any_slide_makes_alike(a_after, b_after, dq, dr)
+}
+
+proof fn replacing_keeps_a_permutation(a: [Slid], i: Int, b: [Slid], j: Int, piece: Slid) {
+  require is_permutation(a, b), 0 <= i < a.size, 0 <= j < b.size, a[i] == b[j]
+  claim is_permutation(a.with_item_at(i, piece), b.with_item_at(j, piece))
+}
+
+proof fn heights_slide(a: [Piece], b: [Piece], dq: Int, dr: Int, from: Cell, to: Cell) {
+  require slides_onto(a, b, dq, dr), to.q == from.q + dq, to.r == from.r + dr
+  claim stacks.height_in(a, from) == stacks.height_in(b, to)
+
+  prove all_slid(a, dq, dr).count(piece => piece.q == to.q and piece.r == to.r)
+    == stacks.height_in(a, from)
+  prove all_slid(b, 0, 0).count(piece => piece.q == to.q and piece.r == to.r)
+    == stacks.height_in(b, to)
+}
+
+pub proof fn alike_has_one_size(a: [Piece], b: [Piece]) {
+  claim if are_alike(a, b) { a.size == b.size }
+
+  if are_alike(a, b) {
+    sliding_finds_each(a, b, mean_q(b) - mean_q(a), mean_r(b) - mean_r(a))
+  }
+}

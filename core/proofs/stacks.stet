@@ -60,3 +60,37 @@ pub proof fn swapping_keeps_stacks(pieces: [Piece], index: Int, lifted: Int) {
 pub proof fn a_lifted_piece_adds_nothing(pieces: [Piece], piece: Piece) {
   claim is_stacked(pieces + [piece], pieces.size) == is_stacked(pieces, none)
 }
+
+pub proof fn moving_back_restores(
+  before: [Piece],
+  after: [Piece],
+  back: [Piece],
+  from: Cell,
+  to: Cell,
+) {
+  require are_apart(after, none)
+  require any index in 0..before.size { is_moved(after, before, index, from, to) }
+  require any index in 0..after.size { is_moved(back, after, index, to, from) }
+  claim back == before
+}
+
+pub proof fn removing_restores(
+  before: [Piece],
+  after: [Piece],
+  back: [Piece],
+  index: Int,
+  piece: Piece,
+) {
+  require are_apart(after, none), is_placed(after, before, piece.tile, piece.cell)
+  require is_removed(back, after, index, piece.cell)
+  claim back == before and after[index].cell == piece.cell
+}
+
+pub proof fn putting_back_restores(before: [Piece], after: [Piece], back: [Piece], index: Int) {
+  require 0 <= index < before.size, is_removed(after, before, index, before[index].cell)
+  require is_top_of(back, index, before[index].cell), back[index].tile == before[index].tile
+  require back == (after + [back[index]]).swapped(index, after.size)
+  claim back == before
+
+  prove back == before.with_item_at(index, back[index])
+}

@@ -1,0 +1,153 @@
+// The tiles of a game: how they stand, their hash, and how they stood after each earlier move.
+
+import ./center { origin_is_the_mean }
+import ./field { Residue }
+import ./hex { Cell, Offset }
+import ./history { Change, History }
+import ./layout { Layout, has_stacks }
+import ./piece { Piece, Tile }
+import ./polynomial { Polynomial, sum_is_as_defined, sum_of }
+import ./shape { are_alike }
+import ./stacks { height_in, is_moved, is_placed, is_removed }
+
+pub type Game {
+  pub readonly layout: Layout,
+  pub readonly polynomial: Polynomial,
+  pub readonly history: History,
+}
+  claim @layout.is_valid()
+  claim @history.ends_in(@layout.pieces)
+  claim @polynomial.center.is_of(@layout.pieces)
+
+// The hash is that of the pieces. It stays so as long as `undo` is given the right sums.
+pub spec fn Game.is_hashed(self) -> Bool { @polynomial.sum == sum_of(@layout.pieces) }
+
+pub spec fn Game.follows(self, before: Game) -> Bool {
+  @history.past == before.history.past + [@layout.pieces]
+    and (@is_hashed() or not before.is_hashed())
+}
+
+pub fn Game.new(setup: [(Tile, Cell)]) -> Game {
+  claim layout.is_set_up(result.layout.pieces, setup)
+  claim result.history.size() == 0 and result.is_hashed()
+
+  start = Layout.new(setup)
+  proof has_stacks(start)
+  hash = Polynomial.of(start.pieces)
+  proof sum_is_as_defined(hash, start.pieces)
+  Game { polynomial: hash, history: History.new(start.pieces), layout: start }
+}
+
+pub fn Game.place(edit self, tile: Tile, cell: Cell) {
+  claim @follows(old self) and is_placed(@layout.pieces, old @layout.pieces, tile, cell)
+
+  proof sum_is_as_defined(@polynomial, @layout.pieces)
+  @layout.place(tile, cell)
+  proof has_stacks(@layout)
+  @polynomial.include(@layout.pieces[@layout.pieces.size - 1])
+  proof sum_is_as_defined(@polynomial, @layout.pieces)
+  @history.add_placement(@layout.pieces)
+}
+
+// This and `remove` return false if there's no tile to take.
+pub inline fn Game.move(edit self, from: Cell, to: Cell) -> Bool {
+  claim result == (height_in(old @layout.pieces, from) > 0)
+  claim if result {
+    @follows(old self) and Change.moved(from, to).explains(@layout.pieces, old @layout.pieces)
+  } else {
+    identical(self, old self)
+  }
+
+  proof sum_is_as_defined(@polynomial, @layout.pieces)
+  proof origin_is_the_mean(@polynomial.center, @layout.pieces)
+  moved = @layout.move(from, to) else return false
+  proof has_stacks(@layout)
+  @history.add_move(@layout.pieces, moved.index, moved.before, to, @polynomial.center.origin)
+  @polynomial.move(moved.before, to, moved.level)
+  proof sum_is_as_defined(@polynomial, @layout.pieces)
+  true
+}
+
+pub fn Game.remove(edit self, cell: Cell) -> Bool {
+  spec before = old @layout.pieces
+  claim result == (height_in(before, cell) > 0)
+  claim if result {
+    @follows(old self)
+      and any index in 0..before.size { is_removed(@layout.pieces, before, index, cell) }
+  } else {
+    identical(self, old self)
+  }
+
+  proof sum_is_as_defined(@polynomial, @layout.pieces)
+  (index, piece) = @layout.remove(cell) else return false
+  proof has_stacks(@layout)
+  @polynomial.exclude(piece)
+  proof sum_is_as_defined(@polynomial, @layout.pieces)
+  @history.add_removal(@layout.pieces, index, piece)
+  true
+}
+
+pub inline fn Game.pass(edit self) {
+  claim @follows(old self) and @layout.pieces == old @layout.pieces
+
+  @history.add_pass(@layout.pieces)
+}
+
+// Takes back the last move. `sum` is the hash's from before it.
+pub inline fn Game.undo(edit self, sum: Residue) -> Change {
+  require @history.size() > 0
+  claim old @history.past == @history.past + [old @layout.pieces] and @polynomial.sum == sum
+  claim result.explains(old @layout.pieces, @layout.pieces)
+
+  spec after = @layout.pieces
+  proof has_stacks(@layout)
+  @polynomial.sum = sum
+  change = @history.pop(@layout.pieces)
+  spec before = @history.past[@history.size()]
+  match change {
+    :moved(from, to) => {
+      _ = @layout.move(to, from) else panic("the last move put a tile there")
+      proof stacks.moving_back_restores(before, after, @layout.pieces, from, to)
+      _ = @polynomial.center.follow(to.offset_to(from))
+    }
+    :placed(piece) => {
+      (_index, _) = @layout.remove(piece.cell) else panic("the last move put a tile there")
+      proof stacks.removing_restores(before, after, @layout.pieces, _index, piece)
+      @polynomial.center.exclude(piece.cell)
+    }
+    :removed(index, piece) => {
+      @layout.put_back(index, piece)
+      proof stacks.putting_back_restores(before, after, @layout.pieces, index)
+      @polynomial.center.include(piece.cell)
+    }
+    :passed => {}
+  }
+
+  change
+}
+
+// Returns whether the stacks are those that stood after that many moves, wherever they lay.
+pub fn Game.has_tiles_of(self, move_count: Size) -> Bool {
+  require move_count <= @history.size()
+  spec then = @history.past[move_count]
+  claim result == are_alike(then, @layout.pieces)
+
+  pieces = @layout.pieces[..]
+  proof history.has_positions(@history, move_count)
+  proof shape.alike_is_reflexive(pieces)
+  if @history.has_cancelled_since(move_count, pieces) { return true }
+
+  // On a large board, a few moves seldom slide anything, and the other pieces can be left out.
+  is_recent = 16 * (@history.size() - move_count + 2) < pieces.size
+  if is_recent {
+    proof shape.alike_has_one_size(then, pieces)
+    touched = @history.touched_since(move_count, pieces) else return false
+    if @layout.has_all(touched, Offset { dq: 0, dr: 0 }) {
+      proof shape.finding_each_is_enough(then, pieces, 0, 0)
+      proof shape.any_slide_makes_alike(then, pieces, 0, 0)
+      return true
+    }
+  }
+
+  @layout.has_stacks_of(@history.pieces_after(move_count, pieces))
+}
