@@ -11,12 +11,14 @@ import ./core/counts { Counts, Visit }
 import ./core/fingerprints { FingerprintTable, Hash, Number, hash_of }
 import ./core/game { Game }
 import ./core/hex
-import ./core/layout { has_stacks }
+import ./core/layout { has_stacks, is_set_up }
+import ./core/limits { too_many }
+import ./core/line { are_counted, is_counted, is_previous, times_in }
 import ./core/lookahead { Lookahead }
 import ./core/piece
 import ./core/polynomial
 import ./core/shape { are_alike }
-import ./core/stacks { has_neighbor, height_in, is_tile_at }
+import ./core/stacks { has_neighbor, height_in, is_moved, is_placed, is_removed, is_tile_at }
 
 pub type Cell = hex.Cell
 pub type Direction = hex.Direction
@@ -27,11 +29,24 @@ pub type Tile = piece.Tile
 pub type Piece = piece.Piece
 pub type Player = polynomial.Player
 
+// The pieces and the turn, for claims.
+pub type Position = line.Position
+
 pub type Move =
   | place(Tile, Cell)  // Puts a new tile on top of a cell.
   | move(Cell, Cell)   // Moves the top tile of the first cell to the top of the second.
   | remove(Cell)       // Takes a cell's top tile off the table.
   | pass
+
+// The move takes the pieces from `before` to `after`.
+pub spec fn Move.leads_to(self, after: [Piece], before: [Piece]) -> Bool {
+  match self {
+    :place(tile, cell) => is_placed(after, before, tile, cell)
+    :move(from, to) => any index in 0..before.size { is_moved(after, before, index, from, to) }
+    :remove(cell) => any index in 0..before.size { is_removed(after, before, index, cell) }
+    :pass => after == before
+  }
+}
 
 // A move tried to take a tile from a cell that has none.
 pub data EmptyCell { cell: Cell }
@@ -56,25 +71,49 @@ pub type Board {
 
   // This is only a hint for a memo, and no answer depends on it.
   lookahead: Lookahead,
+
+  // The game's first position, and the one after each move that hasn't been undone.
+  pub readonly line: ProofOnly<List<Position>>,
 }
-  claim every pub method {
-    if (old self).is_in_step() { @is_in_step() }
+  claim is_line_of(@line, @game, @player) and @line.size <= max_moves + 1
+  claim every position in @line { position.turn < @players }
+
+  // `counts` has a visit for each earlier position, and perhaps one for the present position too.
+  claim are_counted(@line, @counts.visits, @counts.links)
+  claim if @counts.visits.size == @line.size {
+    @counts.visits.last() == visit_of(@game, @player, @count)
+  } else {
+    @counts.visits.size == @line.size - 1
+      and is_counted(@line, @line.size - 1, visit_of(@game, @player, @count), @previous)
   }
 
-// `counts` has a visit for each earlier position, and perhaps one for the present position too.
-internal spec fn Board.is_in_step(self) -> Bool {
-  visits = @counts.visits
-  visits.size == @move_count() or (visits.size == @move_count() + 1 and visits.last() == @visit())
+const max_moves = u32.max_value() - 1
+
+spec fn is_line_of(line: [Position], game: Game, turn: Player) -> Bool {
+  line.size == game.history.size() + 1
+    and (every number, position in line { position.pieces == game.history.past[number] })
+    and line[line.size - 1].turn == turn
+    and game.is_hashed()
+}
+
+pub spec fn Board.position(self) -> Position {
+  claim @line.last() == result and @line.size == @move_count() + 1
+
+  Position { pieces: @pieces(), turn: @turn() }
 }
 
 // Starts a game. The tiles of `setup` are stacked in their order, and can't be undone.
 pub fn Board.new(players: u32 = 2, setup: [(Tile, Cell)] = [], turn: Player = 0) -> Board {
   require turn < players
-  claim result.is_in_step()
+  claim result.players == players and result.turn() == turn and is_set_up(result.pieces(), setup)
+  claim result.line == [result.position()]
 
+  game = Game.new(setup)
+  proof shape.alike_is_reflexive(game.layout.pieces)
   Board {
     players,
-    game: Game.new(setup),
+    line: proof_only([Position { pieces: game.layout.pieces, turn }]),
+    game,
     player: turn,
     counts: Counts.new(),
     count: 1,
@@ -143,25 +182,36 @@ pub fn Board.fingerprint(self) -> u64 { @game.polynomial.fingerprint(@player) }
 
 // Returns how often the position has stood in this game, wherever it lay, including this time. So
 // it's 1 for a new position, and more for a repetition. Each was confirmed against the tiles.
-pub fn Board.occurrences(self) -> Int { @count }
+pub fn Board.occurrences(self) -> Int {
+  claim result == times_in(@line, @position())
+
+  proof if @counts.visits.size == @line.size {
+    line.has_the_visit(@line, @counts.visits, @counts.links, @line.size - 1)
+  }
+
+  @count
+}
 
 // Returns whether the position is the one that stood after that many moves, wherever it lay. A
 // match is confirmed against the tiles.
 pub fn Board.repeats(self, move_count: Size) -> Bool {
   require move_count <= @move_count()
+  claim result == @line[move_count].is_same_as(@position())
 
+  proof shape.alike_is_reflexive(@pieces())
   if move_count == @move_count() { return true }
+  proof line.has_the_visit(@line, @counts.visits, @counts.links, move_count)
+  proof line.same_has_one_sum(@line[move_count], @position())
   then = @counts.visits[move_count]
   then.sum == @game.polynomial.sum and then.turn == @player and @game.has_tiles_of(move_count)
 }
 
 // Returns whether two boards have the same position, wherever each lies and however it came about.
 pub fn Board.has_same_position(self, other: Board) -> Bool {
-  claim if result {
-    @turn() == other.turn() and are_alike(other.pieces(), @pieces())
-  }
+  claim result == other.position().is_same_as(@position())
 
   proof has_stacks(other.game.layout)
+  proof line.same_has_one_sum(other.position(), @position())
   @fingerprint() == other.fingerprint()
     and @player == other.player
     and @game.layout.has_stacks_of(other.pieces())
@@ -176,36 +226,52 @@ pub fn Board.play(edit self, move: Move, keeps_turn: Bool = false) fails EmptyCe
   }
 
   claim if fails { identical(self, old self) }
-  claim if succeeds and old @turn() < @players {
+  claim if succeeds {
     @turn() == if keeps_turn { old @turn() } else { (old @turn() + 1) % @players }
   }
 
-  before = @visit()
-  match move {
-    :place(tile, cell) => @game.place(tile, cell)
-    :move(from, to) => if not @game.move(from, to) { fail EmptyCell { cell: from } }
-    :remove(cell) => if not @game.remove(cell) { fail EmptyCell { cell } }
-    :pass => @game.pass()
+  claim if succeeds { move.leads_to(@pieces(), old @pieces()) }
+  claim if succeeds { @line == old @line + [@position()] }
+  claim @players == old @players
+
+  move_count = @move_count()
+  if move_count == max_moves { too_many("moves", move_count) }
+  before = visit_of(@game, @player, @count)
+  make(edit @game, move)
+  if @counts.visits.size == move_count {
+    proof line.adds_a_visit(@line, @counts.visits, @counts.links, before, @previous)
+    @counts.push(before, @previous)
   }
 
-  if @counts.visits.size < @move_count() { @counts.push(before, @previous) }
   if not keeps_turn {
     @player = if @player + 1 == @players { 0 } else { @player + 1 }
   }
 
-  @lookahead.record(before.hash(), @hash())
-  @count_position()
+  spec now = Position { pieces: @game.layout.pieces, turn: @player }
+  proof line.keeps_the_first(@line, @counts.visits, @counts.links, @line + [now], @line.size)
+  @line = proof_only(@line + [now])
+  @lookahead.record(before.hash(), hash_of(@game.polynomial.sum, @player))
+  (@count, @previous) = count_position(@game, @counts, @player, @line)
 }
 
 // Takes back the last move and returns it, or returns none if the game is at its start.
 pub fn Board.undo(edit self) -> Move? {
   claim (result is none) == (old @move_count() == 0)
   claim if result is none { identical(self, old self) }
+  claim if result is some(move) {
+    old @line == @line + [(old self).position()] and move.leads_to(old @pieces(), @pieces())
+  }
 
-  if @move_count() == 0 { return none }
-  if @counts.visits.size > @move_count() { @counts.pop() }
-  before = @counts.visits[@move_count() - 1]
+  claim @players == old @players
+
+  move_count = @move_count()
+  if move_count == 0 { return none }
+  proof line.keeps_the_first(@line, @counts.visits, @counts.links, @line[..move_count], move_count)
+  proof line.has_the_visit(@line, @counts.visits, @counts.links, move_count - 1)
+  if @counts.visits.size > move_count { @counts.pop() }
+  before = @counts.visits[move_count - 1]
   (@player, @count) = (before.turn, before.count)
+  @line = proof_only(@line[..move_count])
   match @game.undo(before.sum) {
     :moved(from, to) => :move(from, to)
     :placed(piece) => :place(piece.tile, piece.cell)
@@ -214,29 +280,98 @@ pub fn Board.undo(edit self) -> Move? {
   }
 }
 
-inline fn Board.visit(self) -> Visit {
-  Visit { sum: @game.polynomial.sum, turn: @player, count: @count }
+inline fn make(edit game: Game, move: Move) fails EmptyCell {
+  claim fails == match move {
+    :move(from, _) | :remove(from) => height_in(old game.layout.pieces, from) == 0
+    :place(_, _) | :pass => false
+  }
+
+  claim if fails { identical(game, old game) }
+  claim if succeeds {
+    game.follows(old game) and move.leads_to(game.layout.pieces, old game.layout.pieces)
+  }
+
+  match move {
+    :place(tile, cell) => game.place(tile, cell)
+    :move(from, to) => if not game.move(from, to) { fail EmptyCell { cell: from } }
+    :remove(cell) => if not game.remove(cell) { fail EmptyCell { cell } }
+    :pass => game.pass()
+  }
+}
+
+inline fn visit_of(game: Game, turn: Player, count: u32) -> Visit {
+  Visit { sum: game.polynomial.sum, turn, count }
 }
 
 inline fn Board.hash(self) -> Hash { hash_of(@game.polynomial.sum, @player) }
 
-inline fn Board.count_position(edit self) {
-  found = @counts.find(
-    @game.polynomial.sum,
-    @player,
-    number => @retraces(number) or @game.has_tiles_of(number),
-  )
-  if found is some(previous) {
-    (@count, @previous) = (@counts.visits[previous].count + 1, previous)
-  } else {
-    @count = 1
+// Returns how often the position that a move has just made has stood, and the visit that it
+// repeats.
+inline fn count_position(
+  game: Game,
+  counts: Counts,
+  turn: Player,
+  positions: ProofOnly<List<Position>>,
+) -> (u32, Number) {
+  spec now = positions.size - 1
+  proved require is_line_of(positions, game, turn)
+    and counts.visits.size == now
+    and 0 < now <= max_moves
+  proved require are_counted(positions, counts.visits, counts.links)
+  claim is_counted(positions, now, visit_of(game, turn, result.0), result.1)
+
+  sum = game.polynomial.sum
+  var search = counts.search(sum, turn)
+  proof line.has_the_visit(positions, counts.visits, counts.links, now - 1)
+  prove has_alike_links(counts, game)
+  prove every number in 0..now {
+    not is_previous(positions, now, number) or counts.is_candidate(number, sum, turn)
+  } by {
+    if is_previous(positions, now, number) {
+      line.previous_is_latest(positions, counts.visits, counts.links, number)
+    }
   }
+
+  loop {
+    invariant counts.is_searched_by(search, sum, turn) and counts.slots_left(search) >= 0
+    invariant every number in 0..now {
+      not is_previous(positions, now, number) or counts.is_pending(search, number)
+    }
+
+    decreases counts.slots_left(search)
+
+    proof line.is_new_or_has_a_previous(positions, now)
+    previous = counts.next(edit search, sum, turn) else return (1, 0)
+    if is_at_visit(game, counts, previous) {
+      proof line.has_the_visit(positions, counts.visits, counts.links, previous)
+      proof line.latest_is_previous(positions, counts.visits, counts.links, previous)
+      proof line.counts_one_more(positions, now, previous)
+      return (counts.visits[previous].count + 1, previous)
+    }
+  }
+}
+
+// There's a visit for each earlier position, and if the newest is a repetition, its link is right.
+spec fn has_alike_links(counts: Counts, game: Game) -> Bool {
+  last = game.history.size() - 1
+  0 <= last
+    and counts.visits.size == last + 1
+    and (counts.visits[last].count <= 1
+      or (counts.links[last] < last
+        and are_alike(game.history.past[counts.links[last]], game.history.past[last])))
+}
+
+inline fn is_at_visit(game: Game, counts: Counts, visit: Number) -> Bool {
+  proved require has_alike_links(counts, game) and visit < counts.visits.size
+  claim result == are_alike(game.history.past[visit], game.layout.pieces)
+
+  retraces(game, counts, visit) or game.has_tiles_of(visit)
 }
 
 // Returns whether the last move came from the same position as that visit's did, and was the same
 // move. The same tiles then have to result, so a game that goes around a cycle compares them once.
-inline fn Board.retraces(self, visit: Number) -> Bool {
-  @counts.repeated_by_newest() is some(start)
+inline fn retraces(game: Game, counts: Counts, visit: Number) -> Bool {
+  counts.repeated_by_newest() is some(start)
     and start + 1 == visit
-    and @game.history.last_move_is_like(start)
+    and game.history.last_move_is_like(start)
 }

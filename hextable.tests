@@ -3,6 +3,8 @@ import random
 const ant: Tile = 1
 const beetle: Tile = 2
 
+fn Board.retraces(self, visit: Number) -> Bool { retraces(@game, @counts, visit) }
+
 fn at(q: i32, r: i32) -> Cell { Cell { q, r } }
 
 test "a setup is stacked in its order, and can't be undone" {

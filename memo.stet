@@ -4,6 +4,10 @@ part of hextable
 // it's untouched by undo, so it knows the positions of other branches and other games. It keeps
 // each position's pieces in an archive, and confirms every hit against them.
 pub type Memo<T: Owned> { table: FingerprintTable, entries: List<Remembered<T>>, archive: Archive }
+  claim @entries.size == @table.listed.size <= min(@table.room(), u32.max_value())
+  claim every number, entry in @entries {
+    @table.listed[number].hash == entry.hash and @table.listed[number].number == number
+  }
 
 // The position's turn needn't be kept, since the same tiles with another player to move have
 // another hash.
@@ -30,6 +34,7 @@ pub fn Memo.put(edit self, board: Board, take value: T) -> Bool {
     return false
   }
 
+  if @entries.size == u32.max_value() { too_many("positions", @entries.size) }
   (hash, number) = (board.hash(), Number(@entries.size))
   if not @table.has_room_for(number) { @grow() }
   @table.add(hash, number)
@@ -39,10 +44,14 @@ pub fn Memo.put(edit self, board: Board, take value: T) -> Bool {
 
 inline fn Memo.find(self, board: Board) -> Number? {
   hash = board.hash()
-  @table.find(hash, number => {
+  var search = @table.search(hash)
+  loop {
+    invariant @table.is_searched_by(search)
+
+    number = try @table.next(edit search)
     entry = @entries[number]
-    entry.hash == hash and @archive.matches(entry.position, board.game.layout)
-  })
+    if entry.hash == hash and @archive.matches(entry.position, board.game.layout) { return number }
+  }
 }
 
 // A hit needs two fetches, one after the other. So this starts the table's for a position that's
@@ -57,8 +66,13 @@ inline fn Memo.fetch_ahead(self, lookahead: Lookahead) {
 }
 
 fn Memo.grow(edit self) {
+  claim identical(self, Memo { ..old self, table: @table }) and @table.room() > old @table.room()
+
   @table.clear_and_grow()
   for number, entry in @entries {
+    invariant @table.listed == (old @table.listed)[..number]
+      and @table.room() == 2 * old @table.room()
+
     if @entries.get(number + 32) is some(later) { @table.prefetch(later.hash) }
     @table.add(entry.hash, Number(number))
   }

@@ -2,8 +2,6 @@
 import ./hextable { Board, Move }
 
 pub fn play_then_undo(edit board: Board, move: Move, keeps_turn: Bool) {
-  // This holds of a new board, and every method keeps it.
-  proved require board.is_in_step()
   claim board.turn() == (old board).turn() and board.move_count() == (old board).move_count()
   claim board.occurrences() == (old board).occurrences()
   claim if (old board).fingerprint() returns before {

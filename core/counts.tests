@@ -1,5 +1,14 @@
 import random
 
+fn Counts.find(self, sum: Residue, turn: Player, has_same_tiles: fn(Number) -> Bool) -> Number? {
+  var search = @search(sum, turn)
+  while @next(edit search, sum, turn) is some(number) {
+    if has_same_tiles(number) { return number }
+  }
+
+  none
+}
+
 fn Counts.visit(edit self, sum: Residue, has_same_tiles: fn(Number) -> Bool) {
   found = @find(sum, 0, has_same_tiles)
   count = if found is some(previous) { @visits[previous].count + 1 } else { 1 }

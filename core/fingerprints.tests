@@ -1,5 +1,14 @@
 import random
 
+fn FingerprintTable.find(self, hash: Hash, confirm: fn(Number) -> Bool) -> Number? {
+  var search = @search(hash)
+  while @next(edit search) is some(number) {
+    if confirm(number) { return number }
+  }
+
+  none
+}
+
 test "it finds just what it has, as groups overflow and wrap around the end" (seed: u32) {
   var rng = random.new(seed), table = FingerprintTable.new(), hashes = List<Hash>()
   empty = copy table

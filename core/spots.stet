@@ -4,6 +4,7 @@
 part proofs/spots
 
 import ./hex { Cell, Direction, Directions }
+import ./probing { is_on_the_way, steps_between }
 
 // A cell, and one level of the stack on it.
 pub data Spot { cell: Cell, level: u32 }
@@ -80,15 +81,6 @@ spec fn has_no_gaps(slots: [Slot]) -> Bool {
 
 spec fn is_filled_up_to(slots: [Slot], from: Int, to: Int) -> Bool {
   every at in 0..slots.size { not is_on_the_way(from, at, to) or slots[at].index != vacant }
-}
-
-// A search that starts at `from` passes over `at` before it comes to `to`.
-spec fn is_on_the_way(from: Int, at: Int, to: Int) -> Bool {
-  if from <= to { from <= at < to } else { from <= at or at < to }
-}
-
-spec fn steps_between(from: Int, to: Int, slot_count: Int) -> Int {
-  if from <= to { to - from } else { to + slot_count - from }
 }
 
 spec fn home_of(spot: Spot, slot_count: Int) -> Int {
