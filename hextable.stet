@@ -16,7 +16,7 @@ import ./core/limits { too_many }
 import ./core/line { are_counted, is_counted, is_previous, times_in }
 import ./core/lookahead { Lookahead }
 import ./core/piece
-import ./core/polynomial
+import ./core/polynomial { sum_of }
 import ./core/shape { are_alike }
 import ./core/stacks { has_neighbor, height_in, is_moved, is_placed, is_removed, is_tile_at }
 

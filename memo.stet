@@ -3,18 +3,51 @@ part of hextable
 // A value for each position that a search has been to, such as its score. Unlike a board's counts,
 // it's untouched by undo, so it knows the positions of other branches and other games. It keeps
 // each position's pieces in an archive, and confirms every hit against them.
-pub type Memo<T: Owned> { table: FingerprintTable, entries: List<Remembered<T>>, archive: Archive }
+pub type Memo<T: Owned> {
+  table: FingerprintTable,
+  entries: List<Remembered<T>>,
+  archive: Archive,
+
+  // Each entry's position.
+  positions: ProofOnly<List<Position>>,
+}
   claim @entries.size == @table.listed.size <= min(@table.room(), u32.max_value())
+  claim @positions.size == @entries.size and @archive.base_count() <= @entries.size
   claim every number, entry in @entries {
-    @table.listed[number].hash == entry.hash and @table.listed[number].number == number
+    @table.listed[number].hash == entry.hash
+      and @table.listed[number].number == number
+      and entry.hash == hash_of(sum_of(@positions[number].pieces), @positions[number].turn)
+      and @archive.holds(entry.position, @positions[number].pieces)
+  }
+
+  // No position has two entries.
+  claim every a, first in @positions {
+    every b, second in @positions { a == b or not first.is_same_as(second) }
   }
 
 // The position's turn needn't be kept, since the same tiles with another player to move have
 // another hash.
 type Remembered<T: Owned> { hash: Hash, position: Stored, value: T }
 
+// What the memo has for a position, for claims.
+pub spec fn Memo.value_for(self, position: Position) -> T? {
+  @entries[try @number_of(position)].value
+}
+
+spec fn Memo.number_of(self, position: Position) -> Int? {
+  @positions.find_where(each => each.is_same_as(position))
+}
+
 pub fn Memo.new() -> Memo<T> {
-  Memo { table: FingerprintTable.new(), entries: [], archive: Archive.new() }
+  claim never panics
+  claim result.size() == 0 and every position: Position { result.value_for(position) is none }
+
+  Memo {
+    table: FingerprintTable.new(),
+    entries: [],
+    archive: Archive.new(),
+    positions: proof_only([]),
+  }
 }
 
 // The number of different positions.
@@ -29,6 +62,17 @@ pub fn Memo.get(self, board: Board) -> edit T? {
 // Stores a value for the board's position, in place of any that it had. Returns whether the
 // position is new.
 pub fn Memo.put(edit self, board: Board, take value: T) -> Bool {
+  claim result == ((old self).value_for(board.position()) is none)
+  claim @size() == old @size() + Int(result)
+  claim every position: Position {
+    if board.position().is_same_as(position) {
+      identical(@value_for(position), some(value))
+    } else {
+      identical(@value_for(position), (old self).value_for(position))
+    }
+  }
+
+  proof line.same_is_interchangeable(board.position())
   if @find(board) is some(number) {
     @entries[number].value = value
     return false
@@ -38,19 +82,52 @@ pub fn Memo.put(edit self, board: Board, take value: T) -> Bool {
   (hash, number) = (board.hash(), Number(@entries.size))
   if not @table.has_room_for(number) { @grow() }
   @table.add(hash, number)
+  spec before = @archive
   @entries.push(Remembered { hash, position: @archive.add(board.game.layout), value })
+  proof archive.extending_keeps_all(before, @archive)
+  @positions = proof_only(@positions + [board.position()])
   true
 }
 
 inline fn Memo.find(self, board: Board) -> Number? {
+  spec position = board.position()
+  claim terminates
+  claim if result is some(number) {
+    @number_of(position) == Int(number)
+  } else {
+    @number_of(position) is none
+  }
+
   hash = board.hash()
   var search = @table.search(hash)
+  proof line.same_is_interchangeable(position)
+  prove every number, each in @positions {
+    not each.is_same_as(position) or @entries[number].hash == hash
+  } by {
+    line.same_has_one_sum(each, position)
+  }
+
   loop {
-    invariant @table.is_searched_by(search)
+    invariant @table.is_searched_by(search) and @table.slots_left(search) >= 0
+    invariant every number, each in @positions {
+      not each.is_same_as(position) or @table.is_pending(search, @table.listed[number])
+    }
+
+    decreases @table.slots_left(search)
 
     number = try @table.next(edit search)
     entry = @entries[number]
-    if entry.hash == hash and @archive.matches(entry.position, board.game.layout) { return number }
+    spec kept = @positions[number]
+    if entry.hash == hash
+        and @archive.matches(entry.position, board.game.layout, proof_only(kept.pieces)) {
+      // The same tiles have the same sum, so only the same turn could have given the same hash.
+      proof polynomial.sliding_keeps_the_sum(kept.pieces, position.pieces)
+      proof if kept.turn != position.turn {
+        fingerprints.turn_always_changes_the_hash(sum_of(kept.pieces), kept.turn, position.turn)
+      }
+
+      return number
+    }
   }
 }
 

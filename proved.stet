@@ -1,5 +1,5 @@
 // Laws about several calls. This file is only here for its proofs, and users can't import it.
-import ./hextable { Board, Move }
+import ./hextable { Board, Memo, Move }
 
 pub fn play_then_undo(edit board: Board, move: Move, keeps_turn: Bool) {
   claim board.turn() == (old board).turn() and board.move_count() == (old board).move_count()
@@ -10,4 +10,11 @@ pub fn play_then_undo(edit board: Board, move: Move, keeps_turn: Bool) {
 
   board.play(move, keeps_turn)
   _ = board.undo()
+}
+
+// `Memo.get` lends a place, so it can't have claims of its own.
+pub fn look_up(memo: Memo<Int>, board: Board) -> Int? {
+  claim result == memo.value_for(board.position())
+
+  memo.get(board)
 }

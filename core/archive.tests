@@ -51,7 +51,8 @@ test "a stored position matches just the layouts that have its stacks" (seed: u3
   stored = layouts.map(layout => archive.add(layout))
   for a, position in stored {
     for b, layout in layouts {
-      expect archive.matches(position, layout) == (shapes[a] == shapes[b])
+      expect archive.matches(position, layout, proof_only(layouts[a].pieces))
+        == (shapes[a] == shapes[b])
     }
   }
 }
@@ -68,5 +69,5 @@ test "positions share a base until more than four pieces differ from it" {
 test "an empty table doesn't match a position that has left the window" {
   var archive = Archive.new()
   stored = archive.add(Layout.new())
-  expect not archive.matches(stored, Layout.new([(1, at(0, 0)), (1, at(100, 0))]))
+  expect not archive.matches(stored, Layout.new([(1, at(0, 0)), (1, at(100, 0))]), proof_only([]))
 }

@@ -1,5 +1,7 @@
 // A piece of a small position in 32 bits, so that a few vector instructions compare two positions.
 
+part proofs/packed
+
 import masks
 import ./hex { Cell }
 import ./piece { Piece, Tile }
@@ -21,6 +23,23 @@ pub type Word = u32
 
 // A whole position, with each word at its index.
 pub type Words = [Word; max_pieces]
+
+// Each word is at its own index, and the pieces have the lowest ones.
+pub spec fn are_words(words: Words) -> Bool {
+  every index in 0..max_pieces {
+    index_in(words[index]) == index and is_vacant(words[index]) == (index >= piece_count(words))
+  }
+}
+
+pub spec fn piece_count(words: Words) -> Int {
+  claim 0 <= result <= max_pieces
+
+  words.find_where(word => is_vacant(word)) else max_pieces
+}
+
+pub spec fn pieces_in(words: Words) -> [Piece] {
+  words[..piece_count(words)].map(word => piece_in(word))
+}
 
 pub const no_pieces: Words = all_vacant()
 
@@ -57,14 +76,24 @@ pub inline fn level_in(word: Word) -> Level { (word >> 18) & 15 }
 
 pub inline fn tile_in(word: Word) -> SmallTile { word >> 22 }
 
-// Returns the pieces as they'd be if the window's corner were (0, 0).
+// Returns the piece as it would be if the window's corner were (0, 0).
+pub inline fn piece_in(word: Word) -> Piece {
+  cell = Cell { q: i32(slot_in(word) % width), r: i32(slot_in(word) / width) }
+  Piece { tile: tile_in(word), cell, level: level_in(word) }
+}
+
 pub fn unpack(words: Words) -> List<Piece> {
+  claim never panics
+  claim terminates
+  claim result == pieces_in(words)
+
   var pieces = List<Piece>()
   pieces.reserve(max_pieces / 2)
-  for word in words {
+  for done, word in words {
+    invariant done <= piece_count(words) and pieces == pieces_in(words)[..done]
+
     if is_vacant(word) { break }
-    cell = Cell { q: i32(slot_in(word) % width), r: i32(slot_in(word) / width) }
-    pieces.push(Piece { tile: tile_in(word), cell, level: level_in(word) })
+    pieces.push(piece_in(word))
   }
 
   pieces
@@ -72,9 +101,22 @@ pub fn unpack(words: Words) -> List<Piece> {
 
 // Returns a bit for each index at which two positions differ.
 pub inline fn differences(a: Words, b: Words) -> u64 {
-  low = u64(masks.bitmask_x32(i => a[i] != b[i]))
+  proved require are_words(a) and are_words(b)
+  claim never panics
+  claim terminates
+  claim every index in 0..max_pieces { has_bit(result, index) == (a[index] != b[index]) }
+
+  low = masks.bitmask_x32(i => a[i] != b[i])
 
   // The pieces have the lowest indexes, so in most games the second half is vacant.
-  if is_vacant(a[32] | b[32]) { return low }
-  low | (u64(masks.bitmask_x32(i => a[32 + i] != b[32 + i])) << 32)
+  proof joins_the_halves(low, 0)
+  if is_vacant(a[32] | b[32]) {
+    prove is_vacant(a[32]) and is_vacant(b[32])
+    prove every index in 32..max_pieces { a[index] == index and b[index] == index }
+    return low
+  }
+
+  high = masks.bitmask_x32(i => a[32 + i] != b[32 + i])
+  proof joins_the_halves(low, high)
+  u64(low) | (u64(high) << 32)
 }

@@ -7,10 +7,12 @@ part proofs/window
 import masks
 import ./hex { Cell, Direction, Directions }
 import ./packed {
-  Index, Slot, Word, Words, index_in, level_in, max_height, max_pieces, slot_in, tile_in, width,
+  are_words, piece_count, piece_in, pieces_in, Index, Slot, Word, Words, index_in, level_in,
+  max_height, max_pieces, slot_in, tile_in, width,
 }
 import ./piece { Piece, Tile }
-import ./stacks { has_height, is_stacked, is_standing, stands_at }
+import ./shape { are_alike }
+import ./stacks { are_apart, has_height, is_stacked, is_standing, stands_at }
 
 // `top` is the top piece's index, unless the height is 0.
 type Stack { height: Height = 0, top: SmallIndex = 0 }
@@ -320,17 +322,41 @@ pub inline fn Window.index_at(self, slot: Slot, level: u32) -> Index? {
 
 // Returns whether the window has just these words, but perhaps under other indexes.
 pub fn Window.has_reordered(self, others: Words) -> Bool {
+  proved require @is_at_rest() and are_words(others)
+  claim never panics
+  claim terminates
+  claim if result {
+    every index in 0..max_pieces { @has_word(others, index) }
+  }
+
   var changed = packed.differences(@words, others)
   while changed != 0 {
+    invariant every index in 0..max_pieces { has_bit(changed, index) or @has_word(others, index) }
+    decreases changed
+
     index = changed.trailing_zeros()
     other = others[index]
     if packed.is_vacant(other) or packed.is_vacant(@words[index]) { return false }
     found = @index_at(packed.slot_in(other), packed.level_in(other)) else return false
     if packed.tile_in(@words[found]) != packed.tile_in(other) { return false }
+    prove piece_in(@words[found]) == piece_in(other)
+    proof packed.clears_the_lowest_bit(changed)
     changed = masks.clear_first_set_bit(changed)
   }
 
   true
+}
+
+// No piece is lifted, so the words are just those of the pieces that it holds.
+pub spec fn Window.is_at_rest(self) -> Bool {
+  are_words(@words)
+    and every index in 0..max_pieces { @holds(index) == (index < piece_count(@words)) }
+}
+
+pub spec fn Window.has_word(self, others: Words, index: Index) -> Bool {
+  packed.is_vacant(others[index]) == packed.is_vacant(@words[index])
+    and (packed.is_vacant(others[index])
+      or any found in 0..piece_count(@words) { piece_in(@words[found]) == piece_in(others[index]) })
 }
 
 // Puts a piece on top of a stack that has room, and returns its level.

@@ -82,3 +82,19 @@ pub proof fn has_stacks(layout: Layout) {
   require layout.is_valid()
   claim is_stacked(layout.pieces, none) and layout.pieces.size <= max_tiles
 }
+
+pub proof fn has_words(layout: Layout) {
+  require layout.is_valid()
+
+  spec unpacked = packed.pieces_in(layout.window.words)
+  claim layout.window.is_at_rest()
+  claim if layout.is_packed() {
+    are_apart(unpacked, none) and are_alike(unpacked, layout.pieces)
+  }
+
+  if layout.window.is_open() {
+    window.words_are_the_pieces(layout.window, layout.pieces)
+  } else {
+    window.is_at_rest_when_closed(layout.window)
+  }
+}

@@ -135,3 +135,18 @@ pub proof fn is_new_or_has_a_previous(line: [Position], number: Int) {
     prove is_previous(line, number, previous)
   }
 }
+
+pub proof fn same_is_interchangeable(a: Position) {
+  claim a.is_same_as(a)
+  claim every b: Position { a.is_same_as(b) == b.is_same_as(a) } by {
+    same_is_an_equivalence(a, b, b)
+  }
+
+  claim every b: Position {
+    every c: Position { not a.is_same_as(b) or c.is_same_as(a) == c.is_same_as(b) }
+  } by {
+    same_is_an_equivalence(a, b, c)
+  }
+
+  same_is_an_equivalence(a, a, a)
+}

@@ -76,3 +76,44 @@ proof fn bits_flip(a: Bool, b: Bool, c: Bool, d: Bool, e: Bool, f: Bool) {
   claim bits ^ 4 == bits_of(a, b, not c, d, e, f) and bits ^ 8 == bits_of(a, b, c, not d, e, f)
   claim bits ^ 16 == bits_of(a, b, c, d, not e, f) and bits ^ 32 == bits_of(a, b, c, d, e, not f)
 }
+
+pub proof fn is_at_rest_when_closed(window: Window) {
+  require not window.is_open()
+  claim window.is_at_rest()
+
+  prove piece_count(window.words) == 0
+}
+
+pub proof fn words_are_the_pieces(window: Window, pieces: [Piece]) {
+  require window.shows(pieces, none), is_stacked(pieces, none)
+  claim window.is_at_rest()
+  claim if every piece in pieces { piece.tile < packed.tile_limit } {
+    are_apart(pieces_in(window.words), none) and are_alike(pieces_in(window.words), pieces)
+  }
+
+  prove every index in 0..max_pieces {
+    packed.is_vacant(window.words[index]) == (index >= pieces.size)
+  }
+
+  prove piece_count(window.words) == pieces.size
+
+  if every piece in pieces { piece.tile < packed.tile_limit } {
+    prove shape.all_slid(pieces_in(window.words), window.corner_q, window.corner_r)
+      == shape.all_slid(pieces, 0, 0)
+    shape.any_slide_makes_alike(pieces_in(window.words), pieces, window.corner_q, window.corner_r)
+  }
+}
+
+pub proof fn reordered_words_are_alike(window: Window, others: Words) {
+  require are_words(window.words), are_words(others), are_apart(pieces_in(others), none)
+  require every index in 0..max_pieces { window.has_word(others, index) }
+  claim are_alike(pieces_in(others), pieces_in(window.words))
+
+  prove piece_count(others) == piece_count(window.words)
+  prove every index, piece in pieces_in(others) { pieces_in(window.words).has(piece) } by {
+    prove window.has_word(others, index)
+  }
+
+  shape.finding_each_is_enough(pieces_in(others), pieces_in(window.words), 0, 0)
+  shape.any_slide_makes_alike(pieces_in(others), pieces_in(window.words), 0, 0)
+}
