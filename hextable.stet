@@ -13,7 +13,7 @@ import ./core/game { Game }
 import ./core/hex
 import ./core/layout { has_stacks, is_set_up }
 import ./core/limits { too_many }
-import ./core/line { are_counted, is_counted, is_previous, times_in }
+import ./core/line { are_counted, fingerprint_of, is_counted, is_previous, times_in }
 import ./core/lookahead { Lookahead }
 import ./core/piece
 import ./core/polynomial { sum_of }
@@ -105,6 +105,8 @@ pub spec fn Board.position(self) -> Position {
 // Starts a game. The tiles of `setup` are stacked in their order, and can't be undone.
 pub fn Board.new(players: u32 = 2, setup: [(Tile, Cell)] = [], turn: Player = 0) -> Board {
   require turn < players
+  claim never panics except [too_many]
+  claim terminates
   claim result.players == players and result.turn() == turn and is_set_up(result.pieces(), setup)
   claim result.line == [result.position()]
 
@@ -178,7 +180,12 @@ pub fn Board.pieces(self) -> [Piece] { @game.layout.pieces }
 
 // Returns a hash of the stacks and the turn, which is the same wherever the arrangement lies.
 // Different positions can share a fingerprint, though very seldom.
-pub fn Board.fingerprint(self) -> u64 { @game.polynomial.fingerprint(@player) }
+pub fn Board.fingerprint(self) -> u64 {
+  claim never panics
+  claim result == fingerprint_of(@position())
+
+  @game.polynomial.fingerprint(@player)
+}
 
 // Returns how often the position has stood in this game, wherever it lay, including this time. So
 // it's 1 for a new position, and more for a repetition. Each was confirmed against the tiles.
@@ -196,6 +203,8 @@ pub fn Board.occurrences(self) -> Int {
 // match is confirmed against the tiles.
 pub fn Board.repeats(self, move_count: Size) -> Bool {
   require move_count <= @move_count()
+  claim never panics
+  claim terminates
   claim result == @line[move_count].is_same_as(@position())
 
   proof shape.alike_is_reflexive(@pieces())
@@ -208,6 +217,8 @@ pub fn Board.repeats(self, move_count: Size) -> Bool {
 
 // Returns whether two boards have the same position, wherever each lies and however it came about.
 pub fn Board.has_same_position(self, other: Board) -> Bool {
+  claim never panics
+  claim terminates
   claim result == other.position().is_same_as(@position())
 
   proof has_stacks(other.game.layout)
@@ -220,6 +231,8 @@ pub fn Board.has_same_position(self, other: Board) -> Bool {
 // Plays a move, and gives the turn to the next player. If a turn has several moves, pass
 // `keeps_turn: true` with all but the last.
 pub fn Board.play(edit self, move: Move, keeps_turn: Bool = false) fails EmptyCell {
+  claim never panics except [too_many]
+  claim terminates
   claim fails == match move {
     :move(from, _) | :remove(from) => not (old self).is_occupied(from)
     :place(_, _) | :pass => false
@@ -256,6 +269,8 @@ pub fn Board.play(edit self, move: Move, keeps_turn: Bool = false) fails EmptyCe
 
 // Takes back the last move and returns it, or returns none if the game is at its start.
 pub fn Board.undo(edit self) -> Move? {
+  claim never panics
+  claim terminates
   claim (result is none) == (old @move_count() == 0)
   claim if result is none { identical(self, old self) }
   claim if result is some(move) {
@@ -281,6 +296,8 @@ pub fn Board.undo(edit self) -> Move? {
 }
 
 inline fn make(edit game: Game, move: Move) fails EmptyCell {
+  claim never panics except [too_many]
+  claim terminates
   claim fails == match move {
     :move(from, _) | :remove(from) => height_in(old game.layout.pieces, from) == 0
     :place(_, _) | :pass => false
@@ -318,6 +335,8 @@ inline fn count_position(
     and counts.visits.size == now
     and 0 < now <= max_moves
   proved require are_counted(positions, counts.visits, counts.links)
+  claim never panics
+  claim terminates
   claim is_counted(positions, now, visit_of(game, turn, result.0), result.1)
 
   sum = game.polynomial.sum
@@ -363,6 +382,8 @@ spec fn has_alike_links(counts: Counts, game: Game) -> Bool {
 
 inline fn is_at_visit(game: Game, counts: Counts, visit: Number) -> Bool {
   proved require has_alike_links(counts, game) and visit < counts.visits.size
+  claim never panics
+  claim terminates
   claim result == are_alike(game.history.past[visit], game.layout.pieces)
 
   retraces(game, counts, visit) or game.has_tiles_of(visit)

@@ -62,6 +62,8 @@ pub fn Memo.get(self, board: Board) -> edit T? {
 // Stores a value for the board's position, in place of any that it had. Returns whether the
 // position is new.
 pub fn Memo.put(edit self, board: Board, take value: T) -> Bool {
+  claim never panics except [too_many]
+  claim terminates
   claim result == ((old self).value_for(board.position()) is none)
   claim @size() == old @size() + Int(result)
   claim every position: Position {
@@ -91,6 +93,7 @@ pub fn Memo.put(edit self, board: Board, take value: T) -> Bool {
 
 inline fn Memo.find(self, board: Board) -> Number? {
   spec position = board.position()
+  claim never panics
   claim terminates
   claim if result is some(number) {
     @number_of(position) == Int(number)
@@ -143,6 +146,8 @@ inline fn Memo.fetch_ahead(self, lookahead: Lookahead) {
 }
 
 fn Memo.grow(edit self) {
+  claim never panics
+  claim terminates
   claim identical(self, Memo { ..old self, table: @table }) and @table.room() > old @table.room()
 
   @table.clear_and_grow()

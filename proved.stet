@@ -14,6 +14,8 @@ pub fn play_then_undo(edit board: Board, move: Move, keeps_turn: Bool) {
 
 // `Memo.get` lends a place, so it can't have claims of its own.
 pub fn look_up(memo: Memo<Int>, board: Board) -> Int? {
+  claim never panics
+  claim terminates
   claim result == memo.value_for(board.position())
 
   memo.get(board)

@@ -124,6 +124,7 @@ pub inline fn Archive.matches(
   pieces: ProofOnly<[Piece]>,
 ) -> Bool {
   proved require layout.is_valid() and @holds(stored, pieces) and @base_count() <= unpacked
+  claim never panics
   claim terminates
   claim result == are_alike(pieces, layout.pieces)
 
@@ -174,6 +175,7 @@ inline fn Archive.is_identical(self, stored: Stored, layout: Layout) -> Bool {
 fn Archive.matches_slowly(self, stored: Stored, layout: Layout) -> Bool {
   spec kept = @pieces_of(stored) else []
   proved require layout.is_valid() and @pieces_of(stored) is not none and are_apart(kept, none)
+  claim never panics
   claim terminates
   claim result == are_alike(kept, layout.pieces)
 

@@ -27,12 +27,35 @@ pub spec fn Center.is_of(self, pieces: [Piece]) -> Bool {
 
 pub spec fn Center.has_gained(self, before: Center, size: Int, q: Int, r: Int) -> Bool {
   @size == before.size + size
-    and (@size == 0 or (@q_total() == before.q_total() + q and @r_total() == before.r_total() + r))
+    and @q_total() == before.q_total() + q
+    and @r_total() == before.r_total() + r
 }
 
 pub proof fn origin_is_the_mean(center: Center, pieces: [Piece]) {
   require center.is_of(pieces)
   claim center.origin.q == mean_q(pieces) and center.origin.r == mean_r(pieces)
+}
+
+// That many cells could have these totals.
+pub spec fn are_possible(q_total: Int, r_total: Int, size: Int) -> Bool {
+  i32.min_value() * size <= q_total <= i32.max_value() * size
+    and i32.min_value() * size <= r_total <= i32.max_value() * size
+}
+
+pub proof fn real_totals_are_possible(pieces: [Piece]) {
+  claim are_possible(total_q(pieces), total_r(pieces), pieces.size)
+}
+
+pub spec fn Center.can_include(self, cell: Cell) -> Bool {
+  @size < u32.max_value() and are_possible(@q_total() + cell.q, @r_total() + cell.r, @size + 1)
+}
+
+pub spec fn Center.can_exclude(self, cell: Cell) -> Bool {
+  @size > 0 and are_possible(@q_total() - cell.q, @r_total() - cell.r, @size - 1)
+}
+
+pub spec fn Center.can_follow(self, dq: Int, dr: Int) -> Bool {
+  are_possible(@q_total() + dq, @r_total() + dr, @size)
 }
 
 // Sliding every piece the same distance slides the origin by just that distance.
@@ -44,11 +67,14 @@ pub proof fn origin_slides_with_the_pieces(before: Center, after: Center, dq: In
 }
 
 pub fn Center.of(pieces: [Piece]) -> Center {
+  proved require pieces.size <= u32.max_value()
+  claim never panics
   claim result.is_of(pieces)
 
   var center = Center {}, q_total = 0, r_total = 0
   for done, piece in pieces {
     invariant q_total == total_q(pieces[..done]) and r_total == total_r(pieces[..done])
+    invariant are_possible(q_total, r_total, done)
 
     q_total += piece.cell.q
     r_total += piece.cell.r
@@ -59,6 +85,8 @@ pub fn Center.of(pieces: [Piece]) -> Center {
 }
 
 pub inline fn Center.include(edit self, cell: Cell) {
+  proved require @can_include(cell)
+  claim never panics
   claim @size == old @size + 1
   claim @q_total() == old @q_total() + cell.q and @r_total() == old @r_total() + cell.r
 
@@ -66,11 +94,11 @@ pub inline fn Center.include(edit self, cell: Cell) {
   @settle(offset.dq + @q_excess, offset.dr + @r_excess, @size + 1)
 }
 
-// The cell has to be one that was included.
 pub inline fn Center.exclude(edit self, cell: Cell) {
+  proved require @can_exclude(cell)
+  claim never panics
   claim @size == old @size - 1
-  claim @size == 0
-    or (@q_total() == old @q_total() - cell.q and @r_total() == old @r_total() - cell.r)
+  claim @q_total() == old @q_total() - cell.q and @r_total() == old @r_total() - cell.r
 
   offset = cell.offset_to(@origin)
   @settle(offset.dq + @q_excess, offset.dr + @r_excess, @size - 1)
@@ -78,9 +106,10 @@ pub inline fn Center.exclude(edit self, cell: Cell) {
 
 // Follows one piece's move. Returns false if the origin is sure to be where it was.
 pub inline fn Center.follow(edit self, offset: Offset) -> Bool {
+  proved require @can_follow(offset.dq, offset.dr)
+  claim never panics
   claim @size == old @size and (result or @origin == old @origin)
-  claim @size == 0
-    or (@q_total() == old @q_total() + offset.dq and @r_total() == old @r_total() + offset.dr)
+  claim @q_total() == old @q_total() + offset.dq and @r_total() == old @r_total() + offset.dr
 
   (q_excess, r_excess) = (offset.dq + @q_excess, offset.dr + @r_excess)
   if 0 <= q_excess < @size and 0 <= r_excess < @size {
@@ -94,6 +123,13 @@ pub inline fn Center.follow(edit self, offset: Offset) -> Bool {
 
 // Moves the origin until each excess is at least 0, and less than the size.
 inline fn Center.settle(edit self, q_excess: Int, r_excess: Int, size: u32) {
+  spec q_total = size * old @origin.q + q_excess
+  spec r_total = size * old @origin.r + r_excess
+  proved require are_possible(q_total, r_total, size)
+  proved require @size == 0 or max(q_excess.abs(), r_excess.abs()) < 1 << 34
+  claim never panics
+  claim @size == size and @q_total() == q_total and @r_total() == r_total
+
   if size == 0 {
     self = Center {}
     return

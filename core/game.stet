@@ -1,10 +1,11 @@
 // The tiles of a game: how they stand, their hash, and how they stood after each earlier move.
 
-import ./center { origin_is_the_mean }
+import ./center { origin_is_the_mean, real_totals_are_possible }
 import ./field { Residue }
 import ./hex { Cell, Offset }
 import ./history { Change, History }
 import ./layout { Layout, has_stacks }
+import ./limits { too_many }
 import ./piece { Piece, Tile }
 import ./polynomial { Polynomial, sum_is_as_defined, sum_of }
 import ./shape { are_alike }
@@ -28,6 +29,8 @@ pub spec fn Game.follows(self, before: Game) -> Bool {
 }
 
 pub fn Game.new(setup: [(Tile, Cell)]) -> Game {
+  claim never panics except [too_many]
+  claim terminates
   claim layout.is_set_up(result.layout.pieces, setup)
   claim result.history.size() == 0 and result.is_hashed()
 
@@ -39,11 +42,14 @@ pub fn Game.new(setup: [(Tile, Cell)]) -> Game {
 }
 
 pub fn Game.place(edit self, tile: Tile, cell: Cell) {
+  claim never panics except [too_many]
+  claim terminates
   claim @follows(old self) and is_placed(@layout.pieces, old @layout.pieces, tile, cell)
 
   proof sum_is_as_defined(@polynomial, @layout.pieces)
   @layout.place(tile, cell)
   proof has_stacks(@layout)
+  proof real_totals_are_possible(@layout.pieces)
   @polynomial.include(@layout.pieces[@layout.pieces.size - 1])
   proof sum_is_as_defined(@polynomial, @layout.pieces)
   @history.add_placement(@layout.pieces)
@@ -51,6 +57,8 @@ pub fn Game.place(edit self, tile: Tile, cell: Cell) {
 
 // This and `remove` return false if there's no tile to take.
 pub inline fn Game.move(edit self, from: Cell, to: Cell) -> Bool {
+  claim never panics
+  claim terminates
   claim result == (height_in(old @layout.pieces, from) > 0)
   claim if result {
     @follows(old self) and Change.moved(from, to).explains(@layout.pieces, old @layout.pieces)
@@ -62,6 +70,7 @@ pub inline fn Game.move(edit self, from: Cell, to: Cell) -> Bool {
   proof origin_is_the_mean(@polynomial.center, @layout.pieces)
   moved = @layout.move(from, to) else return false
   proof has_stacks(@layout)
+  proof real_totals_are_possible(@layout.pieces)
   @history.add_move(@layout.pieces, moved.index, moved.before, to, @polynomial.center.origin)
   @polynomial.move(moved.before, to, moved.level)
   proof sum_is_as_defined(@polynomial, @layout.pieces)
@@ -70,6 +79,8 @@ pub inline fn Game.move(edit self, from: Cell, to: Cell) -> Bool {
 
 pub fn Game.remove(edit self, cell: Cell) -> Bool {
   spec before = old @layout.pieces
+  claim never panics
+  claim terminates
   claim result == (height_in(before, cell) > 0)
   claim if result {
     @follows(old self)
@@ -81,6 +92,7 @@ pub fn Game.remove(edit self, cell: Cell) -> Bool {
   proof sum_is_as_defined(@polynomial, @layout.pieces)
   (index, piece) = @layout.remove(cell) else return false
   proof has_stacks(@layout)
+  proof real_totals_are_possible(@layout.pieces)
   @polynomial.exclude(piece)
   proof sum_is_as_defined(@polynomial, @layout.pieces)
   @history.add_removal(@layout.pieces, index, piece)
@@ -88,6 +100,8 @@ pub fn Game.remove(edit self, cell: Cell) -> Bool {
 }
 
 pub inline fn Game.pass(edit self) {
+  claim never panics
+  claim terminates
   claim @follows(old self) and @layout.pieces == old @layout.pieces
 
   @history.add_pass(@layout.pieces)
@@ -95,7 +109,9 @@ pub inline fn Game.pass(edit self) {
 
 // Takes back the last move. `sum` is the hash's from before it.
 pub inline fn Game.undo(edit self, sum: Residue) -> Change {
-  require @history.size() > 0
+  proved require @history.size() > 0
+  claim never panics
+  claim terminates
   claim old @history.past == @history.past + [old @layout.pieces] and @polynomial.sum == sum
   claim result.explains(old @layout.pieces, @layout.pieces)
 
@@ -104,6 +120,8 @@ pub inline fn Game.undo(edit self, sum: Residue) -> Change {
   @polynomial.sum = sum
   change = @history.pop(@layout.pieces)
   spec before = @history.past[@history.size()]
+  proof history.has_positions(@history, @history.size())
+  proof real_totals_are_possible(before)
   match change {
     :moved(from, to) => {
       _ = @layout.move(to, from) else panic("the last move put a tile there")
@@ -128,8 +146,10 @@ pub inline fn Game.undo(edit self, sum: Residue) -> Change {
 
 // Returns whether the stacks are those that stood after that many moves, wherever they lay.
 pub fn Game.has_tiles_of(self, move_count: Size) -> Bool {
-  require move_count <= @history.size()
+  proved require move_count <= @history.size()
   spec then = @history.past[move_count]
+  claim never panics
+  claim terminates
   claim result == are_alike(then, @layout.pieces)
 
   pieces = @layout.pieces[..]

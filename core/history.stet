@@ -163,8 +163,7 @@ pub fn History.add_pass(edit self, pieces: [Piece]) {
 
 // Forgets the last move, and says what it did. `pieces` are as it left them.
 pub inline fn History.pop(edit self, pieces: [Piece]) -> Change {
-  require @size() > 0
-  proved require @ends_in(pieces)
+  proved require @ends_in(pieces) and @size() > 0
   claim never panics
   claim terminates
   claim @is_valid() and old @past == @past + [pieces] and result.explains(pieces, @past[@size()])
@@ -197,8 +196,7 @@ pub inline fn History.pop(edit self, pieces: [Piece]) -> Change {
 // Returns true if the last move is known to be the one that was played after that many moves, with
 // the cells of each measured from the center of its position.
 pub inline fn History.last_move_is_like(self, move_count: Size) -> Bool {
-  require move_count < @size()
-  proved require @is_valid()
+  proved require @is_valid() and move_count < @size()
   claim never panics
 
   // So from the same arrangement, they led to the same one.

@@ -179,6 +179,7 @@ pub inline fn Layout.neighbors(self, cell: Cell) -> Directions {
 // Returns whether the stacks are those that these pieces make, wherever they lie.
 pub fn Layout.has_stacks_of(self, others: [Piece]) -> Bool {
   proved require @is_valid()
+  claim never panics
   claim terminates
   claim if are_apart(others, none) { result == are_alike(others, @pieces) }
 
@@ -281,8 +282,7 @@ pub fn Layout.remove(edit self, cell: Cell) -> (Index, Piece)? {
 
 // Reverses a `remove`, including what it did to the order of the pieces.
 pub fn Layout.put_back(edit self, index: Index, piece: Piece) {
-  require index <= @pieces.size < max_tiles
-  proved require @is_valid()
+  proved require @is_valid() and index <= @pieces.size < max_tiles
   claim never panics
   claim terminates
   claim @is_valid() and is_top_of(@pieces, index, piece.cell) and @pieces[index].tile == piece.tile

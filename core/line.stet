@@ -4,15 +4,20 @@
 part proofs/line
 
 import ./counts { Visit, is_latest }
+import ./field { prime }
 import ./fingerprints { Number }
 import ./piece { Piece }
-import ./polynomial { Player, sum_of }
+import ./polynomial { Player, sum_of, turn_key }
 import ./shape { are_alike }
 
 pub spec data Position { pieces: [Piece], turn: Player }
 
 pub spec fn Position.is_same_as(self, other: Position) -> Bool {
   @turn == other.turn and are_alike(@pieces, other.pieces)
+}
+
+pub spec fn fingerprint_of(position: Position) -> Int {
+  (sum_of(position.pieces) + turn_key * position.turn) % prime
 }
 
 pub spec fn times_in(line: [Position], position: Position) -> Int {

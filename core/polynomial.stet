@@ -17,7 +17,7 @@ const powers_of_x = Powers.new(0x1910_4704_fff8_0591)
 const powers_of_y = Powers.new(0x183f_0311_b158_6fb6)
 
 // This is odd, so that the turn reaches a fingerprint's lowest bits, which a table indexes by.
-const turn_key: Residue = 0x175d_dcb7
+pub const turn_key: Residue = 0x175d_dcb7
 
 // Players are numbered from 0.
 pub type Player = u32
@@ -60,6 +60,9 @@ pub spec fn Polynomial.is_of(self, pieces: [Piece]) -> Bool {
 }
 
 pub fn Polynomial.of(pieces: [Piece]) -> Polynomial {
+  proved require pieces.size <= u32.max_value()
+  claim never panics
+  claim terminates
   claim result.is_of(pieces)
 
   center = Center.of(pieces)
@@ -75,6 +78,8 @@ pub fn Polynomial.of(pieces: [Piece]) -> Polynomial {
 }
 
 pub fn Polynomial.include(edit self, piece: Piece) {
+  proved require @center.can_include(piece.cell)
+  claim never panics
   claim @center.has_gained(old @center, 1, piece.cell.q, piece.cell.r)
   claim @terms() == (old @terms() + term_of(piece)) % prime
 
@@ -84,8 +89,9 @@ pub fn Polynomial.include(edit self, piece: Piece) {
   @sum = shifted(add(@sum, term(piece, origin)), origin, @center.origin)
 }
 
-// The piece has to be one that was included.
 pub fn Polynomial.exclude(edit self, piece: Piece) {
+  proved require @center.can_exclude(piece.cell)
+  claim never panics
   claim @center.has_gained(old @center, -1, -piece.cell.q, -piece.cell.r)
   claim (@terms() + term_of(piece)) % prime == old @terms()
 
@@ -98,6 +104,8 @@ pub fn Polynomial.exclude(edit self, piece: Piece) {
 // Does what excluding a piece and including it at another cell and level would.
 pub inline fn Polynomial.move(edit self, before: Piece, to: Cell, level: u32) {
   spec after = Piece { tile: before.tile, cell: to, level }
+  proved require @center.can_follow(to.q - before.cell.q, to.r - before.cell.r)
+  claim never panics
   claim @center.has_gained(old @center, 0, to.q - before.cell.q, to.r - before.cell.r)
   claim (@terms() + term_of(before)) % prime == (old @terms() + term_of(after)) % prime
 
