@@ -4,6 +4,9 @@
 
 pub module
 
+// Every index and sum has to be proved, in this module and all that it imports.
+must only panic explicitly
+
 part memo
 
 import ./core/archive { Archive, Stored }
@@ -18,7 +21,9 @@ import ./core/lookahead { Lookahead }
 import ./core/piece
 import ./core/polynomial { sum_of }
 import ./core/shape { are_alike }
-import ./core/stacks { has_neighbor, height_in, is_moved, is_placed, is_removed, is_tile_at }
+import ./core/stacks {
+  has_neighbor, height_in, is_moved, is_placed, is_removed, is_stacked, is_tile_at,
+}
 
 pub type Cell = hex.Cell
 pub type Direction = hex.Direction
@@ -98,6 +103,7 @@ spec fn is_line_of(line: [Position], game: Game, turn: Player) -> Bool {
 
 pub spec fn Board.position(self) -> Position {
   claim @line.last() == result and @line.size == @move_count() + 1
+  claim is_stacked(result.pieces, none) by { has_stacks(@game.layout) }
 
   Position { pieces: @pieces(), turn: @turn() }
 }

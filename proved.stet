@@ -1,15 +1,128 @@
-// Laws about several calls. This file is only here for its proofs, and users can't import it.
-import ./hextable { Board, Memo, Move }
+// The rules of NOTES.md, in terms of what a caller sees. This file is only here for its proofs, and
+// users can't import it.
+import ./core/line { same_has_one_sum }
+import ./core/shape { finding_each_is_enough, mean_q, mean_r, sliding_finds_each }
+import ./core/stacks { is_stacked }
+import ./hextable { Board, Cell, Memo, Move, Piece, Tile }
 
-pub fn play_then_undo(edit board: Board, move: Move, keeps_turn: Bool) {
-  claim board.turn() == (old board).turn() and board.move_count() == (old board).move_count()
+// Rule 1. Sliding the whole arrangement changes neither its fingerprint nor which position it is.
+pub proof fn sliding_changes_nothing(a: Board, b: Board, dq: Int, dr: Int) {
+  require a.turn() == b.turn() and shows_slid(a, b, dq, dr)
+  claim a.fingerprint() == b.fingerprint() and b.has_same_position(a)
+
+  prove is_stacked(a.position().pieces, none)
+
+  finding_each_is_enough(a.pieces(), b.pieces(), dq, dr)
+  shape.any_slide_makes_alike(a.pieces(), b.pieces(), dq, dr)
+  same_has_one_sum(a.position(), b.position())
+}
+
+// Rule 2. Whatever their fingerprints, two boards only match if they have the same turn, and one
+// slide takes every tile to a tile like it, at the same level.
+pub proof fn a_match_is_real(a: Board, b: Board) {
+  spec dq = mean_q(b.pieces()) - mean_q(a.pieces())
+  spec dr = mean_r(b.pieces()) - mean_r(a.pieces())
+
+  require b.has_same_position(a)
+
+  claim a.turn() == b.turn() and shows_slid(a, b, dq, dr)
+
+  sliding_finds_each(a.pieces(), b.pieces(), dq, dr)
+}
+
+spec fn shows_slid(a: Board, b: Board, dq: Int, dr: Int) -> Bool {
+  a.pieces().size == b.pieces().size and every piece in a.pieces() {
+    any other in b.pieces() {
+      other.tile == piece.tile
+        and other.level == piece.level
+        and other.cell.q == piece.cell.q + dq
+        and other.cell.r == piece.cell.r + dr
+    }
+  }
+}
+
+// Rule 3. A position that stood before is never reported as new.
+pub proof fn no_repetition_is_missed(board: Board, earlier: Size) {
+  require earlier < board.move_count() and board.repeats(earlier)
+  claim board.occurrences() > 1
+
+  line.same_is_interchangeable(board.position())
+  prove board.line == board.line[..board.move_count()] + [board.position()]
+}
+
+pub type Step = play(Move, Bool) | undo
+
+// Rule 4. After any moves and undos, undoing the moves that are left restores the pieces in their
+// order, the turn, the fingerprint and the count. It also restores the line, of which every earlier
+// position's count is a function.
+pub fn search_then_undo(edit board: Board, steps: [Step]) {
+  claim terminates
+  claim board.line == old board.line
+  claim board.pieces() == (old board).pieces() and board.turn() == (old board).turn()
+  claim board.move_count() == (old board).move_count()
+  claim board.fingerprint() == (old board).fingerprint()
   claim board.occurrences() == (old board).occurrences()
-  claim if (old board).fingerprint() returns before {
-    if board.fingerprint() returns after { after == before }
+
+  start = board.move_count()
+  for step in steps {
+    invariant (old board.line).is_prefix_of(board.line)
+
+    match step {
+      :play(move, keeps_turn) => board.play(move, keeps_turn) catch _ {}
+      :undo => if board.move_count() > start { _ = board.undo() }
+    }
   }
 
-  board.play(move, keeps_turn)
-  _ = board.undo()
+  while board.move_count() > start {
+    invariant (old board.line).is_prefix_of(board.line)
+    decreases board.move_count()
+
+    _ = board.undo()
+  }
+
+  prove board.position() == (old board).position()
+}
+
+// Rule 5. No two tiles are ever in one place, and none is in the air.
+pub proof fn tiles_are_stacked(board: Board) { claim is_stacked(board.position().pieces, none) }
+
+// Rule 5. A move changes how many there are of each tile by just what it puts down or takes away.
+pub fn play_loses_no_tile(edit board: Board, move: Move, tile: Tile) {
+  spec change = match move {
+    :place(placed, _) => Int(placed == tile)
+    :remove(cell) => -Int((old board).top(cell) == tile)
+    :move(_, _) | :pass => 0
+  }
+
+  claim if succeeds {
+    count_of(board.pieces(), tile) == count_of((old board).pieces(), tile) + change
+  }
+
+  proof tiles_are_stacked(board)
+  board.play(move)
+}
+
+spec fn count_of(pieces: [Piece], tile: Tile) -> Int { pieces.count(piece => piece.tile == tile) }
+
+// Rule 5. The top tile of one cell ends up on top of the other, and every other tile stays put.
+pub fn move_carries_one_tile(edit board: Board, from: Cell, to: Cell, cell: Cell, level: Int) {
+  spec before = old board
+  spec is_start = cell == from and level == before.height(from) - 1
+  spec is_end = cell == to and level == before.height(to) - Int(to == from)
+  claim if succeeds {
+    board.tile_at(cell, level)
+      == if is_end {
+        before.top(from)
+      } else if is_start {
+        none
+      } else {
+        before.tile_at(cell, level)
+      }
+  }
+
+  proof tiles_are_stacked(board)
+  board.play(:move(from, to))
+  proof tiles_are_stacked(board)
 }
 
 // `Memo.get` lends a place, so it can't have claims of its own.
