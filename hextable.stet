@@ -4,9 +4,6 @@
 
 pub module
 
-// Every index and sum has to be proved, in this module and all that it imports.
-must only panic explicitly
-
 part memo
 
 import ./core/archive { Archive, Stored }

@@ -16,6 +16,7 @@ pub table Direction | dq: Int | dr: Int {
 
 // Returns the direction that's some sixths of a turn clockwise, or counterclockwise if negative.
 pub fn Direction.turned(self, sixths: Int) -> Direction {
+  claim never panics
   claim (Int(result) - Int(self) - sixths) % 6 == 0
 
   Direction.all[(Int(self) + sixths.floor_mod(6)) % 6]
@@ -26,6 +27,7 @@ pub data Offset { dq: Difference, dr: Difference }
 pub type Difference = Int where -(1 << 32) < it < 1 << 32
 
 pub fn Cell.offset_to(self, other: Cell) -> Offset {
+  claim never panics
   claim @shifted(result) == other
 
   Offset { dq: Int(other.q) - Int(@q), dr: Int(other.r) - Int(@r) }
@@ -33,11 +35,15 @@ pub fn Cell.offset_to(self, other: Cell) -> Offset {
 
 // Returns none if a coordinate would be out of range.
 pub fn Cell.shifted(self, offset: Offset) -> Cell? {
+  claim never panics
+  claim if result is some(cell) { cell.q == @q + offset.dq and cell.r == @r + offset.dr }
+
   Cell { q: try i32.of(offset.dq + @q), r: try i32.of(offset.dr + @r) }
 }
 
 // Returns the adjacent cell, or none if a coordinate would be out of range.
 pub fn Cell.neighbor(self, direction: Direction) -> Cell? {
+  claim never panics
   claim if result is some(next) { distance(self, next) == 1 }
   claim if result is some(next) { next.neighbor(direction.turned(3)) == self }
   claim if result is none { is_at_limit(@q) or is_at_limit(@r) }
@@ -68,6 +74,15 @@ pub inline fn Directions.such_that(is_member: fn(Direction) -> Bool) -> Directio
   Directions { bits: u8(bits) }
 }
 
-pub fn Directions.has(self, direction: Direction) -> Bool { ((@bits >> Int(direction)) & 1) == 1 }
+pub fn Directions.has(self, direction: Direction) -> Bool {
+  claim never panics
 
-pub fn Directions.count(self) -> Int { @bits.count_ones() }
+  ((@bits >> Int(direction)) & 1) == 1
+}
+
+pub fn Directions.count(self) -> Int {
+  claim never panics
+  claim result == Direction.all.count(direction => @has(direction))
+
+  @bits.count_ones()
+}
