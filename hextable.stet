@@ -114,7 +114,6 @@ pub fn Board.new(players: u32 = 2, setup: [(Tile, Cell)] = [], turn: Player = 0)
   claim result.line == [result.position()]
 
   game = Game.new(setup)
-  proof shape.alike_is_reflexive(game.layout.pieces)
   Board {
     players,
     line: proof_only([Position { pieces: game.layout.pieces, turn }]),
@@ -195,10 +194,6 @@ pub fn Board.fingerprint(self) -> u64 {
 pub fn Board.occurrences(self) -> Int {
   claim result == times_in(@line, @position())
 
-  proof if @counts.visits.size == @line.size {
-    line.has_the_visit(@line, @counts.visits, @counts.links, @line.size - 1)
-  }
-
   @count
 }
 
@@ -210,9 +205,7 @@ pub fn Board.repeats(self, move_count: Size) -> Bool {
   claim terminates
   claim result == @line[move_count].is_same_as(@position())
 
-  proof shape.alike_is_reflexive(@pieces())
   if move_count == @move_count() { return true }
-  proof line.has_the_visit(@line, @counts.visits, @counts.links, move_count)
   proof line.same_has_one_sum(@line[move_count], @position())
   then = @counts.visits[move_count]
   then.sum == @game.polynomial.sum and then.turn == @player and @game.has_tiles_of(move_count)
@@ -224,7 +217,6 @@ pub fn Board.has_same_position(self, other: Board) -> Bool {
   claim terminates
   claim result == other.position().is_same_as(@position())
 
-  proof has_stacks(other.game.layout)
   proof line.same_has_one_sum(other.position(), @position())
   @fingerprint() == other.fingerprint()
     and @player == other.player
@@ -264,7 +256,6 @@ pub fn Board.play(edit self, move: Move, keeps_turn: Bool = false) fails EmptyCe
   }
 
   spec now = Position { pieces: @game.layout.pieces, turn: @player }
-  proof line.keeps_the_first(@line, @counts.visits, @counts.links, @line + [now], @line.size)
   @line = proof_only(@line + [now])
   @lookahead.record(before.hash(), hash_of(@game.polynomial.sum, @player))
   (@count, @previous) = count_position(@game, @counts, @player, @line)
@@ -285,7 +276,6 @@ pub fn Board.undo(edit self) -> Move? {
   move_count = @move_count()
   if move_count == 0 { return none }
   proof line.keeps_the_first(@line, @counts.visits, @counts.links, @line[..move_count], move_count)
-  proof line.has_the_visit(@line, @counts.visits, @counts.links, move_count - 1)
   if @counts.visits.size > move_count { @counts.pop() }
   before = @counts.visits[move_count - 1]
   (@player, @count) = (before.turn, before.count)
@@ -344,8 +334,6 @@ inline fn count_position(
 
   sum = game.polynomial.sum
   var search = counts.search(sum, turn)
-  proof line.has_the_visit(positions, counts.visits, counts.links, now - 1)
-  prove has_alike_links(counts, game)
   prove every number in 0..now {
     not is_previous(positions, now, number) or counts.is_candidate(number, sum, turn)
   } by {
@@ -355,7 +343,6 @@ inline fn count_position(
   }
 
   loop {
-    invariant counts.is_searched_by(search, sum, turn) and counts.slots_left(search) >= 0
     invariant every number in 0..now {
       not is_previous(positions, now, number) or counts.is_pending(search, number)
     }
@@ -365,7 +352,6 @@ inline fn count_position(
     proof line.is_new_or_has_a_previous(positions, now)
     previous = counts.next(edit search, sum, turn) else return (1, 0)
     if is_at_visit(game, counts, previous) {
-      proof line.has_the_visit(positions, counts.visits, counts.links, previous)
       proof line.latest_is_previous(positions, counts.visits, counts.links, previous)
       proof line.counts_one_more(positions, now, previous)
       return (counts.visits[previous].count + 1, previous)

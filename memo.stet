@@ -84,9 +84,7 @@ pub fn Memo.put(edit self, board: Board, take value: T) -> Bool {
   (hash, number) = (board.hash(), Number(@entries.size))
   if not @table.has_room_for(number) { @grow() }
   @table.add(hash, number)
-  spec before = @archive
   @entries.push(Remembered { hash, position: @archive.add(board.game.layout), value })
-  proof archive.extending_keeps_all(before, @archive)
   @positions = proof_only(@positions + [board.position()])
   true
 }

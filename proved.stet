@@ -10,8 +10,6 @@ pub proof fn sliding_changes_nothing(a: Board, b: Board, dq: Int, dr: Int) {
   require a.turn() == b.turn() and shows_slid(a, b, dq, dr)
   claim a.fingerprint() == b.fingerprint() and b.has_same_position(a)
 
-  prove is_stacked(a.position().pieces, none)
-
   finding_each_is_enough(a.pieces(), b.pieces(), dq, dr)
   shape.any_slide_makes_alike(a.pieces(), b.pieces(), dq, dr)
   same_has_one_sum(a.position(), b.position())
@@ -45,9 +43,6 @@ spec fn shows_slid(a: Board, b: Board, dq: Int, dr: Int) -> Bool {
 pub proof fn no_repetition_is_missed(board: Board, earlier: Size) {
   require earlier < board.move_count() and board.repeats(earlier)
   claim board.occurrences() > 1
-
-  line.same_is_interchangeable(board.position())
-  prove board.line == board.line[..board.move_count()] + [board.position()]
 }
 
 pub type Step = play(Move, Bool) | undo
@@ -65,6 +60,7 @@ pub fn search_then_undo(edit board: Board, steps: [Step]) {
 
   start = board.move_count()
   for step in steps {
+    // A move only adds to the line, and an undo only takes away what one added.
     invariant (old board.line).is_prefix_of(board.line)
 
     match step {

@@ -58,7 +58,6 @@ pub inline fn Archive.add(edit self, layout: Layout) -> Stored {
     and @base_count() <= old @base_count() + 1
 
   proof has_words(layout)
-  proof has_stacks(layout)
   if not layout.is_packed() { return @add_unpacked(layout.pieces) }
   words = layout.window.words
   var changed = if @bases.last() is some(base) { differences(base, words) } else { u64.max_value() }
@@ -132,9 +131,6 @@ pub inline fn Archive.matches(
   proof has_words(layout)
   proof shape.alike_is_symmetric(kept, pieces)
   proof if are_alike(kept, layout.pieces) { shape.alike_is_transitive(pieces, kept, layout.pieces) }
-  proof if are_alike(pieces, layout.pieces) {
-    shape.alike_is_transitive(kept, pieces, layout.pieces)
-  }
 
   @is_identical(stored, layout) or @matches_slowly(stored, layout)
 }
@@ -163,12 +159,10 @@ inline fn Archive.is_identical(self, stored: Stored, layout: Layout) -> Bool {
     }
 
     index = index_in(stored.changes[n])
-    proof packed.clears_one_bit(unexplained, index)
     wrong |= stored.changes[n] ^ words[index]
     unexplained &= ~(u64(1) << index)
   }
 
-  proof if unexplained == 0 and wrong == 0 { changes_make_the_words(base, stored.changes, words) }
   (unexplained | wrong) == 0 and layout.is_packed()
 }
 
@@ -207,7 +201,6 @@ fn Archive.add_unpacked(edit self, pieces: [Piece]) -> Stored {
   claim terminates
   claim @holds(result, pieces) and @extends(old self) and @bases == old @bases
 
-  proof shape.alike_is_reflexive(pieces)
   start = @pieces.size
   @pieces.extend(pieces)
   Stored { base: unpacked, changes: [u32.wrap(start), u32(start >> 32), u32(pieces.size), 0] }

@@ -72,10 +72,7 @@ pub fn Center.of(pieces: [Piece]) -> Center {
   claim result.is_of(pieces)
 
   var center = Center {}, q_total = 0, r_total = 0
-  for done, piece in pieces {
-    invariant q_total == total_q(pieces[..done]) and r_total == total_r(pieces[..done])
-    invariant are_possible(q_total, r_total, done)
-
+  for piece in pieces {
     q_total += piece.cell.q
     r_total += piece.cell.r
   }

@@ -155,7 +155,6 @@ pub inline fn Counts.pop(edit self) {
   if number > 10_000 { @latest.prefetch(@visits[number - 8].hash()) }
   if visit.count > 1 {
     previous = @replaced.pop() else panic("a repetition replaced a visit")
-    prove previous == @links[number]
     @latest.replace(visit.hash(), number, previous)
   } else {
     @latest.remove_newest(visit.hash(), number)

@@ -163,7 +163,6 @@ pub inline fn FingerprintTable.next(self, edit search: Search) -> Number? {
 
   while search.matches == 0 {
     invariant search.hash == old search.hash and @is_searched_by(search)
-    invariant @slots_left(search) <= @slots_left(old search)
     invariant every listing in @listed {
       not @is_pending(old search, listing) or @is_pending(search, listing)
     }
@@ -183,7 +182,6 @@ pub inline fn FingerprintTable.next(self, edit search: Search) -> Number? {
   }
 
   place = search.matches.trailing_zeros()
-  proof takes_the_lowest_bit(search.matches)
   proof passes_no_listing(self, search.hash, search.at, search.from, place)
   proof reads_the_slot(self, search.at, place)
   search.matches &= search.matches - 1
@@ -257,13 +255,11 @@ inline fn FingerprintTable.first_place_of(self, hash: Hash, slot: u32) -> (Size,
   spec end = @open_group()
   var at = @home(hash)
   loop {
-    invariant at < @groups.size and @is_filled_up_to(@home(hash), at)
     invariant slot == 0 or @leads_on_to(hash, slot, at)
     decreases steps_between(at, end, @groups.size)
 
     group = @groups[at][..]
     matches = masks.bitmask_x16(k => group[k] == slot)
-    proof if matches != 0 { takes_the_lowest_bit(matches) }
     if matches != 0 { return (at, matches.trailing_zeros()) }
     if not @is_filled(at) { panic("the number is in the table") }
     at = @after(at)

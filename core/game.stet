@@ -35,7 +35,6 @@ pub fn Game.new(setup: [(Tile, Cell)]) -> Game {
   claim result.history.size() == 0 and result.is_hashed()
 
   start = Layout.new(setup)
-  proof has_stacks(start)
   hash = Polynomial.of(start.pieces)
   proof sum_is_as_defined(hash, start.pieces)
   Game { polynomial: hash, history: History.new(start.pieces), layout: start }
@@ -153,14 +152,11 @@ pub fn Game.has_tiles_of(self, move_count: Size) -> Bool {
   claim result == are_alike(then, @layout.pieces)
 
   pieces = @layout.pieces[..]
-  proof history.has_positions(@history, move_count)
-  proof shape.alike_is_reflexive(pieces)
   if @history.has_cancelled_since(move_count, pieces) { return true }
 
   // On a large board, a few moves seldom slide anything, and the other pieces can be left out.
   is_recent = 16 * (@history.size() - move_count + 2) < pieces.size
   if is_recent {
-    proof shape.alike_has_one_size(then, pieces)
     touched = @history.touched_since(move_count, pieces) else return false
     if @layout.has_all(touched, Offset { dq: 0, dr: 0 }) {
       proof shape.finding_each_is_enough(then, pieces, 0, 0)

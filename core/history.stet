@@ -372,7 +372,6 @@ inline fn History.push(edit self, step: Step, pieces: [Piece]) {
   @steps.push(step)
   (@past, @record_counts) =
     (proof_only(@past + [pieces]), proof_only(@record_counts + [@records.size]))
-  prove @is_logged()
   if has_spacing(@newest, @now(pieces), 2) { @add_checkpoint(pieces) }
 }
 

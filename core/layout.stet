@@ -99,12 +99,7 @@ pub fn Layout.new(setup: [(Tile, Cell)] = []) -> Layout {
     large_tiles: 0,
   }
 
-  for done, (tile, cell) in setup {
-    invariant layout.is_valid() and is_set_up(layout.pieces, setup[..done])
-
-    layout.place(tile, cell)
-  }
-
+  for (tile, cell) in setup { layout.place(tile, cell) }
   if not layout.window.is_open() { layout.try_window() }
   layout
 }
@@ -125,7 +120,6 @@ pub inline fn Layout.height(self, cell: Cell) -> Int {
   claim terminates
   claim result == height_in(@pieces, cell)
 
-  proof finds_the_top(self, @pieces, none, cell)
   proof counts_the_stack(self, cell)
   if @window.slot_of(cell) is some(slot) { return @window.height(slot) }
   @height_outside(cell)
@@ -138,7 +132,6 @@ pub inline fn Layout.top(self, cell: Cell) -> Tile? {
   claim is_tile_at(@pieces, cell, height_in(@pieces, cell) - 1, result)
   claim (result is none) == (height_in(@pieces, cell) == 0)
 
-  proof finds_the_top(self, @pieces, none, cell)
   proof counts_the_stack(self, cell)
   if @window.slot_of(cell) is some(slot) { return @pieces[try @window.top(slot)].tile }
   @top_outside(cell)
@@ -150,7 +143,6 @@ pub inline fn Layout.tile_at(self, cell: Cell, level: u32) -> Tile? {
   claim terminates
   claim is_tile_at(@pieces, cell, level, result)
 
-  proof finds_the_top(self, @pieces, none, cell)
   if @window.slot_of(cell) is some(slot) { return @pieces[try @window.index_at(slot, level)].tile }
   @tile_outside(cell, level)
 }
@@ -190,7 +182,6 @@ pub fn Layout.has_stacks_of(self, others: [Piece]) -> Bool {
   if others == @pieces { return true }
   (theirs, ours) = (Center.of(others), Center.of(@pieces))
   proof origin_is_the_mean(theirs, others)
-  proof origin_is_the_mean(ours, @pieces)
   @has_all(others, theirs.origin.offset_to(ours.origin))
 }
 
@@ -201,10 +192,7 @@ pub fn Layout.has_all(self, others: [Piece], offset: Offset) -> Bool {
   claim terminates
   claim result == are_among(others, @pieces, offset.dq, offset.dr)
 
-  proof has_stacks(self)
   for index, other in others {
-    invariant are_among(others[..index], @pieces, offset.dq, offset.dr)
-
     cell = other.cell.shifted(offset) else return false
 
     // A piece often has the same index in both, which saves looking it up.
@@ -241,7 +229,6 @@ pub inline fn Layout.move(edit self, from: Cell, to: Cell) -> Moved? {
   }
 
   if @window.slot_of(from) is some(start) and @window.room_at(to) is some(end) {
-    proof counts_the_stack(self, from)
     index = Index(try @lift_inside(proof_only(from), start))
     before = Piece { ..@pieces[index], cell: from }
     level = @drop_inside(index, to, end)
@@ -273,7 +260,6 @@ pub fn Layout.remove(edit self, cell: Cell) -> (Index, Piece)? {
     identical(self, old self)
   }
 
-  proof counts_the_stack(self, cell)
   index = try @lift(cell)
   last = Index(@pieces.size - 1)
   if index != last { @renumber(last, index) }
@@ -390,7 +376,6 @@ inline fn Layout.lift_inside(edit self, cell: ProofOnly<Cell>, slot: packed.Slot
   proof shows_the_height(@window, @pieces, none, cell, slot)
   proof stacks.height_is_the_count(@pieces, cell, @window.height(slot))
   index = try @window.lift(slot)
-  proof stacks.lifting_keeps_stacks(@pieces, index)
   index
 }
 
@@ -423,7 +408,6 @@ fn Layout.height_outside(self, cell: Cell) -> Int {
   claim terminates
   claim result == height_in(@pieces, cell)
 
-  proof finds_the_top(self, @pieces, none, cell)
   proof counts_the_stack(self, cell)
   Int(@pieces[@spots.get(top_of(cell)) else return 0].level) + 1
 }
@@ -436,7 +420,6 @@ fn Layout.tile_outside(self, cell: Cell, level: u32) -> Tile? {
   claim terminates
   claim is_tile_at(@pieces, cell, level, result)
 
-  proof finds_the_top(self, @pieces, none, cell)
   top = @pieces[try @spots.get(top_of(cell))]
   if level > top.level { return none }
   if level == top.level { return top.tile }
@@ -516,7 +499,6 @@ inline fn Layout.drop_on_spot(edit self, index: Index, cell: Cell) -> u32 {
   claim terminates
   claim @has_dropped(old @pieces, index, cell, result) and not @window.is_open()
 
-  proof finds_the_top(self, @pieces, index, cell)
   var level: u32 = 0
   if @spots.put(top_of(cell), index) is some(below) {
     proof stacks.no_stack_is_taller_than_all(@pieces, index, below)

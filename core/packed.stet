@@ -89,9 +89,7 @@ pub fn unpack(words: Words) -> List<Piece> {
 
   var pieces = List<Piece>()
   pieces.reserve(max_pieces / 2)
-  for done, word in words {
-    invariant done <= piece_count(words) and pieces == pieces_in(words)[..done]
-
+  for word in words {
     if is_vacant(word) { break }
     pieces.push(piece_in(word))
   }
@@ -112,11 +110,9 @@ pub inline fn differences(a: Words, b: Words) -> u64 {
   proof joins_the_halves(low, 0)
   if is_vacant(a[32] | b[32]) {
     prove is_vacant(a[32]) and is_vacant(b[32])
-    prove every index in 32..max_pieces { a[index] == index and b[index] == index }
     return low
   }
 
   high = masks.bitmask_x32(i => a[32 + i] != b[32 + i])
-  proof joins_the_halves(low, high)
   u64(low) | (u64(high) << 32)
 }

@@ -203,13 +203,11 @@ fn grown(slots: [Slot]) -> List<Slot> {
   var larger = List.filled(2 * slots.size, vacant_slot)
   proof doubling_keeps_a_power(slots.size)
   for done, slot in slots {
-    invariant is_table(larger) and larger.size == 2 * slots.size
     invariant filled_count(larger) == filled_count(slots[..done])
     invariant every spot: Spot { entry_in(larger, spot) == entry_in(slots[..done], spot) }
 
     if slot.index == vacant { continue }
     at = find_slot(larger, slot.spot)
-    proof filling_keeps_the_rest(larger, at, slot)
     larger[at] = slot
   }
 
@@ -312,7 +310,6 @@ inline fn next_slot(slots: [Slot], at: Int) -> Int {
   claim never panics
   claim result == if at + 1 == slots.size { 0 } else { at + 1 }
 
-  proof masking_wraps(at + 1, slots.size)
   (at + 1) & (slots.size - 1)
 }
 

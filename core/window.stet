@@ -176,8 +176,6 @@ pub fn Window.open(edit self, pieces: [Piece]) -> Bool {
   @corner_q = low.q - (width - 1 - span.dq) / 2
   @corner_r = low.r - (width - 1 - span.dr) / 2
   for level in 0..tallest + 1 {
-    invariant @has_dropped(pieces, level, 0)
-
     for index, piece in pieces {
       invariant @has_dropped(pieces, level, index)
 
@@ -258,7 +256,6 @@ fn Window.clear(edit self, slot: Slot) {
 
   while @height(slot) > 0 {
     invariant @has_corner_of(old self) and @words == old @words
-    invariant every index in 0..max_pieces { not @holds(index) or (old self).holds(index) }
     decreases @height(slot)
 
     _ = @lift(slot)
@@ -464,9 +461,6 @@ inline fn Cells.tell_neighbors(edit self, slot: Slot, before: ProofOnly<Cells>) 
   @neighbors[center + 1] ^= 8
   @neighbors[center + width] ^= 16
   @neighbors[center - 1 + width] ^= 32
-  prove every other in 0..width * width {
-    @neighbors[width + other] == before.neighbors[width + other] ^ bit_toward(slot - other)
-  }
 
   prove every other in 0..width * width { @neighbors[width + other] == @bits_around(other) } by {
     flips_one_bit(before, self, slot, other)

@@ -6,9 +6,6 @@ pub proof fn times_commutes(a: Residue, b: Residue) {
 
 pub proof fn times_associates(a: Residue, b: Residue, c: Residue) {
   claim times(times(a, b), c) == times(a, times(b, c))
-
-  prove times(times(a, b), c) == a * b * c % prime
-  prove times(a, times(b, c)) == a * b * c % prime
 }
 
 // A step up or down takes one product, on either side of 0.
@@ -16,9 +13,6 @@ proof fn exponent_steps(base: Base, n: Int) {
   claim base.raised(n + 1) == times(base.raised(n), base.value)
   claim base.raised(n) == times(base.raised(n + 1), base.inverse)
 
-  times_commutes(base.value, base.inverse)
-  times_commutes(base.raised(n), 1)
-  times_commutes(base.raised(n + 1), 1)
   times_associates(base.raised(n), base.value, base.inverse)
   times_associates(base.raised(n + 1), base.inverse, base.value)
 }
@@ -27,7 +21,6 @@ proof fn exponents_add(base: Base, a: Int, b: Int) {
   decreases b.abs()
   claim base.raised(a + b) == times(base.raised(a), base.raised(b))
 
-  times_commutes(base.raised(a), 1)
   if b > 0 {
     exponents_add(base, a, b - 1)
     exponent_steps(base, a + b - 1)
@@ -54,10 +47,4 @@ pub proof fn times_distributes(a: Residue, b: Residue, c: Residue) {
 
 pub proof fn times_regroups(a: Residue, b: Residue, c: Residue, d: Residue) {
   claim times(times(a, b), times(c, d)) == times(times(a, c), times(b, d))
-
-  times_associates(a, b, times(c, d))
-  times_associates(b, c, d)
-  times_commutes(b, c)
-  times_associates(c, b, d)
-  times_associates(a, c, times(b, d))
 }

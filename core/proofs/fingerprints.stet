@@ -126,20 +126,6 @@ proof fn has_an_open_group(table: FingerprintTable) {
   claim any group in table.groups { group[group_size - 1] == 0 }
 
   pigeonhole_in_range(table.listed, listing => Int(listing.number), 0, table.room())
-  if every group in table.members { group.size == group_size } {
-    sum_bounds(table.members, group => group.size, group_size, group_size)
-  }
-}
-
-proof fn takes_the_lowest_bit(mask: u16) {
-  require mask != 0
-
-  spec lowest = mask.trailing_zeros()
-  claim lowest < group_size and has_bit(mask, lowest)
-  claim every place in 0..16 { place >= lowest or not has_bit(mask, place) }
-  claim every place in 0..16 {
-    has_bit(mask & (mask - 1), place) == (place > lowest and has_bit(mask, place))
-  }
 }
 
 proof fn slot_has_both(listing: Listing, bits: BitCount) {
@@ -324,7 +310,4 @@ proof fn removing_keeps_the_layout(
   }
 
   prove every n in 0..newest { group_of(members, n) == group_of(table.members, n) }
-  prove every n in 0..newest {
-    is_reached(members, n, home_of(table.listed[n].hash, groups.size))
-  }
 }

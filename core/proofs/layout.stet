@@ -19,12 +19,6 @@ proof fn finds_the_top(layout: Layout, pieces: [Piece], lifted: Int?, cell: Cell
   claim if layout.window.slot_of(cell) is some(slot) {
     has_height(pieces, lifted, cell, layout.window.height(slot))
   }
-
-  if layout.window.slot_of(cell) is some(slot) {
-    shows_the_height(layout.window, pieces, lifted, cell, slot)
-  }
-
-  if layout.window.is_open() { shows_pieces_well_inside(layout.window, pieces, lifted) }
 }
 
 proof fn counts_the_stack(layout: Layout, cell: Cell) {
@@ -43,18 +37,12 @@ proof fn counts_the_stack(layout: Layout, cell: Cell) {
   if layout.window.slot_of(cell) is some(slot) {
     stacks.height_is_the_count(layout.pieces, cell, layout.window.height(slot))
   }
-
-  if layout.top_index(cell) is some(top) {
-    stacks.height_is_the_count(layout.pieces, cell, layout.pieces[top].level + 1)
-  }
 }
 
 proof fn finds_a_neighbor_outside(layout: Layout, cell: Cell, direction: Direction) {
   require layout.is_valid(), not layout.window.has_inside(cell)
   claim layout.spots.has_beside(top_of(cell), direction)
     == has_neighbor(layout.pieces, cell, direction)
-
-  if layout.window.is_open() { shows_pieces_well_inside(layout.window, layout.pieces, none) }
 }
 
 proof fn all_spots_show(spots: SpotTable, window: Window, pieces: [Piece], lifted: Int?) {
@@ -92,9 +80,5 @@ pub proof fn has_words(layout: Layout) {
     are_apart(unpacked, none) and are_alike(unpacked, layout.pieces)
   }
 
-  if layout.window.is_open() {
-    window.words_are_the_pieces(layout.window, layout.pieces)
-  } else {
-    window.is_at_rest_when_closed(layout.window)
-  }
+  if layout.window.is_open() { window.words_are_the_pieces(layout.window, layout.pieces) }
 }

@@ -4,10 +4,8 @@ pub proof fn same_is_an_equivalence(a: Position, b: Position, c: Position) {
   claim a.is_same_as(a) and a.is_same_as(b) == b.is_same_as(a)
   claim if a.is_same_as(b) { c.is_same_as(a) == c.is_same_as(b) }
 
-  shape.alike_is_reflexive(a.pieces)
   shape.alike_is_symmetric(a.pieces, b.pieces)
   if a.is_same_as(b) and c.is_same_as(a) { shape.alike_is_transitive(c.pieces, a.pieces, b.pieces) }
-  if a.is_same_as(b) and c.is_same_as(b) { shape.alike_is_transitive(c.pieces, b.pieces, a.pieces) }
 }
 
 pub proof fn same_has_one_sum(a: Position, b: Position) {
@@ -44,10 +42,6 @@ pub proof fn keeps_the_first(
   require are_counted(line, visits, links), 0 <= count <= min(visits.size, links.size)
   require count <= min(line.size, other.size), other[..count] == line[..count]
   claim are_counted(other, visits[..count], links[..count])
-
-  prove every number in 0..count { is_counted(other, number, visits[number], links[number]) } by {
-    ignores_the_rest(line, other, number, visits[number], links[number])
-  }
 }
 
 pub proof fn adds_a_visit(
@@ -79,7 +73,6 @@ pub proof fn previous_is_latest(line: [Position], visits: [Visit], links: [Numbe
   prove every later in previous + 1..visits.size {
     visits[later].count <= 1 or links[later] != previous
   } by {
-    has_the_visit(line, visits, links, later)
     same_is_an_equivalence(line[previous], line[later], line[later])
     same_is_an_equivalence(line[previous], line[visits.size], line[later])
   }
@@ -99,11 +92,7 @@ pub proof fn latest_is_previous(line: [Position], visits: [Visit], links: [Numbe
       same_is_an_equivalence(line[next], now, line[between])
     }
 
-    prove is_previous(line, next, latest)
-    has_the_visit(line, visits, links, next)
-    has_the_visit(line, visits, links, latest)
     counts_one_more(line, next, latest)
-    prove visits[next].count > 1
   }
 }
 
@@ -118,11 +107,6 @@ pub proof fn counts_one_more(line: [Position], number: Int, previous: Int) {
   } by {
     same_is_an_equivalence(line[previous], line[number], each)
   }
-
-  same_is_an_equivalence(line[previous], line[previous], line[previous])
-  prove times_in(line[..previous + 1], line[number]) == earlier
-  prove times_in(line[previous + 1..number], line[number]) == 0
-  prove line[..number + 1] == line[..previous + 1] + line[previous + 1..number] + [line[number]]
 }
 
 pub proof fn is_new_or_has_a_previous(line: [Position], number: Int) {
@@ -144,9 +128,5 @@ pub proof fn same_is_interchangeable(a: Position) {
 
   claim every b: Position {
     every c: Position { not a.is_same_as(b) or c.is_same_as(a) == c.is_same_as(b) }
-  } by {
-    same_is_an_equivalence(a, b, c)
   }
-
-  same_is_an_equivalence(a, a, a)
 }

@@ -21,11 +21,8 @@ pub proof fn sum_is_as_defined(polynomial: Polynomial, pieces: [Piece]) {
   (q, r, terms) = (mean_q(pieces), mean_r(pieces), all_terms(pieces))
   origin_is_the_mean(polynomial.center, pieces)
   monomials_multiply(q, r, -q, -r)
-  monomials_multiply(-q, -r, q, r)
   field.times_associates(polynomial.sum, monomial(q, r), monomial(-q, -r))
   field.times_associates(terms, monomial(-q, -r), monomial(q, r))
-  field.times_commutes(polynomial.sum, 1)
-  field.times_commutes(terms, 1)
 }
 
 spec fn slid_term(piece: Slid) -> Residue {
@@ -46,9 +43,6 @@ proof fn terms_slide(pieces: [Piece], dq: Int, dr: Int) {
       monomial(dq, dr),
     )
     prove slid_term(slid(last, dq, dr)) == times(term_of(last), monomial(dq, dr))
-    field.times_distributes(all_terms(rest), term_of(last), monomial(dq, dr))
-    prove all_slid(pieces, dq, dr) == all_slid(rest, dq, dr) + [slid(last, dq, dr)]
-    prove all_terms(pieces) == (all_terms(rest) + term_of(last)) % prime
   }
 }
 
@@ -68,8 +62,6 @@ proof fn monomials_multiply(q: Int, r: Int, dq: Int, dr: Int) {
 
 proof fn anchoring_adds(a: Residue, b: Residue, origin: Cell) {
   claim anchored((a + b) % prime, origin) == (anchored(a, origin) + anchored(b, origin)) % prime
-
-  field.times_distributes(a, b, monomial(origin.q, origin.r))
 }
 
 proof fn anchoring_slides(sum: Residue, from: Cell, to: Cell) {

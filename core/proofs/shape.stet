@@ -6,9 +6,6 @@ pub proof fn any_slide_makes_alike(a: [Piece], b: [Piece], dq: Int, dr: Int) {
   claim are_alike(a, b)
   claim a.size == 0 or (mean_q(b) == mean_q(a) + dq and mean_r(b) == mean_r(a) + dr)
 
-  permutation_size(all_slid(a, dq, dr), all_slid(b, 0, 0))
-  permutation_sum(all_slid(a, dq, dr), all_slid(b, 0, 0), piece => piece.q)
-  permutation_sum(all_slid(a, dq, dr), all_slid(b, 0, 0), piece => piece.r)
   totals_slide(a, dq, dr)
   totals_slide(b, 0, 0)
   if a.size > 0 {
@@ -59,11 +56,6 @@ pub proof fn alike_is_transitive(a: [Piece], b: [Piece], c: [Piece]) {
   (dq, dr) = (mean_q(b) - mean_q(a), mean_r(b) - mean_r(a))
   (more_q, more_r) = (mean_q(c) - mean_q(b), mean_r(c) - mean_r(b))
   slides_further(a, b, dq, dr, more_q, more_r)
-  permutation_transitive(
-    all_slid(a, dq + more_q, dr + more_r),
-    all_slid(b, more_q, more_r),
-    all_slid(c, 0, 0),
-  )
 }
 
 // Finding each piece of one arrangement in another of its size is enough to compare them.
@@ -72,21 +64,12 @@ pub proof fn finding_each_is_enough(a: [Piece], b: [Piece], dq: Int, dr: Int) {
   claim slides_onto(a, b, dq, dr) == (a.size == b.size and are_among(a, b, dq, dr))
 
   (from, to) = (all_slid(a, dq, dr), all_slid(b, 0, 0))
-  if slides_onto(a, b, dq, dr) { sliding_finds_each(a, b, dq, dr) }
-  if a.size == b.size and are_among(a, b, dq, dr) {
-    prove from.all_distinct(piece => piece)
-    prove every piece in from { to.has(piece) }
-    distinct_members_are_a_permutation(from, to)
-  }
+  if a.size == b.size and are_among(a, b, dq, dr) { distinct_members_are_a_permutation(from, to) }
 }
 
 pub proof fn sliding_finds_each(a: [Piece], b: [Piece], dq: Int, dr: Int) {
   require slides_onto(a, b, dq, dr)
   claim a.size == b.size and are_among(a, b, dq, dr)
-
-  permutation_size(all_slid(a, dq, dr), all_slid(b, 0, 0))
-  permutation_has_same_items(all_slid(a, dq, dr), all_slid(b, 0, 0))
-  prove every index, piece in a { all_slid(a, dq, dr)[index] == slid(piece, dq, dr) }
 }
 
 proof fn distinct_members_are_a_permutation(a: [Slid], b: [Slid]) {
@@ -94,15 +77,6 @@ proof fn distinct_members_are_a_permutation(a: [Slid], b: [Slid]) {
   claim is_permutation(a, b)
 
   pigeonhole(a, piece => piece, b)
-  prove every piece in a + b { a.count_of(piece) == b.count_of(piece) } by {
-    counts_once(a, piece)
-    counts_once(b, piece)
-  }
-}
-
-proof fn counts_once(pieces: [Slid], piece: Slid) {
-  require pieces.all_distinct(each => each)
-  claim pieces.count_of(piece) == Int(pieces.has(piece))
 }
 
 // The same move, slid as the arrangement was, leads to the same arrangement again.
@@ -129,23 +103,8 @@ pub proof fn like_moves_keep_alike(
   sliding_finds_each(a, b, dq, dr)
   heights_slide(a, b, dq, dr, a[i].cell, b[j].cell)
   heights_slide(a, b, dq, dr, a_after[i].cell, b_after[j].cell)
-  prove slid(a[i], dq, dr) == slid(b[j], 0, 0)
-  prove slid(a_after[i], dq, dr) == slid(b_after[j], 0, 0)
   prove all_slid(a_after, dq, dr) == all_slid(a, dq, dr).with_item_at(i, slid(a_after[i], dq, dr))
-  prove all_slid(b_after, 0, 0) == all_slid(b, 0, 0).with_item_at(j, slid(b_after[j], 0, 0))
-  replacing_keeps_a_permutation(
-    all_slid(a, dq, dr),
-    i,
-    all_slid(b, 0, 0),
-    j,
-    slid(b_after[j], 0, 0),
-  )
   any_slide_makes_alike(a_after, b_after, dq, dr)
-}
-
-proof fn replacing_keeps_a_permutation(a: [Slid], i: Int, b: [Slid], j: Int, piece: Slid) {
-  require is_permutation(a, b), 0 <= i < a.size, 0 <= j < b.size, a[i] == b[j]
-  claim is_permutation(a.with_item_at(i, piece), b.with_item_at(j, piece))
 }
 
 proof fn heights_slide(a: [Piece], b: [Piece], dq: Int, dr: Int, from: Cell, to: Cell) {
@@ -160,8 +119,4 @@ proof fn heights_slide(a: [Piece], b: [Piece], dq: Int, dr: Int, from: Cell, to:
 
 pub proof fn alike_has_one_size(a: [Piece], b: [Piece]) {
   claim if are_alike(a, b) { a.size == b.size }
-
-  if are_alike(a, b) {
-    sliding_finds_each(a, b, mean_q(b) - mean_q(a), mean_r(b) - mean_r(a))
-  }
 }

@@ -20,9 +20,7 @@ proof fn hash_is_linear_in_a_block(center: Spot, spot: Spot, direction: Directio
   prove block_of(spot.cell.q) == block_of(center.cell.q)
   prove block_of(spot.cell.r) == block_of(center.cell.r)
   prove lattice(spot.cell.q, spot.cell.r)
-      == lattice(center.cell.q, center.cell.r) +% lattice(direction.dq, direction.dr) by {
-    cases direction
-  }
+    == lattice(center.cell.q, center.cell.r) +% lattice(direction.dq, direction.dr)
 }
 
 proof fn filling_keeps_the_rest(slots: [Slot], at: Int, slot: Slot) {

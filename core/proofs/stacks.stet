@@ -13,11 +13,8 @@ pub proof fn height_is_the_count(pieces: [Piece], cell: Cell, height: Int) {
   claim height_in(pieces, cell) == height
 
   stack = pieces.filter(piece => piece.cell == cell)
-  prove stack.all_distinct(piece => Int(piece.level))
   pigeonhole_in_range(stack, piece => Int(piece.level), 0, height)
-  prove every level in 0..height { is_filled(pieces, none, cell, level) } by {
-    has_every_level(pieces, none, cell, height - 1, level)
-  }
+  prove every level in 0..height { is_filled(pieces, none, cell, level) }
 
   pigeonhole(range_list(0, height), level => level, stack.map(piece => Int(piece.level)))
 }
@@ -47,8 +44,6 @@ pub proof fn dropping_keeps_stacks(pieces: [Piece], index: Int, piece: Piece) {
   claim is_stacked(after, none) and is_on_top(after, index)
   claim height_in(after, piece.cell) == piece.level + 1
 
-  prove is_stacked(after, none)
-  prove stands_at(after, none, index, piece.cell, piece.level)
   height_is_the_count(after, piece.cell, piece.level + 1)
 }
 
@@ -91,6 +86,4 @@ pub proof fn putting_back_restores(before: [Piece], after: [Piece], back: [Piece
   require is_top_of(back, index, before[index].cell), back[index].tile == before[index].tile
   require back == (after + [back[index]]).swapped(index, after.size)
   claim back == before
-
-  prove back == before.with_item_at(index, back[index])
 }

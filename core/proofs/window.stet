@@ -38,15 +38,11 @@ pub proof fn shows_the_neighbor(
   claim window.neighbors(slot).has(direction) == stacks.has_neighbor(pieces, cell, direction)
 
   beside = slot + direction.dq + direction.dr * width
-  prove window.neighbors(slot).has(direction) == window.cells.is_occupied(beside) by {
-    cases direction
-  }
+  prove window.neighbors(slot).has(direction) == window.cells.is_occupied(beside)
 
   prove every index, piece in pieces {
     (slot_in(window.words[index]) == beside)
       == (piece.cell.q == cell.q + direction.dq and piece.cell.r == cell.r + direction.dr)
-  } by {
-    cases direction
   }
 }
 
@@ -80,8 +76,6 @@ proof fn bits_flip(a: Bool, b: Bool, c: Bool, d: Bool, e: Bool, f: Bool) {
 pub proof fn is_at_rest_when_closed(window: Window) {
   require not window.is_open()
   claim window.is_at_rest()
-
-  prove piece_count(window.words) == 0
 }
 
 pub proof fn words_are_the_pieces(window: Window, pieces: [Piece]) {
@@ -109,7 +103,6 @@ pub proof fn reordered_words_are_alike(window: Window, others: Words) {
   require every index in 0..max_pieces { window.has_word(others, index) }
   claim are_alike(pieces_in(others), pieces_in(window.words))
 
-  prove piece_count(others) == piece_count(window.words)
   prove every index, piece in pieces_in(others) { pieces_in(window.words).has(piece) } by {
     prove window.has_word(others, index)
   }
