@@ -19,6 +19,9 @@ import ./stacks {
 }
 import ./window { Window, shows_pieces_well_inside, shows_the_height, shows_the_neighbor }
 
+// `spots` is empty while the window is open. Otherwise it has each piece's index, once. A covered
+// piece is listed under its level, and the top of a stack under `top_level`, so that one lookup
+// finds it whatever the stack's height.
 pub type Layout {
   pub readonly pieces: List<Piece>,
   pub readonly window: Window,
@@ -26,6 +29,7 @@ pub type Layout {
 
   // How many more tiles are moved before a closed window is tried again. It goes on falling while
   // the window is open, so one that has lasted can open again at once, around where the tiles are.
+  // It may wrap, since no answer depends on it.
   wait: Int,
 
   // How many tiles have numbers that are too large for the window's words.
@@ -39,42 +43,7 @@ pub spec fn Layout.is_valid(self) -> Bool {
   @lists(@pieces, none) and @large_tiles == large_tiles_in(@pieces)
 }
 
-spec fn Layout.lists(self, pieces: [Piece], lifted: Int?) -> Bool {
-  pieces.size <= max_tiles
-    and is_stacked(pieces, lifted)
-    and if @window.is_open() {
-      @window.shows(pieces, lifted) and @spots.is_empty()
-    } else {
-      spots_show(@spots, pieces, lifted)
-    }
-}
-
-// A covered piece is listed under its level, and the top of a stack under `top_level`, so that one
-// lookup finds it whatever the stack's height.
-spec fn spots_show(spots: SpotTable, pieces: [Piece], lifted: Int?) -> Bool {
-  (every spot: Spot {
-    if spots.entry(spot) is some(index) {
-      is_standing(pieces, lifted, index)
-        and pieces[index].cell == spot.cell
-        and (spot.level == top_level
-          or (spot.level == pieces[index].level and spots.entry(top_of(spot.cell)) != index))
-    }
-  })
-    and every index, piece in pieces {
-      lifted == index
-        or (spots.entry(top_of(piece.cell)) is some(top)
-          and (top == index
-            or (piece.level < pieces[top].level
-              and spots.entry(spot_when_covered(piece)) is some(listed)
-              and listed == index)))
-    }
-}
-
-spec fn large_tiles_in(pieces: [Piece]) -> Int {
-  pieces.count(piece => piece.tile >= packed.tile_limit)
-}
-
-pub const max_tiles = u32.max_value()
+const max_tiles = u32.max_value()
 
 // A piece's index, which a move doesn't change, the piece as it was, and the level that it has now.
 pub data Moved { index: Index, before: Piece, level: u32 }
@@ -307,24 +276,6 @@ inline fn Layout.pop_lifted(edit self) -> Piece {
   piece
 }
 
-spec fn Layout.is_valid_without(self, lifted: Int) -> Bool {
-  0 <= lifted < @pieces.size and @lists(@pieces, lifted) and @large_tiles == large_tiles_in(@pieces)
-}
-
-spec fn Layout.has_lifted(self, before: Layout, cell: Cell, lifted: Int?) -> Bool {
-  @pieces == before.pieces and match lifted {
-    some(index) => is_top_of(@pieces, index, cell) and @is_valid_without(index)
-    none => height_in(@pieces, cell) == 0 and identical(self, before)
-  }
-}
-
-spec fn Layout.has_dropped(self, before: [Piece], index: Int, cell: Cell, level: u32) -> Bool {
-  0 <= index < before.size
-    and @pieces == before.with_item_at(index, Piece { tile: before[index].tile, cell, level })
-    and is_top_of(@pieces, index, cell)
-    and @is_valid()
-}
-
 // Takes a cell's top piece out of the tables, and uncovers the one below it.
 inline fn Layout.lift(edit self, cell: Cell) -> Index? {
   proved require @is_valid()
@@ -546,27 +497,6 @@ fn spots_of(window: Window, pieces: [Piece], lifted: Index?) -> SpotTable {
 
   proof all_spots_show(spots, window, pieces, lifted)
   spots
-}
-
-spec fn has_first_spots(
-  spots: SpotTable,
-  window: Window,
-  pieces: [Piece],
-  lifted: Int?,
-  count: Int,
-) -> Bool {
-  (every spot: Spot {
-    if spots.entry(spot) is some(index) {
-      index < count
-        and is_standing(pieces, lifted, index)
-        and spot == spot_of(window, pieces[index])
-    }
-  })
-    and every index, piece in pieces {
-      index >= count
-        or lifted == index
-        or (spots.entry(spot_of(window, piece)) is some(listed) and listed == index)
-    }
 }
 
 fn spot_of(window: Window, piece: Piece) -> Spot {

@@ -1,6 +1,6 @@
 // Tiles, moves and a memo's positions are counted in 32 bits.
 
-// The package's only panic, apart from a caller's broken `require`.
+// The only panic that a call can reach, apart from a caller's broken `require`.
 pub fn too_many(what: Str, count: Int) -> never {
   proved require count >= 4_000_000_000
 

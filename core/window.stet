@@ -7,8 +7,8 @@ part proofs/window
 import masks
 import ./hex { Cell, Direction, Directions }
 import ./packed {
-  are_words, piece_count, piece_in, pieces_in, Index, Slot, Word, Words, index_in, level_in,
-  max_height, max_pieces, slot_in, tile_in, width,
+  Index, Slot, Word, Words, are_words, index_in, level_in, max_height, max_pieces, piece_count,
+  piece_in, pieces_in, slot_in, tile_in, width,
 }
 import ./piece { Piece, Tile }
 import ./shape { are_alike }
@@ -92,54 +92,6 @@ pub spec fn is_off_the_border(slot: Int) -> Bool {
   0 < slot % width < width - 1 and 0 < slot / width < width - 1
 }
 
-// Each stack leads to its top piece, and each piece to the one below it.
-spec fn Window.is_linked(self) -> Bool {
-  (every slot in 0..width * width { @leads_to(@cells.stacks[slot], slot) })
-    and (every index in 0..max_pieces { not @holds(index) or @is_in_its_stack(index) })
-    and every a in 0..max_pieces {
-      every b in 0..max_pieces {
-        a == b or not @holds(a) or not @holds_at(b, slot_in(@words[a]), level_in(@words[a]))
-      }
-    }
-}
-
-spec fn Window.leads_to(self, stack: Stack, slot: Int) -> Bool {
-  stack.height == 0 or @holds_at(stack.top, slot, stack.height - 1)
-}
-
-spec fn Window.is_in_its_stack(self, index: Int) -> Bool {
-  (slot, level) = (slot_in(@words[index]), level_in(@words[index]))
-  index_in(@words[index]) == index
-    and is_off_the_border(slot)
-    and level < @cells.stacks[slot].height
-    and @covered[index].height == level
-    and @leads_to(@covered[index], slot)
-}
-
-spec fn Cells.knows_neighbors(self) -> Bool {
-  every slot in 0..width * width { @neighbors[width + slot] == @bits_around(slot) }
-}
-
-spec fn Cells.bits_around(self, slot: Int) -> u8 {
-  bits_of(
-    @is_occupied(slot + 1),
-    @is_occupied(slot + width),
-    @is_occupied(slot + width - 1),
-    @is_occupied(slot - 1),
-    @is_occupied(slot - width),
-    @is_occupied(slot - width + 1),
-  )
-}
-
-spec fn bits_of(a: Bool, b: Bool, c: Bool, d: Bool, e: Bool, f: Bool) -> u8 {
-  opaque
-  u8(Int(a) + 2 * Int(b) + 4 * Int(c) + 8 * Int(d) + 16 * Int(e) + 32 * Int(f))
-}
-
-spec fn Cells.is_occupied(self, slot: Int) -> Bool {
-  0 <= slot < width * width and @stacks[slot].height > 0
-}
-
 // Returns an empty window that's open around (0, 0).
 pub fn Window.new() -> Window {
   claim result.shows([], none)
@@ -186,25 +138,11 @@ pub fn Window.open(edit self, pieces: [Piece]) -> Bool {
   true
 }
 
-// It's open around the pieces, and has those below this level, and the first few that are at it.
-spec fn Window.has_dropped(self, pieces: [Piece], level: Int, count: Int) -> Bool {
-  @is_open()
-    and pieces.size <= max_pieces
-    and (every piece in pieces { @is_well_inside(piece.cell) and piece.level < max_height })
-    and every index in 0..max_pieces {
-      @holds(index) == (index < pieces.size and pieces[index].level < level + Int(index < count))
-        and if @holds(index) {
-          @describes(@words[index], pieces[index])
-        } else {
-          @words[index] == index
-        }
-    }
-}
-
 pub spec fn Window.is_well_inside(self, cell: Cell) -> Bool {
   0 < cell.q - @corner_q < width - 1 and 0 < cell.r - @corner_r < width - 1
 }
 
+// Puts back a piece whose stack has been built up to its level.
 fn Window.drop_next(edit self, pieces: ProofOnly<[Piece]>, index: Index, piece: Piece) {
   proved require pieces.get(index) == piece and is_stacked(pieces, none)
   proved require @has_dropped(pieces, piece.level, index)
@@ -465,20 +403,4 @@ inline fn Cells.tell_neighbors(edit self, slot: Slot, before: ProofOnly<Cells>) 
   prove every other in 0..width * width { @neighbors[width + other] == @bits_around(other) } by {
     flips_one_bit(before, self, slot, other)
   }
-}
-
-spec fn Cells.has_flipped(self, before: Cells, slot: Int) -> Bool {
-  every other in 0..width * width {
-    (@is_occupied(other) != before.is_occupied(other)) == (other == slot)
-  }
-}
-
-// The bit for the neighbor that's this many slots on, or 0 if that isn't a neighbor.
-spec fn bit_toward(distance: Int) -> u8 {
-  if distance == 1 { return 1 }
-  if distance == width { return 2 }
-  if distance == width - 1 { return 4 }
-  if distance == -1 { return 8 }
-  if distance == -width { return 16 }
-  if distance == 1 - width { 32 } else { 0 }
 }

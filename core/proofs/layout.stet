@@ -1,5 +1,78 @@
 part of layout
 
+spec fn Layout.lists(self, pieces: [Piece], lifted: Int?) -> Bool {
+  pieces.size <= max_tiles
+    and is_stacked(pieces, lifted)
+    and if @window.is_open() {
+      @window.shows(pieces, lifted) and @spots.is_empty()
+    } else {
+      spots_show(@spots, pieces, lifted)
+    }
+}
+
+// Each entry is a piece that's there, and each piece is the top of its stack or is listed below it.
+spec fn spots_show(spots: SpotTable, pieces: [Piece], lifted: Int?) -> Bool {
+  (every spot: Spot {
+    if spots.entry(spot) is some(index) {
+      is_standing(pieces, lifted, index)
+        and pieces[index].cell == spot.cell
+        and (spot.level == top_level
+          or (spot.level == pieces[index].level and spots.entry(top_of(spot.cell)) != index))
+    }
+  })
+    and every index, piece in pieces {
+      lifted == index
+        or (spots.entry(top_of(piece.cell)) is some(top)
+          and (top == index
+            or (piece.level < pieces[top].level
+              and spots.entry(spot_when_covered(piece)) is some(listed)
+              and listed == index)))
+    }
+}
+
+spec fn large_tiles_in(pieces: [Piece]) -> Int {
+  pieces.count(piece => piece.tile >= packed.tile_limit)
+}
+
+spec fn Layout.is_valid_without(self, lifted: Int) -> Bool {
+  0 <= lifted < @pieces.size and @lists(@pieces, lifted) and @large_tiles == large_tiles_in(@pieces)
+}
+
+spec fn Layout.has_lifted(self, before: Layout, cell: Cell, lifted: Int?) -> Bool {
+  @pieces == before.pieces and match lifted {
+    some(index) => is_top_of(@pieces, index, cell) and @is_valid_without(index)
+    none => height_in(@pieces, cell) == 0 and identical(self, before)
+  }
+}
+
+spec fn Layout.has_dropped(self, before: [Piece], index: Int, cell: Cell, level: u32) -> Bool {
+  0 <= index < before.size
+    and @pieces == before.with_item_at(index, Piece { tile: before[index].tile, cell, level })
+    and is_top_of(@pieces, index, cell)
+    and @is_valid()
+}
+
+spec fn has_first_spots(
+  spots: SpotTable,
+  window: Window,
+  pieces: [Piece],
+  lifted: Int?,
+  count: Int,
+) -> Bool {
+  (every spot: Spot {
+    if spots.entry(spot) is some(index) {
+      index < count
+        and is_standing(pieces, lifted, index)
+        and spot == spot_of(window, pieces[index])
+    }
+  })
+    and every index, piece in pieces {
+      index >= count
+        or lifted == index
+        or (spots.entry(spot_of(window, piece)) is some(listed) and listed == index)
+    }
+}
+
 // The index of a cell's top piece, by whichever table is in use.
 spec fn Layout.top_index(self, cell: Cell) -> Int? {
   if @window.slot_of(cell) is some(slot) { return Int(try @window.top(slot)) }
