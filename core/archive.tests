@@ -71,3 +71,12 @@ test "an empty table doesn't match a position that has left the window" {
   stored = archive.add(Layout.new())
   expect not archive.matches(stored, Layout.new([(1, at(0, 0)), (1, at(100, 0))]), proof_only([]))
 }
+
+// The claims would also let this shortcut say no every time, which would only be slower.
+test "the window sees that two like tiles have changed places, with no unpacking" {
+  second = each(Tile(1), 2)
+  var layout = Layout.new([(1, at(0, 0)), (second, at(1, 0))])
+  before = copy layout.window.words
+  for (from, to) in [(0, 2), (1, 0), (2, 1)] { _ = layout.move(at(from, 0), at(to, 0)) }
+  expect layout.window.words != before and layout.window.has_reordered(before) == (second == 1)
+}
