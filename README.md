@@ -74,20 +74,27 @@ bench/main.stet times single calls.
 A board takes about 15 KB, and its history about 50 bytes a move. A search's memo takes about 35 bytes a position, besides the values. Tiles, moves and a memo's positions are counted in 32 bits, so going past about four billion of any of them panics.
 
 ## What's proved
-These are about calls that return. That none panics is only tested.
-- A move is refused exactly when it takes a tile from a cell that the board reports as empty, and then it changes nothing.
-- If it's one of the players' turns, a move gives the turn to the next, or keeps it if asked to.
-- Undoing the move that was just played restores the turn, the fingerprint, the number of moves and what `occurrences()` says. With no move to undo, `undo` changes nothing.
-- Changing only the turn always changes the fingerprint, and the shorter hash by which a memo tells the turns apart.
-- The hash's addition, subtraction and multiplication are exact modulo the prime.
-- Adding, removing or moving a piece changes the totals of the coordinates by just that much, and if those totals slide, the mean cell slides by the same distance. That the board reports each change to them is only tested.
-- A cell's neighbor is one step away, and the opposite direction leads back.
+These hold for every game, in the window, in the hash table and across the changes between them. proved.stet states the rules of NOTES.md in a caller's terms. The claims on `Board` and `Memo` are about a game's *line*, which is a list of all its positions that exists only for proofs. Two positions are the same if they have the same turn, and one slide takes the pieces of one to those of the other.
+- **Cells.** `is_occupied`, `height`, `top`, `tile_at` and `neighbors` show just what's in `pieces()`. No two tiles are in one place, and none is in the air.
+- **Moves.** A setup is stacked in its order. A move puts down, carries or takes away just the tile that it names, and every other tile stays where it was. It gives the turn to the next player, or keeps it if asked to. It's refused exactly when it takes a tile from an empty cell, and then it changes nothing.
+- **Comparisons.** `repeats` and `has_same_position` are true exactly when the positions are the same, whether or not fingerprints collide.
+- **Counts.** `occurrences()` is the number of times that the position has stood in the game.
+- **Undo.** After any moves and undos, undoing the rest restores the pieces in their order, the turn, the fingerprint and the count of every position. With no move to undo, `undo` changes nothing.
+- **Fingerprints.** The same position has the same fingerprint, wherever it lies and however it came about. Changing only the turn always changes it. No tile's key is 0.
+- **Memos.** `get` finds the value that was stored for the same position, and nothing for any other. `put` changes that one position's value, and says whether it's new. This is proved of a `Memo<Int>`. The code is the same for any type, and never looks at the values.
+- **Panics and loops.** Every call that starts a game, looks at a cell, plays, undoes, compares or uses a memo comes to an end. None panics, unless it would go past four billion tiles, moves or memo positions, or its caller breaks the `require` of `Board(…)` or `repeats`. Running out of memory isn't covered.
+- **The grid.** A cell's neighbor is one step away, and the opposite direction leads back.
+
+The hash's arithmetic and its tables of powers are proved exact. That rests on each base having an inverse modulo the prime, which is checked as the package is built.
+
+A program that imports the package has its first release prove the conditions that the package's own functions ask of one another, which takes about 15 seconds.
 
 ## What's only tested
-Random games, including some at the limits of the grid and full-sized ones that drift in and out of the window, are compared with a plain version that copies every position (tests/). That checks:
-- that each cell shows the right stack and neighbors
-- that sliding never changes a fingerprint or an identity, and that stack order does
-- that counts, comparisons and memos are right. Other tests check this with colliding fingerprints, including two real positions that share one
-- that undo restores the tiles, their order in `pieces()` and the counts of earlier positions.
+- That different arrangements seldom share a fingerprint, and so that a tile or a stack's order changes it. No other answer depends on this.
+- That `undo` returns the very move that was played. It's proved to return one that has the same effect on the pieces.
+- Which way each `Direction` points, and the text of an `EmptyCell`.
+- Time and memory. The claims would still hold if the window never reopened, or if a shortcut that confirms a position always said no, so tests check the window and the shortcuts for cancelled moves, cycles and memo hits. Nothing checks that a memo's fetching ahead saves time, or that a large board compares only the tiles that were touched.
+
+Random games, including some at the limits of the grid and full-sized ones that drift in and out of the window, are also compared with a plain version that copies every position, and shares no definition with the claims (tests/). Other tests use colliding fingerprints, including two real positions that share one.
 
 test/large.stet plays and undoes games of up to two million moves, a field of a million tiles and a stack of half a million, and fills a memo with 2.5 million positions.
