@@ -1,0 +1,31 @@
+#!/bin/sh
+# Releases each program that it's given as a user would: in a new project that has only what
+# `stet add` gives it, and with an empty cache. Run it from the package's folder.
+#
+# The release and the plain build both have to print the comments that end the program's
+# `Console.print` lines.
+set -eu
+
+package=$PWD
+work=$(mktemp -d)
+trap 'rm -rf "$work"' EXIT
+
+release() (
+  echo "releasing $1"
+  folder=$(mktemp -d "$work/XXXXXX")
+  export STET_CACHE="$folder/cache"
+  stet new "$folder/game" tool empty > /dev/null
+  sed 's|^import hextable|import games/hextable|' "$1" > "$folder/game/src/main.stet"
+  cd "$folder/game"
+  stet add "$package" games/hextable > /dev/null
+  stet release
+  stet build
+
+  sed -n 's|^ *Console\.print(.*) *// ||p' src/main.stet > ../expected
+  for program in out/main tmp/main; do
+    "$program" > ../printed
+    diff ../expected ../printed
+  done
+)
+
+for source in "$@"; do release "$source"; done
