@@ -3,7 +3,9 @@
 # `stet add` gives it, and with an empty cache. Run it from the package's folder.
 #
 # The release and the plain build both have to print the comments that end the program's
-# `Console.print` lines.
+# `Console.print` lines. And no proof may take a long search, which stet would save in
+# proofs/found/. The search differs from one program to the next, so a proof that only just passes
+# here will fail for someone. Give it a step, with a comment so that `stet prove --prune` keeps it.
 set -eu
 
 package=$PWD
@@ -19,8 +21,12 @@ release() (
   cd "$folder/game"
   stet add "$package" games/hextable > /dev/null
   stet release
-  stet build
+  if [ -e proofs/found ]; then
+    echo "these proofs took a long search:" $(ls proofs/found)
+    exit 1
+  fi
 
+  stet build
   sed -n 's|^ *Console\.print(.*) *// ||p' src/main.stet > ../expected
   for program in out/main tmp/main; do
     "$program" > ../printed
