@@ -13,10 +13,27 @@ pub proof fn height_is_the_count(pieces: [Piece], cell: Cell, height: Int) {
   claim height_in(pieces, cell) == height
 
   stack = pieces.filter(piece => piece.cell == cell)
-  pigeonhole_in_range(stack, piece => Int(piece.level), 0, height)
-  prove every level in 0..height { is_filled(pieces, none, cell, level) }
 
-  pigeonhole(range_list(0, height), level => level, stack.map(piece => Int(piece.level)))
+  // Each piece has its own level, so there are no more pieces than levels.
+  prove stack.all_distinct(piece => Int(piece.level))
+  pigeonhole_in_range(stack, piece => Int(piece.level), 0, height)
+
+  // Each level has a piece, so there are no fewer.
+  levels = stack.map(piece => Int(piece.level))
+  prove every level in 0..height { levels.has(level) } by {
+    // The top piece rests on one at each lower level.
+    has_every_level(pieces, none, cell, height - 1, level)
+  }
+
+  holds_a_range(levels, height)
+}
+
+// This is a lemma of its own so that the search for it isn't lost among the facts about stacks.
+proof fn holds_a_range(numbers: [Int], end: Int) {
+  require every n in 0..end { numbers.has(n) }
+  claim end <= numbers.size
+
+  pigeonhole(range_list(0, end), n => n, numbers)
 }
 
 pub proof fn no_stack_is_taller_than_all(pieces: [Piece], lifted: Int?, index: Int) {
@@ -28,7 +45,7 @@ pub proof fn no_stack_is_taller_than_all(pieces: [Piece], lifted: Int?, index: I
     has_every_level(pieces, lifted, top.cell, top.level, level)
   }
 
-  pigeonhole(range_list(0, top.level + 1), level => level, pieces.map(piece => Int(piece.level)))
+  holds_a_range(pieces.map(piece => Int(piece.level)), top.level + 1)
 }
 
 pub proof fn lifting_keeps_stacks(pieces: [Piece], index: Int) {
