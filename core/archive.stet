@@ -94,6 +94,8 @@ inline fn changes_of(base: ProofOnly<Words>, words: Words, differing: u64) -> [W
     next_change(words, edit changed),
   ]
 
+  // Each call took a bit, if any was left.
+  prove changed.count_ones() == 0
   prove changed == 0
   proof changes_make_the_words(base, changes, words)
   changes

@@ -74,6 +74,20 @@ pub inline fn Directions.such_that(is_member: fn(Direction) -> Bool) -> Directio
   Directions { bits: u8(bits) }
 }
 
+// Reads back the bits that `such_that` adds up, which is a long search amid a caller's own facts.
+pub proof fn has_each_bit(directions: Directions, is_member: fn(Direction) -> Bool) {
+  require directions.bits
+    == Int(is_member(:east))
+      + 2 * Int(is_member(:southeast))
+      + 4 * Int(is_member(:southwest))
+      + 8 * Int(is_member(:west))
+      + 16 * Int(is_member(:northwest))
+      + 32 * Int(is_member(:northeast))
+  claim every direction: Direction { directions.has(direction) == is_member(direction) } by {
+    cases direction
+  }
+}
+
 pub fn Directions.has(self, direction: Direction) -> Bool {
   claim never panics
 

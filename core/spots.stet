@@ -3,7 +3,7 @@
 
 part proofs/spots
 
-import ./hex { Cell, Direction, Directions }
+import ./hex { Cell, Direction, Directions, has_each_bit }
 import ./probing { is_on_the_way, steps_between }
 
 // A cell, and one level of the stack on it.
@@ -77,7 +77,11 @@ pub inline fn SpotTable.around(self, center: Spot) -> Directions {
   if is_on_block_edge(center.cell) { return @around_slowly(center) }
 
   center_hash = hash(center)
-  Directions.such_that(direction => @has_in_block(center, center_hash, direction))
+  directions = Directions.such_that(direction => @has_in_block(center, center_hash, direction))
+
+  // Each bit is one direction's answer.
+  proof has_each_bit(directions, direction => @has_beside(center, direction))
+  directions
 }
 
 inline fn SpotTable.has_in_block(
@@ -102,6 +106,11 @@ inline fn SpotTable.has_in_block(
   is_filled = home.index != vacant
   is_other = (packed(home.spot.cell) != packed(spot.cell)) | (home.spot.level != spot.level)
   proof packing_loses_nothing(home.spot.cell, spot.cell)
+  prove is_other == (home.spot != spot)
+
+  // Unless it does, that slot has the answer.
+  proof home_tells(self, spot)
+  prove @has_beside(center, direction) == (@entry(spot) is not none)
   if is_filled & is_other { @get(spot) is not none } else { is_filled }
 }
 
@@ -110,9 +119,13 @@ fn SpotTable.around_slowly(self, center: Spot) -> Directions {
   claim terminates
   claim every direction: Direction { result.has(direction) == @has_beside(center, direction) }
 
-  Directions.such_that(direction => {
+  directions = Directions.such_that(direction => {
     center.cell.neighbor(direction) is some(cell) and @get(Spot { ..center, cell }) is not none
   })
+
+  // Each bit is one direction's answer.
+  proof has_each_bit(directions, direction => @has_beside(center, direction))
+  directions
 }
 
 // Stores an index, and returns the one that it replaced.

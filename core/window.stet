@@ -180,7 +180,11 @@ pub fn Window.close(edit self, pieces: [Piece]) {
     if @slot_of(piece.cell) is some(slot) { @clear(slot) }
   }
 
+  // It holds no piece now, so no stack leads to a word that's overwritten.
+  prove every index in 0..max_pieces { not @holds(index) }
+  prove every slot in 0..width * width { @cells.stacks[slot].height == 0 }
   @words = packed.no_pieces
+  prove every index in 0..max_pieces { @words[index] == index }
   (@corner_q, @corner_r) = (nowhere, nowhere)
 }
 

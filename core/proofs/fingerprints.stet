@@ -229,6 +229,9 @@ proof fn adding_keeps_the_layout(
 
   slots_have_both(table)
   prove place == table.members[at].size
+
+  // So the next step's indexes are in range.
+  prove members.size == groups.size
   prove every group in 0..groups.size {
     is_group(groups[group], table.number_bits, table.listed + [listing], members[group])
   }

@@ -40,9 +40,16 @@ spec fn is_filled_up_to(slots: [Slot], from: Int, to: Int) -> Bool {
 spec fn home_of(spot: Spot, slot_count: Int) -> Int {
   opaque
 
-  claim slot_count <= 0 or 0 <= result < slot_count
+  claim slot_count <= 0 or 0 <= result < slot_count by {
+    // This holds of any hash, so the prover needn't work through this one's products.
+    scales_into_range(hash(spot), slot_count)
+  }
 
   hash(spot) * slot_count / (1 << 64)
+}
+
+proof fn scales_into_range(hash: u64, count: Int) {
+  claim count <= 0 or 0 <= hash * count / (1 << 64) < count
 }
 
 spec fn is_slot_for(slots: [Slot], at: Int, spot: Spot) -> Bool {
@@ -98,6 +105,13 @@ proof fn hash_is_linear_in_a_block(center: Spot, spot: Spot, direction: Directio
   prove block_of(spot.cell.r) == block_of(center.cell.r)
   prove lattice(spot.cell.q, spot.cell.r)
     == lattice(center.cell.q, center.cell.r) +% lattice(direction.dq, direction.dr)
+}
+
+// A spot's home slot says whether the table has it, unless that holds another spot.
+proof fn home_tells(table: SpotTable, spot: Spot) {
+  spec home = table.slots[home_of(spot, table.slots.size)]
+  claim if home.index == vacant { table.entry(spot) is none }
+  claim if home.holds(spot) { table.entry(spot) is not none }
 }
 
 proof fn filling_keeps_the_rest(slots: [Slot], at: Int, slot: Slot) {
