@@ -84,7 +84,17 @@ pub fn Memo.put(edit self, board: Board, take value: T) -> Bool {
   (hash, number) = (board.hash(), Number(@entries.size))
   if not @table.has_room_for(number) { @grow() }
   @table.add(hash, number)
+  spec before = @archive
   @entries.push(Remembered { hash, position: @archive.add(board.game.layout), value })
+
+  // The older entries are still in the archive. Without this step, the search for that gets lost
+  // among the claims of a T that has many.
+  prove every older, kept in @positions {
+    @archive.holds(@entries[older].position, kept.pieces)
+  } by {
+    archive.extending_keeps(before, @archive, @entries[older].position, kept.pieces)
+  }
+
   @positions = proof_only(@positions + [board.position()])
   true
 }

@@ -9,11 +9,7 @@ proof fn changes_make_the_words(base: Words, changes: [Word; max_changes], words
   claim with_changes(base, changes) == words
 }
 
-pub proof fn extending_keeps_all(before: Archive, after: Archive) {
-  require after.extends(before)
-  claim every stored: Stored {
-    every pieces: List<Piece> {
-      not before.holds(stored, pieces) or after.holds(stored, pieces)
-    }
-  }
+pub proof fn extending_keeps(before: Archive, after: Archive, stored: Stored, pieces: [Piece]) {
+  require after.extends(before), before.holds(stored, pieces)
+  claim after.holds(stored, pieces)
 }
