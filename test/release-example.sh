@@ -5,4 +5,4 @@ set -eu
 example=$(mktemp)
 trap 'rm -f "$example"' EXIT
 sed -n '/^```stet$/,/^```$/p' README.md | grep -v '^```' > "$example"
-test/importers/release.sh "$example"
+importers/release.sh "$example"

@@ -1,4 +1,4 @@
-import hextable { Board, Cell }
+import games/hextable { Board, Cell }
 
 fn main() {
   origin = Cell { q: 0, r: 0 }

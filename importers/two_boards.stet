@@ -1,4 +1,4 @@
-import hextable { Board, Cell }
+import games/hextable { Board, Cell }
 
 fn main() {
   var board = Board(players: 3)

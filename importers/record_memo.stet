@@ -1,4 +1,4 @@
-import hextable { Board, Cell, Memo }
+import games/hextable { Board, Cell, Memo }
 
 data Score { depth: Int, value: Int }
 

@@ -1,4 +1,4 @@
-import hextable { Board, Cell, Memo }
+import games/hextable { Board, Cell, Memo }
 
 fn main() {
   var board = Board(setup: [(1, Cell { q: 0, r: 0 }), (2, Cell { q: 1, r: 0 })])

@@ -17,7 +17,7 @@ release() (
   folder=$(mktemp -d "$work/XXXXXX")
   export STET_CACHE="$folder/cache"
   stet new "$folder/game" tool empty > /dev/null
-  sed 's|^import hextable|import games/hextable|' "$1" > "$folder/game/src/main.stet"
+  cp "$1" "$folder/game/src/main.stet"
   cd "$folder/game"
   stet add "$package" games/hextable > /dev/null
   stet release

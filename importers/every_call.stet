@@ -1,6 +1,6 @@
 // Makes every public call. Its claims have its release prove the package's claims too, and not just
 // the preconditions.
-import hextable { Board, Cell, Direction, Directions, Memo, Move }
+import games/hextable { Board, Cell, Direction, Directions, Memo, Move }
 
 data Score { depth: Int, value: Int }
 

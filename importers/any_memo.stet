@@ -1,6 +1,6 @@
 // A release proves the memo's code again for each type that it holds, so this has a memo of each
 // kind of type. Those with claims of their own give the prover the most to search through.
-import hextable { Board, Cell, Memo }
+import games/hextable { Board, Cell, Memo }
 
 type Nothing {}
 type Outcome = won(Int) | lost | drawn
