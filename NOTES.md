@@ -1,9 +1,7 @@
 # Notes
 
 ## Open questions about the spec
-- **Do counts outlive an undo?** The spec has undo restore the counts exactly, and also wants a search to avoid seeing a position twice. A search undoes its moves, so one table can't do both. Here the board counts the positions of the game that led to it, and a `Memo`, which undo doesn't touch, remembers those of other branches.
-- **Is a turned or mirrored arrangement the same one?** The spec only names sliding, so here it's a different position.
-- **Are tiles in hand part of a position?** The spec doesn't mention them, so they aren't. A game in which the board doesn't determine them has to compare them itself.
+None.
 
 ## Rules that must always hold
 1. Sliding the whole arrangement never changes its fingerprint, or which position it counts as.
@@ -12,8 +10,13 @@
 4. Undo restores the tiles, the turn, the fingerprint and every count exactly.
 5. No tile is lost, doubled or changed, and each cell shows what was put there, however far the game has wandered.
 6. A move that's refused changes nothing.
+7. A correct program that imports the package can be released, on a machine that has never seen the package.
+8. The released program gives the same answers as the plain build.
 
 ## Other rules
+- Counts follow only the present line of play. A `Memo`, which undo doesn't touch, remembers other branches.
+- A turned or mirrored arrangement is a different position.
+- Tiles in hand aren't part of a position. A game in which the board doesn't determine them has to compare them itself.
 - The position that a game starts in counts as its first occurrence. The partial setups before it don't.
 - Each move makes a position that's counted, even a pass or one in the middle of a turn.
 - Moving a tile to the cell that it's on is allowed, and has a pass's effect.

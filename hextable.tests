@@ -58,6 +58,19 @@ test "a mirror image is another position" {
   expect not board.repeats(0) and not board.game.has_tiles_of(0)
 }
 
+test "a turned arrangement is another position" {
+  direction = each(Direction.all)
+  board = Board(setup: [(ant, at(0, 0)), (beetle, at(1, 0))])
+  turned = Board(setup: [(ant, at(0, 0)), (beetle, at(i32(direction.dq), i32(direction.dr)))])
+  expect board.has_same_position(turned) == (direction == :east)
+}
+
+test "a tile that's been taken into a hand isn't part of the position" {
+  var board = Board(players: 1, setup: [(ant, at(0, 0)), (beetle, at(1, 0))])
+  board.play(:remove(at(1, 0)))
+  expect board.has_same_position(Board(players: 1, setup: [(ant, at(0, 0))]))
+}
+
 test "two tiles that leapfrog across the table repeat their position" {
   var board = Board(setup: [(ant, at(1020, 0)), (beetle, at(1021, 0))])
   for q in 1020..1030 {

@@ -1,5 +1,5 @@
-// The rules of NOTES.md, in terms of what a caller sees. This file is only here for its proofs, and
-// users can't import it.
+// Rules 1 to 5 of NOTES.md, in terms of what a caller sees. This file is only here for its proofs,
+// and users can't import it.
 import ./core/line { same_has_one_sum }
 import ./core/shape { finding_each_is_enough, mean_q, mean_r, sliding_finds_each }
 import ./core/stacks { is_stacked }
