@@ -170,6 +170,8 @@ pub inline fn FingerprintTable.next(self, edit search: Search) -> Number? {
     decreases @slots_left(search)
 
     proof passes_no_listing(self, search.hash, search.at, search.from, group_size)
+
+    // So any listing that's still ahead is in a later group, and then this one is full.
     proof leaves_the_group(self, search.hash, search.at)
     if not @is_filled(search.at) { return none }
     at = @after(search.at)

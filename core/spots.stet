@@ -106,11 +106,9 @@ inline fn SpotTable.has_in_block(
   is_filled = home.index != vacant
   is_other = (packed(home.spot.cell) != packed(spot.cell)) | (home.spot.level != spot.level)
   proof packing_loses_nothing(home.spot.cell, spot.cell)
-  prove is_other == (home.spot != spot)
 
   // Unless it does, that slot has the answer.
   proof home_tells(self, spot)
-  prove @has_beside(center, direction) == (@entry(spot) is not none)
   if is_filled & is_other { @get(spot) is not none } else { is_filled }
 }
 

@@ -172,6 +172,7 @@ pub fn Window.close(edit self, pieces: [Piece]) {
   claim not @is_open()
 
   for done, piece in pieces {
+    // Clearing a stack leaves the later pieces in the slots that they had.
     invariant @has_corner_of(old self) and @words == old @words
     invariant every index in 0..max_pieces {
       not @holds(index) or (index >= done and (old self).holds(index))
@@ -180,8 +181,10 @@ pub fn Window.close(edit self, pieces: [Piece]) {
     if @slot_of(piece.cell) is some(slot) { @clear(slot) }
   }
 
-  // It holds no piece now, so no stack leads to a word that's overwritten.
+  // It holds no piece now.
   prove every index in 0..max_pieces { not @holds(index) }
+
+  // So no stack leads to a word that's overwritten.
   prove every slot in 0..width * width { @cells.stacks[slot].height == 0 }
   @words = packed.no_pieces
   prove every index in 0..max_pieces { @words[index] == index }

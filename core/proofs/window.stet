@@ -182,6 +182,7 @@ pub proof fn reordered_words_are_alike(window: Window, others: Words) {
   require every index in 0..max_pieces { window.has_word(others, index) }
   claim are_alike(pieces_in(others), pieces_in(window.words))
 
+  // Each of the other pieces is somewhere among the window's.
   prove every index, piece in pieces_in(others) { pieces_in(window.words).has(piece) } by {
     prove window.has_word(others, index)
   }
