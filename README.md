@@ -26,6 +26,8 @@ fn main() {
 }
 ```
 
+To ship such a program, run `stet release`. Its first release on a machine proves the conditions that the package's own functions ask of one another. For this example, that takes about 15 seconds on four cores, or a minute on one. Claims of your own that rest on the package's, or memos of many types, can make it two or three times as long. Later releases reuse the proofs.
+
 demo/main.stet playtests a toy game, with a move generator and a search to start from. Build it with `stet build demo/main.stet -o tmp/demo`.
 
 ## Calls
@@ -74,7 +76,7 @@ bench/main.stet times single calls.
 A board takes about 15 KB, and its history about 50 bytes a move. A search's memo takes about 35 bytes a position, besides the values. Tiles, moves and a memo's positions are counted in 32 bits, so going past about four billion of any of them panics.
 
 ## What's proved
-These hold for every game, in the window, in the hash table and across the changes between them. proved.stet states the rules of NOTES.md in a caller's terms. The claims on `Board` and `Memo` are about a game's *line*, which is a list of all its positions that exists only for proofs. Two positions are the same if they have the same turn, and one slide takes the pieces of one to those of the other.
+These hold for every game, in the window, in the hash table and across the changes between them. proved.stet states rules 1 to 5 of NOTES.md in a caller's terms. The claims on `Board` and `Memo` are about a game's *line*, which is a list of all its positions that exists only for proofs. Two positions are the same if they have the same turn, and one slide takes the pieces of one to those of the other.
 - **Cells.** `is_occupied`, `height`, `top`, `tile_at` and `neighbors` show just what's in `pieces()`. No two tiles are in one place, and none is in the air.
 - **Moves.** A setup is stacked in its order. A move puts down, carries or takes away just the tile that it names, and every other tile stays where it was. It gives the turn to the next player, or keeps it if asked to. It's refused exactly when it takes a tile from an empty cell, and then it changes nothing.
 - **Comparisons.** `repeats` and `has_same_position` are true exactly when the positions are the same, whether or not fingerprints collide.
@@ -87,12 +89,11 @@ These hold for every game, in the window, in the hash table and across the chang
 
 The hash's arithmetic and its tables of powers are proved exact. That rests on each base having an inverse modulo the prime, which is checked as the package is built.
 
-A program that imports the package has its first release prove the conditions that the package's own functions ask of one another, which takes about 15 seconds.
-
 ## What's only tested
 - That different arrangements seldom share a fingerprint, and so that a tile or a stack's order changes it. No other answer depends on this.
 - That `undo` returns the very move that was played. It's proved to return one that has the same effect on the pieces.
 - Which way each `Direction` points, and the text of an `EmptyCell`.
+- That a program which imports the package can be released, and then answers as its plain build does. The scripts in test/ release the example above and each program in importers/, from a new project with an empty cache. Between them, those make every call and have memos of 17 types. The prover's search differs from one program to the next, so the scripts also fail if any proof takes a long search.
 - Time and memory. The claims would still hold if the window never reopened, or if a shortcut that confirms a position always said no, so tests check the window and the shortcuts for cancelled moves, cycles and memo hits. Nothing checks that a memo's fetching ahead saves time, or that a large board compares only the tiles that were touched.
 
 Random games, including some at the limits of the grid and full-sized ones that drift in and out of the window, are also compared with a plain version that copies every position, and shares no definition with the claims (tests/). Other tests use colliding fingerprints, including two real positions that share one.
