@@ -1,6 +1,7 @@
 #!/bin/sh
 # Releases each program that it's given as a user would: in a new project that has only what
-# `stet add` gives it, and with an empty cache. Run it from the package's folder.
+# `stet add` gives it, and with an empty cache. Run it from the package's folder. The programs here
+# are .txt files so that stet doesn't take them for the package's own.
 #
 # The release and the plain build both have to print the comments that end the program's
 # `Console.print` lines. And no proof may take a long search, which stet would save in

@@ -1,3 +1,0 @@
-stet 55
-
-// This file keeps the folder's programs out of the package. release.sh gives each its own project.
