@@ -221,3 +221,34 @@ test "a move from a repeated position retraces another just when both of its cel
   board.play(:move(next_from, next_to))
   expect board.retraces(1) == (next_from == from and next_to == to)
 }
+
+// Whether the last move made a repetition that was confirmed with no comparison of the tiles.
+fn Board.has_retraced(self) -> Bool { @count > 1 and @retraces(@previous) }
+
+// The ends of this row are too far from its middle for a short step, and its last indexes too high.
+test "a very long row that crawls is confirmed by its moves" {
+  size: i32 = 70_000
+  var board = Board(players: 1, setup: row_of(List.filled(size, ant)))
+  for q in 0..3 {
+    board.play(:move(at(i32(q), 0), at(size + i32(q), 0)))
+    expect q == 0 or board.has_retraced()
+  }
+}
+
+test "a large board that's taken apart as it was built is confirmed by its moves" {
+  var board = Board()
+  for q in 0..400 { board.play(:place(ant, at(i32(q), 0))) }
+  for q in reverse 300..400 {
+    board.play(:remove(at(i32(q), 0)))
+    expect q == 399 or board.has_retraced()
+  }
+}
+
+test "a tall stack that's moved and then moved back is confirmed by its moves" {
+  var board = Board(setup: List.filled_by(300, n => (Tile(n), at(0, 0))))
+  for _ in 0..300 { board.play(:move(at(0, 0), at(1, 0))) }
+  for n in 0..300 {
+    board.play(:move(at(1, 0), at(0, 0)))
+    expect n == 0 or board.has_retraced()
+  }
+}
