@@ -252,3 +252,49 @@ test "a tall stack that's moved and then moved back is confirmed by its moves" {
     expect n == 0 or board.has_retraced()
   }
 }
+
+// Returns any kind of move among a few cells, one of them far away, and the move that takes it
+// back.
+fn Board.any_move_and_back(self, q: i32, edit rng: random.Rng) -> (Move, Move) {
+  cells = rng.sample([at(q, 1), at(q + 1, 1), at(q, 2), at(q, 50_000)], 2)
+  (from, to, new_tile) = (cells[0], cells[1], Tile(rng.below(3)))
+  match (rng.below(5), @top(from)) {
+    (0, _) => (:pass, :pass)
+    (1, some(tile)) => (:remove(from), :place(tile, from))
+    (2 | 3, some(_)) => (:move(from, to), :move(to, from))
+    else => (:place(new_tile, to), :remove(to))
+  }
+}
+
+// If two positions in a row repeat two that were one move apart, that move confirms the second.
+fn Board.play_expecting_shortcut(edit self, move: Move) {
+  (was_repeated, start) = (@count > 1, Int(@previous))
+  @play(move)
+  if was_repeated and @count > 1 and (start - @previous).abs() == 1 { expect @has_retraced() }
+}
+
+// Each round plays the same moves beside a long row, which has slid one cell since the last.
+test "on a large board, any move is confirmed by the one that it repeats or takes back" (
+  seed: u32,
+) {
+  size: i32 = 300
+  var board = Board(setup: row_of(List.filled(size, ant))), rng = random.new(seed)
+  for q in 0..4 {
+    var moves_rng = random.new(seed), way_back = List<Move>()
+    for _ in 0..12 {
+      (move, back) = board.any_move_and_back(i32(q), edit moves_rng)
+      board.play_expecting_shortcut(move)
+      way_back.push(back)
+    }
+
+    if rng.chance(0.5) {
+      for move in reverse way_back { board.play_expecting_shortcut(move) }
+    }
+
+    while board.pieces().first_where(piece => piece.cell.r > 0)?.cell is some(cell) {
+      board.play(:remove(cell), keeps_turn: true)
+    }
+
+    board.play(:move(at(i32(q), 0), at(size + i32(q), 0)), keeps_turn: true)
+  }
+}
