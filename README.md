@@ -49,10 +49,10 @@ A `Cell` has axial coordinates `q` and `r`, which are any i32s. `cell.neighbor(d
 Only `fingerprint()` can mistake one position for another. The other calls confirm each match against the tiles.
 
 ## How it works, and how fast
-A move and an undo take constant time on average, whatever the number of tiles.
+An undo takes constant time on average, whatever the number of tiles, and so does a move to a new position. A move that repeats one can take time for each tile.
 - **Cells.** A position of up to 64 tiles, up to 62 cells across and 15 high, lies in a *window*: a flat table with a slot for each cell, which follows the tiles as they drift. Any other position is in a hash table, which gives the same answers more slowly.
 - **The hash** is the sum of key(tile, level) · x^q · y^r over the tiles, modulo 2^61 − 1, with q and r measured from the tiles' mean cell. A move changes two terms. If it shifts the mean cell, one product shifts the sum to match.
-- **A repetition** is confirmed by rewinding from a nearby checkpoint and comparing the tiles, which takes time for each tile, however long ago it was. It takes less if the moves since then are few and nothing slid, or if the last move retraces an earlier one from a position that was already confirmed.
+- **A repetition** is confirmed by rewinding from a nearby checkpoint and comparing the tiles, which takes time for each tile, however long ago it was. It takes less if the moves since then are few and nothing slid. And when two positions in a row repeat two that were one move apart, comparing the moves confirms the second. On a board of more than 256 tiles, that works for every kind of move, played again or taken back, so a game that goes around a cycle or back the way it came stays quick. On a smaller one, it's only for short moves and passes that are played again.
 - **A `Memo`** keeps a position as the few pieces in which it differs from a shared copy, and compares every piece on a hit. That needs a position that's in the window, with tiles numbered below 1,024. Any other is copied whole, at 16 bytes a tile. While a search runs, the memo also fetches the positions that it expects next.
 
 These times are from one core of an AMD EPYC. bench/playtest.stet times whole loads, on a game of 28 tiles, and includes the caller's own work of listing the moves.
@@ -73,7 +73,7 @@ bench/main.stet times single calls.
 | A move and its undo | 30 ns | 30 ns | 450 ns |
 | Two moves that repeat a position, and their undos | 80 ns | 80 ns | 520 ns |
 
-A board takes about 15 KB, and its history about 50 bytes a move. A search's memo takes about 35 bytes a position, besides the values. Tiles, moves and a memo's positions are counted in 32 bits, so going past about four billion of any of them panics.
+A board takes about 15 KB, and its history about 50 bytes a move, or 110 while it has more than 256 tiles. A search's memo takes about 35 bytes a position, besides the values. Tiles, moves and a memo's positions are counted in 32 bits, so going past about four billion of any of them panics.
 
 ## What's proved
 These hold for every game, in the window, in the hash table and across the changes between them. proved.stet states rules 1 to 5 of NOTES.md in a caller's terms. The claims on `Board` and `Memo` are about a game's *line*, which is a list of all its positions that exists only for proofs. Two positions are the same if they have the same turn, and one slide takes the pieces of one to those of the other.
@@ -94,8 +94,8 @@ The hash's arithmetic and its tables of powers are proved exact. That rests on e
 - That `undo` returns the very move that was played. It's proved to return one that has the same effect on the pieces.
 - Which way each `Direction` points, and the text of an `EmptyCell`.
 - That a program which imports the package can be released, and then answers as its plain build does. The scripts in test/ release the example above and each program in importers/, from a new project with an empty cache. Between them, those make every call and have memos of 17 types. The prover's search differs from one program to the next, so the scripts also fail if any proof takes a long search.
-- Time and memory. The claims would still hold if the window never reopened, or if a shortcut that confirms a position always said no, so tests check the window and the shortcuts for cancelled moves, cycles and memo hits. Nothing checks that a memo's fetching ahead saves time, or that a large board compares only the tiles that were touched.
+- Time and memory. The claims would still hold if the window never reopened, or if a shortcut that confirms a position always said no, so tests check the window and the shortcuts for cancelled moves, cycles, moves that are taken back and memo hits. Nothing checks that a memo's fetching ahead saves time, or that a large board compares only the tiles that were touched.
 
 Random games, including some at the limits of the grid and full-sized ones that drift in and out of the window, are also compared with a plain version that copies every position, and shares no definition with the claims (tests/). Other tests use colliding fingerprints, including two real positions that share one.
 
-test/large.stet plays and undoes games of up to two million moves, a field of a million tiles and a stack of half a million, and fills a memo with 2.5 million positions.
+test/large.stet plays and undoes games of up to two million moves, a field of a million tiles, and a stack and rows of half a million, which crawl or are taken apart as they were built. It also fills a memo with 2.5 million positions.

@@ -378,10 +378,9 @@ inline fn is_at_visit(game: Game, counts: Counts, visit: Number) -> Bool {
   retraces(game, counts, visit) or game.has_tiles_of(visit)
 }
 
-// Returns whether the last move came from the same position as that visit's did, and was the same
-// move. The same tiles then have to result, so a game that goes around a cycle compares them once.
+// Returns true if the last move came from a repetition, and is like the way from the visit that was
+// repeated to this one. The same tiles then have to result, so a game that goes around a cycle, or
+// back the way it came, compares them once.
 inline fn retraces(game: Game, counts: Counts, visit: Number) -> Bool {
-  counts.repeated_by_newest() is some(start)
-    and start + 1 == visit
-    and game.history.last_move_is_like(start)
+  counts.repeated_by_newest() is some(start) and game.last_move_is_like(start, visit)
 }

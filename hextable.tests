@@ -151,7 +151,7 @@ fn Board.plain_shape(self) -> List<(Int, Int, u32, Tile)> {
 // The public calls rule out most positions by their fingerprints. This is as if all had collided.
 test "the tiles alone tell every earlier position from this one" (seed: u32) {
   var rng = random.new(seed)
-  bystanders = List.filled_by([0, 0, 150][rng.below(3)], q => (ant, at(i32(q), 5)))
+  bystanders = List.filled_by([0, 0, 150, 300][rng.below(4)], q => (ant, at(i32(q), 5)))
   cells = [at(0, 0), at(1, 0), at([i32(2), 40_000][rng.below(2)], 0)]
   var board = Board(setup: bystanders), shapes = [board.plain_shape()].list()
   for _ in 0..60 {

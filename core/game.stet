@@ -10,14 +10,17 @@ import ./piece { Piece, Tile }
 import ./polynomial { Polynomial, sum_is_as_defined, sum_of }
 import ./shape { are_alike }
 import ./stacks { height_in, is_moved, is_placed, is_removed }
+import ./trail { Exchange, Trail }
 
 pub type Game {
   pub readonly layout: Layout,
   pub readonly polynomial: Polynomial,
   pub readonly history: History,
+  trail: Trail,
 }
   claim @layout.is_valid()
   claim @history.ends_in(@layout.pieces)
+  claim @trail.is_of(@history.past)
   claim @polynomial.center.is_of(@layout.pieces)
 
 // The hash is that of the pieces. It stays so as long as `undo` is given the right sums.
@@ -37,7 +40,7 @@ pub fn Game.new(setup: [(Tile, Cell)]) -> Game {
   start = Layout.new(setup)
   hash = Polynomial.of(start.pieces)
   proof sum_is_as_defined(hash, start.pieces)
-  Game { polynomial: hash, history: History.new(start.pieces), layout: start }
+  Game { polynomial: hash, history: History.new(start.pieces), trail: Trail.new(), layout: start }
 }
 
 pub fn Game.place(edit self, tile: Tile, cell: Cell) {
@@ -46,10 +49,13 @@ pub fn Game.place(edit self, tile: Tile, cell: Cell) {
   claim @follows(old self) and is_placed(@layout.pieces, old @layout.pieces, tile, cell)
 
   proof sum_is_as_defined(@polynomial, @layout.pieces)
+  proof origin_is_the_mean(@polynomial.center, @layout.pieces)
   @layout.place(tile, cell)
   proof has_stacks(@layout)
   proof real_totals_are_possible(@layout.pieces)
-  @polynomial.include(@layout.pieces[@layout.pieces.size - 1])
+  piece = @layout.pieces[@layout.pieces.size - 1]
+  @trail.add(@history, @layout.pieces, @polynomial.center.origin, Exchange { dropped: piece })
+  @polynomial.include(piece)
   proof sum_is_as_defined(@polynomial, @layout.pieces)
   @history.add_placement(@layout.pieces)
 }
@@ -70,6 +76,12 @@ pub inline fn Game.move(edit self, from: Cell, to: Cell) -> Bool {
   moved = @layout.move(from, to) else return false
   proof has_stacks(@layout)
   proof real_totals_are_possible(@layout.pieces)
+  exchange = Exchange {
+    lifted: moved.before,
+    dropped: Piece { tile: moved.before.tile, cell: to, level: moved.level },
+  }
+
+  @trail.add(@history, @layout.pieces, @polynomial.center.origin, exchange)
   @history.add_move(@layout.pieces, moved.index, moved.before, to, @polynomial.center.origin)
   @polynomial.move(moved.before, to, moved.level)
   proof sum_is_as_defined(@polynomial, @layout.pieces)
@@ -89,9 +101,11 @@ pub fn Game.remove(edit self, cell: Cell) -> Bool {
   }
 
   proof sum_is_as_defined(@polynomial, @layout.pieces)
+  proof origin_is_the_mean(@polynomial.center, @layout.pieces)
   (index, piece) = @layout.remove(cell) else return false
   proof has_stacks(@layout)
   proof real_totals_are_possible(@layout.pieces)
+  @trail.add(@history, @layout.pieces, @polynomial.center.origin, Exchange { lifted: piece })
   @polynomial.exclude(piece)
   proof sum_is_as_defined(@polynomial, @layout.pieces)
   @history.add_removal(@layout.pieces, index, piece)
@@ -103,6 +117,8 @@ pub inline fn Game.pass(edit self) {
   claim terminates
   claim @follows(old self) and @layout.pieces == old @layout.pieces
 
+  proof origin_is_the_mean(@polynomial.center, @layout.pieces)
+  @trail.add(@history, @layout.pieces, @polynomial.center.origin, Exchange {})
   @history.add_pass(@layout.pieces)
 }
 
@@ -117,6 +133,7 @@ pub inline fn Game.undo(edit self, sum: Residue) -> Change {
   spec after = @layout.pieces
   proof has_stacks(@layout)
   @polynomial.sum = sum
+  @trail.pop(@history)
   change = @history.pop(@layout.pieces)
   spec before = @history.past[@history.size()]
   proof history.has_positions(@history, @history.size())
@@ -141,6 +158,21 @@ pub inline fn Game.undo(edit self, sum: Residue) -> Change {
   }
 
   change
+}
+
+// Returns true if the last move is known to be like the way from the position after `start` moves
+// to the one after `end`, which is one move later or earlier.
+pub inline fn Game.last_move_is_like(self, start: Size, end: Size) -> Bool {
+  spec past = @history.past
+  proved require max(start, end) < @history.size()
+  claim never panics
+  claim terminates
+  claim if result and are_alike(past[start], past[@history.size() - 1]) {
+    are_alike(past[end], @layout.pieces)
+  }
+
+  (start + 1 == end and @history.last_move_is_like(start))
+    or @trail.last_move_is_like(@history, start, end)
 }
 
 // Returns whether the stacks are those that stood after that many moves, wherever they lay.

@@ -61,6 +61,32 @@ fn tall_tower(edit board: Board) {
   check(board.tile_at(at(2, 0), 1234) == 1234, "a tile inside a tower")
 }
 
+// Each move on the way back repeats a position from the way out.
+fn there_and_back(edit board: Board) {
+  size = million / 2
+  for q in 0..size { board.play(:place(u32(q), at(q, 0))) }
+  for q in 0..size { board.play(:move(at(q, 0), at(0, 1))) }
+  for q in reverse 0..size {
+    board.play(:move(at(0, 1), at(q, 0)))
+    check(board.occurrences() == 2, "the count on the way back")
+  }
+
+  for q in reverse 0..size {
+    board.play(:remove(at(q, 0)))
+    check(board.occurrences() == 2, "the count while taking a row apart")
+  }
+}
+
+// The last tile of a row goes to its front, so each move slides it.
+fn crawling_row(edit board: Board) {
+  size = million / 2
+  for q in 0..size { board.play(:place(0, at(q, 0))) }
+  for q in 0..million {
+    board.play(:move(at(q, 0), at(q + size, 0)))
+    check(board.occurrences() == q + 2, "a crawling row's count")
+  }
+}
+
 // A board that once had many tiles is as quick as one that never did.
 fn last_survivor(edit board: Board) {
   size = million / 2
@@ -103,6 +129,8 @@ fn main() {
   play_and_undo("long laps", Board(setup: pair), long_laps)
   play_and_undo("wide field", Board(), wide_field)
   play_and_undo("tall tower", Board(), tall_tower)
+  play_and_undo("there and back", Board(), there_and_back)
+  play_and_undo("crawling row", Board(players: 1), crawling_row)
   play_and_undo("last survivor", Board(players: 1), last_survivor)
   large_memo()
 }

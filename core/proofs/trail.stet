@@ -1,0 +1,47 @@
+part of trail
+
+spec fn listed(piece: Piece?) -> [Piece] {
+  if piece is some(one) { [one] } else { [] }
+}
+
+spec fn Entry.is_of(self, past: [List<Piece>]) -> Bool {
+  @move_count + 1 < past.size
+    and @origin.q == mean_q(past[@move_count])
+    and @origin.r == mean_r(past[@move_count])
+    and @exchange.explains(past[@move_count + 1], past[@move_count])
+}
+
+// The same exchange, slid as the arrangement was, leads to the same arrangement again.
+proof fn like_exchanges_keep_alike(
+  a: [Piece],
+  a_after: [Piece],
+  first: Exchange,
+  b: [Piece],
+  b_after: [Piece],
+  second: Exchange,
+  offset: Offset,
+) {
+  require first.explains(a_after, a), second.explains(b_after, b)
+  require offset.dq == mean_q(b) - mean_q(a), offset.dr == mean_r(b) - mean_r(a)
+  claim if are_alike(a, b) and first.slides_to(second, offset) { are_alike(a_after, b_after) }
+
+  if are_alike(a, b) and first.slides_to(second, offset) {
+    exchange_slides(first, a_after, a, offset.dq, offset.dr)
+    exchange_slides(second, b_after, b, 0, 0)
+    shape.any_slide_makes_alike(a_after, b_after, offset.dq, offset.dr)
+  }
+}
+
+proof fn exchange_slides(exchange: Exchange, after: [Piece], before: [Piece], dq: Int, dr: Int) {
+  require exchange.explains(after, before)
+  claim is_permutation(
+    all_slid(after, dq, dr) + all_slid(listed(exchange.lifted), dq, dr),
+    all_slid(before, dq, dr) + all_slid(listed(exchange.dropped), dq, dr),
+  )
+
+  permutation_map(
+    after + listed(exchange.lifted),
+    before + listed(exchange.dropped),
+    piece => slid(piece, dq, dr),
+  )
+}
