@@ -13,3 +13,15 @@ test "the row repeats as it marches, and the search finds every position" {
     "skipped 92 repetitions and 8593 transpositions",
   ]
 }
+
+fn searched_from(take board: Board, depth: Size) -> Memo<Int> {
+  var depths = Memo<Int>(), totals = Totals {}
+  search(edit board, depth, edit depths, edit totals)
+  depths
+}
+
+test "a search from a position that has stood before finds what it did the first time" {
+  var board = new_game()
+  march(edit board, 0)
+  expect searched_from(board, 2).size() == searched_from(new_game(), 2).size()
+}
