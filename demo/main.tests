@@ -1,3 +1,4 @@
+import random
 import system { FakeLog, FakeStdout }
 
 // A breadth-first search in Python, over sorted tuples of stacks, also found 6,377 positions.
@@ -24,4 +25,31 @@ test "a search from a position that has stood before finds what it did the first
   var board = new_game()
   march(edit board, 0)
   expect searched_from(board, 2).size() == searched_from(new_game(), 2).size()
+}
+
+test "a search from any point of a game finds just the positions within reach" (seed: u32) {
+  var rng = random.new(seed), board = new_game()
+  for _ in 0..rng.below(12) { board.play(rng.choice(legal_moves(board)) else :pass) }
+
+  // This tries every sequence of moves, and skips nothing.
+  depth = Size(rng.below(4))
+  var reached = Memo<Bool>(), boards = [board].list()
+  found = searched_from(board, depth)
+  for moves_left in reverse 0..=depth {
+    var next = List<Board>()
+    for parent in boards {
+      expect found.get(parent) is not none
+      _ = reached.put(parent, true)
+      if moves_left == 0 { continue }
+      for move in legal_moves(parent) {
+        var child = copy parent
+        child.play(move)
+        next.push(child)
+      }
+    }
+
+    boards = next
+  }
+
+  expect found.size() == reached.size()
 }
