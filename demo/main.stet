@@ -40,13 +40,10 @@ data Totals { searched: Int = 0, repetitions: Int = 0, transpositions: Int = 0 }
 fn search(edit board: Board, depth: Size, edit depths: Memo<Int>, edit totals: Totals) {
   decreases depth
 
-  if board.occurrences() > 1 {
-    totals.repetitions += 1
-    return
-  }
-
+  // Only the memo can rule a position out. One that stood earlier in the game is a repetition too,
+  // but hasn't been searched.
   if depths.get(board) is some(searched) and searched >= depth {
-    totals.transpositions += 1
+    if board.occurrences() > 1 { totals.repetitions += 1 } else { totals.transpositions += 1 }
     return
   }
 
