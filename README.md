@@ -78,20 +78,20 @@ A board takes about 15 KB, and its history about 50 bytes a move, or 110 while i
 ## What's proved
 These hold for every game, in the window, in the hash table and across the changes between them. proved.stet states rules 1 to 5 of NOTES.md in a caller's terms. The claims on `Board` and `Memo` are about a game's *line*, which is a list of all its positions that exists only for proofs. Two positions are the same if they have the same turn, and one slide takes the pieces of one to those of the other.
 - **Cells.** `is_occupied`, `height`, `top`, `tile_at` and `neighbors` show just what's in `pieces()`. No two tiles are in one place, and none is in the air.
-- **Moves.** A setup is stacked in its order. A move puts down, carries or takes away just the tile that it names, and every other tile stays where it was. It gives the turn to the next player, or keeps it if asked to. It's refused exactly when it takes a tile from an empty cell, and then it changes nothing.
+- **Moves.** A setup is stacked in its order. A move puts down, carries or takes away just the tile that it names, and every other tile stays where it was. It gives the turn to the next player, or keeps it if asked to. It's refused exactly when it takes a tile from an empty cell, and then it names that cell and changes nothing.
 - **Comparisons.** `repeats` and `has_same_position` are true exactly when the positions are the same, whether or not fingerprints collide.
 - **Counts.** `occurrences()` is the number of times that the position has stood in the game.
-- **Undo.** After any moves and undos, undoing the rest restores the pieces in their order, the turn, the fingerprint and the count of every position. With no move to undo, `undo` changes nothing.
+- **Undo.** After any moves and undos, undoing the rest restores the pieces in their order, the turn, the fingerprint and the count of every position. `undo` returns the move that was played, if that changed any piece. With no move to undo, it changes nothing.
 - **Fingerprints.** The same position has the same fingerprint, wherever it lies and however it came about. Changing only the turn always changes it. No tile's key is 0.
 - **Memos.** `get` finds the value that was stored for the same position, and nothing for any other. `put` changes that one position's value, and says whether it's new. This is proved of a `Memo<Int>`. The code is the same for any type, and never looks at the values.
 - **Panics and loops.** Every call that starts a game, looks at a cell, plays, undoes, compares or uses a memo comes to an end. None panics, unless it would go past four billion tiles, moves or memo positions, or its caller breaks the `require` of `Board(…)` or `repeats`. Running out of memory isn't covered.
-- **The grid.** A cell's neighbor is one step away, and the opposite direction leads back.
+- **The grid.** A cell's neighbor is one step away, and the opposite direction leads back. Each adjacent cell is the neighbor in just one direction, and a neighbor is none only beyond the range of the coordinates.
 
 The hash's arithmetic and its tables of powers are proved exact. That rests on each base having an inverse modulo the prime, which is checked as the package is built.
 
 ## What's only tested
 - That different arrangements seldom share a fingerprint, and so that a tile or a stack's order changes it. No other answer depends on this.
-- That `undo` returns the very move that was played. It's proved to return one that has the same effect on the pieces.
+- That `undo` tells a pass from moving a tile to the cell that it's on. They have the same effect.
 - Which way each `Direction` points, and the text of an `EmptyCell`.
 - That a program which imports the package can be released, and then answers as its plain build does. The scripts in test/ release the example above and each program in importers/, from a new project with an empty cache. Between them, those make every call and have memos of 17 types. The prover's search differs from one program to the next, so the scripts also fail if any proof takes a long search.
 - Time and memory. The claims would still hold if the window never reopened, or if a shortcut that confirms a position always said no, so tests check the window and the shortcuts for cancelled moves, cycles, moves that are taken back and memo hits. Nothing checks that a memo's fetching ahead saves time, or that a large board compares only the tiles that were touched.

@@ -234,6 +234,7 @@ pub fn Board.play(edit self, move: Move, keeps_turn: Bool = false) fails EmptyCe
   }
 
   claim if fails { identical(self, old self) }
+  claim if fails EmptyCell { cell } { move is :move(from, _) | :remove(from) and cell == from }
   claim if succeeds {
     @turn() == if keeps_turn { old @turn() } else { (old @turn() + 1) % @players }
   }

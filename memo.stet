@@ -40,6 +40,7 @@ spec fn Memo.number_of(self, position: Position) -> Int? {
 
 pub fn Memo.new() -> Memo<T> {
   claim never panics
+  claim terminates
   claim result.size() == 0 and every position: Position { result.value_for(position) is none }
 
   Memo {

@@ -79,6 +79,16 @@ pub fn search_then_undo(edit board: Board, steps: [Step]) {
   prove board.position() == (old board).position()
 }
 
+// Rule 4. `play` and `undo` each claim that their move leads from one position to the next. Only
+// one move does, so `undo` returns the one that was played, unless that changed no piece.
+pub proof fn only_one_move_leads_there(before: Board, after: Board, played: Move, undone: Move) {
+  require played.leads_to(after.pieces(), before.pieces())
+  require undone.leads_to(after.pieces(), before.pieces())
+  claim undone == played or after.pieces() == before.pieces()
+
+  tiles_are_stacked(before)
+}
+
 // Rule 5. No two tiles are ever in one place, and none is in the air.
 pub proof fn tiles_are_stacked(board: Board) { claim is_stacked(board.position().pieces, none) }
 

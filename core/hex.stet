@@ -46,7 +46,7 @@ pub fn Cell.neighbor(self, direction: Direction) -> Cell? {
   claim never panics
   claim if result is some(next) { distance(self, next) == 1 }
   claim if result is some(next) { next.neighbor(direction.turned(3)) == self }
-  claim if result is none { is_at_limit(@q) or is_at_limit(@r) }
+  claim (result is none) == (is_off_grid(@q + direction.dq) or is_off_grid(@r + direction.dr))
 
   @shifted(Offset { dq: direction.dq, dr: direction.dr })
 }
@@ -56,8 +56,15 @@ spec fn distance(a: Cell, b: Cell) -> Int {
   max(max((a.q - b.q).abs(), (a.r - b.r).abs()), (a.q + a.r - b.q - b.r).abs())
 }
 
-spec fn is_at_limit(coordinate: i32) -> Bool {
-  coordinate == i32.min_value() or coordinate == i32.max_value()
+spec fn is_off_grid(coordinate: Int) -> Bool {
+  coordinate < i32.min_value() or coordinate > i32.max_value()
+}
+
+// Every other claim takes the directions from their table, so this is what keeps a side from being
+// left out of a neighbor check.
+pub proof fn every_side_has_a_direction(cell: Cell, next: Cell) {
+  require distance(cell, next) == 1
+  claim Direction.all.count(direction => cell.neighbor(direction) == next) == 1
 }
 
 // A set of directions. Bit n stands for `Direction.all[n]`, so `bits` can index a table of 64.
