@@ -133,6 +133,20 @@ test "a memo keeps positions apart though their fingerprints really collide" {
   expect names.get(first) == "first!" and names.get(second) == "second" and names.size() == 2
 }
 
+// These pairs were found by trying every tile, and have to be found again if the hash changes.
+test "a stack's order and its tiles matter even where the fingerprint misses them" {
+  (first, second): (List<Tile>, List<Tile>) =
+    each(([297_372_882, 305_772_938], [305_772_938, 297_372_882]), ([742_510_478], [932_644_549]))
+
+  start = Board(players: 1, setup: first.map(tile => (tile, at(0, 0))))
+  var board = copy start, memo = Memo<Int>()
+  for _ in first { board.play(:remove(at(0, 0))) }
+  for tile in second { board.play(:place(tile, at(0, 0))) }
+  expect board.fingerprint() == start.fingerprint()
+  expect board.occurrences() == 1 and not board.repeats(0) and not board.has_same_position(start)
+  expect memo.put(start, 1) and memo.get(board) is none
+}
+
 // A new memo's table doesn't keep the bits in which these turns' hashes differ.
 test "a memo keeps turns apart though its table can't" {
   boards = List.filled_by(40, n => Board(u32.max_value(), [(ant, at(0, 0))], turn: u32(n << 26)))

@@ -79,6 +79,17 @@ test "a key is the same on either side of the table of common ones" {
   expect key(tile, level) == scramble(tile, level)
 }
 
+// Both leave the center where it was, so the sum changes by a difference of keys times a power.
+test "changing a tile, or swapping two in a stack, changes the hash if their numbers are small" {
+  upper = u32(each(0..15))
+  tiles = List.filled_by(1024, n => Tile(n))
+  expect Set.of(tiles.map(tile => key(tile, upper))).size == tiles.size
+  for lower in 0..upper {
+    changes = tiles.map(tile => subtract(key(tile, upper), key(tile, u32(lower))))
+    expect Set.of(changes).size == tiles.size
+  }
+}
+
 test "small positions share a fingerprint only if one is the other slid" {
   stacks: List<List<Int>> = [[], [0], [1], [0, 0], [0, 1], [1, 0], [1, 1]]
   var shapes = Set<(List<Piece>, Player)>(), fingerprints = Set<u64>()
