@@ -94,7 +94,7 @@ The hash's arithmetic and its tables of powers are proved exact. That rests on e
 - That `undo` tells a pass from moving a tile to the cell that it's on. They have the same effect.
 - Which way each `Direction` points, and the text of an `EmptyCell`.
 - That a program which imports the package can be released, and then answers as its plain build does. The scripts in test/ release the example above and each program in importers/, from a new project with an empty cache. Between them, those make every call and have memos of 17 types. The prover's search differs from one program to the next, so the scripts also fail if any proof takes a long search.
-- Time and memory. The claims would still hold if the window never reopened, or if a shortcut that confirms a position always said no, so tests check the window and the shortcuts for cancelled moves, cycles, moves that are taken back and memo hits. Nothing checks that a memo's fetching ahead saves time, or that a large board compares only the tiles that were touched.
+- Time and memory. The claims would still hold if the window never reopened, or if a shortcut that confirms a position always said no, so tests check the window and the shortcuts for cancelled moves, cycles, moves that are taken back and memo hits. test/large.stet would take hours if a large board compared more than the tiles that a few moves touched. Only the benchmark shows that a memo's fetching ahead saves time.
 
 Random games, including some at the limits of the grid and full-sized ones that drift in and out of the window, are also compared with a plain version that copies every position, and shares no definition with the claims (tests/). Other tests use colliding fingerprints, including real positions that share one, of which two differ only in a stack's order.
 

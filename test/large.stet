@@ -47,6 +47,14 @@ fn wide_field(edit board: Board) {
     board.play(:move(at(500, 500), at(0, 0)))
     check(board.occurrences() == round + 1, "a field's count")
   }
+
+  // These trips are too long to cancel as short steps, and none retraces another. So they're only
+  // quick if the tiles that weren't touched are left out of the comparison.
+  for round in 1..=million / 4 {
+    board.play(:move(at(0, 0), at(million + round, 0)))
+    board.play(:move(at(million + round, 0), at(0, 0)))
+    check(board.occurrences() == million / 4 + round + 1, "a field's count after a long trip")
+  }
 }
 
 // Moving a tower a tile at a time turns it over, so doing that twice slides it.
