@@ -1,7 +1,7 @@
 # Notes
 
 ## Open questions about the spec
-None.
+1. Does every move have to be quick on a board of many thousands of tiles? The spec asks for quick moves, and also for each repetition to be confirmed against the actual position. As built, a move that comes back to a much earlier position by another way compares every tile, which can take a millisecond or two with 80,000 of them. The alternatives are to trust the fingerprint on such boards, which would break rule 2, or to keep a shared tree of positions, which would slow every move.
 
 ## Rules that must always hold
 1. Sliding the whole arrangement never changes its fingerprint, or which position it counts as.
