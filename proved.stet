@@ -85,8 +85,6 @@ pub proof fn only_one_move_leads_there(before: Board, after: Board, played: Move
   require played.leads_to(after.pieces(), before.pieces())
   require undone.leads_to(after.pieces(), before.pieces())
   claim undone == played or after.pieces() == before.pieces()
-
-  tiles_are_stacked(before)
 }
 
 // Rule 5. No two tiles are ever in one place, and none is in the air.

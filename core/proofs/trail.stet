@@ -39,6 +39,7 @@ proof fn exchange_slides(exchange: Exchange, after: [Piece], before: [Piece], dq
     all_slid(before, dq, dr) + all_slid(listed(exchange.dropped), dq, dr),
   )
 
+  // Sliding both lists keeps one a reordering of the other.
   permutation_map(
     after + listed(exchange.lifted),
     before + listed(exchange.dropped),
