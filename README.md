@@ -52,7 +52,7 @@ Only `fingerprint()` can mistake one position for another. The other calls confi
 An undo takes constant time on average, whatever the number of tiles, and so does a move to a new position. A move that repeats one can take time for each tile.
 - **Cells.** A position of up to 64 tiles, up to 62 cells across and 15 high, lies in a *window*: a flat table with a slot for each cell, which follows the tiles as they drift. Any other position is in a hash table, which gives the same answers more slowly.
 - **The hash** is the sum of key(tile, level) · x^q · y^r over the tiles, modulo 2^61 − 1, with q and r measured from the tiles' mean cell. A move changes two terms. If it shifts the mean cell, one product shifts the sum to match.
-- **A repetition** is confirmed by rewinding from a nearby checkpoint and comparing the tiles, which takes time for each tile, however long ago it was. It takes less if the moves since then are few and nothing slid. And when two positions in a row repeat two that were one move apart, comparing the moves confirms the second. On a board of more than 256 tiles, that works for every kind of move, played again or taken back, so a game that goes around a cycle or back the way it came stays quick. On a smaller one, it's only for short moves and passes that are played again.
+- **A repetition** is confirmed by rewinding from a nearby checkpoint and comparing the tiles, which takes time for each tile, however long ago it was. It takes less if the moves since then are few and nothing slid. And when two positions in a row last stood one move apart, comparing the moves confirms the second. On a board of more than 256 tiles, that works for every kind of move, played again or taken back, so a game stays quick as it goes around a cycle of different positions, or back the way it came. On a smaller one, it's only for short moves and passes that are played again.
 - **A `Memo`** keeps a position as the few pieces in which it differs from a shared copy, and compares every piece on a hit. That needs a position that's in the window, with tiles numbered below 1,024. Any other is copied whole, at 16 bytes a tile. While a search runs, the memo also fetches the positions that it expects next.
 
 These times are from one core of an AMD EPYC. bench/playtest.stet times whole loads, on a game of 28 tiles, and includes the caller's own work of listing the moves.
