@@ -1,7 +1,7 @@
 # Notes
 
 ## Open questions about the spec
-1. Does every move have to be quick on a board of many thousands of tiles? The spec asks for quick moves, and also for each repetition to be confirmed against the actual position. As built, a move that comes back to a much earlier position by another way compares every tile, which can take a millisecond or two with 80,000 of them. The alternatives are to trust the fingerprint on such boards, which would break rule 2, or to keep a shared tree of positions, which would slow every move.
+None.
 
 ## Rules that must always hold
 1. Sliding the whole arrangement never changes its fingerprint, or which position it counts as.
@@ -9,9 +9,12 @@
 3. No repetition is missed: a position's count is the number of times that it has stood in this game.
 4. Undo restores the tiles, the turn, the fingerprint and every count exactly.
 5. No tile is lost, doubled or changed, and each cell shows what was put there, however far the game has wandered.
-6. A move that's refused changes nothing.
+6. A move that's refused changes nothing, whether it's strict or ordinary.
 7. A correct program that imports the package can be released, on a machine that has never seen the package.
 8. The released program gives the same answers as the plain build.
+9. An accepted strict move never adds a group, except by placing a tile on an empty table.
+10. Every slide that's listed is accepted as a strict move.
+11. Groups, pins, the rim and slides are exactly those of the tiles as they now lie, after any moves, undos and drift.
 
 ## Other rules
 - Counts follow only the present line of play. A `Memo`, which undo doesn't touch, remembers other branches.
@@ -23,3 +26,8 @@
 - A move takes only the top tile of a stack. There's no move for a whole stack.
 - The number of players isn't part of a position, so boards with different numbers can have the same one.
 - A game needs at least one player, and has to start on the turn of one of them. `repeats(n)` needs a game of at least n moves. Breaking either is the caller's bug, and panics.
+- A repetition is always confirmed against the tiles, so on a very large board it may take time for each tile.
+- A strict move from an empty cell to the same cell is refused as empty, since there's no tile to stay where it is.
+- The tiles under a moving one count as other tiles. So the top of a lone stack may step down beside it, and no farther.
+- Asking for slides of a number of steps outside 1 to 6 panics even if the cell has no tile that could slide.
+- With a million tiles, however they lie, a call for groups, pins, the rim, slides or a strict move takes seconds at most.
