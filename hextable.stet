@@ -4,12 +4,13 @@
 
 pub module
 
-part memo
+part memo, together
 
 import ./core/archive { Archive, Stored }
 import ./core/counts { Counts, Visit }
 import ./core/fingerprints { FingerprintTable, Hash, Number, hash_of }
 import ./core/game { Game }
+import ./core/groups
 import ./core/hex
 import ./core/layout { has_stacks, is_set_up }
 import ./core/limits { too_many }

@@ -106,6 +106,14 @@ pub inline fn Layout.top(self, cell: Cell) -> Tile? {
   @top_outside(cell)
 }
 
+// Returns where a cell's top piece is in `pieces`, which gives each occupied cell its own number.
+pub inline fn Layout.top_index(self, cell: Cell) -> Index? {
+  proved require @is_valid()
+
+  if @window.slot_of(cell) is some(slot) { return Index(try @window.top(slot)) }
+  @top_index_outside(cell)
+}
+
 pub inline fn Layout.tile_at(self, cell: Cell, level: u32) -> Tile? {
   proved require @is_valid()
   claim never panics
@@ -364,6 +372,8 @@ fn Layout.height_outside(self, cell: Cell) -> Int {
 }
 
 fn Layout.top_outside(self, cell: Cell) -> Tile? { @pieces[try @spots.get(top_of(cell))].tile }
+
+fn Layout.top_index_outside(self, cell: Cell) -> Index? { @spots.get(top_of(cell)) }
 
 fn Layout.tile_outside(self, cell: Cell, level: u32) -> Tile? {
   proved require @is_valid() and not @window.has_inside(cell)

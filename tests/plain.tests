@@ -58,3 +58,25 @@ fn Position.lift(edit self, cell: Cell) -> u32? {
   if not stack.is_empty() { @stacks[key] = stack }
   tile
 }
+
+// A cell's q and r, which may be beyond the range of the coordinates.
+type Point = (Int, Int)
+
+fn adjacent_to(point: Point) -> List<Point> {
+  [(1, 0), (0, 1), (-1, 1), (-1, 0), (0, -1), (1, -1)].map(
+    ((dq, dr)) => (point.0 + dq, point.1 + dr)
+  )
+}
+
+// Each cell starts a group, which takes in all the groups beside it.
+pub fn Position.group_count(self) -> Int {
+  var groups = List<List<Point>>()
+  for point, _ in @stacks {
+    around = adjacent_to(point)
+    joined = groups.filter(group => around.any(other => group.has(other)))
+    groups.retain(group => not joined.has(group))
+    groups.push(joined.flat_map(group => group) + [point])
+  }
+
+  groups.size
+}

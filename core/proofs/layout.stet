@@ -74,14 +74,14 @@ spec fn has_first_spots(
 }
 
 // The index of a cell's top piece, by whichever table is in use.
-spec fn Layout.top_index(self, cell: Cell) -> Int? {
+spec fn Layout.listed_top(self, cell: Cell) -> Int? {
   if @window.slot_of(cell) is some(slot) { return Int(try @window.top(slot)) }
   Int(try @spots.entry(top_of(cell)))
 }
 
 proof fn finds_the_top(layout: Layout, pieces: [Piece], lifted: Int?, cell: Cell) {
   require layout.lists(pieces, lifted)
-  claim if layout.top_index(cell) is some(top) {
+  claim if layout.listed_top(cell) is some(top) {
     is_standing(pieces, lifted, top)
       and pieces[top].cell == cell
       and has_height(pieces, lifted, cell, pieces[top].level + 1)
@@ -96,7 +96,7 @@ proof fn finds_the_top(layout: Layout, pieces: [Piece], lifted: Int?, cell: Cell
 
 proof fn counts_the_stack(layout: Layout, cell: Cell) {
   require layout.is_valid()
-  claim if layout.top_index(cell) is some(top) {
+  claim if layout.listed_top(cell) is some(top) {
     is_top_of(layout.pieces, top, cell)
   } else {
     height_in(layout.pieces, cell) == 0
