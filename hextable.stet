@@ -17,6 +17,7 @@ import ./core/limits { too_many }
 import ./core/line { are_counted, fingerprint_of, is_counted, is_previous, times_in }
 import ./core/lookahead { Lookahead }
 import ./core/piece
+import ./core/pins
 import ./core/polynomial { sum_of }
 import ./core/shape { are_alike }
 import ./core/stacks {

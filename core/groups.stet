@@ -1,6 +1,6 @@
 // The groups that the occupied cells form. A search knows each such cell by its top piece's index.
 
-import ./hex { Direction }
+import ./hex { Cell, Direction, Directions }
 import ./layout { Layout }
 import ./spots { Index }
 
@@ -16,6 +16,32 @@ pub fn count(layout: Layout) -> Int {
   }
 
   groups
+}
+
+// A lone tile is pinned if, without it, a flood from one of its neighbors would miss another.
+pub fn is_pinned(layout: Layout, cell: Cell) -> Bool {
+  proved require layout.is_valid()
+
+  if layout.height(cell) != 1 or is_one_arc(layout.neighbors(cell)) { return false }
+  var is_reached = List.filled(layout.pieces.size, false)
+  var pending = List<Index>()
+  var has_flooded = false
+  is_reached[layout.top_index(cell) else panic("the cell has a tile")] = true
+  for direction in Direction.all {
+    next = layout.top_index(cell.neighbor(direction) else continue) else continue
+    if is_reached[next] { continue }
+    if has_flooded { return true }
+    flood(layout, next, edit is_reached, edit pending)
+    has_flooded = true
+  }
+
+  false
+}
+
+// Neighbors that form one arc around a cell are joined without it. Most tiles that can move have
+// such neighbors, and need no search.
+inline fn is_one_arc(around: Directions) -> Bool {
+  (around.bits & ~around.turned(1).bits).count_ones() <= 1
 }
 
 // Marks each cell that a chain of unmarked ones joins to `start`. `pending` is only room to work

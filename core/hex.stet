@@ -107,3 +107,16 @@ pub fn Directions.count(self) -> Int {
 
   @bits.count_ones()
 }
+
+// Returns the set with each direction turned some sixths of a turn clockwise.
+internal inline fn Directions.turned(self, sixths: Int) -> Directions {
+  require 0 <= sixths < 6
+
+  Directions { bits: u8(((Int(@bits) * 65) >> (6 - sixths)) & 63) }
+}
+
+// Orders cells by r and then q, and leaves each there once.
+pub fn put_in_order(edit cells: List<Cell>) {
+  cells.sort_by_int(cell => Int(cell.r) * (1 << 32) + (Int(cell.q) - i32.min_value()))
+  cells.dedup()
+}

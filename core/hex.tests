@@ -21,3 +21,18 @@ test "a set of directions has just its members" (members: List<Direction>) {
   expect Direction.all.all(direction => set.has(direction) == members.has(direction))
   expect set.count() == Set.of(members).size
 }
+
+test "turning a set of directions turns each member" {
+  (set, sixths) = (Directions { bits: u8(each(0..64)) }, each(0..6))
+  expect Direction.all.all(
+    direction => set.turned(sixths).has(direction.turned(sixths)) == set.has(direction)
+  )
+}
+
+test "cells are ordered by r and then q, up to the limits of the grid" {
+  ends = [i32.min_value(), -1, 0, i32.max_value()]
+  ordered = ends.flat_map(r => ends.map(q => Cell { q, r }))
+  var cells = ordered.reversed() + ordered
+  put_in_order(edit cells)
+  expect cells == ordered
+}

@@ -61,8 +61,11 @@ fn fill_every_way(cells: [Cell], check: fn(Board, Position, [Cell])) {
   }
 }
 
-fn expect_same_answers(board: Board, position: Position, _cells: [Cell]) {
+fn expect_same_answers(board: Board, position: Position, cells: [Cell]) {
   expect board.group_count() == position.group_count()
+  pins = position.pins()
+  expect board.pins() == pins
+  for cell in cells { expect board.is_pinned(cell) == pins.has(cell) }
 }
 
 test "the answers are those of the tiles as they lie, after any moves and undos" (seed: u32) {

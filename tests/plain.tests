@@ -80,3 +80,16 @@ pub fn Position.group_count(self) -> Int {
 
   groups.size
 }
+
+pub fn Position.is_pinned(self, cell: Cell) -> Bool {
+  var after = copy self
+  after.lift(cell) is not none and after.group_count() > @group_count()
+}
+
+pub fn Position.pins(self) -> List<Cell> { listed(@stacks.keys()).filter(cell => @is_pinned(cell)) }
+
+fn cell_at(point: Point) -> Cell? { Cell { q: try i32.of(point.0), r: try i32.of(point.1) } }
+
+fn listed(points: [Point]) -> List<Cell> {
+  Set.of(points).keys().sorted_by(((q, r)) => (r, q)).filter_map(cell_at)
+}

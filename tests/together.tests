@@ -29,3 +29,36 @@ test "a group doesn't wrap around the range of the coordinates" {
   expect board_of([(high, 0), (low, 0)]).group_count() == 2
   expect board_of([(0, high), (0, low)]).group_count() == 2
 }
+
+test "a cell is pinned if its tile holds a group together" {
+  expect Board().pins() == [] and not Board().is_pinned(at(0, 0))
+  expect board_of([(0, 0)]).pins() == [] and not board_of([(0, 0)]).is_pinned(at(0, 0))
+  expect board_of(row).pins() == [at(1, 0)]
+  expect cells(row).map(cell => board_of(row).is_pinned(cell)) == [false, true, false]
+  expect board_of(horseshoe).pins() == cells([(0, -1), (-1, 0), (-1, 1)])
+}
+
+test "a stack of two isn't pinned, and an undo pins its cell again" {
+  var board = board_of(row)
+  board.play(:place(2, at(1, 0)))
+  expect board.pins() == [] and not board.is_pinned(at(1, 0))
+  _ = board.undo()
+  expect board.pins() == [at(1, 0)] and board.is_pinned(at(1, 0))
+}
+
+test "no cell of a ring is pinned, though each has two neighbors that don't touch" {
+  ring = [(1, 0), (0, 1), (-1, 1), (-1, 0), (0, -1), (1, -1)]
+  board = board_of(ring)
+  expect board.pins() == [] and cells(ring).all(cell => not board.is_pinned(cell))
+}
+
+test "a cell that joins three branches is listed once, wherever the search starts" {
+  star = [(0, 0), (1, 0), (-1, 1), (0, -1)]
+  first = each(0..4)
+  expect board_of(star[first..] + star[..first]).pins() == [at(0, 0)]
+}
+
+test "each of several groups has its own pins" {
+  board = board_of(row + [(9, 9), (5, -3), (5, -2), (5, -1)])
+  expect board.pins() == cells([(5, -2), (1, 0)]) and not board.is_pinned(at(9, 9))
+}
