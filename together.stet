@@ -14,3 +14,6 @@ pub fn Board.is_pinned(self, cell: Cell) -> Bool { groups.is_pinned(@game.layout
 
 // Lists the pinned cells. This and the other lists have each cell once, ordered by r and then q.
 pub fn Board.pins(self) -> List<Cell> { pins.list(@game.layout) }
+
+// Lists the empty cells that are adjacent to an occupied one, including enclosed holes.
+pub fn Board.rim(self) -> List<Cell> { rim.list(@game.layout) }

@@ -63,6 +63,7 @@ fn fill_every_way(cells: [Cell], check: fn(Board, Position, [Cell])) {
 
 fn expect_same_answers(board: Board, position: Position, cells: [Cell]) {
   expect board.group_count() == position.group_count()
+  expect board.rim() == position.rim()
   pins = position.pins()
   expect board.pins() == pins
   for cell in cells { expect board.is_pinned(cell) == pins.has(cell) }

@@ -88,6 +88,10 @@ pub fn Position.is_pinned(self, cell: Cell) -> Bool {
 
 pub fn Position.pins(self) -> List<Cell> { listed(@stacks.keys()).filter(cell => @is_pinned(cell)) }
 
+pub fn Position.rim(self) -> List<Cell> {
+  listed(@stacks.keys().flat_map(adjacent_to).filter(point => not @stacks.has(point)))
+}
+
 fn cell_at(point: Point) -> Cell? { Cell { q: try i32.of(point.0), r: try i32.of(point.1) } }
 
 fn listed(points: [Point]) -> List<Cell> {

@@ -10,6 +10,7 @@ fn board_of(points: [(Int, Int)]) -> Board {
 }
 
 const row = [(0, 0), (1, 0), (2, 0)]
+const ring = [(1, 0), (0, 1), (-1, 1), (-1, 0), (0, -1), (1, -1)]
 
 // The way into (0, 0) is between two tiles.
 const horseshoe = [(0, -1), (1, -1), (-2, 0), (-1, 0), (-1, 1), (0, 1)]
@@ -47,7 +48,6 @@ test "a stack of two isn't pinned, and an undo pins its cell again" {
 }
 
 test "no cell of a ring is pinned, though each has two neighbors that don't touch" {
-  ring = [(1, 0), (0, 1), (-1, 1), (-1, 0), (0, -1), (1, -1)]
   board = board_of(ring)
   expect board.pins() == [] and cells(ring).all(cell => not board.is_pinned(cell))
 }
@@ -61,4 +61,28 @@ test "a cell that joins three branches is listed once, wherever the search start
 test "each of several groups has its own pins" {
   board = board_of(row + [(9, 9), (5, -3), (5, -2), (5, -1)])
   expect board.pins() == cells([(5, -2), (1, 0)]) and not board.is_pinned(at(9, 9))
+}
+
+test "the rim is the empty cells beside the tiles, in order" {
+  expect Board().rim() == []
+  expect board_of(row).rim()
+    == cells([(0, -1), (1, -1), (2, -1), (3, -1), (-1, 0), (3, 0), (-1, 1), (0, 1), (1, 1), (2, 1)])
+}
+
+test "the rim includes holes, and cells behind a narrow gap" {
+  expect board_of(horseshoe).rim().size == 15 and board_of(horseshoe).rim().has(at(0, 0))
+  expect board_of(ring).rim().size == 13 and board_of(ring).rim().has(at(0, 0))
+}
+
+test "the rim leaves out cells beyond the range of the coordinates" {
+  expect board_of([(high, 0), (low, 0)]).rim() == cells([
+    (low, -1),
+    (low + 1, -1),
+    (high, -1),
+    (low + 1, 0),
+    (high - 1, 0),
+    (low, 1),
+    (high - 1, 1),
+    (high, 1),
+  ])
 }
