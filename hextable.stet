@@ -21,6 +21,7 @@ import ./core/pins
 import ./core/polynomial { sum_of }
 import ./core/rim
 import ./core/shape { are_alike }
+import ./core/slides
 import ./core/stacks {
   has_neighbor, height_in, is_moved, is_placed, is_removed, is_stacked, is_tile_at,
 }

@@ -17,3 +17,15 @@ pub fn Board.pins(self) -> List<Cell> { pins.list(@game.layout) }
 
 // Lists the empty cells that are adjacent to an occupied one, including enclosed holes.
 pub fn Board.rim(self) -> List<Cell> { rim.list(@game.layout) }
+
+// Lists the cells where a slide from this one can end: a slide of any length, or of exactly
+// `steps`. Only a tile that's alone on its cell, and isn't pinned, can slide.
+//
+// The tile counts as off the table for the whole slide. Each step goes to an adjacent empty cell,
+// and exactly one of the two cells that are adjacent to both of its ends is occupied. A slide never
+// enters a cell twice, or returns to its start.
+pub fn Board.slides(self, from: Cell, steps: Int? = none) -> List<Cell> {
+  require if steps is some(count) { 1 <= count <= 6 }
+
+  slides.list(@game.layout, from, steps)
+}

@@ -115,6 +115,12 @@ internal inline fn Directions.turned(self, sixths: Int) -> Directions {
   Directions { bits: u8(((Int(@bits) * 65) >> (6 - sixths)) & 63) }
 }
 
+// The set has one direction if the cells are adjacent, and none otherwise.
+internal inline fn Cell.directions_to(self, other: Cell) -> Directions {
+  offset = @offset_to(other)
+  Directions.such_that(direction => offset == Offset { dq: direction.dq, dr: direction.dr })
+}
+
 // Orders cells by r and then q, and leaves each there once.
 pub fn put_in_order(edit cells: List<Cell>) {
   cells.sort_by_int(cell => Int(cell.r) * (1 << 32) + (Int(cell.q) - i32.min_value()))

@@ -66,7 +66,12 @@ fn expect_same_answers(board: Board, position: Position, cells: [Cell]) {
   expect board.rim() == position.rim()
   pins = position.pins()
   expect board.pins() == pins
-  for cell in cells { expect board.is_pinned(cell) == pins.has(cell) }
+  for cell in cells {
+    expect board.is_pinned(cell) == pins.has(cell)
+    ends = position.slide_ends(cell)
+    expect board.slides(cell) == ends[0]
+    for steps in 1..=6 { expect board.slides(cell, steps) == ends[steps] }
+  }
 }
 
 test "the answers are those of the tiles as they lie, after any moves and undos" (seed: u32) {

@@ -92,6 +92,38 @@ pub fn Position.rim(self) -> List<Cell> {
   listed(@stacks.keys().flat_map(adjacent_to).filter(point => not @stacks.has(point)))
 }
 
+// Lists every slide from a cell, as its start and then each cell that it enters.
+fn Position.slides(self, from: Cell) -> List<List<Point>> {
+  var slides = List<List<Point>>(), rest = copy self
+  if @stack(from.q, from.r).size != 1 or @is_pinned(from) { return slides }
+  _ = rest.lift(from)
+  var pending: List<List<Point>> = [[(Int(from.q), Int(from.r))]]
+  while pending.pop() is some(slide) {
+    last = slide[slide.size - 1]
+    for next in adjacent_to(last) {
+      if rest.stacks.has(next) or slide.has(next) or cell_at(next) is none { continue }
+      sides = adjacent_to(last).filter(point => adjacent_to(next).has(point))
+      if sides.count(point => rest.stacks.has(point)) != 1 { continue }
+      slides.push(slide + [next])
+      pending.push(slide + [next])
+    }
+  }
+
+  slides
+}
+
+// Lists the ends of the slides of any length, and then those of 1 to 6 steps.
+pub fn Position.slide_ends(self, from: Cell) -> List<List<Cell>> {
+  slides = @slides(from)
+  List.filled_by(7, steps => {
+    listed(
+      slides
+        .filter(slide => steps == 0 or slide.size == steps + 1)
+        .filter_map(slide => slide.last())
+    )
+  })
+}
+
 fn cell_at(point: Point) -> Cell? { Cell { q: try i32.of(point.0), r: try i32.of(point.1) } }
 
 fn listed(points: [Point]) -> List<Cell> {

@@ -1,5 +1,7 @@
 // Groups, pins, the rim, slides and strict moves, on arrangements whose answers are known.
 import hextable { Board, Cell }
+import sim
+import tasks
 
 fn at(q: i32, r: i32) -> Cell { Cell { q, r } }
 
@@ -85,4 +87,64 @@ test "the rim leaves out cells beyond the range of the coordinates" {
     (high - 1, 1),
     (high, 1),
   ])
+}
+
+test "a tile slides around a row, by any number of steps or by just some" {
+  board = board_of(row)
+  expect board.slides(at(0, 0), steps: 1) == cells([(1, -1), (0, 1)])
+  expect board.slides(at(0, 0), steps: 3) == cells([(3, -1), (2, 1)])
+  expect board.slides(at(0, 0))
+    == cells([(1, -1), (2, -1), (3, -1), (3, 0), (0, 1), (1, 1), (2, 1)])
+
+  // Both ways around meet at the far end.
+  expect board.slides(at(0, 0), steps: 4) == [at(3, 0)]
+}
+
+test "only a tile that's alone on its cell, isn't pinned and touches another can slide" {
+  steps = each(none, 1, 6)
+  expect board_of(row).slides(at(1, 0), steps) == []
+  expect board_of(row).slides(at(0, 1), steps) == []
+  expect board_of(row + [(1, 0)]).slides(at(1, 0), steps) == []
+  expect board_of(row + [(0, 0)]).slides(at(0, 0), steps) == []
+  expect board_of([(0, 0)]).slides(at(0, 0), steps) == []
+}
+
+test "a slide doesn't pass through a narrow gap, inward or outward" {
+  expect board_of(horseshoe).slides(at(-2, 0)) == cells([
+    (0, -2),
+    (1, -2),
+    (2, -2),
+    (-1, -1),
+    (2, -1),
+    (1, 0),
+    (-2, 1),
+    (1, 1),
+    (-2, 2),
+    (-1, 2),
+    (0, 2),
+  ])
+
+  expect board_of(horseshoe + [(0, 0)]).slides(at(0, 0)) == []
+}
+
+test "a slide doesn't return to its start" {
+  pair = board_of([(0, 0), (1, 0)])
+  expect pair.slides(at(0, 0), steps: 5) == cells([(1, -1), (0, 1)])
+  expect pair.slides(at(0, 0), steps: 6) == []
+}
+
+test "a slide can go on around another group, from a cell that touches both" {
+  expect board_of([(0, 0), (1, 0), (3, 0)]).slides(at(0, 0)).has(at(4, 0))
+  expect not board_of([(0, 0), (1, 0), (4, 0)]).slides(at(0, 0)).has(at(3, 0))
+}
+
+test "a slide stays within the range of the coordinates" {
+  expect board_of([(high - 1, 0), (high, 0)]).slides(at(i32(high - 1), 0))
+    == cells([(high, -1), (high - 1, 1), (high, 1)])
+}
+
+test "a number of steps outside 1 to 6 panics, even where nothing could slide" {
+  (from, steps) = (each(at(0, 0), at(9, 9)), each(Int.min_value(), -1, 0, 7))
+  sim.allow_panics(1)
+  expect tasks.isolated(() => board_of(row).slides(from, steps)) fails tasks.StopReport { .. }
 }
