@@ -29,3 +29,57 @@ pub fn Board.slides(self, from: Cell, steps: Int? = none) -> List<Cell> {
 
   slides.list(@game.layout, from, steps)
 }
+
+// Why a strict move was refused. If several apply, it's the first.
+pub type Reason =
+  | empty   // It takes a tile from an empty cell.
+  | pinned  // It takes the tile of a pinned cell, even if that would join things up where it lands.
+  | apart   // The tile would land neither on nor beside another, and there's another on the table.
+
+// The cell is the one that the tile would leave, or for `apart` the one where it would land.
+pub data Refusal { reason: Reason, cell: Cell }
+
+Refusal is Shown {
+  fn text(self) -> Text {
+    place = "({@cell.q}, {@cell.r})"
+    match @reason {
+      :empty => "there's no tile at {place}"
+      :pinned => "the tile at {place} is pinned"
+      :apart => "a tile at {place} would be apart from the others"
+    }
+  }
+}
+
+// Plays a move as `play` does, unless there's a `Reason` to refuse it. It needn't be a slide. A
+// pass is always accepted, and so is moving a tile to the cell that it's on.
+pub fn Board.play_strict(edit self, move: Move, keeps_turn: Bool = false) fails Refusal {
+  if @refusal(move) is some(refusal) { fail refusal }
+  @play(move, keeps_turn) catch _ { panic("a move from an empty cell was refused") }
+}
+
+fn Board.refusal(self, move: Move) -> Refusal? {
+  match move {
+    :place(_, to) => @refusal_to_land(to, from: none)
+    :move(from, to) if from == to and @is_occupied(from) => none
+    :move(from, to) => @refusal_to_take(from) else @refusal_to_land(to, from)
+    :remove(from) => @refusal_to_take(from)
+    :pass => none
+  }
+}
+
+fn Board.refusal_to_take(self, cell: Cell) -> Refusal? {
+  if not @is_occupied(cell) { return Refusal { reason: :empty, cell } }
+  if @is_pinned(cell) { Refusal { reason: :pinned, cell } } else { none }
+}
+
+// `from` is the other cell that the tile comes from, unless it's new.
+fn Board.refusal_to_land(self, cell: Cell, from: Cell?) -> Refusal? {
+  if @is_occupied(cell) or @pieces().size == Int(from is not none) { return none }
+  around = if from is some(start) and @height(start) == 1 {
+    @game.layout.neighbors_but(cell, start)
+  } else {
+    @neighbors(cell)
+  }
+
+  if around.bits == 0 { Refusal { reason: :apart, cell } } else { none }
+}

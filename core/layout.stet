@@ -145,6 +145,13 @@ pub inline fn Layout.neighbors(self, cell: Cell) -> Directions {
   @neighbors_outside(cell)
 }
 
+// Returns the neighbors that a cell would have if another were empty.
+pub inline fn Layout.neighbors_but(self, cell: Cell, emptied: Cell) -> Directions {
+  proved require @is_valid()
+
+  Directions { bits: @neighbors(cell).bits & ~cell.directions_to(emptied).bits }
+}
+
 // Returns whether the stacks are those that these pieces make, wherever they lie.
 pub fn Layout.has_stacks_of(self, others: [Piece]) -> Bool {
   proved require @is_valid()

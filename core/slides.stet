@@ -68,6 +68,6 @@ fn reachable(layout: Layout, from: Cell) -> List<Cell> {
 inline fn ways_out(layout: Layout, lifted: Cell, cell: Cell) -> Directions {
   proved require layout.is_valid()
 
-  around = Directions { bits: layout.neighbors(cell).bits & ~cell.directions_to(lifted).bits }
+  around = layout.neighbors_but(cell, lifted)
   Directions { bits: ~around.bits & (around.turned(1).bits ^ around.turned(5).bits) }
 }

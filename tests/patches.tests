@@ -31,18 +31,47 @@ fn any_move(board: Board, cells: [Cell], edit rng: Rng) -> Move {
   }
 }
 
-// Plays and undoes random moves on both versions, and calls `check` after each.
+fn view_of(board: Board) -> Text {
+  "{board.pieces()} {board.turn()} {board.fingerprint()} {board.occurrences()} {board.move_count()}"
+}
+
+// Plays a strict move, and returns whether it was accepted.
+fn expect_strict(
+  edit board: Board,
+  position: Position,
+  move: Move,
+  keeps_turn: Bool = false,
+) -> Bool {
+  (view, groups) = (view_of(board), board.group_count())
+  board.play_strict(move, keeps_turn) catch refusal {
+    expect refusal == position.refusal(move) and view_of(board) == view
+    return false
+  }
+
+  expect position.refusal(move) is none
+  expect board.group_count() <= groups or (groups == 0 and board.group_count() == 1)
+  true
+}
+
+// Plays and undoes random moves on both versions, strict or not, and calls `check` after each.
 fn play_on_any_patch(seed: u32, check: fn(Board, Position, [Cell])) {
   var rng = random.new(seed), game = Game { players: 2 }, board = Board()
-  cells = any_patch(edit rng)
+  (cells, strictness) = (any_patch(edit rng), [0.0, 0.5, 0.9][rng.below(3)])
   for _ in 0..60 {
     if rng.chance(0.15) {
       expect board.undo() == game.undo()
     } else {
-      move = any_move(board, cells, edit rng)
-      if game.play(move, false) { board.play(move) }
+      (move, keeps_turn) = (any_move(board, cells, edit rng), rng.chance(0.2))
+      if rng.chance(strictness) {
+        if expect_strict(edit board, game.now(), move, keeps_turn) {
+          expect game.play(move, keeps_turn)
+        }
+      } else if game.play(move, keeps_turn) {
+        board.play(move, keeps_turn)
+      }
     }
 
+    expect board.turn() == game.now().turn and board.occurrences() == game.occurrences()
     check(board, game.now(), cells)
   }
 }
@@ -81,4 +110,27 @@ test "the answers are those of the tiles as they lie, after any moves and undos"
 test "every arrangement of a small patch has the plain version's answers" {
   (q, r) = each((0, 0), (high - 2, low), (low, high - 2))
   fill_every_way(patch(q, r, 3, 3), expect_same_answers)
+}
+
+test "every slide that's listed is accepted as a strict move" (seed: u32) {
+  play_on_any_patch(seed, (board, _, cells) => {
+    var trial = copy board
+    for from in cells {
+      for to in board.slides(from) {
+        expect trial.play_strict(:move(from, to)) succeeds
+        expect trial.undo() == :move(from, to)
+      }
+    }
+  })
+}
+
+test "every strict move on a small patch is judged as the plain version does" {
+  fill_every_way(patch(0, 0, 3, 2), (board, position, cells) => {
+    var trial = copy board
+    for to in patch(-1, -1, 5, 4) {
+      for move in [Move.place(1, to), Move.remove(to)] + cells.map(from => Move.move(from, to)) {
+        if expect_strict(edit trial, position, move) { expect trial.undo() == move }
+      }
+    }
+  })
 }

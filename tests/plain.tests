@@ -1,6 +1,6 @@
 // A slow and obvious board, written from the spec's words. It keeps a whole copy of each position,
 // and uses only the package's types.
-import hextable { Cell, Move }
+import hextable { Cell, Move, Refusal }
 
 pub data Position { stacks: Map<(Int, Int), List<u32>> = Map(), turn: Int = 0 }
 
@@ -122,6 +122,28 @@ pub fn Position.slide_ends(self, from: Cell) -> List<List<Cell>> {
         .filter_map(slide => slide.last())
     )
   })
+}
+
+// Returns why a strict move would be refused.
+pub fn Position.refusal(self, move: Move) -> Refusal? {
+  (from, to): (Cell?, Cell?) = match move {
+    :place(_, cell) => (none, cell)
+    :move(start, end) => (start, end)
+    :remove(cell) => (cell, none)
+    :pass => (none, none)
+  }
+
+  var rest = copy self
+  if from is some(cell) {
+    if rest.lift(cell) is none { return Refusal { reason: :empty, cell } }
+    if from == to { return none }
+    if @is_pinned(cell) { return Refusal { reason: :pinned, cell } }
+  }
+
+  landing = try to
+  point = (Int(landing.q), Int(landing.r))
+  touches = rest.stacks.has(point) or adjacent_to(point).any(other => rest.stacks.has(other))
+  if touches or rest.stacks.is_empty() { none } else { Refusal { reason: :apart, cell: landing } }
 }
 
 fn cell_at(point: Point) -> Cell? { Cell { q: try i32.of(point.0), r: try i32.of(point.1) } }

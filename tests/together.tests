@@ -1,5 +1,5 @@
 // Groups, pins, the rim, slides and strict moves, on arrangements whose answers are known.
-import hextable { Board, Cell }
+import hextable { Board, Cell, Memo, Move, Reason, Refusal }
 import sim
 import tasks
 
@@ -147,4 +147,96 @@ test "a number of steps outside 1 to 6 panics, even where nothing could slide" {
   (from, steps) = (each(at(0, 0), at(9, 9)), each(Int.min_value(), -1, 0, 7))
   sim.allow_panics(1)
   expect tasks.isolated(() => board_of(row).slides(from, steps)) fails tasks.StopReport { .. }
+}
+
+fn refusal_of(take board: Board, move: Move) -> Refusal? {
+  board.play_strict(move) catch refusal { return refusal }
+  none
+}
+
+test "the only tile can be placed or moved anywhere, and removed" {
+  var board = Board()
+  board.play_strict(:place(1, at(0, 0)))
+  board.play_strict(:move(at(0, 0), at(9, 9)))
+  expect board.top(at(9, 9)) == 1
+  board.play_strict(:remove(at(9, 9)))
+  expect board.group_count() == 0
+}
+
+test "a strict placement can join two groups" {
+  var board = board_of([(0, 0), (2, 0)])
+  board.play_strict(:place(1, at(1, 0)))
+  expect board.group_count() == 1
+}
+
+test "a strict move needn't be a slide" {
+  expect refusal_of(board_of(horseshoe), :move(at(-2, 0), at(0, 0))) is none
+}
+
+const hook = [(0, 0), (1, 0), (1, 1)]
+
+test "a refused strict move gives the first reason and its cell, and changes nothing" {
+  (move, reason, cell) = each(
+    (Move.move(at(5, 5), at(9, 9)), Reason.empty, at(5, 5)),
+    (Move.move(at(5, 5), at(5, 5)), Reason.empty, at(5, 5)),
+    (Move.remove(at(5, 5)), Reason.empty, at(5, 5)),
+    (Move.move(at(1, 0), at(0, 1)), Reason.pinned, at(1, 0)),
+    (Move.move(at(1, 0), at(9, 9)), Reason.pinned, at(1, 0)),
+    (Move.remove(at(1, 0)), Reason.pinned, at(1, 0)),
+    (Move.move(at(0, 0), at(-1, 0)), Reason.apart, at(-1, 0)),
+    (Move.place(1, at(9, 9)), Reason.apart, at(9, 9)),
+  )
+
+  before = board_of(hook)
+  var board = copy before
+  expect board.play_strict(move) fails refusal and refusal == Refusal { reason, cell }
+  expect board.pieces() == before.pieces() and board.fingerprint() == before.fingerprint()
+  expect board.turn() == 0 and board.occurrences() == 1 and board.move_count() == 0
+}
+
+test "a refusal's text has its reason and its cell" {
+  expect Reason.all.map(reason => "{Refusal { reason, cell: at(1, -2) }}") == [
+    "there's no tile at (1, -2)",
+    "the tile at (1, -2) is pinned",
+    "a tile at (1, -2) would be apart from the others",
+  ]
+}
+
+test "a pass is accepted, and so is leaving a tile where it is, though it's pinned or apart" {
+  move = each(Move.pass, Move.move(at(1, 0), at(1, 0)), Move.move(at(9, 9), at(9, 9)))
+  keeps_turn = each(false, true)
+  var board = board_of(hook + [(9, 9)])
+  board.play_strict(move, keeps_turn)
+  expect board.turn() == if keeps_turn { 0 } else { 1 }
+  expect board.undo() == move
+}
+
+test "an ordinary move can still take a pinned tile" {
+  var board = board_of(hook)
+  board.play(:remove(at(1, 0)))
+  expect board.group_count() == 2
+}
+
+test "the tile under a moving one is another tile" {
+  stack = board_of([(0, 0), (0, 0)])
+  expect refusal_of(stack, :move(at(0, 0), at(1, 0))) is none
+  expect refusal_of(stack, :move(at(0, 0), at(2, 0))) == Refusal { reason: :apart, cell: at(2, 0) }
+}
+
+test "a tile can land on one that has no neighbors, and not across the limits from one" {
+  board = board_of([(0, 0), (high, 0)])
+  across = at(i32(low), 0)
+  expect refusal_of(board, :move(at(0, 0), at(i32(high), 0))) is none
+  expect refusal_of(board, :move(at(0, 0), across)) == Refusal { reason: :apart, cell: across }
+}
+
+test "an accepted strict move is an ordinary one for counts, memos and undo" {
+  var board = Board(setup: [(1, at(0, 0)), (2, at(1, 0))]), memo = Memo<Int>()
+  _ = memo.put(board, 7)
+  fingerprint = board.fingerprint()
+  board.play_strict(:move(at(0, 0), at(2, 0)))
+  board.play(:move(at(1, 0), at(3, 0)))
+  expect board.occurrences() == 2 and board.fingerprint() == fingerprint and memo.get(board) == 7
+  expect board.undo() == :move(at(1, 0), at(3, 0))
+  expect board.undo() == :move(at(0, 0), at(2, 0))
 }
