@@ -24,6 +24,8 @@ pub fn list(layout: Layout, from: Cell, steps: Int?) -> List<Cell> {
 // Adds the end of each slide that begins as `path` does, and has that many steps.
 fn extend(layout: Layout, edit path: List<Cell>, steps: Int, edit ends: List<Cell>) {
   proved require layout.is_valid()
+  claim terminates
+  decreases steps + 1 - path.size
 
   cell = path[path.size - 1]
   if path.size > steps {

@@ -1,0 +1,101 @@
+// Asks about a million tiles that lie in many ways. Each call has to take seconds at most.
+import hextable { Board, Cell, Move, Reason }
+import random
+
+const million = 1_000_000
+
+// Calls take about a second at most. This leaves room for a slow and busy machine, where a call
+// that took time for each pair of tiles would still take hours.
+const time_limit = 30s
+
+fn at(q: Int, r: Int) -> Cell { Cell { q: i32(q), r: i32(r) } }
+
+// `slides` are of any length from the first tile. `taken` is why one in the middle can't be
+// removed.
+data Answers { groups: Int, pins: Int, rim: Int, slides: Int, taken: Reason? = none }
+
+fn timed<T: Owned>(name: Str, edit report: Text, call: fn() -> T) -> T {
+  start = Clock.monotonic()
+  answer = call()
+  took = Clock.monotonic() - start
+  if took > time_limit { panic("{name} took {took}") }
+  report.add(" {name} {took.ms()}")
+  answer
+}
+
+fn size_of(cells: [Cell]) -> Int {
+  for n in 1..cells.size {
+    if (cells[n - 1].r, cells[n - 1].q) >= (cells[n].r, cells[n].q) {
+      panic("a list is out of order")
+    }
+  }
+
+  cells.size
+}
+
+fn reason_for(edit board: Board, move: Move) -> Reason? {
+  board.play_strict(move) catch refusal { return refusal.reason }
+  none
+}
+
+// The tiles are set up in a random order, so that no list is in order by luck.
+fn check(name: Str, expected: Answers, cell_of: fn(Int) -> Cell) {
+  var setup = List.filled_by(million, n => (u32(n % 7), cell_of(n))), rng = random.new(1)
+  rng.shuffle(edit setup)
+  var board = Board(setup: setup), report = "{name}, in ms:"
+  answers = Answers {
+    groups: timed("groups", edit report, () => board.group_count()),
+    pins: size_of(timed("pins", edit report, () => board.pins())),
+    rim: size_of(timed("rim", edit report, () => board.rim())),
+    slides: size_of(timed("slides", edit report, () => board.slides(cell_of(0)))),
+    taken: timed(
+      "strict",
+      edit report,
+      () => reason_for(edit board, :remove(cell_of(million / 2 + 10))),
+    ),
+  }
+
+  Console.print(report)
+  if answers != expected { panic("wrong: {name} has {answers}") }
+}
+
+// The edge of a rhombus whose sides are `side` steps long.
+fn around_rhombus(n: Int, side: Int) -> Cell {
+  along = n % side
+  [at(along, 0), at(side, along), at(side - along, side), at(0, side - along)][n / side]
+}
+
+fn main() {
+  line = Answers { groups: 1, pins: million - 2, rim: 2_000_004, slides: 2_000_001, taken: :pinned }
+  check("a row", line, n => at(n, 0))
+  check("a diagonal", line, n => at(-n, n))
+  check(
+    "a field",
+    Answers { groups: 1, pins: 0, rim: 4002, slides: 4000 },
+    n => at(n % 1000, n / 1000),
+  )
+  check("a tower", Answers { groups: 1, pins: 0, rim: 6, slides: 0 }, _ => at(0, 0))
+
+  // The rims and slides of these two were counted by a plain program in Python.
+  ring = Answers { groups: 1, pins: 0, rim: 1_999_998, slides: 1_000_004 }
+  check("a ring", ring, n => around_rhombus(n, million / 4))
+
+  // The first tile is beside the last. The rest are a cell apart, so it can slide on among them
+  // all.
+  islands = Answers { groups: million - 1, pins: 0, rim: 3_003_997, slides: 3_003_994 }
+  check("islands", islands, n => {
+    if n == 0 {
+      at(0, -1)
+    } else {
+      at(2 * (n % (million - 1) % 1000), 2 * (n % (million - 1) / 1000))
+    }
+  })
+
+  for stride in [3, 256, 1 << 22] {
+    check(
+      "dust {stride} apart",
+      Answers { groups: million, pins: 0, rim: 6 * million, slides: 0 },
+      n => { at((n % 1000 - 500) * stride, (n / 1000 - 500) * stride) },
+    )
+  }
+}
