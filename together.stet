@@ -76,7 +76,7 @@ fn Board.refusal_to_take(self, cell: Cell) -> Refusal? {
 fn Board.refusal_to_land(self, cell: Cell, from: Cell?) -> Refusal? {
   if @is_occupied(cell) or @pieces().size == Int(from is not none) { return none }
   around = if from is some(start) and @height(start) == 1 {
-    @game.layout.neighbors_but(cell, start)
+    hex.leaving_out(@neighbors(cell), cell, start)
   } else {
     @neighbors(cell)
   }

@@ -1,5 +1,6 @@
 // The groups that the occupied cells form. A search knows each such cell by its top piece's index.
 
+import ./finder { Finder }
 import ./hex { Cell, Direction, Directions }
 import ./layout { Layout }
 import ./spots { Index }
@@ -7,11 +8,12 @@ import ./spots { Index }
 pub fn count(layout: Layout) -> Int {
   proved require layout.is_valid()
 
+  finder = Finder.new(layout)
   var is_reached = List.filled(layout.pieces.size, false), pending = List<Index>(), groups = 0
   for piece in layout.pieces {
-    top = layout.top_index(piece.cell) else panic("a piece's cell is occupied")
+    top = finder.top_index(piece.cell) else panic("a piece's cell is occupied")
     if is_reached[top] { continue }
-    flood(layout, top, edit is_reached, edit pending)
+    flood(finder, top, edit is_reached, edit pending)
     groups += 1
   }
 
@@ -23,15 +25,16 @@ pub fn is_pinned(layout: Layout, cell: Cell) -> Bool {
   proved require layout.is_valid()
 
   if layout.height(cell) != 1 or is_one_arc(layout.neighbors(cell)) { return false }
+  finder = Finder.new(layout)
   var is_reached = List.filled(layout.pieces.size, false)
   var pending = List<Index>()
   var has_flooded = false
-  is_reached[layout.top_index(cell) else panic("the cell has a tile")] = true
+  is_reached[finder.top_index(cell) else panic("the cell has a tile")] = true
   for direction in Direction.all {
-    next = layout.top_index(cell.neighbor(direction) else continue) else continue
+    next = finder.top_beside(cell, direction) else continue
     if is_reached[next] { continue }
     if has_flooded { return true }
-    flood(layout, next, edit is_reached, edit pending)
+    flood(finder, next, edit is_reached, edit pending)
     has_flooded = true
   }
 
@@ -46,15 +49,13 @@ inline fn is_one_arc(around: Directions) -> Bool {
 
 // Marks each cell that a chain of unmarked ones joins to `start`. `pending` is only room to work
 // in.
-fn flood(layout: Layout, start: Index, edit is_reached: [Bool], edit pending: List<Index>) {
-  proved require layout.is_valid()
-
+fn flood(finder: Finder, start: Index, edit is_reached: [Bool], edit pending: List<Index>) {
   is_reached[start] = true
   pending.push(start)
   while pending.pop() is some(index) {
-    cell = layout.pieces[index].cell
+    cell = finder.layout.pieces[index].cell
     for direction in Direction.all {
-      next = layout.top_index(cell.neighbor(direction) else continue) else continue
+      next = finder.top_beside(cell, direction) else continue
       if is_reached[next] { continue }
       is_reached[next] = true
       pending.push(next)

@@ -115,14 +115,21 @@ internal inline fn Directions.turned(self, sixths: Int) -> Directions {
   Directions { bits: u8(((Int(@bits) * 65) >> (6 - sixths)) & 63) }
 }
 
-// The set has one direction if the cells are adjacent, and none otherwise.
-internal inline fn Cell.directions_to(self, other: Cell) -> Directions {
-  offset = @offset_to(other)
-  Directions.such_that(direction => offset == Offset { dq: direction.dq, dr: direction.dr })
+// Returns the directions `around` a cell, apart from any that leads to `other`.
+pub inline fn leaving_out(around: Directions, cell: Cell, other: Cell) -> Directions {
+  offset = cell.offset_to(other)
+  toward =
+    Directions.such_that(direction => offset == Offset { dq: direction.dq, dr: direction.dr })
+  Directions { bits: around.bits & ~toward.bits }
 }
 
 // Orders cells by r and then q, and leaves each there once.
 pub fn put_in_order(edit cells: List<Cell>) {
-  cells.sort_by_int(cell => Int(cell.r) * (1 << 32) + (Int(cell.q) - i32.min_value()))
+  cells.sort_by_int(rank_of)
   cells.dedup()
+}
+
+// Each cell has its own rank, which rises with r and then q.
+pub inline fn rank_of(cell: Cell) -> Int {
+  Int(cell.r) * (1 << 32) + (Int(cell.q) - i32.min_value())
 }

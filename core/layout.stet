@@ -106,7 +106,7 @@ pub inline fn Layout.top(self, cell: Cell) -> Tile? {
   @top_outside(cell)
 }
 
-// Returns where a cell's top piece is in `pieces`, which gives each occupied cell its own number.
+// Returns where a cell's top piece is in `pieces`.
 pub inline fn Layout.top_index(self, cell: Cell) -> Index? {
   proved require @is_valid()
 
@@ -145,12 +145,8 @@ pub inline fn Layout.neighbors(self, cell: Cell) -> Directions {
   @neighbors_outside(cell)
 }
 
-// Returns the neighbors that a cell would have if another were empty.
-pub inline fn Layout.neighbors_but(self, cell: Cell, emptied: Cell) -> Directions {
-  proved require @is_valid()
-
-  Directions { bits: @neighbors(cell).bits & ~cell.directions_to(emptied).bits }
-}
+// Returns true if looking up a cell may be slow. No answer depends on this.
+pub fn Layout.is_crowded(self) -> Bool { @spots.is_crowded() }
 
 // Returns whether the stacks are those that these pieces make, wherever they lie.
 pub fn Layout.has_stacks_of(self, others: [Piece]) -> Bool {

@@ -4,6 +4,7 @@
 // reaches before it goes back from there. If a branch touches nothing that's numbered before the
 // cell that it grew from, then only that cell joins it to the rest.
 
+import ./finder { Finder }
 import ./hex { Cell, Direction, put_in_order }
 import ./layout { Layout }
 import ./spots { Index }
@@ -25,26 +26,25 @@ type Search {
 pub fn list(layout: Layout) -> List<Cell> {
   proved require layout.is_valid()
 
+  finder = Finder.new(layout)
   var search = Search { numbers: List.filled(layout.pieces.size, 0) }
   for piece in layout.pieces {
-    top = layout.top_index(piece.cell) else panic("a piece's cell is occupied")
-    if search.numbers[top] == 0 { search.visit_group(layout, top) }
+    top = finder.top_index(piece.cell) else panic("a piece's cell is occupied")
+    if search.numbers[top] == 0 { search.visit_group(finder, top) }
   }
 
   put_in_order(edit search.pins)
   search.pins
 }
 
-fn Search.visit_group(edit self, layout: Layout, root: Index) {
-  proved require layout.is_valid()
-
+fn Search.visit_group(edit self, finder: Finder, root: Index) {
+  pieces = finder.layout.pieces[..]
   var branch = @reach(root)
   first = branch.number
   loop {
     if Direction.all.get(branch.sides_tried) is some(direction) {
       branch.sides_tried += 1
-      beside = layout.pieces[branch.index].cell.neighbor(direction) else continue
-      next = layout.top_index(beside) else continue
+      next = finder.top_beside(pieces[branch.index].cell, direction) else continue
       if @numbers[next] == 0 {
         @path.push(branch)
         branch = @reach(next)
@@ -53,7 +53,7 @@ fn Search.visit_group(edit self, layout: Layout, root: Index) {
       }
     } else {
       stem = @path.pop() else return
-      top = layout.pieces[stem.index]
+      top = pieces[stem.index]
 
       // The root's first branch has nothing to be parted from, unless a second one follows.
       is_cut_off = branch.lowest >= stem.number and branch.number > first + 1

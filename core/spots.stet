@@ -126,6 +126,15 @@ fn SpotTable.around_slowly(self, center: Spot) -> Directions {
   directions
 }
 
+// Chance almost never fills this many slots in a row, in a table that's at most a quarter full.
+const long_run = 64
+
+// Returns true if a search may pass many slots. If it doesn't, none passes twice `long_run`, or
+// else the table has so few entries that passing them all is quick too.
+pub fn SpotTable.is_crowded(self) -> Bool {
+  @size > 1024 and @slots.chunks(long_run).any(run => run.all(slot => slot.index != vacant))
+}
+
 // Stores an index, and returns the one that it replaced.
 pub inline fn SpotTable.put(edit self, spot: Spot, index: Index) -> Index? {
   claim never panics

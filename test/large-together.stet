@@ -39,9 +39,9 @@ fn reason_for(edit board: Board, move: Move) -> Reason? {
 }
 
 // The tiles are set up in a random order, so that no list is in order by luck.
-fn check(name: Str, expected: Answers, cell_of: fn(Int) -> Cell) {
+fn check(name: Str, expected: Answers, cell_of: fn(Int) -> Cell, is_shuffled: Bool = true) {
   var setup = List.filled_by(million, n => (u32(n % 7), cell_of(n))), rng = random.new(1)
-  rng.shuffle(edit setup)
+  if is_shuffled { rng.shuffle(edit setup) }
   var board = Board(setup: setup), report = "{name}, in ms:"
   answers = Answers {
     groups: timed("groups", edit report, () => board.group_count()),
@@ -65,7 +65,43 @@ fn around_rhombus(n: Int, side: Int) -> Cell {
   [at(along, 0), at(side, along), at(side - along, side), at(0, side - along)][n / side]
 }
 
+// A copy of the hash in core/spots.stet, for the top of a stack. Change the two together.
+fn hash_of(cell: Cell) -> u64 {
+  factor = u64(0x9e37_79b9_7f4a_7c15)
+  block = (u64(u32.wrap((Int(cell.r) + 128) >> 8)) << 32) | u64(u32.wrap((Int(cell.q) + 128) >> 8))
+  key = block +% u64(u32.max_value()) *% 0xd1b5_4a32_d192_ed03
+  lattice = u64.wrap(cell.q) *% 0xc13f_a9a9_02a6_328f +% u64.wrap(cell.r) *% 0x91e1_0da5_c79e_7b1d
+  ((key *% factor) ^ key.mul_high(factor)) *% factor +% lattice
+}
+
+// Returns lone cells that fill the first million of the hash table's 2^22 slots, so that a lookup
+// of an empty cell may pass them all. In this order none collides, and the board is quick to set
+// up.
+fn crowding_cells() -> List<Cell> {
+  var by_slot = List<Cell?>.filled(million, none), missing = million, n = 0
+  while missing > 0 {
+    cell = at(3 * (n % 10_000), 3 * (n / 10_000))
+    if edit by_slot.get(Int(hash_of(cell) >> 42)) is some(slot) and slot is none {
+      slot = cell
+      missing -= 1
+    }
+
+    n += 1
+  }
+
+  List
+    .filled_by(1 << 20, place => Int(u32(place).reverse_bits() >> 12))
+    .filter_map(slot => try by_slot.get(slot))
+}
+
 fn main() {
+  crowd = crowding_cells()
+  check(
+    "a crowd",
+    Answers { groups: million, pins: 0, rim: 6 * million, slides: 0 },
+    n => crowd[n],
+    is_shuffled: false,
+  )
   line = Answers { groups: 1, pins: million - 2, rim: 2_000_004, slides: 2_000_001, taken: :pinned }
   check("a row", line, n => at(n, 0))
   check("a diagonal", line, n => at(-n, n))
