@@ -50,6 +50,9 @@ fn extend(finder: Finder, edit path: List<Cell>, steps: Int, edit ends: List<Cel
 // The shortest way to a cell enters none twice, so slides of any length end wherever steps lead.
 fn reachable(finder: Finder, from: Cell) -> List<Cell> {
   var reached = Set.of([from]), done = 0
+
+  // This is the whole rim of most games, which saves growing the set several times.
+  reached.reserve(64)
   while done < reached.size {
     cell = reached.key_at(done)
     ways = ways_out(finder, from, cell)
