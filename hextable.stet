@@ -11,7 +11,7 @@ import ./core/counts { Counts, Visit }
 import ./core/fingerprints { FingerprintTable, Hash, Number, hash_of }
 import ./core/game { Game }
 import ./core/groups
-import ./core/hex
+import ./core/hex { is_in_order }
 import ./core/layout { has_stacks, is_set_up }
 import ./core/limits { too_many }
 import ./core/line { are_counted, fingerprint_of, is_counted, is_previous, times_in }
@@ -19,11 +19,11 @@ import ./core/lookahead { Lookahead }
 import ./core/piece
 import ./core/pins
 import ./core/polynomial { sum_of }
-import ./core/rim
+import ./core/rim { is_on_rim }
 import ./core/shape { are_alike }
 import ./core/slides
 import ./core/stacks {
-  has_neighbor, height_in, is_moved, is_placed, is_removed, is_stacked, is_tile_at,
+  cells_of, has_neighbor, height_in, is_moved, is_placed, is_removed, is_stacked, is_tile_at,
 }
 
 pub type Cell = hex.Cell

@@ -16,7 +16,14 @@ pub fn Board.is_pinned(self, cell: Cell) -> Bool { groups.is_pinned(@game.layout
 pub fn Board.pins(self) -> List<Cell> { pins.list(@game.layout) }
 
 // Lists the empty cells that are adjacent to an occupied one, including enclosed holes.
-pub fn Board.rim(self) -> List<Cell> { rim.list(@game.layout) }
+pub fn Board.rim(self) -> List<Cell> {
+  claim never panics
+  claim terminates
+  claim is_in_order(result)
+    and every cell: Cell { result.has(cell) == is_on_rim(cells_of(@pieces()), cell) }
+
+  rim.list(@game.layout)
+}
 
 // Lists the cells where a slide from this one can end: a slide of any length, or of exactly
 // `steps`. Only a tile that's alone on its cell, and isn't pinned, can slide.

@@ -53,7 +53,19 @@ pub fn Cell.neighbor(self, direction: Direction) -> Cell? {
 
 // The fewest steps between two cells.
 spec fn distance(a: Cell, b: Cell) -> Int {
-  max(max((a.q - b.q).abs(), (a.r - b.r).abs()), (a.q + a.r - b.q - b.r).abs())
+  (dq, dr) = (Int(a.q) - Int(b.q), Int(a.r) - Int(b.r))
+  max(max(dq.abs(), dr.abs()), (dq + dr).abs())
+}
+
+pub spec fn are_adjacent(a: Cell, b: Cell) -> Bool {
+  opaque
+  distance(a, b) == 1
+}
+
+pub proof fn adjacent_is_a_neighbor(a: Cell, b: Cell) {
+  about are_adjacent(a, b)
+  claim are_adjacent(a, b) == are_adjacent(b, a) and not are_adjacent(a, a)
+  claim are_adjacent(a, b) == any direction in Direction.all { a.neighbor(direction) == b }
 }
 
 spec fn is_off_grid(coordinate: Int) -> Bool {
@@ -123,8 +135,18 @@ pub inline fn leaving_out(around: Directions, cell: Cell, other: Cell) -> Direct
   Directions { bits: around.bits & ~toward.bits }
 }
 
-// Orders cells by r and then q, and leaves each there once.
+// Each cell is there once, and they're ordered by r and then q.
+pub spec fn is_in_order(cells: [Cell]) -> Bool {
+  every n in 1..cells.size {
+    cells[n - 1].r < cells[n].r or (cells[n - 1].r == cells[n].r and cells[n - 1].q < cells[n].q)
+  }
+}
+
 pub fn put_in_order(edit cells: List<Cell>) {
+  claim never panics
+  claim terminates
+  claim is_in_order(cells) and every cell: Cell { cells.has(cell) == (old cells).has(cell) }
+
   cells.sort_by_int(rank_of)
   cells.dedup()
 }

@@ -109,7 +109,15 @@ pub inline fn Layout.top(self, cell: Cell) -> Tile? {
 // Returns where a cell's top piece is in `pieces`.
 pub inline fn Layout.top_index(self, cell: Cell) -> Index? {
   proved require @is_valid()
+  claim never panics
+  claim terminates
+  claim if result is some(index) {
+    is_top_of(@pieces, index, cell)
+  } else {
+    height_in(@pieces, cell) == 0
+  }
 
+  proof counts_the_stack(self, cell)
   if @window.slot_of(cell) is some(slot) { return Index(try @window.top(slot)) }
   @top_index_outside(cell)
 }

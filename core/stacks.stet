@@ -11,6 +11,18 @@ pub spec fn height_in(pieces: [Piece], cell: Cell) -> Int {
   pieces.count(piece => piece.cell == cell)
 }
 
+// The occupied cells. A stack's is there once for each tile.
+pub spec fn cells_of(pieces: [Piece]) -> [Cell] { pieces.map(piece => piece.cell) }
+
+// The index of a cell's top piece.
+pub spec fn top_in(pieces: [Piece], cell: Cell) -> Int? {
+  opaque
+
+  claim if result is some(index) { 0 <= index < pieces.size and pieces[index].cell == cell }
+
+  pieces.find_where(piece => piece.cell == cell and piece.level == height_in(pieces, cell) - 1)
+}
+
 // `tile` is the one at that level of the cell, or none if no piece is there.
 pub spec fn is_tile_at(pieces: [Piece], cell: Cell, level: Int, tile: Tile?) -> Bool {
   match tile {

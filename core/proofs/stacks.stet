@@ -104,3 +104,14 @@ pub proof fn putting_back_restores(before: [Piece], after: [Piece], back: [Piece
   require back == (after + [back[index]]).swapped(index, after.size)
   claim back == before
 }
+
+pub proof fn has_one_top(pieces: [Piece], cell: Cell, top: Int?) {
+  require are_apart(pieces, none)
+  require if top is some(index) {
+    is_top_of(pieces, index, cell)
+  } else {
+    height_in(pieces, cell) == 0
+  }
+
+  claim top == top_in(pieces, cell) and (top is not none) == cells_of(pieces).has(cell)
+}
