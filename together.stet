@@ -6,7 +6,13 @@
 part of hextable
 
 // Two occupied cells are in one group if a chain of adjacent occupied cells joins them.
-pub fn Board.group_count(self) -> Int { groups.count(@game.layout) }
+pub fn Board.group_count(self) -> Int {
+  claim never panics
+  claim terminates
+  claim result == groups_in(cells_of(@pieces()))
+
+  groups.count(@game.layout)
+}
 
 // A cell is pinned if taking away its top tile would leave more groups than there are now. So an
 // empty cell, or a stack of two or more, never is.

@@ -1,22 +1,56 @@
 // The groups that the occupied cells form. A search knows each such cell by its top piece's index.
 
+import ./chains { are_joined, are_separate, groups_in, is_closed }
 import ./finder { Finder }
-import ./hex { Cell, Direction, Directions }
+import ./hex { Cell, Direction, Directions, are_adjacent }
 import ./layout { Layout }
+import ./piece { Piece }
 import ./spots { Index }
+import ./stacks { cells_of, top_in }
 
 pub fn count(layout: Layout) -> Int {
+  spec occupied = cells_of(layout.pieces)
   proved require layout.is_valid()
+  claim never panics
+  claim terminates
+  claim result == groups_in(occupied)
 
   finder = Finder.new(layout)
   var is_reached = List.filled(layout.pieces.size, false), pending = List<Index>(), groups = 0
-  for piece in layout.pieces {
+  spec var starts: [Cell] = []
+  for done, piece in layout.pieces {
+    invariant is_reached.size == layout.pieces.size
+      and pending.is_empty()
+      and groups == starts.size <= done
+    invariant are_separate(occupied, starts)
+    invariant is_closed(occupied, cell => is_marked(layout.pieces, is_reached, cell))
+    invariant every start in starts { is_marked(layout.pieces, is_reached, start) }
+    invariant every cell in occupied[..done] { is_marked(layout.pieces, is_reached, cell) }
+    invariant every cell in occupied {
+      if is_marked(layout.pieces, is_reached, cell) {
+        any start in starts { are_joined(occupied, start, cell) }
+      }
+    }
+
     top = finder.top_index(piece.cell) else panic("a piece's cell is occupied")
     if is_reached[top] { continue }
-    flood(finder, top, edit is_reached, edit pending)
+    prove every start in starts { not are_joined(occupied, start, piece.cell) } by {
+      if are_joined(occupied, start, piece.cell) {
+        chains.stays_inside(
+          occupied,
+          start,
+          piece.cell,
+          cell => is_marked(layout.pieces, is_reached, cell),
+        )
+      }
+    }
+
+    flood(finder, top, edit is_reached, edit pending, proof_only(occupied))
+    spec starts = starts + [piece.cell]
     groups += 1
   }
 
+  proof chains.counts_the_groups(occupied, starts)
   groups
 }
 
@@ -31,10 +65,12 @@ pub fn is_pinned(layout: Layout, cell: Cell) -> Bool {
   var has_flooded = false
   is_reached[finder.top_index(cell) else panic("the cell has a tile")] = true
   for direction in Direction.all {
+    invariant is_reached.size == layout.pieces.size and pending.is_empty()
+
     next = finder.top_beside(cell, direction) else continue
     if is_reached[next] { continue }
     if has_flooded { return true }
-    flood(finder, next, edit is_reached, edit pending)
+    flood(finder, next, edit is_reached, edit pending, proof_only(finder.cells()))
     has_flooded = true
   }
 
@@ -49,16 +85,104 @@ inline fn is_one_arc(around: Directions) -> Bool {
 
 // Marks each cell that a chain of unmarked ones joins to `start`. `pending` is only room to work
 // in.
-fn flood(finder: Finder, start: Index, edit is_reached: [Bool], edit pending: List<Index>) {
+fn flood(
+  finder: Finder,
+  start: Index,
+  edit is_reached: [Bool],
+  edit pending: List<Index>,
+  among: ProofOnly<[Cell]>,
+) {
+  spec pieces = finder.layout.pieces
+  proved require is_reached.size == pieces.size and pending.is_empty()
+  proved require is_top(pieces, start) and not is_reached[start]
+  proved require every cell in finder.cells() {
+    is_marked(pieces, is_reached, cell) or among.has(cell)
+  }
+
+  claim never panics
+  claim terminates
+  claim pending.is_empty() and is_marked(pieces, is_reached, pieces[start].cell)
+  claim has_spread(pieces, old is_reached, is_reached, among, pieces[start].cell)
+  claim every cell in finder.cells() {
+    if is_marked(pieces, is_reached, cell) and not is_marked(pieces, old is_reached, cell) {
+      is_surrounded(pieces, is_reached, cell)
+    }
+  }
+
+  proof chains.joins_itself(among, pieces[start].cell)
   is_reached[start] = true
   pending.push(start)
   while pending.pop() is some(index) {
+    invariant is_reached[start]
+      and has_spread(pieces, old is_reached, is_reached, among, pieces[start].cell)
+    invariant pending.size + is_reached.count(each => not each) <= pieces.size
+    invariant every waiting in pending {
+      is_top(pieces, waiting) and is_reached[waiting] and not (old is_reached)[waiting]
+    }
+
+    invariant every n, piece in pieces {
+      if is_reached[n] and not (old is_reached)[n] {
+        (any waiting in pending { waiting == n }) or is_surrounded(pieces, is_reached, piece.cell)
+      }
+    }
+
+    decreases pending.size + is_reached.count(each => not each)
+
     cell = finder.layout.pieces[index].cell
-    for direction in Direction.all {
+    spec left = pending.size + is_reached.count(each => not each)
+    for side, direction in Direction.all {
+      invariant is_reached[start]
+        and is_reached[index]
+        and has_spread(pieces, old is_reached, is_reached, among, pieces[start].cell)
+      invariant pending.size + is_reached.count(each => not each) == left
+      invariant every waiting in pending {
+        is_top(pieces, waiting) and is_reached[waiting] and not (old is_reached)[waiting]
+      }
+
+      invariant every n, piece in pieces {
+        if is_reached[n] and not (old is_reached)[n] and n != index {
+          (any waiting in pending { waiting == n }) or is_surrounded(pieces, is_reached, piece.cell)
+        }
+      }
+
+      invariant every tried in Direction.all[..side] {
+        if cell.neighbor(tried) is some(other) and finder.cells().has(other) {
+          is_marked(pieces, is_reached, other)
+        }
+      }
+
       next = finder.top_beside(cell, direction) else continue
       if is_reached[next] { continue }
+      proof chains.joins_a_neighbor(among, pieces[start].cell, cell, pieces[next].cell)
       is_reached[next] = true
       pending.push(next)
     }
+  }
+}
+
+spec fn is_top(pieces: [Piece], index: Int) -> Bool {
+  0 <= index < pieces.size and top_in(pieces, pieces[index].cell) == index
+}
+
+spec fn is_marked(pieces: [Piece], marks: [Bool], cell: Cell) -> Bool {
+  top_in(pieces, cell) is some(top) and top < marks.size and marks[top]
+}
+
+spec fn is_surrounded(pieces: [Piece], marks: [Bool], cell: Cell) -> Bool {
+  every next in cells_of(pieces) {
+    if are_adjacent(cell, next) { is_marked(pieces, marks, next) }
+  }
+}
+
+// No mark is lost, and each new one is joined to the start.
+spec fn has_spread(
+  pieces: [Piece],
+  before: [Bool],
+  after: [Bool],
+  among: [Cell],
+  start: Cell,
+) -> Bool {
+  before.size == after.size == pieces.size and every n, piece in pieces {
+    if before[n] { after[n] } else { not after[n] or are_joined(among, start, piece.cell) }
   }
 }

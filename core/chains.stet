@@ -1,0 +1,40 @@
+// What groups and pins are, given the occupied cells. This is only for claims.
+
+part proofs/chains
+
+import ./hex { Cell, are_adjacent }
+
+spec data Length { steps: Int }
+
+// A chain of adjacent occupied cells joins the two.
+pub spec fn are_joined(occupied: [Cell], a: Cell, b: Cell) -> Bool {
+  opaque
+  any length: Length { has_chain(occupied, a, b, length.steps) }
+}
+
+spec fn has_chain(occupied: [Cell], a: Cell, b: Cell, steps: Int) -> Bool {
+  occupied.has(b)
+    and if steps <= 0 {
+      a == b
+    } else {
+      any cell in occupied {
+        are_adjacent(cell, b) and has_chain(occupied, a, cell, steps - 1)
+      }
+    }
+}
+
+pub spec fn groups_in(occupied: [Cell]) -> Int {
+  opaque
+  leaders(occupied, occupied.size).size
+}
+
+// The first cell of each group, as far as that many of the cells show.
+spec fn leaders(occupied: [Cell], count: Int) -> [Cell] {
+  if not 0 < count <= occupied.size { return [] }
+  (earlier, cell) = (leaders(occupied, count - 1), occupied[count - 1])
+  if any leader in earlier { are_joined(occupied, leader, cell) } {
+    earlier
+  } else {
+    earlier + [cell]
+  }
+}
