@@ -16,7 +16,13 @@ pub fn Board.group_count(self) -> Int {
 
 // A cell is pinned if taking away its top tile would leave more groups than there are now. So an
 // empty cell, or a stack of two or more, never is.
-pub fn Board.is_pinned(self, cell: Cell) -> Bool { groups.is_pinned(@game.layout, cell) }
+pub fn Board.is_pinned(self, cell: Cell) -> Bool {
+  claim never panics
+  claim terminates
+  claim result == is_pin(@pieces(), cell)
+
+  groups.is_pinned(@game.layout, cell)
+}
 
 // Lists the pinned cells. This and the other lists have each cell once, ordered by r and then q.
 pub fn Board.pins(self) -> List<Cell> { pins.list(@game.layout) }

@@ -1,8 +1,10 @@
 // What groups and pins are, given the occupied cells. This is only for claims.
 
-part proofs/chains
+part proofs/chains, proofs/splitting
 
-import ./hex { Cell, are_adjacent }
+import ./hex { Cell, Direction, are_adjacent }
+import ./piece { Piece }
+import ./stacks { cells_of, height_in }
 
 spec data Length { steps: Int }
 
@@ -37,4 +39,21 @@ spec fn leaders(occupied: [Cell], count: Int) -> [Cell] {
   } else {
     earlier + [cell]
   }
+}
+
+// Taking away the cell's top tile would leave more groups. Only a lone tile leaves its cell empty.
+pub spec fn is_pin(pieces: [Piece], cell: Cell) -> Bool {
+  height_in(pieces, cell) == 1 and splits(cells_of(pieces), cell)
+}
+
+pub spec fn splits(occupied: [Cell], cell: Cell) -> Bool {
+  groups_in(emptied(occupied, cell)) > groups_in(occupied)
+}
+
+pub spec fn emptied(occupied: [Cell], cell: Cell) -> [Cell] {
+  opaque
+
+  claim every other: Cell { result.has(other) == (occupied.has(other) and other != cell) }
+
+  occupied.filter(other => other != cell)
 }

@@ -1,6 +1,6 @@
 // The groups that the occupied cells form. A search knows each such cell by its top piece's index.
 
-import ./chains { are_joined, are_separate, groups_in, is_closed }
+import ./chains { are_joined, are_separate, emptied, groups_in, is_closed, is_pin }
 import ./finder { Finder }
 import ./hex { Cell, Direction, Directions, are_adjacent }
 import ./layout { Layout }
@@ -56,31 +56,96 @@ pub fn count(layout: Layout) -> Int {
 
 // A lone tile is pinned if, without it, a flood from one of its neighbors would miss another.
 pub fn is_pinned(layout: Layout, cell: Cell) -> Bool {
+  spec occupied = cells_of(layout.pieces)
+  spec rest = emptied(occupied, cell)
   proved require layout.is_valid()
+  claim never panics
+  claim terminates
+  claim result == is_pin(layout.pieces, cell)
 
-  if layout.height(cell) != 1 or is_one_arc(layout.neighbors(cell)) { return false }
+  if layout.height(cell) != 1 { return false }
+  if is_one_arc(layout.neighbors(cell)) {
+    prove every side: Direction {
+      layout.neighbors(cell).has(side) == chains.has_side(occupied, cell, side)
+    }
+
+    proof chains.one_arc_holds(occupied, cell)
+    return false
+  }
+
   finder = Finder.new(layout)
   var is_reached = List.filled(layout.pieces.size, false)
   var pending = List<Index>()
   var has_flooded = false
   is_reached[finder.top_index(cell) else panic("the cell has a tile")] = true
-  for direction in Direction.all {
+  spec var anchor = cell
+  for side, direction in Direction.all {
     invariant is_reached.size == layout.pieces.size and pending.is_empty()
+    invariant is_marked(layout.pieces, is_reached, cell)
+    invariant if has_flooded {
+      rest.has(anchor)
+        and are_adjacent(cell, anchor)
+        and is_marked(layout.pieces, is_reached, anchor)
+    }
+
+    invariant is_closed(rest, other => is_marked(layout.pieces, is_reached, other))
+    invariant every other in rest {
+      if is_marked(layout.pieces, is_reached, other) {
+        has_flooded and are_joined(rest, anchor, other)
+      }
+    }
+
+    invariant every tried in Direction.all[..side] {
+      if cell.neighbor(tried) is some(other) and occupied.has(other) {
+        is_marked(layout.pieces, is_reached, other)
+      }
+    }
 
     next = finder.top_beside(cell, direction) else continue
     if is_reached[next] { continue }
-    if has_flooded { return true }
-    flood(finder, next, edit is_reached, edit pending, proof_only(finder.cells()))
+    spec beside = layout.pieces[next].cell
+    if has_flooded {
+      proof if are_joined(rest, anchor, beside) {
+        chains.stays_inside(
+          rest,
+          anchor,
+          beside,
+          other => is_marked(layout.pieces, is_reached, other),
+        )
+      }
+
+      proof chains.parting_neighbors_splits(occupied, cell, anchor, beside)
+      return true
+    }
+
+    flood(finder, next, edit is_reached, edit pending, proof_only(rest))
+    spec anchor = beside
     has_flooded = true
   }
 
+  proof chains.a_bypass_holds(occupied, cell, anchor)
   false
 }
 
 // Neighbors that form one arc around a cell are joined without it. Most tiles that can move have
 // such neighbors, and need no search.
 inline fn is_one_arc(around: Directions) -> Bool {
+  claim never panics
+  claim if result {
+    every a: Direction {
+      every b: Direction {
+        a == b or not (starts_at(around, a) and starts_at(around, b))
+      }
+    }
+  } by {
+    cases around.bits
+  }
+
   (around.bits & ~around.turned(1).bits).count_ones() <= 1
+}
+
+spec fn starts_at(around: Directions, side: Direction) -> Bool {
+  around.has(side) and not around.has(side.turned(5))
 }
 
 // Marks each cell that a chain of unmarked ones joins to `start`. `pending` is only room to work

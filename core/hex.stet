@@ -68,6 +68,11 @@ pub proof fn adjacent_is_a_neighbor(a: Cell, b: Cell) {
   claim are_adjacent(a, b) == any direction in Direction.all { a.neighbor(direction) == b }
 }
 
+pub proof fn sides_touch(cell: Cell, side: Direction, previous: Cell, next: Cell) {
+  require cell.neighbor(side.turned(5)) == previous, cell.neighbor(side) == next
+  claim are_adjacent(previous, next) by { cases side }
+}
+
 spec fn is_off_grid(coordinate: Int) -> Bool {
   coordinate < i32.min_value() or coordinate > i32.max_value()
 }
@@ -123,6 +128,11 @@ pub fn Directions.count(self) -> Int {
 // Returns the set with each direction turned some sixths of a turn clockwise.
 internal inline fn Directions.turned(self, sixths: Int) -> Directions {
   require 0 <= sixths < 6
+  claim never panics
+  claim every direction: Direction { result.has(direction) == @has(direction.turned(-sixths)) } by {
+    cases sixths
+    cases direction
+  }
 
   Directions { bits: u8(((Int(@bits) * 65) >> (6 - sixths)) & 63) }
 }
