@@ -25,7 +25,13 @@ pub fn Board.is_pinned(self, cell: Cell) -> Bool {
 }
 
 // Lists the pinned cells. This and the other lists have each cell once, ordered by r and then q.
-pub fn Board.pins(self) -> List<Cell> { pins.list(@game.layout) }
+pub fn Board.pins(self) -> List<Cell> {
+  claim never panics
+  claim terminates
+  claim is_in_order(result) and every cell: Cell { result.has(cell) == is_pin(@pieces(), cell) }
+
+  pins.list(@game.layout)
+}
 
 // Lists the empty cells that are adjacent to an occupied one, including enclosed holes.
 pub fn Board.rim(self) -> List<Cell> {

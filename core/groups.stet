@@ -6,7 +6,7 @@ import ./hex { Cell, Direction, Directions, are_adjacent }
 import ./layout { Layout }
 import ./piece { Piece }
 import ./spots { Index }
-import ./stacks { cells_of, top_in }
+import ./stacks { cells_of, is_top, top_in }
 
 pub fn count(layout: Layout) -> Int {
   spec occupied = cells_of(layout.pieces)
@@ -223,10 +223,6 @@ fn flood(
       pending.push(next)
     }
   }
-}
-
-spec fn is_top(pieces: [Piece], index: Int) -> Bool {
-  0 <= index < pieces.size and top_in(pieces, pieces[index].cell) == index
 }
 
 spec fn is_marked(pieces: [Piece], marks: [Bool], cell: Cell) -> Bool {

@@ -23,6 +23,10 @@ pub spec fn top_in(pieces: [Piece], cell: Cell) -> Int? {
   pieces.find_where(piece => piece.cell == cell and piece.level == height_in(pieces, cell) - 1)
 }
 
+pub spec fn is_top(pieces: [Piece], index: Int) -> Bool {
+  0 <= index < pieces.size and top_in(pieces, pieces[index].cell) == index
+}
+
 // `tile` is the one at that level of the cell, or none if no piece is there.
 pub spec fn is_tile_at(pieces: [Piece], cell: Cell, level: Int, tile: Tile?) -> Bool {
   match tile {

@@ -115,3 +115,8 @@ pub proof fn has_one_top(pieces: [Piece], cell: Cell, top: Int?) {
 
   claim top == top_in(pieces, cell) and (top is not none) == cells_of(pieces).has(cell)
 }
+
+pub proof fn is_alone_on_the_table(pieces: [Piece], index: Int) {
+  require is_top(pieces, index)
+  claim (pieces[index].level == 0) == (height_in(pieces, pieces[index].cell) == 1)
+}
