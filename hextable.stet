@@ -22,7 +22,7 @@ import ./core/pins
 import ./core/polynomial { sum_of }
 import ./core/rim { is_on_rim }
 import ./core/shape { are_alike }
-import ./core/slides
+import ./core/slides { can_slide }
 import ./core/stacks {
   cells_of, has_neighbor, height_in, is_moved, is_placed, is_removed, is_stacked, is_tile_at,
 }

@@ -139,9 +139,17 @@ internal inline fn Directions.turned(self, sixths: Int) -> Directions {
 
 // Returns the directions `around` a cell, apart from any that leads to `other`.
 pub inline fn leaving_out(around: Directions, cell: Cell, other: Cell) -> Directions {
+  claim never panics
+  claim every direction: Direction {
+    result.has(direction) == (around.has(direction) and cell.neighbor(direction) != other)
+  } by {
+    cases direction
+  }
+
   offset = cell.offset_to(other)
   toward =
     Directions.such_that(direction => offset == Offset { dq: direction.dq, dr: direction.dr })
+  proof has_each_bit(toward, direction => cell.neighbor(direction) == other)
   Directions { bits: around.bits & ~toward.bits }
 }
 
