@@ -7,7 +7,7 @@ pub module
 part memo, together
 
 import ./core/archive { Archive, Stored }
-import ./core/chains { groups_in, is_pin }
+import ./core/chains { cells_left, groups_in, is_apart, is_pin }
 import ./core/counts { Counts, Visit }
 import ./core/fingerprints { FingerprintTable, Hash, Number, hash_of }
 import ./core/game { Game }

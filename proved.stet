@@ -1,8 +1,10 @@
-// Rules 1 to 5 of NOTES.md, in terms of what a caller sees. This file is only here for its proofs,
-// and users can't import it.
+// Rules 1 to 5, 9 and 10 of NOTES.md, in terms of what a caller sees. This file is only here for
+// its proofs, and users can't import it.
+import ./core/chains { cells_left, landing_adds_no_group, lifting_leaves }
+import ./core/slides
 import ./core/line { same_has_one_sum }
 import ./core/shape { finding_each_is_enough, mean_q, mean_r, sliding_finds_each }
-import ./core/stacks { is_stacked }
+import ./core/stacks { cells_of, is_moved, is_removed, is_stacked }
 import ./hextable { Board, Cell, Memo, Move, Piece, Tile }
 
 // Rule 1. Sliding the whole arrangement changes neither its fingerprint nor which position it is.
@@ -127,6 +129,67 @@ pub fn move_carries_one_tile(edit board: Board, from: Cell, to: Cell, cell: Cell
   proof tiles_are_stacked(board)
   board.play(:move(from, to))
   proof tiles_are_stacked(board)
+}
+
+// Rule 9. A strict move never adds a group, except by placing a tile on an empty table.
+pub fn strict_adds_no_group(edit board: Board, move: Move, keeps_turn: Bool) {
+  claim board.group_count() <= (old board).group_count()
+    or ((old board).pieces().is_empty() and move is :place(_, _) and board.group_count() == 1)
+
+  board.play_strict(move, keeps_turn)
+  proof adds_no_group((old board).pieces(), board.pieces(), move)
+}
+
+proof fn adds_no_group(before: [Piece], after: [Piece], move: Move) {
+  spec groups = chains.groups_in(cells_of(after))
+
+  require move.refusal_in(before) is none, move.leads_to(after, before)
+
+  claim groups <= chains.groups_in(cells_of(before))
+    or (before.size == 0 and move is :place(_, _) and groups == 1)
+
+  match move {
+    :place(_, to) => landing_adds_no_group(cells_of(before), cells_of(after), to)
+    :move(from, to) => if range_list(0, before.size)
+          .first_where(n => is_moved(after, before, n, from, to))
+        is some(index) {
+      if from == to {
+        prove cells_of(after) == cells_of(before)
+      } else {
+        prove every cell: Cell {
+          cells_of(after).has(cell) == (cells_left(before, from).has(cell) or cell == to)
+        } by {
+          lifting_leaves(before, index, cell)
+        }
+
+        chains.has_a_group(cells_of(before), from)
+        landing_adds_no_group(cells_left(before, from), cells_of(after), to)
+      }
+    }
+    :remove(from) => if range_list(0, before.size)
+          .first_where(n => is_removed(after, before, n, from))
+        is some(index) {
+      prove every cell: Cell {
+        cells_of(after).has(cell) == cells_left(before, from).has(cell)
+      } by {
+        lifting_leaves(before, index, cell)
+      }
+
+      chains.growing_adds_no_group(cells_left(before, from), cells_of(after))
+    }
+    :pass => {}
+  }
+}
+
+// Rule 10. Every slide that's listed is accepted as a strict move.
+pub fn a_slide_is_accepted(edit board: Board, from: Cell, to: Cell, steps: Int?, keeps_turn: Bool) {
+  require if steps is some(count) { 1 <= count <= 6 }
+  claim succeeds
+
+  if board.slides(from, steps).has(to) {
+    proof slides.ends_beside_a_tile(board.pieces(), from, to, steps)
+    board.play_strict(:move(from, to), keeps_turn)
+  }
 }
 
 // `Memo.get` lends a place, so it can't have claims of its own.

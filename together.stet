@@ -78,14 +78,53 @@ Refusal is Shown {
   }
 }
 
+// Why a strict move is refused, for claims.
+pub spec fn Move.refusal_in(self, pieces: [Piece]) -> Refusal? {
+  if self is :move(from, _) | :remove(from) {
+    if height_in(pieces, from) == 0 { return Refusal { reason: :empty, cell: from } }
+    if is_pin(pieces, from) and self != :move(from, from) {
+      return Refusal { reason: :pinned, cell: from }
+    }
+  }
+
+  match self {
+    :place(_, to) if is_apart(cells_of(pieces), to) => Refusal { reason: :apart, cell: to }
+    :move(from, to) if to != from and is_apart(cells_left(pieces, from), to) => Refusal {
+      reason: :apart,
+      cell: to,
+    }
+    else => none
+  }
+}
+
 // Plays a move as `play` does, unless there's a `Reason` to refuse it. It needn't be a slide. A
 // pass is always accepted, and so is moving a tile to the cell that it's on.
 pub fn Board.play_strict(edit self, move: Move, keeps_turn: Bool = false) fails Refusal {
+  claim never panics except [too_many]
+  claim terminates
+  claim fails == (move.refusal_in(old @pieces()) is not none)
+  claim if fails Refusal { reason, cell } {
+    move.refusal_in(old @pieces()) == Refusal { reason, cell }
+  }
+
+  claim if fails { identical(self, old self) }
+  claim if succeeds {
+    @turn() == if keeps_turn { old @turn() } else { (old @turn() + 1) % @players }
+  }
+
+  claim if succeeds { move.leads_to(@pieces(), old @pieces()) }
+  claim if succeeds { @line == old @line + [@position()] }
+  claim @players == old @players
+
   if @refusal(move) is some(refusal) { fail refusal }
   @play(move, keeps_turn) catch _ { panic("a move from an empty cell was refused") }
 }
 
 fn Board.refusal(self, move: Move) -> Refusal? {
+  claim never panics
+  claim terminates
+  claim result == move.refusal_in(@pieces())
+
   match move {
     :place(_, to) => @refusal_to_land(to, from: none)
     :move(from, to) if from == to and @is_occupied(from) => none
@@ -102,6 +141,13 @@ fn Board.refusal_to_take(self, cell: Cell) -> Refusal? {
 
 // `from` is the other cell that the tile comes from, unless it's new.
 fn Board.refusal_to_land(self, cell: Cell, from: Cell?) -> Refusal? {
+  spec others = if from is some(start) { cells_left(@pieces(), start) } else { cells_of(@pieces()) }
+  proved require if from is some(start) { start != cell and height_in(@pieces(), start) > 0 }
+  claim never panics
+  claim terminates
+  claim result == if is_apart(others, cell) { Refusal { reason: :apart, cell } } else { none }
+
+  proof if from is some(start) { chains.leaves_a_tile(@pieces(), start) }
   if @is_occupied(cell) or @pieces().size == Int(from is not none) { return none }
   around = if from is some(start) and @height(start) == 1 {
     hex.leaving_out(@neighbors(cell), cell, start)
@@ -109,5 +155,7 @@ fn Board.refusal_to_land(self, cell: Cell, from: Cell?) -> Refusal? {
     @neighbors(cell)
   }
 
+  prove every side: Direction { around.has(side) == chains.has_side(others, cell, side) }
+  proof hex.has_none_or_some(around)
   if around.bits == 0 { Refusal { reason: :apart, cell } } else { none }
 }

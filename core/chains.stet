@@ -1,6 +1,6 @@
 // What groups and pins are, given the occupied cells. This is only for claims.
 
-part proofs/chains, proofs/splitting
+part proofs/chains, proofs/splitting, proofs/moving
 
 import ./hex { Cell, Direction, are_adjacent }
 import ./piece { Piece }
@@ -56,4 +56,14 @@ pub spec fn emptied(occupied: [Cell], cell: Cell) -> [Cell] {
   claim every other: Cell { result.has(other) == (occupied.has(other) and other != cell) }
 
   occupied.filter(other => other != cell)
+}
+
+// The cells that are occupied while a cell's top tile is off the table.
+pub spec fn cells_left(pieces: [Piece], from: Cell) -> [Cell] {
+  if height_in(pieces, from) == 1 { emptied(cells_of(pieces), from) } else { cells_of(pieces) }
+}
+
+// There are other tiles, and the cell is neither one of theirs nor beside one.
+pub spec fn is_apart(others: [Cell], cell: Cell) -> Bool {
+  others.size > 0 and every other in others { other != cell and not are_adjacent(cell, other) }
 }

@@ -118,6 +118,10 @@ pub fn Directions.has(self, direction: Direction) -> Bool {
   ((@bits >> Int(direction)) & 1) == 1
 }
 
+pub proof fn has_none_or_some(directions: Directions) {
+  claim (directions.bits != 0) == any direction in Direction.all { directions.has(direction) }
+}
+
 pub fn Directions.count(self) -> Int {
   claim never panics
   claim result == Direction.all.count(direction => @has(direction))

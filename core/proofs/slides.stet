@@ -166,3 +166,19 @@ proof fn steps_between_flanks(others: [Cell], cell: Cell, direction: Direction, 
     has_two_flanks(cell, direction, next, flank)
   }
 }
+
+pub proof fn ends_beside_a_tile(pieces: [Piece], from: Cell, to: Cell, steps: Int?) {
+  spec others = emptied(cells_of(pieces), from)
+
+  require can_slide(pieces, from, to, steps)
+
+  claim any other in others { are_adjacent(to, other) }
+
+  prove every route: Route {
+    if route.leads(others, from, to) and route.cells.size > 1 {
+      any other in others { are_adjacent(to, other) }
+    }
+  } by {
+    prove is_step(others, route.cells[route.cells.size - 2], to)
+  }
+}
