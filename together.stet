@@ -149,13 +149,9 @@ fn Board.refusal_to_land(self, cell: Cell, from: Cell?) -> Refusal? {
 
   proof if from is some(start) { chains.leaves_a_tile(@pieces(), start) }
   if @is_occupied(cell) or @pieces().size == Int(from is not none) { return none }
-  around = if from is some(start) and @height(start) == 1 {
-    hex.leaving_out(@neighbors(cell), cell, start)
-  } else {
-    @neighbors(cell)
-  }
-
-  prove every side: Direction { around.has(side) == chains.has_side(others, cell, side) }
-  proof hex.has_none_or_some(around)
+  var around = @neighbors(cell)
+  proof chains.shows_the_sides(@pieces(), cell, around)
+  if from is some(start) and @height(start) == 1 { around = hex.leaving_out(around, cell, start) }
+  proof chains.is_apart_with_no_side(others, cell, around)
   if around.bits == 0 { Refusal { reason: :apart, cell } } else { none }
 }

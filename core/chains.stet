@@ -2,7 +2,7 @@
 
 part proofs/chains, proofs/splitting, proofs/moving
 
-import ./hex { Cell, Direction, are_adjacent }
+import ./hex { Cell, Direction, Directions, are_adjacent }
 import ./piece { Piece }
 import ./stacks { cells_of, height_in }
 

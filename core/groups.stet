@@ -1,5 +1,7 @@
 // The groups that the occupied cells form. A search knows each such cell by its top piece's index.
 
+part proofs/groups
+
 import ./chains { are_joined, are_separate, emptied, groups_in, is_closed, is_pin }
 import ./finder { Finder }
 import ./hex { Cell, Direction, Directions, are_adjacent }
@@ -54,98 +56,75 @@ pub fn count(layout: Layout) -> Int {
   groups
 }
 
-// A lone tile is pinned if, without it, a flood from one of its neighbors would miss another.
 pub fn is_pinned(layout: Layout, cell: Cell) -> Bool {
-  spec occupied = cells_of(layout.pieces)
-  spec rest = emptied(occupied, cell)
   proved require layout.is_valid()
   claim never panics
   claim terminates
   claim result == is_pin(layout.pieces, cell)
 
   if layout.height(cell) != 1 { return false }
-  if is_one_arc(layout.neighbors(cell)) {
-    prove every side: Direction {
-      layout.neighbors(cell).has(side) == chains.has_side(occupied, cell, side)
-    }
 
-    proof chains.one_arc_holds(occupied, cell)
+  // Neighbors that form one arc around a cell are joined without it. Most tiles that can move have
+  // such neighbors, and need no search.
+  around = layout.neighbors(cell)
+  if is_one_arc(around) {
+    proof chains.shows_the_sides(layout.pieces, cell, around)
+    proof chains.one_arc_holds(cells_of(layout.pieces), cell, around)
     return false
   }
 
-  finder = Finder.new(layout)
-  var is_reached = List.filled(layout.pieces.size, false)
-  var pending = List<Index>()
-  var has_flooded = false
-  is_reached[finder.top_index(cell) else panic("the cell has a tile")] = true
-  spec var anchor = cell
-  for side, direction in Direction.all {
-    invariant is_reached.size == layout.pieces.size and pending.is_empty()
-    invariant is_marked(layout.pieces, is_reached, cell)
-    invariant if has_flooded {
-      rest.has(anchor)
-        and are_adjacent(cell, anchor)
-        and is_marked(layout.pieces, is_reached, anchor)
-    }
+  parts_its_neighbors(Finder.new(layout), cell)
+}
 
-    invariant is_closed(rest, other => is_marked(layout.pieces, is_reached, other))
-    invariant every other in rest {
-      if is_marked(layout.pieces, is_reached, other) {
-        has_flooded and are_joined(rest, anchor, other)
-      }
+inline fn is_one_arc(around: Directions) -> Bool {
+  claim never panics
+  claim if result { chains.has_one_arc(around) } by { cases around.bits }
+
+  (around.bits & ~around.turned(1).bits).count_ones() <= 1
+}
+
+// Returns true if, without the cell, a flood from one of its neighbors misses another.
+fn parts_its_neighbors(finder: Finder, cell: Cell) -> Bool {
+  spec pieces = finder.layout.pieces
+  spec rest = emptied(finder.cells(), cell)
+  proved require finder.cells().has(cell)
+  claim never panics
+  claim terminates
+  claim result == chains.splits(finder.cells(), cell)
+
+  var is_reached = List.filled(finder.layout.pieces.size, false), pending = List<Index>()
+  is_reached[finder.top_index(cell) else panic("the cell has a tile")] = true
+  var first: Cell? = none
+  for side, direction in Direction.all {
+    invariant is_reached.size == pieces.size
+      and pending.is_empty()
+      and is_marked(pieces, is_reached, cell)
+    invariant if first is some(start) {
+      rest.has(start) and are_adjacent(cell, start) and has_group(pieces, is_reached, rest, start)
+    } else {
+      every other in rest { not is_marked(pieces, is_reached, other) }
     }
 
     invariant every tried in Direction.all[..side] {
-      if cell.neighbor(tried) is some(other) and occupied.has(other) {
-        is_marked(layout.pieces, is_reached, other)
+      if cell.neighbor(tried) is some(other) and rest.has(other) {
+        is_marked(pieces, is_reached, other)
       }
     }
 
     next = finder.top_beside(cell, direction) else continue
     if is_reached[next] { continue }
-    spec beside = layout.pieces[next].cell
-    if has_flooded {
-      proof if are_joined(rest, anchor, beside) {
-        chains.stays_inside(
-          rest,
-          anchor,
-          beside,
-          other => is_marked(layout.pieces, is_reached, other),
-        )
-      }
-
-      proof chains.parting_neighbors_splits(occupied, cell, anchor, beside)
+    if first is some(_start) {
+      proof chains.parting_neighbors_splits(finder.cells(), cell, _start, pieces[next].cell)
       return true
     }
 
+    first = finder.layout.pieces[next].cell
     flood(finder, next, edit is_reached, edit pending, proof_only(rest))
-    spec anchor = beside
-    has_flooded = true
+    proof marks_a_group(pieces, is_reached, rest, pieces[next].cell)
   }
 
-  proof chains.a_bypass_holds(occupied, cell, anchor)
+  proof chains.a_bypass_holds(finder.cells(), cell, first else cell)
   false
-}
-
-// Neighbors that form one arc around a cell are joined without it. Most tiles that can move have
-// such neighbors, and need no search.
-inline fn is_one_arc(around: Directions) -> Bool {
-  claim never panics
-  claim if result {
-    every a: Direction {
-      every b: Direction {
-        a == b or not (starts_at(around, a) and starts_at(around, b))
-      }
-    }
-  } by {
-    cases around.bits
-  }
-
-  (around.bits & ~around.turned(1).bits).count_ones() <= 1
-}
-
-spec fn starts_at(around: Directions, side: Direction) -> Bool {
-  around.has(side) and not around.has(side.turned(5))
 }
 
 // Marks each cell that a chain of unmarked ones joins to `start`. `pending` is only room to work
@@ -222,28 +201,5 @@ fn flood(
       is_reached[next] = true
       pending.push(next)
     }
-  }
-}
-
-spec fn is_marked(pieces: [Piece], marks: [Bool], cell: Cell) -> Bool {
-  top_in(pieces, cell) is some(top) and top < marks.size and marks[top]
-}
-
-spec fn is_surrounded(pieces: [Piece], marks: [Bool], cell: Cell) -> Bool {
-  every next in cells_of(pieces) {
-    if are_adjacent(cell, next) { is_marked(pieces, marks, next) }
-  }
-}
-
-// No mark is lost, and each new one is joined to the start.
-spec fn has_spread(
-  pieces: [Piece],
-  before: [Bool],
-  after: [Bool],
-  among: [Cell],
-  start: Cell,
-) -> Bool {
-  before.size == after.size == pieces.size and every n, piece in pieces {
-    if before[n] { after[n] } else { not after[n] or are_joined(among, start, piece.cell) }
   }
 }

@@ -65,3 +65,10 @@ pub proof fn lifting_leaves(pieces: [Piece], index: Int, cell: Cell) {
   from = pieces[index].cell
   prove height_in(pieces, from) == 1 + height_in(pieces.without(index), from)
 }
+
+pub proof fn is_apart_with_no_side(others: [Cell], cell: Cell, around: Directions) {
+  require are_sides(others, cell, around)
+  claim is_apart(others, cell) == (others.size > 0 and not others.has(cell) and around.bits == 0)
+
+  hex.has_none_or_some(around)
+}

@@ -119,17 +119,34 @@ pub spec fn has_side(occupied: [Cell], cell: Cell, side: Direction) -> Bool {
 }
 
 // Going clockwise around the cell, a run of occupied neighbors starts on this side.
-pub spec fn starts_an_arc(occupied: [Cell], cell: Cell, side: Direction) -> Bool {
+spec fn starts_an_arc(occupied: [Cell], cell: Cell, side: Direction) -> Bool {
   has_side(occupied, cell, side) and not has_side(occupied, cell, side.turned(5))
 }
 
-pub proof fn one_arc_holds(occupied: [Cell], cell: Cell) {
-  require every a: Direction {
+pub spec fn are_sides(occupied: [Cell], cell: Cell, around: Directions) -> Bool {
+  every side: Direction { around.has(side) == has_side(occupied, cell, side) }
+}
+
+pub proof fn shows_the_sides(pieces: [Piece], cell: Cell, around: Directions) {
+  require every side: Direction { around.has(side) == stacks.has_neighbor(pieces, cell, side) }
+  claim are_sides(cells_of(pieces), cell, around)
+}
+
+pub spec fn has_one_arc(around: Directions) -> Bool {
+  opaque
+  every a: Direction {
     every b: Direction {
-      if starts_an_arc(occupied, cell, a) and starts_an_arc(occupied, cell, b) { a == b }
+      a == b
+        or not around.has(a)
+        or around.has(a.turned(5))
+        or not around.has(b)
+        or around.has(b.turned(5))
     }
   }
+}
 
+pub proof fn one_arc_holds(occupied: [Cell], cell: Cell, around: Directions) {
+  require are_sides(occupied, cell, around), has_one_arc(around)
   claim not splits(occupied, cell)
 
   first = Direction.all.first_where(side => starts_an_arc(occupied, cell, side)) else Direction.east
