@@ -1,6 +1,6 @@
 # hextable
 
-A Stet package for games whose stacked hexagonal tiles form their own board. It keeps the occupied cells in a flat hash table, plays and undoes moves, and counts repeated positions, even ones that have drifted across the table. It knows no game's rules: any tile can go on any cell.
+A Stet package for games whose stacked hexagonal tiles form their own board. It keeps the occupied cells in a flat hash table, plays and undoes moves, and counts repeated positions, even ones that have drifted across the table. It knows no game's rules: any tile can go on any cell. For games whose tiles have to stay in one piece, it also says which are pinned and where they can slide, and has a strict way to play.
 
 A *position* is the stacks and whose turn it is. Sliding the whole arrangement leaves it the same position. Turning or mirroring it, reordering a stack or changing the turn makes another.
 
@@ -47,6 +47,74 @@ A `Cell` has axial coordinates `q` and `r`, which are any i32s. `cell.neighbor(d
 | `Memo<T>()`, with `put(board, value)`, `get(board)` and `size()` | Remembers a value for each position across undos, so that a search can skip what another branch reached. |
 
 Only `fingerprint()` can mistake one position for another. The other calls confirm each match against the tiles.
+
+## Keeping the tiles together
+| Call | What it does |
+|-|-|
+| `group_count()` | Counts the groups, which is 0 on an empty table. Two occupied cells are in one group if a chain of adjacent occupied cells joins them. |
+| `is_pinned(cell)`, `pins()` | A cell is pinned if taking away its top tile would leave more groups. An empty cell, or a stack of two or more, never is. |
+| `rim()` | Lists the empty cells that are adjacent to an occupied one, including enclosed holes. |
+| `slides(from)`, `slides(from, steps: n)` | List the cells where a slide can end, after any number of steps or exactly n. It panics unless n is 1 to 6. |
+| `play_strict(move)` | Plays a move as `play` does, and takes `keeps_turn` too, or fails with a `Refusal { reason, cell }` and changes nothing. |
+
+Only a tile that's alone on its cell, and isn't pinned, can slide, and it counts as off the table until it stops. Each step goes to an adjacent empty cell. Of the two cells that are adjacent to both ends of the step, exactly one has to be occupied: with both, the gap is too narrow, and with neither, the tile loses touch. A slide never enters a cell twice, or returns to its start.
+
+A strict move needn't be a slide. It's refused for the first of these reasons that applies:
+1. `:empty`: it takes a tile from an empty cell.
+2. `:pinned`: it moves or removes the tile of a pinned cell, even if the tile would join things up again where it lands.
+3. `:apart`: the tile would land neither on nor beside another tile, and there's another on the table. The refusal's cell is where it would land.
+
+A pass is always accepted, and so is moving a tile to the cell that it's on. A game may mix strict and ordinary moves, and may have several groups.
+
+Every list has each cell once, ordered by r and then q. Cells beyond the range of the coordinates count as empty, but are never listed or entered. Asking changes nothing, and only needs to read the board.
+
+This lists a tile's legal moves, in a game where an ant slides any distance, a spider slides exactly three steps, and a beetle steps or climbs to an adjacent cell.
+
+```stet
+import games/hextable { Board, Cell, Direction, Move, Tile }
+
+const ant: Tile = 1
+const spider: Tile = 2
+const beetle: Tile = 3
+
+// Every slide is accepted as a strict move. Any other move can be tried, and then undone.
+fn legal_moves(edit board: Board, from: Cell) -> List<Move> {
+  tile = board.top(from) else return []
+  ends = if tile == ant {
+    board.slides(from)
+  } else if tile == spider {
+    board.slides(from, steps: 3)
+  } else {
+    adjacent = Direction.all.filter_map(direction => from.neighbor(direction))
+    adjacent.filter(to => is_accepted(edit board, :move(from, to)))
+  }
+
+  ends.map(to => Move.move(from, to))
+}
+
+fn is_accepted(edit board: Board, move: Move) -> Bool {
+  board.play_strict(move) catch _ { return false }
+  _ = board.undo()
+  true
+}
+
+fn main() {
+  (west, middle, east) = (Cell { q: 0, r: 0 }, Cell { q: 1, r: 0 }, Cell { q: 2, r: 0 })
+  var board = Board(setup: [(ant, west), (ant, middle), (spider, east)])
+  Console.print("{legal_moves(edit board, west).size}")    // 7
+  Console.print("{legal_moves(edit board, middle).size}")  // 0
+  Console.print("{legal_moves(edit board, east).size}")    // 2
+
+  // A new tile can go anywhere on the rim, or on another tile.
+  Console.print("{board.rim().size}")  // 10
+  board.play_strict(:place(beetle, west))
+  Console.print("{legal_moves(edit board, west).size}")  // 6
+
+  board.play_strict(:remove(middle)) catch refusal {
+    Console.print("{refusal.reason == :pinned}: {refusal}")  // true: the tile at (1, 0) is pinned
+  }
+}
+```
 
 ## How it works, and how fast
 An undo takes constant time on average, whatever the number of tiles, and so does a move to a new position. A move that repeats one can take time for each tile.

@@ -1,5 +1,5 @@
-// Makes every public call. Its claims have its release prove the package's claims too, and not just
-// the preconditions.
+// Makes every public call but those in together.stet.txt. Its claims have its release prove the
+// package's claims too, and not just the preconditions.
 import games/hextable { Board, Cell, Direction, Directions, Memo, Move }
 
 data Score { depth: Int, value: Int }

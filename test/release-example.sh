@@ -1,8 +1,12 @@
 #!/bin/sh
-# The README's example can be released from a project of its own.
+# Each of the README's examples can be released from a project of its own.
 set -eu
 
-example=$(mktemp)
-trap 'rm -f "$example"' EXIT
-sed -n '/^```stet$/,/^```$/p' README.md | grep -v '^```' > "$example"
-importers/release.sh "$example"
+examples=$(mktemp -d)
+trap 'rm -rf "$examples"' EXIT
+awk -v folder="$examples" '
+  /^```stet$/ { file = folder "/" NR; next }
+  /^```$/ { file = "" }
+  file { print > file }
+' README.md
+importers/release.sh "$examples"/*
