@@ -51,6 +51,7 @@ pub fn Board.rim(self) -> List<Cell> {
 // enters a cell twice, or returns to its start.
 pub fn Board.slides(self, from: Cell, steps: Int? = none) -> List<Cell> {
   require if steps is some(count) { 1 <= count <= 6 }
+  claim never panics except ["deep recursion"]
   claim terminates
   claim is_in_order(result)
     and every to: Cell { result.has(to) == can_slide(@pieces(), from, to, steps) }
