@@ -50,7 +50,6 @@ fn sorted_entries(layout: Layout) -> List<Entry> {
   claim terminates
   claim are_sorted(result, layout.pieces)
 
-  proof has_stacks(layout)
   var entries = List.filled_by(layout.pieces.size, index => {
     piece = layout.pieces[index]
     Entry { rank: rank_of(piece.cell), level: piece.level, index: Index(index) }
@@ -66,8 +65,12 @@ pub inline fn Finder.top_index(self, cell: Cell) -> Index? {
   claim terminates
   claim result == top_in(@layout.pieces, cell) and (result is not none) == @cells().has(cell)
 
-  proof has_stacks(@layout)
   top = if @sorted.is_empty() { @layout.top_index(cell) } else { @bisect(cell) }
+
+  // No two pieces are in one place, so both ways find the same one.
+  proof has_stacks(@layout)
+
+  // Without this step, the proof takes a long search.
   proof stacks.has_one_top(@layout.pieces, cell, top)
   top
 }
@@ -83,6 +86,7 @@ pub inline fn Finder.neighbors(self, cell: Cell) -> Directions {
     result.has(direction) == (cell.neighbor(direction) is some(next) and @cells().has(next))
   }
 
+  // A cell beyond the range of the coordinates has no piece.
   prove every direction: Direction {
     stacks.has_neighbor(@layout.pieces, cell, direction)
       == (cell.neighbor(direction) is some(next) and @cells().has(next))
@@ -101,7 +105,6 @@ fn Finder.bisect(self, cell: Cell) -> Index? {
     height_in(@layout.pieces, cell) == 0
   }
 
-  proof has_stacks(@layout)
   rank = rank_of(cell)
   last = try @sorted.get(@sorted.partition_point(entry => entry.rank <= rank) - 1)
   proof if last.rank == rank {

@@ -25,6 +25,8 @@ pub fn count(layout: Layout) -> Int {
       and pending.is_empty()
       and groups == starts.size <= done
     invariant are_separate(occupied, starts)
+
+    // Whole groups are marked, and each has one start.
     invariant is_closed(occupied, cell => is_marked(layout.pieces, is_reached, cell))
     invariant every start in starts { is_marked(layout.pieces, is_reached, start) }
     invariant every cell in occupied[..done] { is_marked(layout.pieces, is_reached, cell) }
@@ -78,7 +80,7 @@ pub fn is_pinned(layout: Layout, cell: Cell) -> Bool {
 
 inline fn is_one_arc(around: Directions) -> Bool {
   claim never panics
-  claim if result { chains.has_one_arc(around) } by { cases around.bits }
+  claim if result { chains.has_one_arc(around) }
 
   (around.bits & ~around.turned(1).bits).count_ones() <= 1
 }
@@ -96,9 +98,6 @@ fn parts_its_neighbors(finder: Finder, cell: Cell) -> Bool {
   is_reached[finder.top_index(cell) else panic("the cell has a tile")] = true
   var first: Cell? = none
   for side, direction in Direction.all {
-    invariant is_reached.size == pieces.size
-      and pending.is_empty()
-      and is_marked(pieces, is_reached, cell)
     invariant if first is some(start) {
       rest.has(start) and are_adjacent(cell, start) and has_group(pieces, is_reached, rest, start)
     } else {
@@ -159,7 +158,6 @@ fn flood(
   while pending.pop() is some(index) {
     invariant is_reached[start]
       and has_spread(pieces, old is_reached, is_reached, among, pieces[start].cell)
-    invariant pending.size + is_reached.count(each => not each) <= pieces.size
     invariant every waiting in pending {
       is_top(pieces, waiting) and is_reached[waiting] and not (old is_reached)[waiting]
     }

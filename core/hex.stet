@@ -68,11 +68,6 @@ pub proof fn adjacent_is_a_neighbor(a: Cell, b: Cell) {
   claim are_adjacent(a, b) == any direction in Direction.all { a.neighbor(direction) == b }
 }
 
-pub proof fn sides_touch(cell: Cell, side: Direction, previous: Cell, next: Cell) {
-  require cell.neighbor(side.turned(5)) == previous, cell.neighbor(side) == next
-  claim are_adjacent(previous, next) by { cases side }
-}
-
 spec fn is_off_grid(coordinate: Int) -> Bool {
   coordinate < i32.min_value() or coordinate > i32.max_value()
 }
@@ -118,10 +113,6 @@ pub fn Directions.has(self, direction: Direction) -> Bool {
   ((@bits >> Int(direction)) & 1) == 1
 }
 
-pub proof fn has_none_or_some(directions: Directions) {
-  claim (directions.bits != 0) == any direction in Direction.all { directions.has(direction) }
-}
-
 pub fn Directions.count(self) -> Int {
   claim never panics
   claim result == Direction.all.count(direction => @has(direction))
@@ -133,10 +124,7 @@ pub fn Directions.count(self) -> Int {
 internal inline fn Directions.turned(self, sixths: Int) -> Directions {
   require 0 <= sixths < 6
   claim never panics
-  claim every direction: Direction { result.has(direction) == @has(direction.turned(-sixths)) } by {
-    cases sixths
-    cases direction
-  }
+  claim every direction: Direction { result.has(direction) == @has(direction.turned(-sixths)) }
 
   Directions { bits: u8(((Int(@bits) * 65) >> (6 - sixths)) & 63) }
 }
@@ -146,8 +134,6 @@ pub inline fn leaving_out(around: Directions, cell: Cell, other: Cell) -> Direct
   claim never panics
   claim every direction: Direction {
     result.has(direction) == (around.has(direction) and cell.neighbor(direction) != other)
-  } by {
-    cases direction
   }
 
   offset = cell.offset_to(other)

@@ -69,9 +69,6 @@ fn Search.visit_group(edit self, finder: Finder, root: Index) {
     invariant is_top(all, branch.index) and every stem in @path { is_top(all, stem.index) }
     invariant @progress(all).is_searching(start, branch) and @progress(all).of(start) == first > 0
     invariant @progress(all).has_path(start, @path, branch)
-    invariant every cell: Cell {
-      (old self).progress(all).of(cell) == 0 or @progress(all).of(cell) > 0
-    }
 
     decreases (all.size - @reached, @path.size, max(6 - branch.sides_tried, 0))
 

@@ -53,7 +53,6 @@ spec fn is_step(others: [Cell], from: Cell, to: Cell) -> Bool {
 
 // Lists the ends of the slides that have that many steps, or of all slides if `steps` is none.
 pub fn list(layout: Layout, from: Cell, steps: Int?) -> List<Cell> {
-  spec others = emptied(cells_of(layout.pieces), from)
   proved require layout.is_valid() and if steps is some(count) { count > 0 }
   claim terminates
   claim is_in_order(result)
@@ -67,10 +66,6 @@ pub fn list(layout: Layout, from: Cell, steps: Int?) -> List<Cell> {
     extend(finder, edit path, count, edit ends)
   } else {
     ends = reachable(finder, from)
-  }
-
-  prove every to: Cell { ends.has(to) == ends_at(others, from, to, steps) } by {
-    finds_the_ends(others, from, to, steps)
   }
 
   put_in_order(edit ends)
@@ -92,7 +87,6 @@ fn extend(finder: Finder, edit path: List<Cell>, steps: Int, edit ends: List<Cel
 
   cell = path[path.size - 1]
   if path.size > steps {
-    proof a_whole_path_finishes(others, path, steps)
     ends.push(cell)
     return
   }
@@ -188,7 +182,6 @@ inline fn ways_out(finder: Finder, lifted: Cell, cell: Cell) -> Directions {
   }
 
   around = leaving_out(finder.neighbors(cell), cell, lifted)
-  prove every side: Direction { around.has(side) == has_side(others, cell, side) }
   ways = beside_just_one(around)
   prove every direction: Direction {
     if cell.neighbor(direction) is some(next) { ways.has(direction) == is_step(others, cell, next) }

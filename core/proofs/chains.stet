@@ -3,8 +3,6 @@ part of chains
 pub proof fn joins_itself(occupied: [Cell], cell: Cell) {
   require occupied.has(cell)
   claim are_joined(occupied, cell, cell)
-
-  a_chain_joins(occupied, cell, cell, Length { steps: 0 })
 }
 
 proof fn a_chain_joins(occupied: [Cell], a: Cell, b: Cell, length: Length) {
@@ -67,7 +65,6 @@ proof fn a_chain_has_ends(occupied: [Cell], a: Cell, b: Cell, steps: Int) {
   require has_chain(occupied, a, b, steps)
   claim occupied.has(a) and occupied.has(b)
 
-  a_chain_stays_inside(occupied, a, b, steps, cell => cell != a or true)
   if not occupied.has(a) {
     a_chain_stays_inside(occupied, a, b, steps, cell => cell == a)
   }
@@ -111,7 +108,6 @@ pub proof fn joins_adjacent_cells(occupied: [Cell], a: Cell, b: Cell) {
   require occupied.has(a), occupied.has(b), are_adjacent(a, b)
   claim are_joined(occupied, a, b)
 
-  joins_itself(occupied, a)
   joins_a_neighbor(occupied, a, a, b)
 }
 
@@ -168,10 +164,7 @@ proof fn separate_are_fewest(occupied: [Cell], separate: [Cell], everywhere: [Ce
 
   prove every later, b in separate {
     every earlier in 0..later {
-      if true {
-        first_joined(occupied, everywhere, separate[earlier])
-          != first_joined(occupied, everywhere, b)
-      }
+      first_joined(occupied, everywhere, separate[earlier]) != first_joined(occupied, everywhere, b)
     }
   } by {
     shared = first_joined(occupied, everywhere, b)

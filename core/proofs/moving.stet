@@ -5,13 +5,6 @@ part of chains
 pub proof fn leaves_a_tile(pieces: [Piece], from: Cell) {
   require height_in(pieces, from) > 0
   claim (cells_left(pieces, from).size == 0) == (pieces.size == 1)
-
-  if pieces.first_where(piece => piece.cell != from) is some(other) {
-    prove cells_left(pieces, from).has(other.cell)
-  } else {
-    prove height_in(pieces, from) == pieces.size
-    if cells_left(pieces, from).first() is some(left) { prove cells_left(pieces, from).has(left) }
-  }
 }
 
 // No cell has been emptied, and each one that's new is beside one that was there.
@@ -43,7 +36,6 @@ pub proof fn has_a_group(occupied: [Cell], cell: Cell) {
   claim groups_in(occupied) >= 1
   claim if every other in occupied { other == cell } { groups_in(occupied) == 1 }
 
-  joins_itself(occupied, cell)
   counts_the_groups(occupied, [cell])
 }
 
@@ -61,14 +53,9 @@ pub proof fn lifting_leaves(pieces: [Piece], index: Int, cell: Cell) {
   require 0 <= index < pieces.size
   claim cells_left(pieces, pieces[index].cell).has(cell)
     == any other, piece in pieces { other != index and piece.cell == cell }
-
-  from = pieces[index].cell
-  prove height_in(pieces, from) == 1 + height_in(pieces.without(index), from)
 }
 
 pub proof fn is_apart_with_no_side(others: [Cell], cell: Cell, around: Directions) {
   require are_sides(others, cell, around)
   claim is_apart(others, cell) == (others.size > 0 and not others.has(cell) and around.bits == 0)
-
-  hex.has_none_or_some(around)
 }

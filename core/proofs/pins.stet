@@ -205,9 +205,6 @@ proof fn starts_a_group(before: Progress, after: Progress, branch: Branch) {
   prove every avoided in after.cells() { avoided == root or after.joins(root, root, avoided) } by {
     if avoided != root { chains.joins_itself(emptied(after.cells(), avoided), root) }
   }
-
-  prove after.is_sound(after.reached)
-  prove after.is_in_group(root)
 }
 
 // The branch has tried one more side, where any cell had been reached already.
@@ -351,7 +348,6 @@ proof fn goes_back(now: Progress, root: Cell, stem: Branch, branch: Branch, merg
   claim now.has_branch(root, merged, end)
 
   finishes_a_branch(now, root, branch)
-  prove now.has_finished(merged.number + 1, end, merged.lowest)
   prove now.holds_together(merged, end) by { stays_together(now, stem, branch, merged) }
   prove every avoided in now.cells() {
     if branch.lowest < now.of(avoided) < stem.number { now.joins(root, base, avoided) }
@@ -359,7 +355,6 @@ proof fn goes_back(now: Progress, root: Cell, stem: Branch, branch: Branch, merg
     chains.joins_a_neighbor(emptied(now.cells(), avoided), root, start, base)
   }
 
-  prove now.has_way_around(root, merged)
   if now.lacks_pin(base) { still_needs_no_base(now, root, stem, branch, merged) }
 }
 
@@ -381,7 +376,6 @@ proof fn stays_together(now: Progress, stem: Branch, branch: Branch, merged: Bra
       }
     }
   } by {
-    chains.joins_adjacent_cells(emptied(now.cells(), avoided), base, start)
     chains.joins_through(emptied(now.cells(), avoided), base, start, cell)
   }
 }
@@ -423,7 +417,6 @@ proof fn still_needs_no_base(
       }
     } by {
       chains.joins_both_ways(rest, start, other)
-      chains.joins_through(rest, other, start, cell)
     }
   }
 }

@@ -39,20 +39,6 @@ proof fn a_route_leads(others: [Cell], from: Cell, to: Cell, route: Route) {
   claim has_route(others, from, to)
 }
 
-proof fn a_route_finishes(others: [Cell], path: [Cell], steps: Int, to: Cell, route: Route) {
-  require route.finishes(others, path, steps, to)
-  claim can_finish(others, path, steps, to)
-}
-
-proof fn a_whole_path_finishes(others: [Cell], path: [Cell], steps: Int) {
-  require is_slide(others, path), path.size == steps + 1
-  claim every to: Cell { can_finish(others, path, steps, to) == (path.last() == to) }
-
-  if path.last() is some(to) {
-    a_route_finishes(others, path, steps, to, Route { cells: path })
-  }
-}
-
 proof fn finishes_by_some_step(others: [Cell], path: [Cell], steps: Int, to: Cell) {
   require 0 < path.size <= steps
   claim can_finish(others, path, steps, to)
@@ -65,19 +51,6 @@ proof fn finishes_by_some_step(others: [Cell], path: [Cell], steps: Int, to: Cel
   } by {
     (cell, next) = (path[path.size - 1], route.cells[path.size])
     prove is_step(others, cell, next) and are_adjacent(cell, next) and not path.has(next)
-    a_route_finishes(others, path + [next], steps, to, route)
-  }
-
-  prove every direction in Direction.all {
-    if finishes_by(others, path, steps, to, direction) { can_finish(others, path, steps, to) }
-  } by {
-    if path[path.size - 1].neighbor(direction) is some(next) {
-      prove every route: Route {
-        if route.finishes(others, path + [next], steps, to) { can_finish(others, path, steps, to) }
-      } by {
-        a_route_finishes(others, path, steps, to, route)
-      }
-    }
   }
 }
 
@@ -125,31 +98,6 @@ proof fn reaches_each_cell(others: [Cell], reached: [Cell], path: [Cell], step: 
   if step > 0 { reaches_each_cell(others, reached, path, step - 1) }
 }
 
-proof fn finds_the_ends(others: [Cell], from: Cell, to: Cell, steps: Int?) {
-  require if steps is some(count) { count > 0 }
-  claim ends_at(others, from, to, steps)
-    == if steps is some(count) {
-      can_finish(others, [from], count, to)
-    } else {
-      to != from and has_route(others, from, to)
-    }
-}
-
-// The cells that are adjacent to both ends of a step are a sixth of a turn to each side of it.
-proof fn has_two_flanks(cell: Cell, direction: Direction, next: Cell, flank: Cell) {
-  require cell.neighbor(direction) == next
-  claim (are_adjacent(cell, flank) and are_adjacent(next, flank))
-      == (cell.neighbor(direction.turned(1)) == flank
-        or cell.neighbor(direction.turned(5)) == flank) by {
-    cases direction
-  }
-
-  claim cell.neighbor(direction.turned(1)) != flank
-      or cell.neighbor(direction.turned(5)) != flank by {
-    cases direction
-  }
-}
-
 proof fn steps_between_flanks(others: [Cell], cell: Cell, direction: Direction, next: Cell) {
   require cell.neighbor(direction) == next
   claim is_step(others, cell, next)
@@ -158,12 +106,9 @@ proof fn steps_between_flanks(others: [Cell], cell: Cell, direction: Direction, 
         != has_side(others, cell, direction.turned(5)))
 
   (right, left) = (cell.neighbor(direction.turned(1)), cell.neighbor(direction.turned(5)))
-  prove are_adjacent(cell, next)
   prove every flank in others {
     (are_adjacent(cell, flank) and are_adjacent(next, flank)) == (right == flank or left == flank)
       and (right != flank or left != flank)
-  } by {
-    has_two_flanks(cell, direction, next, flank)
   }
 }
 
@@ -173,12 +118,4 @@ pub proof fn ends_beside_a_tile(pieces: [Piece], from: Cell, to: Cell, steps: In
   require can_slide(pieces, from, to, steps)
 
   claim any other in others { are_adjacent(to, other) }
-
-  prove every route: Route {
-    if route.leads(others, from, to) and route.cells.size > 1 {
-      any other in others { are_adjacent(to, other) }
-    }
-  } by {
-    prove is_step(others, route.cells[route.cells.size - 2], to)
-  }
 }

@@ -24,19 +24,24 @@ pub proof fn parting_neighbors_splits(occupied: [Cell], cell: Cell, a: Cell, b: 
   leaders_lead(rest, rest.size)
   prove rest.has(a) and rest.has(b) and are_everywhere(rest, all)
   (kept, dropped) = (first_joined(rest, all, a), first_joined(rest, all, b))
+
+  // One leader for both would join them.
   if kept == dropped {
     joins_both_ways(rest, all[kept], a)
     joins_through(rest, a, all[kept], b)
   }
 
   more_cells_join_more(rest, occupied, all[kept], a)
+
+  // The chain goes from a's leader through a, the cell and b to b's leader.
   joins_a_neighbor(occupied, all[kept], a, cell)
   joins_a_neighbor(occupied, all[kept], cell, b)
   more_cells_join_more(rest, occupied, all[dropped], b)
   joins_both_ways(occupied, all[dropped], b)
+
+  // So the leaders are joined, and one fewer will do.
   joins_through(occupied, all[kept], b, all[dropped])
   fewer = all.without(dropped)
-  prove fewer.has(all[kept])
   prove every other in occupied {
     any leader in fewer { are_joined(occupied, leader, other) }
   } by {
@@ -44,11 +49,7 @@ pub proof fn parting_neighbors_splits(occupied: [Cell], cell: Cell, a: Cell, b: 
       prove rest.has(other)
       own = first_joined(rest, all, other)
       more_cells_join_more(rest, occupied, all[own], other)
-      if own == dropped {
-        joins_through(occupied, all[kept], all[own], other)
-      } else {
-        prove fewer.has(all[own])
-      }
+      if own == dropped { joins_through(occupied, all[kept], all[own], other) }
     }
   }
 
@@ -81,7 +82,6 @@ proof fn bypass_joins(occupied: [Cell], cell: Cell, anchor: Cell, a: Cell, b: Ce
       joins_through(rest, a, anchor, to)
     } else if to == cell {
       joins_both_ways(rest, anchor, from)
-      joins_through(rest, a, from, anchor)
     } else {
       joins_a_neighbor(rest, a, from, to)
     }
@@ -105,7 +105,6 @@ pub proof fn a_bypass_holds(occupied: [Cell], cell: Cell, anchor: Cell) {
   prove every later, b in all {
     every earlier in 0..later { not are_joined(occupied, all[earlier], b) }
   } by {
-    prove rest.has(b) and rest.has(all[earlier])
     if are_joined(occupied, all[earlier], b) {
       bypass_joins(occupied, cell, anchor, all[earlier], b)
     }
@@ -151,7 +150,6 @@ pub proof fn one_arc_holds(occupied: [Cell], cell: Cell, around: Directions) {
 
   first = Direction.all.first_where(side => starts_an_arc(occupied, cell, side)) else Direction.east
   anchor = cell.neighbor(first) else cell
-  prove every side: Direction { side == first or not starts_an_arc(occupied, cell, side) }
   prove every side: Direction {
     if cell.neighbor(side) is some(next) and occupied.has(next) {
       are_joined(emptied(occupied, cell), anchor, next)
@@ -180,11 +178,8 @@ proof fn follows_the_arc(
   decreases (Int(side) + 6 - Int(first)) % 6
   claim are_joined(emptied(occupied, cell), anchor, next)
 
-  if side == first {
-    joins_itself(emptied(occupied, cell), next)
-  } else if cell.neighbor(side.turned(5)) is some(previous) {
+  if side != first and cell.neighbor(side.turned(5)) is some(previous) {
     follows_the_arc(occupied, cell, first, anchor, side.turned(5), previous)
-    prove are_adjacent(previous, next) by { hex.sides_touch(cell, side, previous, next) }
     joins_a_neighbor(emptied(occupied, cell), anchor, previous, next)
   }
 }
