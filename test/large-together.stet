@@ -55,6 +55,11 @@ fn check(name: Str, expected: Answers, cell_of: fn(Int) -> Cell, is_shuffled: Bo
     ),
   }
 
+  six_steps = timed("six steps", edit report, () => board.slides(cell_of(0), steps: 6))
+  if six_steps.is_empty() != (answers.slides == 0) {
+    panic("wrong: {name} has {six_steps} in six steps")
+  }
+
   Console.print(report)
   if answers != expected { panic("wrong: {name} has {answers}") }
 }
