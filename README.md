@@ -122,6 +122,7 @@ An undo takes constant time on average, whatever the number of tiles, and so doe
 - **The hash** is the sum of key(tile, level) · x^q · y^r over the tiles, modulo 2^61 − 1, with q and r measured from the tiles' mean cell. A move changes two terms. If it shifts the mean cell, one product shifts the sum to match.
 - **A repetition** is confirmed by rewinding from a nearby checkpoint and comparing the tiles, which takes time for each tile, however long ago it was. It takes less if the moves since then are few and nothing slid. And when two positions in a row last stood one move apart, comparing the moves confirms the second. On a board of more than 256 tiles, that works for every kind of move, played again or taken back, so a game stays quick as it goes around a cycle of different positions, or back the way it came. On a smaller one, it's only for short moves and passes that are played again.
 - **A `Memo`** keeps a position as the few pieces in which it differs from a shared copy, and compares every piece on a hit. That needs a position that's in the window, with tiles numbered below 1,024. Any other is copied whole, at 16 bytes a tile. While a search runs, the memo also fetches the positions that it expects next.
+- **Groups, pins, the rim and slides** are worked out from the tiles at each call, so a game that never asks pays nothing. `group_count`, `pins` and `rim` take time for each tile. So may `is_pinned`, unless the cell's neighbors form one arc, and `slides` and `play_strict` ask it of the tile that leaves. To ask about every tile, call `pins` once. Cells can be chosen to crowd the hash table, which would make each lookup slow, so on such a board these calls sort the tiles and bisect.
 
 These times are from one core of an AMD EPYC. bench/playtest.stet times whole loads, on a game of 28 tiles, and includes the caller's own work of listing the moves.
 
@@ -141,10 +142,22 @@ bench/main.stet times single calls.
 | A move and its undo | 30 ns | 30 ns | 450 ns |
 | Two moves that repeat a position, and their undos | 80 ns | 80 ns | 520 ns |
 
+The calls that keep tiles together were timed on an Intel Xeon, where a move and its undo take 60 ns. bench/together.stet gives the mean over every tile of a thousand positions. Most of those tiles can't slide, and listing the slides of one that can takes about twice the mean. test/large-together.stet gives the slowest of ten ways to lay a million tiles.
+
+| | 28 tiles | A million tiles |
+|-|-:|-:|
+| `group_count` | 0.7 µs | 0.6 s |
+| `is_pinned` | 0.25 µs | 0.3 s |
+| `pins` | 1.1 µs | 0.6 s |
+| `rim` | 1.6 µs | 0.7 s |
+| `slides` of any length | 1.0 µs | 0.7 s |
+| `slides` of a few steps | 0.3 µs | as for `is_pinned` |
+| A strict move and its undo | 0.3 µs | as for `is_pinned` |
+
 A board takes about 15 KB, and its history about 50 bytes a move, or 110 while it has more than 256 tiles. A search's memo takes about 35 bytes a position, besides the values. Tiles, moves and a memo's positions are counted in 32 bits, so going past about four billion of any of them panics.
 
 ## What's proved
-These hold for every game, in the window, in the hash table and across the changes between them. proved.stet states rules 1 to 5 of NOTES.md in a caller's terms. The claims on `Board` and `Memo` are about a game's *line*, which is a list of all its positions that exists only for proofs. Two positions are the same if they have the same turn, and one slide takes the pieces of one to those of the other.
+These hold for every game, in the window, in the hash table and across the changes between them. proved.stet states rules 1 to 5, 9 and 10 of NOTES.md in a caller's terms. The claims on `Board` and `Memo` are about a game's *line*, which is a list of all its positions that exists only for proofs. Two positions are the same if they have the same turn, and one slide takes the pieces of one to those of the other.
 - **Cells.** `is_occupied`, `height`, `top`, `tile_at` and `neighbors` show just what's in `pieces()`. No two tiles are in one place, and none is in the air.
 - **Moves.** A setup is stacked in its order. A move puts down, carries or takes away just the tile that it names, and every other tile stays where it was. It gives the turn to the next player, or keeps it if asked to. It's refused exactly when it takes a tile from an empty cell, and then it names that cell and changes nothing.
 - **Comparisons.** `repeats` and `has_same_position` are true exactly when the positions are the same, whether or not fingerprints collide.
@@ -152,7 +165,9 @@ These hold for every game, in the window, in the hash table and across the chang
 - **Undo.** After any moves and undos, undoing the rest restores the pieces in their order, the turn, the fingerprint and the count of every position. `undo` returns the move that was played, if that changed any piece. With no move to undo, it changes nothing.
 - **Fingerprints.** The same position has the same fingerprint, wherever it lies and however it came about. Changing only the turn always changes it. No tile's key is 0.
 - **Memos.** `get` finds the value that was stored for the same position, and nothing for any other. `put` changes that one position's value, and says whether it's new. This is proved of a `Memo<Int>`. The code is the same for any type, and never looks at the values.
-- **Panics and loops.** Every call that starts a game, looks at a cell, plays, undoes, compares or uses a memo comes to an end. None panics, unless it would go past four billion tiles, moves or memo positions, or its caller breaks the `require` of `Board(…)` or `repeats`. Running out of memory isn't covered.
+- **Groups, pins, the rim and slides.** Each answer is exactly what the definitions above give for the tiles in `pieces()`, however they came to lie there. Each list has just the right cells, once each and in order.
+- **Strict moves.** One is refused exactly when a reason applies, and then it gives the first reason and its cell, and changes nothing. Otherwise it does what `play` does to the tiles, the turn and the line. It never adds a group, except by placing a tile on an empty table. Every slide that's listed is accepted.
+- **Panics and loops.** Every call that starts a game, looks at a cell, plays, undoes, compares, uses a memo or asks about groups, pins, the rim or slides comes to an end. None panics, unless it would go past four billion tiles, moves or memo positions, or its caller breaks the `require` of `Board(…)`, `repeats` or `slides`. Running out of memory isn't covered, and nor is running out of stack in `slides`, which recurses once for each of up to six steps.
 - **The grid.** A cell's neighbor is one step away, and the opposite direction leads back. Each adjacent cell is the neighbor in just one direction, and a neighbor is none only beyond the range of the coordinates.
 
 The hash's arithmetic and its tables of powers are proved exact. That rests on each base having an inverse modulo the prime, which is checked as the package is built.
@@ -160,10 +175,10 @@ The hash's arithmetic and its tables of powers are proved exact. That rests on e
 ## What's only tested
 - That different arrangements seldom share a fingerprint. Changing one tile, or swapping two in a stack, changes it for every tile numbered below 1,024 in a stack of up to 15. For a few pairs of very large numbers it doesn't. No other answer depends on this.
 - That `undo` tells a pass from moving a tile to the cell that it's on. They have the same effect.
-- Which way each `Direction` points, and the text of an `EmptyCell`.
-- That a program which imports the package can be released, and then answers as its plain build does. The scripts in test/ release the example above and each program in importers/, from a new project with an empty cache. Between them, those make every call and have memos of 17 types. The prover's search differs from one program to the next, so the scripts also fail if any proof takes a long search.
-- Time and memory. The claims would still hold if the window never reopened, or if a shortcut that confirms a position always said no, so tests check the window and the shortcuts for cancelled moves, cycles, moves that are taken back and memo hits. test/large.stet would take hours if a large board compared more than the tiles that a few moves touched. Only the benchmark shows that a memo's fetching ahead saves time.
+- Which way each `Direction` points, and the text of an `EmptyCell` or a `Refusal`.
+- That a program which imports the package can be released, and then answers as its plain build does. The scripts in test/ release the examples above and each program in importers/, from a new project with an empty cache. Between them, those make every call and have memos of 17 types. The prover's search differs from one program to the next, so the scripts also fail if any proof takes a long search.
+- Time and memory. The claims would still hold if the window never reopened, or if a shortcut that confirms a position always said no, so tests check the window and the shortcuts for cancelled moves, cycles, moves that are taken back and memo hits. test/large.stet would take hours if a large board compared more than the tiles that a few moves touched. Only the benchmark shows that a memo's fetching ahead saves time. test/large-together.stet fails if a call on a million tiles takes 30 seconds, whether they lie in a row, a field, a ring or a tower, far apart, or so as to crowd the hash table.
 
-Random games, including some at the limits of the grid and full-sized ones that drift in and out of the window, are also compared with a plain version that copies every position, and shares no definition with the claims (tests/). Other tests use colliding fingerprints, including real positions that share one, of which two differ only in a stack's order.
+Random games, including some at the limits of the grid and full-sized ones that drift in and out of the window, are also compared with a plain version that copies every position, and shares no definition with the claims (tests/). So are groups, pins, the rim, slides and strict moves, in random games and in every arrangement of a small patch. Other tests use colliding fingerprints, including real positions that share one, of which two differ only in a stack's order.
 
 test/large.stet plays and undoes games of up to two million moves, a field of a million tiles, and a stack and rows of half a million, which crawl or are taken apart as they were built. It also fills a memo with 2.5 million positions.
