@@ -47,6 +47,7 @@ pub spec fn is_pin(pieces: [Piece], cell: Cell) -> Bool {
 }
 
 pub spec fn splits(occupied: [Cell], cell: Cell) -> Bool {
+  opaque
   groups_in(emptied(occupied, cell)) > groups_in(occupied)
 }
 

@@ -80,7 +80,10 @@ pub fn is_pinned(layout: Layout, cell: Cell) -> Bool {
 
 inline fn is_one_arc(around: Directions) -> Bool {
   claim never panics
-  claim if result { chains.has_one_arc(around) }
+  claim if result { chains.has_one_arc(around) } by {
+    // Trying all 64 sets keeps the search short.
+    cases around.bits
+  }
 
   (around.bits & ~around.turned(1).bits).count_ones() <= 1
 }
@@ -98,6 +101,10 @@ fn parts_its_neighbors(finder: Finder, cell: Cell) -> Bool {
   is_reached[finder.top_index(cell) else panic("the cell has a tile")] = true
   var first: Cell? = none
   for side, direction in Direction.all {
+    // With this, a caller's claim that calls `is_pinned` needs no long search.
+    invariant is_reached.size == pieces.size
+      and pending.is_empty()
+      and is_marked(pieces, is_reached, cell)
     invariant if first is some(start) {
       rest.has(start) and are_adjacent(cell, start) and has_group(pieces, is_reached, rest, start)
     } else {
@@ -158,6 +165,9 @@ fn flood(
   while pending.pop() is some(index) {
     invariant is_reached[start]
       and has_spread(pieces, old is_reached, is_reached, among, pieces[start].cell)
+
+    // Each cell waits once at most, so the list can't outgrow its limit.
+    invariant pending.size + is_reached.count(each => not each) <= pieces.size
     invariant every waiting in pending {
       is_top(pieces, waiting) and is_reached[waiting] and not (old is_reached)[waiting]
     }

@@ -124,7 +124,13 @@ pub fn Directions.count(self) -> Int {
 internal inline fn Directions.turned(self, sixths: Int) -> Directions {
   require 0 <= sixths < 6
   claim never panics
-  claim every direction: Direction { result.has(direction) == @has(direction.turned(-sixths)) }
+  claim every direction: Direction { result.has(direction) == @has(direction.turned(-sixths)) } by {
+    // Without these cases, an importer's release takes a long search.
+    cases sixths
+
+    // There are 36 in all, and each is one bit.
+    cases direction
+  }
 
   Directions { bits: u8(((Int(@bits) * 65) >> (6 - sixths)) & 63) }
 }
@@ -134,6 +140,9 @@ pub inline fn leaving_out(around: Directions, cell: Cell, other: Cell) -> Direct
   claim never panics
   claim every direction: Direction {
     result.has(direction) == (around.has(direction) and cell.neighbor(direction) != other)
+  } by {
+    // One bit at a time keeps the search short.
+    cases direction
   }
 
   offset = cell.offset_to(other)
@@ -145,6 +154,7 @@ pub inline fn leaving_out(around: Directions, cell: Cell, other: Cell) -> Direct
 
 // Each cell is there once, and they're ordered by r and then q.
 pub spec fn is_in_order(cells: [Cell]) -> Bool {
+  opaque
   every n in 1..cells.size {
     cells[n - 1].r < cells[n].r or (cells[n - 1].r == cells[n].r and cells[n - 1].q < cells[n].q)
   }

@@ -319,7 +319,9 @@ proof fn cuts_off_a_branch(now: Progress, root: Cell, stem: Branch, branch: Bran
 
   finishes_a_branch(now, root, branch)
   (rest, start) = (emptied(now.cells(), base), now.cell_of(branch))
-  prove chains.is_closed(rest, cell => now.of(cell) >= branch.number)
+
+  // Without a lemma of its own, this takes a long search.
+  has_no_other_way_out(now, base, stem.lowest, branch)
   if now.cells().first_where(next => are_adjacent(base, next) and 0 < now.of(next) < branch.number)
       is some(other) {
     if are_joined(rest, start, other) {
@@ -328,6 +330,18 @@ proof fn cuts_off_a_branch(now: Progress, root: Cell, stem: Branch, branch: Bran
 
     chains.parting_neighbors_splits(now.cells(), base, start, other)
   }
+}
+
+// An earlier branch of the same stem was finished before this one began, so they don't touch.
+proof fn has_no_other_way_out(now: Progress, base: Cell, lowest: Int, branch: Branch) {
+  require now.has_finished(now.of(base) + 1, branch.number, lowest)
+  require now.has_finished(branch.number, now.reached + 1, branch.lowest),
+    branch.lowest >= now.of(base)
+  require every cell in now.cells() {
+    now.of(cell) <= now.reached and (cell == base or now.of(cell) != now.of(base))
+  }
+
+  claim chains.is_closed(emptied(now.cells(), base), cell => now.of(cell) >= branch.number)
 }
 
 // The stem takes in a branch that's finished.
