@@ -1,7 +1,7 @@
 # Notes
 
 ## Open questions about the spec
-None.
+- Should a pinned tile be able to climb? The ticket that added climbing says that "the top tile of any occupied cell can slide". But a strict move of a pinned tile is refused, so listing its slides would break rule 10. The rule is kept: a pinned cell has no slides, even with climbing. The top of a stack is never pinned, so this only affects a tile that's alone on its cell.
 
 ## Rules that must always hold
 1. Sliding the whole arrangement never changes its fingerprint, or which position it counts as.
@@ -13,8 +13,10 @@ None.
 7. A correct program that imports the package can be released, on a machine that has never seen the package.
 8. The released program gives the same answers as the plain build.
 9. An accepted strict move never adds a group, except by placing a tile on an empty table.
-10. Every slide that's listed is accepted as a strict move.
+10. Every slide that's listed, with climbing or without, is accepted as a strict move.
 11. Groups, pins, the rim and slides are exactly those of the tiles as they now lie, after any moves, undos and drift.
+12. A climbing slide never passes between two stacks that are both higher than the step's level, which is the greater of the heights of its two ends. Heights are measured with the tile off the table.
+13. Turning climbing on never takes a cell out of a list of slides.
 
 ## Other rules
 - Counts follow only the present line of play. A `Memo`, which undo doesn't touch, remembers other branches.
@@ -30,4 +32,4 @@ None.
 - A strict move from an empty cell to the same cell is refused as empty, since there's no tile to stay where it is.
 - The tiles under a moving one count as other tiles. So the top of a lone stack may step down beside it, and no farther.
 - Asking for slides of a number of steps outside 1 to 6 panics even if the cell has no tile that could slide.
-- With a million tiles, however they lie, a call for groups, pins, the rim, slides or a strict move takes seconds at most.
+- With a million tiles, however they lie, a call for groups, pins, the rim, slides (climbing or not) or a strict move takes seconds at most.
