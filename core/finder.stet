@@ -79,6 +79,15 @@ pub inline fn Finder.top_beside(self, cell: Cell, direction: Direction) -> Index
   @top_index(try cell.neighbor(direction))
 }
 
+pub inline fn Finder.height(self, cell: Cell) -> Int {
+  claim never panics
+  claim terminates
+  claim result == height_in(@layout.pieces, cell)
+
+  if @sorted.is_empty() { return @layout.height(cell) }
+  Int(@layout.pieces[@bisect(cell) else return 0].level) + 1
+}
+
 pub inline fn Finder.neighbors(self, cell: Cell) -> Directions {
   claim never panics
   claim terminates

@@ -8,6 +8,7 @@ test "bisecting finds what the layout does" (cells: List<(Near, Near)>) {
   for n in 0..49 {
     cell = Cell { q: i32(n % 7 - 3), r: i32(n / 7 - 3) }
     expect finder.top_index(cell) == layout.top_index(cell)
+    expect finder.height(cell) == layout.height(cell)
     expect finder.neighbors(cell) == layout.neighbors(cell)
   }
 }
