@@ -182,12 +182,19 @@ proof fn adds_no_group(before: [Piece], after: [Piece], move: Move) {
 }
 
 // Rule 10. Every slide that's listed is accepted as a strict move.
-pub fn a_slide_is_accepted(edit board: Board, from: Cell, to: Cell, steps: Int?, keeps_turn: Bool) {
+pub fn a_slide_is_accepted(
+  edit board: Board,
+  from: Cell,
+  to: Cell,
+  steps: Int?,
+  climbs: Bool,
+  keeps_turn: Bool,
+) {
   require if steps is some(count) { 1 <= count <= 6 }
   claim succeeds
 
-  if board.slides(from, steps).has(to) {
-    proof slides.ends_beside_a_tile(board.pieces(), from, to, steps)
+  if board.slides(from, steps, climbs).has(to) {
+    proof slides.ends_beside_a_tile(board.pieces(), from, to, steps, climbs)
     board.play_strict(:move(from, to), keeps_turn)
   }
 }

@@ -49,14 +49,20 @@ pub fn Board.rim(self) -> List<Cell> {
 // The tile counts as off the table for the whole slide. Each step goes to an adjacent empty cell,
 // and exactly one of the two cells that are adjacent to both of its ends is occupied. A slide never
 // enters a cell twice, or returns to its start.
-pub fn Board.slides(self, from: Cell, steps: Int? = none) -> List<Cell> {
+//
+// With `climbs`, the top of a stack can slide too, and a step may go to any adjacent cell. Its
+// level is the greater of the heights of its ends. At level 0 the rule above applies, and at a
+// higher one the step is allowed unless both cells that are adjacent to its ends are higher than
+// that. A pinned tile still can't slide.
+pub fn Board.slides(self, from: Cell, steps: Int? = none, climbs: Bool = false) -> List<Cell> {
   require if steps is some(count) { 1 <= count <= 6 }
   claim never panics except ["deep recursion"]
   claim terminates
-  claim is_in_order(result)
-    and every to: Cell { result.has(to) == can_slide(@pieces(), from, to, steps) }
+  claim is_in_order(result) and every to: Cell {
+    result.has(to) == can_slide(@pieces(), from, to, steps, climbs)
+  }
 
-  slides.list(@game.layout, from, steps)
+  slides.list(@game.layout, from, steps, climbs)
 }
 
 // Why a strict move was refused. If several apply, it's the first.

@@ -1,48 +1,62 @@
-// Where a tile can slide around the edge of the others.
+// Where a tile can slide, around the edge of the others or over them.
 
 part proofs/slides
 
-import ./chains { emptied, has_side, is_pin }
+import ./chains { cells_left, has_side, is_pin }
 import ./finder { Finder }
 import ./groups
 import ./hex { Cell, Direction, Directions, are_adjacent, is_in_order, leaving_out, put_in_order }
 import ./layout { Layout }
 import ./piece { Piece }
-import ./stacks { cells_of, height_in }
+import ./stacks { height_in }
 
 // The tile can slide, and with it off the table, some slide ends there.
-pub spec fn can_slide(pieces: [Piece], from: Cell, to: Cell, steps: Int?) -> Bool {
-  height_in(pieces, from) == 1
+pub spec fn can_slide(pieces: [Piece], from: Cell, to: Cell, steps: Int?, climbs: Bool) -> Bool {
+  (if climbs { height_in(pieces, from) > 0 } else { height_in(pieces, from) == 1 })
     and not is_pin(pieces, from)
-    and ends_at(emptied(cells_of(pieces), from), from, to, steps)
+    and ends_at(Terrain { pieces, lifted: from, climbs }, from, to, steps)
 }
+
+// The table as the top tile of `lifted` finds it while it slides.
+spec data Terrain { pieces: [Piece], lifted: Cell, climbs: Bool }
+
+spec fn Terrain.height(self, cell: Cell) -> Int { height_in(@pieces, cell) - Int(cell == @lifted) }
 
 // A slide's start, and then each cell that it enters.
 spec data Route { cells: [Cell] }
 
-// `others` are the cells that are occupied while the tile slides.
-spec fn ends_at(others: [Cell], from: Cell, to: Cell, steps: Int?) -> Bool {
+spec fn ends_at(terrain: Terrain, from: Cell, to: Cell, steps: Int?) -> Bool {
   opaque
   any route: Route {
-    route.leads(others, from, to)
+    route.leads(terrain, from, to)
       and route.cells.size > 1
       and (steps is none or steps == route.cells.size - 1)
   }
 }
 
-spec fn Route.leads(self, others: [Cell], from: Cell, to: Cell) -> Bool {
-  is_slide(others, @cells) and @cells.first() == from and @cells.last() == to
+spec fn Route.leads(self, terrain: Terrain, from: Cell, to: Cell) -> Bool {
+  is_slide(terrain, @cells) and @cells.first() == from and @cells.last() == to
 }
 
-spec fn is_slide(others: [Cell], path: [Cell]) -> Bool {
+spec fn is_slide(terrain: Terrain, path: [Cell]) -> Bool {
   every step in 1..path.size {
-    is_step(others, path[step - 1], path[step])
+    is_step(terrain, path[step - 1], path[step])
       and every earlier in 0..step { path[earlier] != path[step] }
   }
 }
 
+spec fn is_step(terrain: Terrain, from: Cell, to: Cell) -> Bool {
+  opaque
+  level = max(terrain.height(from), terrain.height(to))
+  if terrain.climbs and level > 0 {
+    are_adjacent(from, to) and not is_too_narrow(terrain, from, to, level)
+  } else {
+    is_flat_step(cells_left(terrain.pieces, terrain.lifted), from, to)
+  }
+}
+
 // It goes to an adjacent empty cell, and just one occupied cell is adjacent to both of its ends.
-spec fn is_step(others: [Cell], from: Cell, to: Cell) -> Bool {
+spec fn is_flat_step(others: [Cell], from: Cell, to: Cell) -> Bool {
   opaque
   are_adjacent(from, to) and not others.has(to) and any flank in others {
     every other in others {
@@ -51,21 +65,37 @@ spec fn is_step(others: [Cell], from: Cell, to: Cell) -> Bool {
   }
 }
 
+// Two cells that are adjacent to both ends of the step are higher than that level.
+spec fn is_too_narrow(terrain: Terrain, from: Cell, to: Cell, level: Int) -> Bool {
+  opaque
+  any flanks: (Cell, Cell) {
+    flanks.0 != flanks.1
+      and rises_beside(terrain, from, to, level, flanks.0)
+      and rises_beside(terrain, from, to, level, flanks.1)
+  }
+}
+
+spec fn rises_beside(terrain: Terrain, from: Cell, to: Cell, level: Int, flank: Cell) -> Bool {
+  are_adjacent(from, flank) and are_adjacent(to, flank) and terrain.height(flank) > level
+}
+
 // Lists the ends of the slides that have that many steps, or of all slides if `steps` is none.
-pub fn list(layout: Layout, from: Cell, steps: Int?) -> List<Cell> {
+pub fn list(layout: Layout, from: Cell, steps: Int?, climbs: Bool) -> List<Cell> {
   proved require layout.is_valid() and if steps is some(count) { count > 0 }
   claim terminates
-  claim is_in_order(result)
-    and every to: Cell { result.has(to) == can_slide(layout.pieces, from, to, steps) }
+  claim is_in_order(result) and every to: Cell {
+    result.has(to) == can_slide(layout.pieces, from, to, steps, climbs)
+  }
 
   var ends = List<Cell>()
-  if layout.height(from) != 1 or groups.is_pinned(layout, from) { return ends }
+  height = layout.height(from)
+  if height == 0 or (height > 1 and not climbs) or groups.is_pinned(layout, from) { return ends }
   finder = Finder.new(layout)
   if steps is some(count) {
     var path: List<Cell> = [from]
-    extend(finder, edit path, count, edit ends)
+    extend(finder, climbs, edit path, count, edit ends)
   } else {
-    ends = reachable(finder, from)
+    ends = reachable(finder, climbs, from)
   }
 
   put_in_order(edit ends)
@@ -73,14 +103,15 @@ pub fn list(layout: Layout, from: Cell, steps: Int?) -> List<Cell> {
 }
 
 // Adds the end of each slide that begins as `path` does, and has that many steps.
-fn extend(finder: Finder, edit path: List<Cell>, steps: Int, edit ends: List<Cell>) {
+fn extend(finder: Finder, climbs: Bool, edit path: List<Cell>, steps: Int, edit ends: List<Cell>) {
   spec start = old path
-  spec others = emptied(finder.cells(), start.first() else Cell { q: 0, r: 0 })
-  proved require 0 < path.size <= steps + 1 and is_slide(others, path)
+  spec lifted = start.first() else Cell { q: 0, r: 0 }
+  spec terrain = Terrain { pieces: finder.layout.pieces, lifted, climbs }
+  proved require 0 < path.size <= steps + 1 and is_slide(terrain, path)
   claim terminates
   claim path == start
   claim every to: Cell {
-    ends.has(to) == ((old ends).has(to) or can_finish(others, start, steps, to))
+    ends.has(to) == ((old ends).has(to) or can_finish(terrain, start, steps, to))
   }
 
   decreases steps + 1 - path.size
@@ -91,13 +122,13 @@ fn extend(finder: Finder, edit path: List<Cell>, steps: Int, edit ends: List<Cel
     return
   }
 
-  ways = ways_out(finder, path[0], cell)
+  ways = ways_out(finder, climbs, path[0], cell)
   for side, direction in Direction.all {
     invariant path == start
     invariant every to: Cell {
       ends.has(to)
         == ((old ends).has(to)
-          or any tried in Direction.all[..side] { finishes_by(others, start, steps, to, tried) })
+          or any tried in Direction.all[..side] { finishes_by(terrain, start, steps, to, tried) })
     }
 
     if not ways.has(direction) { continue }
@@ -106,63 +137,63 @@ fn extend(finder: Finder, edit path: List<Cell>, steps: Int, edit ends: List<Cel
     path.push(next)
 
     // allow(deep-input): a caller can ask for six steps at most.
-    extend(finder, edit path, steps, edit ends)
+    extend(finder, climbs, edit path, steps, edit ends)
     _ = path.pop()
   }
 
   prove every to: Cell {
-    ends.has(to) == ((old ends).has(to) or can_finish(others, start, steps, to))
+    ends.has(to) == ((old ends).has(to) or can_finish(terrain, start, steps, to))
   } by {
-    finishes_by_some_step(others, start, steps, to)
+    finishes_by_some_step(terrain, start, steps, to)
   }
 }
 
 // The shortest way to a cell enters none twice, so slides of any length end wherever steps lead.
-fn reachable(finder: Finder, from: Cell) -> List<Cell> {
-  spec others = emptied(finder.cells(), from)
+fn reachable(finder: Finder, climbs: Bool, from: Cell) -> List<Cell> {
+  spec terrain = Terrain { pieces: finder.layout.pieces, lifted: from, climbs }
   claim terminates
   claim every to: Cell {
-    result.has(to) == (to != from and has_route(others, from, to))
+    result.has(to) == (to != from and has_route(terrain, from, to))
   }
 
   var reached = Set.of([from]), done = 0
 
   // This is the whole rim of most games, which saves growing the set several times.
   reached.reserve(64)
-  proof a_route_leads(others, from, from, Route { cells: [from] })
+  proof a_route_leads(terrain, from, from, Route { cells: [from] })
   while done < reached.size {
     invariant 0 <= done <= reached.size and reached.has(from)
-    invariant every each in reached.keys() { has_route(others, from, each) }
-    invariant every each in reached.keys()[..done] { has_each_step(others, reached.keys(), each) }
+    invariant every each in reached.keys() { has_route(terrain, from, each) }
+    invariant every each in reached.keys()[..done] { has_each_step(terrain, reached.keys(), each) }
     decreases Int.max_value() - done
 
     cell = reached.key_at(done)
-    ways = ways_out(finder, from, cell)
+    ways = ways_out(finder, climbs, from, cell)
     spec before = reached.keys()
     for side, direction in Direction.all {
       invariant before.is_prefix_of(reached.keys())
-      invariant every each in reached.keys() { has_route(others, from, each) }
+      invariant every each in reached.keys() { has_route(terrain, from, each) }
       invariant every tried in Direction.all[..side] {
         if ways.has(tried) and cell.neighbor(tried) is some(next) { reached.keys().has(next) }
       }
 
       if not ways.has(direction) { continue }
       next = cell.neighbor(direction) else continue
-      proof takes_another_step(others, from, cell, next)
+      proof takes_another_step(terrain, from, cell, next)
       spec earlier = reached.keys()
       reached.add(next)
       prove earlier.is_prefix_of(reached.keys()) and reached.keys().has(next)
       prove every each in earlier { reached.keys().has(each) }
     }
 
-    prove has_each_step(others, reached.keys(), cell)
+    prove has_each_step(terrain, reached.keys(), cell)
     done += 1
   }
 
   prove every to: Cell {
-    if has_route(others, from, to) { reached.keys().has(to) }
+    if has_route(terrain, from, to) { reached.keys().has(to) }
   } by {
-    reaches_every_end(others, from, reached.keys(), to)
+    reaches_every_end(terrain, from, reached.keys(), to)
   }
 
   reached.swap_remove(from)
@@ -171,25 +202,37 @@ fn reachable(finder: Finder, from: Cell) -> List<Cell> {
 
 // Returns the directions in which the tile from `lifted` can step out of a cell. The two cells that
 // are adjacent to both ends of a step are a sixth of a turn to each side of it.
-inline fn ways_out(finder: Finder, lifted: Cell, cell: Cell) -> Directions {
-  spec others = emptied(finder.cells(), lifted)
+inline fn ways_out(finder: Finder, climbs: Bool, lifted: Cell, cell: Cell) -> Directions {
+  spec terrain = Terrain { pieces: finder.layout.pieces, lifted, climbs }
   claim never panics
   claim terminates
   claim every direction: Direction {
     if cell.neighbor(direction) is some(next) {
-      result.has(direction) == is_step(others, cell, next)
+      result.has(direction) == is_step(terrain, cell, next)
     }
   }
 
-  around = leaving_out(finder.neighbors(cell), cell, lifted)
-  ways = beside_just_one(around)
-  prove every direction: Direction {
-    if cell.neighbor(direction) is some(next) { ways.has(direction) == is_step(others, cell, next) }
-  } by {
-    if cell.neighbor(direction) is some(end) { steps_between_flanks(others, cell, direction, end) }
+  if climbs { return climbing_ways(finder, lifted, cell) }
+  beside_just_one(leaving_out(finder.neighbors(cell), cell, lifted))
+}
+
+fn climbing_ways(finder: Finder, lifted: Cell, cell: Cell) -> Directions {
+  here = height_left(finder, lifted, cell)
+  var around = [0; 6]
+  for side, direction in Direction.all {
+    around[side] = height_left(finder, lifted, cell.neighbor(direction) else continue)
   }
 
-  ways
+  Directions.such_that(direction => {
+    level = max(here, around[Int(direction)])
+    (right, left) = (around[Int(direction.turned(1))], around[Int(direction.turned(5))])
+    if level == 0 { (right > 0) != (left > 0) } else { min(right, left) <= level }
+  })
+}
+
+// Returns a cell's height while the top tile of `lifted` is off the table.
+inline fn height_left(finder: Finder, lifted: Cell, cell: Cell) -> Int {
+  finder.height(cell) - Int(cell == lifted)
 }
 
 // Returns the directions that aren't in the set, and are next to just one that is.

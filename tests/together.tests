@@ -145,8 +145,72 @@ test "a slide stays within the range of the coordinates" {
 
 test "a number of steps outside 1 to 6 panics, even where nothing could slide" {
   (from, steps) = (each(at(0, 0), at(9, 9)), each(Int.min_value(), -1, 0, 7))
+  (board, climbs) = (board_of(row), each(false, true))
   sim.allow_panics(1)
-  expect tasks.isolated(() => board_of(row).slides(from, steps)) fails tasks.StopReport { .. }
+  expect tasks.isolated(() => board.slides(from, steps, climbs)) fails tasks.StopReport { .. }
+}
+
+test "a climber goes over a row as well as around it" {
+  board = board_of(row)
+  expect board.slides(at(0, 0), steps: 1, climbs: true) == cells([(1, -1), (1, 0), (0, 1)])
+  expect board.slides(at(0, 0), steps: 2, climbs: true)
+    == cells([(1, -1), (2, -1), (1, 0), (2, 0), (0, 1), (1, 1)])
+  expect board.slides(at(0, 0), climbs: true)
+    == cells([(1, -1), (2, -1), (3, -1), (1, 0), (2, 0), (3, 0), (0, 1), (1, 1), (2, 1)])
+  expect board.slides(at(5, 5), climbs: true) == []
+}
+
+test "the top of a stack slides only if it climbs" {
+  var board = board_of(row)
+  board.play(:place(2, at(1, 0)))
+  expect board.slides(at(1, 0), steps: 1, climbs: true)
+    == cells([(1, -1), (2, -1), (0, 0), (2, 0), (0, 1), (1, 1)])
+  expect board.slides(at(1, 0), steps: 1) == []
+}
+
+test "a pinned tile can't climb, and an empty cell has nothing that could" {
+  (from, steps) = (each(at(1, 0), at(0, 1)), each(none, 1, 6))
+  expect board_of(row).slides(from, steps, climbs: true) == []
+}
+
+test "a climber goes around the tile that it left, and doesn't return to it" {
+  steps = each(none, 1, 6)
+  var board = board_of([(0, 0)])
+  expect board.slides(at(0, 0), steps, climbs: true) == []
+  board.play(:place(2, at(0, 0)))
+  expect board.slides(at(0, 0), steps, climbs: true)
+    == cells([(0, -1), (1, -1), (-1, 0), (1, 0), (-1, 1), (0, 1)])
+}
+
+// The way from (0, 0) to (1, 0) is between two stacks of two.
+const gate = [(0, 0), (1, 0), (1, -1), (1, -1), (0, 1), (0, 1)]
+
+test "a climber doesn't pass between two higher stacks, unless it lands as high" {
+  var board = board_of(gate)
+  blocked = cells([(0, -1), (1, -1), (-1, 1), (0, 1)])
+  expect board.slides(at(0, 0), steps: 1, climbs: true) == blocked
+  board.play(:place(2, at(1, 0)))
+  expect board.slides(at(0, 0), steps: 1, climbs: true)
+    == cells([(0, -1), (1, -1), (1, 0), (-1, 1), (0, 1)])
+  _ = board.undo()
+  expect board.slides(at(0, 0), steps: 1, climbs: true) == blocked
+}
+
+test "a climber's own tile doesn't count toward the height that it starts from" {
+  expect board_of(gate + [(0, 0)]).slides(at(0, 0), steps: 1, climbs: true)
+    == cells([(0, -1), (1, -1), (-1, 0), (-1, 1), (0, 1)])
+  expect board_of(gate + [(0, 0), (0, 0)]).slides(at(0, 0), steps: 1, climbs: true)
+    == cells([(0, -1), (1, -1), (-1, 0), (1, 0), (-1, 1), (0, 1)])
+}
+
+test "a climber gets behind a narrow gap over the top" {
+  expect board_of(horseshoe).slides(at(-2, 0), steps: 2, climbs: true)
+    == cells([(0, -2), (-1, -1), (0, -1), (-1, 0), (0, 0), (-2, 1), (-1, 1), (-2, 2)])
+}
+
+test "a climber stays within the range of the coordinates" {
+  expect board_of([(high, 0), (high, 0)]).slides(at(i32(high), 0), steps: 1, climbs: true)
+    == cells([(high, -1), (high - 1, 0), (high - 1, 1), (high, 1)])
 }
 
 fn refusal_of(take board: Board, move: Move) -> Refusal? {

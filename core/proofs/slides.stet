@@ -1,19 +1,19 @@
 part of slides
 
 // Some slide, which may have no steps, leads from the one cell to the other.
-spec fn has_route(others: [Cell], from: Cell, to: Cell) -> Bool {
+spec fn has_route(terrain: Terrain, from: Cell, to: Cell) -> Bool {
   opaque
-  any route: Route { route.leads(others, from, to) }
+  any route: Route { route.leads(terrain, from, to) }
 }
 
 // Some slide of that many steps begins as `path` does, and ends there.
-spec fn can_finish(others: [Cell], path: [Cell], steps: Int, to: Cell) -> Bool {
+spec fn can_finish(terrain: Terrain, path: [Cell], steps: Int, to: Cell) -> Bool {
   opaque
-  any route: Route { route.finishes(others, path, steps, to) }
+  any route: Route { route.finishes(terrain, path, steps, to) }
 }
 
-spec fn Route.finishes(self, others: [Cell], path: [Cell], steps: Int, to: Cell) -> Bool {
-  is_slide(others, @cells)
+spec fn Route.finishes(self, terrain: Terrain, path: [Cell], steps: Int, to: Cell) -> Bool {
+  is_slide(terrain, @cells)
     and path.is_prefix_of(@cells)
     and @cells.size == steps + 1
     and @cells.last() == to
@@ -21,7 +21,7 @@ spec fn Route.finishes(self, others: [Cell], path: [Cell], steps: Int, to: Cell)
 
 // The step in this direction is allowed, and leads to a slide that ends there.
 spec fn finishes_by(
-  others: [Cell],
+  terrain: Terrain,
   path: [Cell],
   steps: Int,
   to: Cell,
@@ -29,78 +29,78 @@ spec fn finishes_by(
 ) -> Bool {
   path.last() is some(cell)
     and cell.neighbor(direction) is some(next)
-    and is_step(others, cell, next)
+    and is_step(terrain, cell, next)
     and not path.has(next)
-    and can_finish(others, path + [next], steps, to)
+    and can_finish(terrain, path + [next], steps, to)
 }
 
-proof fn a_route_leads(others: [Cell], from: Cell, to: Cell, route: Route) {
-  require route.leads(others, from, to)
-  claim has_route(others, from, to)
+proof fn a_route_leads(terrain: Terrain, from: Cell, to: Cell, route: Route) {
+  require route.leads(terrain, from, to)
+  claim has_route(terrain, from, to)
 }
 
-proof fn finishes_by_some_step(others: [Cell], path: [Cell], steps: Int, to: Cell) {
+proof fn finishes_by_some_step(terrain: Terrain, path: [Cell], steps: Int, to: Cell) {
   require 0 < path.size <= steps
-  claim can_finish(others, path, steps, to)
-    == any direction in Direction.all { finishes_by(others, path, steps, to, direction) }
+  claim can_finish(terrain, path, steps, to)
+    == any direction in Direction.all { finishes_by(terrain, path, steps, to, direction) }
 
   prove every route: Route {
-    if route.finishes(others, path, steps, to) {
-      any direction in Direction.all { finishes_by(others, path, steps, to, direction) }
+    if route.finishes(terrain, path, steps, to) {
+      any direction in Direction.all { finishes_by(terrain, path, steps, to, direction) }
     }
   } by {
     (cell, next) = (path[path.size - 1], route.cells[path.size])
-    prove is_step(others, cell, next) and are_adjacent(cell, next) and not path.has(next)
+    prove is_step(terrain, cell, next) and are_adjacent(cell, next) and not path.has(next)
   }
 }
 
 // If the step enters a cell that the slide has been to, the slide can stop there instead.
-proof fn takes_another_step(others: [Cell], from: Cell, cell: Cell, next: Cell) {
-  require has_route(others, from, cell), is_step(others, cell, next)
-  claim has_route(others, from, next)
+proof fn takes_another_step(terrain: Terrain, from: Cell, cell: Cell, next: Cell) {
+  require has_route(terrain, from, cell), is_step(terrain, cell, next)
+  claim has_route(terrain, from, next)
 
   prove every route: Route {
-    if route.leads(others, from, cell) { has_route(others, from, next) }
+    if route.leads(terrain, from, cell) { has_route(terrain, from, next) }
   } by {
     if route.cells.find(next) is some(earlier) {
-      a_route_leads(others, from, next, Route { cells: route.cells[..earlier + 1] })
+      a_route_leads(terrain, from, next, Route { cells: route.cells[..earlier + 1] })
     } else {
-      a_route_leads(others, from, next, Route { cells: route.cells + [next] })
+      a_route_leads(terrain, from, next, Route { cells: route.cells + [next] })
     }
   }
 }
 
-spec fn has_each_step(others: [Cell], reached: [Cell], cell: Cell) -> Bool {
+spec fn has_each_step(terrain: Terrain, reached: [Cell], cell: Cell) -> Bool {
   every next: Cell {
-    if is_step(others, cell, next) { reached.has(next) }
+    if is_step(terrain, cell, next) { reached.has(next) }
   }
 }
 
-proof fn reaches_every_end(others: [Cell], from: Cell, reached: [Cell], to: Cell) {
+proof fn reaches_every_end(terrain: Terrain, from: Cell, reached: [Cell], to: Cell) {
   require reached.has(from),
-    has_route(others, from, to),
-    every cell in reached { has_each_step(others, reached, cell) }
+    has_route(terrain, from, to),
+    every cell in reached { has_each_step(terrain, reached, cell) }
   claim reached.has(to)
 
   prove every route: Route {
-    if route.leads(others, from, to) { reached.has(to) }
+    if route.leads(terrain, from, to) { reached.has(to) }
   } by {
-    reaches_each_cell(others, reached, route.cells, route.cells.size - 1)
+    reaches_each_cell(terrain, reached, route.cells, route.cells.size - 1)
   }
 }
 
-proof fn reaches_each_cell(others: [Cell], reached: [Cell], path: [Cell], step: Int) {
-  require 0 <= step < path.size, is_slide(others, path), reached.has(path[0])
-  require every cell in reached { has_each_step(others, reached, cell) }
+proof fn reaches_each_cell(terrain: Terrain, reached: [Cell], path: [Cell], step: Int) {
+  require 0 <= step < path.size, is_slide(terrain, path), reached.has(path[0])
+  require every cell in reached { has_each_step(terrain, reached, cell) }
   decreases step
   claim reached.has(path[step])
 
-  if step > 0 { reaches_each_cell(others, reached, path, step - 1) }
+  if step > 0 { reaches_each_cell(terrain, reached, path, step - 1) }
 }
 
 proof fn steps_between_flanks(others: [Cell], cell: Cell, direction: Direction, next: Cell) {
   require cell.neighbor(direction) == next
-  claim is_step(others, cell, next)
+  claim is_flat_step(others, cell, next)
     == (not has_side(others, cell, direction)
       and has_side(others, cell, direction.turned(1))
         != has_side(others, cell, direction.turned(5)))
@@ -112,10 +112,10 @@ proof fn steps_between_flanks(others: [Cell], cell: Cell, direction: Direction, 
   }
 }
 
-pub proof fn ends_beside_a_tile(pieces: [Piece], from: Cell, to: Cell, steps: Int?) {
-  spec others = emptied(cells_of(pieces), from)
+pub proof fn ends_beside_a_tile(pieces: [Piece], from: Cell, to: Cell, steps: Int?, climbs: Bool) {
+  spec others = cells_left(pieces, from)
 
-  require can_slide(pieces, from, to, steps)
+  require can_slide(pieces, from, to, steps, climbs)
 
-  claim any other in others { are_adjacent(to, other) }
+  claim any other in others { other == to or are_adjacent(to, other) }
 }
