@@ -1,6 +1,6 @@
 // Groups, pins, the rim, slides and strict moves, compared with the plain version's on patches that
 // are large enough for rings, holes and narrow gaps.
-import hextable { Board, Cell, Move }
+import hextable { Board, Cell, Direction, Move }
 import random { Rng }
 import ./plain { Game, Position }
 
@@ -112,11 +112,57 @@ test "every arrangement of a small patch has the plain version's answers" {
   fill_every_way(patch(q, r, 3, 3), expect_same_answers)
 }
 
+// Returns both versions of a position that has a stack of each height on the matching cell.
+fn stacked(cells: [Cell], heights: [Int]) -> (Board, Position) {
+  var setup = List<(u32, Cell)>(), position = Position {}
+  for n, cell in cells {
+    if heights[n] == 0 { continue }
+    setup.grow_by(heights[n], (u32(0), cell))
+    position.stacks[(Int(cell.q), Int(cell.r))] = List.filled(heights[n], u32(0))
+  }
+
+  (Board(setup: setup), position)
+}
+
+fn expect_same_climbs(board: Board, position: Position, from: Cell, max_steps: Int) {
+  for count, ends in position.climb_ends(from, max_steps) {
+    steps = if count == 0 { none } else { some(count) }
+    expect board.slides(from, steps, climbs: true) == ends
+    expect board.slides(from, steps).all(to => ends.has(to))
+  }
+}
+
+test "climbs are those of the tiles as they lie, after any moves and undos" (seed: u32) {
+  play_on_any_patch(seed, (board, position, cells) => {
+    expect_same_climbs(board, position, cells[board.move_count() % cells.size], max_steps: 3)
+  })
+}
+
+// A stack of 20 is too tall for the window.
+test "climbs of every length among tall stacks are the plain version's" (seed: u32) {
+  var rng = random.new(seed)
+  (cells, tallest) = (any_patch(edit rng), [2, 3, 4, 20][rng.below(4)])
+  heights = cells.map(_ => if rng.chance(0.3) { 0 } else { rng.between(1, tallest) })
+  (board, position) = stacked(cells, heights)
+  for _ in 0..3 {
+    expect_same_climbs(board, position, cells[rng.below(cells.size)], max_steps: 6)
+  }
+}
+
+test "a climber's steps among stacks of up to three, in every arrangement, are the plain version's" {
+  (middle, height) = (Cell { q: 0, r: 0 }, each(1..=4))
+  cells = [middle] + Direction.all.filter_map(direction => middle.neighbor(direction))
+  for code in 0..1 << 12 {
+    (board, position) = stacked(cells, [height] + List.filled_by(6, n => (code >> (2 * n)) & 3))
+    expect_same_climbs(board, position, middle, max_steps: 1)
+  }
+}
+
 test "every slide that's listed is accepted as a strict move" (seed: u32) {
   play_on_any_patch(seed, (board, _, cells) => {
     var trial = copy board
     for from in cells {
-      for to in board.slides(from) {
+      for to in board.slides(from) + board.slides(from, climbs: true) {
         expect trial.play_strict(:move(from, to)) succeeds
         expect trial.undo() == :move(from, to)
       }

@@ -124,6 +124,49 @@ pub fn Position.slide_ends(self, from: Cell) -> List<List<Cell>> {
   })
 }
 
+// Lists where a climber can step from a point. The climber isn't in this position.
+fn Position.climbing_steps(self, from: Point) -> List<Point> {
+  adjacent_to(from).filter(to => {
+    level = max(@height(from), @height(to))
+    sides = adjacent_to(from).filter(point => adjacent_to(to).has(point))
+    is_allowed = if level == 0 {
+      sides.count(side => @stacks.has(side)) == 1
+    } else {
+      not sides.all(side => @height(side) > level)
+    }
+
+    is_allowed and cell_at(to) is not none
+  })
+}
+
+fn Position.height(self, point: Point) -> Int { @stack(point.0, point.1).size }
+
+// Lists the ends of the climbing slides of any length, and then those of 1 to `max_steps` steps.
+// There are too many slides of any length to list, so those end wherever steps lead.
+pub fn Position.climb_ends(self, from: Cell, max_steps: Int) -> List<List<Cell>> {
+  var rest = copy self
+  if rest.lift(from) is none or @is_pinned(from) { return List.filled(max_steps + 1, []) }
+  start = (Int(from.q), Int(from.r))
+  var steps_from = Map<Point, List<Point>>(), pending: List<Point> = [start]
+  while pending.pop() is some(point) {
+    if steps_from.has(point) { continue }
+    steps_from[point] = rest.climbing_steps(point)
+    pending.extend(steps_from[point])
+  }
+
+  var ends: List<List<Cell>> = [listed(steps_from.keys().filter(point => point != start))]
+  var slides: List<List<Point>> = [[start]]
+  for steps in 1..=max_steps {
+    slides = slides.flat_map(slide => {
+      steps_from[slide[steps - 1]].filter(next => not slide.has(next)).map(next => slide + [next])
+    })
+
+    ends.push(listed(slides.map(slide => slide[steps])))
+  }
+
+  ends
+}
+
 // Returns why a strict move would be refused.
 pub fn Position.refusal(self, move: Move) -> Refusal? {
   (from, to): (Cell?, Cell?) = match move {
