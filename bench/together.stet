@@ -50,6 +50,19 @@ fn main() {
   time("rim", edit boards, (edit board, _) => board.rim().size)
   time("slides of any length", edit boards, (edit board, cell) => board.slides(cell).size)
   time("slides of 3 steps", edit boards, (edit board, cell) => board.slides(cell, steps: 3).size)
+  time(
+    "climbs of any length",
+    edit boards,
+    (edit board, cell) => board.slides(cell, climbs: true).size,
+  )
+  for steps in [1, 3, 6] {
+    time(
+      "climbs of length {steps}",
+      edit boards,
+      (edit board, cell) => board.slides(cell, steps, climbs: true).size,
+    )
+  }
+
   time("a strict move and its undo", edit boards, (edit board, cell) => {
     try_move(edit board, :move(cell, board.pieces()[0].cell))
   })

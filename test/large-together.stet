@@ -4,15 +4,15 @@ import random
 
 const million = 1_000_000
 
-// Calls take about a second at most. This leaves room for a slow and busy machine, where a call
+// Calls take a few seconds at most. This leaves room for a slow and busy machine, where a call
 // that took time for each pair of tiles would still take hours.
 const time_limit = 30s
 
 fn at(q: Int, r: Int) -> Cell { Cell { q: i32(q), r: i32(r) } }
 
-// `slides` are of any length from the first tile. `taken` is why one in the middle can't be
-// removed.
-data Answers { groups: Int, pins: Int, rim: Int, slides: Int, taken: Reason? = none }
+// `slides` and `climbs` are of any length from the first tile. `taken` is why one in the middle
+// can't be removed.
+data Answers { groups: Int, pins: Int, rim: Int, slides: Int, climbs: Int, taken: Reason? = none }
 
 fn timed<T: Owned>(name: Str, edit report: Text, call: fn() -> T) -> T {
   start = Clock.monotonic()
@@ -48,6 +48,7 @@ fn check(name: Str, expected: Answers, cell_of: fn(Int) -> Cell, is_shuffled: Bo
     pins: size_of(timed("pins", edit report, () => board.pins())),
     rim: size_of(timed("rim", edit report, () => board.rim())),
     slides: size_of(timed("slides", edit report, () => board.slides(cell_of(0)))),
+    climbs: size_of(timed("climbs", edit report, () => board.slides(cell_of(0), climbs: true))),
     taken: timed(
       "strict",
       edit report,
@@ -55,9 +56,12 @@ fn check(name: Str, expected: Answers, cell_of: fn(Int) -> Cell, is_shuffled: Bo
     ),
   }
 
-  six_steps = timed("six steps", edit report, () => board.slides(cell_of(0), steps: 6))
-  if six_steps.is_empty() != (answers.slides == 0) {
-    panic("wrong: {name} has {six_steps} in six steps")
+  for (call, climbs, ends) in [
+    ("six steps", false, answers.slides),
+    ("six climbing", true, answers.climbs),
+  ] {
+    six_steps = timed(call, edit report, () => board.slides(cell_of(0), steps: 6, climbs))
+    if six_steps.is_empty() != (ends == 0) { panic("wrong: {name} has {six_steps} in {call}") }
   }
 
   Console.print(report)
@@ -103,27 +107,43 @@ fn main() {
   crowd = crowding_cells()
   check(
     "a crowd",
-    Answers { groups: million, pins: 0, rim: 6 * million, slides: 0 },
+    Answers { groups: million, pins: 0, rim: 6 * million, slides: 0, climbs: 0 },
     n => crowd[n],
     is_shuffled: false,
   )
-  line = Answers { groups: 1, pins: million - 2, rim: 2_000_004, slides: 2_000_001, taken: :pinned }
+  line = Answers {
+    groups: 1,
+    pins: million - 2,
+    rim: 2_000_004,
+    slides: 2_000_001,
+    climbs: 3_000_000,
+    taken: :pinned,
+  }
+
   check("a row", line, n => at(n, 0))
   check("a diagonal", line, n => at(-n, n))
   check(
     "a field",
-    Answers { groups: 1, pins: 0, rim: 4002, slides: 4000 },
+    Answers { groups: 1, pins: 0, rim: 4002, slides: 4000, climbs: 1_003_999 },
     n => at(n % 1000, n / 1000),
   )
-  check("a tower", Answers { groups: 1, pins: 0, rim: 6, slides: 0 }, _ => at(0, 0))
+  check("a tower", Answers { groups: 1, pins: 0, rim: 6, slides: 0, climbs: 6 }, _ => at(0, 0))
 
-  // The rims and slides of these two were counted by a plain program in Python.
-  ring = Answers { groups: 1, pins: 0, rim: 1_999_998, slides: 1_000_004 }
+  // The rims and slides of these two were counted by a plain program in Python. A climber reaches
+  // each other tile, and each cell beside one.
+  ring = Answers { groups: 1, pins: 0, rim: 1_999_998, slides: 1_000_004, climbs: 2_999_995 }
   check("a ring", ring, n => around_rhombus(n, million / 4))
 
   // The first tile is beside the last. The rest are a cell apart, so it can slide on among them
   // all.
-  islands = Answers { groups: million - 1, pins: 0, rim: 3_003_997, slides: 3_003_994 }
+  islands = Answers {
+    groups: million - 1,
+    pins: 0,
+    rim: 3_003_997,
+    slides: 3_003_994,
+    climbs: 4_003_993,
+  }
+
   check("islands", islands, n => {
     if n == 0 {
       at(0, -1)
@@ -132,10 +152,28 @@ fn main() {
     }
   })
 
+  // A line of tiles that are a cell apart gives a climber six cells for each. With a few more that
+  // crowd the hash table, it has to bisect for every height too.
+  for crowding in [0, 2000] {
+    few = crowd.filter(cell => Int(hash_of(cell) >> 42) < crowding)
+    dots = million - 1 - crowding
+    dotted = Answers {
+      groups: million - 1,
+      pins: 0,
+      rim: 5 * dots + 3 + 6 * crowding,
+      slides: 5 * dots,
+      climbs: 6 * dots,
+    }
+
+    check("a dotted line and a crowd of {crowding}", dotted, n => {
+      if n == 0 { at(2, -10) } else if n <= dots { at(2 * n, -9) } else { few[n - dots - 1] }
+    })
+  }
+
   for stride in [3, 256, 1 << 22] {
     check(
       "dust {stride} apart",
-      Answers { groups: million, pins: 0, rim: 6 * million, slides: 0 },
+      Answers { groups: million, pins: 0, rim: 6 * million, slides: 0, climbs: 0 },
       n => { at((n % 1000 - 500) * stride, (n / 1000 - 500) * stride) },
     )
   }
