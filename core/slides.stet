@@ -2,25 +2,32 @@
 
 part proofs/slides
 
-import ./chains { cells_left, has_side, is_pin }
+import ./chains { cells_left, emptied, has_side, is_pin }
 import ./finder { Finder }
 import ./groups
-import ./hex { Cell, Direction, Directions, are_adjacent, is_in_order, leaving_out, put_in_order }
+import ./hex {
+  Cell, Direction, Directions, are_adjacent, has_each_bit, is_in_order, leaving_out, put_in_order,
+}
 import ./layout { Layout }
 import ./piece { Piece }
 import ./stacks { height_in }
 
 // The tile can slide, and with it off the table, some slide ends there.
 pub spec fn can_slide(pieces: [Piece], from: Cell, to: Cell, steps: Int?, climbs: Bool) -> Bool {
-  (if climbs { height_in(pieces, from) > 0 } else { height_in(pieces, from) == 1 })
-    and not is_pin(pieces, from)
-    and ends_at(Terrain { pieces, lifted: from, climbs }, from, to, steps)
+  terrain = Terrain { pieces, lifted: from, climbs }
+  terrain.has_a_slider() and not is_pin(pieces, from) and ends_at(terrain, from, to, steps)
 }
 
 // The table as the top tile of `lifted` finds it while it slides.
 spec data Terrain { pieces: [Piece], lifted: Cell, climbs: Bool }
 
 spec fn Terrain.height(self, cell: Cell) -> Int { height_in(@pieces, cell) - Int(cell == @lifted) }
+
+// Only a climber starts from a stack.
+spec fn Terrain.has_a_slider(self) -> Bool {
+  height = height_in(@pieces, @lifted)
+  height == 1 or (height > 1 and @climbs)
+}
 
 // A slide's start, and then each cell that it enters.
 spec data Route { cells: [Cell] }
@@ -68,10 +75,9 @@ spec fn is_flat_step(others: [Cell], from: Cell, to: Cell) -> Bool {
 // Two cells that are adjacent to both ends of the step are higher than that level.
 spec fn is_too_narrow(terrain: Terrain, from: Cell, to: Cell, level: Int) -> Bool {
   opaque
-  any flanks: (Cell, Cell) {
-    flanks.0 != flanks.1
-      and rises_beside(terrain, from, to, level, flanks.0)
-      and rises_beside(terrain, from, to, level, flanks.1)
+  any a: Cell {
+    rises_beside(terrain, from, to, level, a)
+      and any b: Cell { b != a and rises_beside(terrain, from, to, level, b) }
   }
 }
 
@@ -107,7 +113,7 @@ fn extend(finder: Finder, climbs: Bool, edit path: List<Cell>, steps: Int, edit 
   spec start = old path
   spec lifted = start.first() else Cell { q: 0, r: 0 }
   spec terrain = Terrain { pieces: finder.layout.pieces, lifted, climbs }
-  proved require 0 < path.size <= steps + 1 and is_slide(terrain, path)
+  proved require 0 < path.size <= steps + 1 and terrain.has_a_slider() and is_slide(terrain, path)
   claim terminates
   claim path == start
   claim every to: Cell {
@@ -151,6 +157,7 @@ fn extend(finder: Finder, climbs: Bool, edit path: List<Cell>, steps: Int, edit 
 // The shortest way to a cell enters none twice, so slides of any length end wherever steps lead.
 fn reachable(finder: Finder, climbs: Bool, from: Cell) -> List<Cell> {
   spec terrain = Terrain { pieces: finder.layout.pieces, lifted: from, climbs }
+  proved require terrain.has_a_slider()
   claim terminates
   claim every to: Cell {
     result.has(to) == (to != from and has_route(terrain, from, to))
@@ -204,6 +211,7 @@ fn reachable(finder: Finder, climbs: Bool, from: Cell) -> List<Cell> {
 // are adjacent to both ends of a step are a sixth of a turn to each side of it.
 inline fn ways_out(finder: Finder, climbs: Bool, lifted: Cell, cell: Cell) -> Directions {
   spec terrain = Terrain { pieces: finder.layout.pieces, lifted, climbs }
+  proved require terrain.has_a_slider()
   claim never panics
   claim terminates
   claim every direction: Direction {
@@ -212,22 +220,77 @@ inline fn ways_out(finder: Finder, climbs: Bool, lifted: Cell, cell: Cell) -> Di
     }
   }
 
-  if climbs { return climbing_ways(finder, lifted, cell) }
-  beside_just_one(leaving_out(finder.neighbors(cell), cell, lifted))
+  if climbs { climbing_ways(finder, lifted, cell) } else { flat_ways(finder, lifted, cell) }
+}
+
+inline fn flat_ways(finder: Finder, lifted: Cell, cell: Cell) -> Directions {
+  spec others = emptied(finder.cells(), lifted)
+  claim never panics
+  claim terminates
+  claim every direction: Direction {
+    if cell.neighbor(direction) is some(next) {
+      result.has(direction) == is_flat_step(others, cell, next)
+    }
+  }
+
+  around = leaving_out(finder.neighbors(cell), cell, lifted)
+  ways = beside_just_one(around)
+  prove every direction: Direction {
+    if cell.neighbor(direction) is some(next) {
+      ways.has(direction) == is_flat_step(others, cell, next)
+    }
+  } by {
+    if cell.neighbor(direction) is some(end) { steps_between_flanks(others, cell, direction, end) }
+  }
+
+  ways
 }
 
 fn climbing_ways(finder: Finder, lifted: Cell, cell: Cell) -> Directions {
+  spec terrain = Terrain { pieces: finder.layout.pieces, lifted, climbs: true }
+  proved require height_in(finder.layout.pieces, lifted) > 0
+  claim never panics
+  claim terminates
+  claim every direction: Direction {
+    if cell.neighbor(direction) is some(next) {
+      result.has(direction) == is_step(terrain, cell, next)
+    }
+  }
+
   here = height_left(finder, lifted, cell)
   var around = [0; 6]
   for side, direction in Direction.all {
+    invariant every n in 0..6 {
+      around[n] == if n < side { terrain.height_beside(cell, Direction.all[n]) } else { 0 }
+    }
+
     around[side] = height_left(finder, lifted, cell.neighbor(direction) else continue)
   }
 
-  Directions.such_that(direction => {
-    level = max(here, around[Int(direction)])
-    (right, left) = (around[Int(direction.turned(1))], around[Int(direction.turned(5))])
-    if level == 0 { (right > 0) != (left > 0) } else { min(right, left) <= level }
-  })
+  prove every direction: Direction {
+    around[Int(direction)] == terrain.height_beside(cell, direction)
+  }
+
+  ways = Directions.such_that(direction => can_climb(here, around, direction))
+  proof has_each_bit(ways, direction => can_climb(here, around, direction))
+  prove every direction: Direction {
+    if cell.neighbor(direction) is some(next) {
+      ways.has(direction) == is_step(terrain, cell, next)
+    }
+  } by {
+    if cell.neighbor(direction) is some(end) {
+      climbs_between_flanks(terrain, cell, direction, end)
+    }
+  }
+
+  ways
+}
+
+// `here` is the height of the cell that the step leaves, and `around` has those of its neighbors.
+inline fn can_climb(here: Int, around: [Int; 6], direction: Direction) -> Bool {
+  level = max(here, around[Int(direction)])
+  (right, left) = (around[Int(direction.turned(1))], around[Int(direction.turned(5))])
+  if level == 0 { (right > 0) != (left > 0) } else { min(right, left) <= level }
 }
 
 // Returns a cell's height while the top tile of `lifted` is off the table.

@@ -109,6 +109,77 @@ proof fn steps_between_flanks(others: [Cell], cell: Cell, direction: Direction, 
   prove every flank in others {
     (are_adjacent(cell, flank) and are_adjacent(next, flank)) == (right == flank or left == flank)
       and (right != flank or left != flank)
+  } by {
+    has_two_flanks(cell, direction, next, flank)
+  }
+}
+
+// A cell beyond the range of the coordinates is empty.
+spec fn Terrain.height_beside(self, cell: Cell, direction: Direction) -> Int {
+  if cell.neighbor(direction) is some(next) { @height(next) } else { 0 }
+}
+
+proof fn has_two_flanks(cell: Cell, direction: Direction, next: Cell, flank: Cell) {
+  spec right = cell.neighbor(direction.turned(1))
+  spec left = cell.neighbor(direction.turned(5))
+
+  require cell.neighbor(direction) == next
+
+  claim (are_adjacent(cell, flank) and are_adjacent(next, flank))
+    == (right == flank or left == flank)
+  claim right != flank or left != flank
+}
+
+proof fn leaves_what_has_height(terrain: Terrain, cell: Cell) {
+  require terrain.has_a_slider()
+  claim terrain.height(cell) >= 0
+  claim cells_left(terrain.pieces, terrain.lifted).has(cell) == (terrain.height(cell) > 0)
+}
+
+proof fn is_narrow_between_flanks(
+  terrain: Terrain,
+  cell: Cell,
+  direction: Direction,
+  next: Cell,
+  level: Int,
+) {
+  require cell.neighbor(direction) == next, level >= 0
+  claim is_too_narrow(terrain, cell, next, level)
+    == (terrain.height_beside(cell, direction.turned(1)) > level
+      and terrain.height_beside(cell, direction.turned(5)) > level)
+
+  (right, left) = (cell.neighbor(direction.turned(1)), cell.neighbor(direction.turned(5)))
+  prove every flank: Cell {
+    rises_beside(terrain, cell, next, level, flank)
+      == ((right == flank or left == flank) and terrain.height(flank) > level)
+  } by {
+    has_two_flanks(cell, direction, next, flank)
+  }
+
+  if right is some(a) and left is some(b) {
+    has_two_flanks(cell, direction, next, a)
+    prove rises_beside(terrain, cell, next, level, a) == (terrain.height(a) > level)
+    prove rises_beside(terrain, cell, next, level, b) == (terrain.height(b) > level)
+  }
+}
+
+proof fn climbs_between_flanks(terrain: Terrain, cell: Cell, direction: Direction, next: Cell) {
+  spec level = max(terrain.height(cell), terrain.height(next))
+  spec right = terrain.height_beside(cell, direction.turned(1))
+  spec left = terrain.height_beside(cell, direction.turned(5))
+
+  require terrain.climbs, terrain.has_a_slider(), cell.neighbor(direction) == next
+
+  claim is_step(terrain, cell, next)
+    == if level == 0 { (right > 0) != (left > 0) } else { min(right, left) <= level }
+
+  leaves_what_has_height(terrain, next)
+  if level > 0 {
+    is_narrow_between_flanks(terrain, cell, direction, next, level)
+  } else {
+    steps_between_flanks(cells_left(terrain.pieces, terrain.lifted), cell, direction, next)
+    if cell.neighbor(direction.turned(1)) is some(flank) { leaves_what_has_height(terrain, flank) }
+    if cell.neighbor(direction.turned(5)) is some(flank) { leaves_what_has_height(terrain, flank) }
   }
 }
 
@@ -118,4 +189,23 @@ pub proof fn ends_beside_a_tile(pieces: [Piece], from: Cell, to: Cell, steps: In
   require can_slide(pieces, from, to, steps, climbs)
 
   claim any other in others { other == to or are_adjacent(to, other) }
+
+  terrain = Terrain { pieces, lifted: from, climbs }
+  prove every route: Route {
+    if route.leads(terrain, from, to) and route.cells.size > 1 {
+      any other in others { other == to or are_adjacent(to, other) }
+    }
+  } by {
+    a_step_ends_beside_a_tile(terrain, route.cells[route.cells.size - 2], to)
+  }
+}
+
+proof fn a_step_ends_beside_a_tile(terrain: Terrain, cell: Cell, next: Cell) {
+  require terrain.has_a_slider(), is_step(terrain, cell, next)
+  claim any other in cells_left(terrain.pieces, terrain.lifted) {
+    other == next or are_adjacent(next, other)
+  }
+
+  leaves_what_has_height(terrain, cell)
+  leaves_what_has_height(terrain, next)
 }
