@@ -1,7 +1,8 @@
-// Rules 1 to 5, 9 and 10 of NOTES.md, in terms of what a caller sees. This file is only here for
-// its proofs, and users can't import it.
+// Rules 1 to 5, 9, 10, 12 and 13 of NOTES.md, in terms of what a caller sees. This file is only
+// here for its proofs, and users can't import it.
 import ./core/chains { cells_left, landing_adds_no_group, lifting_leaves }
-import ./core/slides
+import ./core/hex { are_adjacent }
+import ./core/slides { Route, Terrain }
 import ./core/line { same_has_one_sum }
 import ./core/shape { finding_each_is_enough, mean_q, mean_r, sliding_finds_each }
 import ./core/stacks { cells_of, is_moved, is_removed, is_stacked }
@@ -197,6 +198,75 @@ pub fn a_slide_is_accepted(
     proof slides.ends_beside_a_tile(board.pieces(), from, to, steps, climbs)
     board.play_strict(:move(from, to), keeps_turn)
   }
+}
+
+// Rule 12. Each cell that's listed has a way to it that never passes between two higher stacks.
+pub proof fn a_climb_is_never_squeezed(board: Board, from: Cell, to: Cell, steps: Int?) {
+  require if steps is some(count) { 1 <= count <= 6 }
+  require board.slides(from, steps, climbs: true).has(to)
+  claim any route: Route { is_wide_way(board, route.cells, from, to, steps) }
+
+  terrain = Terrain { pieces: board.pieces(), lifted: from, climbs: true }
+  prove every route: Route {
+    if route.leads(terrain, from, to) and (steps is none or steps == route.cells.size - 1) {
+      is_wide_way(board, route.cells, from, to, steps)
+    }
+  } by {
+    prove every n in 1..route.cells.size {
+      is_wide_step(board, from, route.cells[n - 1], route.cells[n])
+    } by {
+      a_step_is_wide(board, from, route.cells[n - 1], route.cells[n])
+    }
+  }
+}
+
+spec fn is_wide_way(board: Board, way: [Cell], from: Cell, to: Cell, steps: Int?) -> Bool {
+  way.first() == from
+    and way.last() == to
+    and (steps is none or steps == way.size - 1)
+    and every n in 1..way.size { is_wide_step(board, from, way[n - 1], way[n]) }
+}
+
+// At most one cell that's adjacent to both ends is higher than both, with the tile off the table.
+spec fn is_wide_step(board: Board, lifted: Cell, a: Cell, b: Cell) -> Bool {
+  opaque
+  are_adjacent(a, b) and every one: Cell {
+    every other: Cell {
+      if looms(board, lifted, a, b, one) and looms(board, lifted, a, b, other) { one == other }
+    }
+  }
+}
+
+spec fn looms(board: Board, lifted: Cell, a: Cell, b: Cell, side: Cell) -> Bool {
+  every end in [a, b] {
+    are_adjacent(end, side)
+      and board.height(side) - Int(side == lifted) > board.height(end) - Int(end == lifted)
+  }
+}
+
+proof fn a_step_is_wide(board: Board, lifted: Cell, a: Cell, b: Cell) {
+  spec terrain = Terrain { pieces: board.pieces(), lifted, climbs: true }
+
+  require board.height(lifted) > 0, slides.is_step(terrain, a, b)
+
+  claim is_wide_step(board, lifted, a, b)
+
+  prove every one: Cell {
+    every other: Cell {
+      if looms(board, lifted, a, b, one) and looms(board, lifted, a, b, other) { one == other }
+    }
+  } by {
+    slides.has_one_high_flank(terrain, a, b, one, other)
+  }
+}
+
+// Rule 13. Turning climbing on never takes a cell out of a list of slides.
+pub proof fn climbing_takes_no_cell_away(board: Board, from: Cell, to: Cell, steps: Int?) {
+  require if steps is some(count) { 1 <= count <= 6 }
+  require board.slides(from, steps).has(to)
+  claim board.slides(from, steps, climbs: true).has(to)
+
+  slides.a_climber_can_slide(board.pieces(), from, to, steps)
 }
 
 // `Memo.get` lends a place, so it can't have claims of its own.

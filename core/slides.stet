@@ -19,7 +19,7 @@ pub spec fn can_slide(pieces: [Piece], from: Cell, to: Cell, steps: Int?, climbs
 }
 
 // The table as the top tile of `lifted` finds it while it slides.
-spec data Terrain { pieces: [Piece], lifted: Cell, climbs: Bool }
+pub spec data Terrain { pieces: [Piece], lifted: Cell, climbs: Bool }
 
 spec fn Terrain.height(self, cell: Cell) -> Int { height_in(@pieces, cell) - Int(cell == @lifted) }
 
@@ -30,7 +30,7 @@ spec fn Terrain.has_a_slider(self) -> Bool {
 }
 
 // A slide's start, and then each cell that it enters.
-spec data Route { cells: [Cell] }
+pub spec data Route { cells: [Cell] }
 
 spec fn ends_at(terrain: Terrain, from: Cell, to: Cell, steps: Int?) -> Bool {
   opaque
@@ -41,7 +41,7 @@ spec fn ends_at(terrain: Terrain, from: Cell, to: Cell, steps: Int?) -> Bool {
   }
 }
 
-spec fn Route.leads(self, terrain: Terrain, from: Cell, to: Cell) -> Bool {
+pub spec fn Route.leads(self, terrain: Terrain, from: Cell, to: Cell) -> Bool {
   is_slide(terrain, @cells) and @cells.first() == from and @cells.last() == to
 }
 
@@ -52,7 +52,7 @@ spec fn is_slide(terrain: Terrain, path: [Cell]) -> Bool {
   }
 }
 
-spec fn is_step(terrain: Terrain, from: Cell, to: Cell) -> Bool {
+pub spec fn is_step(terrain: Terrain, from: Cell, to: Cell) -> Bool {
   opaque
   level = max(terrain.height(from), terrain.height(to))
   if terrain.climbs and level > 0 {

@@ -209,3 +209,39 @@ proof fn a_step_ends_beside_a_tile(terrain: Terrain, cell: Cell, next: Cell) {
   leaves_what_has_height(terrain, cell)
   leaves_what_has_height(terrain, next)
 }
+
+pub proof fn has_one_high_flank(terrain: Terrain, cell: Cell, next: Cell, a: Cell, b: Cell) {
+  spec level = max(terrain.height(cell), terrain.height(next))
+
+  require terrain.climbs, terrain.has_a_slider(), is_step(terrain, cell, next)
+  require rises_beside(terrain, cell, next, level, a), rises_beside(terrain, cell, next, level, b)
+
+  claim a == b
+
+  leaves_what_has_height(terrain, cell)
+  leaves_what_has_height(terrain, a)
+  leaves_what_has_height(terrain, b)
+}
+
+// A slide that doesn't climb is only ever on empty cells, so each of its steps is at level 0.
+pub proof fn a_climber_can_slide(pieces: [Piece], from: Cell, to: Cell, steps: Int?) {
+  require can_slide(pieces, from, to, steps, climbs: false)
+  claim can_slide(pieces, from, to, steps, climbs: true)
+
+  flat = Terrain { pieces, lifted: from, climbs: false }
+  climbing = Terrain { pieces, lifted: from, climbs: true }
+  prove every route: Route {
+    if route.leads(flat, from, to) { route.leads(climbing, from, to) }
+  } by {
+    prove every n in 1..route.cells.size { flat.height(route.cells[n]) == 0 } by {
+      prove is_step(flat, route.cells[n - 1], route.cells[n])
+      leaves_what_has_height(flat, route.cells[n])
+    }
+
+    prove every n in 1..route.cells.size {
+      is_step(climbing, route.cells[n - 1], route.cells[n])
+    } by {
+      prove flat.height(route.cells[n - 1]) == 0
+    }
+  }
+}
