@@ -260,6 +260,7 @@ fn climbing_ways(finder: Finder, lifted: Cell, cell: Cell) -> Directions {
   here = height_left(finder, lifted, cell)
   var around = [0; 6]
   for side, direction in Direction.all {
+    // A side that's beyond the range of the coordinates keeps its height of 0.
     invariant every n in 0..6 {
       around[n] == if n < side { terrain.height_beside(cell, Direction.all[n]) } else { 0 }
     }

@@ -109,8 +109,6 @@ proof fn steps_between_flanks(others: [Cell], cell: Cell, direction: Direction, 
   prove every flank in others {
     (are_adjacent(cell, flank) and are_adjacent(next, flank)) == (right == flank or left == flank)
       and (right != flank or left != flank)
-  } by {
-    has_two_flanks(cell, direction, next, flank)
   }
 }
 
@@ -156,11 +154,7 @@ proof fn is_narrow_between_flanks(
     has_two_flanks(cell, direction, next, flank)
   }
 
-  if right is some(a) and left is some(b) {
-    has_two_flanks(cell, direction, next, a)
-    prove rises_beside(terrain, cell, next, level, a) == (terrain.height(a) > level)
-    prove rises_beside(terrain, cell, next, level, b) == (terrain.height(b) > level)
-  }
+  if right is some(flank) { has_two_flanks(cell, direction, next, flank) }
 }
 
 proof fn climbs_between_flanks(terrain: Terrain, cell: Cell, direction: Direction, next: Cell) {
@@ -207,7 +201,6 @@ proof fn a_step_ends_beside_a_tile(terrain: Terrain, cell: Cell, next: Cell) {
   }
 
   leaves_what_has_height(terrain, cell)
-  leaves_what_has_height(terrain, next)
 }
 
 pub proof fn has_one_high_flank(terrain: Terrain, cell: Cell, next: Cell, a: Cell, b: Cell) {
@@ -236,12 +229,6 @@ pub proof fn a_climber_can_slide(pieces: [Piece], from: Cell, to: Cell, steps: I
     prove every n in 1..route.cells.size { flat.height(route.cells[n]) == 0 } by {
       prove is_step(flat, route.cells[n - 1], route.cells[n])
       leaves_what_has_height(flat, route.cells[n])
-    }
-
-    prove every n in 1..route.cells.size {
-      is_step(climbing, route.cells[n - 1], route.cells[n])
-    } by {
-      prove flat.height(route.cells[n - 1]) == 0
     }
   }
 }
