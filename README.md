@@ -1,6 +1,6 @@
 # hextable
 
-A Stet package for games whose stacked hexagonal tiles form their own board. It keeps the occupied cells in a flat hash table, plays and undoes moves, and counts repeated positions, even ones that have drifted across the table. It knows no game's rules: any tile can go on any cell. For games whose tiles have to stay in one piece, it also says which are pinned and where they can slide, and has a strict way to play.
+A Stet package for games whose stacked hexagonal tiles form their own board. It keeps the occupied cells in a flat hash table, plays and undoes moves, and counts repeated positions, even ones that have drifted across the table. It knows no game's rules: any tile can go on any cell. For games whose tiles have to stay in one piece, it also says which are pinned and where they can slide or climb, and has a strict way to play.
 
 A *position* is the stacks and whose turn it is. Sliding the whole arrangement leaves it the same position. Turning or mirroring it, reordering a stack or changing the turn makes another.
 
@@ -55,9 +55,12 @@ Only `fingerprint()` can mistake one position for another. The other calls confi
 | `is_pinned(cell)`, `pins()` | A cell is pinned if taking away its top tile would leave more groups. An empty cell, or a stack of two or more, never is. |
 | `rim()` | Lists the empty cells that are adjacent to an occupied one, including enclosed holes. |
 | `slides(from)`, `slides(from, steps: n)` | List the cells where a slide can end, after any number of steps or exactly n. It panics unless n is 1 to 6. |
+| `slides(from, climbs: true)` | Lets the slide go over other tiles too. It takes `steps` as well. |
 | `play_strict(move)` | Plays a move as `play` does, and takes `keeps_turn` too, or fails with a `Refusal { reason, cell }` and changes nothing. |
 
-Only a tile that's alone on its cell, and isn't pinned, can slide, and it counts as off the table until it stops. Each step goes to an adjacent empty cell. Of the two cells that are adjacent to both ends of the step, exactly one has to be occupied: with both, the gap is too narrow, and with neither, the tile loses touch. A slide never enters a cell twice, or returns to its start.
+Without climbing, only a tile that's alone on its cell, and isn't pinned, can slide. It counts as off the table until it stops. Each step goes to an adjacent empty cell. Of the two cells that are adjacent to both ends of the step, exactly one has to be occupied: with both, the gap is too narrow, and with neither, the tile loses touch. A slide never enters a cell twice, or returns to its start.
+
+With climbing, the top tile of a stack can slide too, and a step may go to any adjacent cell, empty or not. A step's *level* is the greater of the heights of its two ends, measured with the tile off the table. At level 0, the rule above applies. At a higher level, the step is allowed unless both of the cells that are adjacent to its two ends are higher than its level, so a tile may go up or down by any amount. A pinned tile still can't slide, and a slide never returns to its start, even if tiles are left there.
 
 A strict move needn't be a slide. It's refused for the first of these reasons that applies:
 1. `:empty`: it takes a tile from an empty cell.
@@ -68,47 +71,40 @@ A pass is always accepted, and so is moving a tile to the cell that it's on. A g
 
 Every list has each cell once, ordered by r and then q. Cells beyond the range of the coordinates count as empty, but are never listed or entered. Asking changes nothing, and only needs to read the board.
 
-This lists a tile's legal moves, in a game where an ant slides any distance, a spider slides exactly three steps, and a beetle steps or climbs to an adjacent cell.
+This lists a tile's legal moves, in a game where an ant slides any distance, a spider slides exactly three steps, and a beetle takes one step, which may climb.
 
 ```stet
-import games/hextable { Board, Cell, Direction, Move, Tile }
+import games/hextable { Board, Cell, Move, Tile }
 
 const ant: Tile = 1
 const spider: Tile = 2
 const beetle: Tile = 3
 
-// Every slide is accepted as a strict move. Any other move can be tried, and then undone.
-fn legal_moves(edit board: Board, from: Cell) -> List<Move> {
+// Every slide is accepted as a strict move.
+fn legal_moves(board: Board, from: Cell) -> List<Move> {
   tile = board.top(from) else return []
   ends = if tile == ant {
     board.slides(from)
   } else if tile == spider {
     board.slides(from, steps: 3)
   } else {
-    adjacent = Direction.all.filter_map(direction => from.neighbor(direction))
-    adjacent.filter(to => is_accepted(edit board, :move(from, to)))
+    board.slides(from, steps: 1, climbs: true)
   }
 
   ends.map(to => Move.move(from, to))
 }
 
-fn is_accepted(edit board: Board, move: Move) -> Bool {
-  board.play_strict(move) catch _ { return false }
-  _ = board.undo()
-  true
-}
-
 fn main() {
   (west, middle, east) = (Cell { q: 0, r: 0 }, Cell { q: 1, r: 0 }, Cell { q: 2, r: 0 })
   var board = Board(setup: [(ant, west), (ant, middle), (spider, east)])
-  Console.print("{legal_moves(edit board, west).size}")    // 7
-  Console.print("{legal_moves(edit board, middle).size}")  // 0
-  Console.print("{legal_moves(edit board, east).size}")    // 2
+  Console.print("{legal_moves(board, west).size}")    // 7
+  Console.print("{legal_moves(board, middle).size}")  // 0
+  Console.print("{legal_moves(board, east).size}")    // 2
 
   // A new tile can go anywhere on the rim, or on another tile.
   Console.print("{board.rim().size}")  // 10
   board.play_strict(:place(beetle, west))
-  Console.print("{legal_moves(edit board, west).size}")  // 6
+  Console.print("{legal_moves(board, west).size}")  // 6
 
   board.play_strict(:remove(middle)) catch refusal {
     Console.print("{refusal.reason == :pinned}: {refusal}")  // true: the tile at (1, 0) is pinned
@@ -142,22 +138,26 @@ bench/main.stet times single calls.
 | A move and its undo | 30 ns | 30 ns | 450 ns |
 | Two moves that repeat a position, and their undos | 80 ns | 80 ns | 520 ns |
 
-The calls that keep tiles together were timed on an Intel Xeon, where a move and its undo take 60 ns. bench/together.stet gives the mean over every tile of a thousand positions. Most of those tiles can't slide, and listing the slides of one that can takes about twice the mean. test/large-together.stet gives the slowest of ten ways to lay a million tiles.
+The calls that keep tiles together were timed on an Intel Xeon, where a move and its undo take 60 ns. bench/together.stet gives the mean over every tile of a thousand positions, which have no stacks. Most of those tiles are pinned, and listing the slides of one that can move takes up to three times the mean. test/large-together.stet gives the slowest of twelve ways to lay a million tiles. In the slowest for slides, a tile can reach five million cells, or six million if it climbs.
 
 | | 28 tiles | A million tiles |
 |-|-:|-:|
-| `group_count` | 0.7 µs | 0.6 s |
-| `is_pinned` | 0.25 µs | 0.3 s |
-| `pins` | 1.1 µs | 0.6 s |
-| `rim` | 1.6 µs | 0.7 s |
-| `slides` of any length | 1.0 µs | 0.7 s |
+| `group_count` | 0.9 µs | 0.9 s |
+| `is_pinned` | 0.3 µs | 0.4 s |
+| `pins` | 1.4 µs | 0.9 s |
+| `rim` | 1.8 µs | 0.9 s |
+| `slides` of any length | 1.2 µs | 1.7 s |
 | `slides` of a few steps | 0.3 µs | as for `is_pinned` |
-| A strict move and its undo | 0.3 µs | as for `is_pinned` |
+| Climbing, for any length | 2.4 µs | 2.4 s |
+| Climbing for one step, as a beetle does | 0.3 µs | as for `is_pinned` |
+| Climbing for three steps | 1.1 µs | as for `is_pinned` |
+| Climbing for six steps, which tries thousands of paths | 55 µs | as for `is_pinned` |
+| A strict move and its undo | 0.35 µs | as for `is_pinned` |
 
 A board takes about 15 KB, and its history about 50 bytes a move, or 110 while it has more than 256 tiles. A search's memo takes about 35 bytes a position, besides the values. Tiles, moves and a memo's positions are counted in 32 bits, so going past about four billion of any of them panics.
 
 ## What's proved
-These hold for every game, in the window, in the hash table and across the changes between them. proved.stet states rules 1 to 5, 9 and 10 of NOTES.md in a caller's terms. The claims on `Board` and `Memo` are about a game's *line*, which is a list of all its positions that exists only for proofs. Two positions are the same if they have the same turn, and one slide takes the pieces of one to those of the other.
+These hold for every game, in the window, in the hash table and across the changes between them. proved.stet states rules 1 to 5, 9, 10, 12 and 13 of NOTES.md in a caller's terms. The claims on `Board` and `Memo` are about a game's *line*, which is a list of all its positions that exists only for proofs. Two positions are the same if they have the same turn, and one slide takes the pieces of one to those of the other.
 - **Cells.** `is_occupied`, `height`, `top`, `tile_at` and `neighbors` show just what's in `pieces()`. No two tiles are in one place, and none is in the air.
 - **Moves.** A setup is stacked in its order. A move puts down, carries or takes away just the tile that it names, and every other tile stays where it was. It gives the turn to the next player, or keeps it if asked to. It's refused exactly when it takes a tile from an empty cell, and then it names that cell and changes nothing.
 - **Comparisons.** `repeats` and `has_same_position` are true exactly when the positions are the same, whether or not fingerprints collide.
@@ -166,7 +166,8 @@ These hold for every game, in the window, in the hash table and across the chang
 - **Fingerprints.** The same position has the same fingerprint, wherever it lies and however it came about. Changing only the turn always changes it. No tile's key is 0.
 - **Memos.** `get` finds the value that was stored for the same position, and nothing for any other. `put` changes that one position's value, and says whether it's new. This is proved of a `Memo<Int>`. The code is the same for any type, and never looks at the values.
 - **Groups, pins, the rim and slides.** Each answer is exactly what the definitions above give for the tiles in `pieces()`, however they came to lie there. Each list has just the right cells, once each and in order.
-- **Strict moves.** One is refused exactly when a reason applies, and then it gives the first reason and its cell, and changes nothing. Otherwise it does what `play` does to the tiles, the turn and the line. It never adds a group, except by placing a tile on an empty table. Every slide that's listed is accepted.
+- **Climbing.** Its lists are exact too. Each cell that's listed is reached by a slide that never passes between two stacks that are both higher than the step's level. Turning climbing on never takes a cell out of a list.
+- **Strict moves.** One is refused exactly when a reason applies, and then it gives the first reason and its cell, and changes nothing. Otherwise it does what `play` does to the tiles, the turn and the line. It never adds a group, except by placing a tile on an empty table. Every slide that's listed is accepted, whether or not it climbs.
 - **Panics and loops.** Every call that starts a game, looks at a cell, plays, undoes, compares, uses a memo or asks about groups, pins, the rim or slides comes to an end. None panics, unless it would go past four billion tiles, moves or memo positions, or its caller breaks the `require` of `Board(…)`, `repeats` or `slides`. Running out of memory isn't covered, and nor is running out of stack in `slides`, which recurses once for each of up to six steps.
 - **The grid.** A cell's neighbor is one step away, and the opposite direction leads back. Each adjacent cell is the neighbor in just one direction, and a neighbor is none only beyond the range of the coordinates.
 
@@ -179,6 +180,6 @@ The hash's arithmetic and its tables of powers are proved exact. That rests on e
 - That a program which imports the package can be released, and then answers as its plain build does. The scripts in test/ release the examples above and each program in importers/, from a new project with an empty cache. Between them, those make every call and have memos of 17 types. The prover's search differs from one program to the next, so the scripts also fail if any proof takes a long search.
 - Time and memory. The claims would still hold if the window never reopened, or if a shortcut that confirms a position always said no, so tests check the window and the shortcuts for cancelled moves, cycles, moves that are taken back and memo hits. test/large.stet would take hours if a large board compared more than the tiles that a few moves touched. Only the benchmark shows that a memo's fetching ahead saves time. test/large-together.stet fails if a call on a million tiles takes 30 seconds, whether they lie in a row, a field, a ring or a tower, far apart, or so as to crowd the hash table.
 
-Random games, including some at the limits of the grid and full-sized ones that drift in and out of the window, are also compared with a plain version that copies every position, and shares no definition with the claims (tests/). So are groups, pins, the rim, slides and strict moves, in random games and in every arrangement of a small patch. Other tests use colliding fingerprints, including real positions that share one, of which two differ only in a stack's order.
+Random games, including some at the limits of the grid and full-sized ones that drift in and out of the window, are also compared with a plain version that copies every position, and shares no definition with the claims (tests/). So are groups, pins, the rim, slides and strict moves, in random games and in every arrangement of a small patch. Climbing slides are compared in random games, among random stacks of up to 20, and for one step with every way to put up to three tiles on each adjacent cell. Other tests use colliding fingerprints, including real positions that share one, of which two differ only in a stack's order.
 
 test/large.stet plays and undoes games of up to two million moves, a field of a million tiles, and a stack and rows of half a million, which crawl or are taken apart as they were built. It also fills a memo with 2.5 million positions.

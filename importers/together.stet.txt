@@ -23,6 +23,13 @@ fn can_go(board: Board, from: Cell, to: Cell) -> Bool {
   board.slides(from).has(to) and board.slides(from, steps: 3).has(to)
 }
 
+fn can_climb(board: Board, from: Cell, to: Cell) -> Bool {
+  claim terminates
+  claim if result { board.is_occupied(from) and not board.is_pinned(from) }
+
+  board.slides(from, climbs: true).has(to) and board.slides(from, steps: 1, climbs: true).has(to)
+}
+
 fn refusal_of(edit board: Board, move: Move) -> Refusal? {
   claim terminates
   claim board.line == old board.line and board.group_count() == (old board).group_count()
@@ -38,6 +45,7 @@ fn main() {
   Console.print("{board.group_count()} {is_listed_as_pinned(board, middle)}")  // 1 true
   Console.print("{is_on_rim(board, far)} {board.rim().size}")  // false 10
   Console.print("{can_go(board, west, Cell { q: 2, r: 1 })}")  // true
+  Console.print("{can_climb(board, west, middle)} {can_climb(board, middle, west)}")  // true false
   moves = [Move.remove(far), Move.remove(middle), Move.place(4, far), Move.move(west, middle)]
   reasons = moves.map(move => refusal_of(edit board, move)?.reason)
   Console.print("{reasons == [Reason.empty, Reason.pinned, Reason.apart, none]}")  // true
