@@ -157,21 +157,23 @@ The calls that keep tiles together were timed on an Intel Xeon, where a move and
 A board takes about 15 KB, and its history about 50 bytes a move, or 110 while it has more than 256 tiles. A search's memo takes about 35 bytes a position, besides the values. Tiles, moves and a memo's positions are counted in 32 bits, so going past about four billion of any of them panics.
 
 ## What's proved
-These hold for every game, in the window, in the hash table and across the changes between them. proved.stet states rules 1 to 5, 9, 10, 12 and 13 of NOTES.md in a caller's terms. The claims on `Board` and `Memo` are about a game's *line*, which is a list of all its positions that exists only for proofs. Two positions are the same if they have the same turn, and one slide takes the pieces of one to those of the other.
+These hold for every game, whatever its size and however far it drifts. They're about the answers: how long a call takes is only tested. Two positions are *the same* if they have the same turn, and shifting all the tiles of one gives those of the other.
 - **Cells.** `is_occupied`, `height`, `top`, `tile_at` and `neighbors` show just what's in `pieces()`. No two tiles are in one place, and none is in the air.
 - **Moves.** A setup is stacked in its order. A move puts down, carries or takes away just the tile that it names, and every other tile stays where it was. It gives the turn to the next player, or keeps it if asked to. It's refused exactly when it takes a tile from an empty cell, and then it names that cell and changes nothing.
 - **Comparisons.** `repeats` and `has_same_position` are true exactly when the positions are the same, whether or not fingerprints collide.
 - **Counts.** `occurrences()` is the number of times that the position has stood in the game.
-- **Undo.** After any moves and undos, undoing the rest restores the pieces in their order, the turn, the fingerprint and the count of every position. `undo` returns the move that was played, if that changed any piece. With no move to undo, it changes nothing.
-- **Fingerprints.** The same position has the same fingerprint, wherever it lies and however it came about. Changing only the turn always changes it. No tile's key is 0.
-- **Memos.** `get` finds the value that was stored for the same position, and nothing for any other. `put` changes that one position's value, and says whether it's new. This is proved of a `Memo<Int>`. The code is the same for any type, and never looks at the values.
+- **Undo.** After any moves and undos, undoing the rest restores the pieces in their order, the turn, the fingerprint and the count of every position. If the last move changed any tile, `undo` returns that move. With no move to undo, it changes nothing.
+- **Fingerprints.** The same position has the same fingerprint, wherever it lies and however it came about. Changing only the turn always changes it. That different arrangements usually have different fingerprints is only tested.
+- **Memos.** `get` finds the value that was stored for the same position, and nothing for any other. `put` changes that one position's value, and says whether it's new. The proofs about memos are for a `Memo<Int>`. Other types use the same code, which never looks at the values.
 - **Groups, pins, the rim and slides.** Each answer is exactly what the definitions above give for the tiles in `pieces()`, however they came to lie there. Each list has just the right cells, once each and in order.
 - **Climbing.** Its lists are exact too. Each cell that's listed is reached by a slide that never passes between two stacks that are both higher than the step's level. Turning climbing on never takes a cell out of a list.
-- **Strict moves.** One is refused exactly when a reason applies, and then it gives the first reason and its cell, and changes nothing. Otherwise it does what `play` does to the tiles, the turn and the line. It never adds a group, except by placing a tile on an empty table. Every slide that's listed is accepted, whether or not it climbs.
-- **Panics and loops.** Every call that starts a game, looks at a cell, plays, undoes, compares, uses a memo or asks about groups, pins, the rim or slides comes to an end. None panics, unless it would go past four billion tiles, moves or memo positions, or its caller breaks the `require` of `Board(…)`, `repeats` or `slides`. Running out of memory isn't covered, and nor is running out of stack in `slides`, which recurses once for each of up to six steps.
+- **Strict moves.** One is refused exactly when a reason applies, and then it gives the first reason and its cell, and changes nothing. Otherwise it has the same effect as `play`, on the tiles, the turn, the counts and undo. It never adds a group, except by placing a tile on an empty table. Every slide that's listed is accepted, whether or not it climbs.
+- **Panics and loops.** Every call that starts a game, looks at a cell, plays, undoes, compares, uses a memo or asks about groups, pins, the rim or slides comes to an end. None panics, unless it would go past four billion tiles, moves or memo positions, or it's given an argument that isn't allowed: a starting turn that's no player's, a move count that the game hasn't reached, or a number of steps outside 1 to 6. Running out of memory or stack isn't covered.
 - **The grid.** A cell's neighbor is one step away, and the opposite direction leads back. Each adjacent cell is the neighbor in just one direction, and a neighbor is none only beyond the range of the coordinates.
 
-The hash's arithmetic and its tables of powers are proved exact. That rests on each base having an inverse modulo the prime, which is checked as the package is built.
+The proofs about fingerprints rest on one fact that's checked as the package is built: the hash's x and y each have an inverse modulo its prime.
+
+proved.stet states rules 1 to 5, 9, 10, 12 and 13 of NOTES.md in a caller's terms. Your program can't import that file, so a claim of your own that repeats one of those rules may need its own proof. It can use the claims on `Board` and `Memo`. In those, `line` is the list of a game's positions so far, which exists only for proofs.
 
 ## What's only tested
 - That different arrangements seldom share a fingerprint. Changing one tile, or swapping two in a stack, changes it for every tile numbered below 1,024 in a stack of up to 15. For a few pairs of very large numbers it doesn't. No other answer depends on this.
