@@ -45,3 +45,49 @@ README.md or NOTES.md names each of these, or says where it comes from.
 - I timed the calls for groups, pins, the rim and slides on a million tiles in 23 more layouts, among them a comb, a honeycomb, tall stacks, the grid's edge and 15 strides. None took 2 s. Seven games of 1 to 5 million moves, with long laps, many players and drift, each took under 2 s.
 - I released importers that have `must only panic explicitly`, that share a memo of boards among four tasks, and that are libraries for JavaScript, Wasm and Python. Five random games gave the same answers natively, as JavaScript and as Wasm.
 - A release still panics for slides of 0 or 7 steps, a game of no players, and `repeats` past the last move.
+
+## 2027-01-09, at c7c034c
+This looks where the review above didn't. There are two more bugs: one stops a build, and one is slow. I found no wrong answer. The code hasn't changed, so I didn't try that review's three bugs again.
+
+### Bugs, worst first
+**1. A web page can't keep a `Board` or a `Memo` in a `var`, and a server can't keep a `Board` in `shared_state`.** Put this in site/src/app.stet of a new project (`stet new game web`, then `stet add DIR games/hextable`), and remove the sample's app.tests.
+
+```
+import games/hextable { Board }
+
+var board = Board()
+
+view Page() {
+  <button on.click={_ = @board.undo()}>"{@board.move_count()}"</button>
+}
+```
+
+- Right: it builds and is released, by rule 7 of NOTES.md. A board borrows nothing from its caller, and this same page is released with the package at 710a828.
+- Seen: `stet build` and `stet release` both fail with "view: A var can't hold a borrowed value". `stet check` says the same of a `Board?`, a `Frozen<Board>`, a record that has a board, and a `Memo<Int>`. A page that keeps only a list of moves, and replays them on a new board each time, is released.
+- With `type State { games: Table<Text, Board> = Table() }`, the line `locked port Games = SharedState<State>` fails with "type-shape: `current_state` can't be an operation, because an `edit` parameter contains a borrow".
+- Both pass the check with the package at 194ad8c. The page fails from the next commit, 8902fa1.
+
+**2. Going back the way a game came takes minutes, unless the turns happen to line up.** This builds a row and takes it apart again, as test/large.stet does with two players.
+
+```
+var board = Board(players: 3)
+for q in 0..500_000 { board.play(:place(u32(q), Cell { q: i32(q), r: 0 })) }
+for q in reverse 0..500_000 { board.play(:remove(Cell { q: i32(q), r: 0 })) }
+```
+
+- Right: about a second. README.md says that on more than 256 tiles, "a game stays quick as it goes around a cycle of different positions, or back the way it came". With `players: 2` it takes 0.8 s.
+- Seen: 150 s, in a released program. Twice the tiles take four times as long. Four players are slower still. Two players who each make two moves a turn, by `keeps_turn`, took 263 s for such a row. The numbers of repetitions were right.
+- It's also slow to take back a move that slides the arrangement, though README.md says that "every kind of move, played again or taken back" is confirmed by comparing the moves. With `players: 1`, set up tile 0 on (0, 0) to (499999, 0), and move the tile at (0, 0) to (500000, 0) and back, 1,000 times. That takes 49 s, against 0.4 ms with two players.
+
+### For the owner to decide
+- **An importer with `must not panic` can't be released, even if it only calls `height`.** The release finds "an unproved guard at deps/games.hextable/core/layout.stet:382", though README.md says that the call is proved not to panic. `pins`, `play` and `slides` are rejected too. Without that line, `claim never panics` on the caller of `height` is proved. A caller of `slides(from)` has to add `except ["deep recursion"]`. Does rule 7 cover such programs?
+- **A tile that wanders on a large board is slow,** as NOTES.md allows for repetitions. A million random steps of one tile, on top of a field of 1,000 by 1,000, took 131 s. 64% of them repeated a position.
+- **Positions that share a fingerprint make a memo slow.** The review above gives two tiles whose order the fingerprint misses. Stacking them in every order on 16 cells makes 65,536 positions with one fingerprint. Putting those in a memo took 131 s, against 0.1 s with other tiles, and all were told apart. It takes tile numbers that were picked on purpose.
+- **`stet publish` passes, but prints 11 `malformed-claim` errors,** about claims that use core/proofs/. It says that importers therefore have to prove the package's claims for themselves. README.md gives the time that this adds to a first release.
+
+### What else I tried
+- The last ticket's "no slower" holds for bench/together.stet as it was before climbing. It runs 0.1% more instructions, with the same sums, and its times are within the noise.
+- I checked counts, `repeats`, undo and a memo against positions written out as text, over 85,000 moves with 61,000 repetitions. The games had one to five players, kept turns, crawling rows, retraced moves, and sizes on each side of 64 and 256 tiles. A release, a plain build and builds with `--dev`, `--min` and `--no-avx512` all agreed, including on fingerprints and the sizes of the lists.
+- I released a server that makes a board for each request, a package that wraps this one, a C library of that, and README.md's second example from the published archive with an empty cache. I also released programs with a board and a memo as constants, and with claims of their own about a recursive search, `Memo.get` and a type that holds a board.
+- The demo's 6,377 positions match a search in Python.
+- I didn't run any page or JavaScript build.
