@@ -1,16 +1,16 @@
 # Notes
 
 ## Open questions about the spec
-- Should a pinned tile be able to climb? The ticket that added climbing says that "the top tile of any occupied cell can slide". But a strict move of a pinned tile is refused, so listing its slides would break rule 10. The rule is kept: a pinned cell has no slides, even with climbing. The top of a stack is never pinned, so this only affects a tile that's alone on its cell.
+None.
 
 ## Rules that must always hold
 1. Sliding the whole arrangement never changes its fingerprint, or which position it counts as.
 2. Positions that differ in a tile, in the order of a stack or in whose turn it is are never taken for the same one, even if their fingerprints collide.
-3. No repetition is missed: a position's count is the number of times that it has stood in this game.
+3. No repetition is missed or invented, whatever the number of players: a position's count is the number of times that it has stood in this game.
 4. Undo restores the tiles, the turn, the fingerprint and every count exactly.
 5. No tile is lost, doubled or changed, and each cell shows what was put there, however far the game has wandered.
 6. A move that's refused changes nothing, whether it's strict or ordinary.
-7. A correct program that imports the package can be released, on a machine that has never seen the package.
+7. A correct program that imports the package can be released, on a machine that has never seen the package, whether it's a tool, a page or a server. That doesn't cover one that says `must not panic`, since the package panics at its stated limits.
 8. The released program gives the same answers as the plain build.
 9. An accepted strict move never adds a group, except by placing a tile on an empty table.
 10. Every slide that's listed, with climbing or without, is accepted as a strict move.
@@ -30,6 +30,8 @@
 - A game needs at least one player, and has to start on the turn of one of them. `repeats(n)` needs a game of at least n moves. Breaking either is the caller's bug, and panics.
 - A repetition is always confirmed against the tiles, so on a very large board it may take time for each tile.
 - A strict move from an empty cell to the same cell is refused as empty, since there's no tile to stay where it is.
+- A pinned tile has no slides, even with climbing.
 - The tiles under a moving one count as other tiles. So the top of a lone stack may step down beside it, and no farther.
 - Asking for slides of a number of steps outside 1 to 6 panics even if the cell has no tile that could slide.
 - With a million tiles, however they lie, a call for groups, pins, the rim, slides (climbing or not) or a strict move takes seconds at most.
+- No time is promised for setting up cells that were chosen to crowd the hash table, for positions that were chosen to share a fingerprint, or for the repetitions of a tile that wanders at random on a very large board.

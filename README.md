@@ -26,7 +26,7 @@ fn main() {
 }
 ```
 
-To ship such a program, run `stet release`. Its first release on a machine proves the conditions that the package's own functions ask of one another. For this example, that takes about 15 seconds on four cores, or a minute on one. Claims of your own that rest on the package's, or memos of many types, can make it two or three times as long. Later releases reuse the proofs.
+To ship such a program, run `stet release`. Its first release on a machine proves the conditions that the package's own functions ask of one another. For this example, that takes about 15 seconds on four cores, or a minute on one. Claims of your own that rest on the package's, or memos of many types, can make it two or three times as long. Later releases reuse the proofs. A program that says `must not panic` can't be released, since the package panics at its stated limits.
 
 demo/main.stet playtests a toy game, with a move generator and a search to start from. Build it with `stet build demo/main.stet -o tmp/demo`.
 
@@ -119,6 +119,8 @@ An undo takes constant time on average, whatever the number of tiles, and so doe
 - **A repetition** is confirmed by rewinding from a nearby checkpoint and comparing the tiles, which takes time for each tile, however long ago it was. It takes less if the moves since then are few and nothing slid. And when two positions in a row last stood one move apart, comparing the moves confirms the second. On a board of more than 256 tiles, that works for every kind of move, played again or taken back, so a game stays quick as it goes around a cycle of different positions, or back the way it came. On a smaller one, it's only for short moves and passes that are played again.
 - **A `Memo`** keeps a position as the few pieces in which it differs from a shared copy, and compares every piece on a hit. That needs a position that's in the window, with tiles numbered below 1,024. Any other is copied whole, at 16 bytes a tile. While a search runs, the memo also fetches the positions that it expects next.
 - **Groups, pins, the rim and slides** are worked out from the tiles at each call, so a game that never asks pays nothing. `group_count`, `pins` and `rim` take time for each tile. So may `is_pinned`, unless the cell's neighbors form one arc, and `slides` and `play_strict` ask it of the tile that leaves. To ask about every tile, call `pins` once. Cells can be chosen to crowd the hash table, which would make each lookup slow, so on such a board these calls sort the tiles and bisect.
+
+No time is promised for setting up cells that were chosen to crowd the hash table, for positions that were chosen to share a fingerprint, or for the repetitions of a tile that wanders at random on a very large board.
 
 These times are from one core of an AMD EPYC. bench/playtest.stet times whole loads, on a game of 28 tiles, and includes the caller's own work of listing the moves.
 
