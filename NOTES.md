@@ -17,6 +17,7 @@ None.
 11. Groups, pins, the rim and slides are exactly those of the tiles as they now lie, after any moves, undos and drift.
 12. A climbing slide never passes between two stacks that are both higher than the step's level, which is the greater of the heights of its two ends. Heights are measured with the tile off the table.
 13. Turning climbing on never takes a cell out of a list of slides.
+14. A board or a memo can be kept wherever plain data can, such as a page's var or a server's shared state, and inside a record, a list or an optional.
 
 ## Other rules
 - Counts follow only the present line of play. A `Memo`, which undo doesn't touch, remembers other branches.

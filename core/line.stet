@@ -10,7 +10,8 @@ import ./piece { Piece }
 import ./polynomial { Player, sum_of, turn_key }
 import ./shape { are_alike }
 
-pub spec data Position { pieces: [Piece], turn: Player }
+// A board and a memo keep these for their proofs. With a slice here, they'd count as borrowing.
+pub spec data Position { pieces: List<Piece>, turn: Player }
 
 pub spec fn Position.is_same_as(self, other: Position) -> Bool {
   @turn == other.turn and are_alike(@pieces, other.pieces)
