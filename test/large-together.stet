@@ -1,14 +1,10 @@
 // Asks about a million tiles that lie in many ways. Each call has to take seconds at most.
 import hextable { Board, Cell, Move, Reason }
 import random
+import ./support/crowds { crowding_cells, hash_of }
+import ./support/timing { at, time_limit }
 
 const million = 1_000_000
-
-// Calls take a few seconds at most. This leaves room for a slow and busy machine, where a call
-// that took time for each pair of tiles would still take hours.
-const time_limit = 30s
-
-fn at(q: Int, r: Int) -> Cell { Cell { q: i32(q), r: i32(r) } }
 
 // `slides` and `climbs` are of any length from the first tile. `taken` is why one in the middle
 // can't be removed.
@@ -72,35 +68,6 @@ fn check(name: Str, expected: Answers, cell_of: fn(Int) -> Cell, is_shuffled: Bo
 fn around_rhombus(n: Int, side: Int) -> Cell {
   along = n % side
   [at(along, 0), at(side, along), at(side - along, side), at(0, side - along)][n / side]
-}
-
-// A copy of the hash in core/spots.stet, for the top of a stack. Change the two together.
-fn hash_of(cell: Cell) -> u64 {
-  factor = u64(0x9e37_79b9_7f4a_7c15)
-  block = (u64(u32.wrap((Int(cell.r) + 128) >> 8)) << 32) | u64(u32.wrap((Int(cell.q) + 128) >> 8))
-  key = block +% u64(u32.max_value()) *% 0xd1b5_4a32_d192_ed03
-  lattice = u64.wrap(cell.q) *% 0xc13f_a9a9_02a6_328f +% u64.wrap(cell.r) *% 0x91e1_0da5_c79e_7b1d
-  ((key *% factor) ^ key.mul_high(factor)) *% factor +% lattice
-}
-
-// Returns lone cells that fill the first million of the hash table's 2^22 slots, so that a lookup
-// of an empty cell may pass them all. In this order none collides, and the board is quick to set
-// up.
-fn crowding_cells() -> List<Cell> {
-  var by_slot = List<Cell?>.filled(million, none), missing = million, n = 0
-  while missing > 0 {
-    cell = at(3 * (n % 10_000), 3 * (n / 10_000))
-    if edit by_slot.get(Int(hash_of(cell) >> 42)) is some(slot) and slot is none {
-      slot = cell
-      missing -= 1
-    }
-
-    n += 1
-  }
-
-  List
-    .filled_by(1 << 20, place => Int(u32(place).reverse_bits() >> 12))
-    .filter_map(slot => try by_slot.get(slot))
 }
 
 fn main() {

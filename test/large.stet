@@ -1,14 +1,9 @@
 // Plays very long games and very large positions. Each takes seconds, and would take hours if a
 // move visited every tile or a repetition replayed the game.
-import hextable { Board, Cell, Memo }
+import hextable { Board, Memo }
+import ./support/timing { at, check }
 
 const million = 1_000_000
-
-fn at(q: Int, r: Int) -> Cell { Cell { q: i32(q), r: i32(r) } }
-
-fn check(is_right: Bool, what: Str) {
-  if not is_right { panic("wrong: {what}") }
-}
 
 // Runs a game, and then undoes all of it.
 fn play_and_undo<E>(name: Str, take board: Board, game: fn(edit Board) fails E) fails E {
