@@ -32,3 +32,14 @@ pub fn crowding_cells() -> List<Cell> {
     .filled_by(1 << 20, place => Int(u32(place).reverse_bits() >> 12))
     .filter_map(slot => try by_slot.get(slot))
 }
+
+// Returns cells of one row whose searches all start in the first 256th of the table.
+pub fn piled_cells(count: Int) -> List<Cell> {
+  var cells = List<Cell>(), q = 0
+  while cells.size < count {
+    if hash_of(at(q, 0)) >> 56 == 0 { cells.push(at(q, 0)) }
+    q += 1
+  }
+
+  cells
+}
