@@ -116,3 +116,40 @@ test "a table is crowded once a long run of its slots is filled" {
 
   expect spots.is_crowded()
 }
+
+// The most slots that a search, a removal or a move to a larger table can pass.
+fn longest_run(spots: SpotTable) -> Int {
+  (spots.slots + spots.slots).split_where(slot => slot.index == vacant).map(run => run.size).max()
+    else 0
+}
+
+// The spots' searches start in one part of the table, which may be narrow or wide, and may wrap.
+test "no search is long and every answer is right, whichever spots are chosen" (seed: u32) {
+  var rng = random.new(seed), spots = SpotTable.new(), model = Map<Spot, Index>()
+  (start, width_bits) = (rng.choice([u64(0), u64.max_value() - (1 << 57)]) else 0, rng.below(7))
+  var chosen = List<Spot>(), n = 0
+  while chosen.size < 400 {
+    spot = spot_at(n % 100, n / 200, n / 100 % 2)
+    if (hash(spot) -% start) >> (57 + width_bits) == 0 { chosen.push(spot) }
+    n += 1
+  }
+
+  for step in 0..900 {
+    spot = chosen[rng.below(chosen.size)]
+    if rng.chance(if step < 600 { 0.9 } else { 0.2 }) {
+      expect spots.put(spot, Index(step)) == model.put(spot, Index(step))
+    } else {
+      expect spots.remove(spot) == model.swap_remove(spot)
+    }
+
+    if step % 100 == 0 { expect longest_run(spots) <= long_run }
+  }
+
+  for spot in chosen {
+    expect spots.get(spot) == model.get(spot)
+    for direction in Direction.all {
+      center = Spot { ..spot, cell: try spot.cell.neighbor(direction) }
+      expect spots.around(center).has(direction.turned(3)) == model.has(spot)
+    }
+  }
+}

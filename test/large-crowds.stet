@@ -1,9 +1,7 @@
 // A strict move takes seconds at most, even on cells that were chosen to crowd the hash table.
-import hextable { Board, Cell }
-import ./support/crowds { piled_cells }
-import ./support/timing { at, check, quickly }
-
-fn board_of(cells: [Cell]) -> Board { Board(setup: cells.map(cell => (u32(0), cell))) }
+import hextable { Cell, Move }
+import ./support/crowds { crowding_cells, piled_cells }
+import ./support/timing { at, board_of, check, million, quickly }
 
 // One more tile makes the table grow.
 fn growing_pile() {
@@ -16,4 +14,39 @@ fn growing_pile() {
   check(board.group_count() == 524_281, "the groups after a placement")
 }
 
-fn main() { growing_pile() }
+// Plays each kind of strict move, and ends as it began.
+fn each_move(name: Str, cells: [Cell]) {
+  var board = board_of(cells)
+  (first, beside) = (cells[0], at(cells[0].q, cells[0].r + 1))
+  moves: [Move; 6] = [
+    :place(1, beside),
+    :move(beside, first),
+    :place(1, first),
+    :remove(first),
+    :remove(first),
+    :pass,
+  ]
+
+  quickly("moves on {cells.size} of {name}", moves.size, n => board.play_strict(moves[n]))
+  check(board.repeats(0), name)
+}
+
+// Taking every tile away and putting them back leaves them in another order. So the last move is a
+// repetition that has to look up every cell.
+fn rebuilding(name: Str, cells: [Cell]) {
+  var board = board_of(cells + [cells[0]])
+  for cell in [cells[0]] + cells { board.play(:remove(cell)) }
+  for cell in reverse cells { board.play(:place(0, cell)) }
+  quickly("a repetition of {name}", 1, _ => board.play_strict(:place(0, cells[0])))
+  check(board.occurrences() == 2, name)
+}
+
+fn main() {
+  growing_pile()
+  for (name, cells) in [("a pile", piled_cells(million)), ("a crowd", crowding_cells())] {
+    // The table grows as it passes a power of two.
+    for bits in 6..20 { each_move(name, cells[..1 << bits]) }
+    each_move(name, cells[..million - 2])
+    rebuilding(name, cells[..million - 1])
+  }
+}

@@ -2,9 +2,7 @@
 import hextable { Board, Cell, Move, Reason }
 import random
 import ./support/crowds { crowding_cells, hash_of }
-import ./support/timing { at, time_limit }
-
-const million = 1_000_000
+import ./support/timing { at, million, time_limit }
 
 // `slides` and `climbs` are of any length from the first tile. `taken` is why one in the middle
 // can't be removed.

@@ -1,8 +1,6 @@
 // Cells that are chosen to crowd the hash table.
 import hextable { Cell }
-import ./timing { at }
-
-const million = 1_000_000
+import ./timing { at, million }
 
 // A copy of the hash in core/spots.stet, for the top of a stack. Change the two together.
 pub fn hash_of(cell: Cell) -> u64 {
