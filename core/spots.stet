@@ -1,5 +1,8 @@
 // A flat hash table from places on the surface to tiles' indexes. It uses linear probing, and a
 // removal closes its gap, so that a game which wanders for ever leaves nothing behind it.
+//
+// Its hash is fixed, so spots can be chosen to crowd it. One that would make a long run of filled
+// slots goes in a Map instead, whose hash has a random seed. So no search is ever long.
 
 part proofs/spots
 
@@ -26,9 +29,18 @@ inline fn room_in(slot_count: Size) -> Size {
 
 const initial_slots = 256
 
-// The number of slots is a power of two.
-pub type SpotTable { slots: List<Slot>, pub readonly size: Size } where slots.size > 0
+// No more slots than this are filled in a row. Chance almost never fills so many, in a table that's
+// at most a quarter full. Growing can't lengthen a run, since it only spreads the homes out.
+const long_run = 64
+
+// The number of slots is a power of two, and `size` is how many are filled.
+pub type SpotTable {
+  slots: List<Slot>,
+  pub readonly size: Size,
+  overflow: Map<Spot, Index> = Map(),
+} where slots.size > 0
   claim is_table(@slots)
+  claim every spot: Spot { entry_in(@slots, spot) is none or not @overflow.has(spot) }
 
   // So there's always an empty slot, at which a search ends.
   claim @size == filled_count(@slots) and @size < @slots.size
@@ -36,7 +48,7 @@ pub type SpotTable { slots: List<Slot>, pub readonly size: Size } where slots.si
 // The index that's stored for a spot.
 pub spec fn SpotTable.entry(self, spot: Spot) -> Index? {
   opaque
-  entry_in(@slots, spot)
+  entry_in(@slots, spot) else @overflow.get(spot)
 }
 
 pub spec fn SpotTable.is_empty(self) -> Bool {
@@ -66,6 +78,7 @@ pub inline fn SpotTable.get(self, spot: Spot) -> Index? {
   claim result == @entry(spot)
 
   Index.of(@slots[find_slot(@slots, spot)].index)
+    else if @overflow.is_empty() { none } else { @overflow.get(spot) }
 }
 
 // Returns the directions in which the table has the next cell's spot at the same level.
@@ -74,7 +87,7 @@ pub inline fn SpotTable.around(self, center: Spot) -> Directions {
   claim terminates
   claim every direction: Direction { result.has(direction) == @has_beside(center, direction) }
 
-  if is_on_block_edge(center.cell) { return @around_slowly(center) }
+  if is_on_block_edge(center.cell) or not @overflow.is_empty() { return @around_slowly(center) }
 
   center_hash = hash(center)
   directions = Directions.such_that(direction => @has_in_block(center, center_hash, direction))
@@ -91,6 +104,7 @@ inline fn SpotTable.has_in_block(
   direction: Direction,
 ) -> Bool {
   proved require center_hash == hash(center) and not is_on_block_edge(center.cell)
+  proved require @overflow.is_empty()
   claim never panics
   claim terminates
   claim result == @has_beside(center, direction)
@@ -126,14 +140,8 @@ fn SpotTable.around_slowly(self, center: Spot) -> Directions {
   directions
 }
 
-// Chance almost never fills this many slots in a row, in a table that's at most a quarter full.
-const long_run = 64
-
-// Returns true if a search may pass many slots. If it doesn't, none passes twice `long_run`, or
-// else the table has so few entries that passing them all is quick too.
-pub fn SpotTable.is_crowded(self) -> Bool {
-  @size > 1024 and @slots.chunks(long_run).any(run => run.all(slot => slot.index != vacant))
-}
+// Returns true if some spots have been kept out of the slots.
+pub fn SpotTable.is_crowded(self) -> Bool { not @overflow.is_empty() }
 
 // Stores an index, and returns the one that it replaced.
 pub inline fn SpotTable.put(edit self, spot: Spot, index: Index) -> Index? {
@@ -144,6 +152,7 @@ pub inline fn SpotTable.put(edit self, spot: Spot, index: Index) -> Index? {
 
   at = find_slot(@slots, spot)
   replaced = Index.of(@slots[at].index)
+  if replaced is none and @overflows(spot, at) { return @overflow.put(spot, index) }
   proof filling_keeps_the_rest(@slots, at, Slot { spot, index })
   @slots[at] = Slot { spot, index }
   if replaced is none {
@@ -154,6 +163,29 @@ pub inline fn SpotTable.put(edit self, spot: Spot, index: Index) -> Index? {
   replaced
 }
 
+// Returns whether a spot belongs in the Map, rather than in the empty slot where its search ended.
+inline fn SpotTable.overflows(self, spot: Spot, at: Int) -> Bool {
+  (not @overflow.is_empty() and @overflow.has(spot))
+    or (@size >= long_run and makes_a_long_run(@slots, at))
+}
+
+// Returns whether filling an empty slot would join more than `long_run` in a row.
+fn makes_a_long_run(slots: [Slot], at: Int) -> Bool {
+  require 0 <= at < slots.size
+  claim never panics
+  claim terminates
+
+  filled_beside(slots, at, -1) + 1 + filled_beside(slots, at, 1) > long_run
+}
+
+inline fn filled_beside(slots: [Slot], at: Int, step: i8) -> Int {
+  for count in 0..long_run {
+    if slots[(at + step * (count + 1)) & (slots.size - 1)].index == vacant { return count }
+  }
+
+  long_run
+}
+
 pub inline fn SpotTable.remove(edit self, spot: Spot) -> Index? {
   claim never panics
   claim terminates
@@ -162,7 +194,7 @@ pub inline fn SpotTable.remove(edit self, spot: Spot) -> Index? {
   claim if result is none { identical(self, old self) }
 
   at = find_slot(@slots, spot)
-  removed = try Index.of(@slots[at].index)
+  removed = Index.of(@slots[at].index) else return @overflow.swap_remove(spot)
   close_gap(edit @slots, at)
   @size -= 1
   removed

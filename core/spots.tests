@@ -105,11 +105,11 @@ test "around isn't fooled by another level of the same cell in a neighbor's slot
   expect spots.around(spot_at(0, 0)).count() == 0
 }
 
-test "a table is crowded once a long run of its slots is filled" {
+test "a table is crowded once spots would fill a long run of its slots" {
   var spots = SpotTable.new(), q = 0
   for n in 0..1100 { _ = spots.put(spot_at(n, 1), Index(n)) }
   expect not spots.is_crowded()
-  while spots.size < 1100 + 2 * long_run {
+  while spots.size + spots.overflow.size < 1100 + 2 * long_run {
     if home_slot(spots.slots, spot_at(q, 0)) == 100 { _ = spots.put(spot_at(q, 0), 0) }
     q += 1
   }

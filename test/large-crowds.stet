@@ -3,7 +3,7 @@ import hextable { Cell, Move }
 import ./support/crowds { crowding_cells, piled_cells }
 import ./support/timing { at, board_of, check, million, quickly }
 
-// One more tile makes the table grow.
+// If these were all in the table's slots, one more tile would make it grow.
 fn growing_pile() {
   cells = piled_cells(1 << 19)
   check(cells[..3] == [at(26, 0), at(319, 0), at(632, 0)], "the pile's first cells")
@@ -35,7 +35,7 @@ fn each_move(name: Str, cells: [Cell]) {
 // repetition that has to look up every cell.
 fn rebuilding(name: Str, cells: [Cell]) {
   var board = board_of(cells + [cells[0]])
-  for cell in [cells[0]] + cells { board.play(:remove(cell)) }
+  for cell in cells.reversed() + [cells[0]] { board.play(:remove(cell)) }
   for cell in reverse cells { board.play(:place(0, cell)) }
   quickly("a repetition of {name}", 1, _ => board.play_strict(:place(0, cells[0])))
   check(board.occurrences() == 2, name)
@@ -44,7 +44,7 @@ fn rebuilding(name: Str, cells: [Cell]) {
 fn main() {
   growing_pile()
   for (name, cells) in [("a pile", piled_cells(million)), ("a crowd", crowding_cells())] {
-    // The table grows as it passes a power of two.
+    // A table that has every tile in its slots grows as it passes a power of two.
     for bits in 6..20 { each_move(name, cells[..1 << bits]) }
     each_move(name, cells[..million - 2])
     rebuilding(name, cells[..million - 1])

@@ -110,6 +110,9 @@ proof fn hash_is_linear_in_a_block(center: Spot, spot: Spot, direction: Directio
 // A spot's home slot says whether the table has it, unless that holds another spot.
 proof fn home_tells(table: SpotTable, spot: Spot) {
   spec home = table.slots[home_of(spot, table.slots.size)]
+
+  require table.overflow.is_empty()
+
   claim if home.index == vacant { table.entry(spot) is none }
   claim if home.holds(spot) { table.entry(spot) is not none }
 }
