@@ -34,5 +34,6 @@ None.
 - A pinned tile has no slides, even with climbing.
 - The tiles under a moving one count as other tiles. So the top of a lone stack may step down beside it, and no farther.
 - Asking for slides of a number of steps outside 1 to 6 panics even if the cell has no tile that could slide.
-- With a million tiles, however they lie, a call for groups, pins, the rim, slides (climbing or not) or a strict move takes seconds at most.
+- With a million tiles, however they lie, a call for groups, pins, the rim, slides (climbing or not) or a strict move takes seconds at most. So it does with any fewer, whichever cells are chosen.
+- A slide of 1 to 6 steps, climbing or not, costs the question about the pin, and beyond that only depends on the cells within its reach.
 - No time is promised for setting up cells that were chosen to crowd the hash table, for positions that were chosen to share a fingerprint, or for the repetitions of a tile that wanders at random on a very large board.

@@ -116,11 +116,11 @@ fn main() {
 
 ## How it works, and how fast
 An undo takes constant time on average, whatever the number of tiles, and so does a move to a new position. A move that repeats one can take time for each tile.
-- **Cells.** A position of up to 64 tiles, up to 62 cells across and 15 high, lies in a *window*: a flat table with a slot for each cell, which follows the tiles as they drift. Any other position is in a hash table, which gives the same answers more slowly.
+- **Cells.** A position of up to 64 tiles, up to 62 cells across and 15 high, lies in a *window*: a flat table with a slot for each cell, which follows the tiles as they drift. Any other position is in a hash table, which gives the same answers more slowly. Cells can be chosen to crowd that table, so any that would fill more than 64 of its slots in a row go in a second one, whose hash has a random seed.
 - **The hash** is the sum of key(tile, level) · x^q · y^r over the tiles, modulo 2^61 − 1, with q and r measured from the tiles' mean cell. A move changes two terms. If it shifts the mean cell, one product shifts the sum to match.
 - **A repetition** is confirmed by rewinding from a nearby checkpoint and comparing the tiles, which takes time for each tile, however long ago it was. It takes less if the moves since then are few and nothing slid. And when two positions in a row last stood one move apart, comparing the moves confirms the second. On a board of more than 256 tiles, that works for every kind of move, played again or taken back, so a game stays quick as it goes around a cycle of different positions, or back the way it came. On a smaller one, it's only for short moves and passes that are played again.
 - **A `Memo`** keeps a position as the few pieces in which it differs from a shared copy, and compares every piece on a hit. That needs a position that's in the window, with tiles numbered below 1,024. Any other is copied whole, at 16 bytes a tile. While a search runs, the memo also fetches the positions that it expects next.
-- **Groups, pins, the rim and slides** are worked out from the tiles at each call, so a game that never asks pays nothing. `group_count`, `pins` and `rim` take time for each tile. So may `is_pinned`, unless the cell's neighbors form one arc, and `slides` and `play_strict` ask it of the tile that leaves. To ask about every tile, call `pins` once. Cells can be chosen to crowd the hash table, which would make each lookup slow, so on such a board these calls sort the tiles and bisect.
+- **Groups, pins, the rim and slides** are worked out from the tiles at each call, so a game that never asks pays nothing. `group_count`, `pins` and `rim` take time for each tile. So may `is_pinned`, unless the cell's neighbors form one arc, and `slides` and `play_strict` ask it of the tile that leaves. To ask about every tile, call `pins` once. Beyond that question, a slide of 1 to 6 steps only looks at the cells within its reach.
 
 No time is promised for setting up cells that were chosen to crowd the hash table, for positions that were chosen to share a fingerprint, or for the repetitions of a tile that wanders at random on a very large board.
 

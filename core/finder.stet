@@ -1,36 +1,13 @@
-// Finds occupied cells for a search, which may look up millions.
-//
-// It nearly always just asks the layout. But cells can be chosen so that they crowd the layout's
-// hash table, and then one lookup may take time for each tile. So it sorts those, and bisects.
+// Finds occupied cells for a search. It holds a layout that's known to be valid, and gives its
+// answers in the terms that a search's claims use.
 
-import ./hex { Cell, Direction, Directions, has_each_bit, rank_of }
+import ./hex { Cell, Direction, Directions }
 import ./layout { Layout, has_stacks }
-import ./piece { Piece }
 import ./spots { Index }
-import ./stacks { cells_of, has_height, height_in, is_top_of, top_in }
+import ./stacks { cells_of, top_in }
 
-// A piece, and the rank of its cell.
-type Entry { rank: Int, level: u32, index: Index }
-
-// `sorted` is empty unless the table is crowded.
-pub type Finder { pub readonly layout: read Layout, sorted: List<Entry> }
+pub type Finder { pub readonly layout: read Layout }
   claim @layout.is_valid()
-  claim @sorted.is_empty() or are_sorted(@sorted, @layout.pieces)
-
-spec fn are_sorted(entries: [Entry], pieces: [Piece]) -> Bool {
-  opaque
-  (every entry in entries {
-    entry.index < pieces.size
-      and entry.rank == rank_of(pieces[entry.index].cell)
-      and entry.level == pieces[entry.index].level
-  })
-    and (every index in 0..pieces.size {
-      any entry in entries { entry.index == index }
-    })
-    and every later, b in entries {
-      every a in entries[..later] { a.rank < b.rank or (a.rank == b.rank and a.level <= b.level) }
-    }
-}
 
 // The occupied cells, for claims.
 pub spec fn Finder.cells(self) -> [Cell] { cells_of(@layout.pieces) }
@@ -41,22 +18,7 @@ pub fn Finder.new(layout: Layout) -> Finder {
   claim terminates
   claim result.layout.pieces == layout.pieces
 
-  Finder { layout, sorted: if layout.is_crowded() { sorted_entries(layout) } else { [] } }
-}
-
-fn sorted_entries(layout: Layout) -> List<Entry> {
-  proved require layout.is_valid()
-  claim never panics
-  claim terminates
-  claim are_sorted(result, layout.pieces)
-
-  var entries = List.filled_by(layout.pieces.size, index => {
-    piece = layout.pieces[index]
-    Entry { rank: rank_of(piece.cell), level: piece.level, index: Index(index) }
-  })
-
-  entries.sort_by(entry => (entry.rank, entry.level))
-  entries
+  Finder { layout }
 }
 
 // Returns where a cell's top piece is in the layout, which gives each occupied cell its own number.
@@ -65,9 +27,9 @@ pub inline fn Finder.top_index(self, cell: Cell) -> Index? {
   claim terminates
   claim result == top_in(@layout.pieces, cell) and (result is not none) == @cells().has(cell)
 
-  top = if @sorted.is_empty() { @layout.top_index(cell) } else { @bisect(cell) }
+  top = @layout.top_index(cell)
 
-  // No two pieces are in one place, so both ways find the same one.
+  // No two pieces are in one place, so a cell has only one top.
   proof has_stacks(@layout)
 
   // Without this step, the proof takes a long search.
@@ -77,15 +39,6 @@ pub inline fn Finder.top_index(self, cell: Cell) -> Index? {
 
 pub inline fn Finder.top_beside(self, cell: Cell, direction: Direction) -> Index? {
   @top_index(try cell.neighbor(direction))
-}
-
-pub inline fn Finder.height(self, cell: Cell) -> Int {
-  claim never panics
-  claim terminates
-  claim result == height_in(@layout.pieces, cell)
-
-  if @sorted.is_empty() { return @layout.height(cell) }
-  Int(@layout.pieces[@bisect(cell) else return 0].level) + 1
 }
 
 pub inline fn Finder.neighbors(self, cell: Cell) -> Directions {
@@ -101,36 +54,5 @@ pub inline fn Finder.neighbors(self, cell: Cell) -> Directions {
       == (cell.neighbor(direction) is some(next) and @cells().has(next))
   }
 
-  if @sorted.is_empty() { @layout.neighbors(cell) } else { @bisect_around(cell) }
-}
-
-fn Finder.bisect(self, cell: Cell) -> Index? {
-  proved require are_sorted(@sorted, @layout.pieces)
-  claim never panics
-  claim terminates
-  claim if result is some(index) {
-    is_top_of(@layout.pieces, index, cell)
-  } else {
-    height_in(@layout.pieces, cell) == 0
-  }
-
-  rank = rank_of(cell)
-  last = try @sorted.get(@sorted.partition_point(entry => entry.rank <= rank) - 1)
-  proof if last.rank == rank {
-    stacks.height_is_the_count(@layout.pieces, cell, last.level + 1)
-  }
-
-  if last.rank == rank { last.index } else { none }
-}
-
-fn Finder.bisect_around(self, cell: Cell) -> Directions {
-  claim never panics
-  claim terminates
-  claim every direction: Direction {
-    result.has(direction) == (@top_beside(cell, direction) is not none)
-  }
-
-  around = Directions.such_that(direction => @top_beside(cell, direction) is not none)
-  proof has_each_bit(around, direction => @top_beside(cell, direction) is not none)
-  around
+  @layout.neighbors(cell)
 }

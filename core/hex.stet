@@ -170,6 +170,4 @@ pub fn put_in_order(edit cells: List<Cell>) {
 }
 
 // Each cell has its own rank, which rises with r and then q.
-pub inline fn rank_of(cell: Cell) -> Int {
-  Int(cell.r) * (1 << 32) + (Int(cell.q) - i32.min_value())
-}
+inline fn rank_of(cell: Cell) -> Int { Int(cell.r) * (1 << 32) + (Int(cell.q) - i32.min_value()) }

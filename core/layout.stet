@@ -153,9 +153,6 @@ pub inline fn Layout.neighbors(self, cell: Cell) -> Directions {
   @neighbors_outside(cell)
 }
 
-// Returns true if looking up a cell may be slow. No answer depends on this.
-pub fn Layout.is_crowded(self) -> Bool { @spots.is_crowded() }
-
 // Returns whether the stacks are those that these pieces make, wherever they lie.
 pub fn Layout.has_stacks_of(self, others: [Piece]) -> Bool {
   proved require @is_valid()

@@ -296,7 +296,7 @@ inline fn can_climb(here: Int, around: [Int; 6], direction: Direction) -> Bool {
 
 // Returns a cell's height while the top tile of `lifted` is off the table.
 inline fn height_left(finder: Finder, lifted: Cell, cell: Cell) -> Int {
-  finder.height(cell) - Int(cell == lifted)
+  finder.layout.height(cell) - Int(cell == lifted)
 }
 
 // Returns the directions that aren't in the set, and are next to just one that is.

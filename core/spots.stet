@@ -140,9 +140,6 @@ fn SpotTable.around_slowly(self, center: Spot) -> Directions {
   directions
 }
 
-// Returns true if some spots have been kept out of the slots.
-pub fn SpotTable.is_crowded(self) -> Bool { not @overflow.is_empty() }
-
 // Stores an index, and returns the one that it replaced.
 pub inline fn SpotTable.put(edit self, spot: Spot, index: Index) -> Index? {
   claim never panics

@@ -105,16 +105,23 @@ test "around isn't fooled by another level of the same cell in a neighbor's slot
   expect spots.around(spot_at(0, 0)).count() == 0
 }
 
-test "a table is crowded once spots would fill a long run of its slots" {
+test "spots overflow once they would fill a long run of slots" {
   var spots = SpotTable.new(), q = 0
   for n in 0..1100 { _ = spots.put(spot_at(n, 1), Index(n)) }
-  expect not spots.is_crowded()
+  expect spots.overflow.is_empty()
   while spots.size + spots.overflow.size < 1100 + 2 * long_run {
     if home_slot(spots.slots, spot_at(q, 0)) == 100 { _ = spots.put(spot_at(q, 0), 0) }
     q += 1
   }
 
-  expect spots.is_crowded()
+  expect not spots.overflow.is_empty()
+}
+
+test "no spot of an ordinary large board overflows" {
+  stride = each(1, 3, 256)
+  var spots = SpotTable.new()
+  for n in 0..5000 { _ = spots.put(spot_at(n % 70 * stride, n / 70 * stride), 0) }
+  expect spots.overflow.is_empty()
 }
 
 // The most slots that a search, a removal or a move to a larger table can pass.

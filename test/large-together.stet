@@ -118,7 +118,7 @@ fn main() {
   })
 
   // A line of tiles that are a cell apart gives a climber six cells for each. With a few more that
-  // crowd the hash table, it has to bisect for every height too.
+  // crowd the hash table, it has to ask the table's Map for most heights too.
   for crowding in [0, 2000] {
     few = crowd.filter(cell => Int(hash_of(cell) >> 42) < crowding)
     dots = million - 1 - crowding

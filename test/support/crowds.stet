@@ -11,9 +11,8 @@ pub fn hash_of(cell: Cell) -> u64 {
   ((key *% factor) ^ key.mul_high(factor)) *% factor +% lattice
 }
 
-// Returns lone cells that fill the first million of the hash table's 2^22 slots, so that a lookup
-// of an empty cell may pass them all. In this order none collides, and the board is quick to set
-// up.
+// Returns lone cells whose homes are the first million of the hash table's 2^22 slots, so that they
+// would make one run. In this order none collides.
 pub fn crowding_cells() -> List<Cell> {
   var by_slot = List<Cell?>.filled(million, none), missing = million, n = 0
   while missing > 0 {
