@@ -236,16 +236,21 @@ test "a move from a repeated position retraces another just when both of its cel
   expect board.retraces(1) == (next_from == from and next_to == to)
 }
 
-// Whether the last move made a repetition that was confirmed with no comparison of the tiles.
-fn Board.has_retraced(self) -> Bool { @count > 1 and @retraces(@previous) }
+// Plays a move, and returns whether it made a repetition that was confirmed with no comparison of
+// the tiles. It asks a copy of the game, which hasn't learned anything from such a comparison.
+fn Board.play_retracing(edit self, move: Move, keeps_turn: Bool = false) -> Bool {
+  var game = copy @game
+  make(edit game, move)
+  @play(move, keeps_turn)
+  @count > 1 and retraces(game, @counts, @previous)
+}
 
 // The ends of this row are too far from its middle for a short step, and its last indexes too high.
 test "a very long row that crawls is confirmed by its moves" {
   size: i32 = 70_000
   var board = Board(players: 1, setup: row_of(List.filled(size, ant)))
   for q in 0..3 {
-    board.play(:move(at(i32(q), 0), at(size + i32(q), 0)))
-    expect q == 0 or board.has_retraced()
+    expect board.play_retracing(:move(at(i32(q), 0), at(size + i32(q), 0))) or q == 0
   }
 }
 
@@ -253,8 +258,7 @@ test "a large board that's taken apart as it was built is confirmed by its moves
   var board = Board()
   for q in 0..400 { board.play(:place(ant, at(i32(q), 0))) }
   for q in reverse 300..400 {
-    board.play(:remove(at(i32(q), 0)))
-    expect q == 399 or board.has_retraced()
+    expect board.play_retracing(:remove(at(i32(q), 0))) or q == 399
   }
 }
 
@@ -262,8 +266,7 @@ test "a tall stack that's moved and then moved back is confirmed by its moves" {
   var board = Board(setup: List.filled_by(300, n => (Tile(n), at(0, 0))))
   for _ in 0..300 { board.play(:move(at(0, 0), at(1, 0))) }
   for n in 0..300 {
-    board.play(:move(at(1, 0), at(0, 0)))
-    expect n == 0 or board.has_retraced()
+    expect board.play_retracing(:move(at(1, 0), at(0, 0))) or n == 0
   }
 }
 
@@ -283,8 +286,8 @@ fn Board.any_move_and_back(self, q: i32, edit rng: random.Rng) -> (Move, Move) {
 // If two positions in a row repeat two that were one move apart, that move confirms the second.
 fn Board.play_expecting_shortcut(edit self, move: Move) {
   (was_repeated, start) = (@count > 1, Int(@previous))
-  @play(move)
-  if was_repeated and @count > 1 and (start - @previous).abs() == 1 { expect @has_retraced() }
+  has_retraced = @play_retracing(move)
+  if was_repeated and @count > 1 and (start - @previous).abs() == 1 { expect has_retraced }
 }
 
 // Each round plays the same moves beside a long row, which has slid one cell since the last.
@@ -310,5 +313,37 @@ test "on a large board, any move is confirmed by the one that it repeats or take
     }
 
     board.play(:move(at(i32(q), 0), at(size + i32(q), 0)), keeps_turn: true)
+  }
+}
+
+// A comparison is only needed for a move that found a new way to an earlier arrangement, and only
+// once for each of those.
+test "on a large board, going to and fro along any way needs no more comparisons" (seed: u32) {
+  size: i32 = 300
+  var rng = random.new(seed), way = List<(Move, Move)>(), comparisons = 0
+  var board = Board(u32(rng.between(1, 5)), row_of(List.filled(size, ant)))
+  var shapes = Set.of([board.plain_shape()]), slid: i32 = 0
+  for _ in 0..12 {
+    (end, front) = (at(slid, 0), at(size + slid, 0))
+    (move, back) = if rng.chance(0.3) {
+      slid += 1
+      (Move.move(end, front), Move.move(front, end))
+    } else {
+      board.any_move_and_back(0, edit rng)
+    }
+
+    board.play(move, keeps_turn: rng.chance(0.3))
+    way.push((move, back))
+    if not shapes.add(board.plain_shape()) and move != :pass { comparisons += 1 }
+  }
+
+  var place = way.size
+  for _ in 0..80 {
+    goes_on = place == 0 or (place < way.size and rng.chance(0.4))
+    move = if goes_on { way[place].0 } else { way[place - 1].1 }
+    place += if goes_on { 1 } else { -1 }
+    has_retraced = board.play_retracing(move, keeps_turn: rng.chance(0.3))
+    if board.occurrences() > 1 and not has_retraced { comparisons -= 1 }
+    expect comparisons >= 0
   }
 }
