@@ -265,6 +265,9 @@ pub fn Board.play(edit self, move: Move, keeps_turn: Bool = false) fails EmptyCe
   @line = proof_only(@line + [now])
   @lookahead.record(before.hash(), hash_of(@game.polynomial.sum, @player))
   (@count, @previous) = count_position(@game, @counts, @player, @line)
+  if @game.is_large() {
+    @game.find_twins(if @count > 1 { Size(@previous) } else { none })
+  }
 }
 
 // Takes back the last move and returns it, or returns none if the game is at its start.
@@ -384,9 +387,12 @@ inline fn is_at_visit(game: Game, counts: Counts, visit: Number) -> Bool {
   retraces(game, counts, visit) or game.has_tiles_of(visit)
 }
 
-// Returns true if the last move came from a repetition, and is like the way from the visit that was
-// repeated to this one. The same tiles then have to result, so a game that goes around a cycle, or
-// back the way it came, compares them once.
+// Returns true if the moves alone show that the tiles are those of the visit, so that a game which
+// goes around a cycle, or back the way it came, compares them once. On a small board, the last move
+// has to come from a repetition, and be the one that led from the repeated visit to this one.
 inline fn retraces(game: Game, counts: Counts, visit: Number) -> Bool {
-  counts.repeated_by_newest() is some(start) and game.last_move_is_like(start, visit)
+  (counts.repeated_by_newest() is some(start)
+      and start + 1 == visit
+      and game.history.last_move_is_like(start))
+    or game.has_retraced(visit)
 }

@@ -10,7 +10,7 @@ import ./piece { Piece, Tile }
 import ./polynomial { Polynomial, sum_is_as_defined, sum_of }
 import ./shape { are_alike }
 import ./stacks { height_in, is_moved, is_placed, is_removed }
-import ./trail { Exchange, Trail }
+import ./trail { Exchange, Trail, small_size }
 
 pub type Game {
   pub readonly layout: Layout,
@@ -40,7 +40,8 @@ pub fn Game.new(setup: [(Tile, Cell)]) -> Game {
   start = Layout.new(setup)
   hash = Polynomial.of(start.pieces)
   proof sum_is_as_defined(hash, start.pieces)
-  Game { polynomial: hash, history: History.new(start.pieces), trail: Trail.new(), layout: start }
+  log = History.new(start.pieces)
+  Game { trail: Trail.new(log, hash), polynomial: hash, history: log, layout: start }
 }
 
 pub fn Game.place(edit self, tile: Tile, cell: Cell) {
@@ -54,10 +55,10 @@ pub fn Game.place(edit self, tile: Tile, cell: Cell) {
   proof has_stacks(@layout)
   proof real_totals_are_possible(@layout.pieces)
   piece = @layout.pieces[@layout.pieces.size - 1]
-  @trail.add(@history, @layout.pieces, @polynomial.center.origin, Exchange { dropped: piece })
   @polynomial.include(piece)
   proof sum_is_as_defined(@polynomial, @layout.pieces)
   @history.add_placement(@layout.pieces)
+  @trail.add(@history, @polynomial, Exchange { dropped: piece })
 }
 
 // This and `remove` return false if there's no tile to take.
@@ -76,15 +77,11 @@ pub inline fn Game.move(edit self, from: Cell, to: Cell) -> Bool {
   moved = @layout.move(from, to) else return false
   proof has_stacks(@layout)
   proof real_totals_are_possible(@layout.pieces)
-  exchange = Exchange {
-    lifted: moved.before,
-    dropped: Piece { tile: moved.before.tile, cell: to, level: moved.level },
-  }
-
-  @trail.add(@history, @layout.pieces, @polynomial.center.origin, exchange)
   @history.add_move(@layout.pieces, moved.index, moved.before, to, @polynomial.center.origin)
   @polynomial.move(moved.before, to, moved.level)
   proof sum_is_as_defined(@polynomial, @layout.pieces)
+  dropped = Piece { tile: moved.before.tile, cell: to, level: moved.level }
+  @trail.add(@history, @polynomial, Exchange { lifted: moved.before, dropped })
   true
 }
 
@@ -105,10 +102,10 @@ pub fn Game.remove(edit self, cell: Cell) -> Bool {
   (index, piece) = @layout.remove(cell) else return false
   proof has_stacks(@layout)
   proof real_totals_are_possible(@layout.pieces)
-  @trail.add(@history, @layout.pieces, @polynomial.center.origin, Exchange { lifted: piece })
   @polynomial.exclude(piece)
   proof sum_is_as_defined(@polynomial, @layout.pieces)
   @history.add_removal(@layout.pieces, index, piece)
+  @trail.add(@history, @polynomial, Exchange { lifted: piece })
   true
 }
 
@@ -117,9 +114,8 @@ pub inline fn Game.pass(edit self) {
   claim terminates
   claim @follows(old self) and @layout.pieces == old @layout.pieces
 
-  proof origin_is_the_mean(@polynomial.center, @layout.pieces)
-  @trail.add(@history, @layout.pieces, @polynomial.center.origin, Exchange {})
   @history.add_pass(@layout.pieces)
+  @trail.add(@history, @polynomial, Exchange {})
 }
 
 // Takes back the last move. `sum` is the hash's from before it.
@@ -160,19 +156,34 @@ pub inline fn Game.undo(edit self, sum: Residue) -> Change {
   change
 }
 
-// Returns true if the last move is known to be like the way from the position after `start` moves
-// to the one after `end`, which is one move later or earlier.
-pub inline fn Game.last_move_is_like(self, start: Size, end: Size) -> Bool {
-  spec past = @history.past
-  proved require max(start, end) < @history.size()
+// Returns true if a large board's moves show that its tiles are those that stood after that many.
+pub inline fn Game.has_retraced(self, move_count: Size) -> Bool {
+  proved require move_count <= @history.size()
   claim never panics
   claim terminates
-  claim if result and are_alike(past[start], past[@history.size() - 1]) {
-    are_alike(past[end], @layout.pieces)
+  claim if result { are_alike(@history.past[move_count], @layout.pieces) }
+
+  @trail.knows_as_twin(@history, move_count)
+}
+
+pub inline fn Game.is_large(self) -> Bool { @layout.pieces.size > small_size }
+
+// Tells the trail which earlier positions have the present tiles, so that later moves can be
+// confirmed from here. One is `repeated`. Another may only show that the game has joined an earlier
+// way, on another player's turn.
+pub fn Game.find_twins(edit self, repeated: Size?) {
+  proved require if repeated is some(move_count) {
+    move_count <= @history.size() and are_alike(@history.past[move_count], @layout.pieces)
   }
 
-  (start + 1 == end and @history.last_move_is_like(start))
-    or @trail.last_move_is_like(@history, start, end)
+  claim never panics
+  claim terminates
+  claim identical(self, Game { ..old self, trail: @trail })
+
+  if repeated is some(move_count) { @trail.add_twin(@history, move_count) }
+  if @trail.likely_twin(@history) is some(move_count) and @has_tiles_of(move_count) {
+    @trail.add_twin(@history, move_count)
+  }
 }
 
 // Returns whether the stacks are those that stood after that many moves, wherever they lay.

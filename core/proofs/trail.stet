@@ -4,11 +4,30 @@ spec fn listed(piece: Piece?) -> [Piece] {
   if piece is some(one) { [one] } else { [] }
 }
 
-spec fn Entry.is_of(self, past: [List<Piece>]) -> Bool {
-  @move_count + 1 < past.size
-    and @origin.q == mean_q(past[@move_count])
-    and @origin.r == mean_r(past[@move_count])
-    and @exchange.explains(past[@move_count + 1], past[@move_count])
+// The stops are in order, and each agrees with its arrangement and the one before.
+spec fn Trail.is_linked(self) -> Bool {
+  all = @twins.arrangements
+  all.size == @stops.size
+    and (every later, stop in @stops {
+      every n in 0..later { @stops[n].move_count < stop.move_count }
+    })
+    and every number, stop in @stops {
+      stop.origin.q == mean_q(all[number])
+        and stop.origin.r == mean_r(all[number])
+        and if stop.arrival is some(exchange) {
+          number > 0 and exchange.explains(all[number], all[number - 1])
+        } else {
+          true
+        }
+    }
+}
+
+proof fn an_even_exchange_keeps_alike(exchange: Exchange, after: [Piece], before: [Piece]) {
+  require exchange.explains(after, before), exchange.lifted == exchange.dropped
+  claim are_alike(before, after)
+
+  exchange_slides(exchange, after, before, 0, 0)
+  shape.any_slide_makes_alike(before, after, 0, 0)
 }
 
 // The same exchange, slid as the arrangement was, leads to the same arrangement again.
