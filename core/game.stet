@@ -10,7 +10,7 @@ import ./piece { Piece, Tile }
 import ./polynomial { Polynomial, sum_is_as_defined, sum_of }
 import ./shape { are_alike }
 import ./stacks { height_in, is_moved, is_placed, is_removed }
-import ./trail { Exchange, Trail, small_size }
+import ./trail { Trail, small_size }
 
 pub type Game {
   pub readonly layout: Layout,
@@ -58,7 +58,7 @@ pub fn Game.place(edit self, tile: Tile, cell: Cell) {
   @polynomial.include(piece)
   proof sum_is_as_defined(@polynomial, @layout.pieces)
   @history.add_placement(@layout.pieces)
-  @trail.add(@history, @polynomial, Exchange { dropped: piece })
+  @trail.add(@history, @polynomial, dropped: piece)
 }
 
 // This and `remove` return false if there's no tile to take.
@@ -81,7 +81,7 @@ pub inline fn Game.move(edit self, from: Cell, to: Cell) -> Bool {
   @polynomial.move(moved.before, to, moved.level)
   proof sum_is_as_defined(@polynomial, @layout.pieces)
   dropped = Piece { tile: moved.before.tile, cell: to, level: moved.level }
-  @trail.add(@history, @polynomial, Exchange { lifted: moved.before, dropped })
+  @trail.add(@history, @polynomial, lifted: moved.before, dropped)
   true
 }
 
@@ -105,7 +105,7 @@ pub fn Game.remove(edit self, cell: Cell) -> Bool {
   @polynomial.exclude(piece)
   proof sum_is_as_defined(@polynomial, @layout.pieces)
   @history.add_removal(@layout.pieces, index, piece)
-  @trail.add(@history, @polynomial, Exchange { lifted: piece })
+  @trail.add(@history, @polynomial, lifted: piece)
   true
 }
 
@@ -115,7 +115,7 @@ pub inline fn Game.pass(edit self) {
   claim @follows(old self) and @layout.pieces == old @layout.pieces
 
   @history.add_pass(@layout.pieces)
-  @trail.add(@history, @polynomial, Exchange {})
+  @trail.add(@history, @polynomial)
 }
 
 // Takes back the last move. `sum` is the hash's from before it.
@@ -187,7 +187,17 @@ pub fn Game.find_twins(edit self, repeated: Size?) {
 }
 
 // Returns whether the stacks are those that stood after that many moves, wherever they lay.
-pub fn Game.has_tiles_of(self, move_count: Size) -> Bool {
+pub inline fn Game.has_tiles_of(self, move_count: Size) -> Bool {
+  proved require move_count <= @history.size()
+  spec then = @history.past[move_count]
+  claim never panics
+  claim terminates
+  claim result == are_alike(then, @layout.pieces)
+
+  @history.has_cancelled_since(move_count, @layout.pieces) or @compare_tiles(move_count)
+}
+
+fn Game.compare_tiles(self, move_count: Size) -> Bool {
   proved require move_count <= @history.size()
   spec then = @history.past[move_count]
   claim never panics
@@ -195,7 +205,6 @@ pub fn Game.has_tiles_of(self, move_count: Size) -> Bool {
   claim result == are_alike(then, @layout.pieces)
 
   pieces = @layout.pieces[..]
-  if @history.has_cancelled_since(move_count, pieces) { return true }
 
   // On a large board, a few moves seldom slide anything, and the other pieces can be left out.
   is_recent = 16 * (@history.size() - move_count + 2) < pieces.size

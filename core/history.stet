@@ -214,7 +214,7 @@ pub inline fn History.last_move_is_like(self, move_count: Size) -> Bool {
 
 // Returns true if there have been only a few moves since then, and they've put each piece that they
 // moved back where it was. Most repetitions are like that, and this needs no copy of the pieces.
-pub fn History.has_cancelled_since(self, move_count: Size, present: [Piece]) -> Bool {
+pub inline fn History.has_cancelled_since(self, move_count: Size, present: [Piece]) -> Bool {
   proved require @ends_in(present) and move_count <= @size()
   claim never panics
   claim terminates

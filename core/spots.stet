@@ -6,6 +6,7 @@
 
 part proofs/spots
 
+import hint
 import ./hex { Cell, Direction, Directions, has_each_bit }
 import ./probing { is_on_the_way, steps_between }
 
@@ -78,7 +79,13 @@ pub inline fn SpotTable.get(self, spot: Spot) -> Index? {
   claim result == @entry(spot)
 
   Index.of(@slots[find_slot(@slots, spot)].index)
-    else if @overflow.is_empty() { none } else { @overflow.get(spot) }
+    else if @overflow.is_empty() { none } else { @get_overflowed(spot.cell, spot.level) }
+}
+
+fn SpotTable.get_overflowed(self, cell: Cell, level: u32) -> Index? {
+  hint.no_inline()
+  hint.cold_path()
+  @overflow.get(Spot { cell, level })
 }
 
 // Returns the directions in which the table has the next cell's spot at the same level.
@@ -337,8 +344,10 @@ inline fn is_on_block_edge(cell: Cell) -> Bool {
   is_at_block_end(cell.q) or is_at_block_end(cell.r)
 }
 
+// The ends of the grid count too, which saves checking the range of each neighbor.
 inline fn is_at_block_end(coordinate: i32) -> Bool {
-  ((Int(coordinate) + block_width / 2 + 1) & (block_width - 1)) <= 1
+  not (i32.min_value() < coordinate < i32.max_value())
+    or ((Int(coordinate) + block_width / 2 + 1) & (block_width - 1)) <= 1
 }
 
 inline fn packed(cell: Cell) -> u64 { (u64(u32.wrap(cell.r)) << 32) | u64(u32.wrap(cell.q)) }

@@ -10,6 +10,7 @@
 
 part proofs/trail
 
+import hint
 import ./center
 import ./field { Residue }
 import ./hex { Cell, Offset }
@@ -23,9 +24,9 @@ import ./twins { Twins }
 pub const small_size = 256
 
 // The piece that a move took from its place, and the one that it put down.
-pub data Exchange { lifted: Piece? = none, dropped: Piece? = none }
+type Exchange { lifted: Piece?, dropped: Piece? }
 
-pub spec fn Exchange.explains(self, after: [Piece], before: [Piece]) -> Bool {
+spec fn Exchange.explains(self, after: [Piece], before: [Piece]) -> Bool {
   is_permutation(after + listed(@lifted), before + listed(@dropped))
 }
 
@@ -71,9 +72,17 @@ pub fn Trail.new(history: History, polynomial: Polynomial) -> Trail {
   trail
 }
 
-// This is called once the history and the polynomial have been told of a move.
-pub inline fn Trail.add(edit self, history: History, polynomial: Polynomial, exchange: Exchange) {
+// This is called once the history and the polynomial have been told of a move. It takes the
+// exchange in parts, so that a small board's moves don't spend time on building one.
+pub inline fn Trail.add(
+  edit self,
+  history: History,
+  polynomial: Polynomial,
+  lifted: Piece? = none,
+  dropped: Piece? = none,
+) {
   spec now = history.size()
+  spec exchange = Exchange { lifted, dropped }
   proved require history.is_valid() and now > 0 and @is_of(history.past[..now])
   proved require polynomial.center.is_of(history.past[now])
     and exchange.explains(history.past[now], history.past[now - 1])
@@ -81,7 +90,9 @@ pub inline fn Trail.add(edit self, history: History, polynomial: Polynomial, exc
   claim terminates
   claim @is_of(history.past)
 
-  if polynomial.center.size > small_size { @arrive(history, polynomial, exchange) }
+  if polynomial.center.size > small_size {
+    @arrive(history, polynomial, Exchange { lifted, dropped })
+  }
 }
 
 // This is called before the history forgets its last move.
@@ -145,6 +156,7 @@ fn Trail.arrive(edit self, history: History, polynomial: Polynomial, exchange: E
   claim terminates
   claim @is_of(history.past)
 
+  hint.cold_path()
   if @stops.last()?.move_count != history.size() - 1 { return @push(history, polynomial, none) }
   @push(history, polynomial, exchange)
   last = @stops.size - 1
