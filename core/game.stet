@@ -77,6 +77,9 @@ pub inline fn Game.move(edit self, from: Cell, to: Cell) -> Bool {
   moved = @layout.move(from, to) else return false
   proof has_stacks(@layout)
   proof real_totals_are_possible(@layout.pieces)
+
+  // Without this step, the center's totals take a long search.
+  proof shape.replacing_shifts_the_totals(@layout.pieces, old @layout.pieces, moved.index)
   @history.add_move(@layout.pieces, moved.index, moved.before, to, @polynomial.center.origin)
   @polynomial.move(moved.before, to, moved.level)
   proof sum_is_as_defined(@polynomial, @layout.pieces)

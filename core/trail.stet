@@ -195,6 +195,11 @@ fn Trail.push(edit self, history: History, polynomial: Polynomial, arrival: Exch
 }
 
 fn Trail.pop_stop(edit self) {
+  proved require @stops.size == @twins.arrangements.size > 0
+  claim never panics
+  claim @stops == (old @stops)[..old @stops.size - 1]
+  claim @twins.arrangements == (old @twins.arrangements)[..@stops.size]
+
   stop = @stops.pop() else panic("the present position has a stop")
   @twins.pop()
   key = @key_of(stop) else return

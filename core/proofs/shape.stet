@@ -19,6 +19,12 @@ proof fn quotient_slides(total: Int, size: Int, distance: Int) {
   claim (total + distance * size).floor_div(size) == total.floor_div(size) + distance
 }
 
+pub proof fn replacing_shifts_the_totals(after: [Piece], before: [Piece], index: Int) {
+  require 0 <= index < before.size == after.size, after == before.with_item_at(index, after[index])
+  claim total_q(after) == total_q(before) + after[index].cell.q - before[index].cell.q
+  claim total_r(after) == total_r(before) + after[index].cell.r - before[index].cell.r
+}
+
 proof fn totals_slide(pieces: [Piece], dq: Int, dr: Int) {
   claim all_slid(pieces, dq, dr).sum(piece => piece.q) == total_q(pieces) + dq * pieces.size
   claim all_slid(pieces, dq, dr).sum(piece => piece.r) == total_r(pieces) + dr * pieces.size
