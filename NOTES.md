@@ -1,7 +1,7 @@
 # Notes
 
 ## Open questions about the spec
-None.
+- Does rule 7 cover a program that has no function that takes or makes a board, but has a claim about one? Its release can be refused, and the package can't reach into such a program. README.md gives the way around it.
 
 ## Rules that must always hold
 1. Sliding the whole arrangement never changes its fingerprint, or which position it counts as.
@@ -10,7 +10,7 @@ None.
 4. Undo restores the tiles, the turn, the fingerprint and every count exactly.
 5. No tile is lost, doubled or changed, and each cell shows what was put there, however far the game has wandered.
 6. A move that's refused changes nothing, whether it's strict or ordinary.
-7. A correct program that imports the package can be released, on a machine that has never seen the package, whether it's a tool, a page or a server. That doesn't cover one that says `must not panic`, since the package panics at its stated limits.
+7. A correct program that imports the package can be released, on a machine that has never seen the package, whether it's a tool, a page or a server, and even if its claims name calls that it never makes. That doesn't cover one that says `must not panic`, since the package panics at its stated limits.
 8. The released program gives the same answers as the plain build.
 9. An accepted strict move never adds a group, except by placing a tile on an empty table.
 10. Every slide that's listed, with climbing or without, is accepted as a strict move.

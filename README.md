@@ -28,6 +28,8 @@ fn main() {
 
 To ship such a program, run `stet release`. Its first release on a machine proves the conditions that the package's own functions ask of one another. For this example, that takes about 15 seconds on four cores, or a minute on one. Claims of your own that rest on the package's, or memos of many types, can make it two or three times as long. Later releases reuse the proofs. A program that says `must not panic` can't be released, since the package panics at its stated limits.
 
+Your claims may name calls that your program never makes, so long as one of your functions takes or makes a `Board`. If none does, as in a program with only `claim every board: Board { board.pins() == board.pins() }` and an empty `main`, the release says that the claim "assumes a claim that isn't confirmed". The package can't prevent that, since none of it is in the program (core/questions.stet says why that matters). Put the claim on a function that has the board as a parameter. Nothing has to call it.
+
 Boards and memos are plain data, so a page can keep one in a `var`, as importers/page does, and a server in its shared state, as importers/server does. A change to shared state copies the board that it edits, with its history.
 
 demo/main.stet playtests a toy game, with a move generator and a search to start from. Build it with `stet build demo/main.stet -o tmp/demo`.

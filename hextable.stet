@@ -20,6 +20,7 @@ import ./core/lookahead { Lookahead }
 import ./core/piece
 import ./core/pins
 import ./core/polynomial { sum_of }
+import ./core/questions { Questions }
 import ./core/rim { is_on_rim }
 import ./core/shape { are_alike }
 import ./core/slides { can_slide }
@@ -81,6 +82,9 @@ pub type Board {
 
   // The game's first position, and the one after each move that hasn't been undone.
   pub readonly line: ProofOnly<List<Position>>,
+
+  // This holds nothing. It lets an importer's claims name any call.
+  questions: Questions = Questions {},
 }
   claim is_line_of(@line, @game, @player) and @line.size <= max_moves + 1
   claim every position in @line { position.turn < @players }

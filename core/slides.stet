@@ -1,4 +1,8 @@
 // Where a tile can slide, around the edge of the others or over them.
+//
+// questions.stet can't ask for slides. So that an importer's claim can still name them, `list` is
+// inline, and the searches only reach the layout through `ways_out`, which isn't inline and has no
+// `proved require`.
 
 part proofs/slides
 
@@ -86,7 +90,7 @@ spec fn rises_beside(terrain: Terrain, from: Cell, to: Cell, level: Int, flank: 
 }
 
 // Lists the ends of the slides that have that many steps, or of all slides if `steps` is none.
-pub fn list(layout: Layout, from: Cell, steps: Int?, climbs: Bool) -> List<Cell> {
+pub inline fn list(layout: Layout, from: Cell, steps: Int?, climbs: Bool) -> List<Cell> {
   proved require layout.is_valid() and if steps is some(count) { count > 0 }
   claim terminates
   claim is_in_order(result) and every to: Cell {
@@ -209,13 +213,12 @@ fn reachable(finder: Finder, climbs: Bool, from: Cell) -> List<Cell> {
 
 // Returns the directions in which the tile from `lifted` can step out of a cell. The two cells that
 // are adjacent to both ends of a step are a sixth of a turn to each side of it.
-inline fn ways_out(finder: Finder, climbs: Bool, lifted: Cell, cell: Cell) -> Directions {
+fn ways_out(finder: Finder, climbs: Bool, lifted: Cell, cell: Cell) -> Directions {
   spec terrain = Terrain { pieces: finder.layout.pieces, lifted, climbs }
-  proved require terrain.has_a_slider()
   claim never panics
   claim terminates
   claim every direction: Direction {
-    if cell.neighbor(direction) is some(next) {
+    if terrain.has_a_slider() and cell.neighbor(direction) is some(next) {
       result.has(direction) == is_step(terrain, cell, next)
     }
   }
@@ -248,11 +251,10 @@ inline fn flat_ways(finder: Finder, lifted: Cell, cell: Cell) -> Directions {
 
 fn climbing_ways(finder: Finder, lifted: Cell, cell: Cell) -> Directions {
   spec terrain = Terrain { pieces: finder.layout.pieces, lifted, climbs: true }
-  proved require height_in(finder.layout.pieces, lifted) > 0
   claim never panics
   claim terminates
   claim every direction: Direction {
-    if cell.neighbor(direction) is some(next) {
+    if terrain.has_a_slider() and cell.neighbor(direction) is some(next) {
       result.has(direction) == is_step(terrain, cell, next)
     }
   }
@@ -275,11 +277,11 @@ fn climbing_ways(finder: Finder, lifted: Cell, cell: Cell) -> Directions {
   ways = Directions.such_that(direction => can_climb(here, around, direction))
   proof has_each_bit(ways, direction => can_climb(here, around, direction))
   prove every direction: Direction {
-    if cell.neighbor(direction) is some(next) {
+    if terrain.has_a_slider() and cell.neighbor(direction) is some(next) {
       ways.has(direction) == is_step(terrain, cell, next)
     }
   } by {
-    if cell.neighbor(direction) is some(end) {
+    if terrain.has_a_slider() and cell.neighbor(direction) is some(end) {
       climbs_between_flanks(terrain, cell, direction, end)
     }
   }

@@ -4,6 +4,9 @@ import games/hextable { Board, Cell, Direction, Directions, Memo, Move }
 
 data Score { depth: Int, value: Int }
 
+// A board can be a constant too.
+const empty_board = Board()
+
 fn count_after(edit board: Board, move: Move) -> Int {
   claim terminates
   claim if succeeds { board.line == old board.line }
@@ -53,7 +56,7 @@ fn main() {
   }
 
   Console.print("{count_after(edit board, :pass)} {board.move_count()}")        // 2 0
-  Console.print("{is_like_both(board, board)} {is_like_both(board, Board())}")  // true false
+  Console.print("{is_like_both(board, board)} {is_like_both(board, empty_board)}")  // true false
 
   var memo = Memo<Score>()
   remember(edit memo, board, Score { depth: 1, value: 7 })

@@ -1,7 +1,7 @@
 #!/bin/sh
 # A program's claims can name every call, whichever one it makes. Each program here makes just one,
-# and is given its board, as a package that wraps this one would be. They share a project and a
-# cache, or this would take a quarter of an hour.
+# or none, and is given its board, as a package that wraps this one would be. They share a project
+# and a cache, and take about three minutes. Run it from the package's folder.
 set -eu
 
 # A claim can name these, since they edit nothing.
@@ -37,14 +37,13 @@ stet new "$work/game" tool empty > /dev/null
 cd "$work/game"
 stet add "$package" games/hextable > /dev/null
 
-printf '%s\n' "$questions" "$changes" | while read -r call; do
+printf '%s\n' 0 "$questions" "$changes" | while read -r call; do
   echo "making only $call"
   cat > src/main.stet <<END
 import games/hextable { Board, Cell, Memo }
 
 pub fn make_one(edit board: Board, edit memo: Memo<Int>, cell: Cell) {
-  claim terminates
-
+  _ = (board, memo, cell)
   _ = $call
 }
 
