@@ -2,7 +2,7 @@
 // every link goes to an earlier one, so forgetting the newest leaves the rest as they are.
 
 import ./piece { Piece }
-import ./shape { alike_is_reflexive, alike_is_symmetric, alike_is_transitive, are_alike }
+import ./shape { alike_is_symmetric, alike_is_transitive, are_alike }
 
 // Each is linked to an earlier twin, or else to itself.
 pub type Twins { links: List<Size>, pub readonly arrangements: ProofOnly<List<List<Piece>>> }
@@ -25,7 +25,6 @@ pub fn Twins.push(edit self, pieces: ProofOnly<[Piece]>) {
   claim never panics
   claim @arrangements == old @arrangements + [pieces]
 
-  proof alike_is_reflexive(pieces)
   @links.push(@links.size)
   @arrangements = proof_only(@arrangements + [pieces])
 }
@@ -59,7 +58,6 @@ pub fn Twins.join(edit self, a: Size, b: Size) {
 
   (first_of_a, first_of_b) = (@first_of(a), @first_of(b))
   proof twins_share_theirs(self, a, b, first_of_a)
-  proof twins_share_theirs(self, b, a, first_of_b)
   for number in [a, b] { @relink(number, min(first_of_a, first_of_b)) }
 }
 
@@ -72,6 +70,7 @@ fn Twins.first_of(self, number: Size) -> Size {
 
   var at = number
   while @links[at] != at {
+    // A twin's twin is a twin.
     invariant at <= number and @are_twins(at, number)
     decreases at
 
@@ -91,7 +90,6 @@ fn Twins.relink(edit self, number: Size, first: Size) {
 
   var at = number
   while at > first {
-    invariant @arrangements == old @arrangements and @are_twins(first, at)
     decreases at
 
     next = @links[at]
@@ -109,7 +107,11 @@ proof fn twins_share_theirs(twins: Twins, middle: Int, a: Int, b: Int) {
 
   all = twins.arrangements
   alike_is_symmetric(all[middle], all[a])
+
+  // These keep the search short, whichever way round the twins were given.
   alike_is_symmetric(all[middle], all[b])
   alike_is_transitive(all[a], all[middle], all[b])
+
+  // And this gives both ways round.
   alike_is_symmetric(all[a], all[b])
 }
