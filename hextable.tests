@@ -165,7 +165,7 @@ fn Board.plain_shape(self) -> List<(Int, Int, u32, Tile)> {
 // The public calls rule out most positions by their fingerprints. This is as if all had collided.
 test "the tiles alone tell every earlier position from this one" (seed: u32) {
   var rng = random.new(seed)
-  bystanders = List.filled_by([0, 0, 150, 300][rng.below(4)], q => (ant, at(i32(q), 5)))
+  bystanders = List.filled_by([0, 0, 150, 255, 300][rng.below(5)], q => (ant, at(i32(q), 5)))
   cells = [at(0, 0), at(1, 0), at([i32(2), 40_000][rng.below(2)], 0)]
   var board = Board(setup: bystanders), shapes = [board.plain_shape()].list()
   for _ in 0..60 {
@@ -342,6 +342,13 @@ test "on a large board, going to and fro along any way needs no more comparisons
     goes_on = place == 0 or (place < way.size and rng.chance(0.4))
     move = if goes_on { way[place].0 } else { way[place - 1].1 }
     place += if goes_on { 1 } else { -1 }
+
+    // A search leaves the way as well known as it was.
+    if rng.chance(0.3) {
+      board.play(rng.choice([move, board.any_move_and_back(0, edit rng).0]) else move)
+      _ = board.undo()
+    }
+
     has_retraced = board.play_retracing(move, keeps_turn: rng.chance(0.3))
     if board.occurrences() > 1 and not has_retraced { comparisons -= 1 }
     expect comparisons >= 0
