@@ -1,0 +1,3 @@
+#!/bin/sh
+# A program that compares two boards can be released.
+exec importers/release.sh importers/two_boards.stet.txt
