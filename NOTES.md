@@ -29,7 +29,7 @@
 - A move takes only the top tile of a stack. There's no move for a whole stack.
 - The number of players isn't part of a position, so boards with different numbers can have the same one.
 - A game needs at least one player, and has to start on the turn of one of them. `repeats(n)` needs a game of at least n moves. Breaking either is the caller's bug, and panics.
-- A repetition is always confirmed against the tiles, so on a very large board it may take time for each tile.
+- A repetition is always confirmed against the tiles, so on a very large board it may take time for each tile. But a game stays quick as it goes back the way it came, or around a cycle, with any number of players, with kept turns, and when its moves slide the arrangement.
 - A strict move from an empty cell to the same cell is refused as empty, since there's no tile to stay where it is.
 - A pinned tile has no slides, even with climbing.
 - The tiles under a moving one count as other tiles. So the top of a lone stack may step down beside it, and no farther.

@@ -26,7 +26,7 @@ fn main() {
 }
 ```
 
-To ship such a program, run `stet release`. Its first release on a machine proves the conditions that the package's own functions ask of one another. For this example, that takes about 15 seconds on four cores, or a minute on one. Claims of your own that rest on the package's, or memos of many types, can make it two or three times as long. Later releases reuse the proofs. A program that says `must not panic` can't be released, since the package panics at its stated limits.
+To ship such a program, run `stet release`. Its first release on a machine proves the conditions that the package's own functions ask of one another. For this example, that takes about 40 seconds on four cores, or two minutes on one. Claims of your own that rest on the package's, or memos of many types, can make it twice as long. Later releases reuse the proofs. A program that says `must not panic` can't be released, since the package panics at its stated limits.
 
 Your claims may name calls that your program never makes, so long as one of your functions takes or makes a `Board`. If none does, as in a program with only `claim every board: Board { board.pins() == board.pins() }` and an empty `main`, the release says that the claim "assumes a claim that isn't confirmed". The package can't prevent that, since none of it is in the program (core/questions.stet says why that matters). Put the claim on a function that has the board as a parameter. Nothing has to call it.
 
@@ -117,10 +117,10 @@ fn main() {
 ```
 
 ## How it works, and how fast
-An undo takes constant time on average, whatever the number of tiles, and so does a move to a new position. A move that repeats one can take time for each tile.
+An undo takes constant time on average, whatever the number of tiles, and so does a move to a new arrangement. A move that returns to an earlier one can take time for each tile.
 - **Cells.** A position of up to 64 tiles, up to 62 cells across and 15 high, lies in a *window*: a flat table with a slot for each cell, which follows the tiles as they drift. Any other position is in a hash table, which gives the same answers more slowly. Cells can be chosen to crowd that table, so any that would fill more than 64 of its slots in a row go in a second one, whose hash has a random seed.
 - **The hash** is the sum of key(tile, level) · x^q · y^r over the tiles, modulo 2^61 − 1, with q and r measured from the tiles' mean cell. A move changes two terms. If it shifts the mean cell, one product shifts the sum to match.
-- **A repetition** is confirmed by rewinding from a nearby checkpoint and comparing the tiles, which takes time for each tile, however long ago it was. It takes less if the moves since then are few and nothing slid. And when two positions in a row last stood one move apart, comparing the moves confirms the second. On a board of more than 256 tiles, that works for every kind of move, played again or taken back, so a game stays quick as it goes around a cycle of different positions, or back the way it came. On a smaller one, it's only for short moves and passes that are played again.
+- **A repetition** is confirmed by rewinding from a nearby checkpoint and comparing the tiles, which takes time for each tile, however long ago it was. It takes less if the moves since then are few and nothing slid. A board of more than 256 tiles also remembers its moves. One that has been made before from the same arrangement, or that takes such a move back, is confirmed by comparing the two moves, whoever's turn it is and even if it slides the arrangement. So a game stays quick as it goes around a cycle, or back the way it came, with any number of players and with kept turns. It compares the tiles once at most for each move that found a new way to an earlier arrangement. On a smaller board, comparing moves only works for short moves and passes that are played again after a repetition.
 - **A `Memo`** keeps a position as the few pieces in which it differs from a shared copy, and compares every piece on a hit. That needs a position that's in the window, with tiles numbered below 1,024. Any other is copied whole, at 16 bytes a tile. While a search runs, the memo also fetches the positions that it expects next.
 - **Groups, pins, the rim and slides** are worked out from the tiles at each call, so a game that never asks pays nothing. `group_count`, `pins` and `rim` take time for each tile. So may `is_pinned`, unless the cell's neighbors form one arc, and `slides` and `play_strict` ask it of the tile that leaves. To ask about every tile, call `pins` once. Beyond that question, a slide of 1 to 6 steps only looks at the cells within its reach.
 
@@ -144,6 +144,8 @@ bench/main.stet times single calls.
 | A move and its undo | 30 ns | 30 ns | 450 ns |
 | Two moves that repeat a position, and their undos | 80 ns | 80 ns | 520 ns |
 
+The moves on a million tiles were timed before a large board remembered its moves, which adds about a fifth, and up to as much again in a game of millions of different ones.
+
 The calls that keep tiles together were timed on an Intel Xeon, where a move and its undo take 60 ns. bench/together.stet gives the mean over every tile of a thousand positions, which have no stacks. Most of those tiles are pinned, and listing the slides of one that can move takes up to three times the mean. test/large-together.stet gives the slowest of twelve ways to lay a million tiles. In the slowest for slides, a tile can reach five million cells, or six million if it climbs.
 
 | | 28 tiles | A million tiles |
@@ -160,7 +162,7 @@ The calls that keep tiles together were timed on an Intel Xeon, where a move and
 | Climbing for six steps, which tries thousands of paths | 55 µs | as for `is_pinned` |
 | A strict move and its undo | 0.35 µs | as for `is_pinned` |
 
-A board takes about 15 KB, and its history about 50 bytes a move, or 110 while it has more than 256 tiles. A search's memo takes about 35 bytes a position, besides the values. Tiles, moves and a memo's positions are counted in 32 bits, so going past about four billion of any of them panics.
+A board takes about 15 KB, and its history about 50 bytes a move, or up to 180 while it has more than 256 tiles. A search's memo takes about 35 bytes a position, besides the values. Tiles, moves and a memo's positions are counted in 32 bits, so going past about four billion of any of them panics.
 
 ## What's proved
 These hold for every game, whatever its size and however far it drifts. They're about the answers: how long a call takes is only tested. Two positions are *the same* if they have the same turn, and shifting all the tiles of one gives those of the other.
@@ -185,8 +187,8 @@ proved.stet states rules 1 to 5, 9, 10, 12 and 13 of NOTES.md in a caller's term
 - That different arrangements seldom share a fingerprint. Changing one tile, or swapping two in a stack, changes it for every tile numbered below 1,024 in a stack of up to 15. For a few pairs of very large numbers it doesn't. No other answer depends on this.
 - That `undo` tells a pass from moving a tile to the cell that it's on. They have the same effect.
 - Which way each `Direction` points, and the text of an `EmptyCell` or a `Refusal`.
-- That a program which imports the package can be released, and then answers as its plain build does. The scripts in test/ release the examples above and each program in importers/, from a new project with an empty cache. Between them, those make every call and have memos of 17 types. The prover's search differs from one program to the next, so the scripts also fail if any proof takes a long search.
-- Time and memory. The claims would still hold if the window never reopened, or if a shortcut that confirms a position always said no, so tests check the window and the shortcuts for cancelled moves, cycles, moves that are taken back and memo hits. test/large.stet would take hours if a large board compared more than the tiles that a few moves touched. Only the benchmark shows that a memo's fetching ahead saves time. test/large-together.stet fails if a call on a million tiles takes 30 seconds, whether they lie in a row, a field, a ring or a tower, far apart, or so as to crowd the hash table.
+- That a program which imports the package can be released, and then answers as its plain build does. The scripts in test/ release the examples above and each program in importers/, from a new project with an empty cache. Between them, those make every call and have memos of 17 types. The page and the server among them are checked by their own tests, and their released files aren't run. slow/release-named-calls.sh, which takes too long for `stet test --scripts`, releases a program for each call that makes only that one, and whose claims name all the others that a claim can. The prover's search differs from one program to the next, so the scripts also fail if any proof takes a long search.
+- Time and memory. The claims would still hold if the window never reopened, or if a shortcut that confirms a position always said no, so tests check the window and the shortcuts for cancelled moves, cycles, moves that are taken back and memo hits. test/large.stet would take hours if a large board compared more than the tiles that a few moves touched. Only the benchmark shows that a memo's fetching ahead saves time. test/large-together.stet fails if a call on a million tiles takes 30 seconds, whether they lie in a row, a field, a ring or a tower, far apart, or so as to crowd the hash table. test/large-slides.stet, test/large-crowds.stet and test/large-retracing.stet have the same limit for millions of short slides, for strict moves on crowded cells at many sizes, and for games that go to and fro beside half a million tiles, with 1 to 1,000 players.
 
 Random games, including some at the limits of the grid and full-sized ones that drift in and out of the window, are also compared with a plain version that copies every position, and shares no definition with the claims (tests/). So are groups, pins, the rim, slides and strict moves, in random games and in every arrangement of a small patch. Climbing slides are compared in random games, among random stacks of up to 20, and for one step with every way to put up to three tiles on each adjacent cell. Other tests use colliding fingerprints, including real positions that share one, of which two differ only in a stack's order.
 
