@@ -6,7 +6,6 @@
 
 part proofs/spots
 
-import hint
 import ./hex { Cell, Direction, Directions, has_each_bit }
 import ./probing { is_on_the_way, steps_between }
 
@@ -83,8 +82,6 @@ pub inline fn SpotTable.get(self, spot: Spot) -> Index? {
 }
 
 fn SpotTable.get_overflowed(self, cell: Cell, level: u32) -> Index? {
-  hint.no_inline()
-  hint.cold_path()
   @overflow.get(Spot { cell, level })
 }
 

@@ -10,7 +10,6 @@
 
 part proofs/trail
 
-import hint
 import ./center
 import ./field { Residue }
 import ./hex { Cell, Offset }
@@ -156,7 +155,6 @@ fn Trail.arrive(edit self, history: History, polynomial: Polynomial, exchange: E
   claim terminates
   claim @is_of(history.past)
 
-  hint.cold_path()
   if @stops.last()?.move_count != history.size() - 1 { return @push(history, polynomial, none) }
   @push(history, polynomial, exchange)
   last = @stops.size - 1
