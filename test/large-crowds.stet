@@ -41,8 +41,25 @@ fn rebuilding(name: Str, cells: [Cell]) {
   check(board.occurrences() == 2, name)
 }
 
+// A tile goes along a row, and only stops where the position would crowd the table that counts
+// positions, if that went by the fingerprint's bits alone. The table grows on the 851,969th move.
+fn crowding_positions() {
+  var board = board_of([at(0, 0), at(1, 0)]), from = at(1, 0), to = at(2, 0)
+  quickly("moves to chosen positions", 860_000, _ => {
+    loop {
+      board.play(:move(from, to), keeps_turn: true)
+      if ((board.fingerprint() >> 28) & 15) == 0 { break }
+      _ = board.undo()
+      to.q += 1
+    }
+
+    (from, to) = (to, at(to.q + 1, 0))
+  })
+}
+
 fn main() {
   growing_pile()
+  crowding_positions()
   for (name, cells) in [("a pile", piled_cells(million)), ("a crowd", crowding_cells())] {
     // A table that has every tile in its slots grows as it passes a power of two.
     for bits in 6..20 { each_move(name, cells[..1 << bits]) }
