@@ -66,3 +66,20 @@ test "a visit with another turn or sum isn't found, though the table can't tell 
   expect (counts.find(7, u32(n << 26), _ => true) is none) == (n > 0)
   expect (counts.find(Residue(7 + (n << 32)), 0, _ => true) is none) == (n > 0)
 }
+
+// Each is chosen to start its search in the first eighth of the table as it is then.
+test "growing scatters any crowd, even one that's chosen anew for each table" (seed: u32) {
+  var rng = random.new(seed), counts = Counts.new()
+  while counts.visits.size < 800 or counts.latest.has_room_for(Number(counts.visits.size)) {
+    sum = Residue(rng.below(1 << 32))
+    if counts.search(sum, 0).hash >> 29 == 0 { counts.push(Visit { sum, turn: 0, count: 1 }, 0) }
+  }
+
+  counts.grow()
+  var at_home = 0
+  for number, visit in counts.visits {
+    at_home += Int(counts.latest.guess(counts.search(visit.sum, 0).hash) == number)
+  }
+
+  expect 10 * at_home > 9 * counts.visits.size
+}
