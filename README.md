@@ -118,7 +118,7 @@ fn main() {
 
 ## How it works, and how fast
 An undo takes constant time on average, whatever the number of tiles, and so does a move to a new arrangement. A move that returns to an earlier one can take time for each tile.
-- **Cells.** A position of up to 64 tiles, up to 62 cells across and 15 high, lies in a *window*: a flat table with a slot for each cell, which follows the tiles as they drift. Any other position is in a hash table, which gives the same answers more slowly. Cells can be chosen to crowd that table, so any that would fill more than 64 of its slots in a row go in a second one, whose hash has a random seed.
+- **Cells.** A position of up to 64 tiles, up to 62 cells across and 15 high, lies in a *window*: a flat table with a slot for each cell, which follows the tiles as they drift. Any other position is in a hash table, which gives the same answers more slowly. Cells can be chosen to crowd that table, so any that would fill more than 64 of its slots in a row go in a second one, whose hash has a random seed. The table that counts positions scatters any crowd each time that it grows.
 - **The hash** is the sum of key(tile, level) · x^q · y^r over the tiles, modulo 2^61 − 1, with q and r measured from the tiles' mean cell. A move changes two terms. If it shifts the mean cell, one product shifts the sum to match.
 - **A repetition** is confirmed by rewinding from a nearby checkpoint and comparing the tiles, which takes time for each tile, however long ago it was. It takes less if the moves since then are few and nothing slid. A board of more than 256 tiles also remembers its moves. One that has been made before from the same arrangement, or that takes such a move back, is confirmed by comparing the two moves, whoever's turn it is and even if it slides the arrangement. So a game stays quick as it goes around a cycle, or back the way it came, with any number of players and with kept turns. It compares the tiles once at most for each move that found a new way to an earlier arrangement. On a smaller board, comparing moves only works for short moves and passes that are played again after a repetition.
 - **A `Memo`** keeps a position as the few pieces in which it differs from a shared copy, and compares every piece on a hit. That needs a position that's in the window, with tiles numbered below 1,024. Any other is copied whole, at 16 bytes a tile. While a search runs, the memo also fetches the positions that it expects next.
@@ -188,7 +188,7 @@ proved.stet states rules 1 to 5, 9, 10, 12 and 13 of NOTES.md in a caller's term
 - That `undo` tells a pass from moving a tile to the cell that it's on. They have the same effect.
 - Which way each `Direction` points, and the text of an `EmptyCell` or a `Refusal`.
 - That a program which imports the package can be released, and then answers as its plain build does. The scripts in test/ release the examples above and each program in importers/, from a new project with an empty cache. Between them, those make every call and have memos of 17 types. The page and the server among them are checked by their own tests, and their released files aren't run. slow/release-named-calls.sh, which takes too long for `stet test --scripts`, releases a program for each call that makes only that one, and whose claims name all the others that a claim can. The prover's search differs from one program to the next, so the scripts also fail if any proof takes a long search.
-- Time and memory. The claims would still hold if the window never reopened, or if a shortcut that confirms a position always said no, so tests check the window and the shortcuts for cancelled moves, cycles, moves that are taken back and memo hits. test/large.stet would take hours if a large board compared more than the tiles that a few moves touched. Only the benchmark shows that a memo's fetching ahead saves time. test/large-together.stet fails if a call on a million tiles takes 30 seconds, whether they lie in a row, a field, a ring or a tower, far apart, or so as to crowd the hash table. test/large-slides.stet, test/large-crowds.stet and test/large-retracing.stet have the same limit for millions of short slides, for strict moves on crowded cells at many sizes, and for games that go to and fro beside half a million tiles, with 1 to 1,000 players.
+- Time and memory. The claims would still hold if the window never reopened, or if a shortcut that confirms a position always said no, so tests check the window and the shortcuts for cancelled moves, cycles, moves that are taken back and memo hits. test/large.stet would take hours if a large board compared more than the tiles that a few moves touched. Only the benchmark shows that a memo's fetching ahead saves time. test/large-together.stet fails if a call on a million tiles takes 30 seconds, whether they lie in a row, a field, a ring or a tower, far apart, or so as to crowd the hash table. test/large-slides.stet, test/large-crowds.stet and test/large-retracing.stet have the same limit for millions of short slides, for strict moves on crowded cells at many sizes, for a game that crowds the table of positions, and for games that go to and fro beside half a million tiles, with 1 to 1,000 players.
 
 Random games, including some at the limits of the grid and full-sized ones that drift in and out of the window, are also compared with a plain version that copies every position, and shares no definition with the claims (tests/). So are groups, pins, the rim, slides and strict moves, in random games and in every arrangement of a small patch. Climbing slides are compared in random games, among random stacks of up to 20, and for one step with every way to put up to three tiles on each adjacent cell. Other tests use colliding fingerprints, including real positions that share one, of which two differ only in a stack's order.
 

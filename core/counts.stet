@@ -18,12 +18,17 @@ pub type Counts {
   latest: FingerprintTable,
   replaced: List<Number>,
 
-  // The visit that each repeats, if it repeats one, and what the table held before each was added.
+  // The table has each hash times this odd number, which changes whenever it grows.
+  factor: u32,
+
+  // The visit that each repeats, if it repeats one, and what the table held before each was added,
+  // without the factor.
   pub readonly links: ProofOnly<List<Number>>,
   tables: ProofOnly<List<List<Listing>>>,
 }
   claim @links.size == @visits.size <= min(@latest.room(), u32.max_value())
-  claim is_replayed(@visits, @links, @tables) and @latest.listed == @tables[@visits.size]
+  claim is_replayed(@visits, @links, @tables)
+  claim @latest.listed == all_scattered(@tables[@visits.size], @factor)
   claim is_replaced(@visits, @links, @replaced)
 
 // None of the first `count` visits repeats this one.
@@ -46,13 +51,14 @@ pub fn Counts.new() -> Counts {
     visits: [],
     latest: FingerprintTable.new(),
     replaced: [],
+    factor: 1,
     links: proof_only([]),
     tables: proof_only([no_listings()]),
   }
 }
 
 pub spec fn Counts.is_searched_by(self, search: Search, sum: Residue, turn: Player) -> Bool {
-  search.hash == hash_of(sum, turn) and @latest.is_searched_by(search)
+  search.hash == hash_of(sum, turn) *% @factor and @latest.is_searched_by(search)
 }
 
 pub spec fn Counts.is_pending(self, search: Search, number: Int) -> Bool {
@@ -70,7 +76,7 @@ pub inline fn Counts.search(self, sum: Residue, turn: Player) -> Search {
   }
 
   proof lists_the_latest(@visits, @links, @tables, @visits.size)
-  @latest.search(hash_of(sum, turn))
+  @latest.search(hash_of(sum, turn) *% @factor)
 }
 
 // Returns the next of those visits, whose tiles have yet to be compared.
@@ -129,14 +135,15 @@ pub inline fn Counts.push(edit self, visit: Visit, previous: Number) {
   proof lists_the_latest(@visits, @links, @tables, @visits.size)
   proof pushing_keeps_the_replay(@visits, @links, @tables, visit, previous)
   if visit.count > 1 {
-    @latest.replace(visit.hash(), previous, number)
+    @latest.replace(visit.hash() *% @factor, previous, number)
     @replaced.push(previous)
   } else {
-    @latest.add(visit.hash(), number)
+    @latest.add(visit.hash() *% @factor, number)
   }
 
+  @tables = proof_only(@tables + [with_visit(@tables[number], visit, previous, number)])
+  @links = proof_only(@links + [previous])
   @visits.push(visit)
-  (@links, @tables) = (proof_only(@links + [previous]), proof_only(@tables + [@latest.listed]))
 }
 
 // Reverses the last `push`.
@@ -152,12 +159,12 @@ pub inline fn Counts.pop(edit self) {
   number = Number(@visits.size)
 
   // A long game that's being undone has a table that's too large for the cache.
-  if number > 10_000 { @latest.prefetch(@visits[number - 8].hash()) }
+  if number > 10_000 { @latest.prefetch(@visits[number - 8].hash() *% @factor) }
   if visit.count > 1 {
     previous = @replaced.pop() else panic("a repetition replaced a visit")
-    @latest.replace(visit.hash(), number, previous)
+    @latest.replace(visit.hash() *% @factor, number, previous)
   } else {
-    @latest.remove_newest(visit.hash(), number)
+    @latest.remove_newest(visit.hash() *% @factor, number)
   }
 
   (@links, @tables) = (proof_only(@links[..number]), proof_only(@tables[..number + 1]))
@@ -169,22 +176,38 @@ pub inline fn Visit.hash(self) -> Hash { hash_of(@sum, @turn) }
 fn Counts.grow(edit self) {
   claim never panics
   claim terminates
-  claim identical(self, Counts { ..old self, latest: @latest })
+  claim identical(self, Counts { ..old self, latest: @latest, factor: @factor })
     and @latest.room() > old @latest.room()
 
+  @factor = next_factor(@visits)
   @latest.clear_and_grow()
   var repetitions = 0
   for number, visit in @visits {
-    invariant @latest.listed == @tables[number] and @latest.room() == 2 * old @latest.room()
+    invariant @latest.listed == all_scattered(@tables[number], @factor)
+      and @latest.room() == 2 * old @latest.room()
     invariant repetitions == repetitions_before(@visits, number)
 
     proof lists_the_latest(@visits, @links, @tables, number)
-    if @visits.get(number + 16) is some(later) { @latest.prefetch(later.hash()) }
+    if @visits.get(number + 16) is some(later) { @latest.prefetch(later.hash() *% @factor) }
     if visit.count > 1 {
-      @latest.replace(visit.hash(), @replaced[repetitions], Number(number))
+      @latest.replace(visit.hash() *% @factor, @replaced[repetitions], Number(number))
       repetitions += 1
     } else {
-      @latest.add(visit.hash(), Number(number))
+      @latest.add(visit.hash() *% @factor, Number(number))
     }
   }
+}
+
+// Moves can be chosen so that their positions crowd the table, and refilling it with a crowd would
+// take time for each pair. So the next factor depends on every visit, which scatters them.
+fn next_factor(visits: [Visit]) -> u32 {
+  claim never panics
+  claim terminates
+
+  var mixed: u64 = 0
+  for visit in visits {
+    mixed = ((mixed >> 29) ^ mixed ^ visit.sum) *% 0xbf58_476d_1ce4_e5b9 +% 1
+  }
+
+  u32(mixed >> 32) | 1
 }

@@ -2,6 +2,10 @@ part of counts
 
 spec fn no_listings() -> [Listing] { [] }
 
+spec fn all_scattered(table: [Listing], factor: u32) -> [Listing] {
+  table.map(listing => Listing { ..listing, hash: listing.hash *% factor })
+}
+
 // Each table is the one before it, with that visit added.
 spec fn is_replayed(visits: [Visit], links: [Number], tables: [[Listing]]) -> Bool {
   opaque
