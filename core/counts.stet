@@ -134,6 +134,9 @@ pub inline fn Counts.push(edit self, visit: Visit, previous: Number) {
   if not @latest.has_room_for(number) { @grow() }
   proof lists_the_latest(@visits, @links, @tables, @visits.size)
   proof pushing_keeps_the_replay(@visits, @links, @tables, visit, previous)
+
+  // This keeps the search short.
+  proof scattering_follows(@tables[number], @factor, visit, previous, number)
   if visit.count > 1 {
     @latest.replace(visit.hash() *% @factor, previous, number)
     @replaced.push(previous)
@@ -188,6 +191,9 @@ fn Counts.grow(edit self) {
     invariant repetitions == repetitions_before(@visits, number)
 
     proof lists_the_latest(@visits, @links, @tables, number)
+
+    // Without this step, an importer's release takes a long search.
+    proof scattering_follows(@tables[number], @factor, visit, @links[number], Number(number))
     if @visits.get(number + 16) is some(later) { @latest.prefetch(later.hash() *% @factor) }
     if visit.count > 1 {
       @latest.replace(visit.hash() *% @factor, @replaced[repetitions], Number(number))

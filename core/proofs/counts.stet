@@ -61,6 +61,28 @@ proof fn lists_the_latest(visits: [Visit], links: [Number], tables: [[Listing]],
   if count > 0 { lists_the_latest(visits, links, tables, count - 1) }
 }
 
+// The real table changes as the one without the factor does.
+proof fn scattering_follows(
+  table: [Listing],
+  factor: u32,
+  visit: Visit,
+  link: Number,
+  number: Number,
+) {
+  spec before = all_scattered(table, factor)
+  spec after = all_scattered(with_visit(table, visit, link, number), factor)
+  spec hash = visit.hash() *% factor
+  claim if visit.count > 1 {
+    after == renumbered(before, link, number)
+  } else {
+    after == before + [Listing { hash, number }]
+  }
+
+  claim if table.has(Listing { hash: visit.hash(), number: link }) {
+    before.has(Listing { hash, number: link })
+  }
+}
+
 proof fn pushing_keeps_the_replay(
   visits: [Visit],
   links: [Number],
