@@ -134,9 +134,6 @@ pub inline fn Counts.push(edit self, visit: Visit, previous: Number) {
   if not @latest.has_room_for(number) { @grow() }
   proof lists_the_latest(@visits, @links, @tables, @visits.size)
   proof pushing_keeps_the_replay(@visits, @links, @tables, visit, previous)
-
-  // This keeps the search short.
-  proof scattering_follows(@tables[number], @factor, visit, previous, number)
   if visit.count > 1 {
     @latest.replace(visit.hash() *% @factor, previous, number)
     @replaced.push(previous)
@@ -190,10 +187,11 @@ fn Counts.grow(edit self) {
       and @latest.room() == 2 * old @latest.room()
     invariant repetitions == repetitions_before(@visits, number)
 
-    proof lists_the_latest(@visits, @links, @tables, number)
-
     // Without this step, an importer's release takes a long search.
-    proof scattering_follows(@tables[number], @factor, visit, @links[number], Number(number))
+    proof refilling_follows(@visits, @links, @tables, @factor, Number(number))
+
+    // Or without this one.
+    prove visit.count <= 1 or @replaced.get(repetitions) == @links[number]
     if @visits.get(number + 16) is some(later) { @latest.prefetch(later.hash() *% @factor) }
     if visit.count > 1 {
       @latest.replace(visit.hash() *% @factor, @replaced[repetitions], Number(number))

@@ -62,25 +62,27 @@ proof fn lists_the_latest(visits: [Visit], links: [Number], tables: [[Listing]],
 }
 
 // The real table changes as the one without the factor does.
-proof fn scattering_follows(
-  table: [Listing],
+proof fn refilling_follows(
+  visits: [Visit],
+  links: [Number],
+  tables: [[Listing]],
   factor: u32,
-  visit: Visit,
-  link: Number,
   number: Number,
 ) {
-  spec before = all_scattered(table, factor)
-  spec after = all_scattered(with_visit(table, visit, link, number), factor)
-  spec hash = visit.hash() *% factor
-  claim if visit.count > 1 {
-    after == renumbered(before, link, number)
+  require is_replayed(visits, links, tables), number < visits.size
+
+  spec before = all_scattered(tables[number], factor)
+  spec after = all_scattered(tables[number + 1], factor)
+  spec hash = visits[number].hash() *% factor
+  claim links.size == visits.size and every listing in before { listing.number < number }
+  claim if visits[number].count > 1 {
+    before.has(Listing { hash, number: links[number] })
+      and after == renumbered(before, links[number], number)
   } else {
     after == before + [Listing { hash, number }]
   }
 
-  claim if table.has(Listing { hash: visit.hash(), number: link }) {
-    before.has(Listing { hash, number: link })
-  }
+  lists_the_latest(visits, links, tables, number)
 }
 
 proof fn pushing_keeps_the_replay(
