@@ -187,7 +187,7 @@ proved.stet states rules 1 to 5, 9, 10, 12 and 13 of NOTES.md in a caller's term
 - That different arrangements seldom share a fingerprint. Changing one tile, or swapping two in a stack, changes it for every tile numbered below 1,024 in a stack of up to 15. For a few pairs of very large numbers it doesn't. No other answer depends on this.
 - That `undo` tells a pass from moving a tile to the cell that it's on. They have the same effect.
 - Which way each `Direction` points, and the text of an `EmptyCell` or a `Refusal`.
-- That a program which imports the package can be released, and then answers as its plain build does. The scripts in test/ release the examples above and each program in importers/, from a new project with an empty cache. Between them, those make every call and have memos of 17 types. The page and the server among them are checked by their own tests, and their released files aren't run. slow/release-named-calls.sh, which takes too long for `stet test --scripts`, releases a program for each call that makes only that one, and whose claims name all the others that a claim can. The prover's search differs from one program to the next, so the scripts also fail if any proof takes a long search.
+- That a program which imports the package can be released, and then answers as its plain build does. The scripts in test/ and slow/ release the examples above and each program in importers/, from a new project with an empty cache. Between them, those make every call and have memos of 17 types. The page and the server among them are checked by their own tests, and their released files aren't run. Those in slow/ take over a minute each, so run them by hand before a change lands. One of them releases a program for each call that makes only that one, and whose claims name all the others that a claim can. The prover's search differs from one program to the next, so the scripts also fail if any proof takes a long search.
 - Time and memory. The claims would still hold if the window never reopened, or if a shortcut that confirms a position always said no, so tests check the window and the shortcuts for cancelled moves, cycles, moves that are taken back and memo hits. test/large.stet would take hours if a large board compared more than the tiles that a few moves touched. Only the benchmark shows that a memo's fetching ahead saves time. test/large-together.stet fails if a call on a million tiles takes 30 seconds, whether they lie in a row, a field, a ring or a tower, far apart, or so as to crowd the hash table. test/large-slides.stet, test/large-crowds.stet and test/large-retracing.stet have the same limit for millions of short slides, for strict moves on crowded cells at many sizes, for a game that crowds the table of positions, and for games that go to and fro beside half a million tiles, with 1 to 1,000 players.
 
 Random games, including some at the limits of the grid and full-sized ones that drift in and out of the window, are also compared with a plain version that copies every position, and shares no definition with the claims (tests/). So are groups, pins, the rim, slides and strict moves, in random games and in every arrangement of a small patch. Climbing slides are compared in random games, among random stacks of up to 20, and for one step with every way to put up to three tiles on each adjacent cell. Other tests use colliding fingerprints, including real positions that share one, of which two differ only in a stack's order.
