@@ -181,7 +181,7 @@ These hold for every game, whatever its size and however far it drifts. They're 
 
 The proofs about fingerprints rest on one fact that's checked as the package is built: the hash's x and y each have an inverse modulo its prime.
 
-proved.stet states rules 1 to 5, 9, 10, 12 and 13 of NOTES.md in a caller's terms. Your program can't import that file, so a claim of your own that repeats one of those rules may need its own proof. It can use the claims on `Board` and `Memo`. In those, `line` is the list of a game's positions so far, which exists only for proofs.
+proved.stet states rules 1 to 5, 7 and 8 of NOTES.md, and what rule 9 says of climbing, in a caller's terms. Your program can't import that file, so a claim of your own that repeats one of those rules may need its own proof. It can use the claims on `Board` and `Memo`. In those, `line` is the list of a game's positions so far, which exists only for proofs.
 
 ## What's only tested
 - That different arrangements seldom share a fingerprint. Changing one tile, or swapping two in a stack, changes it for every tile numbered below 1,024 in a stack of up to 15. For a few pairs of very large numbers it doesn't. No other answer depends on this.

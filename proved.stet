@@ -1,5 +1,5 @@
-// Rules 1 to 5, 9, 10, 12 and 13 of NOTES.md, in terms of what a caller sees. This file is only
-// here for its proofs, and users can't import it.
+// Rules 1 to 5, 7 and 8 of NOTES.md, and what rule 9 says of climbing, in terms of what a caller
+// sees. This file is only here for its proofs, and users can't import it.
 import ./core/chains { cells_left, landing_adds_no_group, lifting_leaves }
 import ./core/hex { are_adjacent }
 import ./core/slides { Route, Terrain }
@@ -132,7 +132,7 @@ pub fn move_carries_one_tile(edit board: Board, from: Cell, to: Cell, cell: Cell
   proof tiles_are_stacked(board)
 }
 
-// Rule 9. A strict move never adds a group, except by placing a tile on an empty table.
+// Rule 7. A strict move never adds a group, except by placing a tile on an empty table.
 pub fn strict_adds_no_group(edit board: Board, move: Move, keeps_turn: Bool) {
   claim board.group_count() <= (old board).group_count()
     or ((old board).pieces().is_empty() and move is :place(_, _) and board.group_count() == 1)
@@ -182,7 +182,7 @@ proof fn adds_no_group(before: [Piece], after: [Piece], move: Move) {
   }
 }
 
-// Rule 10. Every slide that's listed is accepted as a strict move.
+// Rule 8. Every slide that's listed is accepted as a strict move.
 pub fn a_slide_is_accepted(
   edit board: Board,
   from: Cell,
@@ -200,7 +200,7 @@ pub fn a_slide_is_accepted(
   }
 }
 
-// Rule 12. Each cell that's listed has a way to it that never passes between two higher stacks.
+// Rule 9. Each cell that's listed has a way to it that never passes between two higher stacks.
 pub proof fn a_climb_is_never_squeezed(board: Board, from: Cell, to: Cell, steps: Int?) {
   require if steps is some(count) { 1 <= count <= 6 }
   require board.slides(from, steps, climbs: true).has(to)
@@ -260,7 +260,7 @@ proof fn a_step_is_wide(board: Board, lifted: Cell, a: Cell, b: Cell) {
   }
 }
 
-// Rule 13. Turning climbing on never takes a cell out of a list of slides.
+// Rule 9. Turning climbing on never takes a cell out of a list of slides.
 pub proof fn climbing_takes_no_cell_away(board: Board, from: Cell, to: Cell, steps: Int?) {
   require if steps is some(count) { 1 <= count <= 6 }
   require board.slides(from, steps).has(to)
