@@ -1,11 +1,10 @@
 import random
+import ./test/support/boards { at }
 
 const ant: Tile = 1
 const beetle: Tile = 2
 
 fn Board.retraces(self, visit: Number) -> Bool { retraces(@game, @counts, visit) }
-
-fn at(q: i32, r: i32) -> Cell { Cell { q, r } }
 
 test "a setup is stacked in its order, and can't be undone" {
   var board = Board(players: 3, setup: [(ant, at(0, 0)), (beetle, at(0, 0))], turn: 2)
@@ -29,7 +28,7 @@ test "a refused move names the empty cell" {
 // With many other tiles, only the ones that moved are compared.
 test "turning a stack over makes another position, unless its tiles are alike" {
   upper = each(ant, beetle)
-  bystanders = List.filled_by(each(10, 200), q => (ant, at(i32(q), 5)))
+  bystanders = List.filled_by(each(10, 200), q => (ant, at(q, 5)))
   var board = Board(setup: [(ant, at(0, 0)), (upper, at(0, 0))] + bystanders)
   board.play(:move(at(0, 0), at(1, 0)))
   board.play(:move(at(0, 0), at(0, 1)))
@@ -40,9 +39,8 @@ test "turning a stack over makes another position, unless its tiles are alike" {
 
 test "a tile that leaves and comes back repeats the position, though its index has changed" {
   returning = each(ant, beetle)
-  var board = Board(
-    setup: List.filled_by(each(10, 200), q => (if q == 0 { beetle } else { ant }, at(i32(q), 0)))
-  )
+  var board =
+    Board(setup: List.filled_by(each(10, 200), q => (if q == 0 { beetle } else { ant }, at(q, 0))))
   board.play(:remove(at(0, 0)))
   board.play(:place(returning, at(0, 0)))
   expect board.repeats(0) == (returning == beetle)
@@ -61,7 +59,7 @@ test "a mirror image is another position" {
 test "a turned arrangement is another position" {
   direction = each(Direction.all)
   board = Board(setup: [(ant, at(0, 0)), (beetle, at(1, 0))])
-  turned = Board(setup: [(ant, at(0, 0)), (beetle, at(i32(direction.dq), i32(direction.dr)))])
+  turned = Board(setup: [(ant, at(0, 0)), (beetle, at(direction.dq, direction.dr))])
   expect board.has_same_position(turned) == (direction == :east)
 }
 
@@ -74,7 +72,7 @@ test "a tile that's been taken into a hand isn't part of the position" {
 test "two tiles that leapfrog across the table repeat their position" {
   var board = Board(setup: [(ant, at(1020, 0)), (beetle, at(1021, 0))])
   for q in 1020..1030 {
-    board.play(:move(at(i32(q), 0), at(i32(q + 2), 0)))
+    board.play(:move(at(q, 0), at(q + 2, 0)))
     expect board.occurrences() == 1 + (q - 1019) / 2
   }
 }
@@ -100,7 +98,7 @@ test "a position that was undone isn't counted" {
 const colliding_tiles: [Tile; 4] = [657_019, 159_085, 1_070_138, 140_977]
 
 fn row_of(tiles: [Tile]) -> List<(Tile, Cell)> {
-  List.filled_by(tiles.size, q => (tiles[q], at(i32(q), 0)))
+  List.filled_by(tiles.size, q => (tiles[q], at(q, 0)))
 }
 
 fn Board.replace_row(edit self, tiles: [Tile]) {
@@ -165,8 +163,8 @@ fn Board.plain_shape(self) -> List<(Int, Int, u32, Tile)> {
 // The public calls rule out most positions by their fingerprints. This is as if all had collided.
 test "the tiles alone tell every earlier position from this one" (seed: u32) {
   var rng = random.new(seed)
-  bystanders = List.filled_by([0, 0, 150, 255, 300][rng.below(5)], q => (ant, at(i32(q), 5)))
-  cells = [at(0, 0), at(1, 0), at([i32(2), 40_000][rng.below(2)], 0)]
+  bystanders = List.filled_by([0, 0, 150, 255, 300][rng.below(5)], q => (ant, at(q, 5)))
+  cells = [at(0, 0), at(1, 0), at([2, 40_000][rng.below(2)], 0)]
   var board = Board(setup: bystanders), shapes = [board.plain_shape()].list()
   for _ in 0..60 {
     (from, to) = (cells[rng.below(3)], cells[rng.below(3)])
@@ -197,7 +195,7 @@ test "the tiles alone tell every earlier position from this one" (seed: u32) {
 test "a cycle is confirmed by its moves, after its first repetition" {
   var board = Board(setup: [(ant, at(0, 0)), (beetle, at(1, 0))])
   for q in 0..8 {
-    board.play(:move(at(i32(q), 0), at(i32(q + 2), 0)))
+    board.play(:move(at(q, 0), at(q + 2, 0)))
     expect q < 2 or board.retraces(Number(q - 1))
   }
 }
@@ -247,19 +245,17 @@ fn Board.play_retracing(edit self, move: Move, keeps_turn: Bool = false) -> Bool
 
 // The ends of this row are too far from its middle for a short step, and its last indexes too high.
 test "a very long row that crawls is confirmed by its moves" {
-  size: i32 = 70_000
+  size = 70_000
   var board = Board(players: 1, setup: row_of(List.filled(size, ant)))
   for q in 0..3 {
-    expect board.play_retracing(:move(at(i32(q), 0), at(size + i32(q), 0))) or q == 0
+    expect board.play_retracing(:move(at(q, 0), at(size + q, 0))) or q == 0
   }
 }
 
 test "a large board that's taken apart as it was built is confirmed by its moves" {
   var board = Board()
-  for q in 0..400 { board.play(:place(ant, at(i32(q), 0))) }
-  for q in reverse 300..400 {
-    expect board.play_retracing(:remove(at(i32(q), 0))) or q == 399
-  }
+  for q in 0..400 { board.play(:place(ant, at(q, 0))) }
+  for q in reverse 300..400 { expect board.play_retracing(:remove(at(q, 0))) or q == 399 }
 }
 
 test "a tall stack that's moved and then moved back is confirmed by its moves" {
@@ -272,7 +268,7 @@ test "a tall stack that's moved and then moved back is confirmed by its moves" {
 
 // Returns any kind of move among a few cells, one of them far away, and the move that takes it
 // back.
-fn Board.any_move_and_back(self, q: i32, edit rng: random.Rng) -> (Move, Move) {
+fn Board.any_move_and_back(self, q: Int, edit rng: random.Rng) -> (Move, Move) {
   cells = rng.sample([at(q, 1), at(q + 1, 1), at(q, 2), at(q, 50_000)], 2)
   (from, to, new_tile) = (cells[0], cells[1], Tile(rng.below(3)))
   match (rng.below(5), @top(from)) {
@@ -294,12 +290,12 @@ fn Board.play_expecting_shortcut(edit self, move: Move) {
 test "on a large board, any move is confirmed by the one that it repeats or takes back" (
   seed: u32,
 ) {
-  size: i32 = 300
+  size = 300
   var board = Board(setup: row_of(List.filled(size, ant))), rng = random.new(seed)
   for q in 0..4 {
     var moves_rng = random.new(seed), way_back = List<Move>()
     for _ in 0..12 {
-      (move, back) = board.any_move_and_back(i32(q), edit moves_rng)
+      (move, back) = board.any_move_and_back(q, edit moves_rng)
       board.play_expecting_shortcut(move)
       way_back.push(back)
     }
@@ -312,17 +308,17 @@ test "on a large board, any move is confirmed by the one that it repeats or take
       board.play(:remove(cell), keeps_turn: true)
     }
 
-    board.play(:move(at(i32(q), 0), at(size + i32(q), 0)), keeps_turn: true)
+    board.play(:move(at(q, 0), at(size + q, 0)), keeps_turn: true)
   }
 }
 
 // A comparison is only needed for a move that found a new way to an earlier arrangement, and only
 // once for each of those.
 test "on a large board, going to and fro along any way needs no more comparisons" (seed: u32) {
-  size: i32 = 300
+  size = 300
   var rng = random.new(seed), way = List<(Move, Move)>(), comparisons = 0
   var board = Board(u32(rng.between(1, 5)), row_of(List.filled(size, ant)))
-  var shapes = Set.of([board.plain_shape()]), slid: i32 = 0
+  var shapes = Set.of([board.plain_shape()]), slid = 0
   for _ in 0..12 {
     (end, front) = (at(slid, 0), at(size + slid, 0))
     (move, back) = if rng.chance(0.3) {

@@ -1,6 +1,6 @@
 import random { Rng }
-import ./hex { Cell }
 import ./piece { Tile }
+import /test/support/boards { at }
 
 // The pieces from the first cell on, as they'd be if that were (0, 0).
 fn shape_of(layout: Layout) -> List<(Int, Int, u32, Tile)> {
@@ -40,8 +40,6 @@ fn rebuilt(layout: Layout, edit rng: Rng) -> Layout {
   dq = [0, 0, 1, 64, 1_000_000][rng.below(5)]
   Layout.new(pieces.map(piece => (piece.tile, at(dq + piece.cell.q, piece.cell.r))))
 }
-
-fn at(q: Int, r: Int) -> Cell { Cell { q: i32(q), r: i32(r) } }
 
 // A memo only asks about positions with the same hash, so this is as if all had collided.
 test "a stored position matches just the layouts that have its stacks" (seed: u32) {

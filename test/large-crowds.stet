@@ -1,7 +1,8 @@
 // A strict move takes seconds at most, even on cells that were chosen to crowd the hash table.
 import hextable { Cell, Move }
+import ./support/boards { at, board_of }
 import ./support/crowds { crowding_cells, piled_cells }
-import ./support/timing { at, board_of, check, million, quickly }
+import ./support/timing { check, million, quickly }
 
 // If these were all in the table's slots, one more tile would make it grow.
 fn growing_pile() {

@@ -1,7 +1,8 @@
 // A game on a large board stays quick as it goes back the way it came, or around a cycle.
 import hextable { Board, Move }
 import random { Rng }
-import ./support/timing { at, check, quickly }
+import ./support/boards { at }
+import ./support/timing { check, quickly }
 
 const size = 500_000
 

@@ -1,7 +1,8 @@
 // A slide of a few steps takes no time for the tiles that are out of its reach.
 import hextable { Board, Cell }
+import ./support/boards { at, board_of }
 import ./support/crowds { crowding_cells, piled_cells }
-import ./support/timing { at, board_of, check, million, quickly }
+import ./support/timing { check, million, quickly }
 
 // Lists each tile's slides of one step, in a square with that side, and counts the cells in them.
 fn check_square(board: Board, side: Int, rounds: Int, climbs: Bool, expected: Int) {

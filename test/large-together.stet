@@ -1,8 +1,9 @@
 // Asks about a million tiles that lie in many ways. Each call has to take seconds at most.
 import hextable { Board, Cell, Move, Reason }
 import random
+import ./support/boards { at }
 import ./support/crowds { crowding_cells, hash_of }
-import ./support/timing { at, million, time_limit }
+import ./support/timing { million, time_limit }
 
 // `slides` and `climbs` are of any length from the first tile. `taken` is why one in the middle
 // can't be removed.

@@ -1,7 +1,8 @@
 // Plays very long games and very large positions. Each takes seconds, and would take hours if a
 // move visited every tile or a repetition replayed the game.
 import hextable { Board, Memo }
-import ./support/timing { at, check, million }
+import ./support/boards { at }
+import ./support/timing { check, million }
 
 // Runs a game, and then undoes all of it.
 fn play_and_undo<E>(name: Str, take board: Board, game: fn(edit Board) fails E) fails E {

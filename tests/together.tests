@@ -2,42 +2,37 @@
 import hextable { Board, Cell, Memo, Move, Reason, Refusal }
 import sim
 import tasks
+import /test/support/boards { at, board_of }
 
-fn at(q: i32, r: i32) -> Cell { Cell { q, r } }
+fn cells(points: [(Int, Int)]) -> List<Cell> { points.map(((q, r)) => at(q, r)) }
 
-fn cells(points: [(Int, Int)]) -> List<Cell> { points.map(((q, r)) => at(i32(q), i32(r))) }
-
-fn board_of(points: [(Int, Int)]) -> Board {
-  Board(setup: cells(points).map(cell => (u32(1), cell)))
-}
-
-const row = [(0, 0), (1, 0), (2, 0)]
-const ring = [(1, 0), (0, 1), (-1, 1), (-1, 0), (0, -1), (1, -1)]
+const row = [at(0, 0), at(1, 0), at(2, 0)]
+const ring = [at(1, 0), at(0, 1), at(-1, 1), at(-1, 0), at(0, -1), at(1, -1)]
 
 // The way into (0, 0) is between two tiles.
-const horseshoe = [(0, -1), (1, -1), (-2, 0), (-1, 0), (-1, 1), (0, 1)]
+const horseshoe = [at(0, -1), at(1, -1), at(-2, 0), at(-1, 0), at(-1, 1), at(0, 1)]
 
 const high = Int(i32.max_value())
 const low = Int(i32.min_value())
 
 test "cells are in one group if a chain joins them" {
   expect Board().group_count() == 0
-  expect board_of([(0, 0), (2, 0)]).group_count() == 2
-  expect board_of([(0, 0), (1, 1)]).group_count() == 2
-  expect board_of([(0, 0), (0, 0)]).group_count() == 1
+  expect board_of([at(0, 0), at(2, 0)]).group_count() == 2
+  expect board_of([at(0, 0), at(1, 1)]).group_count() == 2
+  expect board_of([at(0, 0), at(0, 0)]).group_count() == 1
   expect board_of(row).group_count() == 1 and board_of(horseshoe).group_count() == 1
 }
 
 test "a group doesn't wrap around the range of the coordinates" {
-  expect board_of([(high, 0), (low, 0)]).group_count() == 2
-  expect board_of([(0, high), (0, low)]).group_count() == 2
+  expect board_of([at(high, 0), at(low, 0)]).group_count() == 2
+  expect board_of([at(0, high), at(0, low)]).group_count() == 2
 }
 
 test "a cell is pinned if its tile holds a group together" {
   expect Board().pins() == [] and not Board().is_pinned(at(0, 0))
-  expect board_of([(0, 0)]).pins() == [] and not board_of([(0, 0)]).is_pinned(at(0, 0))
+  expect board_of([at(0, 0)]).pins() == [] and not board_of([at(0, 0)]).is_pinned(at(0, 0))
   expect board_of(row).pins() == [at(1, 0)]
-  expect cells(row).map(cell => board_of(row).is_pinned(cell)) == [false, true, false]
+  expect row.map(cell => board_of(row).is_pinned(cell)) == [false, true, false]
   expect board_of(horseshoe).pins() == cells([(0, -1), (-1, 0), (-1, 1)])
 }
 
@@ -51,17 +46,17 @@ test "a stack of two isn't pinned, and an undo pins its cell again" {
 
 test "no cell of a ring is pinned, though each has two neighbors that don't touch" {
   board = board_of(ring)
-  expect board.pins() == [] and cells(ring).all(cell => not board.is_pinned(cell))
+  expect board.pins() == [] and ring.all(cell => not board.is_pinned(cell))
 }
 
 test "a cell that joins three branches is listed once, wherever the search starts" {
-  star = [(0, 0), (1, 0), (-1, 1), (0, -1)]
+  star = [at(0, 0), at(1, 0), at(-1, 1), at(0, -1)]
   first = each(0..4)
   expect board_of(star[first..] + star[..first]).pins() == [at(0, 0)]
 }
 
 test "each of several groups has its own pins" {
-  board = board_of(row + [(9, 9), (5, -3), (5, -2), (5, -1)])
+  board = board_of(row + [at(9, 9), at(5, -3), at(5, -2), at(5, -1)])
   expect board.pins() == cells([(5, -2), (1, 0)]) and not board.is_pinned(at(9, 9))
 }
 
@@ -77,7 +72,7 @@ test "the rim includes holes, and cells behind a narrow gap" {
 }
 
 test "the rim leaves out cells beyond the range of the coordinates" {
-  expect board_of([(high, 0), (low, 0)]).rim() == cells([
+  expect board_of([at(high, 0), at(low, 0)]).rim() == cells([
     (low, -1),
     (low + 1, -1),
     (high, -1),
@@ -104,9 +99,9 @@ test "only a tile that's alone on its cell, isn't pinned and touches another can
   steps = each(none, 1, 6)
   expect board_of(row).slides(at(1, 0), steps) == []
   expect board_of(row).slides(at(0, 1), steps) == []
-  expect board_of(row + [(1, 0)]).slides(at(1, 0), steps) == []
-  expect board_of(row + [(0, 0)]).slides(at(0, 0), steps) == []
-  expect board_of([(0, 0)]).slides(at(0, 0), steps) == []
+  expect board_of(row + [at(1, 0)]).slides(at(1, 0), steps) == []
+  expect board_of(row + [at(0, 0)]).slides(at(0, 0), steps) == []
+  expect board_of([at(0, 0)]).slides(at(0, 0), steps) == []
 }
 
 test "a slide doesn't pass through a narrow gap, inward or outward" {
@@ -124,22 +119,22 @@ test "a slide doesn't pass through a narrow gap, inward or outward" {
     (0, 2),
   ])
 
-  expect board_of(horseshoe + [(0, 0)]).slides(at(0, 0)) == []
+  expect board_of(horseshoe + [at(0, 0)]).slides(at(0, 0)) == []
 }
 
 test "a slide doesn't return to its start" {
-  pair = board_of([(0, 0), (1, 0)])
+  pair = board_of([at(0, 0), at(1, 0)])
   expect pair.slides(at(0, 0), steps: 5) == cells([(1, -1), (0, 1)])
   expect pair.slides(at(0, 0), steps: 6) == []
 }
 
 test "a slide can go on around another group, from a cell that touches both" {
-  expect board_of([(0, 0), (1, 0), (3, 0)]).slides(at(0, 0)).has(at(4, 0))
-  expect not board_of([(0, 0), (1, 0), (4, 0)]).slides(at(0, 0)).has(at(3, 0))
+  expect board_of([at(0, 0), at(1, 0), at(3, 0)]).slides(at(0, 0)).has(at(4, 0))
+  expect not board_of([at(0, 0), at(1, 0), at(4, 0)]).slides(at(0, 0)).has(at(3, 0))
 }
 
 test "a slide stays within the range of the coordinates" {
-  expect board_of([(high - 1, 0), (high, 0)]).slides(at(i32(high - 1), 0))
+  expect board_of([at(high - 1, 0), at(high, 0)]).slides(at(high - 1, 0))
     == cells([(high, -1), (high - 1, 1), (high, 1)])
 }
 
@@ -175,7 +170,7 @@ test "a pinned tile can't climb, and an empty cell has nothing that could" {
 
 test "a climber goes around the tile that it left, and doesn't return to it" {
   steps = each(none, 1, 6)
-  var board = board_of([(0, 0)])
+  var board = board_of([at(0, 0)])
   expect board.slides(at(0, 0), steps, climbs: true) == []
   board.play(:place(2, at(0, 0)))
   expect board.slides(at(0, 0), steps, climbs: true)
@@ -183,7 +178,7 @@ test "a climber goes around the tile that it left, and doesn't return to it" {
 }
 
 // The way from (0, 0) to (1, 0) is between two stacks of two.
-const gate = [(0, 0), (1, 0), (1, -1), (1, -1), (0, 1), (0, 1)]
+const gate = [at(0, 0), at(1, 0), at(1, -1), at(1, -1), at(0, 1), at(0, 1)]
 
 test "a climber doesn't pass between two higher stacks, unless it lands as high" {
   var board = board_of(gate)
@@ -197,9 +192,9 @@ test "a climber doesn't pass between two higher stacks, unless it lands as high"
 }
 
 test "a climber's own tile doesn't count toward the height that it starts from" {
-  expect board_of(gate + [(0, 0)]).slides(at(0, 0), steps: 1, climbs: true)
+  expect board_of(gate + [at(0, 0)]).slides(at(0, 0), steps: 1, climbs: true)
     == cells([(0, -1), (1, -1), (-1, 0), (-1, 1), (0, 1)])
-  expect board_of(gate + [(0, 0), (0, 0)]).slides(at(0, 0), steps: 1, climbs: true)
+  expect board_of(gate + [at(0, 0), at(0, 0)]).slides(at(0, 0), steps: 1, climbs: true)
     == cells([(0, -1), (1, -1), (-1, 0), (1, 0), (-1, 1), (0, 1)])
 }
 
@@ -209,7 +204,7 @@ test "a climber gets behind a narrow gap over the top" {
 }
 
 test "a climber stays within the range of the coordinates" {
-  expect board_of([(high, 0), (high, 0)]).slides(at(i32(high), 0), steps: 1, climbs: true)
+  expect board_of([at(high, 0), at(high, 0)]).slides(at(high, 0), steps: 1, climbs: true)
     == cells([(high, -1), (high - 1, 0), (high - 1, 1), (high, 1)])
 }
 
@@ -228,7 +223,7 @@ test "the only tile can be placed or moved anywhere, and removed" {
 }
 
 test "a strict placement can join two groups" {
-  var board = board_of([(0, 0), (2, 0)])
+  var board = board_of([at(0, 0), at(2, 0)])
   board.play_strict(:place(1, at(1, 0)))
   expect board.group_count() == 1
 }
@@ -237,7 +232,7 @@ test "a strict move needn't be a slide" {
   expect refusal_of(board_of(horseshoe), :move(at(-2, 0), at(0, 0))) is none
 }
 
-const hook = [(0, 0), (1, 0), (1, 1)]
+const hook = [at(0, 0), at(1, 0), at(1, 1)]
 
 test "a refused strict move gives the first reason and its cell, and changes nothing" {
   (move, reason, cell) = each(
@@ -269,7 +264,7 @@ test "a refusal's text has its reason and its cell" {
 test "a pass is accepted, and so is leaving a tile where it is, though it's pinned or apart" {
   move = each(Move.pass, Move.move(at(1, 0), at(1, 0)), Move.move(at(9, 9), at(9, 9)))
   keeps_turn = each(false, true)
-  var board = board_of(hook + [(9, 9)])
+  var board = board_of(hook + [at(9, 9)])
   board.play_strict(move, keeps_turn)
   expect board.turn() == if keeps_turn { 0 } else { 1 }
   expect board.undo() == move
@@ -282,15 +277,15 @@ test "an ordinary move can still take a pinned tile" {
 }
 
 test "the tile under a moving one is another tile" {
-  stack = board_of([(0, 0), (0, 0)])
+  stack = board_of([at(0, 0), at(0, 0)])
   expect refusal_of(stack, :move(at(0, 0), at(1, 0))) is none
   expect refusal_of(stack, :move(at(0, 0), at(2, 0))) == Refusal { reason: :apart, cell: at(2, 0) }
 }
 
 test "a tile can land on one that has no neighbors, and not across the limits from one" {
-  board = board_of([(0, 0), (high, 0)])
-  across = at(i32(low), 0)
-  expect refusal_of(board, :move(at(0, 0), at(i32(high), 0))) is none
+  board = board_of([at(0, 0), at(high, 0)])
+  across = at(low, 0)
+  expect refusal_of(board, :move(at(0, 0), at(high, 0))) is none
   expect refusal_of(board, :move(at(0, 0), across)) == Refusal { reason: :apart, cell: across }
 }
 

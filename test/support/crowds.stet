@@ -1,6 +1,7 @@
 // Cells that are chosen to crowd the hash table.
 import hextable { Cell }
-import ./timing { at, million }
+import ./boards { at }
+import ./timing { million }
 
 // A copy of the hash in core/spots.stet, for the top of a stack. Change the two together.
 pub fn hash_of(cell: Cell) -> u64 {

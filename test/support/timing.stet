@@ -1,15 +1,10 @@
 // For the scripts that check how long things take.
-import hextable { Board, Cell }
 
 pub const million = 1_000_000
 
 // Whatever is timed takes a few seconds at most. This leaves room for a slow and busy machine,
 // where work for each pair of tiles would still take minutes or hours.
 pub const time_limit = 30s
-
-pub fn at(q: Int, r: Int) -> Cell { Cell { q: i32(q), r: i32(r) } }
-
-pub fn board_of(cells: [Cell]) -> Board { Board(setup: cells.map(cell => (u32(0), cell))) }
 
 pub fn check(is_right: Bool, what: Str) {
   if not is_right { panic("wrong: {what}") }
