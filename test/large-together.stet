@@ -3,29 +3,17 @@ import hextable { Board, Cell, Move, Reason }
 import random
 import ./support/boards { at }
 import ./support/crowds { crowding_cells, hash_of }
-import ./support/timing { million, time_limit }
+import ./support/timing { check, million, quickly }
 
 // `slides` and `climbs` are of any length from the first tile. `taken` is why one in the middle
 // can't be removed.
 data Answers { groups: Int, pins: Int, rim: Int, slides: Int, climbs: Int, taken: Reason? = none }
 
-fn timed<T: Owned>(name: Str, edit report: Text, call: fn() -> T) -> T {
-  start = Clock.monotonic()
-  answer = call()
-  took = Clock.monotonic() - start
-  if took > time_limit { panic("{name} took {took}") }
-  report.add(" {name} {took.ms()}")
-  answer
-}
-
-fn size_of(cells: [Cell]) -> Int {
+fn check_list(cells: [Cell], size: Int, name: Str) {
+  check(cells.size == size, "a list of {cells.size} cells for {name}")
   for n in 1..cells.size {
-    if (cells[n - 1].r, cells[n - 1].q) >= (cells[n].r, cells[n].q) {
-      panic("a list is out of order")
-    }
+    check((cells[n - 1].r, cells[n - 1].q) < (cells[n].r, cells[n].q), "a list's order")
   }
-
-  cells.size
 }
 
 fn reason_for(edit board: Board, move: Move) -> Reason? {
@@ -34,33 +22,28 @@ fn reason_for(edit board: Board, move: Move) -> Reason? {
 }
 
 // The tiles are set up in a random order, so that no list is in order by luck.
-fn check(name: Str, expected: Answers, cell_of: fn(Int) -> Cell, is_shuffled: Bool = true) {
+fn ask_about(name: Str, expected: Answers, cell_of: fn(Int) -> Cell, is_shuffled: Bool = true) {
   var setup = List.filled_by(million, n => (u32(n % 7), cell_of(n))), rng = random.new(1)
   if is_shuffled { rng.shuffle(edit setup) }
-  var board = Board(setup: setup), report = "{name}, in ms:"
-  answers = Answers {
-    groups: timed("groups", edit report, () => board.group_count()),
-    pins: size_of(timed("pins", edit report, () => board.pins())),
-    rim: size_of(timed("rim", edit report, () => board.rim())),
-    slides: size_of(timed("slides", edit report, () => board.slides(cell_of(0)))),
-    climbs: size_of(timed("climbs", edit report, () => board.slides(cell_of(0), climbs: true))),
-    taken: timed(
-      "strict",
-      edit report,
-      () => reason_for(edit board, :remove(cell_of(million / 2 + 10))),
-    ),
+  var board = Board(setup: setup)
+  (first, middle) = (cell_of(0), cell_of(million / 2 + 10))
+  kinds = [("slides", false, expected.slides), ("climbs", true, expected.climbs)]
+  quickly("the groups of {name}", 1, _ => check(board.group_count() == expected.groups, name))
+  quickly("the pins of {name}", 1, _ => check_list(board.pins(), expected.pins, name))
+  quickly("the rim of {name}", 1, _ => check_list(board.rim(), expected.rim, name))
+  for (kind, climbs, ends) in kinds {
+    quickly("{kind} on {name}", 1, _ => check_list(board.slides(first, climbs: climbs), ends, name))
   }
 
-  for (call, climbs, ends) in [
-    ("six steps", false, answers.slides),
-    ("six climbing", true, answers.climbs),
-  ] {
-    six_steps = timed(call, edit report, () => board.slides(cell_of(0), steps: 6, climbs))
-    if six_steps.is_empty() != (ends == 0) { panic("wrong: {name} has {six_steps} in {call}") }
-  }
+  quickly("a strict move on {name}", 1, _ => {
+    check(reason_for(edit board, :remove(middle)) == expected.taken, name)
+  })
 
-  Console.print(report)
-  if answers != expected { panic("wrong: {name} has {answers}") }
+  for (kind, climbs, ends) in kinds {
+    quickly("{kind} of six steps on {name}", 1, _ => {
+      check(board.slides(first, steps: 6, climbs).is_empty() == (ends == 0), name)
+    })
+  }
 }
 
 // The edge of a rhombus whose sides are `side` steps long.
@@ -71,7 +54,7 @@ fn around_rhombus(n: Int, side: Int) -> Cell {
 
 fn main() {
   crowd = crowding_cells()
-  check(
+  ask_about(
     "a crowd",
     Answers { groups: million, pins: 0, rim: 6 * million, slides: 0, climbs: 0 },
     n => crowd[n],
@@ -86,19 +69,19 @@ fn main() {
     taken: :pinned,
   }
 
-  check("a row", line, n => at(n, 0))
-  check("a diagonal", line, n => at(-n, n))
-  check(
+  ask_about("a row", line, n => at(n, 0))
+  ask_about("a diagonal", line, n => at(-n, n))
+  ask_about(
     "a field",
     Answers { groups: 1, pins: 0, rim: 4002, slides: 4000, climbs: 1_003_999 },
     n => at(n % 1000, n / 1000),
   )
-  check("a tower", Answers { groups: 1, pins: 0, rim: 6, slides: 0, climbs: 6 }, _ => at(0, 0))
+  ask_about("a tower", Answers { groups: 1, pins: 0, rim: 6, slides: 0, climbs: 6 }, _ => at(0, 0))
 
   // The rims and slides of these two were counted by a plain program in Python. A climber reaches
   // each other tile, and each cell beside one.
   ring = Answers { groups: 1, pins: 0, rim: 1_999_998, slides: 1_000_004, climbs: 2_999_995 }
-  check("a ring", ring, n => around_rhombus(n, million / 4))
+  ask_about("a ring", ring, n => around_rhombus(n, million / 4))
 
   // The first tile is beside the last. The rest are a cell apart, so it can slide on among them
   // all.
@@ -110,7 +93,7 @@ fn main() {
     climbs: 4_003_993,
   }
 
-  check("islands", islands, n => {
+  ask_about("islands", islands, n => {
     if n == 0 {
       at(0, -1)
     } else {
@@ -131,13 +114,13 @@ fn main() {
       climbs: 6 * dots,
     }
 
-    check("a dotted line and a crowd of {crowding}", dotted, n => {
+    ask_about("a dotted line and a crowd of {crowding}", dotted, n => {
       if n == 0 { at(2, -10) } else if n <= dots { at(2 * n, -9) } else { few[n - dots - 1] }
     })
   }
 
   for stride in [3, 256, 1 << 22] {
-    check(
+    ask_about(
       "dust {stride} apart",
       Answers { groups: million, pins: 0, rim: 6 * million, slides: 0, climbs: 0 },
       n => { at((n % 1000 - 500) * stride, (n / 1000 - 500) * stride) },

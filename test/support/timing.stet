@@ -4,7 +4,7 @@ pub const million = 1_000_000
 
 // Whatever is timed takes a few seconds at most. This leaves room for a slow and busy machine,
 // where work for each pair of tiles would still take minutes or hours.
-pub const time_limit = 30s
+const time_limit = 30s
 
 pub fn check(is_right: Bool, what: Str) {
   if not is_right { panic("wrong: {what}") }
