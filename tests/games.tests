@@ -1,6 +1,8 @@
 // Random games, played on a Board and on the plain version.
 import hextable { Board, Cell, Direction, EmptyCell, Memo, Move }
 import random { Rng }
+import /test/support/boards { at }
+import ./both { Plan, play_on_both, view_of }
 import ./plain { Game, Position }
 
 // A game is played on a few cells with a few tiles, so that it often repeats a position.
@@ -16,7 +18,7 @@ fn any_coordinates(edit rng: Rng) -> List<Int> {
 
 fn any_arena(edit rng: Rng) -> Arena {
   (qs, rs) = (any_coordinates(edit rng), any_coordinates(edit rng))
-  cells = qs.flat_map(q => rs.map(r => Cell { q: i32(q), r: i32(r) }))
+  cells = qs.flat_map(q => rs.map(r => at(q, r)))
   Arena { cells, max_tiles: [1, 2, 3, 4, 10][rng.below(5)] }
 }
 
@@ -32,27 +34,16 @@ fn Arena.any_move(self, board: Board, edit rng: Rng) -> Move {
   }
 }
 
-// Plays and undoes random moves on both versions, and calls `check` at the start and after each.
+// Plays and undoes random moves, and calls `check` at the start and after each.
 fn play_any_game(seed: u32, check: fn(Board, Game, Arena)) {
   var rng = random.new(seed)
   arena = any_arena(edit rng)
-  var game = Game { players: rng.between(1, 3) }, board = Board(u32(game.players))
-  check(board, game, arena)
-  for _ in 0..80 {
-    if rng.chance(0.25) {
-      expect board.undo() == game.undo()
-    } else {
-      move = arena.any_move(board, edit rng)
-      keeps_turn = rng.chance(0.2)
-      if game.play(move, keeps_turn) {
-        expect board.play(move, keeps_turn) succeeds
-      } else {
-        expect board.play(move, keeps_turn) fails EmptyCell { .. }
-      }
-    }
-
-    check(board, game, arena)
-  }
+  play_on_both(
+    Plan { players: rng.between(1, 3), steps: 80, undo_chance: 0.25 },
+    edit rng,
+    (board, edit dice) => arena.any_move(board, edit dice),
+    (board, game) => check(board, game, arena),
+  )
 }
 
 test "each cell shows what was put there" (seed: u32) {
@@ -92,7 +83,7 @@ test "fingerprints are equal just when positions are" (seed: u32) {
 test "an undo or a refused move leaves just what the board showed before" (seed: u32) {
   var views = List<Text>()
   play_any_game(seed, (board, _, _) => {
-    view = "{board.pieces()} {board.turn()} {board.fingerprint()} {board.occurrences()}"
+    view = view_of(board)
     if board.move_count() == views.size { views.push(view) }
     views.truncate(board.move_count() + 1)
     expect views.last() == view

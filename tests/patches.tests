@@ -2,13 +2,15 @@
 // are large enough for rings, holes and narrow gaps.
 import hextable { Board, Cell, Direction, Move }
 import random { Rng }
+import /test/support/boards { at }
+import ./both { Plan, expect_strict, play_on_both }
 import ./plain { Game, Position }
 
 const high = Int(i32.max_value())
 const low = Int(i32.min_value())
 
 fn patch(q: Int, r: Int, width: Int, height: Int) -> List<Cell> {
-  List.filled_by(width * height, n => Cell { q: i32(q + n % width), r: i32(r + n / width) })
+  List.filled_by(width * height, n => at(q + n % width, r + n / width))
 }
 
 // A patch may lie across an edge of the first window, of a block of the hash table, or of the grid.
@@ -31,49 +33,19 @@ fn any_move(board: Board, cells: [Cell], edit rng: Rng) -> Move {
   }
 }
 
-fn view_of(board: Board) -> Text {
-  "{board.pieces()} {board.turn()} {board.fingerprint()} {board.occurrences()} {board.move_count()}"
-}
-
-// Plays a strict move, and returns whether it was accepted.
-fn expect_strict(
-  edit board: Board,
-  position: Position,
-  move: Move,
-  keeps_turn: Bool = false,
-) -> Bool {
-  (view, groups) = (view_of(board), board.group_count())
-  board.play_strict(move, keeps_turn) catch refusal {
-    expect refusal == position.refusal(move) and view_of(board) == view
-    return false
-  }
-
-  expect position.refusal(move) is none
-  expect board.group_count() <= groups or (groups == 0 and board.group_count() == 1)
-  true
-}
-
-// Plays and undoes random moves on both versions, strict or not, and calls `check` after each.
+// Plays and undoes random moves, strict or not, and calls `check` at the start and after each.
 fn play_on_any_patch(seed: u32, check: fn(Board, Position, [Cell])) {
-  var rng = random.new(seed), game = Game { players: 2 }, board = Board()
-  (cells, strictness) = (any_patch(edit rng), [0.0, 0.5, 0.9][rng.below(3)])
-  for _ in 0..60 {
-    if rng.chance(0.15) {
-      expect board.undo() == game.undo()
-    } else {
-      (move, keeps_turn) = (any_move(board, cells, edit rng), rng.chance(0.2))
-      if rng.chance(strictness) {
-        if expect_strict(edit board, game.now(), move, keeps_turn) {
-          expect game.play(move, keeps_turn)
-        }
-      } else if game.play(move, keeps_turn) {
-        board.play(move, keeps_turn)
-      }
-    }
-
-    expect board.turn() == game.now().turn and board.occurrences() == game.occurrences()
-    check(board, game.now(), cells)
-  }
+  var rng = random.new(seed)
+  (cells, strict_chance) = (any_patch(edit rng), [0.0, 0.5, 0.9][rng.below(3)])
+  play_on_both(
+    Plan { players: 2, steps: 60, undo_chance: 0.15, strict_chance },
+    edit rng,
+    (board, edit dice) => any_move(board, cells, edit dice),
+    (board, game) => {
+      expect board.turn() == game.now().turn and board.occurrences() == game.occurrences()
+      check(board, game.now(), cells)
+    },
+  )
 }
 
 // Calls `check` with each way to fill some of a patch's cells.
