@@ -50,7 +50,7 @@ pub data Moved { index: Index, before: Piece, level: u32 }
 
 const top_level = u32.max_value()
 
-fn top_of(cell: Cell) -> Spot { Spot { cell, level: top_level } }
+pub fn top_of(cell: Cell) -> Spot { Spot { cell, level: top_level } }
 
 fn spot_when_covered(piece: Piece) -> Spot { Spot { cell: piece.cell, level: piece.level } }
 

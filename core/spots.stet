@@ -312,7 +312,7 @@ inline fn slot_of(slots: [Slot], hash: u64) -> Int { Int(hash.mul_high(u64(slots
 // Within a block of the grid, the hash is linear. That spreads a patch of tiles more evenly than
 // chance would, and makes a neighbor's hash one addition. But a linear hash piles up cells that lie
 // at some long strides, so each block and level starts at a scrambled place.
-inline fn hash(spot: Spot) -> u64 {
+pub inline fn hash(spot: Spot) -> u64 {
   block = Cell { q: block_of(spot.cell.q), r: block_of(spot.cell.r) }
   scramble(packed(block) +% u64(spot.level) *% 0xd1b5_4a32_d192_ed03)
     +% lattice(spot.cell.q, spot.cell.r)

@@ -1,8 +1,9 @@
 import random
+import /test/support/boards { at }
+import /test/support/crowds { hash_of, piled_cells }
+import ./layout { top_of }
 
-fn spot_at(q: Int, r: Int, level: Int = 0) -> Spot {
-  Spot { cell: Cell { q: i32(q), r: i32(r) }, level: u32(level) }
-}
+fn spot_at(q: Int, r: Int, level: Int = 0) -> Spot { Spot { cell: at(q, r), level: u32(level) } }
 
 test "it behaves like a Map as it fills, grows and empties" (seed: u32) {
   var rng = random.new(seed), spots = SpotTable.new(), model = Map<Spot, Index>()
@@ -115,6 +116,17 @@ test "spots overflow once they would fill a long run of slots" {
   }
 
   expect not spots.overflow.is_empty()
+}
+
+// The scripts in test/ would still pass if their crowds were ordinary cells.
+test "the scripts' cells do crowd the table" {
+  var spots = SpotTable.new()
+  for cell in piled_cells(4 * long_run) { _ = spots.put(top_of(cell), 0) }
+  expect spots.overflow.size > 2 * long_run
+}
+
+test "the scripts know each cell's home slot" (cell: Cell) {
+  expect home_slot(SpotTable.new().slots, top_of(cell)) == Int(hash_of(cell) >> 56)
 }
 
 test "no spot of an ordinary large board overflows" {

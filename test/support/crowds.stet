@@ -1,16 +1,13 @@
-// Cells that are chosen to crowd the hash table.
+// Cells that are chosen to crowd the hash table. core/spots.tests checks that they do.
 import hextable { Cell }
+import /core/layout { top_of }
+import /core/spots
 import ./boards { at }
 import ./timing { million }
 
-// A copy of the hash in core/spots.stet, for the top of a stack. Change the two together.
-pub fn hash_of(cell: Cell) -> u64 {
-  factor = u64(0x9e37_79b9_7f4a_7c15)
-  block = (u64(u32.wrap((Int(cell.r) + 128) >> 8)) << 32) | u64(u32.wrap((Int(cell.q) + 128) >> 8))
-  key = block +% u64(u32.max_value()) *% 0xd1b5_4a32_d192_ed03
-  lattice = u64.wrap(cell.q) *% 0xc13f_a9a9_02a6_328f +% u64.wrap(cell.r) *% 0x91e1_0da5_c79e_7b1d
-  ((key *% factor) ^ key.mul_high(factor)) *% factor +% lattice
-}
+// The table's own hash, for the top of a stack. A search starts at the slot that its highest bits
+// give.
+pub fn hash_of(cell: Cell) -> u64 { spots.hash(top_of(cell)) }
 
 // Returns lone cells whose homes are the first million of the hash table's 2^22 slots, so that they
 // would make one run. In this order none collides.
