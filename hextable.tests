@@ -1,5 +1,5 @@
 import random
-import ./test/support/boards { at }
+import ./test/support/boards { at, board_of }
 
 const ant: Tile = 1
 const beetle: Tile = 2
@@ -91,6 +91,44 @@ test "a position that was undone isn't counted" {
   _ = board.undo()
   board.play(:place(ant, at(0, 0)))
   expect board.occurrences() == 1
+}
+
+test "a pass is counted whether or not it keeps the turn, and undo restores both" {
+  var board = Board(players: 3, setup: [(ant, at(0, 0))], turn: 2)
+  board.play(:pass, keeps_turn: true)
+  expect board.turn() == 2 and board.occurrences() == 2
+  board.play(:pass)
+  expect board.turn() == 0 and board.occurrences() == 1
+  expect board.undo() == :pass and board.undo() == :pass
+  expect board.turn() == 2 and board.occurrences() == 1
+  expect board.undo() is none
+}
+
+// Each placement makes the board large, and each removal makes it small again.
+test "a row of 256 tiles that crawls repeats its position, by either end" {
+  var board = Board(players: 3, setup: row_of(List.filled(256, Tile(0)))), counts = List<Int>()
+  for q in 0..3 {
+    for move in [Move.place(0, at(256 + q, 0)), Move.remove(at(q, 0))] {
+      board.play(move)
+      counts.push(board.occurrences())
+    }
+  }
+
+  expect counts == [1, 1, 1, 1, 1, 2]
+  _ = board.undo()
+  board.play(:remove(at(258, 0)))
+  expect board.occurrences() == 2
+}
+
+test "a memo goes by the tiles and the turn, whatever the number of players" {
+  first = Board(players: 2, setup: [(ant, at(0, 0)), (beetle, at(1, 0))])
+  far = [(ant, at(1000, -7)), (beetle, at(1001, -7))]
+  var memo = Memo<Int>()
+  expect memo.put(first, 7)
+  expect memo.get(Board(players: 5, setup: far, turn: 1)) is none
+  expect memo.get(Board(players: 5, setup: far)) == 7
+  expect not memo.put(Board(players: 5, setup: far), 9)
+  expect memo.size() == 1 and memo.get(first) == 9
 }
 
 // A row of these tiles has the fingerprint of a row of four 0s. They were found by Wagner's

@@ -299,3 +299,22 @@ test "an accepted strict move is an ordinary one for counts, memos and undo" {
   expect board.undo() == :move(at(1, 0), at(3, 0))
   expect board.undo() == :move(at(0, 0), at(2, 0))
 }
+
+test "a strict move that slides a row repeats it, and its pin moves until the undo" {
+  var board = Board(players: 1, setup: row.map(cell => (u32(1), cell)))
+  board.play_strict(:move(at(0, 0), at(3, 0)))
+  expect board.occurrences() == 2 and board.pins() == [at(2, 0)]
+  expect board.play_strict(:remove(at(2, 0))) fails Refusal { reason: :pinned, .. }
+  expect board.undo() == :move(at(0, 0), at(3, 0))
+  expect board.occurrences() == 1 and board.pins() == [at(1, 0)]
+}
+
+test "a tile slides beside a stack of 16, or climbs onto it" {
+  (stack, beside) = (at(0, 0), at(1, 0))
+  var board = Board(setup: List.filled_by(16, n => (u32(n), stack)) + [(u32(99), beside)])
+  expect board.slides(beside, steps: 1) == cells([(1, -1), (0, 1)])
+  expect board.slides(beside, steps: 1, climbs: true) == cells([(1, -1), (0, 0), (0, 1)])
+  board.play_strict(:move(beside, stack))
+  expect board.height(stack) == 17 and board.top(stack) == 99 and board.tile_at(stack, 15) == 15
+  expect board.rim().size == 6
+}
