@@ -8,21 +8,20 @@ part memo, together
 
 import ./core/archive { Archive, Stored }
 import ./core/chains { cells_left, groups_in, is_apart, is_pin }
-import ./core/counts { Counts, Visit }
+import ./core/counts { Counts }
 import ./core/fingerprints { FingerprintTable, Hash, Number, hash_of }
-import ./core/game { Game }
+import ./core/game { Game, is_line_of }
 import ./core/groups
 import ./core/hex { is_in_order }
 import ./core/layout { has_stacks, is_set_up }
-import ./core/limits { too_many }
-import ./core/line { are_counted, fingerprint_of, is_counted, is_previous, times_in }
+import ./core/limits { max_moves, too_many }
+import ./core/line { are_counted, fingerprint_of, is_counted, times_in }
 import ./core/lookahead { Lookahead }
 import ./core/piece
 import ./core/pins
 import ./core/polynomial { sum_of }
 import ./core/questions { Questions }
 import ./core/rim { is_on_rim }
-import ./core/shape { are_alike }
 import ./core/slides { can_slide }
 import ./core/stacks {
   cells_of, has_neighbor, height_in, is_moved, is_placed, is_removed, is_stacked, is_tile_at,
@@ -92,20 +91,11 @@ pub type Board {
   // `counts` has a visit for each earlier position, and perhaps one for the present position too.
   claim are_counted(@line, @counts.visits, @counts.links)
   claim if @counts.visits.size == @line.size {
-    @counts.visits.last() == visit_of(@game, @player, @count)
+    @counts.visits.last() == @game.visit(@player, @count)
   } else {
     @counts.visits.size == @line.size - 1
-      and is_counted(@line, @line.size - 1, visit_of(@game, @player, @count), @previous)
+      and is_counted(@line, @line.size - 1, @game.visit(@player, @count), @previous)
   }
-
-const max_moves = u32.max_value() - 1
-
-spec fn is_line_of(line: [Position], game: Game, turn: Player) -> Bool {
-  line.size == game.history.size() + 1
-    and (every number, position in line { position.pieces == game.history.past[number] })
-    and line[line.size - 1].turn == turn
-    and game.is_hashed()
-}
 
 pub spec fn Board.position(self) -> Position {
   claim @line.last() == result and @line.size == @move_count() + 1
@@ -254,7 +244,7 @@ pub fn Board.play(edit self, move: Move, keeps_turn: Bool = false) fails EmptyCe
 
   move_count = @move_count()
   if move_count == max_moves { too_many("moves", move_count) }
-  before = visit_of(@game, @player, @count)
+  before = @game.visit(@player, @count)
   make(edit @game, move)
   if @counts.visits.size == move_count {
     proof line.adds_a_visit(@line, @counts.visits, @counts.links, before, @previous)
@@ -268,10 +258,7 @@ pub fn Board.play(edit self, move: Move, keeps_turn: Bool = false) fails EmptyCe
   spec now = Position { pieces: @game.layout.pieces, turn: @player }
   @line = proof_only(@line + [now])
   @lookahead.record(before.hash(), hash_of(@game.polynomial.sum, @player))
-  (@count, @previous) = count_position(@game, @counts, @player, @line)
-  if @game.is_large() {
-    @game.find_twins(if @count > 1 { Size(@previous) } else { none })
-  }
+  (@count, @previous) = @game.count_position(@counts, @player, @line)
 }
 
 // Takes back the last move and returns it, or returns none if the game is at its start.
@@ -322,81 +309,4 @@ inline fn make(edit game: Game, move: Move) fails EmptyCell {
   }
 }
 
-inline fn visit_of(game: Game, turn: Player, count: u32) -> Visit {
-  Visit { sum: game.polynomial.sum, turn, count }
-}
-
 inline fn Board.hash(self) -> Hash { hash_of(@game.polynomial.sum, @player) }
-
-// Returns how often the position that a move has just made has stood, and the visit that it
-// repeats.
-inline fn count_position(
-  game: Game,
-  counts: Counts,
-  turn: Player,
-  positions: ProofOnly<List<Position>>,
-) -> (u32, Number) {
-  spec now = positions.size - 1
-  proved require is_line_of(positions, game, turn)
-    and counts.visits.size == now
-    and 0 < now <= max_moves
-  proved require are_counted(positions, counts.visits, counts.links)
-  claim never panics
-  claim terminates
-  claim is_counted(positions, now, visit_of(game, turn, result.0), result.1)
-
-  sum = game.polynomial.sum
-  var search = counts.search(sum, turn)
-  prove every number in 0..now {
-    not is_previous(positions, now, number) or counts.is_candidate(number, sum, turn)
-  } by {
-    if is_previous(positions, now, number) {
-      line.previous_is_latest(positions, counts.visits, counts.links, number)
-    }
-  }
-
-  loop {
-    invariant every number in 0..now {
-      not is_previous(positions, now, number) or counts.is_pending(search, number)
-    }
-
-    decreases counts.slots_left(search)
-
-    proof line.is_new_or_has_a_previous(positions, now)
-    previous = counts.next(edit search, sum, turn) else return (1, 0)
-    if is_at_visit(game, counts, previous) {
-      proof line.latest_is_previous(positions, counts.visits, counts.links, previous)
-      proof line.counts_one_more(positions, now, previous)
-      return (counts.visits[previous].count + 1, previous)
-    }
-  }
-}
-
-// There's a visit for each earlier position, and if the newest is a repetition, its link is right.
-spec fn has_alike_links(counts: Counts, game: Game) -> Bool {
-  last = game.history.size() - 1
-  0 <= last
-    and counts.visits.size == last + 1
-    and (counts.visits[last].count <= 1
-      or (counts.links[last] < last
-        and are_alike(game.history.past[counts.links[last]], game.history.past[last])))
-}
-
-inline fn is_at_visit(game: Game, counts: Counts, visit: Number) -> Bool {
-  proved require has_alike_links(counts, game) and visit < counts.visits.size
-  claim never panics
-  claim terminates
-  claim result == are_alike(game.history.past[visit], game.layout.pieces)
-
-  retraces(game, counts, visit) or game.has_tiles_of(visit)
-}
-
-// Returns true if the moves alone show that the tiles are those of the visit, so that a game which
-// goes around a cycle, or back the way it came, compares them once. On a small board, the last move
-// has to come from a repetition, and be the one that led from the repeated visit to this one.
-inline fn retraces(game: Game, counts: Counts, visit: Number) -> Bool {
-  (counts.repeated_by_newest() is some(start)
-      and start + 1 == visit
-      and game.history.last_move_is_like(start))
-    or game.has_retraced(visit)
-}

@@ -4,7 +4,7 @@ import ./test/support/boards { at, board_of }
 const ant: Tile = 1
 const beetle: Tile = 2
 
-fn Board.retraces(self, visit: Number) -> Bool { retraces(@game, @counts, visit) }
+fn Board.retraces(self, visit: Number) -> Bool { @game.is_confirmed_by_last_move(@counts, visit) }
 
 test "a setup is stacked in its order, and can't be undone" {
   var board = Board(players: 3, setup: [(ant, at(0, 0)), (beetle, at(0, 0))], turn: 2)
@@ -278,7 +278,7 @@ fn Board.play_retracing(edit self, move: Move, keeps_turn: Bool = false) -> Bool
   var game = copy @game
   make(edit game, move)
   @play(move, keeps_turn)
-  @count > 1 and retraces(game, @counts, @previous)
+  @count > 1 and game.is_confirmed_by_last_move(@counts, @previous)
 }
 
 // The ends of this row are too far from its middle for a short step, and its last indexes too high.

@@ -1,16 +1,21 @@
 // The tiles of a game: how they stand, their hash, and how they stood after each earlier move.
 
+part repetitions
+
 import ./center { origin_is_the_mean, real_totals_are_possible }
+import ./counts { Counts, Visit }
 import ./field { Residue }
+import ./fingerprints { Number }
 import ./hex { Cell, Offset }
 import ./history { Change, History }
 import ./layout { Layout, has_stacks }
-import ./limits { too_many }
+import ./limits { max_moves, too_many }
+import ./line { Position, are_counted, is_counted, is_previous }
 import ./piece { Piece, Tile }
-import ./polynomial { Polynomial, sum_is_as_defined, sum_of }
+import ./polynomial { Player, Polynomial, sum_is_as_defined, sum_of }
 import ./shape { are_alike }
 import ./stacks { height_in, is_moved, is_placed, is_removed }
-import ./trail { Trail, small_size }
+import ./trail { Trail }
 
 pub type Game {
   pub readonly layout: Layout,
@@ -31,6 +36,13 @@ pub spec fn Game.follows(self, before: Game) -> Bool {
     and (@is_hashed() or not before.is_hashed())
 }
 
+pub spec fn is_line_of(line: [Position], game: Game, turn: Player) -> Bool {
+  line.size == game.history.size() + 1
+    and (every number, position in line { position.pieces == game.history.past[number] })
+    and line[line.size - 1].turn == turn
+    and game.is_hashed()
+}
+
 pub fn Game.new(setup: [(Tile, Cell)]) -> Game {
   claim never panics except [too_many]
   claim terminates
@@ -42,6 +54,10 @@ pub fn Game.new(setup: [(Tile, Cell)]) -> Game {
   proof sum_is_as_defined(hash, start.pieces)
   log = History.new(start.pieces)
   Game { trail: Trail.new(log, hash), polynomial: hash, history: log, layout: start }
+}
+
+pub inline fn Game.visit(self, turn: Player, count: u32) -> Visit {
+  Visit { sum: @polynomial.sum, turn, count }
 }
 
 pub fn Game.place(edit self, tile: Tile, cell: Cell) {
@@ -157,68 +173,4 @@ pub inline fn Game.undo(edit self, sum: Residue) -> Change {
   }
 
   change
-}
-
-// Returns true if a large board's moves show that its tiles are those that stood after that many.
-pub inline fn Game.has_retraced(self, move_count: Size) -> Bool {
-  proved require move_count <= @history.size()
-  claim never panics
-  claim terminates
-  claim if result { are_alike(@history.past[move_count], @layout.pieces) }
-
-  @trail.knows_as_twin(@history, move_count)
-}
-
-pub inline fn Game.is_large(self) -> Bool { @layout.pieces.size > small_size }
-
-// Tells the trail which earlier positions have the present tiles, so that later moves can be
-// confirmed from here. One is `repeated`. Another may only show that the game has joined an earlier
-// way, on another player's turn.
-pub fn Game.find_twins(edit self, repeated: Size?) {
-  proved require if repeated is some(move_count) {
-    move_count <= @history.size() and are_alike(@history.past[move_count], @layout.pieces)
-  }
-
-  claim never panics
-  claim terminates
-  claim identical(self, Game { ..old self, trail: @trail })
-
-  if repeated is some(move_count) { @trail.add_twin(@history, move_count) }
-  if @trail.likely_twin(@history) is some(move_count) and @has_tiles_of(move_count) {
-    @trail.add_twin(@history, move_count)
-  }
-}
-
-// Returns whether the stacks are those that stood after that many moves, wherever they lay.
-pub inline fn Game.has_tiles_of(self, move_count: Size) -> Bool {
-  proved require move_count <= @history.size()
-  spec then = @history.past[move_count]
-  claim never panics
-  claim terminates
-  claim result == are_alike(then, @layout.pieces)
-
-  @history.has_cancelled_since(move_count, @layout.pieces) or @compare_tiles(move_count)
-}
-
-fn Game.compare_tiles(self, move_count: Size) -> Bool {
-  proved require move_count <= @history.size()
-  spec then = @history.past[move_count]
-  claim never panics
-  claim terminates
-  claim result == are_alike(then, @layout.pieces)
-
-  pieces = @layout.pieces[..]
-
-  // On a large board, a few moves seldom slide anything, and the other pieces can be left out.
-  is_recent = 16 * (@history.size() - move_count + 2) < pieces.size
-  if is_recent {
-    touched = @history.touched_since(move_count, pieces) else return false
-    if @layout.has_all(touched, Offset { dq: 0, dr: 0 }) {
-      proof shape.finding_each_is_enough(then, pieces, 0, 0)
-      proof shape.any_slide_makes_alike(then, pieces, 0, 0)
-      return true
-    }
-  }
-
-  @layout.has_stacks_of(@history.pieces_after(move_count, pieces))
 }

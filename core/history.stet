@@ -212,6 +212,9 @@ pub inline fn History.last_move_is_like(self, move_count: Size) -> Bool {
     and last.to == other.to
 }
 
+// Seeing that moves cancel takes time for each pair of them.
+const max_cancelling_moves = 6
+
 // Returns true if there have been only a few moves since then, and they've put each piece that they
 // moved back where it was. Most repetitions are like that, and this needs no copy of the pieces.
 pub inline fn History.has_cancelled_since(self, move_count: Size, present: [Piece]) -> Bool {
@@ -221,7 +224,10 @@ pub inline fn History.has_cancelled_since(self, move_count: Size, present: [Piec
   claim if result { @past[move_count] == present }
 
   steps = @steps[move_count..]
-  if steps.size > 6 or not steps.all(step => step.kind is :stepped | :passed) { return false }
+  if steps.size > max_cancelling_moves or not steps.all(step => step.kind is :stepped | :passed) {
+    return false
+  }
+
   proof steps_keep_the_size(self, move_count)
   for done, step in steps {
     invariant every n in move_count..move_count + done {

@@ -5,8 +5,8 @@
 // So a move that has been made before, in either direction, needs no comparison of the tiles. The
 // exception is when the game has come to its arrangement by a new way, and then one is enough.
 //
-// A history's steps can only do that for short moves, forward, and from a repetition. A small board
-// makes do with them, since its tiles are soon compared.
+// A small board keeps no trail, since its tiles are soon compared. repetitions.stet has the other
+// ways to confirm a position, and says which is tried when.
 
 part proofs/trail
 
@@ -19,8 +19,10 @@ import ./polynomial { Polynomial }
 import ./shape { all_slid, are_alike, mean_q, mean_r, slid, slides_onto }
 import ./twins { Twins }
 
-// A board with more tiles than this is large.
-pub const small_size = 256
+const max_small_tiles = 256
+
+// A position has a stop just if it's large.
+inline fn is_large(polynomial: Polynomial) -> Bool { polynomial.center.size > max_small_tiles }
 
 // The piece that a move took from its place, and the one that it put down.
 type Exchange { lifted: Piece?, dropped: Piece? }
@@ -67,7 +69,7 @@ pub fn Trail.new(history: History, polynomial: Polynomial) -> Trail {
   claim result.is_of(history.past)
 
   var trail = Trail { stops: [], twins: Twins.new(), latest: Map() }
-  if polynomial.center.size > small_size { trail.push(history, polynomial, none) }
+  if is_large(polynomial) { trail.push(history, polynomial, none) }
   trail
 }
 
@@ -89,9 +91,7 @@ pub inline fn Trail.add(
   claim terminates
   claim @is_of(history.past)
 
-  if polynomial.center.size > small_size {
-    @arrive(history, polynomial, Exchange { lifted, dropped })
-  }
+  if is_large(polynomial) { @arrive(history, polynomial, Exchange { lifted, dropped }) }
 }
 
 // This is called before the history forgets its last move.
@@ -204,7 +204,8 @@ fn Trail.pop_stop(edit self) {
   if stop.precedent is some(earlier) { @latest[key] = earlier } else { @latest.swap_remove(key) }
 }
 
-inline fn Trail.is_at_a_stop(self, history: History) -> Bool {
+// Returns whether the board is large now.
+pub inline fn Trail.is_at_a_stop(self, history: History) -> Bool {
   @stops.last()?.move_count == history.size()
 }
 
