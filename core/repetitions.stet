@@ -113,7 +113,7 @@ inline fn Game.is_at_visit(self, counts: Counts, visit: Number) -> Bool {
 }
 
 // Tries the first two shortcuts, which look at no tile.
-pub inline fn Game.is_confirmed_by_last_move(self, counts: Counts, visit: Number) -> Bool {
+inline fn Game.is_confirmed_by_last_move(self, counts: Counts, visit: Number) -> Bool {
   proved require @has_alike_links(counts) and visit < counts.visits.size
   claim never panics
   claim terminates
