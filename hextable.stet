@@ -257,7 +257,7 @@ pub fn Board.play(edit self, move: Move, keeps_turn: Bool = false) fails EmptyCe
 
   spec now = Position { pieces: @game.layout.pieces, turn: @player }
   @line = proof_only(@line + [now])
-  @lookahead.record(before.hash(), hash_of(@game.polynomial.sum, @player))
+  @lookahead.record(hash_of(before.sum, before.turn), hash_of(@game.polynomial.sum, @player))
   (@count, @previous) = @game.count_position(@counts, @player, @line)
 }
 

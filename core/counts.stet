@@ -18,7 +18,7 @@ pub type Counts {
   latest: FingerprintTable,
   replaced: List<Number>,
 
-  // The table has each hash times this odd number, which changes whenever it grows.
+  // `key` multiplies each hash by this odd number, which changes whenever the table grows.
   factor: u32,
 
   // The visit that each repeats, if it repeats one, and what the table held before each was added,
@@ -58,7 +58,7 @@ pub fn Counts.new() -> Counts {
 }
 
 pub spec fn Counts.is_searched_by(self, search: Search, sum: Residue, turn: Player) -> Bool {
-  search.hash == hash_of(sum, turn) *% @factor and @latest.is_searched_by(search)
+  search.hash == @key(sum, turn) and @latest.is_searched_by(search)
 }
 
 pub spec fn Counts.is_pending(self, search: Search, number: Int) -> Bool {
@@ -76,7 +76,7 @@ pub inline fn Counts.search(self, sum: Residue, turn: Player) -> Search {
   }
 
   proof lists_the_latest(@visits, @links, @tables, @visits.size)
-  @latest.search(hash_of(sum, turn) *% @factor)
+  @latest.search(@key(sum, turn))
 }
 
 // Returns the next of those visits, whose tiles have yet to be compared.
@@ -135,10 +135,10 @@ pub inline fn Counts.push(edit self, visit: Visit, previous: Number) {
   proof lists_the_latest(@visits, @links, @tables, @visits.size)
   proof pushing_keeps_the_replay(@visits, @links, @tables, visit, previous)
   if visit.count > 1 {
-    @latest.replace(visit.hash() *% @factor, previous, number)
+    @latest.replace(@key_of(visit), previous, number)
     @replaced.push(previous)
   } else {
-    @latest.add(visit.hash() *% @factor, number)
+    @latest.add(@key_of(visit), number)
   }
 
   @tables = proof_only(@tables + [with_visit(@tables[number], visit, previous, number)])
@@ -159,18 +159,21 @@ pub inline fn Counts.pop(edit self) {
   number = Number(@visits.size)
 
   // A long game that's being undone has a table that's too large for the cache.
-  if number > 10_000 { @latest.prefetch(@visits[number - 8].hash() *% @factor) }
+  if number > 10_000 { @latest.prefetch(@key_of(@visits[number - 8])) }
   if visit.count > 1 {
     previous = @replaced.pop() else panic("a repetition replaced a visit")
-    @latest.replace(visit.hash() *% @factor, number, previous)
+    @latest.replace(@key_of(visit), number, previous)
   } else {
-    @latest.remove_newest(visit.hash() *% @factor, number)
+    @latest.remove_newest(@key_of(visit), number)
   }
 
   (@links, @tables) = (proof_only(@links[..number]), proof_only(@tables[..number + 1]))
 }
 
-pub inline fn Visit.hash(self) -> Hash { hash_of(@sum, @turn) }
+// The table knows a position only by this, which is its hash scattered by the factor.
+inline fn Counts.key(self, sum: Residue, turn: Player) -> Hash { hash_of(sum, turn) *% @factor }
+
+inline fn Counts.key_of(self, visit: Visit) -> Hash { @key(visit.sum, visit.turn) }
 
 // The visits are added in their order, since `pop` can only remove the table's newest.
 fn Counts.grow(edit self) {
@@ -192,12 +195,12 @@ fn Counts.grow(edit self) {
 
     // Or without this one.
     prove visit.count <= 1 or @replaced.get(repetitions) == @links[number]
-    if @visits.get(number + 16) is some(later) { @latest.prefetch(later.hash() *% @factor) }
+    if @visits.get(number + 16) is some(later) { @latest.prefetch(@key_of(later)) }
     if visit.count > 1 {
-      @latest.replace(visit.hash() *% @factor, @replaced[repetitions], Number(number))
+      @latest.replace(@key_of(visit), @replaced[repetitions], Number(number))
       repetitions += 1
     } else {
-      @latest.add(visit.hash() *% @factor, Number(number))
+      @latest.add(@key_of(visit), Number(number))
     }
   }
 }

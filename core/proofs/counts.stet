@@ -2,6 +2,9 @@ part of counts
 
 spec fn no_listings() -> [Listing] { [] }
 
+// The hash without the factor. It's only for claims, so that no code can give it to the table.
+spec fn Visit.hash(self) -> Hash { hash_of(@sum, @turn) }
+
 spec fn all_scattered(table: [Listing], factor: u32) -> [Listing] {
   table.map(listing => Listing { ..listing, hash: listing.hash *% factor })
 }
