@@ -36,7 +36,7 @@ fn layout_after(steps: [Step]) -> Layout {
 fn expect_stacks(layout: Layout, model: [List<Tile>]) {
   size = model.sum(stack => stack.size)
   expect layout.pieces.size == size
-  expect layout.spots.size == if layout.window.is_open() { 0 } else { size }
+  expect layout.spots.filled_slots == if layout.window.is_open() { 0 } else { size }
   for column, stack in model {
     cell = cell_at(Column(column))
     expect layout.height(cell) == stack.size

@@ -16,7 +16,7 @@ import ./shape { Slid, all_slid, are_alike, mean_q, mean_r, slid }
 const powers_of_x = Powers.new(0x1910_4704_fff8_0591)
 const powers_of_y = Powers.new(0x183f_0311_b158_6fb6)
 
-// This is odd, so that the turn reaches a fingerprint's lowest bits, which a table indexes by.
+// This is below 2^29, so its product with any turn is below the prime, and no two turns share one.
 pub const turn_key: Residue = 0x175d_dcb7
 
 // Players are numbered from 0.

@@ -33,17 +33,17 @@ const initial_slots = 256
 // at most a quarter full. Growing can't lengthen a run, since it only spreads the homes out.
 const long_run = 64
 
-// The number of slots is a power of two, and `size` is how many are filled.
+// The number of slots is a power of two, and `filled_slots` leaves out the spots in `overflow`.
 pub type SpotTable {
   slots: List<Slot>,
-  pub readonly size: Size,
+  pub readonly filled_slots: Size,
   overflow: Map<Spot, Index> = Map(),
 } where slots.size > 0
   claim is_table(@slots)
   claim every spot: Spot { entry_in(@slots, spot) is none or not @overflow.has(spot) }
 
   // So there's always an empty slot, at which a search ends.
-  claim @size == filled_count(@slots) and @size < @slots.size
+  claim @filled_slots == filled_count(@slots) and @filled_slots < @slots.size
 
 // The index that's stored for a spot.
 pub spec fn SpotTable.entry(self, spot: Spot) -> Index? {
@@ -62,14 +62,14 @@ pub spec fn SpotTable.has_beside(self, center: Spot, direction: Direction) -> Bo
 pub fn SpotTable.new() -> SpotTable {
   claim result.is_empty()
 
-  SpotTable { slots: List.filled(initial_slots, vacant_slot), size: 0 }
+  SpotTable { slots: List.filled(initial_slots, vacant_slot), filled_slots: 0 }
 }
 
 // Returns an empty table that takes almost no room, for when it may never be needed.
 pub fn SpotTable.unused() -> SpotTable {
   claim result.is_empty()
 
-  SpotTable { slots: [vacant_slot], size: 0 }
+  SpotTable { slots: [vacant_slot], filled_slots: 0 }
 }
 
 pub inline fn SpotTable.get(self, spot: Spot) -> Index? {
@@ -78,12 +78,11 @@ pub inline fn SpotTable.get(self, spot: Spot) -> Index? {
   claim result == @entry(spot)
 
   Index.of(@slots[find_slot(@slots, spot)].index)
-    else if @overflow.is_empty() { none } else { @get_overflowed(spot.cell, spot.level) }
+    else if @overflow.is_empty() { none } else { @get_overflowed(spot) }
 }
 
-fn SpotTable.get_overflowed(self, cell: Cell, level: u32) -> Index? {
-  @overflow.get(Spot { cell, level })
-}
+// This isn't inline, so that each caller of `get` doesn't carry the Map's search.
+fn SpotTable.get_overflowed(self, spot: Spot) -> Index? { @overflow.get(spot) }
 
 // Returns the directions in which the table has the next cell's spot at the same level.
 pub inline fn SpotTable.around(self, center: Spot) -> Directions {
@@ -91,7 +90,7 @@ pub inline fn SpotTable.around(self, center: Spot) -> Directions {
   claim terminates
   claim every direction: Direction { result.has(direction) == @has_beside(center, direction) }
 
-  if is_on_block_edge(center.cell) or not @overflow.is_empty() { return @around_slowly(center) }
+  if is_on_an_edge(center.cell) or not @overflow.is_empty() { return @around_slowly(center) }
 
   center_hash = hash(center)
   directions = Directions.such_that(direction => @has_in_block(center, center_hash, direction))
@@ -107,7 +106,7 @@ inline fn SpotTable.has_in_block(
   center_hash: u64,
   direction: Direction,
 ) -> Bool {
-  proved require center_hash == hash(center) and not is_on_block_edge(center.cell)
+  proved require center_hash == hash(center) and not is_on_an_edge(center.cell)
   proved require @overflow.is_empty()
   claim never panics
   claim terminates
@@ -157,8 +156,8 @@ pub inline fn SpotTable.put(edit self, spot: Spot, index: Index) -> Index? {
   proof filling_keeps_the_rest(@slots, at, Slot { spot, index })
   @slots[at] = Slot { spot, index }
   if replaced is none {
-    @size += 1
-    if @size > room_in(@slots.size) { @slots = grown(@slots) }
+    @filled_slots += 1
+    if @filled_slots > room_in(@slots.size) { @slots = grown(@slots) }
   }
 
   replaced
@@ -167,7 +166,7 @@ pub inline fn SpotTable.put(edit self, spot: Spot, index: Index) -> Index? {
 // Returns whether a spot belongs in the Map, rather than in the empty slot where its search ended.
 inline fn SpotTable.overflows(self, spot: Spot, at: Int) -> Bool {
   (not @overflow.is_empty() and @overflow.has(spot))
-    or (@size >= long_run and makes_a_long_run(@slots, at))
+    or (@filled_slots >= long_run and makes_a_long_run(@slots, at))
 }
 
 // Returns whether filling an empty slot would join more than `long_run` in a row.
@@ -197,7 +196,7 @@ pub inline fn SpotTable.remove(edit self, spot: Spot) -> Index? {
   at = find_slot(@slots, spot)
   removed = Index.of(@slots[at].index) else return @overflow.swap_remove(spot)
   close_gap(edit @slots, at)
-  @size -= 1
+  @filled_slots -= 1
   removed
 }
 
@@ -337,14 +336,20 @@ inline fn block_of(coordinate: i32) -> i32 {
   i32((Int(coordinate) + block_width / 2) >> block_bits)
 }
 
-inline fn is_on_block_edge(cell: Cell) -> Bool {
-  is_at_block_end(cell.q) or is_at_block_end(cell.r)
+// Away from every edge, a cell's neighbors are all in its block, and need no check of their range.
+inline fn is_on_an_edge(cell: Cell) -> Bool {
+  is_at_grid_end(cell.q)
+    or is_at_block_end(cell.q)
+    or is_at_grid_end(cell.r)
+    or is_at_block_end(cell.r)
 }
 
-// The ends of the grid count too, which saves checking the range of each neighbor.
-inline fn is_at_block_end(coordinate: i32) -> Bool {
+inline fn is_at_grid_end(coordinate: i32) -> Bool {
   not (i32.min_value() < coordinate < i32.max_value())
-    or ((Int(coordinate) + block_width / 2 + 1) & (block_width - 1)) <= 1
+}
+
+inline fn is_at_block_end(coordinate: i32) -> Bool {
+  ((Int(coordinate) + block_width / 2 + 1) & (block_width - 1)) <= 1
 }
 
 inline fn packed(cell: Cell) -> u64 { (u64(u32.wrap(cell.r)) << 32) | u64(u32.wrap(cell.q)) }

@@ -17,7 +17,7 @@ test "it behaves like a Map as it fills, grows and empties" (seed: u32) {
       expect spots.remove(spot) == model.swap_remove(spot)
     }
 
-    expect spots.size == model.size
+    expect spots.filled_slots == model.size
   }
 }
 
@@ -56,7 +56,7 @@ test "regular patterns stay close to their home slots" {
     _ = spots.put(spot_at(n % width * stride, n / width * stride), 0)
   }
 
-  expect total_displacement(spots) < spots.size / 2
+  expect total_displacement(spots) < spots.filled_slots / 2
 }
 
 // The patch covers the corner of four blocks, and has two levels, so that some entries collide.
@@ -83,7 +83,7 @@ test "no row of evenly spaced cells piles up" {
       _ = spots.put(spot_at(n * stride * direction.dq, n * stride * direction.dr), 0)
     }
 
-    expect total_displacement(spots) < 2 * spots.size
+    expect total_displacement(spots) < 2 * spots.filled_slots
   }
 }
 
@@ -110,7 +110,7 @@ test "spots overflow once they would fill a long run of slots" {
   var spots = SpotTable.new(), q = 0
   for n in 0..1100 { _ = spots.put(spot_at(n, 1), Index(n)) }
   expect spots.overflow.is_empty()
-  while spots.size + spots.overflow.size < 1100 + 2 * long_run {
+  while spots.filled_slots + spots.overflow.size < 1100 + 2 * long_run {
     if home_slot(spots.slots, spot_at(q, 0)) == 100 { _ = spots.put(spot_at(q, 0), 0) }
     q += 1
   }

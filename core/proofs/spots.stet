@@ -97,7 +97,7 @@ proof fn doubling_keeps_a_power(n: Int) {
 proof fn packing_loses_nothing(a: Cell, b: Cell) { claim (packed(a) == packed(b)) == (a == b) }
 
 proof fn hash_is_linear_in_a_block(center: Spot, spot: Spot, direction: Direction) {
-  require not is_on_block_edge(center.cell), spot.level == center.level
+  require not is_on_an_edge(center.cell), spot.level == center.level
   require spot.cell.q == center.cell.q + direction.dq, spot.cell.r == center.cell.r + direction.dr
   claim hash(spot) == hash(center) +% lattice(direction.dq, direction.dr)
 
