@@ -3,7 +3,6 @@
 part proofs/groups
 
 import ./chains { are_joined, are_separate, emptied, groups_in, is_closed, is_pin }
-import ./finder { Finder }
 import ./hex { Cell, Direction, Directions, are_adjacent }
 import ./layout { Layout }
 import ./piece { Piece }
@@ -11,13 +10,12 @@ import ./spots { Index }
 import ./stacks { cells_of, is_top, top_in }
 
 pub fn count(layout: Layout) -> Int {
-  spec occupied = cells_of(layout.pieces)
+  spec occupied = layout.cells()
   proved require layout.is_valid()
   claim never panics
   claim terminates
   claim result == groups_in(occupied)
 
-  finder = Finder.new(layout)
   var is_reached = List.filled(layout.pieces.size, false), pending = List<Index>(), groups = 0
   spec var starts: [Cell] = []
   for done, piece in layout.pieces {
@@ -36,7 +34,7 @@ pub fn count(layout: Layout) -> Int {
       }
     }
 
-    top = finder.top_index(piece.cell) else panic("a piece's cell is occupied")
+    top = layout.top_index(piece.cell) else panic("a piece's cell is occupied")
     if is_reached[top] { continue }
     prove every start in starts { not are_joined(occupied, start, piece.cell) } by {
       if are_joined(occupied, start, piece.cell) {
@@ -49,7 +47,7 @@ pub fn count(layout: Layout) -> Int {
       }
     }
 
-    flood(finder, top, edit is_reached, edit pending, proof_only(occupied))
+    flood(layout, top, edit is_reached, edit pending, proof_only(occupied))
     spec starts = starts + [piece.cell]
     groups += 1
   }
@@ -71,11 +69,11 @@ pub fn is_pinned(layout: Layout, cell: Cell) -> Bool {
   around = layout.neighbors(cell)
   if is_one_arc(around) {
     proof chains.shows_the_sides(layout.pieces, cell, around)
-    proof chains.one_arc_holds(cells_of(layout.pieces), cell, around)
+    proof chains.one_arc_holds(layout.cells(), cell, around)
     return false
   }
 
-  parts_its_neighbors(Finder.new(layout), cell)
+  parts_its_neighbors(layout, cell)
 }
 
 inline fn is_one_arc(around: Directions) -> Bool {
@@ -89,16 +87,16 @@ inline fn is_one_arc(around: Directions) -> Bool {
 }
 
 // Returns true if, without the cell, a flood from one of its neighbors misses another.
-fn parts_its_neighbors(finder: Finder, cell: Cell) -> Bool {
-  spec pieces = finder.layout.pieces
-  spec rest = emptied(finder.cells(), cell)
-  proved require finder.cells().has(cell)
+fn parts_its_neighbors(layout: Layout, cell: Cell) -> Bool {
+  spec pieces = layout.pieces
+  spec rest = emptied(layout.cells(), cell)
+  proved require layout.is_valid() and layout.cells().has(cell)
   claim never panics
   claim terminates
-  claim result == chains.splits(finder.cells(), cell)
+  claim result == chains.splits(layout.cells(), cell)
 
-  var is_reached = List.filled(finder.layout.pieces.size, false), pending = List<Index>()
-  is_reached[finder.top_index(cell) else panic("the cell has a tile")] = true
+  var is_reached = List.filled(layout.pieces.size, false), pending = List<Index>()
+  is_reached[layout.top_index(cell) else panic("the cell has a tile")] = true
   var first: Cell? = none
   for side, direction in Direction.all {
     // With this, a caller's claim that calls `is_pinned` needs no long search.
@@ -117,35 +115,35 @@ fn parts_its_neighbors(finder: Finder, cell: Cell) -> Bool {
       }
     }
 
-    next = finder.top_beside(cell, direction) else continue
+    next = layout.top_beside(cell, direction) else continue
     if is_reached[next] { continue }
     if first is some(_start) {
-      proof chains.parting_neighbors_splits(finder.cells(), cell, _start, pieces[next].cell)
+      proof chains.parting_neighbors_splits(layout.cells(), cell, _start, pieces[next].cell)
       return true
     }
 
-    first = finder.layout.pieces[next].cell
-    flood(finder, next, edit is_reached, edit pending, proof_only(rest))
+    first = layout.pieces[next].cell
+    flood(layout, next, edit is_reached, edit pending, proof_only(rest))
     proof marks_a_group(pieces, is_reached, rest, pieces[next].cell)
   }
 
-  proof chains.a_bypass_holds(finder.cells(), cell, first else cell)
+  proof chains.a_bypass_holds(layout.cells(), cell, first else cell)
   false
 }
 
 // Marks each cell that a chain of unmarked ones joins to `start`. `pending` is only room to work
 // in.
 fn flood(
-  finder: Finder,
+  layout: Layout,
   start: Index,
   edit is_reached: [Bool],
   edit pending: List<Index>,
   among: ProofOnly<[Cell]>,
 ) {
-  spec pieces = finder.layout.pieces
-  proved require is_reached.size == pieces.size and pending.is_empty()
+  spec pieces = layout.pieces
+  proved require layout.is_valid() and is_reached.size == pieces.size and pending.is_empty()
   proved require is_top(pieces, start) and not is_reached[start]
-  proved require every cell in finder.cells() {
+  proved require every cell in layout.cells() {
     is_marked(pieces, is_reached, cell) or among.has(cell)
   }
 
@@ -153,7 +151,7 @@ fn flood(
   claim terminates
   claim pending.is_empty() and is_marked(pieces, is_reached, pieces[start].cell)
   claim has_spread(pieces, old is_reached, is_reached, among, pieces[start].cell)
-  claim every cell in finder.cells() {
+  claim every cell in layout.cells() {
     if is_marked(pieces, is_reached, cell) and not is_marked(pieces, old is_reached, cell) {
       is_surrounded(pieces, is_reached, cell)
     }
@@ -180,7 +178,7 @@ fn flood(
 
     decreases pending.size + is_reached.count(each => not each)
 
-    cell = finder.layout.pieces[index].cell
+    cell = layout.pieces[index].cell
     spec left = pending.size + is_reached.count(each => not each)
     for side, direction in Direction.all {
       invariant is_reached[start]
@@ -198,12 +196,12 @@ fn flood(
       }
 
       invariant every tried in Direction.all[..side] {
-        if cell.neighbor(tried) is some(other) and finder.cells().has(other) {
+        if cell.neighbor(tried) is some(other) and layout.cells().has(other) {
           is_marked(pieces, is_reached, other)
         }
       }
 
-      next = finder.top_beside(cell, direction) else continue
+      next = layout.top_beside(cell, direction) else continue
       if is_reached[next] { continue }
       proof chains.joins_a_neighbor(among, pieces[start].cell, cell, pieces[next].cell)
       is_reached[next] = true

@@ -14,8 +14,8 @@ import ./piece { Piece, Tile }
 import ./shape { are_alike, are_among, finding_each_is_enough }
 import ./spots { Index, Spot, SpotTable }
 import ./stacks {
-  are_apart, has_height, has_neighbor, height_in, is_placed, is_stacked, is_standing, is_tile_at,
-  is_top_of, stands_at,
+  are_apart, cells_of, has_height, has_neighbor, height_in, is_placed, is_stacked, is_standing,
+  is_tile_at, is_top_of, stands_at, top_in,
 }
 import ./window { Window, shows_pieces_well_inside, shows_the_height, shows_the_neighbor }
 
@@ -106,8 +106,31 @@ pub inline fn Layout.top(self, cell: Cell) -> Tile? {
   @top_outside(cell)
 }
 
-// Returns where a cell's top piece is in `pieces`.
+// The occupied cells, for claims.
+pub spec fn Layout.cells(self) -> [Cell] { cells_of(@pieces) }
+
+// Returns where a cell's top piece is in `pieces`, which gives each occupied cell its own number.
 pub inline fn Layout.top_index(self, cell: Cell) -> Index? {
+  proved require @is_valid()
+  claim never panics
+  claim terminates
+  claim result == top_in(@pieces, cell) and (result is not none) == @cells().has(cell)
+
+  top = @find_top(cell)
+
+  // No two pieces are in one place, so a cell has only one top.
+  proof has_stacks(self)
+
+  // Without this step, the proof takes a long search.
+  proof stacks.has_one_top(@pieces, cell, top)
+  top
+}
+
+pub inline fn Layout.top_beside(self, cell: Cell, direction: Direction) -> Index? {
+  @top_index(try cell.neighbor(direction))
+}
+
+inline fn Layout.find_top(self, cell: Cell) -> Index? {
   proved require @is_valid()
   claim never panics
   claim terminates

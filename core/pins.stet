@@ -7,7 +7,6 @@
 part proofs/pins
 
 import ./chains { are_joined, emptied, is_pin }
-import ./finder { Finder }
 import ./hex { Cell, Direction, are_adjacent, is_in_order, put_in_order }
 import ./layout { Layout, has_stacks }
 import ./piece { Piece }
@@ -35,23 +34,25 @@ pub fn list(layout: Layout) -> List<Cell> {
   claim is_in_order(result) and every cell: Cell { result.has(cell) == is_pin(layout.pieces, cell) }
 
   proof has_stacks(layout)
-  finder = Finder.new(layout)
   var search = Search { numbers: List.filled(layout.pieces.size, 0) }
   for done, piece in layout.pieces {
     invariant search.is_at_rest(layout.pieces)
-    invariant every cell in finder.cells()[..done] { search.progress(layout.pieces).of(cell) > 0 }
+    invariant every cell in layout.cells()[..done] { search.progress(layout.pieces).of(cell) > 0 }
 
-    top = finder.top_index(piece.cell) else panic("a piece's cell is occupied")
-    if search.numbers[top] == 0 { search.visit_group(finder, top) }
+    top = layout.top_index(piece.cell) else panic("a piece's cell is occupied")
+    if search.numbers[top] == 0 { search.visit_group(layout, top) }
   }
 
   put_in_order(edit search.pins)
   search.pins
 }
 
-fn Search.visit_group(edit self, finder: Finder, root: Index) {
-  spec all = finder.layout.pieces
-  proved require @is_at_rest(all) and is_top(all, root) and @numbers[root] == 0
+fn Search.visit_group(edit self, layout: Layout, root: Index) {
+  spec all = layout.pieces
+  proved require layout.is_valid()
+    and @is_at_rest(all)
+    and is_top(all, root)
+    and @numbers[root] == 0
   claim never panics
   claim terminates
   claim @is_at_rest(all) and @progress(all).of(all[root].cell) > 0
@@ -59,7 +60,7 @@ fn Search.visit_group(edit self, finder: Finder, root: Index) {
     (old self).progress(all).of(cell) == 0 or @progress(all).of(cell) > 0
   }
 
-  pieces = finder.layout.pieces[..]
+  pieces = layout.pieces[..]
   spec start = pieces[root].cell
   var branch = @reach(root, proof_only(all))
   proof starts_a_group((old self).progress(all), @progress(all), branch)
@@ -76,7 +77,7 @@ fn Search.visit_group(edit self, finder: Finder, root: Index) {
     spec was = branch
     if Direction.all.get(branch.sides_tried) is some(direction) {
       branch.sides_tried += 1
-      next = finder.top_beside(pieces[branch.index].cell, direction)
+      next = layout.top_beside(pieces[branch.index].cell, direction)
       if next is some(index) and @numbers[index] == 0 {
         spec stem = branch
         spec path = @path

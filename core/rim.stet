@@ -1,9 +1,9 @@
 // The empty cells that are adjacent to an occupied one.
 
-import ./finder { Finder }
+import ./chains
 import ./hex { Cell, Direction, are_adjacent, is_in_order, put_in_order }
 import ./layout { Layout, has_stacks }
-import ./stacks { cells_of }
+import ./stacks
 
 pub spec fn is_on_rim(occupied: [Cell], cell: Cell) -> Bool {
   not occupied.has(cell) and any other in occupied { are_adjacent(other, cell) }
@@ -14,28 +14,28 @@ pub fn list(layout: Layout) -> List<Cell> {
   claim never panics
   claim terminates
   claim is_in_order(result)
-    and every cell: Cell { result.has(cell) == is_on_rim(cells_of(layout.pieces), cell) }
+    and every cell: Cell { result.has(cell) == is_on_rim(layout.cells(), cell) }
 
   proof has_stacks(layout)
-  finder = Finder.new(layout)
   var cells = List<Cell>()
   for done, piece in layout.pieces {
     invariant cells.size <= 6 * done
-    invariant every cell in cells { is_on_rim(finder.cells(), cell) }
+    invariant every cell in cells { is_on_rim(layout.cells(), cell) }
     invariant every earlier in layout.pieces[..done] {
       earlier.level > 0 or every direction in Direction.all {
-        lists_side(cells, finder.cells(), earlier.cell, direction)
+        lists_side(cells, layout.cells(), earlier.cell, direction)
       }
     }
 
     if piece.level > 0 { continue }
-    around = finder.neighbors(piece.cell)
+    around = layout.neighbors(piece.cell)
+    proof chains.shows_the_sides(layout.pieces, piece.cell, around)
     spec before = cells
     for side, direction in Direction.all {
       invariant cells.size <= before.size + side and every cell in before { cells.has(cell) }
-      invariant every cell in cells { is_on_rim(finder.cells(), cell) }
+      invariant every cell in cells { is_on_rim(layout.cells(), cell) }
       invariant every tried in Direction.all[..side] {
-        lists_side(cells, finder.cells(), piece.cell, tried)
+        lists_side(cells, layout.cells(), piece.cell, tried)
       }
 
       if not around.has(direction) { cells.push(piece.cell.neighbor(direction) else continue) }

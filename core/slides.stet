@@ -7,7 +7,6 @@
 part proofs/slides
 
 import ./chains { cells_left, emptied, has_side, is_pin }
-import ./finder { Finder }
 import ./groups
 import ./hex {
   Cell, Direction, Directions, are_adjacent, has_each_bit, is_in_order, leaving_out, put_in_order,
@@ -89,6 +88,11 @@ spec fn rises_beside(terrain: Terrain, from: Cell, to: Cell, level: Int, flank: 
   are_adjacent(from, flank) and are_adjacent(to, flank) and terrain.height(flank) > level
 }
 
+// This carries the layout's validity in a type, so that `ways_out` needs no `proved require`, and
+// has no other job. Without it, importers/board_parameter.stet.txt can't be released.
+type ValidLayout { layout: read Layout }
+  claim @layout.is_valid()
+
 // Lists the ends of the slides that have that many steps, or of all slides if `steps` is none.
 pub inline fn list(layout: Layout, from: Cell, steps: Int?, climbs: Bool) -> List<Cell> {
   proved require layout.is_valid() and if steps is some(count) { count > 0 }
@@ -100,12 +104,12 @@ pub inline fn list(layout: Layout, from: Cell, steps: Int?, climbs: Bool) -> Lis
   var ends = List<Cell>()
   height = layout.height(from)
   if height == 0 or (height > 1 and not climbs) or groups.is_pinned(layout, from) { return ends }
-  finder = Finder.new(layout)
+  valid = ValidLayout { layout }
   if steps is some(count) {
     var path: List<Cell> = [from]
-    extend(finder, climbs, edit path, count, edit ends)
+    extend(valid, climbs, edit path, count, edit ends)
   } else {
-    ends = reachable(finder, climbs, from)
+    ends = reachable(valid, climbs, from)
   }
 
   put_in_order(edit ends)
@@ -113,10 +117,16 @@ pub inline fn list(layout: Layout, from: Cell, steps: Int?, climbs: Bool) -> Lis
 }
 
 // Adds the end of each slide that begins as `path` does, and has that many steps.
-fn extend(finder: Finder, climbs: Bool, edit path: List<Cell>, steps: Int, edit ends: List<Cell>) {
+fn extend(
+  valid: ValidLayout,
+  climbs: Bool,
+  edit path: List<Cell>,
+  steps: Int,
+  edit ends: List<Cell>,
+) {
   spec start = old path
   spec lifted = start.first() else Cell { q: 0, r: 0 }
-  spec terrain = Terrain { pieces: finder.layout.pieces, lifted, climbs }
+  spec terrain = Terrain { pieces: valid.layout.pieces, lifted, climbs }
   proved require 0 < path.size <= steps + 1 and terrain.has_a_slider() and is_slide(terrain, path)
   claim terminates
   claim path == start
@@ -132,7 +142,7 @@ fn extend(finder: Finder, climbs: Bool, edit path: List<Cell>, steps: Int, edit 
     return
   }
 
-  ways = ways_out(finder, climbs, path[0], cell)
+  ways = ways_out(valid, climbs, path[0], cell)
   for side, direction in Direction.all {
     invariant path == start
     invariant every to: Cell {
@@ -147,7 +157,7 @@ fn extend(finder: Finder, climbs: Bool, edit path: List<Cell>, steps: Int, edit 
     path.push(next)
 
     // allow(deep-input): a caller can ask for six steps at most.
-    extend(finder, climbs, edit path, steps, edit ends)
+    extend(valid, climbs, edit path, steps, edit ends)
     _ = path.pop()
   }
 
@@ -159,8 +169,8 @@ fn extend(finder: Finder, climbs: Bool, edit path: List<Cell>, steps: Int, edit 
 }
 
 // The shortest way to a cell enters none twice, so slides of any length end wherever steps lead.
-fn reachable(finder: Finder, climbs: Bool, from: Cell) -> List<Cell> {
-  spec terrain = Terrain { pieces: finder.layout.pieces, lifted: from, climbs }
+fn reachable(valid: ValidLayout, climbs: Bool, from: Cell) -> List<Cell> {
+  spec terrain = Terrain { pieces: valid.layout.pieces, lifted: from, climbs }
   proved require terrain.has_a_slider()
   claim terminates
   claim every to: Cell {
@@ -179,7 +189,7 @@ fn reachable(finder: Finder, climbs: Bool, from: Cell) -> List<Cell> {
     decreases Int.max_value() - done
 
     cell = reached.key_at(done)
-    ways = ways_out(finder, climbs, from, cell)
+    ways = ways_out(valid, climbs, from, cell)
     spec before = reached.keys()
     for side, direction in Direction.all {
       invariant before.is_prefix_of(reached.keys())
@@ -213,8 +223,8 @@ fn reachable(finder: Finder, climbs: Bool, from: Cell) -> List<Cell> {
 
 // Returns the directions in which the tile from `lifted` can step out of a cell. The two cells that
 // are adjacent to both ends of a step are a sixth of a turn to each side of it.
-fn ways_out(finder: Finder, climbs: Bool, lifted: Cell, cell: Cell) -> Directions {
-  spec terrain = Terrain { pieces: finder.layout.pieces, lifted, climbs }
+fn ways_out(valid: ValidLayout, climbs: Bool, lifted: Cell, cell: Cell) -> Directions {
+  spec terrain = Terrain { pieces: valid.layout.pieces, lifted, climbs }
   claim never panics
   claim terminates
   claim every direction: Direction {
@@ -223,11 +233,11 @@ fn ways_out(finder: Finder, climbs: Bool, lifted: Cell, cell: Cell) -> Direction
     }
   }
 
-  if climbs { climbing_ways(finder, lifted, cell) } else { flat_ways(finder, lifted, cell) }
+  if climbs { climbing_ways(valid, lifted, cell) } else { flat_ways(valid, lifted, cell) }
 }
 
-inline fn flat_ways(finder: Finder, lifted: Cell, cell: Cell) -> Directions {
-  spec others = emptied(finder.cells(), lifted)
+inline fn flat_ways(valid: ValidLayout, lifted: Cell, cell: Cell) -> Directions {
+  spec others = emptied(valid.layout.cells(), lifted)
   claim never panics
   claim terminates
   claim every direction: Direction {
@@ -236,7 +246,9 @@ inline fn flat_ways(finder: Finder, lifted: Cell, cell: Cell) -> Directions {
     }
   }
 
-  around = leaving_out(finder.neighbors(cell), cell, lifted)
+  neighbors = valid.layout.neighbors(cell)
+  proof chains.shows_the_sides(valid.layout.pieces, cell, neighbors)
+  around = leaving_out(neighbors, cell, lifted)
   ways = beside_just_one(around)
   prove every direction: Direction {
     if cell.neighbor(direction) is some(next) {
@@ -249,8 +261,8 @@ inline fn flat_ways(finder: Finder, lifted: Cell, cell: Cell) -> Directions {
   ways
 }
 
-fn climbing_ways(finder: Finder, lifted: Cell, cell: Cell) -> Directions {
-  spec terrain = Terrain { pieces: finder.layout.pieces, lifted, climbs: true }
+fn climbing_ways(valid: ValidLayout, lifted: Cell, cell: Cell) -> Directions {
+  spec terrain = Terrain { pieces: valid.layout.pieces, lifted, climbs: true }
   claim never panics
   claim terminates
   claim every direction: Direction {
@@ -259,7 +271,7 @@ fn climbing_ways(finder: Finder, lifted: Cell, cell: Cell) -> Directions {
     }
   }
 
-  here = height_left(finder, lifted, cell)
+  here = height_left(valid, lifted, cell)
   var around = [0; 6]
   for side, direction in Direction.all {
     // A side that's beyond the range of the coordinates keeps its height of 0.
@@ -267,7 +279,7 @@ fn climbing_ways(finder: Finder, lifted: Cell, cell: Cell) -> Directions {
       around[n] == if n < side { terrain.height_beside(cell, Direction.all[n]) } else { 0 }
     }
 
-    around[side] = height_left(finder, lifted, cell.neighbor(direction) else continue)
+    around[side] = height_left(valid, lifted, cell.neighbor(direction) else continue)
   }
 
   prove every direction: Direction {
@@ -297,8 +309,8 @@ inline fn can_climb(here: Int, around: [Int; 6], direction: Direction) -> Bool {
 }
 
 // Returns a cell's height while the top tile of `lifted` is off the table.
-inline fn height_left(finder: Finder, lifted: Cell, cell: Cell) -> Int {
-  finder.layout.height(cell) - Int(cell == lifted)
+inline fn height_left(valid: ValidLayout, lifted: Cell, cell: Cell) -> Int {
+  valid.layout.height(cell) - Int(cell == lifted)
 }
 
 // Returns the directions that aren't in the set, and are next to just one that is.
