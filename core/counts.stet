@@ -18,8 +18,8 @@ pub type Counts {
   latest: FingerprintTable,
   replaced: List<Number>,
 
-  // `key` multiplies each hash by this odd number, which changes whenever the table grows.
-  factor: u32,
+  // This changes whenever the table grows.
+  scatter: Scatter,
 
   // The visit that each repeats, if it repeats one, and what the table held before each was added,
   // without the factor.
@@ -28,7 +28,7 @@ pub type Counts {
 }
   claim @links.size == @visits.size <= min(@latest.room(), u32.max_value())
   claim is_replayed(@visits, @links, @tables)
-  claim @latest.listed == all_scattered(@tables[@visits.size], @factor)
+  claim @latest.listed == all_scattered(@tables[@visits.size], @scatter.factor)
   claim is_replaced(@visits, @links, @replaced)
 
 // None of the first `count` visits repeats this one.
@@ -51,14 +51,14 @@ pub fn Counts.new() -> Counts {
     visits: [],
     latest: FingerprintTable.new(),
     replaced: [],
-    factor: 1,
+    scatter: Scatter { factor: 1 },
     links: proof_only([]),
     tables: proof_only([no_listings()]),
   }
 }
 
 pub spec fn Counts.is_searched_by(self, search: Search, sum: Residue, turn: Player) -> Bool {
-  search.hash == @key(sum, turn) and @latest.is_searched_by(search)
+  search.hash == @scatter.key(sum, turn) and @latest.is_searched_by(search)
 }
 
 pub spec fn Counts.is_pending(self, search: Search, number: Int) -> Bool {
@@ -76,7 +76,7 @@ pub inline fn Counts.search(self, sum: Residue, turn: Player) -> Search {
   }
 
   proof lists_the_latest(@visits, @links, @tables, @visits.size)
-  @latest.search(@key(sum, turn))
+  @latest.search(@scatter.key(sum, turn))
 }
 
 // Returns the next of those visits, whose tiles have yet to be compared.
@@ -135,10 +135,10 @@ pub inline fn Counts.push(edit self, visit: Visit, previous: Number) {
   proof lists_the_latest(@visits, @links, @tables, @visits.size)
   proof pushing_keeps_the_replay(@visits, @links, @tables, visit, previous)
   if visit.count > 1 {
-    @latest.replace(@key_of(visit), previous, number)
+    @latest.replace(@scatter.key_of(visit), previous, number)
     @replaced.push(previous)
   } else {
-    @latest.add(@key_of(visit), number)
+    @latest.add(@scatter.key_of(visit), number)
   }
 
   @tables = proof_only(@tables + [with_visit(@tables[number], visit, previous, number)])
@@ -159,55 +159,57 @@ pub inline fn Counts.pop(edit self) {
   number = Number(@visits.size)
 
   // A long game that's being undone has a table that's too large for the cache.
-  if number > 10_000 { @latest.prefetch(@key_of(@visits[number - 8])) }
+  if number > 10_000 { @latest.prefetch(@scatter.key_of(@visits[number - 8])) }
   if visit.count > 1 {
     previous = @replaced.pop() else panic("a repetition replaced a visit")
-    @latest.replace(@key_of(visit), number, previous)
+    @latest.replace(@scatter.key_of(visit), number, previous)
   } else {
-    @latest.remove_newest(@key_of(visit), number)
+    @latest.remove_newest(@scatter.key_of(visit), number)
   }
 
   (@links, @tables) = (proof_only(@links[..number]), proof_only(@tables[..number + 1]))
 }
 
-// The table knows a position only by this, which is its hash scattered by the factor.
-inline fn Counts.key(self, sum: Residue, turn: Player) -> Hash { hash_of(sum, turn) *% @factor }
-
-inline fn Counts.key_of(self, visit: Visit) -> Hash { @key(visit.sum, visit.turn) }
-
 // The visits are added in their order, since `pop` can only remove the table's newest.
 fn Counts.grow(edit self) {
   claim never panics
   claim terminates
-  claim identical(self, Counts { ..old self, latest: @latest, factor: @factor })
+  claim identical(self, Counts { ..old self, latest: @latest, scatter: @scatter })
     and @latest.room() > old @latest.room()
 
-  @factor = next_factor(@visits)
+  @scatter = Scatter.for_all(@visits)
   @latest.clear_and_grow()
   var repetitions = 0
   for number, visit in @visits {
-    invariant @latest.listed == all_scattered(@tables[number], @factor)
+    invariant @latest.listed == all_scattered(@tables[number], @scatter.factor)
       and @latest.room() == 2 * old @latest.room()
     invariant repetitions == repetitions_before(@visits, number)
 
     // Without this step, an importer's release takes a long search.
-    proof refilling_follows(@visits, @links, @tables, @factor, Number(number))
+    proof refilling_follows(@visits, @links, @tables, @scatter.factor, Number(number))
 
     // Or without this one.
     prove visit.count <= 1 or @replaced.get(repetitions) == @links[number]
-    if @visits.get(number + 16) is some(later) { @latest.prefetch(@key_of(later)) }
+    if @visits.get(number + 16) is some(later) { @latest.prefetch(@scatter.key_of(later)) }
     if visit.count > 1 {
-      @latest.replace(@key_of(visit), @replaced[repetitions], Number(number))
+      @latest.replace(@scatter.key_of(visit), @replaced[repetitions], Number(number))
       repetitions += 1
     } else {
-      @latest.add(@key_of(visit), Number(number))
+      @latest.add(@scatter.key_of(visit), Number(number))
     }
   }
 }
 
+// Gives each position its key in the table, which is its hash times an odd factor.
+type Scatter { factor: u32 }
+
+inline fn Scatter.key(self, sum: Residue, turn: Player) -> Hash { hash_of(sum, turn) *% @factor }
+
+inline fn Scatter.key_of(self, visit: Visit) -> Hash { @key(visit.sum, visit.turn) }
+
 // Moves can be chosen so that their positions crowd the table, and refilling it with a crowd would
 // take time for each pair. So the next factor depends on every visit, which scatters them.
-fn next_factor(visits: [Visit]) -> u32 {
+fn Scatter.for_all(visits: [Visit]) -> Scatter {
   claim never panics
   claim terminates
 
@@ -216,5 +218,5 @@ fn next_factor(visits: [Visit]) -> u32 {
     mixed = ((mixed >> 29) ^ mixed ^ visit.sum) *% 0xbf58_476d_1ce4_e5b9 +% 1
   }
 
-  u32(mixed >> 32) | 1
+  Scatter { factor: u32(mixed >> 32) | 1 }
 }
