@@ -127,6 +127,8 @@ pub inline fn Layout.top_index(self, cell: Cell) -> Index? {
 }
 
 pub inline fn Layout.top_beside(self, cell: Cell, direction: Direction) -> Index? {
+  proved require @is_valid()
+
   @top_index(try cell.neighbor(direction))
 }
 
