@@ -3,6 +3,7 @@
 # or none, and is given its board, as a package that wraps this one would be. They share a project
 # and a cache, and take about three minutes. Run it from the package's folder.
 set -eu
+. importers/project.sh
 
 # A claim can name these, since they edit nothing.
 questions='Board().turn()
@@ -29,14 +30,7 @@ board.play_strict(:pass)
 board.undo()
 memo.put(board, 1)'
 
-package=$PWD
-work=$(mktemp -d)
-trap 'rm -rf "$work"' EXIT
-export STET_CACHE="$work/cache"
-stet new "$work/game" tool empty > /dev/null
-cd "$work/game"
-stet add "$package" games/hextable > /dev/null
-
+enter_new_project tool empty
 printf '%s\n' 0 "$questions" "$changes" | while read -r call; do
   echo "making only $call"
   cat > src/main.stet <<END
@@ -53,9 +47,5 @@ $(echo "$questions" | sed 's/.*/  claim & == &/')
 
 fn main() {}
 END
-  stet release
-  if [ -e proofs/found ]; then
-    echo "these proofs took a long search:" $(ls proofs/found)
-    exit 1
-  fi
+  release_without_long_search
 done
