@@ -1,5 +1,6 @@
 // Makes every call for tiles that keep together. Its claims have its release prove the package's
-// claims too, and not just the preconditions.
+// claims too, and not just the preconditions. The programs looking, playing and comparing do that
+// for the other calls.
 import games/hextable { Board, Cell, Move, Reason, Refusal }
 
 fn is_listed_as_pinned(board: Board, cell: Cell) -> Bool {
