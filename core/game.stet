@@ -15,7 +15,7 @@ import ./piece { Piece, Tile }
 import ./polynomial { Player, Polynomial, sum_is_as_defined, sum_of }
 import ./shape { are_alike }
 import ./stacks { height_in, is_moved, is_placed, is_removed }
-import ./trail { Trail }
+import ./trail { Trail, is_large }
 
 pub type Game {
   pub readonly layout: Layout,

@@ -34,7 +34,7 @@ pub inline fn Game.count_position(
   claim identical(self, Game { ..old self, trail: @trail })
 
   (count, previous) = @find_previous(counts, turn, positions)
-  if @trail.is_at_a_stop(@history) {
+  if is_large(@polynomial) {
     @add_twins(if count > 1 { Size(previous) } else { none })
   }
 

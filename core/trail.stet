@@ -22,7 +22,7 @@ import ./twins { Twins }
 const max_small_tiles = 256
 
 // A position has a stop just if it's large.
-inline fn is_large(polynomial: Polynomial) -> Bool { polynomial.center.size > max_small_tiles }
+pub inline fn is_large(polynomial: Polynomial) -> Bool { polynomial.center.size > max_small_tiles }
 
 // The piece that a move took from its place, and the one that it put down.
 type Exchange { lifted: Piece?, dropped: Piece? }
@@ -204,8 +204,7 @@ fn Trail.pop_stop(edit self) {
   if stop.precedent is some(earlier) { @latest[key] = earlier } else { @latest.swap_remove(key) }
 }
 
-// Returns whether the board is large now.
-pub inline fn Trail.is_at_a_stop(self, history: History) -> Bool {
+inline fn Trail.is_at_a_stop(self, history: History) -> Bool {
   @stops.last()?.move_count == history.size()
 }
 
