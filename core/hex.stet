@@ -103,6 +103,7 @@ pub proof fn has_each_bit(directions: Directions, is_member: fn(Direction) -> Bo
       + 16 * Int(is_member(:northwest))
       + 32 * Int(is_member(:northeast))
   claim every direction: Direction { directions.has(direction) == is_member(direction) } by {
+    // Each direction has a bit of its own.
     cases direction
   }
 }

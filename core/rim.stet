@@ -16,6 +16,7 @@ pub fn list(layout: Layout) -> List<Cell> {
   claim is_in_order(result)
     and every cell: Cell { result.has(cell) == is_on_rim(layout.cells(), cell) }
 
+  // No piece is in the air, so looking around the bottom ones is enough.
   proof has_stacks(layout)
   var cells = List<Cell>()
   for done, piece in layout.pieces {
@@ -33,6 +34,8 @@ pub fn list(layout: Layout) -> List<Cell> {
     spec before = cells
     for side, direction in Direction.all {
       invariant cells.size <= before.size + side and every cell in before { cells.has(cell) }
+
+      // Only cells of the rim are added.
       invariant every cell in cells { is_on_rim(layout.cells(), cell) }
       invariant every tried in Direction.all[..side] {
         lists_side(cells, layout.cells(), piece.cell, tried)

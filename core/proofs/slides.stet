@@ -154,6 +154,7 @@ proof fn is_narrow_between_flanks(
     has_two_flanks(cell, direction, next, flank)
   }
 
+  // The two flanks are different cells.
   if right is some(flank) { has_two_flanks(cell, direction, next, flank) }
 }
 
