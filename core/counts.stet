@@ -58,7 +58,7 @@ pub fn Counts.new() -> Counts {
 }
 
 pub spec fn Counts.is_searched_by(self, search: Search, sum: Residue, turn: Player) -> Bool {
-  search.hash == @scatter.key(sum, turn) and @latest.is_searched_by(search)
+  search.hash == hash_of(sum, turn) *% @scatter.factor and @latest.is_searched_by(search)
 }
 
 pub spec fn Counts.is_pending(self, search: Search, number: Int) -> Bool {
