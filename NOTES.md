@@ -16,7 +16,5 @@
 - Tiles in hand aren't part of a position, so a game in which the board doesn't determine them has to compare them itself. Nor is the number of players, so boards with different numbers can have the same position.
 - The position that a game starts in counts as its first occurrence, and the partial setups before it don't. Each move then makes a position that's counted, even a pass or one in the middle of a turn.
 - Moving a tile to the cell that it's on has a pass's effect. If that cell is empty, the move is refused as empty, whether it's strict or ordinary.
-- A move takes only the top tile of a stack. There's no move for a whole stack.
 - The tiles under a moving one count as other tiles. So the top of a lone stack may step down beside it, and no farther.
-- Asking for slides of a number of steps outside 1 to 6 panics even if the cell has no tile that could slide.
 - With up to a million tiles, however they lie, a call for groups, pins, the rim, slides (climbing or not) or a strict move takes seconds at most.

@@ -1,7 +1,7 @@
 #!/bin/sh
 # A program's claims can name every call, whichever one it makes. Each program here makes just one,
 # or none, and is given its board, as a package that wraps this one would be. They share a project
-# and a cache, and take about three minutes. Run it from the package's folder.
+# and a cache, and take several minutes. Run it from the package's folder.
 set -eu
 . importers/project.sh
 
